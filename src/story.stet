@@ -1,0 +1,53 @@
+// What a story is made of. play.stet says what it means to play one.
+
+// Positions in a Story's lists.
+pub type VariableId = Size
+pub type SceneId = Size
+
+// Every number in a story fits in 32 bits, so that sums of them fit in 64.
+pub type Number = i32
+
+pub data Story { variables: List<Variable>, scenes: List<Scene>, claims: List<Claim> }
+
+pub type Kind = flag | counter
+
+// A flag is a variable from 0 to 1.
+pub data Variable { name: Text, kind: Kind, low: Number, high: Number, start: Number }
+  where low <= start <= high
+
+// A scene can be played, any number of times, whenever its condition is true.
+pub data Scene { name: Text, condition: Condition, effects: List<Effect> }
+
+// Gives the variable a new value if the condition is true. It sees the scene's earlier effects.
+pub data Effect { variable: VariableId, value: Sum, condition: Condition }
+
+pub type Sum = List<Term>
+pub type Term = number(Number) | plus(VariableId) | minus(VariableId)
+
+pub type Condition =
+  | is_set(VariableId)
+  | compare(Sum, Comparison, Sum)
+  | opposite(Condition)
+  | all_of(List<Condition>)
+  | any_of(List<Condition>)
+
+pub table Comparison | symbol: Str | if_less: Bool | if_equal: Bool | if_greater: Bool {
+  equal              | "=="        | false         | true           | false
+  different          | "!="        | true          | false          | true
+  less               | "<"         | true          | false          | false
+  at_most            | "<="        | true          | true           | false
+  greater            | ">"         | false         | false          | true
+  at_least           | ">="        | false         | true           | true
+}
+
+pub data Claim { title: Text, line: Int, forbids: Forbidden }
+
+// The thing that a claim says never happens.
+pub type Forbidden =
+  | state(Condition)                  // The game is in a state where the condition is true.
+  | scenes(List<SceneId>, Condition)  // One of the scenes begins in such a state.
+  | overflow(VariableId)              // A scene takes the counter out of its range.
+
+pub fn no_condition() -> Condition { :all_of([]) }
+
+pub fn Variable.allows(self, value: Int) -> Bool { @low <= value <= @high }
