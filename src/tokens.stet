@@ -112,3 +112,9 @@ pub fn Line.read_number(edit self) -> Number {
   is_negative = @eat("-")
   @read_digits(is_negative)
 }
+
+// Reads one or more items, with commas between them.
+pub fn Line.read_list(edit self, read_item: fn(edit Line) fails Mistake) {
+  read_item(edit self)
+  while @eat(",") { read_item(edit self) }
+}

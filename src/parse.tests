@@ -1,0 +1,92 @@
+import ./play
+
+const sample = """
+  claim "Ola is silent": never ola speaks when gone
+  scene part   # a comment
+    when not gone
+    when trust < 2
+    speaks ola
+    trust -= 1 - gold
+    set gone, sad
+    clear happy if trust < 0
+  scene idle
+  flag gone, sad = false, happy = true
+  counter trust -2..2 = 0, gold 0..9
+  character ola
+  claim "No idling": never idle plays
+  claim "Sad alone": always gone implies sad
+  """
+
+test "names can be used above their declarations" {
+  story = parse(sample)
+  expect story.scenes.map(scene => scene.name) == ["part", "idle"]
+  expect play.replay(story, [0, 1]) is some(states)
+    and states == [[0, 0, 1, 0, 0], [1, 1, 0, -1, 0], [1, 1, 0, -1, 0]]
+  expect play.replay(story, [0, 0]) is none
+}
+
+test "each counter adds a claim, after the writer's" {
+  claims = parse(sample).claims
+  expect claims.map(each => "{each.line} {each.title}") == [
+    "1 Ola is silent",
+    "13 No idling",
+    "14 Sad alone",
+    "11 trust stays within -2..2",
+    "11 gold stays within 0..9",
+  ]
+  expect claims[0].forbids == :scenes([0], :is_set(0))
+  expect claims[1].forbids == :scenes([1], no_condition())
+  expect claims[2].forbids == :state(:opposite(:any_of([:opposite(:is_set(0)), :is_set(1)])))
+  expect claims[3].forbids == :overflow(3)
+}
+
+test "a file saved on Windows reads the same" {
+  expect parse("\u{feff}{sample.replace("\n", "\r\n")}") == parse(sample)
+}
+
+test "a mistake is reported with its line" {
+  (text, message) = each(
+    ("flag a", "`a` is declared twice"),
+    ("scene gold", "`gold` is declared twice"),
+    ("flag if", "expected a name, but found `if`"),
+    ("flag c = 1", "expected true or false, but found `1`"),
+    ("counter c 3..1", "the range 3..1 is empty"),
+    ("counter c 0..3 = 4", "4 isn't within 0..3"),
+    ("when a", "`when` goes above a scene's effects"),
+    ("speaks a", "expected a character, but found `a`"),
+    ("set gold", "expected a flag, but found `gold`"),
+    ("set a b", "expected the end of the line, but found `b`"),
+    ("set a, b if not a", "with `if`, each flag needs a line of its own"),
+    ("a = 1", "expected when, speaks, set, clear or a counter, but found `a`"),
+    ("gold == 1", "expected =, += or -=, but found `==`"),
+    ("claim never a", "expected the claim's title, in quotes, but found `never`"),
+    ("claim \"x\": a", "expected never or always, but found `a`"),
+    ("claim \"x\": never s speaks", "expected `plays`, but found `speaks`"),
+  )
+  expect parse("flag a, b\ncounter gold 0..1\nscene s\nset a\n{text}") fails Mistake {
+    line: 5,
+    message,
+  }
+}
+
+test "a declaration or a claim ends the scene above it" {
+  message = "expected flag, counter, character, scene or claim, but found `set`"
+  expect parse("flag a\nscene s\n{each("flag b", "claim \"x\": never a")}\nset a") fails Mistake {
+    line: 4,
+    message,
+  }
+}
+
+test "another encoding is refused" {
+  expect parse(concat(["\nflag ", [u8(0xbf)]])) fails Mistake {
+    line: 2,
+    message: "the line isn't UTF-8",
+  }
+}
+
+test "a damaged file is read or refused, with no panic" (position: u16, new_byte: u8?) {
+  var file = copy sample.bytes
+  at = Int(position) % file.size
+  if new_byte is some(byte) { file[at] = byte } else { file.truncate(at) }
+  _ = parse(file) catch mistake { expect 1 <= mistake.line <= 15 }
+}
