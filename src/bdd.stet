@@ -1,0 +1,173 @@
+// Binary decision diagrams, in a pool with a bound on its size.
+//
+// A diagram is a set of assignments to bits. Each node tests the bit at its level, and its children
+// are at later levels. No two nodes are alike, so two diagrams are the same set exactly when their
+// numbers are equal.
+//
+// Any call that makes a node may collect garbage, which frees every node that no held diagram uses.
+// Each public operation holds its result, on a stack, so a diagram is valid until `release` drops
+// it.
+
+import hint
+
+pub type Bdd = u32
+pub type Level = u32
+
+pub const empty: Bdd = 0
+pub const full: Bdd = 1
+
+const leaf_level: Level = 0xffff_ffff
+const free_level: Level = 0xffff_fffe
+const marked: Bdd = 0xffff_ffff
+const initial_capacity = 1 << 12
+
+// The bound counts the two leaves. Nodes are numbered in 32 bits.
+pub type MaxNodes = Int where 2 <= it <= 1 << 31
+
+// The diagrams that are in use leave too little of the pool to work in.
+pub data PoolFull {}
+
+// `next` links the nodes of a hash bucket, or the free ones. A chain ends at `empty`.
+data Node { level: Level, low: Bdd, high: Bdd, next: Bdd }
+
+pub type Pool {
+  max_nodes: MaxNodes,
+  nodes: List<Node>,
+  buckets: List<Bdd>,  // There's one for each node that fits before the next collection.
+  first_free: Bdd = empty,
+  held: List<Bdd> = [],
+  pub readonly collections: Int = 0,
+}
+
+pub fn Pool.new(max_nodes: MaxNodes) -> Pool {
+  leaf = Node { level: leaf_level, low: empty, high: empty, next: empty }
+  Pool {
+    max_nodes,
+    nodes: [leaf, leaf],
+    buckets: List.filled(min(initial_capacity, max_nodes), empty),
+  }
+}
+
+// Returns the most nodes that have been in the pool at once.
+pub fn Pool.peak_nodes(self) -> Size { @nodes.size }
+
+// Returns the set of assignments in which this bit is 1.
+pub fn Pool.bit(edit self, level: Level) -> Bdd {
+  require level < free_level
+
+  @hold(@make(level, empty, full))
+}
+
+pub fn Pool.contains(self, set: Bdd, bit_at: fn(Level) -> Bool) -> Bool {
+  var at = set
+  while at > full {
+    node = @nodes[at]
+    at = if bit_at(node.level) { node.high } else { node.low }
+  }
+
+  at == full
+}
+
+// A height of the stack of held diagrams.
+pub type Mark { height: Size }
+
+pub inline fn Pool.mark(self) -> Mark { Mark { height: @held.size } }
+
+// Drops every diagram that has been held since the mark, apart from those in `keeping`.
+pub inline fn Pool.release(edit self, mark: Mark, keeping: [Bdd] = []) {
+  @held.truncate(mark.height)
+  for set in keeping { @held.push(set) }
+}
+
+inline fn Pool.hold(edit self, set: Bdd) -> Bdd {
+  @held.push(set)
+  set
+}
+
+// Returns a slot from 0 up to `size`, which needn't be a power of two.
+inline fn slot_of(tag: u32, a: Bdd, b: Bdd, size: Size) -> Int {
+  key = ((u64(a) << 32) | u64(b)) +% u64(tag) *% 0xd6e8_feb8_6659_fd93
+  Int(((key ^ (key >> 29)) *% 0x9e37_79b9_7f4a_7c15).mul_high(u64(size)))
+}
+
+// Finds or adds a node. Its children needn't be held, and it isn't held itself.
+inline fn Pool.make(edit self, level: Level, low: Bdd, high: Bdd) -> Bdd {
+  if low == high { return low }
+
+  var bucket = slot_of(level, low, high, @buckets.size), at = @buckets[bucket]
+  while at != empty {
+    node = @nodes[at]
+    if node.low == low and node.high == high and node.level == level { return at }
+    at = node.next
+  }
+
+  if @first_free == empty and @nodes.size == @buckets.size {
+    @make_room(low, high)
+    bucket = slot_of(level, low, high, @buckets.size)
+  }
+
+  added = Node { level, low, high, next: @buckets[bucket] }
+  if @first_free == empty {
+    at = Bdd(@nodes.size)
+    @nodes.push(added)
+  } else {
+    at = @first_free
+    @first_free = @nodes[at].next
+    @nodes[at] = added
+  }
+
+  @buckets[bucket] = at
+  at
+}
+
+// Collects garbage, and doubles the pool if much of it is in use and the bound allows.
+fn Pool.make_room(edit self, low: Bdd, high: Bdd) {
+  hint.no_inline()
+
+  @collections += 1
+  live = @mark_live([low, high])
+  capacity = if live > @buckets.size / 4 {
+    min(2 * @buckets.size, @max_nodes)
+  } else {
+    @buckets.size
+  }
+
+  @sweep(capacity)
+
+  // With less room than this, nearly all of the time would go to collecting.
+  if capacity - live <= capacity / 16 { fail PoolFull {} }
+}
+
+// Marks the nodes in use by overwriting `next`, which `sweep` rebuilds. Returns how many there are.
+fn Pool.mark_live(edit self, also_live: [Bdd]) -> Int {
+  var pending = @held + also_live, live = 2
+  while pending.pop() is some(at) {
+    edit node = @nodes[at]
+    if at <= full or node.next == marked { continue }
+    node.next = marked
+    live += 1
+    pending.push(node.low)
+    pending.push(node.high)
+  }
+
+  live
+}
+
+// Nodes never move, so the numbers that callers have stay valid.
+fn Pool.sweep(edit self, capacity: Size) {
+  @buckets.fill(empty)
+  @buckets.grow_to(capacity, empty)
+  @first_free = empty
+  for at in reverse 2..@nodes.size {
+    edit node = @nodes[at]
+    if node.next == marked {
+      edit head = @buckets[slot_of(node.level, node.low, node.high, capacity)]
+      node.next = head
+      head = Bdd(at)
+    } else {
+      node.level = free_level
+      node.next = @first_free
+      @first_free = Bdd(at)
+    }
+  }
+}
