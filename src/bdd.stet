@@ -8,6 +8,8 @@
 // Each public operation holds its result, on a stack, so a diagram is valid until `release` drops
 // it.
 
+part bdd_logic
+
 import hint
 
 pub type Bdd = u32
@@ -17,7 +19,6 @@ pub const empty: Bdd = 0
 pub const full: Bdd = 1
 
 const leaf_level: Level = 0xffff_ffff
-const free_level: Level = 0xffff_fffe
 const marked: Bdd = 0xffff_ffff
 const initial_capacity = 1 << 12
 
@@ -30,10 +31,14 @@ pub data PoolFull {}
 // `next` links the nodes of a hash bucket, or the free ones. A chain ends at `empty`.
 data Node { level: Level, low: Bdd, high: Bdd, next: Bdd }
 
+// A remembered result of the operation that `tag` names. No operation has the tag 0.
+data Memo { tag: u32 = 0, a: Bdd = empty, b: Bdd = empty, result: Bdd = empty }
+
 pub type Pool {
   max_nodes: MaxNodes,
   nodes: List<Node>,
   buckets: List<Bdd>,  // There's one for each node that fits before the next collection.
+  memos: List<Memo>,   // A new one replaces whatever has its slot.
   first_free: Bdd = empty,
   held: List<Bdd> = [],
   pub readonly collections: Int = 0,
@@ -45,6 +50,7 @@ pub fn Pool.new(max_nodes: MaxNodes) -> Pool {
     max_nodes,
     nodes: [leaf, leaf],
     buckets: List.filled(min(initial_capacity, max_nodes), empty),
+    memos: List.filled(initial_capacity, Memo {}),
   }
 }
 
@@ -53,7 +59,7 @@ pub fn Pool.peak_nodes(self) -> Size { @nodes.size }
 
 // Returns the set of assignments in which this bit is 1.
 pub fn Pool.bit(edit self, level: Level) -> Bdd {
-  require level < free_level
+  require level < leaf_level
 
   @hold(@make(level, empty, full))
 }
@@ -88,6 +94,23 @@ inline fn Pool.hold(edit self, set: Bdd) -> Bdd {
 inline fn slot_of(tag: u32, a: Bdd, b: Bdd, size: Size) -> Int {
   key = ((u64(a) << 32) | u64(b)) +% u64(tag) *% 0xd6e8_feb8_6659_fd93
   Int(((key ^ (key >> 29)) *% 0x9e37_79b9_7f4a_7c15).mul_high(u64(size)))
+}
+
+inline fn Pool.recall(self, tag: u32, a: Bdd, b: Bdd) -> Bdd? {
+  memo = @memos[slot_of(tag, a, b, @memos.size)]
+  if memo.a == a and memo.b == b and memo.tag == tag { memo.result } else { none }
+}
+
+inline fn Pool.remember(edit self, tag: u32, a: Bdd, b: Bdd, answer: Bdd) -> Bdd {
+  @memos[slot_of(tag, a, b, @memos.size)] = Memo { tag, a, b, result: answer }
+  answer
+}
+
+// Returns what's left of a set when the bit at `level` is 0, and when it's 1. The set mustn't test
+// any earlier level.
+inline fn Pool.branches(self, set: Bdd, level: Level) -> (Bdd, Bdd) {
+  node = @nodes[set]
+  if node.level == level { (node.low, node.high) } else { (set, set) }
 }
 
 // Finds or adds a node. Its children needn't be held, and it isn't held itself.
@@ -132,6 +155,7 @@ fn Pool.make_room(edit self, low: Bdd, high: Bdd) {
     @buckets.size
   }
 
+  @forget_garbage(capacity)
   @sweep(capacity)
 
   // With less room than this, nearly all of the time would go to collecting.
@@ -153,6 +177,22 @@ fn Pool.mark_live(edit self, also_live: [Bdd]) -> Int {
   live
 }
 
+// Drops the memos that name an unmarked node, since its number is about to be reused.
+fn Pool.forget_garbage(edit self, capacity: Size) {
+  for edit memo in @memos {
+    if [memo.a, memo.b, memo.result].any(at => at > full and @nodes[at].next != marked) {
+      memo = Memo {}
+    }
+  }
+
+  if capacity <= @memos.size { return }
+
+  smaller = replace(edit @memos, List.filled(capacity, Memo {}))
+  for memo in smaller {
+    if memo.tag != 0 { _ = @remember(memo.tag, memo.a, memo.b, memo.result) }
+  }
+}
+
 // Nodes never move, so the numbers that callers have stay valid.
 fn Pool.sweep(edit self, capacity: Size) {
   @buckets.fill(empty)
@@ -165,7 +205,6 @@ fn Pool.sweep(edit self, capacity: Size) {
       node.next = head
       head = Bdd(at)
     } else {
-      node.level = free_level
       node.next = @first_free
       @first_free = Bdd(at)
     }

@@ -1,0 +1,92 @@
+// The operations of logic, and counting.
+part of bdd
+
+import big { Nat }
+
+table Operation | tag: u32 {
+  union         | 1
+  intersection  | 2
+  difference    | 3
+  exclusive_or  | 4
+}
+
+pub fn Pool.union(edit self, a: Bdd, b: Bdd) -> Bdd { @hold(@apply(:union, a, b)) }
+pub fn Pool.intersection(edit self, a: Bdd, b: Bdd) -> Bdd { @hold(@apply(:intersection, a, b)) }
+pub fn Pool.difference(edit self, a: Bdd, b: Bdd) -> Bdd { @hold(@apply(:difference, a, b)) }
+pub fn Pool.exclusive_or(edit self, a: Bdd, b: Bdd) -> Bdd { @hold(@apply(:exclusive_or, a, b)) }
+pub fn Pool.complement(edit self, set: Bdd) -> Bdd { @difference(full, set) }
+
+// Returns the set that's like `inside` within `test`, and like `outside` elsewhere.
+pub fn Pool.choose(edit self, test: Bdd, inside: Bdd, outside: Bdd) -> Bdd {
+  mark = @mark()
+  chosen = @intersection(test, inside)
+  rest = @difference(outside, test)
+  both = @union(chosen, rest)
+  @release(mark, keeping: [both])
+  both
+}
+
+// Returns the result if it can be told without looking at a node, as it can for any two leaves.
+inline fn shortcut(operation: Operation, a: Bdd, b: Bdd) -> Bdd? {
+  match operation {
+    :union if a == b or a == full or b == empty => a
+    :union if b == full or a == empty => b
+    :intersection if a == b or a == empty or b == full => a
+    :intersection if b == empty or a == full => b
+    :difference if a == b or a == empty or b == full => empty
+    :exclusive_or if a == b => empty
+    :exclusive_or if a == empty => b
+    :difference | :exclusive_or if b == empty => a
+    else => none
+  }
+}
+
+// As with every private operation, the caller holds the operands, and the result isn't held.
+inline fn Pool.apply(edit self, operation: Operation, a: Bdd, b: Bdd) -> Bdd {
+  if shortcut(operation, a, b) is some(answer) { return answer }
+
+  // Ordering the operands lets both orders share a memo.
+  (first, second) = if a > b and operation is not :difference { (b, a) } else { (a, b) }
+  @apply_to_nodes(operation, first, second)
+}
+
+fn Pool.apply_to_nodes(edit self, operation: Operation, a: Bdd, b: Bdd) -> Bdd {
+  if @recall(operation.tag, a, b) is some(answer) { return answer }
+
+  level = min(@nodes[a].level, @nodes[b].level)
+  (a_low, a_high) = @branches(a, level)
+  (b_low, b_high) = @branches(b, level)
+  mark = @mark()
+  low = @hold(@apply(operation, a_low, b_low))
+  high = @apply(operation, a_high, b_high)
+  @release(mark)
+  @remember(operation.tag, a, b, @make(level, low, high))
+}
+
+// Counts the assignments in a set, to the bits at the levels from 0 up to `level_count`.
+pub fn Pool.count(self, set: Bdd, level_count: Level) -> Nat {
+  var known = Map<Bdd, Nat>()
+  known[empty] = Nat.zero()
+  known[full] = Nat.from_u64(1)
+  @count_from(0, set, level_count, edit known)
+}
+
+// `known` has the count of each node that's been seen, for the levels from its own onward.
+fn Pool.count_from(
+  self,
+  from: Level,
+  set: Bdd,
+  level_count: Level,
+  edit known: Map<Bdd, Nat>,
+) -> Nat {
+  node = @nodes[set]
+  level = if set > full { node.level } else { level_count }
+  if not known.has(set) {
+    low = @count_from(level + 1, node.low, level_count, edit known)
+    high = @count_from(level + 1, node.high, level_count, edit known)
+    known[set] = low.add(high)
+  }
+
+  // Each level that the diagram skips can have either value.
+  (known.get(set) else panic("it was just counted")).shl(level - from)
+}
