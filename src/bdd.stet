@@ -8,7 +8,7 @@
 // Each public operation holds its result, on a stack, so a diagram is valid until `release` drops
 // it.
 
-part bdd_logic
+part bdd_logic, bdd_steps
 
 import hint
 
@@ -41,6 +41,7 @@ pub type Pool {
   memos: List<Memo>,   // A new one replaces whatever has its slot.
   first_free: Bdd = empty,
   held: List<Bdd> = [],
+  next_tag: u32 = first_steps_tag,
   pub readonly collections: Int = 0,
 }
 
