@@ -18,7 +18,13 @@ pub fn next_level(bit: Size) -> Level { Level(2 * bit + 1) }
 pub fn bit_of(level: Level) -> Size { level / 2 }
 
 // The relations that begin at the same bit, which has this level.
-data Group { level: Level, relations: List<Bdd>, forward_tag: u32, backward_tag: u32 }
+data Group {
+  level: Level,
+  relations: List<Bdd>,
+  forward_tag: u32,
+  backward_tag: u32,
+  saturate_tag: u32,
+}
 
 // A choice of relations, grouped in the order of their levels. The caller keeps them held.
 pub type Steps { groups: List<Group> }
@@ -28,7 +34,8 @@ pub fn Pool.steps(edit self, relations: [Bdd]) -> Steps {
   for relation in relations.filter(each => each > full).sorted_by(each => @nodes[each].level) {
     level = @nodes[relation].level & ~1
     if groups.last()?.level != level {
-      groups.push(Group { level, relations: [], forward_tag: @new_tag(), backward_tag: @new_tag() })
+      (forward_tag, backward_tag, saturate_tag) = (@new_tag(), @new_tag(), @new_tag())
+      groups.push(Group { level, relations: [], forward_tag, backward_tag, saturate_tag })
     }
 
     groups[groups.size - 1].relations.push(relation)
@@ -71,6 +78,44 @@ fn Pool.expand_by(edit self, direction: Direction, set: Bdd, groups: [Group]) ->
 
   @release(mark)
   @remember(tag, set, empty, grown)
+}
+
+// Returns every state that any number of steps lead to from the set.
+pub fn Pool.saturate(edit self, set: Bdd, steps: Steps) -> Bdd {
+  @hold(@saturate_by(set, steps.groups))
+}
+
+// Runs the later groups until they find nothing new, each time before it tries the first. The
+// diagrams on the way then stay close to the size of the result, where those of a breadth-first
+// search would also have to tell states apart by their distance.
+fn Pool.saturate_by(edit self, set: Bdd, groups: [Group]) -> Bdd {
+  if set <= full or groups.is_empty() { return set }
+  group = groups[0]
+  if @recall(group.saturate_tag, set, empty) is some(answer) { return answer }
+
+  node = @nodes[set]
+  mark = @mark()
+  var grown = set
+  if node.level < group.level {
+    low = @hold(@saturate_by(node.low, groups))
+    high = @saturate_by(node.high, groups)
+    grown = @make(node.level, low, high)
+  } else {
+    loop {
+      settled = @hold(@saturate_by(grown, groups[1..]))
+      grown = settled
+      for relation in group.relations {
+        grown = @add_image(:forward, grown, grown, relation)
+        @release(mark, keeping: [settled, grown])
+      }
+
+      if grown == settled { break }
+    }
+  }
+
+  @release(mark)
+  _ = @remember(group.saturate_tag, grown, empty, grown)
+  @remember(group.saturate_tag, set, empty, grown)
 }
 
 // Returns the union of `known` with the image of `set`. It holds its result.

@@ -68,3 +68,15 @@ test "a set advances as its states do" (direction: Direction, moves: List<Move>,
     expect set == pool.of_states(states)
   }
 }
+
+test "saturation finds what repeated steps do" (moves: List<Move>, seed: u8) {
+  var pool = Pool(150 + 10 * moves.size), states = Set.of([Int(seed % 64)]), size = 0
+  steps = pool.steps(moves.map(move => pool.relation(move)))
+  saturated = pool.saturate(pool.of_states(states), steps)
+  while states.size > size {
+    size = states.size
+    states = plain_expand(:forward, states, moves)
+  }
+
+  expect saturated == pool.of_states(states)
+}
