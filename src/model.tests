@@ -1,0 +1,212 @@
+// A slow, plain version of the whole checker, written from README.md. It makes up a story, writes
+// it as text, and tries every playthrough one state at a time. It uses none of the program's code.
+import random { Rng }
+
+data Counter { low: Int, high: Int }
+
+// A state has the flags f0, f1 and so on, and then the counters c0, c1 and so on.
+type Test =
+  | flag(Int)
+  | below(Int, Int)
+  | same(Int, Int)
+  | no(Test)
+  | both(Test, Test)
+  | either(Test, Test)
+
+type Change = set(Int) | clear(Int) | add(Int, Int) | assign(Int, Int)
+data Scene { test: Test, has_ola: Bool, changes: List<(Change, Test?)> }
+
+type Rule =
+  | never_true(Test)
+  | always_true(Test)
+  | silent(Test)
+  | unplayed(Int, Test)
+  | in_range(Int)
+
+type Ending = next(List<Int>) | overflow(Int)
+
+pub type Model {
+  flags: Int,
+  counters: List<Counter>,
+  start: List<Int>,
+  scenes: List<Scene>,
+  rules: List<Rule>,
+}
+
+// The shortest sequence that breaks each claim, and the first of those in the order of the scenes.
+pub data Answer { states: Int, sequences: List<List<Int>?> }
+
+pub fn Model.new(seed: u32) -> Model {
+  var rng = random.new(seed)
+  flags = 1 + rng.below(7)
+  counters = List.filled_by(1 + rng.below(3), _ => {
+    low = rng.below(5) - 2
+    Counter { low, high: low + rng.below(6) }
+  })
+
+  start = List.filled_by(flags, _ => Int(rng.below(4) == 0))
+    + counters.map(counter => counter.low + rng.below(counter.high - counter.low + 1))
+  var model = Model { flags, counters, start, scenes: [], rules: [] }
+  for _ in 0..1 + rng.below(16) { model.scenes.push(model.any_scene(edit rng)) }
+  for _ in 0..2 {
+    narrow: Test =
+      :both(model.any_test(edit rng), :both(model.any_test(edit rng), model.any_test(edit rng)))
+    model.rules.push(:never_true(narrow))
+    model.rules.push(:always_true(model.any_test(edit rng)))
+    model.rules.push(:silent(narrow))
+    model.rules.push(:unplayed(rng.below(model.scenes.size), model.any_test(edit rng)))
+  }
+
+  for counter in flags..start.size { model.rules.push(:in_range(counter)) }
+  model
+}
+
+fn Model.any_counter(self, edit rng: Rng) -> Int { @flags + rng.below(@counters.size) }
+
+fn Model.any_test(self, edit rng: Rng) -> Test {
+  match rng.below(12) {
+    0..=3 => :flag(rng.below(@flags))
+    4 | 5 => :below(@any_counter(edit rng), rng.below(7) - 1)
+    6 => :same(@any_counter(edit rng), @any_counter(edit rng))
+    7..=9 => :no(@any_test(edit rng))
+    10 => :both(@any_test(edit rng), @any_test(edit rng))
+    else => :either(@any_test(edit rng), @any_test(edit rng))
+  }
+}
+
+fn Model.any_scene(self, edit rng: Rng) -> Scene {
+  var changes = List<(Change, Test?)>()
+  for _ in 0..rng.below(4) {
+    change: Change = match rng.below(9) {
+      0..=3 => :set(rng.below(@flags))
+      4 => :clear(rng.below(@flags))
+      5..=7 => :add(@any_counter(edit rng), rng.below(4) - 1)
+      else => :assign(@any_counter(edit rng), @any_counter(edit rng))
+    }
+
+    changes.push((change, if rng.below(4) == 0 { @any_test(edit rng) } else { none }))
+  }
+
+  Scene { test: @any_test(edit rng), has_ola: rng.below(3) == 0, changes }
+}
+
+fn Model.name(self, at: Int) -> Text {
+  if at < @flags { "f{at}" } else { "c{at - @flags}" }
+}
+
+fn Model.show(self, test: Test) -> Text {
+  match test {
+    :flag(at) => @name(at)
+    :below(at, limit) => "{@name(at)} < {limit}"
+    :same(a, b) => "{@name(a)} == {@name(b)}"
+    :no(inner) => "not {@show(inner)}"
+    :both(a, b) => "({@show(a)} and {@show(b)})"
+    :either(a, b) => "({@show(a)} or {@show(b)})"
+  }
+}
+
+// The seed decides the order in which the flags are declared, and nothing else.
+pub fn Model.text(self, shuffle_seed: u32 = 0) -> Text {
+  var lines = List.filled_by(@flags, at => "flag f{at} = {@start[at] == 1}")
+  var rng = random.new(shuffle_seed)
+  rng.shuffle(edit lines)
+  for at, counter in @counters {
+    lines.push("counter c{at} {counter.low}..{counter.high} = {@start[@flags + at]}")
+  }
+
+  lines.push("character ola")
+  for at, scene in @scenes {
+    lines.push("scene s{at}\n  when {@show(scene.test)}")
+    if scene.has_ola { lines.push("  speaks ola") }
+    for (change, test) in scene.changes {
+      effect = match change {
+        :set(flag) => "set {@name(flag)}"
+        :clear(flag) => "clear {@name(flag)}"
+        :add(counter, amount) => "{@name(counter)} += {amount}"
+        :assign(to, from) => "{@name(to)} = {@name(from)}"
+      }
+
+      lines.push(if test is some(needed) { "  {effect} if {@show(needed)}" } else { "  {effect}" })
+    }
+  }
+
+  for at, rule in @rules {
+    words = match rule {
+      :never_true(test) => "never {@show(test)}"
+      :always_true(test) => "always {@show(test)}"
+      :silent(test) => "never ola speaks when {@show(test)}"
+      :unplayed(scene, test) => "never s{scene} plays when {@show(test)}"
+      :in_range(_) => continue
+    }
+
+    lines.push("claim \"rule {at}\": {words}")
+  }
+
+  lines.join("\n")
+}
+
+fn passes(test: Test, state: [Int]) -> Bool {
+  match test {
+    :flag(at) => state[at] == 1
+    :below(at, limit) => state[at] < limit
+    :same(a, b) => state[a] == state[b]
+    :no(inner) => not passes(inner, state)
+    :both(a, b) => passes(a, state) and passes(b, state)
+    :either(a, b) => passes(a, state) or passes(b, state)
+  }
+}
+
+fn Model.ending(self, scene: Scene, before: [Int]) -> Ending {
+  var state = copy before
+  for (change, test) in scene.changes {
+    if test is some(needed) and not passes(needed, state) { continue }
+    match change {
+      :set(flag) => state[flag] = 1
+      :clear(flag) => state[flag] = 0
+      :add(counter, amount) => state[counter] += amount
+      :assign(to, from) => state[to] = state[from]
+    }
+
+    for at, counter in @counters {
+      if not counter.low <= state[@flags + at] <= counter.high { return :overflow(@flags + at) }
+    }
+  }
+
+  :next(state)
+}
+
+// Breadth-first search visits sequences from the shortest, and in the order of their scenes.
+pub fn Model.answer(self) -> Answer {
+  var sequences: List<List<Int>?> = @rules.map(_ => none)
+  var seen = Set.of([@start]), queue = Deque<(List<Int>, List<Int>)>()
+  queue.push_back((@start, []))
+  while queue.pop_front() is some((state, path)) {
+    for at, rule in @rules {
+      is_broken = (rule is :never_true(test) and passes(test, state))
+        or (rule is :always_true(wanted) and not passes(wanted, state))
+      if is_broken and sequences[at] is none { sequences[at] = path }
+    }
+
+    for id, scene in @scenes {
+      if not passes(scene.test, state) { continue }
+      ending = @ending(scene, state)
+      for at, rule in @rules {
+        is_broken = match rule {
+          :silent(test) => scene.has_ola and passes(test, state)
+          :unplayed(banned, test) => banned == id and passes(test, state)
+          :in_range(counter) => ending == :overflow(counter)
+          :never_true(_) | :always_true(_) => false
+        }
+
+        if is_broken and sequences[at] is none { sequences[at] = path + [id] }
+      }
+
+      if ending is :next(after) and not seen.has(after) {
+        seen.add(after)
+        queue.push_back((after, path + [id]))
+      }
+    }
+  }
+
+  Answer { states: seen.size, sequences }
+}
