@@ -1,0 +1,57 @@
+import random
+import ./model { Answer, Model }
+import ./parse
+
+fn check_shuffled(model: Model, seed: u32, max_nodes: MaxNodes) -> Findings {
+  story = parse.parse(model.text())
+  var order: List<VariableId> = List.filled_by(story.variables.size, id => id)
+  var rng = random.new(seed)
+  rng.shuffle(edit order)
+  check(story, order, max_nodes)
+}
+
+fn findings_of(answer: Answer) -> Findings {
+  Findings {
+    state_count: Nat.from_u64(u64(answer.states)),
+    verdicts: answer.sequences.map(found => match found {
+      some(sequence) => Verdict.broken(sequence.map(id => SceneId(id)))
+      none => Verdict.holds
+    }),
+  }
+}
+
+test "in any order of the variables, it finds the plain version's sequences" {
+  for seed in 0..300 {
+    model = Model(u32(seed))
+    expect check_shuffled(model, u32(seed), 100_000) == findings_of(model.answer())
+  }
+}
+
+// Pools just large enough for a story collect garbage all the time, in every operation.
+test "a small pool may give no answer, but never a wrong one" {
+  var seen = Set<Text>()
+  for seed in 0..60 {
+    model = Model(u32(seed))
+    expected = findings_of(model.answer())
+    var max_nodes = 2
+    loop {
+      actual = check_shuffled(model, u32(seed), max_nodes)
+      if actual == expected { break }
+      expect actual.state_count is none or actual.state_count == expected.state_count
+      for at, verdict in actual.verdicts {
+        match verdict {
+          :undecided => seen.add(if actual.state_count is none { "unexplored" } else { "unjudged" })
+          :broken_untraced => {
+            expect expected.verdicts[at] is :broken(_)
+            seen.add("untraced")
+          }
+          :holds | :broken(_) => expect verdict == expected.verdicts[at]
+        }
+      }
+
+      max_nodes += 1 + max_nodes / 8
+    }
+  }
+
+  expect seen == Set.of(["unexplored", "unjudged", "untraced"])
+}
