@@ -1,0 +1,96 @@
+// Words the findings for a writer.
+import printf
+import unicode
+import ./play { State }
+import ./story { SceneId, Story }
+import ./verdicts { Findings, Verdict }
+
+const indent = "           "
+
+fn is_broken(verdict: Verdict) -> Bool { verdict is :broken(_) | :broken_untraced }
+
+table label(verdict: Verdict) -> Str {
+  :holds                         => "holds"
+  :broken(_) or :broken_untraced => "BROKEN"
+  :undecided                     => "UNDECIDED"
+}
+
+pub fn exit_code(findings: Findings) -> u8 {
+  claim (result == 0)
+    == (findings.state_count is not none
+      and every verdict in findings.verdicts { verdict is :holds })
+
+  if findings.verdicts.any(is_broken) { return 1 }
+  if findings.verdicts.has(:undecided) or findings.state_count is none { 3 } else { 0 }
+}
+
+pub fn render(story: Story, findings: Findings) -> Text {
+  var out = ""
+  for at, verdict in findings.verdicts {
+    title = printf.replace_control_chars(story.claims[at].title)
+    out.add("{label(verdict).pad_end(9)}  {title} (line {story.claims[at].line})\n")
+    if verdict is :broken(sequence) { add_sequence(edit out, story, sequence) }
+    if verdict is :broken_untraced { out.add("{indent}no room to find a shortest sequence\n") }
+  }
+
+  if not out.is_empty() { out.add("\n") }
+  add_summary(edit out, findings)
+  out
+}
+
+fn add_sequence(edit out: Text, story: Story, sequence: [SceneId]) {
+  if sequence.is_empty() { out.add("{indent}a new game already breaks it\n") }
+
+  name_width = sequence.map(id => unicode.display_width(story.scenes[id].name)).max() else 0
+  var state = play.new_game(story)
+  for at, id in sequence {
+    scene = story.scenes[id]
+    var changes = ""
+    match play.play(story, scene, state) {
+      :played(next) => {
+        changes = describe_changes(story, state, next)
+        state = next
+      }
+      :overflowed(counter) => changes = "{story.variables[counter].name} leaves its range"
+      :closed => panic("a sequence is replayed before it's reported")
+    }
+
+    number = "{at + 1}".pad_start("{sequence.size}".size)
+    gap = " ".repeat(name_width - unicode.display_width(scene.name))
+    out.add("{indent}{number}. {scene.name}{gap}  {changes}".trim_end())
+    out.add("\n")
+  }
+}
+
+// The changes are sorted by name, so that they don't depend on the order of the declarations.
+fn describe_changes(story: Story, before: State, after: State) -> Text {
+  var changes = List<(Str, Text)>()
+  for id, variable in story.variables {
+    if before[id] == after[id] { continue }
+    changes.push(
+      (
+        variable.name,
+        match variable.kind {
+          :flag => if after[id] == 1 { "set {variable.name}" } else { "clear {variable.name}" }
+          :counter => "{variable.name} = {after[id]}"
+        },
+      )
+    )
+  }
+
+  changes.sorted().map(((_, change)) => change).join(", ")
+}
+
+fn add_summary(edit out: Text, findings: Findings) {
+  count = findings.state_count.map(states => states.decimal().with_commas()) else "unknown"
+  out.add("Reachable states: {count}\n")
+
+  passed = findings.verdicts.count(verdict => verdict is :holds)
+  broken = findings.verdicts.count(is_broken)
+  undecided = findings.verdicts.count(verdict => verdict is :undecided)
+  out.add("Claims: {passed} passed, {broken} broken, {undecided} undecided\n")
+
+  if findings.state_count is none or undecided > 0 or findings.verdicts.has(:broken_untraced) {
+    out.add("The node pool filled up. Try a larger --max-nodes.\n")
+  }
+}
