@@ -43,6 +43,7 @@ pub type Pool {
   held: List<Bdd> = [],
   next_tag: u32 = first_steps_tag,
   pub readonly collections: Int = 0,
+  pub readonly work: Int = 0,  // how many results have been worked out, and not recalled
 }
 
 pub fn Pool.new(max_nodes: MaxNodes) -> Pool {
@@ -103,6 +104,7 @@ inline fn Pool.recall(self, tag: u32, a: Bdd, b: Bdd) -> Bdd? {
 }
 
 inline fn Pool.remember(edit self, tag: u32, a: Bdd, b: Bdd, answer: Bdd) -> Bdd {
+  @work += 1
   @memos[slot_of(tag, a, b, @memos.size)] = Memo { tag, a, b, result: answer }
   answer
 }
@@ -190,7 +192,7 @@ fn Pool.forget_garbage(edit self, capacity: Size) {
 
   smaller = replace(edit @memos, List.filled(capacity, Memo {}))
   for memo in smaller {
-    if memo.tag != 0 { _ = @remember(memo.tag, memo.a, memo.b, memo.result) }
+    if memo.tag != 0 { @memos[slot_of(memo.tag, memo.a, memo.b, capacity)] = memo }
   }
 }
 

@@ -1,6 +1,6 @@
 // The states that a story can reach, and the shortest ways to them.
 import big { Nat }
-import ./bdd { Bdd, Mark, MaxNodes, Pool, Steps, empty }
+import ./bdd { Bdd, Direction, Mark, MaxNodes, Pool, Steps, empty, full }
 import ./encode { EncodedScene }
 import ./layout { Layout }
 import ./play { State }
@@ -12,6 +12,7 @@ pub type Space {
   layout: Layout,
   scenes: List<EncodedScene>,
   steps: Steps,
+  start: Bdd,
   reachable: Bdd,
   explored: Mark,
 }
@@ -29,7 +30,7 @@ pub fn explore(story: Story, order: [VariableId], max_nodes: MaxNodes) -> Space 
   if not is_complete(edit pool, reachable, start, steps) { panic("saturation missed a state") }
 
   explored = pool.mark()
-  Space { pool, layout, scenes, steps, reachable, explored }
+  Space { pool, layout, scenes, steps, start, reachable, explored }
 }
 
 // A set that has the new game, and that no scene leads out of, has every reachable state.
@@ -52,7 +53,7 @@ pub fn Space.can_reach(edit self, forbids: Forbidden) -> Bool {
 // the shortest it prefers earlier scenes, so the answer doesn't depend on the order of the bits.
 pub fn Space.shortest_sequence(edit self, story: Story, forbids: Forbidden) -> List<SceneId> {
   var state = play.new_game(story), sequence = List<SceneId>()
-  for closer in reverse @rings(@forbidden_states(forbids), state) {
+  for closer in reverse @waypoints(@forbidden_states(forbids), @steps) {
     (scene, next) = @step_into(story, state, closer)
     sequence.push(scene)
     state = next
@@ -67,29 +68,50 @@ pub fn Space.shortest_sequence(edit self, story: Story, forbids: Forbidden) -> L
   sequence
 }
 
-// Item n has the states that are at most n scenes from the target. The list stops just short of
-// the new game. Searching backward leaves free whatever has no bearing on the target, where a
-// search from the new game would have to count the scenes of every side quest.
-fn Space.rings(edit self, target: Bdd, new_game: State) -> List<Bdd> {
-  var rings = List<Bdd>(), ring = target
-  while not @has(ring, new_game) {
-    rings.push(ring)
-    mark = @pool.mark()
-    wider = @pool.intersection(@pool.expand(:backward, ring, @steps), @reachable)
-    if wider == ring { panic("a reachable state has a way back to the new game") }
-    @pool.release(mark, keeping: [wider])
-    ring = wider
+// Returns a set for each scene of a shortest way from the new game to the target, from the last.
+// Item n has only states that are at most n scenes from the target, and all of those that are on a
+// shortest way.
+//
+// A search from the new game has to count the scenes of every side quest, and one from the target
+// has to weigh every way to get there. Either can be far slower, so they share the work equally.
+fn Space.waypoints(edit self, target: Bdd, steps: Steps) -> List<Bdd> {
+  var ahead = Rings { inner: [], outer: @start }, behind = Rings { inner: [], outer: target }
+  while @pool.intersection(ahead.outer, behind.outer) == empty {
+    if ahead.work <= behind.work {
+      ahead.widen(edit @pool, :forward, steps, full)
+    } else {
+      behind.widen(edit @pool, :backward, steps, @reachable)
+    }
   }
 
-  rings
+  // The two have met. The rest of the way back stays within the new game's rings.
+  behind.outer = @pool.intersection(ahead.outer, behind.outer)
+  for ring in reverse ahead.inner { behind.widen(edit @pool, :backward, steps, ring) }
+  behind.inner
 }
 
-fn Space.step_into(self, story: Story, state: State, ring: Bdd) -> (SceneId, State) {
-  for id, scene in story.scenes {
-    if play.play(story, scene, state) is :played(next) and @has(ring, next) { return (id, next) }
+// The sets that a breadth-first search has had after each step, and the work that they took.
+type Rings { inner: List<Bdd>, outer: Bdd, work: Int = 0 }
+
+fn Rings.widen(edit self, edit pool: Pool, direction: Direction, steps: Steps, within: Bdd) {
+  (mark, work_before) = (pool.mark(), pool.work)
+  wider = pool.intersection(pool.expand(direction, @outer, steps), within)
+  if wider == @outer {
+    panic("a search for a reachable state finds new states until it ends")
   }
 
-  panic("each ring is one scene from the next")
+  pool.release(mark, keeping: [wider])
+  @inner.push(@outer)
+  @outer = wider
+  @work += pool.work - work_before
+}
+
+fn Space.step_into(self, story: Story, state: State, closer: Bdd) -> (SceneId, State) {
+  for id, scene in story.scenes {
+    if play.play(story, scene, state) is :played(next) and @has(closer, next) { return (id, next) }
+  }
+
+  panic("each waypoint is one scene from the next")
 }
 
 fn Space.has(self, set: Bdd, state: State) -> Bool {
