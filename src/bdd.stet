@@ -37,7 +37,7 @@ data Memo { tag: u32 = 0, a: Bdd = empty, b: Bdd = empty, result: Bdd = empty }
 pub type Pool {
   max_nodes: MaxNodes,
   nodes: List<Node>,
-  buckets: List<Bdd>,  // There's one for each node that fits before the next collection.
+  buckets: List<Bdd>,  // There's one for each node that fits before the pool has to make room.
   memos: List<Memo>,   // A new one replaces whatever has its slot.
   first_free: Bdd = empty,
   held: List<Bdd> = [],
@@ -146,23 +146,35 @@ inline fn Pool.make(edit self, level: Level, low: Bdd, high: Bdd) -> Bdd {
   at
 }
 
-// Collects garbage, and doubles the pool if much of it is in use and the bound allows.
+// Garbage is left alone until the pool is at its bound, since memos often bring it back into use.
 fn Pool.make_room(edit self, low: Bdd, high: Bdd) {
   hint.no_inline()
 
+  if @buckets.size < @max_nodes { return @grow(min(2 * @buckets.size, @max_nodes)) }
+
   @collections += 1
   live = @mark_live([low, high])
-  capacity = if live > @buckets.size / 4 {
-    min(2 * @buckets.size, @max_nodes)
-  } else {
-    @buckets.size
-  }
-
-  @forget_garbage(capacity)
-  @sweep(capacity)
+  @forget_garbage()
+  @sweep()
 
   // With less room than this, nearly all of the time would go to collecting.
-  if capacity - live <= capacity / 16 { fail PoolFull {} }
+  if @max_nodes - live <= @max_nodes / 16 { fail PoolFull {} }
+}
+
+// No node is free yet, because nothing has been collected.
+fn Pool.grow(edit self, capacity: Size) {
+  @buckets = List.filled(capacity, empty)
+  for at in 2..@nodes.size { @link(Bdd(at)) }
+
+  smaller = replace(edit @memos, List.filled(capacity, Memo {}))
+  for memo in smaller {
+    if memo.tag != 0 { @memos[slot_of(memo.tag, memo.a, memo.b, capacity)] = memo }
+  }
+}
+
+inline fn Pool.link(edit self, at: Bdd) {
+  edit node = @nodes[at]
+  node.next = replace(edit @buckets[slot_of(node.level, node.low, node.high, @buckets.size)], at)
 }
 
 // Marks the nodes in use by overwriting `next`, which `sweep` rebuilds. Returns how many there are.
@@ -181,35 +193,23 @@ fn Pool.mark_live(edit self, also_live: [Bdd]) -> Int {
 }
 
 // Drops the memos that name an unmarked node, since its number is about to be reused.
-fn Pool.forget_garbage(edit self, capacity: Size) {
+fn Pool.forget_garbage(edit self) {
   for edit memo in @memos {
     if [memo.a, memo.b, memo.result].any(at => at > full and @nodes[at].next != marked) {
       memo = Memo {}
     }
   }
-
-  if capacity <= @memos.size { return }
-
-  smaller = replace(edit @memos, List.filled(capacity, Memo {}))
-  for memo in smaller {
-    if memo.tag != 0 { @memos[slot_of(memo.tag, memo.a, memo.b, capacity)] = memo }
-  }
 }
 
 // Nodes never move, so the numbers that callers have stay valid.
-fn Pool.sweep(edit self, capacity: Size) {
+fn Pool.sweep(edit self) {
   @buckets.fill(empty)
-  @buckets.grow_to(capacity, empty)
   @first_free = empty
   for at in reverse 2..@nodes.size {
-    edit node = @nodes[at]
-    if node.next == marked {
-      edit head = @buckets[slot_of(node.level, node.low, node.high, capacity)]
-      node.next = head
-      head = Bdd(at)
+    if @nodes[at].next == marked {
+      @link(Bdd(at))
     } else {
-      node.next = @first_free
-      @first_free = Bdd(at)
+      @nodes[at].next = replace(edit @first_free, Bdd(at))
     }
   }
 }
