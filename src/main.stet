@@ -5,9 +5,9 @@ import cli
 import io
 import system
 import ./bdd { MaxNodes }
+import ./order { Ordering }
 import ./parse
 import ./report
-import ./story { VariableId }
 import ./verdicts
 
 // Checks a story's continuity claims in every state that it can reach, and prints a shortest
@@ -15,9 +15,12 @@ import ./verdicts
 data Options {
   story: cli.FileOrDash,
   max_nodes: MaxNodes = 16_000_000,  // the bound on the node pool, at 36 bytes a node
+  order: Ordering = :auto,           // how to order the flags and counters in the diagrams
 }
 
-Options is cli.Cli { story as "STORY", max_nodes as "--max-nodes N" }
+Options is cli.Cli {
+  story as "STORY", max_nodes as "--max-nodes N", order as "--order"
+}
 
 const bad_input: u8 = 2
 const output_lost: u8 = 4
@@ -33,8 +36,7 @@ fn main() -> u8 {
     return io.report(bad_input, "{message}")
   }
 
-  order: List<VariableId> = List.filled_by(story.variables.size, id => id)
-  findings = verdicts.check(story, order, options.max_nodes)
+  findings = verdicts.check(story, options.order.of(story), options.max_nodes)
   io.write_stdout(report.render(story, findings)) catch e {
     return io.report(output_lost, "every-state: the report is incomplete: {e}")
   }

@@ -1,5 +1,6 @@
 // These tests run the real main on a simulated machine.
 import server/scenarios { CommandResult, run_command, start_command }
+import ./model { Model }
 
 const ferry: [u8] = embed "../examples/ferry.story"
 
@@ -86,5 +87,14 @@ test "a report that can't be written ends with 4" with scenarios {
     process = start_command("ferry.story")
     process.close_output()
     expect process.wait_for_exit(1m) == 4
+  })
+}
+
+test "reordering the flags changes nothing in the report" (seed: u32, shuffle: u32) with scenarios {
+  model = Model(seed)
+  with_tool(() => {
+    expected = run_command("-", input: model.text())
+    expect expected.exit_code <= 1 and expected.stderr == ""
+    expect run_command("- --order declared", input: model.text(shuffle)) == expected
   })
 }

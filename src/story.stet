@@ -51,3 +51,28 @@ pub type Forbidden =
 pub fn no_condition() -> Condition { :all_of([]) }
 
 pub fn Variable.allows(self, value: Int) -> Bool { @low <= value <= @high }
+
+fn variables_in(sum: Sum) -> List<VariableId> {
+  sum.filter_map(term => if term is :plus(variable) | :minus(variable) { variable } else { none })
+}
+
+// Returns the variables that a condition reads, in the order they're written, with any repeats.
+pub fn Condition.variables(self) -> List<VariableId> {
+  match self {
+    :is_set(flag) => [flag]
+    :compare(left, _, right) => variables_in(left) + variables_in(right)
+    :opposite(inner) => inner.variables()
+    :all_of(parts) | :any_of(parts) => parts.flat_map(part => part.variables())
+  }
+}
+
+// Returns each variable that a scene reads or changes, once.
+pub fn Scene.variables(self) -> List<VariableId> {
+  var found = Set.of(@condition.variables())
+  for effect in @effects {
+    found.add(effect.variable)
+    found.extend(variables_in(effect.value) + effect.condition.variables())
+  }
+
+  found.keys()
+}

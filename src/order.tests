@@ -1,0 +1,31 @@
+import ./model { Model }
+import ./parse
+import ./verdicts
+
+fn names_in_order(text: Str) -> List<Text> {
+  story = parse.parse(text)
+  by_scenes(story).map(id => story.variables[id].name)
+}
+
+test "every variable gets one place, however the flags are declared" (seed: u32, shuffle: u32) {
+  model = Model(seed)
+  story = parse.parse(model.text())
+  expect by_scenes(story).sorted() == declared(story)
+  expect names_in_order(model.text(shuffle)) == names_in_order(model.text())
+}
+
+test "flags that go together are placed together, even if a finale has them all" {
+  ids = List.filled_by(24, n => n)
+  text = ids.map(n => "flag a{n}\n").join("")
+    + ids.map(n => "flag b{n}\nscene s{n}\nset a{n}, b{n}\n").join("")
+    + "scene finale\n"
+    + ids.map(n => "when b{n}\n").join("")
+  story = parse.parse(text)
+  expect verdicts.check(story, by_scenes(story), 2000).state_count?.to_u64() == u64(1 << 24)
+  expect verdicts.check(story, declared(story), 2000).state_count is none
+}
+
+test "a counter that every quest uses goes near the bottom" {
+  quests = List.filled_by(20, n => "flag a{n}\nscene s{n}\nwhen gold > 0\nset a{n}\n").join("")
+  expect names_in_order("counter gold 0..3\n{quests}").last_items(4).has("gold")
+}
