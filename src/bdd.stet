@@ -20,6 +20,7 @@ pub const full: Bdd = 1
 
 const leaf_level: Level = 0xffff_ffff
 const marked: Bdd = 0xffff_ffff
+const first_free_tag: u32 = 7  // Operation and Direction have the ones below it.
 const initial_capacity = 1 << 12
 
 // The bound counts the two leaves. Nodes are numbered in 32 bits.
@@ -41,7 +42,7 @@ pub type Pool {
   memos: List<Memo>,   // A new one replaces whatever has its slot.
   first_free: Bdd = empty,
   held: List<Bdd> = [],
-  next_tag: u32 = first_steps_tag,
+  next_tag: u32 = first_free_tag,
   pub readonly collections: Int = 0,
   pub readonly work: Int = 0,  // how many results have been worked out, and not recalled
 }
@@ -96,6 +97,12 @@ inline fn Pool.hold(edit self, set: Bdd) -> Bdd {
 inline fn slot_of(tag: u32, a: Bdd, b: Bdd, size: Size) -> Int {
   key = ((u64(a) << 32) | u64(b)) +% u64(tag) *% 0xd6e8_feb8_6659_fd93
   Int(((key ^ (key >> 29)) *% 0x9e37_79b9_7f4a_7c15).mul_high(u64(size)))
+}
+
+// Returns a tag for an operation that depends on more than two diagrams.
+fn Pool.new_tag(edit self) -> u32 {
+  @next_tag += 1
+  @next_tag - 1
 }
 
 inline fn Pool.recall(self, tag: u32, a: Bdd, b: Bdd) -> Bdd? {

@@ -11,8 +11,6 @@ pub table Direction | tag: u32 {
   backward          | 6
 }
 
-const first_steps_tag: u32 = 7
-
 pub fn current_level(bit: Size) -> Level { Level(2 * bit) }
 pub fn next_level(bit: Size) -> Level { Level(2 * bit + 1) }
 pub fn bit_of(level: Level) -> Size { level / 2 }
@@ -42,11 +40,6 @@ pub fn Pool.steps(edit self, relations: [Bdd]) -> Steps {
   }
 
   Steps { groups }
-}
-
-fn Pool.new_tag(edit self) -> u32 {
-  @next_tag += 1
-  @next_tag - 1
 }
 
 // Returns the set along with every state that's one step from it.

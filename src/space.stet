@@ -1,6 +1,6 @@
 // The states that a story can reach, and the shortest ways to them.
 import big { Nat }
-import ./bdd { Bdd, Direction, Mark, MaxNodes, Pool, Steps, empty, full }
+import ./bdd { Bdd, Mark, MaxNodes, Pool, PoolFull, Steps, empty, full }
 import ./encode { EncodedScene }
 import ./layout { Layout }
 import ./play { State }
@@ -46,14 +46,14 @@ pub fn Space.state_count(self) -> Nat {
 
 // Returns whether any playthrough comes to what a claim forbids.
 pub fn Space.can_reach(edit self, forbids: Forbidden) -> Bool {
-  @forbidden_states(forbids) != empty
+  @forbidden_states(forbids, @reachable) != empty
 }
 
 // Returns a shortest sequence that comes to what a claim forbids, which has to be reachable. Among
 // the shortest it prefers earlier scenes, so the answer doesn't depend on the order of the bits.
 pub fn Space.shortest_sequence(edit self, story: Story, forbids: Forbidden) -> List<SceneId> {
   var state = play.new_game(story), sequence = List<SceneId>()
-  for closer in reverse @waypoints(@forbidden_states(forbids), @steps) {
+  for closer in reverse @waypoints(@forbidden_states(forbids, full)) {
     (scene, next) = @step_into(story, state, closer)
     sequence.push(scene)
     state = next
@@ -74,28 +74,41 @@ pub fn Space.shortest_sequence(edit self, story: Story, forbids: Forbidden) -> L
 //
 // A search from the new game has to count the scenes of every side quest, and one from the target
 // has to weigh every way to get there. Either can be far slower, so they share the work equally.
-fn Space.waypoints(edit self, target: Bdd, steps: Steps) -> List<Bdd> {
-  var ahead = Rings { inner: [], outer: @start }, behind = Rings { inner: [], outer: target }
+fn Space.waypoints(edit self, target: Bdd) -> List<Bdd> {
+  var ahead = Rings { outer: @start }, behind = Rings { outer: target }
   while @pool.intersection(ahead.outer, behind.outer) == empty {
     if ahead.work <= behind.work {
-      ahead.widen(edit @pool, :forward, steps, full)
+      ahead.widen(edit @pool, (edit pool, ring) => pool.expand(:forward, ring, @steps))
     } else {
-      behind.widen(edit @pool, :backward, steps, @reachable)
+      behind.widen(edit @pool, (edit pool, ring) => {
+        prune(edit pool, pool.expand(:backward, ring, @steps), @reachable)
+      })
     }
   }
 
   // The two have met. The rest of the way back stays within the new game's rings.
   behind.outer = @pool.intersection(ahead.outer, behind.outer)
-  for ring in reverse ahead.inner { behind.widen(edit @pool, :backward, steps, ring) }
+  for within in reverse ahead.inner {
+    behind.widen(edit @pool, (edit pool, ring) => {
+      pool.intersection(pool.expand(:backward, ring, @steps), within)
+    })
+  }
+
   behind.inner
 }
 
-// The sets that a breadth-first search has had after each step, and the work that they took.
-type Rings { inner: List<Bdd>, outer: Bdd, work: Int = 0 }
+// Drops unreachable states, which would swamp a backward search, as far as the bits that the set
+// already tests can tell. Dropping them all would make it test every side quest's flags too.
+fn prune(edit pool: Pool, set: Bdd, reachable: Bdd) -> Bdd {
+  pool.intersection(set, pool.project(reachable, pool.support(set)))
+}
 
-fn Rings.widen(edit self, edit pool: Pool, direction: Direction, steps: Steps, within: Bdd) {
+// The sets that a breadth-first search has had after each step, and the work that they took.
+type Rings { inner: List<Bdd> = [], outer: Bdd, work: Int = 0 }
+
+fn Rings.widen(edit self, edit pool: Pool, step: fn(edit Pool, Bdd) -> Bdd fails PoolFull) {
   (mark, work_before) = (pool.mark(), pool.work)
-  wider = pool.intersection(pool.expand(direction, @outer, steps), within)
+  wider = step(edit pool, @outer)
   if wider == @outer {
     panic("a search for a reachable state finds new states until it ends")
   }
@@ -119,7 +132,7 @@ fn Space.has(self, set: Bdd, state: State) -> Bool {
 }
 
 // Each question begins here, and drops what the last one held, even if that one filled the pool.
-fn Space.forbidden_states(edit self, forbids: Forbidden) -> Bdd {
+fn Space.forbidden_states(edit self, forbids: Forbidden, within: Bdd) -> Bdd {
   @pool.release(@explored)
-  encode.forbidden_states(edit @pool, @layout, @scenes, forbids, @reachable)
+  encode.forbidden_states(edit @pool, @layout, @scenes, forbids, within)
 }
