@@ -36,7 +36,7 @@ data Node { level: Level, low: Bdd, high: Bdd, next: Bdd }
 data Memo { tag: u32 = 0, a: Bdd = empty, b: Bdd = empty, result: Bdd = empty }
 
 pub type Pool {
-  max_nodes: MaxNodes,
+  pub readonly max_nodes: MaxNodes,
   nodes: List<Node>,
   buckets: List<Bdd>,  // There's one for each node that fits before the pool has to make room.
   memos: List<Memo>,   // A new one replaces whatever has its slot.
@@ -46,8 +46,13 @@ pub type Pool {
   pub readonly collections: Int = 0,
   pub readonly work: Int = 0,  // how many results have been worked out, and not recalled
 }
+  // The pool never has more nodes than its bound.
+  claim 2 <= @nodes.size <= @buckets.size <= @max_nodes
+  claim every method { @max_nodes == old @max_nodes }
 
 pub fn Pool.new(max_nodes: MaxNodes) -> Pool {
+  claim result.max_nodes == max_nodes
+
   leaf = Node { level: leaf_level, low: empty, high: empty, next: empty }
   Pool {
     max_nodes,
@@ -56,9 +61,6 @@ pub fn Pool.new(max_nodes: MaxNodes) -> Pool {
     memos: List.filled(initial_capacity, Memo {}),
   }
 }
-
-// Returns the most nodes that have been in the pool at once.
-pub fn Pool.peak_nodes(self) -> Size { @nodes.size }
 
 // Returns the set of assignments in which this bit is 1.
 pub fn Pool.bit(edit self, level: Level) -> Bdd {
@@ -155,21 +157,24 @@ inline fn Pool.make(edit self, level: Level, low: Bdd, high: Bdd) -> Bdd {
 
 // Garbage is left alone until the pool is at its bound, since memos often bring it back into use.
 fn Pool.make_room(edit self, low: Bdd, high: Bdd) {
+  claim if succeeds { @first_free != empty or @nodes.size < @buckets.size }
+
   hint.no_inline()
 
-  if @buckets.size < @max_nodes { return @grow(min(2 * @buckets.size, @max_nodes)) }
+  if @buckets.size < @max_nodes { return @grow() }
 
   @collections += 1
-  live = @mark_live([low, high])
+  @mark_live([low, high])
   @forget_garbage()
-  @sweep()
+  freed = @sweep()
 
   // With less room than this, nearly all of the time would go to collecting.
-  if @max_nodes - live <= @max_nodes / 16 { fail PoolFull {} }
+  if freed <= @max_nodes / 16 { fail PoolFull {} }
 }
 
 // No node is free yet, because nothing has been collected.
-fn Pool.grow(edit self, capacity: Size) {
+fn Pool.grow(edit self) {
+  capacity = min(2 * @buckets.size, @max_nodes)
   @buckets = List.filled(capacity, empty)
   for at in 2..@nodes.size { @link(Bdd(at)) }
 
@@ -184,19 +189,16 @@ inline fn Pool.link(edit self, at: Bdd) {
   node.next = replace(edit @buckets[slot_of(node.level, node.low, node.high, @buckets.size)], at)
 }
 
-// Marks the nodes in use by overwriting `next`, which `sweep` rebuilds. Returns how many there are.
-fn Pool.mark_live(edit self, also_live: [Bdd]) -> Int {
-  var pending = @held + also_live, live = 2
+// Marks the nodes in use by overwriting `next`, which `sweep` rebuilds.
+fn Pool.mark_live(edit self, also_live: [Bdd]) {
+  var pending = @held + also_live
   while pending.pop() is some(at) {
     edit node = @nodes[at]
     if at <= full or node.next == marked { continue }
     node.next = marked
-    live += 1
     pending.push(node.low)
     pending.push(node.high)
   }
-
-  live
 }
 
 // Drops the memos that name an unmarked node, since its number is about to be reused.
@@ -208,15 +210,21 @@ fn Pool.forget_garbage(edit self) {
   }
 }
 
-// Nodes never move, so the numbers that callers have stay valid.
-fn Pool.sweep(edit self) {
+// Nodes never move, so the numbers that callers have stay valid. Returns how many are free.
+fn Pool.sweep(edit self) -> Int {
+  claim if result > 0 { @first_free != empty }
+
   @buckets.fill(empty)
   @first_free = empty
+  var freed = 0
   for at in reverse 2..@nodes.size {
     if @nodes[at].next == marked {
       @link(Bdd(at))
     } else {
       @nodes[at].next = replace(edit @first_free, Bdd(at))
+      freed += 1
     }
   }
+
+  freed
 }

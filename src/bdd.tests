@@ -37,7 +37,7 @@ test "a held diagram outlives collections, and the rest are reused" {
     pool.release(mark)
   }
 
-  expect pool.collections > 100 and pool.peak_nodes() == 50
+  expect pool.collections > 100 and pool.nodes.size == 50
   expect pool.has_number(kept, 12_345) and pool.only(12_345) == kept
 }
 
@@ -46,7 +46,7 @@ test "the pool grows to its bound and no further, and works again after a releas
   var pool = Pool(max_nodes)
   mark = pool.mark()
   expect pool.hold_every_number() fails PoolFull {}
-  expect pool.peak_nodes() == max_nodes
+  expect pool.nodes.size == max_nodes
 
   pool.release(mark)
   set = pool.only(65_535)

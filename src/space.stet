@@ -8,7 +8,7 @@ import ./story { Forbidden, SceneId, Story, VariableId }
 
 // Only `explore` makes one, so whoever has a Space has every reachable state.
 pub type Space {
-  pub readonly pool: Pool,
+  pool: Pool,
   layout: Layout,
   scenes: List<EncodedScene>,
   steps: Steps,
@@ -19,7 +19,9 @@ pub type Space {
 
 pub fn explore(story: Story, order: [VariableId], max_nodes: MaxNodes) -> Space {
   // The search ends only when one more round of every scene finds no new state.
-  claim if succeeds { is_complete returned true }
+  claim if succeeds {
+    is_complete(_, result.reachable, result.start, result.steps) returned true
+  }
 
   var pool = Pool(max_nodes)
   layout = Layout(story.variables, order)
