@@ -1,3 +1,5 @@
+import random
+
 type Bit = Int where 0 <= it < 6
 
 // If the bit `test` has the value `wanted`, it copies `source` to `target`, perhaps inverted, and
@@ -79,4 +81,45 @@ test "saturation finds what repeated steps do" (moves: List<Move>, seed: u8) {
   }
 
   expect saturated == pool.of_states(states)
+}
+
+fn any_move(edit rng: random.Rng) -> Move {
+  [test, source, target, also] = List.filled_by(4, _ => Bit(rng.below(6))) else panic("it has four")
+  Move { test, wanted: rng.chance(0.5), source, target, inverts: rng.chance(0.5), also }
+}
+
+fn Pool.leave_room_for(edit self, spare: Int) {
+  while @nodes.size < @max_nodes - spare { _ = @make(Level(100 + @nodes.size), empty, full) }
+}
+
+// A diagram that's freed too soon no longer equals the same set when that's built again.
+test "a collection at any point of an operation leaves its result intact" {
+  (operation, collects_again) = (each(0..5), each(false, true))
+  for seed in 0..30 {
+    var rng = random.new(seed), original = Pool(2000)
+    moves = List.filled_by(5, _ => any_move(edit rng))
+    states = Set.of(List.filled_by(6, _ => rng.below(64)))
+    steps = original.steps(moves.map(move => original.relation(move)))
+    set = original.of_states(states)
+    kept = Set.of([0, 3, 4, 5].map(current_level))
+    for spare in 0..200 {
+      var pool = copy original
+      pool.leave_room_for(spare)
+      first = pool.operate(operation, set, steps, kept)
+      if pool.collections == 0 { break }
+      if collects_again { pool.make_room(empty, empty) }
+      pool.memos.fill(Memo {})
+      expect first == pool.operate(operation, set, steps, kept)
+    }
+  }
+}
+
+fn Pool.operate(edit self, operation: Int, set: Bdd, steps: Steps, kept: Set<Level>) -> Bdd {
+  match operation {
+    0 => @expand(:forward, set, steps)
+    1 => @expand(:backward, set, steps)
+    2 => @saturate(set, steps)
+    3 => @union(set, @bit(current_level(4)))
+    else => @project(set, kept)
+  }
 }
