@@ -19,3 +19,21 @@ SPEC.md leaves these open. Each has the answer that the program gives today.
 4. The count of reachable states is exact, however large it is.
 5. Reordering the flags never changes a verdict or the count.
 6. The node pool never grows past its bound, and a small pool never gives a wrong answer.
+
+## Other rules
+- Of several shortest sequences, the one that's shown has the scene that comes first in the file at
+  the first place where they differ.
+- A scene that overflows a counter has still begun, so it can be the last of a sequence that breaks a
+  claim about who speaks or what plays. The state that it would lead to isn't counted.
+- A claim that's known to be broken stays broken if the pool then has no room to find its sequence.
+  It's reported without one, and the exit code is 1.
+- The pool counts as full when a collection frees no more than a sixteenth of it.
+- The bound covers the nodes and their tables. The story itself, and the working memory for marking
+  and counting nodes, are extra.
+- A story is UTF-8, with or without a byte-order mark or CR LF. Indentation means nothing: a scene
+  ends at the next scene, claim or declaration.
+- Names have letters of any alphabet, digits and underscores, and case matters. Flags, counters,
+  characters and scenes can't share a name, and can be used above where they're declared.
+- `when` has to come above a scene's effects, and `set` or `clear` with `if` takes just one flag.
+- Numbers fit in 32 bits, and a condition nests at most 200 deep.
+- Only the first mistake that's found in a story is reported, as `FILE:LINE: message`.
