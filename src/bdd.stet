@@ -10,8 +10,6 @@
 
 part bdd_logic, bdd_steps
 
-import hint
-
 pub type Bdd = u32
 pub type Level = u32
 
@@ -158,8 +156,6 @@ inline fn Pool.make(edit self, level: Level, low: Bdd, high: Bdd) -> Bdd {
 // Garbage is left alone until the pool is at its bound, since memos often bring it back into use.
 fn Pool.make_room(edit self, low: Bdd, high: Bdd) {
   claim if succeeds { @first_free != empty or @nodes.size < @buckets.size }
-
-  hint.no_inline()
 
   if @buckets.size < @max_nodes { return @grow() }
 
