@@ -1,0 +1,61 @@
+"""Draws stories that are shaped like a studio's game: acts, companions, factions and a purse."""
+import random
+
+COMPANIONS, FACTIONS, MAIN_SCENES = 8, 3, 6
+
+
+def companion(c):
+    return [
+        f"character p{c}",
+        f"flag met{c}, left{c}",
+        f"counter trust{c} 0..3 = 1",
+        f"scene meet{c}\n when not met{c}\n speaks p{c}\n set met{c}",
+        f"scene leave{c}\n when met{c} and not left{c} and trust{c} == 0",
+        f" speaks p{c}\n set left{c}",
+    ]
+
+
+def quest(rng, act, number):
+    q, c, f = f"q{number}", rng.randrange(COMPANIONS), rng.randrange(FACTIONS)
+    sequel = ""
+    if number > 0 and rng.random() < 1 / 3:
+        sequel = f" and q{rng.randrange(number)}_{['helped', 'betrayed'][rng.randrange(2)]}"
+    price = " and gold >= 2\n gold -= 2" if rng.random() < 0.3 else ""
+    is_here = "" if rng.random() < 0.1 else f" and not left{c}"
+    is_open = f"act == {act} and {q}_found and not {q}_helped and not {q}_betrayed"
+    return [
+        f"flag {q}_on, {q}_found, {q}_helped, {q}_betrayed",
+        f"scene {q}_start\n when act == {act} and met{c} and not left{c} and not {q}_on{sequel}",
+        f" speaks p{c}\n set {q}_on",
+        f"scene {q}_search\n when act == {act} and {q}_on and not {q}_found{price}\n set {q}_found",
+        f"scene {q}_help\n when {is_open}{is_here}\n speaks p{c}\n set {q}_helped",
+        f" trust{c} += 1 if trust{c} < 3\n standing{f} += 1 if standing{f} < 2",
+        f"scene {q}_betray\n when {is_open}\n set {q}_betrayed\n trust{c} -= 1 if trust{c} > 0",
+        f" standing{f} -= 1 if standing{f} > -2\n gold += 1 if gold < 10",
+    ]
+
+
+def story(acts, quests, seed):
+    """Returns a story with this many side quests in each act. Every fourth seed has no work."""
+    rng = random.Random(seed * 1000 + acts * 50 + quests)
+    lines = [f"counter act 1..{acts + 1}", "counter gold 0..10 = 3"]
+    lines += [f"counter standing{f} -2..2 = 0" for f in range(FACTIONS)]
+    for c in range(COMPANIONS):
+        lines += companion(c)
+    if seed % 4 != 0:
+        lines.append("scene work\n when gold < 10\n gold += 1")
+    for act in range(1, acts + 1):
+        for m in range(MAIN_SCENES):
+            after = f" and m{act}_{m - 1}" if m > 0 else ""
+            lines.append(f"flag m{act}_{m}\nscene main{act}_{m}")
+            lines.append(f" when act == {act} and not m{act}_{m}{after}\n set m{act}_{m}")
+        for k in range(quests):
+            lines += quest(rng, act, (act - 1) * quests + k)
+        lines.append(f"scene end{act}\n when act == {act} and m{act}_{MAIN_SCENES - 1}\n act += 1")
+    for c in range(COMPANIONS):
+        lines.append(f'claim "p{c} is silent": never p{c} speaks when left{c}')
+    for n in range(acts * quests):
+        lines.append(f'claim "q{n} ends once": never q{n}_helped and q{n}_betrayed')
+    allies = "standing0 == 2 and standing1 == 2"
+    lines.append(f'claim "no two allies": never act == {acts + 1} and {allies}')
+    return "\n".join(lines) + "\n"
