@@ -7,13 +7,11 @@ pub data Field { first_bit: Size, width: Size, low: Number }
 
 pub type Layout { pub readonly fields: List<Field>, owners: List<VariableId> }
 
-pub fn width_of(variable: Variable) -> Size { u64(Int(variable.high) - variable.low).bit_width() }
-
 // `order` has each variable once. The first is at the top of the diagrams.
 pub fn Layout.new(variables: [Variable], order: [VariableId]) -> Layout {
   require order.sorted() == List.filled_by(variables.size, id => id)
 
-  var fields = variables.map(each => Field { first_bit: 0, width: width_of(each), low: each.low })
+  var fields = variables.map(each => Field { first_bit: 0, width: each.width(), low: each.low })
   var owners = List<VariableId>()
   for id in order {
     fields[id].first_bit = owners.size

@@ -1,5 +1,4 @@
 // Chooses the order of the variables in the diagrams, which decides how large they get.
-import ./layout
 import ./story { Story, VariableId }
 
 // A scene with more variables than this, such as a finale or a reset, would make them all
@@ -26,7 +25,7 @@ fn declared(story: Story) -> List<VariableId> { List.filled_by(story.variables.s
 // the order of the declarations has no effect.
 fn by_scenes(story: Story) -> List<VariableId> {
   neighbors = neighbors_of(story)
-  widths = story.variables.map(layout.width_of)
+  widths = story.variables.map(variable => variable.width())
   var waiting = by_first_mention(story), order = List<VariableId>()
   var is_seen = List.filled(widths.size, false)  // It's placed, or on the border.
 

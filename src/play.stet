@@ -9,7 +9,7 @@ pub type Outcome = played(State) | closed | overflowed(VariableId)
 
 pub fn new_game(story: Story) -> State { story.variables.map(variable => variable.start) }
 
-fn total(sum: Sum, state: [Number]) -> Int {
+pub fn total(sum: Sum, state: [Number]) -> Int {
   sum.sum(term => match term {
     :number(number) => Int(number)
     :plus(variable) => Int(state[variable])

@@ -52,7 +52,10 @@ pub fn no_condition() -> Condition { :all_of([]) }
 
 pub fn Variable.allows(self, value: Int) -> Bool { @low <= value <= @high }
 
-fn variables_in(sum: Sum) -> List<VariableId> {
+// Returns how many bits the variable takes.
+pub fn Variable.width(self) -> Size { u64(Int(@high) - @low).bit_width() }
+
+pub fn variables_in(sum: Sum) -> List<VariableId> {
   sum.filter_map(term => if term is :plus(variable) | :minus(variable) { variable } else { none })
 }
 
@@ -66,12 +69,14 @@ pub fn Condition.variables(self) -> List<VariableId> {
   }
 }
 
+pub fn Effect.inputs(self) -> List<VariableId> { variables_in(@value) + @condition.variables() }
+
 // Returns each variable that a scene reads or changes, once.
 pub fn Scene.variables(self) -> List<VariableId> {
   var found = Set.of(@condition.variables())
   for effect in @effects {
     found.add(effect.variable)
-    found.extend(variables_in(effect.value) + effect.condition.variables())
+    found.extend(effect.inputs())
   }
 
   found.keys()

@@ -1,0 +1,159 @@
+// Splits a scene into what it does to each group of variables. Most tests and effects stay within
+// one group, and a small table for each group then says all that the scene does.
+import ./groups { Group }
+import ./play { State }
+import ./story { Condition, Effect, Number, Variable, VariableId }
+
+// A pattern has a group's variables side by side, from its lowest bit, each as its distance above
+// `low`.
+pub const pattern_count = 1 << groups.max_width
+
+// A set of patterns, with a bit for each.
+pub type Patterns = u16
+
+// For each pattern in which a scene may begin, the ones in which it may leave the group.
+pub data Part { group: Size, next: [Patterns; pattern_count] }
+
+// If the parts aren't exact, they allow all that the scene does, and more.
+pub data Split { parts: List<Part> = [], is_exact: Bool = true }
+
+// Whether a list of effects is to be played through, or is to overflow at its last one.
+pub type Ending = played | overflowed
+
+pub type Splitter {
+  variables: [Variable],
+  members: [Group],
+  group_of: List<Size?>,  // A wide counter has none, and nor has a variable that isn't in a group.
+  values: List<[Number; pattern_count]>,  // each variable's value in each pattern of its group
+  shifts: List<Int>,  // where each variable begins in a pattern
+  untouched: List<Part>,  // for each group, the part that leaves it as it is
+  state: State,  // scratch space
+}
+
+// The first group can't be a wide counter, since it takes the tests that read no variable.
+pub fn Splitter.new(variables: [Variable], members: [Group]) -> Splitter {
+  var group_of: List<Size?> = variables.map(_ => none), shifts = List.filled(variables.size, 0)
+  var values = List.filled(variables.size, [Number(0); pattern_count]), untouched = List<Part>()
+  for group, ids in members {
+    var part = Part { group, next: [0; pattern_count] }
+    width = groups.width_of(variables, ids)
+    if width <= groups.max_width {
+      for pattern in 0..1 << width { part.next[pattern] = 1 << pattern }
+      for at, id in ids {
+        (group_of[id], shifts[id]) = (group, groups.width_of(variables, ids[..at]))
+        for pattern in 0..1 << width {
+          value = variables[id].low + (pattern >> shifts[id]) % (1 << variables[id].width())
+          if variables[id].allows(value) {
+            values[id][pattern] = Number(value)
+          } else {
+            part.next[pattern] = 0
+          }
+        }
+      }
+    }
+
+    untouched.push(part)
+  }
+
+  state = variables.map(variable => variable.start)
+  Splitter { variables, members, group_of, values, shifts, untouched, state }
+}
+
+pub fn Splitter.split(
+  edit self,
+  condition: Condition,
+  effects: [Effect],
+  ending: Ending = :played,
+) -> Split {
+  var split = Split {}
+  @add_test(edit split, condition, true)
+  for at, effect in effects {
+    @add_effect(edit split, effect, if at == effects.size - 1 { ending } else { :played })
+  }
+
+  split
+}
+
+fn Splitter.add_test(edit self, edit split: Split, condition: Condition, wanted: Bool) {
+  match condition {
+    :opposite(inner) => return @add_test(edit split, inner, not wanted)
+    :all_of(tests) | :any_of(tests) if wanted == (condition is :all_of(_)) => {
+      for each_test in tests { @add_test(edit split, each_test, wanted) }
+      return
+    }
+    else => {}
+  }
+
+  inputs = condition.variables()
+  home: Size? = if inputs.first() is some(id) { @group_of[id] } else { 0 }
+  if home is some(group) and @is_within(inputs, group) {
+    at = @part_for(edit split, group)
+    for pattern, edit next in split.parts[at].next {
+      if next == 0 { continue }
+      @load(group, pattern)
+      if play.is_true(condition, @state) != wanted { next = 0 }
+    }
+  } else {
+    split.is_exact = false
+  }
+}
+
+fn Splitter.add_effect(edit self, edit split: Split, effect: Effect, ending: Ending) {
+  group = @group_of[effect.variable] else {
+    split.is_exact = false
+    return
+  }
+
+  knows_value = @is_within(story.variables_in(effect.value), group)
+  knows_condition = @is_within(effect.condition.variables(), group)
+  if not knows_value or not knows_condition { split.is_exact = false }
+
+  id = effect.variable
+  (low, high) = (@variables[id].low, @variables[id].high)
+  at = @part_for(edit split, group)
+  for edit next in split.parts[at].next {
+    each_pattern(replace(edit next, 0), pattern => {
+      @load(group, pattern)
+      applies: Bool? = if knows_condition { play.is_true(effect.condition, @state) } else { none }
+      if applies != true and ending is :played { next |= 1 << pattern }
+      if applies == false { return }
+      if not knows_value {
+        for value in low..=high { next |= @with_value(pattern, id, value) }
+        return
+      }
+
+      value = play.total(effect.value, @state)
+      match ending {
+        :played => if low <= value <= high { next |= @with_value(pattern, id, value) }
+        :overflowed => if not low <= value <= high { next |= 1 << pattern }
+      }
+    })
+  }
+}
+
+fn Splitter.with_value(self, pattern: Int, id: VariableId, value: Int) -> Patterns {
+  1 << (pattern + (value - @values[id][pattern]) * (1 << @shifts[id]))
+}
+
+fn Splitter.is_within(self, ids: [VariableId], group: Size) -> Bool {
+  ids.all(id => @group_of[id] == group)
+}
+
+fn Splitter.load(edit self, group: Size, pattern: Int) {
+  for id in @members[group] { @state[id] = @values[id][pattern] }
+}
+
+// Returns where a group's part is, and adds it if it's new.
+fn Splitter.part_for(self, edit split: Split, group: Size) -> Size {
+  if split.parts.find_where(part => part.group == group) is some(at) { return at }
+  split.parts.push(@untouched[group])
+  split.parts.size - 1
+}
+
+pub inline fn each_pattern(patterns: Patterns, visit: fn(Int)) {
+  var rest = patterns
+  while rest != 0 {
+    visit(rest.trailing_zeros())
+    rest &= rest - 1
+  }
+}
