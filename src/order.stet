@@ -1,65 +1,73 @@
 // Chooses the order of the variables in the diagrams, which decides how large they get.
-import ./story { Story, VariableId }
+import ./cuts { Ties }
+import ./groups { Group }
+import ./parts { Splitter }
+import ./stages
+import ./story { Story }
 
-// A scene with more variables than this, such as a finale or a reset, would make them all
-// neighbors, which says nothing about where each belongs.
-const max_linked = 16
+// Groups that have each variable once, from the top of the diagrams. The first is the counter of
+// the story's stages, or is empty.
+pub type Order = List<Group>
 
 pub type Ordering = auto | declared
 
-pub fn Ordering.of(self, story: Story) -> List<VariableId> {
+pub fn Ordering.of(self, story: Story) -> Order {
   match self {
     :auto => by_scenes(story)
     :declared => declared(story)
   }
 }
 
-fn declared(story: Story) -> List<VariableId> { List.filled_by(story.variables.size, id => id) }
+fn declared(story: Story) -> Order {
+  List.filled_by(story.variables.size + 1, at => if at == 0 { [] } else { [at - 1] })
+}
 
-// Two variables are neighbors if a scene has both. The border is the variables that have no place
-// yet, but have a neighbor that does. This places whichever variable leaves the fewest bits on the
-// border (King's method). So a quest's flags stay together, and a counter that many quests share
-// goes to the bottom, which is where saturation wants it.
-//
-// Ties go to a neighbor of the latest variable, and then to the one that a scene mentions first, so
-// the order of the declarations has no effect.
-fn by_scenes(story: Story) -> List<VariableId> {
-  neighbors = neighbors_of(story)
-  widths = story.variables.map(variable => variable.width())
-  var waiting = by_first_mention(story), order = List<VariableId>()
-  var is_seen = List.filled(widths.size, false)  // It's placed, or on the border.
+// Parts of the story that have nothing to do with each other are ordered apart. The one that ends
+// the stages comes first and the largest comes last, so that the others' scenes never reach it.
+fn by_scenes(story: Story) -> Order {
+  counter = stages.find(story)
+  members: List<Group> = [counter] + groups.find(story, left_out: counter)
+  var components = ties_between(story, members).components()
+  components[1..].sort_by(component => component.groups.size)
+  components.flat_map(component => {
+    cuts.best_order(component.ties).map(at => members[component.groups[at]])
+  })
+}
 
-  // For each variable: the bits that placing it would add to the border, and when a neighbor was
-  // last placed.
-  var growth: List<Int> = neighbors.map(each => each.sum(id => widths[id]))
-  var touched = List.filled(widths.size, 0)
-  while waiting.find_min_by(id => (growth[id], -touched[id])) is some(at) {
-    placed = waiting.remove(at)
-    order.push(placed)
-    for id in neighbors[placed] + [placed] {
-      touched[id] = order.size
-      if replace(edit is_seen[id], true) { continue }
-      for other in neighbors[id] + [id] { growth[other] -= widths[id] }
+// A scene belongs to the least used of the groups that it changes, as a quest's ending belongs to
+// the quest and not to the purse. It ties that group to the others that it has.
+fn ties_between(story: Story, members: [Group]) -> Ties {
+  var group_of = List.filled(story.variables.size, Size(0)), uses = List.filled(members.size, 0)
+  for group, ids in members {
+    for id in ids { group_of[id] = group }
+  }
+
+  mentions = story.scenes.map(scene => Set.of(scene.variables().map(id => group_of[id])))
+  for mentioned in mentions {
+    for group in mentioned { uses[group] += 1 }
+  }
+
+  var splitter = Splitter(story.variables, members)
+  splits = story.scenes.map(scene => splitter.split(scene.condition, scene.effects))
+  patterns = splitter.reachable_patterns(splits)
+  var ties = Ties(List.filled_by(members.size, group => {
+    width = groups.width_of(story.variables, members[group])
+    if width > groups.max_width { 1 << width } else { patterns[group].count_ones() }
+  }))
+
+  for at, scene in story.scenes {
+    if mentions[at].size > groups.max_linked { continue }
+    changed = scene.effects.map(effect => group_of[effect.variable])
+    owner = changed.min_by(group => uses[group]) else continue
+    for group in mentions[at] {
+      if group == owner { continue }
+      if changed.has(group) {
+        ties.add_change(owner, group, stages.span_of(splits[at]).first)
+      } else if group != 0 {
+        ties.add_test(owner, group)
+      }
     }
   }
 
-  order
-}
-
-fn neighbors_of(story: Story) -> List<List<VariableId>> {
-  var neighbors = story.variables.map(_ => Set<VariableId>())
-  for scene in story.scenes {
-    linked = scene.variables()
-    if linked.size > max_linked { continue }
-    for id in linked { neighbors[id].extend(linked.filter(other => other != id)) }
-  }
-
-  neighbors.map(each => each.keys())
-}
-
-// Variables that no scene mentions come last, by name.
-fn by_first_mention(story: Story) -> List<VariableId> {
-  var order = Set.of(story.scenes.flat_map(scene => scene.variables()))
-  order.extend(declared(story).sorted_by(id => story.variables[id].name[..]))
-  order.keys()
+  ties
 }

@@ -4,13 +4,13 @@ import ./verdicts
 
 fn names_in_order(text: Str) -> List<Text> {
   story = parse.parse(text)
-  by_scenes(story).map(id => story.variables[id].name)
+  by_scenes(story).flatten().map(id => story.variables[id].name)
 }
 
 test "every variable gets one place, however the flags are declared" (seed: u32, shuffle: u32) {
   model = Model(seed)
   story = parse.parse(model.text())
-  expect by_scenes(story).sorted() == declared(story)
+  expect by_scenes(story).flatten().sorted() == declared(story).flatten()
   expect names_in_order(model.text(shuffle)) == names_in_order(model.text())
 }
 
@@ -21,8 +21,9 @@ test "flags that go together are placed together, even if a finale has them all"
     + "scene finale\n"
     + ids.map(n => "when b{n}\n").join("")
   story = parse.parse(text)
-  expect verdicts.check(story, by_scenes(story), 2000).state_count?.to_u64() == u64(1 << 24)
-  expect verdicts.check(story, declared(story), 2000).state_count is none
+  expect verdicts.check(story, by_scenes(story).flatten(), 2000).state_count?.to_u64()
+    == u64(1 << 24)
+  expect verdicts.check(story, declared(story).flatten(), 2000).state_count is none
 }
 
 test "a counter that every quest uses goes near the bottom" {

@@ -74,6 +74,33 @@ pub fn Splitter.split(
   split
 }
 
+// Returns the patterns that each group may come to from a new game, if the others never hold it
+// back. A wide counter has none.
+pub fn Splitter.reachable_patterns(self, scenes: [Split]) -> List<Patterns> {
+  var next = @untouched.map(part => part.next), first = List.filled(@members.size, 0)
+  for split in scenes {
+    for part in split.parts {
+      for pattern in 0..pattern_count { next[part.group][pattern] |= part.next[pattern] }
+    }
+  }
+
+  for id, variable in @variables {
+    if @group_of[id] is some(group) {
+      first[group] += (Int(variable.start) - variable.low) << @shifts[id]
+    }
+  }
+
+  List.filled_by(@members.size, group => {
+    var found = next[group][first[group]], seen: Patterns = 0
+    while found != seen {
+      fresh = found & ~replace(edit seen, found)
+      each_pattern(fresh, pattern => { found |= next[group][pattern] })
+    }
+
+    found
+  })
+}
+
 fn Splitter.add_test(edit self, edit split: Split, condition: Condition, wanted: Bool) {
   match condition {
     :opposite(inner) => return @add_test(edit split, inner, not wanted)

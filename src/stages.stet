@@ -1,8 +1,8 @@
 // Finds the counter that divides a story into stages, as `act` does. It only goes up and many
 // scenes test it, so each stage can be explored in turn, with only its own scenes.
 import ./groups { Group }
-import ./parts { Splitter, pattern_count }
-import ./story { Condition, Story, VariableId }
+import ./parts { Split, Splitter, pattern_count }
+import ./story { Story, VariableId }
 
 // The earliest and the latest stage in which something can happen, as patterns of the counter.
 pub data Span { first: Int, last: Int }
@@ -26,19 +26,20 @@ pub fn find(story: Story) -> Group {
 fn only_goes_up(story: Story, counter: VariableId) -> Bool {
   members: List<Group> = [[counter]]
   var splitter = Splitter(story.variables, members)
+  var changes = false
   for scene in story.scenes {
     if not scene.effects.any(effect => effect.variable == counter) { continue }
+    changes = true
     for pattern, next in splitter.split(scene.condition, scene.effects).parts[0].next {
       if next.trailing_zeros() < pattern { return false }
     }
   }
 
-  true
+  changes
 }
 
-// Returns the stages in which a condition may be true. The splitter's first group is the counter.
-pub fn span_of(edit splitter: Splitter, condition: Condition) -> Span {
-  split = splitter.split(condition, [])
+// Returns the stages in which a scene may begin, from a split whose first group is the counter.
+pub fn span_of(split: Split) -> Span {
   part = split.parts.first_where(each => each.group == 0)
     else return Span { first: 0, last: pattern_count - 1 }
 

@@ -5,12 +5,12 @@ fn stages_of(ending: Str) -> Group {
 }
 
 expect stages_of(each("act += 1", "act += 1 if lost", "when act <= 2\nact = 2")) == [0]
-expect stages_of(each("act -= 1", "act = 2", "act += 1\nact = 1 if lost")).is_empty()
+expect stages_of(each("", "act -= 1", "act = 2", "act += 1\nact = 1 if lost")).is_empty()
 
 test "a span runs from the first stage that a condition allows to the last" {
   story = parse.parse("counter act 1..4\nflag lost\nscene s\nwhen act > 1 and lost and act != 4")
   members: List<Group> = [[0]]
   var splitter = Splitter(story.variables, members)
-  expect span_of(edit splitter, story.scenes[0].condition) == Span { first: 1, last: 2 }
-  expect span_of(edit splitter, :is_set(1)) == Span { first: 0, last: 15 }
+  expect span_of(splitter.split(story.scenes[0].condition, [])) == Span { first: 1, last: 2 }
+  expect span_of(splitter.split(:is_set(1), [])) == Span { first: 0, last: 15 }
 }
