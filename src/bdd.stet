@@ -8,7 +8,7 @@
 // Each public operation holds its result, on a stack, so a diagram is valid until `release` drops
 // it.
 
-part bdd_logic, bdd_steps
+part bdd_blocks, bdd_logic, bdd_steps
 
 pub type Bdd = u32
 pub type Level = u32
@@ -124,7 +124,7 @@ inline fn Pool.branches(self, set: Bdd, level: Level) -> (Bdd, Bdd) {
 }
 
 // Finds or adds a node. Its children needn't be held, and it isn't held itself.
-inline fn Pool.make(edit self, level: Level, low: Bdd, high: Bdd) -> Bdd {
+inline fn Pool.make(edit self, level: Level, low: Bdd, high: Bdd, also_live: [Bdd] = []) -> Bdd {
   if low == high { return low }
 
   var bucket = slot_of(level, low, high, @buckets.size), at = @buckets[bucket]
@@ -135,7 +135,7 @@ inline fn Pool.make(edit self, level: Level, low: Bdd, high: Bdd) -> Bdd {
   }
 
   if @first_free == empty and @nodes.size == @buckets.size {
-    @make_room(low, high)
+    @make_room(also_live + [low, high])
     bucket = slot_of(level, low, high, @buckets.size)
   }
 
@@ -154,13 +154,13 @@ inline fn Pool.make(edit self, level: Level, low: Bdd, high: Bdd) -> Bdd {
 }
 
 // Garbage is left alone until the pool is at its bound, since memos often bring it back into use.
-fn Pool.make_room(edit self, low: Bdd, high: Bdd) {
+fn Pool.make_room(edit self, also_live: [Bdd]) {
   claim if succeeds { @first_free != empty or @nodes.size < @buckets.size }
 
   if @buckets.size < @max_nodes { return @grow() }
 
   @collections += 1
-  @mark_live([low, high])
+  @mark_live(also_live)
   @forget_garbage()
   freed = @sweep()
 

@@ -107,7 +107,7 @@ test "a collection at any point of an operation leaves its result intact" {
       pool.leave_room_for(spare)
       first = pool.operate(operation, set, steps, kept)
       if pool.collections == 0 { break }
-      if collects_again { pool.make_room(empty, empty) }
+      if collects_again { pool.make_room([]) }
       pool.memos.fill(Memo {})
       expect first == pool.operate(operation, set, steps, kept)
     }

@@ -1,0 +1,132 @@
+// Sets of packed states, a block at a time.
+//
+// Each block has four levels, and numbers its values in as few of them as it needs, so a block with
+// five values takes at most four nodes. A code that no value has stands for the same value as a
+// lower one. Taking a whole block apart at once means that an operation needs one memo for it, and
+// makes no nodes for the sets that it only passes through.
+part of bdd
+
+import ./relations { Block, Value, ValueCount, max_values }
+
+const levels_per_block: Level = 4
+
+// What's left of a set for each value of a block.
+type Branches = [Bdd; max_values]
+
+// Returns the first block that a set tests. For a leaf, it's past the last block.
+inline fn Pool.top_block(self, set: Bdd) -> Block { @nodes[set].level / levels_per_block }
+
+// Values are coded from the last, so it's the first that has no sibling if their count is odd. For
+// a quest, that pairs the two that differ least, and they often need no node.
+inline fn Pool.split(self, set: Bdd, block: Block, count: ValueCount) -> Branches {
+  var branches = [empty; max_values]
+  branches[count - 1] = set
+  for bit in reverse 0..(count - 1).bit_width() {
+    (level, gap) = (level_of(block, bit), 1 << bit)
+    var at = count - 1
+    while at >= gap {
+      (branches[at], branches[at - gap]) = @branches(branches[at], level)
+      at -= 2 * gap
+    }
+  }
+
+  branches
+}
+
+// The opposite of `split`. The branches needn't be held, and the result isn't.
+inline fn Pool.join(edit self, edit branches: Branches, block: Block, count: ValueCount) -> Bdd {
+  for bit in 0..(count - 1).bit_width() {
+    (level, gap) = (level_of(block, bit), 1 << bit)
+    var at = count - 1
+    while at >= gap {
+      branches[at] = @make(level, branches[at], branches[at - gap], also_live: branches)
+      at -= 2 * gap
+    }
+  }
+
+  branches[count - 1]
+}
+
+inline fn level_of(block: Block, bit: Int) -> Level {
+  (block + 1) * levels_per_block - 1 - Level(bit)
+}
+
+// Returns the states that have these values. A block that's given none can have any.
+pub fn Pool.states_with(edit self, values: [Value?], counts: [ValueCount]) -> Bdd {
+  var set = full
+  for block, wanted in reverse values {
+    value = wanted else continue
+    var branches = [empty; max_values]
+    branches[value] = set
+    set = @join(edit branches, Block(block), counts[block])
+  }
+
+  @hold(set)
+}
+
+pub fn Pool.has_state(self, set: Bdd, values: [Value], counts: [ValueCount]) -> Bool {
+  @contains(set, level => {
+    (block, bit) = (level / levels_per_block, levels_per_block - 1 - level % levels_per_block)
+    ((counts[block] - 1 - values[block]) >> bit) & 1 == 1
+  })
+}
+
+// The count for each node that begins a block, or 0 if it isn't known yet. Most are small. A large
+// one is kept in a list, and the node has `first_large` plus its position.
+type Tallies { by_node: List<u64>, large: List<Nat> = [] }
+const first_large: u64 = 1 << 59
+
+pub fn Pool.count_states(self, set: Bdd, counts: [ValueCount]) -> Nat {
+  var tallies = Tallies { by_node: List.filled(@nodes.size, 0) }
+  tallies.by_node[full] = 1
+  if set > full { @tally(set, counts, edit tallies) }
+  @large_count(set, 0, counts, tallies)
+}
+
+fn Pool.tally(self, set: Bdd, counts: [ValueCount], edit tallies: Tallies) {
+  block = @top_block(set)
+  branches = @split(set, block, counts[block])
+  var total: u64 = 0
+  for branch in branches[..counts[block]] {
+    if branch == empty { continue }
+    if tallies.by_node[branch] == 0 { @tally(branch, counts, edit tallies) }
+    var ways = tallies.by_node[branch]
+    for count in @skipped(branch, block + 1, counts) {
+      if ways < first_large { ways *= u64(count) }
+    }
+
+    if total < first_large { total += ways }
+  }
+
+  if total >= first_large {
+    var sum = Nat.zero()
+    for branch in branches[..counts[block]] {
+      if branch != empty {
+        sum = sum.add(@large_count(branch, block + 1, counts, tallies))
+      }
+    }
+
+    total = first_large + u64(tallies.large.size)
+    tallies.large.push(sum)
+  }
+
+  tallies.by_node[set] = total
+}
+
+// Counts a set that has been tallied, over the blocks from this one on.
+fn Pool.large_count(self, set: Bdd, from: Block, counts: [ValueCount], tallies: Tallies) -> Nat {
+  tally = tallies.by_node[set]
+  var ways = if tally < first_large {
+    Nat.from_u64(tally)
+  } else {
+    copy tallies.large[Int(tally - first_large)]
+  }
+
+  for count in @skipped(set, from, counts) { ways = ways.mul(Nat.from_u64(u64(count))) }
+  ways
+}
+
+// Returns the counts of the blocks that a set passes over, each of which can have any value.
+inline fn Pool.skipped(self, set: Bdd, from: Block, counts: [ValueCount]) -> [ValueCount] {
+  counts[from..min(Int(@top_block(set)), counts.size)]
+}

@@ -1,0 +1,88 @@
+// Relations between a packed state and the next one, as tables that the diagrams are advanced by.
+//
+// A state is a row of blocks, and each block has one of a few values. A relation lists the moves of
+// the first block that it touches, and each move names the relation that later blocks then follow.
+// A block that's passed over keeps its value, so the rest of a set is never visited.
+
+pub const max_values = 16
+
+pub type Block = u32
+pub type Value = u8 where it < max_values
+pub type ValueCount = Int where 1 <= it <= max_values
+
+// Equal relations have equal numbers, so scenes that end alike share their work.
+pub type Relation = u32
+pub const identity: Relation = 0
+
+pub data Move { from: Value, to: Value, rest: Relation }
+
+// `end` is the block after the last that it touches. One that changes nothing is a test.
+pub data Table { block: Block, end: Block, is_test: Bool, moves: List<Move> }
+
+pub type Relations {
+  pub readonly value_counts: List<ValueCount>,
+  pub readonly tables: List<Table>,
+  known: Map<(Block, List<Move>), Relation> = Map(),
+}
+
+pub fn Relations.new(take value_counts: List<ValueCount>) -> Relations {
+  nothing = Table { block: Block(value_counts.size), end: 0, is_test: true, moves: [] }
+  Relations { value_counts, tables: [nothing] }
+}
+
+// Returns none for the relation that has no moves, which no state can follow.
+pub fn Relations.add(edit self, block: Block, take moves: List<Move>) -> Relation? {
+  rest = (try moves.first()).rest
+  moves.sort_by(move => (move.from, move.to, move.rest))
+  moves.dedup()
+  stays = moves.all(move => move.from == move.to)
+  if stays and moves.size == @value_counts[block] and moves.all(move => move.rest == rest) {
+    return rest
+  }
+
+  relation = @known.get_or_insert((block, moves), Relation(@tables.size))
+  if relation == @tables.size {
+    var end = block + 1
+    for move in moves { end = max(end, @tables[move.rest].end) }
+    is_test = stays and moves.all(move => @tables[move.rest].is_test)
+    @tables.push(Table { block, end, is_test, moves })
+  }
+
+  relation
+}
+
+// Returns a relation's moves at a block, which mustn't be past the first that it touches.
+pub fn Relations.moves_at(self, relation: Relation, block: Block) -> List<Move> {
+  if @tables[relation].block == block { return @tables[relation].moves }
+  List.filled_by(@value_counts[block], value => Move {
+    from: Value(value),
+    to: Value(value),
+    rest: relation,
+  })
+}
+
+// Returns the relations that lead back to where these came from.
+pub fn Relations.reversed(edit self, relations: [Relation]) -> List<Relation> {
+  var done = Map<Relation, Relation>()
+  relations.map(relation => @reverse_one(relation, edit done))
+}
+
+fn Relations.reverse_one(
+  edit self,
+  relation: Relation,
+  edit done: Map<Relation, Relation>,
+) -> Relation {
+  if @tables[relation].is_test { return relation }
+  if done.get(relation) is some(answer) { return answer }
+
+  Table { block, moves, .. } = copy @tables[relation]
+  back = moves.map(move => Move {
+    from: move.to,
+    to: move.from,
+    rest: @reverse_one(move.rest, edit done),
+  })
+
+  answer = @add(block, back) else panic("a table has a move")
+  done[relation] = answer
+  answer
+}
