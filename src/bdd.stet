@@ -18,7 +18,7 @@ pub const full: Bdd = 1
 
 const leaf_level: Level = 0xffff_ffff
 const marked: Bdd = 0xffff_ffff
-const first_free_tag: u32 = 7  // Operation and Direction have the ones below it.
+const first_free_tag: u32 = 5  // Operation has the ones below it.
 const initial_capacity = 1 << 12
 
 // The bound counts the two leaves. Nodes are numbered in 32 bits.
@@ -30,7 +30,8 @@ pub data PoolFull {}
 // `next` links the nodes of a hash bucket, or the free ones. A chain ends at `empty`.
 data Node { level: Level, low: Bdd, high: Bdd, next: Bdd }
 
-// A remembered result of the operation that `tag` names. No operation has the tag 0.
+// A remembered result of the operation that `tag` names. No operation has the tag 0. From
+// `first_free_tag` on, `b` is a relation's number and not a diagram.
 data Memo { tag: u32 = 0, a: Bdd = empty, b: Bdd = empty, result: Bdd = empty }
 
 pub type Pool {
@@ -99,11 +100,8 @@ inline fn slot_of(tag: u32, a: Bdd, b: Bdd, size: Size) -> Int {
   Int(((key ^ (key >> 29)) *% 0x9e37_79b9_7f4a_7c15).mul_high(u64(size)))
 }
 
-// Returns a tag for an operation that depends on more than two diagrams.
-fn Pool.new_tag(edit self) -> u32 {
-  @next_tag += 1
-  @next_tag - 1
-}
+// Returns the first of some tags, for an operation that depends on more than two diagrams.
+fn Pool.new_tags(edit self, count: Size) -> u32 { replace(edit @next_tag, @next_tag + u32(count)) }
 
 inline fn Pool.recall(self, tag: u32, a: Bdd, b: Bdd) -> Bdd? {
   memo = @memos[slot_of(tag, a, b, @memos.size)]
@@ -116,9 +114,11 @@ inline fn Pool.remember(edit self, tag: u32, a: Bdd, b: Bdd, answer: Bdd) -> Bdd
   answer
 }
 
+pub inline fn Pool.top_level(self, set: Bdd) -> Level { @nodes[set].level }
+
 // Returns what's left of a set when the bit at `level` is 0, and when it's 1. The set mustn't test
 // any earlier level.
-inline fn Pool.branches(self, set: Bdd, level: Level) -> (Bdd, Bdd) {
+pub inline fn Pool.branches(self, set: Bdd, level: Level) -> (Bdd, Bdd) {
   node = @nodes[set]
   if node.level == level { (node.low, node.high) } else { (set, set) }
 }
@@ -200,7 +200,8 @@ fn Pool.mark_live(edit self, also_live: [Bdd]) {
 // Drops the memos that name an unmarked node, since its number is about to be reused.
 fn Pool.forget_garbage(edit self) {
   for edit memo in @memos {
-    if [memo.a, memo.b, memo.result].any(at => at > full and @nodes[at].next != marked) {
+    second = if memo.tag < first_free_tag { memo.b } else { empty }
+    if [memo.a, second, memo.result].any(at => at > full and @nodes[at].next != marked) {
       memo = Memo {}
     }
   }

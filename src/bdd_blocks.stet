@@ -6,9 +6,10 @@
 // makes no nodes for the sets that it only passes through.
 part of bdd
 
+import big { Nat }
 import ./relations { Block, Value, ValueCount, max_values }
 
-const levels_per_block: Level = 4
+pub const levels_per_block: Level = 4
 
 // What's left of a set for each value of a block.
 type Branches = [Bdd; max_values]
@@ -49,6 +50,46 @@ inline fn Pool.join(edit self, edit branches: Branches, block: Block, count: Val
 
 inline fn level_of(block: Block, bit: Int) -> Level {
   (block + 1) * levels_per_block - 1 - Level(bit)
+}
+
+// Does an operation of logic on sets of states, a block at a time.
+inline fn Pool.combine(
+  edit self,
+  operation: Operation,
+  a: Bdd,
+  b: Bdd,
+  counts: [ValueCount],
+) -> Bdd {
+  if shortcut(operation, a, b) is some(answer) { return answer }
+
+  (first, second) = in_order(operation, a, b)
+  @recall(operation.tag, first, second) else @combine_anew(operation, first, second, counts)
+}
+
+fn Pool.combine_anew(edit self, operation: Operation, a: Bdd, b: Bdd, counts: [ValueCount]) -> Bdd {
+  block = min(@top_block(a), @top_block(b))
+  (count, mark) = (counts[block], @mark())
+  (of_a, of_b) = (@split(a, block, count), @split(b, block, count))
+  var both = [empty; max_values]
+  for at in 0..count {
+    both[at] = @hold(@combine(operation, of_a[at], of_b[at], counts))
+  }
+
+  @release(mark)
+  answer = if both == of_a { a } else if both == of_b { b } else { @join(edit both, block, count) }
+  @remember(operation.tag, a, b, answer)
+}
+
+// Adds states, which needn't be held, to a held set. It holds the result, and says if it's larger.
+inline fn Pool.add_to(edit self, edit set: Bdd, states: Bdd, counts: [ValueCount]) -> Bool {
+  if states == empty or states == set { return false }
+  grown = @combine(:union, set, @hold(states), counts)
+  replace(edit set, @hold(grown)) != grown
+}
+
+// It's `intersection`, but quicker for sets of states.
+pub fn Pool.common_states(edit self, a: Bdd, b: Bdd, counts: [ValueCount]) -> Bdd {
+  @hold(@combine(:intersection, a, b, counts))
 }
 
 // Returns the states that have these values. A block that's given none can have any.

@@ -1,7 +1,5 @@
-// The operations of logic, and counting.
+// The operations of logic.
 part of bdd
-
-import big { Nat }
 
 table Operation | tag: u32 {
   union         | 1
@@ -41,12 +39,16 @@ inline fn shortcut(operation: Operation, a: Bdd, b: Bdd) -> Bdd? {
   }
 }
 
+// Ordering the operands lets both orders share a memo.
+inline fn in_order(operation: Operation, a: Bdd, b: Bdd) -> (Bdd, Bdd) {
+  if operation is :difference { (a, b) } else { (min(a, b), max(a, b)) }
+}
+
 // As with every private operation, the caller holds the operands, and the result isn't held.
 inline fn Pool.apply(edit self, operation: Operation, a: Bdd, b: Bdd) -> Bdd {
   if shortcut(operation, a, b) is some(answer) { return answer }
 
-  // Ordering the operands lets both orders share a memo.
-  (first, second) = if a > b and operation is not :difference { (b, a) } else { (a, b) }
+  (first, second) = in_order(operation, a, b)
   @apply_to_nodes(operation, first, second)
 }
 
@@ -61,34 +63,6 @@ fn Pool.apply_to_nodes(edit self, operation: Operation, a: Bdd, b: Bdd) -> Bdd {
   high = @apply(operation, a_high, b_high)
   @release(mark)
   @remember(operation.tag, a, b, @make(level, low, high))
-}
-
-// Counts the assignments in a set, to the bits at the levels from 0 up to `level_count`.
-pub fn Pool.count(self, set: Bdd, level_count: Level) -> Nat {
-  var known = Map<Bdd, Nat>()
-  known[empty] = Nat.zero()
-  known[full] = Nat.from_u64(1)
-  @count_from(0, set, level_count, edit known)
-}
-
-// `known` has the count of each node that's been seen, for the levels from its own onward.
-fn Pool.count_from(
-  self,
-  from: Level,
-  set: Bdd,
-  level_count: Level,
-  edit known: Map<Bdd, Nat>,
-) -> Nat {
-  node = @nodes[set]
-  level = if set > full { node.level } else { level_count }
-  if not known.has(set) {
-    low = @count_from(level + 1, node.low, level_count, edit known)
-    high = @count_from(level + 1, node.high, level_count, edit known)
-    known[set] = low.add(high)
-  }
-
-  // Each level that the diagram skips can have either value.
-  (known.get(set) else panic("it was just counted")).shl(level - from)
 }
 
 // Returns the levels that a diagram tests.
@@ -107,7 +81,7 @@ pub fn Pool.support(self, set: Bdd) -> Set<Level> {
 
 // Returns the assignments that agree with some member of the set at the levels that are kept.
 pub fn Pool.project(edit self, set: Bdd, kept: Set<Level>) -> Bdd {
-  tag = @new_tag()
+  tag = @new_tags(1)
   @hold(@project_with(tag, set, kept))
 }
 

@@ -30,18 +30,11 @@ test "the operations agree with truth tables" (tables: List<(u64, u64, u64)>) {
       }
 
       expect actual == pool.of_table(expected)
-      expect pool.count(actual, 6).to_u64() == u64(expected.count_ones())
       pool.release(mark)
     }
 
     pool.release(start)
   }
-}
-
-test "a count can be larger than 64 bits" {
-  var pool = Pool(100)
-  either = pool.union(pool.bit(3), pool.bit(70))
-  expect pool.count(either, 100).decimal() == "950737950171172051122527404032"  // 3 * 2^98
 }
 
 test "a projection agrees with truth tables, and tests only kept levels" (

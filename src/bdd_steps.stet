@@ -1,152 +1,232 @@
 // Advances whole sets of states, by relations between a state and the next one.
 //
-// Each bit of a state has an even level, and its next value has the odd level after that. Where a
-// relation doesn't test a bit's next value, the bit keeps its value. So a relation is only as large
-// as the bits that it reads and writes, and the rest of a set is never visited. A relation has to
-// give a state at most one successor, or the test of a bit that it changes could be reduced away.
+// The first block is the stage. Each stage has its own choice of the relations, which then begin at
+// later blocks, and it's in those that nearly all of the work is done.
 part of bdd
 
-pub table Direction | tag: u32 {
-  forward           | 5
-  backward          | 6
+import ./relations { Move, Relation, Relations, identity }
+
+// The relations that stay within one stage.
+type Stage {
+  moves: List<List<Move>>,  // for each block, those of the relations that begin there
+  next_block: List<Block>,  // for each block, the first from there on that has moves
+  fire_tags: u32,           // Each operation has a tag for every block, from these on.
+  settle_tags: u32,
+  expand_tags: u32,
 }
 
-pub fn current_level(bit: Size) -> Level { Level(2 * bit) }
-pub fn next_level(bit: Size) -> Level { Level(2 * bit + 1) }
-pub fn bit_of(level: Level) -> Size { level / 2 }
+// A move to another stage, which has no new relation that begins at `settled_from` or later.
+data Crossing { move: Move, settled_from: Block }
 
-// The relations that begin at the same bit, which has this level.
-data Group {
-  level: Level,
-  relations: List<Bdd>,
-  forward_tag: u32,
-  backward_tag: u32,
-  saturate_tag: u32,
-}
+// A choice of relations. `still` is a stage that has none.
+pub type Steps { stages: List<Stage>, crossings: List<Crossing>, still: Stage }
 
-// A choice of relations, grouped in the order of their levels. The caller keeps them held.
-pub type Steps { groups: List<Group> }
-
-pub fn Pool.steps(edit self, relations: [Bdd]) -> Steps {
-  var groups = List<Group>()
-  for relation in relations.filter(each => each > full).sorted_by(each => @nodes[each].level) {
-    level = @nodes[relation].level & ~1
-    if groups.last()?.level != level {
-      (forward_tag, backward_tag, saturate_tag) = (@new_tag(), @new_tag(), @new_tag())
-      groups.push(Group { level, relations: [], forward_tag, backward_tag, saturate_tag })
+pub fn Pool.steps(edit self, all: Relations, chosen: [Relation]) -> Steps {
+  var within = List.filled(all.value_counts[0], Set<Relation>()), between = List<Move>()
+  for relation in chosen {
+    for move in all.moves_at(relation, 0) {
+      if move.from != move.to {
+        between.push(move)
+      } else if not all.tables[move.rest].is_test {
+        within[move.from].add(move.rest)
+      }
     }
-
-    groups[groups.size - 1].relations.push(relation)
   }
 
-  Steps { groups }
+  crossings = between.sorted_by(move => move.from).map(move => {
+    var settled_from = all.tables[move.rest].end
+    for relation in within[move.to].difference(within[move.from]) {
+      settled_from = max(settled_from, all.tables[relation].block + 1)
+    }
+
+    Crossing { move, settled_from }
+  })
+
+  Steps { stages: within.map(each => @stage(all, each)), crossings, still: @stage(all, Set()) }
+}
+
+fn Pool.stage(edit self, all: Relations, chosen: Set<Relation>) -> Stage {
+  blocks = all.value_counts.size
+  var moves = List.filled(blocks, List<Move>()), next_block = List.filled(blocks + 1, Block(blocks))
+  for relation in chosen {
+    moves[all.tables[relation].block].extend(all.tables[relation].moves)
+  }
+
+  for block in reverse 0..blocks {
+    moves[block].sort_by(move => move.from)
+    next_block[block] = if moves[block].is_empty() { next_block[block + 1] } else { Block(block) }
+  }
+
+  (fire_tags, settle_tags, expand_tags) = (@new_tags(blocks), @new_tags(blocks), @new_tags(blocks))
+  Stage { moves, next_block, fire_tags, settle_tags, expand_tags }
+}
+
+// Returns every state that any number of steps lead to from the set. None may go back a stage.
+pub fn Pool.saturate(edit self, all: Relations, steps: Steps, set: Bdd) -> Bdd {
+  require steps.crossings.all(crossing => crossing.move.from < crossing.move.to)
+
+  mark = @mark()
+  var branches = @split(set, 0, steps.stages.size)
+  for at, stage in steps.stages {
+    branches[at] = @hold(@settle(all, stage, branches[at], 1, Block(all.value_counts.size)))
+  }
+
+  for Crossing { move, settled_from } in steps.crossings {
+    arrived = @hold(@fire(all, steps.still, branches[move.from], move.rest, 1))
+    settled = @settle(all, steps.stages[move.to], arrived, 1, settled_from)
+    _ = @add_to(edit branches[move.to], settled, all.value_counts)
+  }
+
+  @release(mark)
+  @hold(@join(edit branches, 0, steps.stages.size))
+}
+
+// Returns all that a stage's relations lead to from the set, counting only those that begin at
+// `from` or later. Such a set is called settled, and its nodes from `end` on already are.
+//
+// This is saturation: the later blocks are settled before any move of this one is tried. The
+// diagrams on the way then stay close to the size of the result, where those of a breadth-first
+// search would also have to tell states apart by their distance.
+fn Pool.settle(edit self, all: Relations, stage: Stage, set: Bdd, from: Block, end: Block) -> Bdd {
+  if set <= full or stage.next_block[from] >= end { return set }
+  if @recall(stage.settle_tags + from, set, empty) is some(answer) { return answer }
+
+  block = min(@top_block(set), stage.next_block[from])
+  (count, mark) = (all.value_counts[block], @mark())
+  var branches = @split(set, block, count)
+  for edit branch in branches[..count] {
+    branch = @hold(@settle(all, stage, branch, block + 1, end))
+  }
+
+  @exhaust_moves(all, stage, edit branches, block)
+  @release(mark)
+  @remember(stage.settle_tags + from, set, empty, @join(edit branches, block, count))
+}
+
+// Makes a block's moves until they add nothing to its branches, which are settled and held.
+inline fn Pool.exhaust_moves(
+  edit self,
+  all: Relations,
+  stage: Stage,
+  edit branches: Branches,
+  block: Block,
+) {
+  mark = @mark()
+  var pending = u32.max_value()  // a bit for each value whose branch has grown
+  loop {
+    var again: u32 = 0
+    for move in stage.moves[block] {
+      if (pending >> move.from) & 1 == 0 { continue }
+      image = @fire(all, stage, branches[move.from], move.rest, block + 1)
+      if not @add_to(edit branches[move.to], image, all.value_counts) { continue }
+      if move.to > move.from { pending |= 1 << move.to } else { again |= 1 << move.to }
+    }
+
+    if again == 0 { return }
+    pending = again
+    @release(mark, keeping: branches)
+  }
+}
+
+// Follows a relation from a settled set, and settles what it leads to.
+inline fn Pool.fire(
+  edit self,
+  all: Relations,
+  stage: Stage,
+  set: Bdd,
+  relation: Relation,
+  from: Block,
+) -> Bdd {
+  if set == empty or relation == identity { return set }
+  @recall(stage.fire_tags + from, set, relation) else @fire_anew(all, stage, set, relation, from)
+}
+
+fn Pool.fire_anew(
+  edit self,
+  all: Relations,
+  stage: Stage,
+  set: Bdd,
+  relation: Relation,
+  from: Block,
+) -> Bdd {
+  table = all.tables[relation]
+  block = min(min(@top_block(set), table.block), stage.next_block[from])
+  (count, mark) = (all.value_counts[block], @mark())
+  before = @split(set, block, count)
+  var after = [empty; max_values]
+  if block == table.block {
+    for move in table.moves {
+      image = @fire(all, stage, before[move.from], move.rest, block + 1)
+      _ = @add_to(edit after[move.to], image, all.value_counts)
+    }
+  } else {
+    for at in 0..count {
+      after[at] = @hold(@fire(all, stage, before[at], relation, block + 1))
+    }
+  }
+
+  @exhaust_moves(all, stage, edit after, block)
+  @release(mark)
+  answer = if after == before { set } else { @join(edit after, block, count) }
+  @remember(stage.fire_tags + from, set, relation, answer)
 }
 
 // Returns the set along with every state that's one step from it.
-pub fn Pool.expand(edit self, direction: Direction, set: Bdd, steps: Steps) -> Bdd {
-  @hold(@expand_by(direction, set, steps.groups))
-}
-
-// Applies each group to just the nodes at its level, so the levels above are walked once for all.
-fn Pool.expand_by(edit self, direction: Direction, set: Bdd, groups: [Group]) -> Bdd {
-  if set <= full or groups.is_empty() { return set }
-  group = groups[0]
-  tag = if direction is :forward { group.forward_tag } else { group.backward_tag }
-  if @recall(tag, set, empty) is some(answer) { return answer }
-
-  node = @nodes[set]
+pub fn Pool.expand(edit self, all: Relations, steps: Steps, set: Bdd) -> Bdd {
   mark = @mark()
-  var grown = empty
-  if node.level < group.level {
-    low = @hold(@expand_by(direction, node.low, groups))
-    high = @expand_by(direction, node.high, groups)
-    grown = @make(node.level, low, high)
-  } else {
-    grown = @hold(@expand_by(direction, set, groups[1..]))
-    for relation in group.relations {
-      grown = @add_image(direction, grown, set, relation)
-      @release(mark, keeping: [grown])
-    }
+  before = @split(set, 0, steps.stages.size)
+  var after = copy before
+  for at, stage in steps.stages {
+    after[at] = @hold(@expand_from(all, stage, steps.still, before[at], 1))
+  }
+
+  for Crossing { move, .. } in steps.crossings {
+    image = @fire(all, steps.still, before[move.from], move.rest, 1)
+    _ = @add_to(edit after[move.to], image, all.value_counts)
   }
 
   @release(mark)
-  @remember(tag, set, empty, grown)
+  @hold(@join(edit after, 0, steps.stages.size))
 }
 
-// Returns every state that any number of steps lead to from the set.
-pub fn Pool.saturate(edit self, set: Bdd, steps: Steps) -> Bdd {
-  @hold(@saturate_by(set, steps.groups))
-}
-
-// Runs the later groups until they find nothing new, each time before it tries the first. The
-// diagrams on the way then stay close to the size of the result, where those of a breadth-first
-// search would also have to tell states apart by their distance.
-fn Pool.saturate_by(edit self, set: Bdd, groups: [Group]) -> Bdd {
-  if set <= full or groups.is_empty() { return set }
-  group = groups[0]
-  if @recall(group.saturate_tag, set, empty) is some(answer) { return answer }
-
-  node = @nodes[set]
-  mark = @mark()
-  var grown = set
-  if node.level < group.level {
-    low = @hold(@saturate_by(node.low, groups))
-    high = @saturate_by(node.high, groups)
-    grown = @make(node.level, low, high)
-  } else {
-    loop {
-      settled = @hold(@saturate_by(grown, groups[1..]))
-      grown = settled
-      for relation in group.relations {
-        grown = @add_image(:forward, grown, grown, relation)
-        @release(mark, keeping: [settled, grown])
-      }
-
-      if grown == settled { break }
-    }
-  }
-
-  @release(mark)
-  _ = @remember(group.saturate_tag, grown, empty, grown)
-  @remember(group.saturate_tag, set, empty, grown)
-}
-
-// Returns the union of `known` with the image of `set`. It holds its result.
-inline fn Pool.add_image(
+// Makes each block's moves from just the nodes there, so the blocks above are walked once for all.
+fn Pool.expand_from(
   edit self,
-  direction: Direction,
-  known: Bdd,
+  all: Relations,
+  stage: Stage,
+  still: Stage,
   set: Bdd,
-  relation: Bdd,
+  from: Block,
 ) -> Bdd {
-  if set == empty or relation == empty { return known }
-  image = if relation == full { set } else { @hold(@image(direction, set, relation)) }
-  @union(known, image)
-}
+  if set <= full or stage.next_block[from] == all.value_counts.size { return set }
+  if @recall(stage.expand_tags + from, set, empty) is some(answer) { return answer }
 
-// Returns the states that the relation leads to from the set, or backward, from which it leads
-// there.
-fn Pool.image(edit self, direction: Direction, set: Bdd, relation: Bdd) -> Bdd {
-  if @recall(direction.tag, set, relation) is some(answer) { return answer }
+  block = min(@top_block(set), stage.next_block[from])
+  (count, mark) = (all.value_counts[block], @mark())
+  before = @split(set, block, count)
+  var after = copy before
+  for edit branch in after[..count] {
+    branch = @hold(@expand_from(all, stage, still, branch, block + 1))
+  }
 
-  level = min(@nodes[set].level, @nodes[relation].level & ~1)
-  (set_low, set_high) = @branches(set, level)
-  (from_low, from_high) = @branches(relation, level)
-  (stays_low, rises) = @moves(from_low, level, (from_low, empty))
-  (falls, stays_high) = @moves(from_high, level, (empty, from_high))
-  (into_low, into_high) = if direction is :forward { (falls, rises) } else { (rises, falls) }
+  for move in stage.moves[block] {
+    image = @fire(all, still, before[move.from], move.rest, block + 1)
+    _ = @add_to(edit after[move.to], image, all.value_counts)
+  }
 
-  mark = @mark()
-  var low = @add_image(direction, empty, set_low, stays_low)
-  low = @add_image(direction, low, set_high, into_low)
-  var high = @add_image(direction, empty, set_high, stays_high)
-  high = @add_image(direction, high, set_low, into_high)
   @release(mark)
-  @remember(direction.tag, set, relation, @make(level, low, high))
+  answer = if after == before { set } else { @join(edit after, block, count) }
+  @remember(stage.expand_tags + from, set, empty, answer)
 }
 
-// Splits a relation by the next value of the bit at `level`, if it changes that bit.
-inline fn Pool.moves(self, relation: Bdd, level: Level, unchanged: (Bdd, Bdd)) -> (Bdd, Bdd) {
-  node = @nodes[relation]
-  if node.level == level + 1 { (node.low, node.high) } else { unchanged }
+// Returns the states of a set that pass any of the tests.
+pub fn Pool.passing(edit self, all: Relations, steps: Steps, set: Bdd, tests: [Relation]) -> Bdd {
+  mark = @mark()
+  var found = empty
+  for relation in tests {
+    _ = @add_to(edit found, @fire(all, steps.still, set, relation, 0), all.value_counts)
+    @release(mark, keeping: [found])
+  }
+
+  found
 }

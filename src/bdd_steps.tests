@@ -1,91 +1,107 @@
 import random
 
-type Bit = Int where 0 <= it < 6
+// The plain version of a state is a number whose digits are the blocks' values. The first block is
+// the stage.
+const counts: List<ValueCount> = [2, 3, 1, 5, 2]
+const state_count = 60
 
-// If the bit `test` has the value `wanted`, it copies `source` to `target`, perhaps inverted, and
-// sets the bit `also`.
-data Move { test: Bit, wanted: Bool, source: Bit, target: Bit, inverts: Bool, also: Bit }
-
-fn is_on(state: Int, bit: Int) -> Bool { (state >> bit) & 1 == 1 }
-
-fn Move.after(self, state: Int) -> Int? {
-  if is_on(state, @test) != @wanted { return none }
-  value = Int(is_on(state, @source) != @inverts)
-  ((state | (1 << @also)) & ~(1 << @target)) | (value << @target)
+fn values_of(state: Int) -> List<Value> {
+  [state / 30, state / 10 % 3, 0, state / 2 % 5, state % 2].map(value => Value(value))
 }
 
-fn Pool.literal(edit self, level: Level, value: Bool) -> Bdd {
-  bit = @bit(level)
-  if value { bit } else { @complement(bit) }
+// For each block, what each value becomes, if the rule allows that value.
+type Rule = List<List<Value?>>
+
+fn any_rule(edit rng: random.Rng) -> Rule {
+  List.filled_by(counts.size, block => {
+    is_touched = rng.chance(0.5)
+    List.filled_by(counts[block], value => {
+      if not is_touched { return some(Value(value)) }
+      lowest = if block == 0 { value } else { 0 }
+      if rng.chance(0.2) { none } else { Value(lowest + rng.below(counts[block] - lowest)) }
+    })
+  })
 }
 
-fn Pool.relation(edit self, move: Move) -> Bdd {
-  mark = @mark()
-  guard = @literal(current_level(move.test), move.wanted)
-  opposite = @literal(current_level(move.source), move.inverts)
-  copies = @exclusive_or(@bit(next_level(move.target)), opposite)
-  sets = if move.also == move.target { full } else { @bit(next_level(move.also)) }
-  relation = @intersection(guard, @intersection(copies, sets))
-  @release(mark, keeping: [relation])
-  relation
+fn follow(rule: Rule, state: Int) -> Int? {
+  var next = 0
+  for block, value in values_of(state) { next = next * counts[block] + (try rule[block][value]) }
+  next
+}
+
+fn relation_of(edit all: Relations, rule: Rule) -> Relation? {
+  var rest = identity
+  for block, results in reverse rule {
+    var moves = List<Move>()
+    for from, found in results {
+      if found is some(to) { moves.push(Move { from: Value(from), to, rest }) }
+    }
+
+    rest = try all.add(Block(block), moves)
+  }
+
+  rest
 }
 
 fn Pool.of_states(edit self, states: Set<Int>) -> Bdd {
   mark = @mark()
   var set = empty
   for state in states {
-    var only = full
-    for bit in reverse 0..6 {
-      only = @intersection(only, @literal(current_level(bit), is_on(state, bit)))
-    }
-
-    set = @union(set, only)
+    set = @union(set, @states_with(values_of(state).map(value => some(value)), counts))
     @release(mark, keeping: [set])
   }
 
   set
 }
 
-fn plain_expand(direction: Direction, states: Set<Int>, moves: [Move]) -> Set<Int> {
+data Sample { rules: List<Rule>, states: Set<Int>, all: Relations, forward: Steps, backward: Steps }
+
+fn Pool.sample(edit self, seed: Int, state_draws: Int) -> Sample {
+  var rng = random.new(seed), all = Relations(counts)
+  rules = List.filled_by(rng.below(9), _ => any_rule(edit rng))
+  chosen = rules.filter_map(rule => relation_of(edit all, rule))
+  reversed = all.reversed(chosen)
+  states = Set.of(List.filled_by(state_draws, _ => rng.below(state_count)))
+  Sample { rules, states, forward: @steps(all, chosen), backward: @steps(all, reversed), all }
+}
+
+fn plain_expand(is_forward: Bool, states: Set<Int>, rules: [Rule]) -> Set<Int> {
   var grown = copy states
-  for before in 0..64 {
-    for after in moves.filter_map(move => move.after(before)) {
-      if direction is :forward and states.has(before) { grown.add(after) }
-      if direction is :backward and states.has(after) { grown.add(before) }
+  for before in 0..state_count {
+    for after in rules.filter_map(rule => follow(rule, before)) {
+      if is_forward and states.has(before) { grown.add(after) }
+      if not is_forward and states.has(after) { grown.add(before) }
     }
   }
 
   grown
 }
 
-test "a set advances as its states do" (direction: Direction, moves: List<Move>, seeds: List<u8>) {
-  var pool = Pool(150 + 10 * moves.size), states = Set.of(seeds.map(seed => Int(seed % 64)))
-  steps = pool.steps(moves.map(move => pool.relation(move)))
+test "a set advances as its states do" (is_forward: Bool, seed: u32, size: u8) {
+  var pool = Pool(100)
+  sample = pool.sample(seed, size % 16)
+  steps = if is_forward { sample.forward } else { sample.backward }
   mark = pool.mark()
-  var set = pool.of_states(states)
+  var states = sample.states, set = pool.of_states(states)
   for _ in 0..4 {
-    set = pool.expand(direction, set, steps)
+    set = pool.expand(sample.all, steps, set)
     pool.release(mark, keeping: [set])
-    states = plain_expand(direction, states, moves)
+    states = plain_expand(is_forward, states, sample.rules)
     expect set == pool.of_states(states)
   }
 }
 
-test "saturation finds what repeated steps do" (moves: List<Move>, seed: u8) {
-  var pool = Pool(150 + 10 * moves.size), states = Set.of([Int(seed % 64)]), size = 0
-  steps = pool.steps(moves.map(move => pool.relation(move)))
-  saturated = pool.saturate(pool.of_states(states), steps)
+test "saturation finds what repeated steps do" (seed: u32) {
+  var pool = Pool(100)
+  sample = pool.sample(seed, 1)
+  var states = sample.states, size = 0
+  saturated = pool.saturate(sample.all, sample.forward, pool.of_states(states))
   while states.size > size {
     size = states.size
-    states = plain_expand(:forward, states, moves)
+    states = plain_expand(true, states, sample.rules)
   }
 
   expect saturated == pool.of_states(states)
-}
-
-fn any_move(edit rng: random.Rng) -> Move {
-  [test, source, target, also] = List.filled_by(4, _ => Bit(rng.below(6))) else panic("it has four")
-  Move { test, wanted: rng.chance(0.5), source, target, inverts: rng.chance(0.5), also }
 }
 
 fn Pool.leave_room_for(edit self, spare: Int) {
@@ -96,30 +112,27 @@ fn Pool.leave_room_for(edit self, spare: Int) {
 test "a collection at any point of an operation leaves its result intact" {
   (operation, collects_again) = (each(0..5), each(false, true))
   for seed in 0..30 {
-    var rng = random.new(seed), original = Pool(2000)
-    moves = List.filled_by(5, _ => any_move(edit rng))
-    states = Set.of(List.filled_by(6, _ => rng.below(64)))
-    steps = original.steps(moves.map(move => original.relation(move)))
-    set = original.of_states(states)
-    kept = Set.of([0, 3, 4, 5].map(current_level))
+    var original = Pool(1000)
+    sample = original.sample(seed, 6)
+    set = original.of_states(sample.states)
     for spare in 0..200 {
       var pool = copy original
       pool.leave_room_for(spare)
-      first = pool.operate(operation, set, steps, kept)
+      first = pool.operate(operation, set, sample)
       if pool.collections == 0 { break }
       if collects_again { pool.make_room([]) }
       pool.memos.fill(Memo {})
-      expect first == pool.operate(operation, set, steps, kept)
+      expect first == pool.operate(operation, set, sample)
     }
   }
 }
 
-fn Pool.operate(edit self, operation: Int, set: Bdd, steps: Steps, kept: Set<Level>) -> Bdd {
+fn Pool.operate(edit self, operation: Int, set: Bdd, sample: Sample) -> Bdd {
   match operation {
-    0 => @expand(:forward, set, steps)
-    1 => @expand(:backward, set, steps)
-    2 => @saturate(set, steps)
-    3 => @union(set, @bit(current_level(4)))
-    else => @project(set, kept)
+    0 => @expand(sample.all, sample.forward, set)
+    1 => @expand(sample.all, sample.backward, set)
+    2 => @saturate(sample.all, sample.forward, set)
+    3 => @union(set, @bit(level_of(4, 0)))
+    else => @common_states(set, @bit(level_of(4, 0)), counts)
   }
 }

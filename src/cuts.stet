@@ -71,14 +71,15 @@ fn Tie.renumbered(self, positions: [Size]) -> Tie {
 }
 
 // Returns the groups from the top. The more work the story looks like, the harder this searches.
-pub fn best_order(ties: Ties) -> List<Size> {
+// With `keeps_first`, group 0 stays at the top.
+pub fn best_order(ties: Ties, keeps_first: Bool) -> List<Size> {
   estimator = Estimator(ties)
-  quick = estimator.search(1)
+  quick = estimator.search(1, keeps_first)
   affordable = min(quick.score.log_work.exp(), 4e6) / F64(8 * ties.groups.size.pow(2))
   beam = affordable.to_int_clamped(1, 1024)
   if beam == 1 { return quick.order }
 
-  careful = estimator.search(beam)
+  careful = estimator.search(beam, keeps_first)
   if careful.score.log_work < quick.score.log_work { careful.order } else { quick.order }
 }
 
@@ -157,7 +158,7 @@ data Score {
 }
 
 // A beam search, which extends each of the best few tops by every group that's left.
-fn Estimator.search(self, beam: Int) -> Cut {
+fn Estimator.search(self, beam: Int, keeps_first: Bool = false) -> Cut {
   (nothing, crossing) = (@groups.map(_ => false), @groups.map(_ => 0.0))
   var best: List<Cut> = [
     Cut {
@@ -171,7 +172,7 @@ fn Estimator.search(self, beam: Int) -> Cut {
   for _ in @groups {
     var choices = List<Choice>(), worst = F64.infinity()
     for top, edit cut in best {
-      for group in 0..@groups.size {
+      for group in 0..if keeps_first and cut.order.is_empty() { 1 } else { @groups.size } {
         if cut.is_above[group] { continue }
         score = @score_with(edit cut, group)
         if score.log_work < worst { choices.push(Choice { top, group, score }) }

@@ -1,27 +1,28 @@
-// Turns a story's conditions and scenes into diagrams.
-import ./bdd { Bdd, Pool, empty, full }
-import ./layout { Layout }
-import ./story { Condition, Forbidden, Number, Scene, Story, Sum, VariableId }
+// Turns any scene or goal into a diagram over the bits of a state. It's needed only for those that
+// tie groups together, as `trust = gold` does, or that have a wide counter.
+//
+// Each bit has an even level, and its next value has the odd level after that. Where a diagram
+// doesn't test a bit's next value, the bit keeps its value. A scene gives a state at most one
+// successor, so the test of a bit that it changes is never reduced away.
+import ./bdd { Bdd, Level, Pool, empty, full }
+import ./goals { Goal }
+import ./layout { Bits, Layout }
+import ./story { Condition, Effect, Number, Scene, Sum, Variable, VariableId }
 import ./words { Word }
 
-pub data EncodedScene {
-  open: Bdd,                           // the states in which it can begin
-  relation: Bdd,                       // from each state in which it can be played to the next
-  overflows: List<(VariableId, Bdd)>,  // the states in which it takes a counter out of its range
-}
+fn current_level(bit: Size) -> Level { Level(2 * bit) }
+fn next_level(bit: Size) -> Level { Level(2 * bit + 1) }
 
 // What the variables hold partway through a scene, in terms of the state in which it began.
 type Values { layout: read Layout, changed: Map<VariableId, Word> = Map() }
 
 fn Values.diagrams(self) -> List<Bdd> { @changed.values().flat_map(word => word) }
 
-fn states_of(overflows: [(VariableId, Bdd)]) -> List<Bdd> { overflows.map(((_, states)) => states) }
-
 fn Values.of(self, edit pool: Pool, variable: VariableId) -> Word {
   if @changed.get(variable) is some(word) { return word }
 
   field = @layout.fields[variable]
-  stored = words.unsigned(field.bits().map(bit => pool.bit(bdd.current_level(bit))))
+  stored = words.unsigned(field.bits().map(bit => pool.bit(current_level(bit))))
   if field.low == 0 { stored } else { words.add(edit pool, stored, words.constant(field.low)) }
 }
 
@@ -71,47 +72,48 @@ fn Values.where_true(self, edit pool: Pool, condition: Condition) -> Bdd {
   states
 }
 
-// Returns the set that has just this state.
-pub fn only_state(edit pool: Pool, layout: Layout, state: [Number]) -> Bdd {
+// Plays effects from some states, and returns those in which none of them overflows.
+fn Values.play(
+  edit self,
+  edit pool: Pool,
+  variables: [Variable],
+  effects: [Effect],
+  from: Bdd,
+) -> Bdd {
   mark = pool.mark()
-  var set = full
-  for bit in reverse 0..layout.bit_count() {
-    level = bdd.current_level(bit)
-    is_on = pool.bit(level)
-    set = if layout.bit_at(state, level) {
-      pool.intersection(set, is_on)
-    } else {
-      pool.difference(set, is_on)
-    }
+  var playable = from
+  for effect in effects {
+    variable = variables[effect.variable]
+    applies = @where_true(edit pool, effect.condition)
+    value = @total(edit pool, effect.value)
+    outside = where_outside(edit pool, value, variable.low, variable.high)
+    playable = pool.difference(playable, pool.intersection(applies, outside))
 
-    pool.release(mark, keeping: [set])
+    before = @of(edit pool, effect.variable)
+    @changed[effect.variable] = words.choose(edit pool, applies, value, before)
+    pool.release(mark, keeping: @diagrams() + [playable])
   }
 
-  set
+  playable
 }
 
-pub fn encode_scene(edit pool: Pool, story: Story, layout: Layout, scene: Scene) -> EncodedScene {
-  mark = pool.mark()
-  var values = Values { layout }, overflows = List<(VariableId, Bdd)>()
+// Relates each state in which a scene can be played to the next.
+pub fn scene_relation(edit pool: Pool, variables: [Variable], layout: Layout, scene: Scene) -> Bdd {
+  var values = Values { layout }
   open = values.where_true(edit pool, scene.condition)
-  var playable = open
-  for effect in scene.effects {
-    variable = story.variables[effect.variable]
-    applies = values.where_true(edit pool, effect.condition)
-    value = values.total(edit pool, effect.value)
-    outside = where_outside(edit pool, value, variable.low, variable.high)
-    overflow = pool.intersection(playable, pool.intersection(applies, outside))
-    if overflow != empty { overflows.push((effect.variable, overflow)) }
-    playable = pool.difference(playable, overflow)
+  playable = values.play(edit pool, variables, scene.effects, open)
+  relate(edit pool, playable, values)
+}
 
-    before = values.of(edit pool, effect.variable)
-    values.changed[effect.variable] = words.choose(edit pool, applies, value, before)
-    pool.release(mark, keeping: values.diagrams() + states_of(overflows) + [open, playable])
-  }
+pub fn goal_states(edit pool: Pool, variables: [Variable], layout: Layout, goal: Goal) -> Bdd {
+  var values = Values { layout }
+  open = values.where_true(edit pool, goal.condition)
+  if goal.effects.is_empty() { return open }
 
-  relation = relate(edit pool, playable, values)
-  pool.release(mark, keeping: states_of(overflows) + [open, relation])
-  EncodedScene { open, relation, overflows }
+  last = goal.effects.size - 1
+  before_last = values.play(edit pool, variables, goal.effects[..last], open)
+  after_last = values.play(edit pool, variables, goal.effects[last..], before_last)
+  pool.difference(before_last, after_last)
 }
 
 fn where_outside(edit pool: Pool, value: Word, low: Number, high: Number) -> Bdd {
@@ -129,7 +131,7 @@ fn relate(edit pool: Pool, playable: Bdd, values: Values) -> Bdd {
     stored =
       words.low_bits(words.subtract(edit pool, value, words.constant(field.low)), field.width)
     for at, bit in field.bits() {
-      disagrees = pool.exclusive_or(pool.bit(bdd.next_level(bit)), stored[at])
+      disagrees = pool.exclusive_or(pool.bit(next_level(bit)), stored[at])
       relation = pool.difference(relation, disagrees)
     }
 
@@ -139,36 +141,23 @@ fn relate(edit pool: Pool, playable: Bdd, values: Values) -> Bdd {
   relation
 }
 
-// Returns the states of `within` that a claim forbids, or in which a scene that it forbids can
-// begin.
-pub fn forbidden_states(
-  edit pool: Pool,
-  layout: Layout,
-  scenes: [EncodedScene],
-  forbids: Forbidden,
-  within: Bdd,
-) -> Bdd {
-  values = Values { layout }
-  match forbids {
-    :state(condition) => pool.intersection(within, values.where_true(edit pool, condition))
-    :scenes(ids, condition) => {
-      candidates = pool.intersection(within, values.where_true(edit pool, condition))
-      in_any(edit pool, candidates, ids.map(id => scenes[id].open))
-    }
-    :overflow(counter) => {
-      overflows = scenes.flat_map(scene => scene.overflows.filter(((id, _)) => id == counter))
-      in_any(edit pool, within, states_of(overflows))
-    }
-  }
-}
+pub fn first_bit(pool: Pool, diagram: Bdd) -> Size { pool.top_level(diagram) / 2 }
 
-// Narrows each set before it's added, since their union over all states can be far larger.
-fn in_any(edit pool: Pool, candidates: Bdd, sets: [Bdd]) -> Bdd {
-  mark = pool.mark()
-  var found = empty
-  for set in sets {
-    found = pool.union(found, pool.intersection(candidates, set))
-    pool.release(mark, keeping: [found])
+// Returns each pattern that some bits may go to, with what's then left of a diagram that tests no
+// earlier bit.
+pub fn outcomes(pool: Pool, diagram: Bdd, bits: Bits, from: Int) -> List<(Int, Bdd)> {
+  var found: List<(Int, Bdd)> = [(0, diagram)]
+  for at in 0..bits.width {
+    (bit, before) = (bits.first + at, (from >> (bits.width - 1 - at)) & 1)
+    for (to, rest) in replace(edit found, []) {
+      (if_off, if_on) = pool.branches(rest, current_level(bit))
+      (to_off, to_on) = pool.branches(if before == 1 { if_on } else { if_off }, next_level(bit))
+      for after, below in [to_off, to_on] {
+        if below != empty and (after == before or to_off != to_on) {
+          found.push((2 * to + after, below))
+        }
+      }
+    }
   }
 
   found

@@ -1,35 +1,87 @@
-// Packs a state into bits.
-import ./bdd { Level }
+// Packs a state into bits, and the bits into blocks. A block's values number just the patterns of
+// its bits that can come up.
+import ./groups { Group }
+import ./parts { Patterns }
+import ./relations { Block, Value, ValueCount }
 import ./story { Number, Variable, VariableId }
+
+// A group is one block, but a counter that's too wide for that has one for every two bits.
+const digit_width = 2
 
 // A variable is stored as its distance above `low`, with the most significant bit first.
 pub data Field { first_bit: Size, width: Size, low: Number }
 
-pub type Layout { pub readonly fields: List<Field>, owners: List<VariableId> }
+// The bits of a block, likewise.
+pub data Bits { first: Size, width: Size, patterns: Patterns }
 
-// `order` has each variable once. The first is at the top of the diagrams.
-pub fn Layout.new(variables: [Variable], order: [VariableId]) -> Layout {
-  require order.sorted() == List.filled_by(variables.size, id => id)
-
-  var fields = variables.map(each => Field { first_bit: 0, width: each.width(), low: each.low })
-  var owners = List<VariableId>()
-  for id in order {
-    fields[id].first_bit = owners.size
-    owners.grow_by(fields[id].width, id)
-  }
-
-  Layout { fields, owners }
+pub type Layout {
+  pub readonly fields: List<Field>,
+  pub readonly blocks: List<Bits> = [],
+  pub readonly group_blocks: List<Block> = [],  // each group's first block
+  pub readonly bit_blocks: List<Block> = [],    // each bit's block
+  pub readonly owners: List<VariableId> = [],   // each bit's variable
 }
 
-pub fn Layout.bit_count(self) -> Size { @owners.size }
+// `order` has each variable once, and `patterns` has those that each of its groups can come to.
+pub fn Layout.new(variables: [Variable], order: [Group], patterns: [Patterns]) -> Layout {
+  require order.flat_map(group => group).sorted() == List.filled_by(variables.size, id => id)
+
+  fields = variables.map(each => Field { first_bit: 0, width: each.width(), low: each.low })
+  var layout = Layout { fields }
+  for at, group in order {
+    layout.group_blocks.push(Block(layout.blocks.size))
+    for id in reverse group {
+      layout.fields[id].first_bit = layout.owners.size
+      layout.owners.grow_by(variables[id].width(), id)
+    }
+
+    width = groups.width_of(variables, group)
+    if width <= groups.max_width {
+      layout.add_block(width, patterns[at])
+      continue
+    }
+
+    for done in 0..width by digit_width {
+      digit = min(digit_width, width - done)
+      layout.add_block(digit, Patterns((1 << (1 << digit)) - 1))
+    }
+  }
+
+  layout
+}
+
+fn Layout.add_block(edit self, width: Size, patterns: Patterns) {
+  first = @bit_blocks.size
+  @bit_blocks.grow_by(width, Block(@blocks.size))
+  @blocks.push(Bits { first, width, patterns })
+}
+
+pub fn Layout.value_counts(self) -> List<ValueCount> {
+  @blocks.map(bits => bits.patterns.count_ones())
+}
+
+// Returns none for a pattern that can't come up.
+pub fn Bits.value_of(self, pattern: Int) -> Value? {
+  if (@patterns >> pattern) & 1 == 0 { return none }
+  Value((@patterns & ((1 << pattern) - 1)).count_ones())
+}
 
 // Returns the positions of a field's bits, from the least significant.
 pub fn Field.bits(self) -> List<Size> { List.filled_by(@width, at => @first_bit + @width - 1 - at) }
 
-// Returns the bit of a packed state that a diagram tests at this level.
-pub fn Layout.bit_at(self, state: [Number], level: Level) -> Bool {
-  bit = bdd.bit_of(level)
-  owner = @owners[bit]
-  field = @fields[owner]
-  ((Int(state[owner]) - field.low) >> (field.first_bit + field.width - 1 - bit)) & 1 == 1
+// Returns each block's value, or none for a state that can't come up.
+pub fn Layout.pack(self, state: [Number]) -> List<Value>? {
+  var values = List<Value>()
+  for bits in @blocks {
+    var pattern = 0
+    for bit in bits.first..bits.first + bits.width {
+      field = @fields[@owners[bit]]
+      stored = Int(state[@owners[bit]]) - field.low
+      pattern = 2 * pattern + ((stored >> (field.first_bit + field.width - 1 - bit)) & 1)
+    }
+
+    values.push(try bits.value_of(pattern))
+  }
+
+  values
 }

@@ -36,7 +36,7 @@ fn main() -> u8 {
     return io.report(bad_input, "{message}")
   }
 
-  findings = verdicts.check(story, options.order.of(story).flatten(), options.max_nodes)
+  findings = verdicts.check(story, options.order.of(story), options.max_nodes)
   io.write_stdout(report.render(story, findings)) catch e {
     return io.report(output_lost, "every-state: the report is incomplete: {e}")
   }

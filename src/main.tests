@@ -59,7 +59,7 @@ test "a counter can leave its range, and a new game can break a claim" with scen
 
 test "a full pool passes nothing" with scenarios {
   stdout = """
-    UNDECIDED  Quiet (line 2)
+    UNDECIDED  Quiet (line 4)
 
     Reachable states: unknown
     Claims: 0 passed, 0 broken, 1 undecided
@@ -67,8 +67,10 @@ test "a full pool passes nothing" with scenarios {
 
     """
   with_tool(() => {
-    expect run_command("- --max-nodes 2", input: "flag a\nclaim \"Quiet\": never a")
-      == CommandResult { exit_code: 3, stdout }
+    expect run_command(
+      "- --max-nodes 2 --order declared",
+      input: "flag a, b\nscene s\nset a, b\nclaim \"Quiet\": never a and not b",
+    ) == CommandResult { exit_code: 3, stdout }
   })
 }
 

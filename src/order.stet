@@ -30,7 +30,8 @@ fn by_scenes(story: Story) -> Order {
   var components = ties_between(story, members).components()
   components[1..].sort_by(component => component.groups.size)
   components.flat_map(component => {
-    cuts.best_order(component.ties).map(at => members[component.groups[at]])
+    order = cuts.best_order(component.ties, keeps_first: component.groups[0] == 0)
+    order.map(at => members[component.groups[at]])
   })
 }
 

@@ -21,9 +21,8 @@ test "flags that go together are placed together, even if a finale has them all"
     + "scene finale\n"
     + ids.map(n => "when b{n}\n").join("")
   story = parse.parse(text)
-  expect verdicts.check(story, by_scenes(story).flatten(), 2000).state_count?.to_u64()
-    == u64(1 << 24)
-  expect verdicts.check(story, declared(story).flatten(), 2000).state_count is none
+  expect verdicts.check(story, by_scenes(story), 2000).state_count?.to_u64() == u64(1 << 24)
+  expect verdicts.check(story, declared(story), 2000).state_count is none
 }
 
 test "a counter that every quest uses goes near the bottom" {

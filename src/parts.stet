@@ -21,7 +21,7 @@ pub data Split { parts: List<Part> = [], is_exact: Bool = true }
 pub type Ending = played | overflowed
 
 pub type Splitter {
-  variables: [Variable],
+  pub readonly variables: [Variable],
   members: [Group],
   group_of: List<Size?>,  // A wide counter has none, and nor has a variable that isn't in a group.
   values: List<[Number; pattern_count]>,  // each variable's value in each pattern of its group

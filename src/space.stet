@@ -1,61 +1,65 @@
 // The states that a story can reach, and the shortest ways to them.
 import big { Nat }
 import ./bdd { Bdd, Mark, MaxNodes, Pool, PoolFull, Steps, empty, full }
-import ./encode { EncodedScene }
-import ./layout { Layout }
+import ./compile { Compiled }
+import ./goals
+import ./groups { Group }
 import ./play { State }
-import ./story { Forbidden, SceneId, Story, VariableId }
+import ./story { Forbidden, SceneId, Story }
 
 // Only `explore` makes one, so whoever has a Space has every reachable state.
 pub type Space {
   pool: Pool,
-  layout: Layout,
-  scenes: List<EncodedScene>,
-  steps: Steps,
+  compiled: Compiled,
+  forward: Steps,
+  backward: Steps,
   start: Bdd,
   reachable: Bdd,
   explored: Mark,
 }
 
-pub fn explore(story: Story, order: [VariableId], max_nodes: MaxNodes) -> Space {
+pub fn explore(story: Story, order: [Group], max_nodes: MaxNodes) -> Space {
   // The search ends only when one more round of every scene finds no new state.
   claim if succeeds {
-    is_complete(_, result.reachable, result.start, result.steps) returned true
+    is_complete(_, _, result.reachable, result.start, result.forward) returned true
   }
 
   var pool = Pool(max_nodes)
-  layout = Layout(story.variables, order)
-  scenes = story.scenes.map(scene => encode.encode_scene(edit pool, story, layout, scene))
-  steps = pool.steps(scenes.map(scene => scene.relation))
-  start = encode.only_state(edit pool, layout, play.new_game(story))
-  reachable = pool.saturate(start, steps)
-  if not is_complete(edit pool, reachable, start, steps) { panic("saturation missed a state") }
+  var compiled = Compiled(edit pool, story.variables, story.scenes, order)
+  reversed = compiled.relations.reversed(compiled.scenes)
+  all = compiled.relations
+  (forward, backward) = (pool.steps(all, compiled.scenes), pool.steps(all, reversed))
+  first = compiled.layout.pack(play.new_game(story)) else panic("a new game can come up")
+  start = pool.states_with(first.map(value => some(value)), all.value_counts)
+  reachable = pool.saturate(all, forward, start)
+  if not is_complete(edit pool, compiled, reachable, start, forward) {
+    panic("saturation missed a state")
+  }
 
   explored = pool.mark()
-  Space { pool, layout, scenes, steps, start, reachable, explored }
+  Space { pool, compiled, forward, backward, start, reachable, explored }
 }
 
 // A set that has the new game, and that no scene leads out of, has every reachable state.
-fn is_complete(edit pool: Pool, states: Bdd, start: Bdd, steps: Steps) -> Bool {
-  pool.difference(start, states) == empty and pool.expand(:forward, states, steps) == states
+fn is_complete(edit pool: Pool, compiled: Compiled, states: Bdd, start: Bdd, steps: Steps) -> Bool {
+  pool.difference(start, states) == empty
+    and pool.expand(compiled.relations, steps, states) == states
 }
 
 pub fn Space.state_count(self) -> Nat {
-  // A set of states leaves every bit's next value free, and each of those doubles the pool's count.
-  bits = @layout.bit_count()
-  @pool.count(@reachable, bdd.current_level(bits)).shr(bits)
+  @pool.count_states(@reachable, @compiled.relations.value_counts)
 }
 
 // Returns whether any playthrough comes to what a claim forbids.
-pub fn Space.can_reach(edit self, forbids: Forbidden) -> Bool {
-  @forbidden_states(forbids, @reachable) != empty
+pub fn Space.can_reach(edit self, story: Story, forbids: Forbidden) -> Bool {
+  @forbidden_states(story, forbids, @reachable) != empty
 }
 
 // Returns a shortest sequence that comes to what a claim forbids, which has to be reachable. Among
 // the shortest it prefers earlier scenes, so the answer doesn't depend on the order of the bits.
 pub fn Space.shortest_sequence(edit self, story: Story, forbids: Forbidden) -> List<SceneId> {
   var state = play.new_game(story), sequence = List<SceneId>()
-  for closer in reverse @waypoints(@forbidden_states(forbids, full)) {
+  for closer in reverse @waypoints(@forbidden_states(story, forbids, full)) {
     (scene, next) = @step_into(story, state, closer)
     sequence.push(scene)
     state = next
@@ -80,10 +84,10 @@ fn Space.waypoints(edit self, target: Bdd) -> List<Bdd> {
   var ahead = Rings { outer: @start }, behind = Rings { outer: target }
   while @pool.intersection(ahead.outer, behind.outer) == empty {
     if ahead.work <= behind.work {
-      ahead.widen(edit @pool, (edit pool, ring) => pool.expand(:forward, ring, @steps))
+      ahead.widen(edit @pool, (edit pool, ring) => pool.expand(@compiled.relations, @forward, ring))
     } else {
       behind.widen(edit @pool, (edit pool, ring) => {
-        prune(edit pool, pool.expand(:backward, ring, @steps), @reachable)
+        prune(edit pool, pool.expand(@compiled.relations, @backward, ring), @reachable)
       })
     }
   }
@@ -92,7 +96,7 @@ fn Space.waypoints(edit self, target: Bdd) -> List<Bdd> {
   behind.outer = @pool.intersection(ahead.outer, behind.outer)
   for within in reverse ahead.inner {
     behind.widen(edit @pool, (edit pool, ring) => {
-      pool.intersection(pool.expand(:backward, ring, @steps), within)
+      pool.intersection(pool.expand(@compiled.relations, @backward, ring), within)
     })
   }
 
@@ -102,7 +106,14 @@ fn Space.waypoints(edit self, target: Bdd) -> List<Bdd> {
 // Drops unreachable states, which would swamp a backward search, as far as the bits that the set
 // already tests can tell. Dropping them all would make it test every side quest's flags too.
 fn prune(edit pool: Pool, set: Bdd, reachable: Bdd) -> Bdd {
-  pool.intersection(set, pool.project(reachable, pool.support(set)))
+  var kept = Set<bdd.Level>()
+  for level in pool.support(set) {
+    for at in 0..bdd.levels_per_block {
+      kept.add(level.round_down(bdd.levels_per_block) + bdd.Level(at))
+    }
+  }
+
+  pool.intersection(set, pool.project(reachable, kept))
 }
 
 // The sets that a breadth-first search has had after each step, and the work that they took.
@@ -130,11 +141,13 @@ fn Space.step_into(self, story: Story, state: State, closer: Bdd) -> (SceneId, S
 }
 
 fn Space.has(self, set: Bdd, state: State) -> Bool {
-  @pool.contains(set, level => @layout.bit_at(state, level))
+  @compiled.layout.pack(state) is some(values)
+    and @pool.has_state(set, values, @compiled.relations.value_counts)
 }
 
 // Each question begins here, and drops what the last one held, even if that one filled the pool.
-fn Space.forbidden_states(edit self, forbids: Forbidden, within: Bdd) -> Bdd {
+fn Space.forbidden_states(edit self, story: Story, forbids: Forbidden, within: Bdd) -> Bdd {
   @pool.release(@explored)
-  encode.forbidden_states(edit @pool, @layout, @scenes, forbids, within)
+  tests = @compiled.tests(edit @pool, goals.of(story, forbids))
+  @pool.passing(@compiled.relations, @forward, within, tests)
 }

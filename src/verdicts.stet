@@ -1,6 +1,7 @@
 // Decides each of a story's claims.
 import big { Nat }
 import ./bdd { MaxNodes, PoolFull }
+import ./groups { Group }
 import ./play
 import ./space { Space }
 import ./story { Forbidden, SceneId, Story, VariableId }
@@ -14,7 +15,7 @@ pub type Verdict =
 // There's a verdict for each claim, in order, and a count unless the pool filled up first.
 pub data Findings { state_count: Nat?, verdicts: List<Verdict> }
 
-pub fn check(story: Story, order: [VariableId], max_nodes: MaxNodes) -> Findings {
+pub fn check(story: Story, order: [Group], max_nodes: MaxNodes) -> Findings {
   claim result.verdicts.size == story.claims.size
 
   // Every sequence can be played from a new game, and breaks the claim that it's given for.
@@ -41,9 +42,9 @@ pub fn check(story: Story, order: [VariableId], max_nodes: MaxNodes) -> Findings
 
 fn judge(edit explored: Space, story: Story, forbids: Forbidden) -> Verdict {
   claim if result is :broken(sequence) { play.breaks(story, forbids, sequence) }
-  claim if result is :holds { Space.can_reach(_, forbids) returned false }
+  claim if result is :holds { Space.can_reach(_, _, forbids) returned false }
 
-  is_broken = explored.can_reach(forbids) catch PoolFull {} { return :undecided }
+  is_broken = explored.can_reach(story, forbids) catch PoolFull {} { return :undecided }
   if not is_broken { return :holds }
 
   sequence = explored.shortest_sequence(story, forbids) catch PoolFull {} {

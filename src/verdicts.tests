@@ -1,13 +1,10 @@
-import random
 import ./model { Answer, Model }
 import ./parse
+import ./shuffled
 
 fn check_shuffled(model: Model, seed: u32, max_nodes: MaxNodes) -> Findings {
   story = parse.parse(model.text())
-  var order: List<VariableId> = List.filled_by(story.variables.size, id => id)
-  var rng = random.new(seed)
-  rng.shuffle(edit order)
-  check(story, order, max_nodes)
+  check(story, shuffled.order(story, seed), max_nodes)
 }
 
 fn findings_of(answer: Answer) -> Findings {
