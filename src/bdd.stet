@@ -24,7 +24,8 @@ const initial_capacity = 1 << 12
 // The bound counts the two leaves. Nodes are numbered in 32 bits.
 pub type MaxNodes = Int where 2 <= it <= 1 << 31
 
-// The diagrams that are in use leave too little of the pool to work in.
+// The diagrams that are in use leave too little of the pool to work in. Inside `within_budget`, it
+// may also be the budget that has run out.
 pub data PoolFull {}
 
 // `next` links the nodes of a hash bucket, or the free ones. A chain ends at `empty`.
@@ -43,6 +44,7 @@ pub type Pool {
   held: List<Bdd> = [],
   next_tag: u32 = first_free_tag,
   pub readonly collections: Int = 0,
+  work_limit: Int = Int.max_value(),
   pub readonly work: Int = 0,  // how many results have been worked out, and not recalled
 }
   // The pool never has more nodes than its bound.
@@ -89,6 +91,25 @@ pub inline fn Pool.release(edit self, mark: Mark, keeping: [Bdd] = []) {
   for set in keeping { @held.push(set) }
 }
 
+// Returns none if the job takes more work than the budget, and then drops all that it held.
+pub inline fn Pool.within_budget<T>(
+  edit self,
+  budget: Int,
+  job: fn(edit Pool) -> T fails PoolFull,
+) -> T? {
+  (mark, outer_limit) = (@mark(), @work_limit)
+  limit = @work + min(budget, outer_limit - @work)
+  @work_limit = limit
+  answer = some(job(edit self)) catch PoolFull {} { none }
+  @work_limit = outer_limit
+  if answer is none {
+    if @work <= limit or @work > outer_limit { fail PoolFull {} }
+    @release(mark)
+  }
+
+  answer
+}
+
 inline fn Pool.hold(edit self, set: Bdd) -> Bdd {
   @held.push(set)
   set
@@ -110,6 +131,7 @@ inline fn Pool.recall(self, tag: u32, a: Bdd, b: Bdd) -> Bdd? {
 
 inline fn Pool.remember(edit self, tag: u32, a: Bdd, b: Bdd, answer: Bdd) -> Bdd {
   @work += 1
+  if @work > @work_limit { fail PoolFull {} }
   @memos[slot_of(tag, a, b, @memos.size)] = Memo { tag, a, b, result: answer }
   answer
 }

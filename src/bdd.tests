@@ -57,3 +57,21 @@ test "the smallest pool has only the leaves" {
   var pool = Pool(2)
   expect pool.bit(0) fails PoolFull {}
 }
+
+fn Pool.work_hard(edit self) -> Bdd { @union(@only(0), @only(1 << 15)) }
+
+test "a job gives no answer if its budget runs out, or an outer one does" {
+  var pool = Pool(1000)
+  expect pool.within_budget(3, (edit lent) => lent.work_hard()) is none
+  expect pool.within_budget(
+    3,
+    (edit outer) => outer.within_budget(99, (edit inner) => inner.work_hard()),
+  ) is none
+  expect pool.held.is_empty()
+  expect pool.within_budget(99, (edit lent) => lent.work_hard()) == pool.work_hard()
+}
+
+test "a full pool isn't taken for a budget that ran out" {
+  var pool = Pool(10)
+  expect pool.within_budget(99, (edit lent) => lent.work_hard()) fails PoolFull {}
+}

@@ -9,7 +9,7 @@ part of bdd
 import big { Nat }
 import ./relations { Block, Value, ValueCount, max_values }
 
-pub const levels_per_block: Level = 4
+const levels_per_block: Level = 4
 
 // What's left of a set for each value of a block.
 type Branches = [Bdd; max_values]

@@ -64,36 +64,3 @@ fn Pool.apply_to_nodes(edit self, operation: Operation, a: Bdd, b: Bdd) -> Bdd {
   @release(mark)
   @remember(operation.tag, a, b, @make(level, low, high))
 }
-
-// Returns the levels that a diagram tests.
-pub fn Pool.support(self, set: Bdd) -> Set<Level> {
-  var levels = Set<Level>(), seen = Set.of([empty, full]), pending: List<Bdd> = [set]
-  while pending.pop() is some(at) {
-    if seen.has(at) { continue }
-    seen.add(at)
-    node = @nodes[at]
-    levels.add(node.level)
-    pending.extend([node.low, node.high])
-  }
-
-  levels
-}
-
-// Returns the assignments that agree with some member of the set at the levels that are kept.
-pub fn Pool.project(edit self, set: Bdd, kept: Set<Level>) -> Bdd {
-  tag = @new_tags(1)
-  @hold(@project_with(tag, set, kept))
-}
-
-fn Pool.project_with(edit self, tag: u32, set: Bdd, kept: Set<Level>) -> Bdd {
-  if set <= full { return set }
-  if @recall(tag, set, empty) is some(answer) { return answer }
-
-  node = @nodes[set]
-  mark = @mark()
-  low = @hold(@project_with(tag, node.low, kept))
-  high = @hold(@project_with(tag, node.high, kept))
-  shadow = if kept.has(node.level) { @make(node.level, low, high) } else { @union(low, high) }
-  @release(mark)
-  @remember(tag, set, empty, shadow)
-}

@@ -36,30 +36,3 @@ test "the operations agree with truth tables" (tables: List<(u64, u64, u64)>) {
     pool.release(start)
   }
 }
-
-test "a projection agrees with truth tables, and tests only kept levels" (
-  a: u64,
-  b: u64,
-  mask: u8,
-) {
-  var pool = Pool(120), expected: u64 = 0
-  rows = scrambled(a) & scrambled(b) & scrambled(a ^ b)
-  for member in 0..64 {
-    for number in 0..64 {
-      if (rows >> member) & 1 == 1 and (member ^ number) & Int(mask) == 0 {
-        expected |= 1 << number
-      }
-    }
-  }
-
-  kept = Set.of(List.filled_by(6, at => Level(at)).filter(level => (mask >> level) & 1 == 1))
-  projection = pool.project(pool.of_table(rows), kept)
-  expect projection == pool.of_table(expected)
-  expect kept.has_all(pool.support(projection))
-}
-
-test "the support has each level that a diagram tests" {
-  var pool = Pool(100)
-  set = pool.choose(pool.bit(1), pool.bit(4), pool.bit(9))
-  expect pool.support(set) == Set.of([Level(1), 4, 9]) and pool.support(full).is_empty()
-}

@@ -16,12 +16,19 @@ type Stage {
 }
 
 // A move to another stage, which has no new relation that begins at `settled_from` or later.
-data Crossing { move: Move, settled_from: Block }
+data Crossing { from: Value, to: Value, relations: [Relation; 2], settled_from: Block }
 
 // A choice of relations. `still` is a stage that has none.
 pub type Steps { stages: List<Stage>, crossings: List<Crossing>, still: Stage }
 
-pub fn Pool.steps(edit self, all: Relations, chosen: [Relation]) -> Steps {
+// After each step to a later stage, `entry` is followed too, by its move between the same stages.
+// Going back, it comes before the step.
+pub fn Pool.steps(
+  edit self,
+  all: Relations,
+  chosen: [Relation],
+  entry: Relation = identity,
+) -> Steps {
   var within = List.filled(all.value_counts[0], Set<Relation>()), between = List<Move>()
   for relation in chosen {
     for move in all.moves_at(relation, 0) {
@@ -34,12 +41,16 @@ pub fn Pool.steps(edit self, all: Relations, chosen: [Relation]) -> Steps {
   }
 
   crossings = between.sorted_by(move => move.from).map(move => {
-    var settled_from = all.tables[move.rest].end
+    then = all.tables[entry].moves.first_where(
+      each => each.from == move.from and each.to == move.to
+    )?.rest else identity
+    var settled_from = max(all.tables[move.rest].end, all.tables[then].end)
     for relation in within[move.to].difference(within[move.from]) {
       settled_from = max(settled_from, all.tables[relation].block + 1)
     }
 
-    Crossing { move, settled_from }
+    relations = if move.from < move.to { [move.rest, then] } else { [then, move.rest] }
+    Crossing { from: move.from, to: move.to, relations, settled_from }
   })
 
   Steps { stages: within.map(each => @stage(all, each)), crossings, still: @stage(all, Set()) }
@@ -63,7 +74,7 @@ fn Pool.stage(edit self, all: Relations, chosen: Set<Relation>) -> Stage {
 
 // Returns every state that any number of steps lead to from the set. None may go back a stage.
 pub fn Pool.saturate(edit self, all: Relations, steps: Steps, set: Bdd) -> Bdd {
-  require steps.crossings.all(crossing => crossing.move.from < crossing.move.to)
+  require steps.crossings.all(crossing => crossing.from < crossing.to)
 
   mark = @mark()
   var branches = @split(set, 0, steps.stages.size)
@@ -71,14 +82,21 @@ pub fn Pool.saturate(edit self, all: Relations, steps: Steps, set: Bdd) -> Bdd {
     branches[at] = @hold(@settle(all, stage, branches[at], 1, Block(all.value_counts.size)))
   }
 
-  for Crossing { move, settled_from } in steps.crossings {
-    arrived = @hold(@fire(all, steps.still, branches[move.from], move.rest, 1))
-    settled = @settle(all, steps.stages[move.to], arrived, 1, settled_from)
-    _ = @add_to(edit branches[move.to], settled, all.value_counts)
+  for crossing in steps.crossings {
+    arrived = @cross(all, steps.still, branches[crossing.from], crossing)
+    settled = @settle(all, steps.stages[crossing.to], arrived, 1, crossing.settled_from)
+    _ = @add_to(edit branches[crossing.to], settled, all.value_counts)
   }
 
   @release(mark)
   @hold(@join(edit branches, 0, steps.stages.size))
+}
+
+// It holds its result.
+fn Pool.cross(edit self, all: Relations, still: Stage, set: Bdd, crossing: Crossing) -> Bdd {
+  var image = set
+  for relation in crossing.relations { image = @hold(@fire(all, still, image, relation, 1)) }
+  image
 }
 
 // Returns all that a stage's relations lead to from the set, counting only those that begin at
@@ -180,9 +198,9 @@ pub fn Pool.expand(edit self, all: Relations, steps: Steps, set: Bdd) -> Bdd {
     after[at] = @hold(@expand_from(all, stage, steps.still, before[at], 1))
   }
 
-  for Crossing { move, .. } in steps.crossings {
-    image = @fire(all, steps.still, before[move.from], move.rest, 1)
-    _ = @add_to(edit after[move.to], image, all.value_counts)
+  for crossing in steps.crossings {
+    image = @cross(all, steps.still, before[crossing.from], crossing)
+    _ = @add_to(edit after[crossing.to], image, all.value_counts)
   }
 
   @release(mark)

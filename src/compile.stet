@@ -6,12 +6,14 @@ import ./groups { Group }
 import ./layout { Bits, Layout }
 import ./parts { Ending, Split, Splitter, each_pattern }
 import ./relations { Move, Relation, Relations, identity }
+import ./stages { Span }
 import ./story { Scene, Variable }
 
 pub type Compiled {
   pub readonly layout: Layout,
   pub relations: Relations,
   pub readonly scenes: List<Relation> = [],  // without those that plainly can't be played
+  pub readonly spans: List<Span>,            // for every scene
   splitter: Splitter,
 }
 
@@ -24,7 +26,13 @@ pub fn Compiled.new(
   var splitter = Splitter(variables, order)
   splits = scenes.map(scene => splitter.split(scene.condition, scene.effects))
   layout = Layout(variables, order, splitter.reachable_patterns(splits))
-  var compiled = Compiled { relations: Relations(layout.value_counts()), layout, splitter }
+  var compiled = Compiled {
+    relations: Relations(layout.value_counts()),
+    layout,
+    spans: splits.map(stages.span_of),
+    splitter,
+  }
+
   for at, split in splits {
     mark = pool.mark()
     found = if split.is_exact {
@@ -41,17 +49,20 @@ pub fn Compiled.new(
   compiled
 }
 
-// Returns a test for each goal, apart from those that no state that can come up could pass.
-pub fn Compiled.tests(edit self, edit pool: Pool, goals: [Goal]) -> List<Relation> {
-  goals.filter_map(goal => {
-    split = @splitter.split(goal.condition, goal.effects, :overflowed)
-    if split.is_exact { return @chain(split, :overflowed) }
+// Returns none if no combination of the blocks' values passes the goal.
+pub fn Compiled.test_for(edit self, edit pool: Pool, goal: Goal) -> Relation? {
+  split = @splitter.split(goal.condition, goal.effects, :overflowed)
+  if split.is_exact { return @chain(split, :overflowed) }
 
-    mark = pool.mark()
-    diagram = encode.goal_states(edit pool, @splitter.variables, @layout, goal)
-    pool.release(mark)
-    @tabulate(pool, diagram)
-  })
+  mark = pool.mark()
+  diagram = encode.goal_states(edit pool, @splitter.variables, @layout, goal)
+  found = @tabulate(pool, diagram)
+  pool.release(mark)
+  found
+}
+
+pub fn Compiled.span_of(edit self, goal: Goal) -> Span {
+  stages.span_of(@splitter.split(goal.condition, []))
 }
 
 // Most scenes treat each block on its own, so their tables are just linked in order. A goal's

@@ -55,7 +55,9 @@ test "relations agree with plain play in every state" {
   order = shuffled.order(story, u32(each(0..12)))
   var pool = Pool(400)
   var compiled = Compiled(edit pool, story.variables, story.scenes, order)
-  tests = story.claims.map(each => compiled.tests(edit pool, goals.of(story, each.forbids)))
+  tests = story.claims.map(
+    each => goals.of(story, each.forbids).filter_map(goal => compiled.test_for(edit pool, goal))
+  )
   steps = compiled.scenes.map(scene => pool.steps(compiled.relations, [scene]))
   mark = pool.mark()
   for state in every_state() {

@@ -19,7 +19,7 @@ pub type Layout {
   pub readonly blocks: List<Bits> = [],
   pub readonly group_blocks: List<Block> = [],  // each group's first block
   pub readonly bit_blocks: List<Block> = [],    // each bit's block
-  pub readonly owners: List<VariableId> = [],   // each bit's variable
+  owners: List<VariableId> = [],                // each bit's variable
 }
 
 // `order` has each variable once, and `patterns` has those that each of its groups can come to.
@@ -58,6 +58,23 @@ fn Layout.add_block(edit self, width: Size, patterns: Patterns) {
 
 pub fn Layout.value_counts(self) -> List<ValueCount> {
   @blocks.map(bits => bits.patterns.count_ones())
+}
+
+// Returns the block of each of a variable's bits.
+pub fn Layout.blocks_of(self, id: VariableId) -> [Block] {
+  @bit_blocks[@fields[id].first_bit..][..@fields[id].width]
+}
+
+// Returns the variable of each of a block's bits.
+pub fn Layout.owners_of(self, block: Block) -> [VariableId] {
+  @owners[@blocks[block].first..][..@blocks[block].width]
+}
+
+// Returns the pattern of each value.
+pub fn Bits.all_patterns(self) -> List<Int> {
+  var found = List<Int>()
+  parts.each_pattern(@patterns, pattern => found.push(pattern))
+  found
 }
 
 // Returns none for a pattern that can't come up.

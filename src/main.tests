@@ -92,8 +92,9 @@ test "a report that can't be written ends with 4" with scenarios {
   })
 }
 
-test "reordering the flags changes nothing in the report" (seed: u32, shuffle: u32) with scenarios {
-  model = Model(seed)
+test "reordering the flags changes nothing in the report" (seed: u32, has_acts: Bool, shuffle: u32)
+    with scenarios {
+  model = Model(seed, has_acts)
   with_tool(() => {
     expected = run_command("-", input: model.text())
     expect expected.exit_code <= 1 and expected.stderr == ""

@@ -2,6 +2,9 @@
 // it as text, and tries every playthrough one state at a time. It uses none of the program's code.
 import random { Rng }
 
+const acts = 3
+const flags_per_act = 3
+
 data Counter { low: Int, high: Int }
 
 // A state has the flags f0, f1 and so on, and then the counters c0, c1 and so on.
@@ -36,9 +39,9 @@ pub type Model {
 // The shortest sequence that breaks each claim, and the first of those in the order of the scenes.
 pub data Answer { states: Int, sequences: List<List<Int>?> }
 
-pub fn Model.new(seed: u32) -> Model {
+pub fn Model.new(seed: u32, has_acts: Bool = false) -> Model {
   var rng = random.new(seed)
-  flags = 1 + rng.below(7)
+  flags = if has_acts { flags_per_act * acts } else { 1 + rng.below(7) }
   counters = List.filled_by(1 + rng.below(3), _ => {
     low = rng.below(5) - 2
     Counter { low, high: low + rng.below(6) }
@@ -47,7 +50,12 @@ pub fn Model.new(seed: u32) -> Model {
   start = List.filled_by(flags, _ => Int(rng.below(4) == 0))
     + counters.map(counter => counter.low + rng.below(counter.high - counter.low + 1))
   var model = Model { flags, counters, start, scenes: [], rules: [] }
-  for _ in 0..1 + rng.below(16) { model.scenes.push(model.any_scene(edit rng)) }
+  if has_acts {
+    model.add_acts(edit rng)
+  } else {
+    for _ in 0..1 + rng.below(16) { model.scenes.push(model.any_scene(edit rng)) }
+  }
+
   for _ in 0..2 {
     narrow: Test =
       :both(model.any_test(edit rng), :both(model.any_test(edit rng), model.any_test(edit rng)))
@@ -57,8 +65,53 @@ pub fn Model.new(seed: u32) -> Model {
     model.rules.push(:unplayed(rng.below(model.scenes.size), model.any_test(edit rng)))
   }
 
-  for counter in flags..start.size { model.rules.push(:in_range(counter)) }
+  for counter in flags..model.start.size { model.rules.push(:in_range(counter)) }
   model
+}
+
+// Adds a counter that only goes up, and scenes that mostly keep to their own act's flags. Its range
+// is sometimes too wide for it to be taken as the story's stage.
+fn Model.add_acts(edit self, edit rng: Rng) {
+  act = @start.size
+  for now in 0..acts {
+    is_now: Test = :both(:below(act, now + 1), :no(:below(act, now)))
+    for _ in 0..3 + rng.below(4) {
+      var scene = @side_scene(edit rng, now)
+      if rng.below(8) > 0 { scene.test = :both(is_now, scene.test) }
+      @scenes.push(scene)
+    }
+
+    var ending = @side_scene(edit rng, now)
+    ending.test = :both(is_now, ending.test)
+    ending.changes.push((:add(act, 1 + Int(rng.below(6) == 0)), none))
+    @scenes.push(ending)
+  }
+
+  rng.shuffle(edit @scenes)
+  @counters.push(Counter { low: 0, high: if rng.below(8) == 0 { 20 } else { acts } })
+  @start.push(Int(rng.below(8) == 0))
+}
+
+fn Model.side_scene(self, edit rng: Rng, act: Int) -> Scene {
+  if rng.below(12) == 0 { return @any_scene(edit rng) }
+
+  (flag, counter) = (act * flags_per_act + rng.below(flags_per_act), @any_counter(edit rng))
+  Counter { low, high } = @counters[counter - @flags]
+  var test: Test = :no(:flag(flag)), changes: List<(Change, Test?)> = [(:set(flag), none)]
+  match rng.below(6) {
+    0 | 1 => test = :both(test, :flag(rng.below(flag + 1)))
+    2 => test = :no(:flag(rng.below(flag + 1)))
+    3 => test = :both(test, :no(:below(counter, low + rng.below(3))))
+    else => {}
+  }
+
+  match rng.below(4) {
+    0 | 1 => changes.push((:add(counter, 1), :below(counter, high)))
+    2 => changes.push((:add(counter, -1), :no(:below(counter, low + 1))))
+    else => {}
+  }
+
+  Scene { test, has_ola: rng.below(3) == 0, changes }
 }
 
 fn Model.any_counter(self, edit rng: Rng) -> Int { @flags + rng.below(@counters.size) }

@@ -7,8 +7,12 @@ fn names_in_order(text: Str) -> List<Text> {
   by_scenes(story).flatten().map(id => story.variables[id].name)
 }
 
-test "every variable gets one place, however the flags are declared" (seed: u32, shuffle: u32) {
-  model = Model(seed)
+test "every variable gets one place, however the flags are declared" (
+  seed: u32,
+  has_acts: Bool,
+  shuffle: u32,
+) {
+  model = Model(seed, has_acts)
   story = parse.parse(model.text())
   expect by_scenes(story).flatten().sorted() == declared(story).flatten()
   expect names_in_order(model.text(shuffle)) == names_in_order(model.text())

@@ -86,3 +86,31 @@ fn Relations.reverse_one(
   done[relation] = answer
   answer
 }
+
+// Returns relations that do to the blocks that are seen whatever these can, and touch no others.
+pub fn Relations.seen_through(edit self, is_seen: [Bool], relations: [Relation]) -> List<Relation> {
+  var done = Map<Relation, List<Relation>>()
+  done[identity] = [identity]
+  Set.of(relations.flat_map(relation => @see_one(is_seen, relation, edit done))).keys()
+}
+
+fn Relations.see_one(
+  edit self,
+  is_seen: [Bool],
+  relation: Relation,
+  edit done: Map<Relation, List<Relation>>,
+) -> List<Relation> {
+  if done.get(relation) is some(answer) { return answer }
+
+  Table { block, moves, .. } = copy @tables[relation]
+  seen = moves.flat_map(move => @see_one(is_seen, move.rest, edit done)
+    .map(rest => Move { ..move, rest }))
+  answer: List<Relation> = if is_seen[block] {
+    [@add(block, seen) else panic("a table has a move")]
+  } else {
+    Set.of(seen.map(move => move.rest)).keys()
+  }
+
+  done[relation] = answer
+  answer
+}

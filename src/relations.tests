@@ -18,3 +18,14 @@ test "a reversed relation leads back" {
   guarded = relations.add(0, moves_of([(1, 1)], rises)) else panic("it has moves")
   expect relations.reversed([guarded])[0] == relations.add(0, moves_of([(1, 1)], falls))
 }
+
+test "a block that isn't seen allows whatever any of its values does" {
+  var relations = Relations([2, 3])
+  rises = relations.add(1, moves_of([(0, 1)])) else panic("it has moves")
+  falls = relations.add(1, moves_of([(1, 0)])) else panic("it has moves")
+  either = relations.add(0, moves_of([(0, 1)], rises) + moves_of([(1, 1)], falls))
+    else panic("it has moves")
+  expect relations.seen_through([false, true], [either]) == [rises, falls]
+  expect relations.seen_through([true, false], [either])[0]
+    == relations.add(0, moves_of([(0, 1), (1, 1)]))
+}

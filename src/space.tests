@@ -1,3 +1,4 @@
+import ./goals
 import ./model { Model }
 import ./parse
 import ./shuffled
@@ -11,38 +12,44 @@ test "in any order of the variables, it agrees with the plain version" (
   answer = model.answer()
   story = parse.parse(model.text())
   groups = shuffled.order(story, order_seed)
-  var space = explore(story, groups, 100_000)
+  var pool = Pool(100_000)
+  var compiled = Compiled(edit pool, story.variables, story.scenes, groups)
+  tests = story.claims.map(
+    each => goals.of(story, each.forbids).filter_map(goal => compiled.test_for(edit pool, goal))
+  )
+  var space = explore(story, compiled, 100_000)
   expect space.state_count().to_u64() == u64(answer.states)
-  for at, each_claim in story.claims {
-    expect space.can_reach(story, each_claim.forbids) == (answer.sequences[at] is not none)
+  for at, sequence in answer.sequences {
+    expect space.can_reach(tests[at]) == (sequence is not none)
   }
+}
+
+fn with_space(text: Str, visit: fn(edit Space) fails bdd.PoolFull) {
+  story = parse.parse(text)
+  groups = Ordering.declared.of(story)
+  var pool = Pool(2000)
+  compiled = Compiled(edit pool, story.variables, story.scenes, groups)
+  var space = explore(story, compiled, 2000)
+  visit(edit space)
 }
 
 test "a count past 64 bits is exact" {
   // Each quest is not begun, begun or done.
   quests = List.filled_by(50, n => "flag a{n}, b{n}\nscene s{n}\nset b{n} if a{n}\nset a{n}\n")
-  story = parse.parse(quests.join(""))
-  groups = Ordering.declared.of(story)
-  space = explore(story, groups, 2000)
-  expect space.state_count().decimal() == "717897987691852588770249"  // 3^50
+  with_space(quests.join(""), (edit space) => {
+    expect space.state_count().decimal() == "717897987691852588770249"  // 3^50
+  })
 }
 
 test "an empty story has one state" {
-  expect explore(parse.parse(""), [[]], 100).state_count().decimal() == "1"
+  with_space("", (edit space) => { expect space.state_count().decimal() == "1" })
 }
 
 test "a set is incomplete if it lacks the new game, or a scene leads out of it" {
-  story = parse.parse("flag a\nscene s\nset a")
-  groups = Ordering.declared.of(story)
-  var space = explore(story, groups, 100)
-  before = space.pool.states_with([0, 0], [1, 2])
-  after = space.pool.states_with([0, 1], [1, 2])
-  expect is_complete(edit space.pool, space.compiled, space.reachable, before, space.forward)
-  expect not is_complete(
-    edit space.pool,
-    space.compiled,
-    each(before, after),
-    before,
-    space.forward,
-  )
+  with_space("flag a\nscene s\nset a", (edit space) => {
+    before = space.pool.states_with([0, 0], [1, 2])
+    after = space.pool.states_with([0, 1], [1, 2])
+    expect is_complete(edit space.pool, space.all, space.steps, space.reachable, before)
+    expect not is_complete(edit space.pool, space.all, space.steps, each(before, after), before)
+  })
 }

@@ -2,9 +2,15 @@ import ./model { Answer, Model }
 import ./parse
 import ./shuffled
 
+// Without a budget, claims are judged on all of the states, and otherwise on their slices.
 fn check_shuffled(model: Model, seed: u32, max_nodes: MaxNodes) -> Findings {
   story = parse.parse(model.text())
-  check(story, shuffled.order(story, seed), max_nodes)
+  check(
+    story,
+    shuffled.order(story, seed),
+    max_nodes,
+    budget: if seed % 4 == 0 { 0 } else { first_budget },
+  )
 }
 
 fn findings_of(answer: Answer) -> Findings {
@@ -18,8 +24,9 @@ fn findings_of(answer: Answer) -> Findings {
 }
 
 test "in any order of the variables, it finds the plain version's sequences" {
+  has_acts = each(false, true)
   for seed in 0..300 {
-    model = Model(u32(seed))
+    model = Model(u32(seed), has_acts)
     expect check_shuffled(model, u32(seed), 100_000) == findings_of(model.answer())
   }
 }

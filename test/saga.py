@@ -101,6 +101,8 @@ assert len(sequences["no three friends"]) == 3 + 9 * 4 + 7, report
 # Another order of the flags, in a pool that has to be collected many times, changes nothing.
 assert run(story(seed=2), "--max-nodes", "1000000") == (code, report)
 
-# The flags are declared at random, so in that order the pool fills up, and nothing passes.
+# The flags are declared at random, so in that order the pool fills up. The claims that need only a
+# few of the flags still pass, but there's no count, and neither broken claim passes.
 code, report = run(story(seed=1), "--order", "declared", "--max-nodes", "100000")
-assert code == 3 and "Claims: 0 passed, 0 broken, 98 undecided\n" in report, report
+assert code == 1 and "UNDECIDED  no three friends" in report, report
+assert "Reachable states: unknown\nClaims: 96 passed, 1 broken, 1 undecided\n" in report, report

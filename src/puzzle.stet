@@ -1,0 +1,142 @@
+// One claim's slice of a story, as relations that are ready to be searched.
+//
+// Its sets leave a block free until the first stage that uses it, and a variable free after the
+// last stage that reads it. So they don't grow with the history of the earlier acts.
+import ./bdd { Pool }
+import ./compile { Compiled }
+import ./goals { Goal }
+import ./groups { Group }
+import ./layout { Bits, Layout }
+import ./parts { each_pattern, pattern_count }
+import ./play
+import ./relations { Block, Move, Relation, Relations, Value, identity }
+import ./slices { Slice }
+import ./stages { Span }
+import ./story { Condition, Effect, Story, VariableId }
+
+pub data Puzzle {
+  slice: Slice,
+  layout: Layout,
+  relations: Relations,
+  scenes: List<Relation>,
+  tests: List<Relation>,
+  entry: Relation,  // what follows each change of stage
+  start: List<Value?>,
+  goal_variables: List<VariableId>,
+}
+
+pub fn Puzzle.new(
+  edit pool: Pool,
+  story: Story,
+  order: [Group],
+  take slice: Slice,
+  goals: [Goal],
+) -> Puzzle {
+  var compiled = Compiled(edit pool, story.variables, slice.scenes, order)
+  tests = goals.filter_map(goal => compiled.test_for(edit pool, goal))
+
+  // From the first stage in which each variable is used, to the last in which it's read.
+  var lives = story.variables.map(_ => Span { first: pattern_count, last: -1 })
+  for at, scene in slice.scenes {
+    add_uses(edit lives, scene.condition, scene.effects, compiled.spans[at])
+  }
+
+  for goal in goals {
+    add_uses(edit lives, goal.condition, goal.effects, compiled.span_of(goal))
+  }
+
+  layout = compiled.layout
+  new_game = layout.pack(play.new_game(story)) else panic("a new game can come up")
+  blocks = List.filled_by(layout.blocks.size, at => {
+    Lifetime { bits: layout.blocks[at], lives: layout.owners_of(Block(at)).map(id => lives[id]) }
+  })
+
+  entry = entry_relation(edit compiled.relations, blocks, new_game)
+  first_stage = layout.blocks[0].all_patterns()[new_game[0]]
+  start = List.filled_by(blocks.size, at => {
+    if at == 0 or blocks[at].has_begun(first_stage) { some(new_game[at]) } else { none }
+  })
+
+  goal_variables = goals.flat_map(goal => {
+    goal.condition.variables()
+      + goal.effects.flat_map(effect => effect.inputs() + [effect.variable])
+  })
+
+  Puzzle {
+    slice,
+    layout,
+    scenes: compiled.scenes,
+    relations: compiled.relations,
+    tests,
+    entry,
+    start,
+    goal_variables,
+  }
+}
+
+fn add_uses(edit lives: [Span], condition: Condition, effects: [Effect], span: Span) {
+  for id in condition.variables() + effects.flat_map(effect => effect.inputs()) {
+    lives[id] = Span {
+      first: min(lives[id].first, span.first),
+      last: max(lives[id].last, span.last),
+    }
+  }
+
+  for effect in effects {
+    lives[effect.variable].first = min(lives[effect.variable].first, span.first)
+  }
+}
+
+// A block, and the life of each of its bits.
+data Lifetime { bits: Bits, lives: List<Span> }
+
+fn Lifetime.has_begun(self, stage: Int) -> Bool { @lives.any(life => life.first <= stage) }
+
+// Returns the bits of a pattern that may still be read.
+fn Lifetime.live_bits(self, stage: Int) -> Int {
+  var mask = 0
+  for life in @lives { mask = 2 * mask + Int(stage <= life.last) }
+  mask
+}
+
+fn entry_relation(edit all: Relations, blocks: [Lifetime], new_game: [Value]) -> Relation {
+  stages = blocks[0].bits.all_patterns()
+  var entries = List<Move>()
+  for to in 0..stages.size {
+    for from in 0..to {
+      var rest = identity
+      for at in reverse 1..blocks.size {
+        moves = blocks[at].entry_moves(stages[from], stages[to], new_game[at], rest)
+        rest = all.add(Block(at), moves) else rest
+      }
+
+      entries.push(Move { from: Value(from), to: Value(to), rest })
+    }
+  }
+
+  all.add(0, entries) else identity
+}
+
+// Gives a block its first value if it's about to be used, and frees the bits that won't be read
+// again. There are no moves if it needs neither.
+fn Lifetime.entry_moves(
+  self,
+  old_stage: Int,
+  stage: Int,
+  first: Value,
+  rest: Relation,
+) -> List<Move> {
+  (is_new, live) = (not @has_begun(old_stage), @live_bits(stage))
+  if not @has_begun(stage) or (not is_new and live == @live_bits(old_stage)) { return [] }
+
+  patterns = @bits.all_patterns()
+  var moves = List<Move>()
+  for from in 0..patterns.size {
+    kept = patterns[if is_new { first } else { from }] & live
+    for to, pattern in patterns {
+      if pattern & live == kept { moves.push(Move { from: Value(from), to: Value(to), rest }) }
+    }
+  }
+
+  moves
+}

@@ -1,0 +1,110 @@
+// Finds the shortest way to a puzzle's goals, or that there's none.
+//
+// It searches breadth first for a way of at most some length, and drops each state that a sketch
+// says is too far from a goal for that. When there's no such way, it tries a greater length. A
+// sketch that sees more would drop more, but may cost more than it saves, so one is drawn only when
+// that takes a fraction of the work that's been done without it.
+import ./bdd { Bdd, Pool, Steps, empty }
+import ./play { State }
+import ./puzzle { Puzzle }
+import ./sketches
+import ./story { SceneId, Story }
+
+// Among the shortest it prefers earlier scenes, so the answer doesn't depend on the order of the
+// bits, or on the sketches.
+pub fn shortest_way(edit pool: Pool, story: Story, take puzzle: Puzzle) -> List<SceneId>? {
+  claim if succeeds and result is none { sketches.draw returned none }
+
+  reversed = puzzle.relations.reversed([puzzle.entry] + puzzle.scenes)
+  forward = pool.steps(puzzle.relations, puzzle.scenes, puzzle.entry)
+  backward = pool.steps(puzzle.relations, reversed[1..], reversed[0])
+  began = pool.work
+  var view = sketches.first_view(puzzle), sketch = try sketches.draw(edit pool, edit puzzle, view)
+  var length = 0, budget = 1000
+  loop {
+    // A sketch often sees all that matters, and then its own rings show the way.
+    if walk(pool, story, puzzle, sketch.rings[..sketch.distance]) is some(way) { return way }
+
+    view = sketches.wider_view(puzzle, view)
+    length = max(length, sketch.distance)
+    var stride = 1, last_cost = 0
+    loop {
+      work_before = pool.work
+      _ = sketch.ring(edit pool, puzzle, length)
+      if waypoints(edit pool, puzzle, forward, backward, sketch.rings[..=length]) is some(sets) {
+        return walk(pool, story, puzzle, sets)
+          else panic("each waypoint is one scene from the next")
+      }
+
+      // Each try should cost well more than the last, or repeating their first steps would add up.
+      cost = pool.work - work_before
+      if 2 * cost <= 3 * replace(edit last_cost, cost) { stride *= 2 }
+      length += stride
+      if pool.work - began + length < 4 * budget { continue }
+
+      wider = pool.within_budget(budget, (edit lent) => sketches.draw(edit lent, edit puzzle, view))
+      budget *= 3
+      if wider is some(drawn) {
+        sketch = try drawn
+        break
+      }
+    }
+  }
+}
+
+// Looks for a way that's always within the rings, one ring closer after each scene. It returns a
+// set for each scene of the shortest, from the last. Item n has only states that are at most n
+// scenes from a goal, and all of those that are on a shortest way.
+fn waypoints(
+  edit pool: Pool,
+  puzzle: Puzzle,
+  forward: Steps,
+  backward: Steps,
+  rings: [Bdd],
+) -> List<Bdd>? {
+  (all, counts, mark) = (puzzle.relations, puzzle.relations.value_counts, pool.mark())
+  var layers = List<Bdd>(), found = pool.states_with(puzzle.start, counts), goal = empty
+  for ring in reverse rings {
+    found = pool.common_states(found, ring, counts)
+    goal = pool.passing(all, forward, found, puzzle.tests)
+    if found == empty or goal != empty { break }
+    layers.push(found)
+    found = pool.expand(all, forward, found)
+  }
+
+  if goal == empty {
+    pool.release(mark)
+    return none
+  }
+
+  var sets = List<Bdd>()
+  for layer in reverse layers {
+    sets.push(goal)
+    goal = pool.common_states(pool.expand(all, backward, goal), layer, counts)
+  }
+
+  sets
+}
+
+// Plays a new game into each set in turn, from the last, by the first scene that leads there.
+fn walk(pool: Pool, story: Story, puzzle: Puzzle, sets: [Bdd]) -> List<SceneId>? {
+  var state = play.new_game(story), way = List<SceneId>()
+  for closer in reverse sets {
+    way.push(try step_into(pool, story, puzzle, edit state, closer))
+  }
+
+  way
+}
+
+fn step_into(pool: Pool, story: Story, puzzle: Puzzle, edit state: State, set: Bdd) -> SceneId? {
+  for at, scene in puzzle.slice.scenes {
+    :played(next) = play.play(story, scene, state) else continue
+    values = puzzle.layout.pack(next) else panic("a state that's played to can come up")
+    if pool.has_state(set, values, puzzle.relations.value_counts) {
+      state = next
+      return puzzle.slice.ids[at]
+    }
+  }
+
+  none
+}

@@ -1,0 +1,111 @@
+// A sketch of a puzzle sees only some of its blocks, and takes every test of the others to pass. So
+// it allows all that the puzzle does: what it can't reach can't be reached, and no state is nearer
+// to a goal than the sketch says.
+import ./bdd { Bdd, Pool, Steps, empty }
+import ./puzzle { Puzzle }
+import ./space
+import ./story { VariableId }
+
+// Whether each block is seen.
+pub type View = List<Bool>
+
+// Sees the goals, the stage, and what they can't do without.
+pub fn first_view(puzzle: Puzzle) -> View {
+  var view = puzzle.start.map(_ => false)
+  view[0] = true
+  with_needs(puzzle, view, puzzle.goal_variables + causes(puzzle, view))
+}
+
+// Also sees all of each scene that changes what's seen. If that's nothing new, the view is exact.
+pub fn wider_view(puzzle: Puzzle, take view: View) -> View {
+  added = causes(puzzle, view)
+  with_needs(puzzle, view, added)
+}
+
+fn causes(puzzle: Puzzle, view: View) -> List<VariableId> {
+  var found = List<VariableId>()
+  for scene in puzzle.slice.scenes {
+    is_seen = scene.effects.any(
+      effect => puzzle.layout.blocks_of(effect.variable).any(block => view[block])
+    )
+    if is_seen { found.append(scene.variables()) }
+  }
+
+  found
+}
+
+// Adds variables to a view. If just one scene changes a variable that's seen, all of it is added.
+fn with_needs(puzzle: Puzzle, take view: View, take pending: List<VariableId>) -> View {
+  (layout, scenes) = (puzzle.layout, puzzle.slice.scenes)
+  var writes = List.filled(layout.fields.size, 0), writer = List.filled(layout.fields.size, 0)
+  for at, scene in scenes {
+    for effect in scene.effects {
+      writes[effect.variable] += 1
+      writer[effect.variable] = at
+    }
+  }
+
+  while pending.pop() is some(variable) {
+    for block in layout.blocks_of(variable) {
+      if replace(edit view[block], true) { continue }
+      for id in layout.owners_of(block) {
+        if writes[id] == 1 { pending.append(scenes[writer[id]].variables()) }
+      }
+    }
+  }
+
+  view
+}
+
+pub type Sketch {
+  backward: Steps,
+  reachable: Bdd,
+  pub readonly rings: List<Bdd>,   // Ring n has the states that are at most n scenes from a goal.
+  pub readonly distance: Int = 0,  // from a new game to a goal
+}
+
+// Returns none if no goal can be reached, even in the sketch. It leaves its sets held.
+pub fn draw(edit pool: Pool, edit puzzle: Puzzle, view: View) -> Sketch? {
+  // That's only said once a further round of every scene has found no new state.
+  claim if succeeds and result is none { space.confirm_complete returned _ }
+
+  scenes = puzzle.relations.seen_through(view, puzzle.scenes)
+  entry = puzzle.relations.seen_through(view, [puzzle.entry])[0]
+  reversed = puzzle.relations.reversed([entry] + scenes)
+  all = puzzle.relations
+  forward = pool.steps(all, scenes, entry)
+  values = List.filled_by(view.size, at => if view[at] { puzzle.start[at] } else { none })
+  start = pool.states_with(values, all.value_counts)
+  reachable = pool.saturate(all, forward, start)
+  goal = pool.passing(all, forward, reachable, puzzle.tests)
+  if goal == empty {
+    space.confirm_complete(edit pool, all, forward, reachable, start)
+    return none
+  }
+
+  var sketch = Sketch {
+    backward: pool.steps(all, reversed[1..], reversed[0]),
+    reachable,
+    rings: [goal],
+  }
+
+  while pool.common_states(start, sketch.ring(edit pool, puzzle, sketch.distance), all.value_counts)
+      == empty {
+    sketch.distance += 1
+  }
+
+  sketch
+}
+
+// Returns a ring, after adding and holding any that are missing up to it.
+pub fn Sketch.ring(edit self, edit pool: Pool, puzzle: Puzzle, at: Int) -> Bdd {
+  while @rings.size <= at {
+    mark = pool.mark()
+    before = pool.expand(puzzle.relations, @backward, @rings[@rings.size - 1])
+    ring = pool.common_states(before, @reachable, puzzle.relations.value_counts)
+    pool.release(mark, keeping: [ring])
+    @rings.push(ring)
+  }
+
+  @rings[at]
+}
