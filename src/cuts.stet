@@ -10,8 +10,8 @@
 // costs time, but can't change an answer.
 import random
 
-// A group changes `target` in this stage.
-data Change { target: Size, stage: Int }
+// This many of a group's scenes change `target` in this stage.
+data Change { target: Size, stage: Int, scenes: u32 = 1 }
 
 // What a group's scenes do to other groups, and how many values it has itself.
 data Tie { values: Int, changes: List<Change> = [], tests: List<Size> = [] }
@@ -27,8 +27,12 @@ pub fn Ties.new(value_counts: [Int]) -> Ties {
 }
 
 pub fn Ties.add_change(edit self, group: Size, target: Size, stage: Int) {
-  @groups[group].changes.push_unique(Change { target, stage })
-  @groups[group].tests.retain(other => other != target)
+  edit tie = @groups[group]
+  tie.tests.retain(other => other != target)
+  match tie.changes.find_where(change => change.target == target and change.stage == stage) {
+    some(at) => tie.changes[at].scenes += 1
+    none => tie.changes.push(Change { target, stage })
+  }
 }
 
 pub fn Ties.add_test(edit self, group: Size, target: Size) {
@@ -70,11 +74,19 @@ fn Tie.renumbered(self, positions: [Size]) -> Tie {
   Tie { values: @values, changes, tests: @tests.map(group => positions[group]) }
 }
 
+// No pool could hold this much, so either no order fits or the formula doesn't suit the story. Each
+// group then goes below all that use it, which is where saturation wastes the least work.
+const max_log_work = 25.0
+
 // Returns the groups from the top. The more work the story looks like, the harder this searches.
 // With `keeps_first`, group 0 stays at the top.
 pub fn best_order(ties: Ties, keeps_first: Bool) -> List<Size> {
   estimator = Estimator(ties)
   quick = estimator.search(1, keeps_first)
+  if quick.score.log_work > max_log_work {
+    return Estimator(ties, reach_cost: 1000.0).search(1, keeps_first).order
+  }
+
   affordable = min(quick.score.log_work.exp(), 4e6) / F64(8 * ties.groups.size.pow(2))
   beam = affordable.to_int_clamped(1, 1024)
   if beam == 1 { return quick.order }
@@ -84,34 +96,43 @@ pub fn best_order(ties: Ties, keeps_first: Bool) -> List<Size> {
 }
 
 // Amounts of information, and so the sizes that they add up to, are natural logarithms.
-const log_work_per_cut = 2.8
-const full_weight: u32 = 2
+const log_work_per_cut = 3.2
+
+// What a scene's change counts for. It happens less often if its group waits for another.
+const change_weight: u32 = 5
+const waiting_change_weight: u32 = 2
+const test_weight: u32 = 14
+
+// What it counts for when a group reaches up across a cut. The last stage has the largest sets.
+const reach_weight = 5
+const last_stage_reach_weight = 12
 
 type Estimator {
   groups: [Tie],
   stage_count: Int,
-  weights: List<u32>,          // A group that waits for another changes things half as often.
+  weights: List<u32>,  // of each group's changes
+  reach_weights: List<Int>,
   totals: List<u32>,           // the weight of all changes, by target and then by stage
   testers: List<u32>,          // how many groups test each one
   users: List<List<Size>>,     // the groups that change or test each one
   affected: List<List<Size>>,  // the groups whose uses cross differently when one is moved
-  log_visits: List<F64>,       // by how many groups reach up across a cut
+  log_visits: List<F64>,       // by the weight of the groups that reach up across a cut
   scales: List<F64>,           // Changes to a group that has more values matter more.
   information: List<F64>,      // in the changes of one stage, by their weight
   keys: List<u64>,             // A set of groups is known by the exclusive or of these.
 }
 
-fn Estimator.new(ties: Ties) -> Estimator {
+fn Estimator.new(ties: Ties, reach_cost: F64 = 1.4) -> Estimator {
   groups = ties.groups[..]
   stage_count = 1 + (groups.flat_map(tie => tie.changes.map(change => change.stage)).max() else 0)
   weights: List<u32> =
-    groups.map(tie => if tie.tests.is_empty() { full_weight } else { full_weight / 2 })
+    groups.map(tie => if tie.tests.is_empty() { change_weight } else { waiting_change_weight })
   var totals = List.filled(groups.size * stage_count, u32(0))
   var testers = List.filled(groups.size, u32(0)), rng = random.new(0)
   var users = groups.map(_ => List<Size>()), affected = groups.map(_ => List<Size>())
   for group, tie in groups {
     for change in tie.changes {
-      totals[change.target * stage_count + change.stage] += weights[group]
+      totals[change.target * stage_count + change.stage] += weights[group] * change.scenes
     }
 
     for target in tie.tests { testers[target] += 1 }
@@ -121,6 +142,11 @@ fn Estimator.new(ties: Ties) -> Estimator {
     }
   }
 
+  reach_weights: List<Int> = groups.map(tie => {
+    is_last = tie.changes.all(change => change.stage == stage_count - 1)
+    if is_last { last_stage_reach_weight } else { reach_weight }
+  })
+
   Estimator {
     groups,
     stage_count,
@@ -129,11 +155,15 @@ fn Estimator.new(ties: Ties) -> Estimator {
     testers,
     users,
     affected,
-    log_visits: List.filled_by(groups.size, reaching => F64(1 + reaching).ln()),
-    scales: groups.map(tie => 0.9 * F64(min(tie.values, 32)).ln()),
+    log_visits: List.filled_by(
+      reach_weights.sum() + 1,
+      weight => reach_cost * (1.0 + 0.09 * F64(weight)).ln(),
+    ),
+    reach_weights,
+    scales: groups.map(tie => 0.46 * F64(min(tie.values, 16)).pow(0.75)),
     information: List.filled_by(
-      Int(full_weight) * totals.size,
-      weight => (1.0 + 0.15 * F64(weight)).ln(),
+      1 + Int(max(totals.sum(), test_weight * testers.sum())),
+      weight => (1.0 + 0.032 * F64(weight)).ln(),
     ),
     keys: groups.map(_ => u64(rng.below(1 << 62))),
   }
@@ -153,7 +183,7 @@ type Cut {
 data Score {
   key: u64 = 0,
   information: F64 = 0.0,  // all that crosses the cut
-  reaching: Int = 0,       // how many groups below use a group above
+  reaching: Int = 0,       // the weight of the groups below that use a group above
   log_work: F64 = 0.0,     // for this cut and those above it
 }
 
@@ -211,10 +241,12 @@ fn Estimator.score_with(self, edit cut: Cut, group: Size) -> Score {
 
   @move(edit cut, group, to_above: false)
 
-  score.reaching -= Int(cut.is_reaching[group])
-  score.reaching += @users[group].count(
-    other => not (cut.is_above[other] or cut.is_reaching[other])
-  )
+  if cut.is_reaching[group] { score.reaching -= @reach_weights[group] }
+  for other in @users[group] {
+    if not (cut.is_above[other] or cut.is_reaching[other]) {
+      score.reaching += @reach_weights[other]
+    }
+  }
 
   // Each scene that reaches up across a cut visits its nodes once more.
   here = log_work_per_cut + score.information + @log_visits[score.reaching]
@@ -235,7 +267,8 @@ inline fn Estimator.move(self, edit cut: Cut, group: Size, to_above: Bool) {
   cut.is_above[group] = to_above
   for change in @groups[group].changes {
     edit weight = cut.above[change.target * @stage_count + change.stage]
-    if to_above { weight += @weights[group] } else { weight -= @weights[group] }
+    moved = @weights[group] * change.scenes
+    if to_above { weight += moved } else { weight -= moved }
   }
 
   for target in @groups[group].tests {
@@ -245,28 +278,25 @@ inline fn Estimator.move(self, edit cut: Cut, group: Size, to_above: Bool) {
 
 // Returns the information that crosses the cut about one group.
 fn Estimator.crossing(self, cut: Cut, target: Size) -> F64 {
-  above = cut.testers_above[target]
-  across = if cut.is_above[target] { @testers[target] - above } else { above }
-  @information[full_weight * across] + @crossing_changes(cut, target)
-}
-
-inline fn Estimator.crossing_changes(self, cut: Cut, target: Size) -> F64 {
-  // Stages in a row that have changes only from above count as one.
-  var from_above = 0.0, from_below = 0.0, run: u32 = 0
+  // Stages in a row that have changes only from above count as one. If they come first, they just
+  // decide the value that the group starts from.
+  var known = 0.0, needed = 0.0, run: u32 = 0, share = 0.85
   for at in target * @stage_count..(target + 1) * @stage_count {
     (above, below) = (cut.above[at], @totals[at] - cut.above[at])
     if below == 0 {
       run += above
     } else {
-      from_above += @information[replace(edit run, 0)] + @information[above]
-      from_below += @information[below]
+      known += share * @information[run] + @information[above]
+      needed += 1.85 * @information[below]
+      (run, share) = (0, 1.0)
     }
   }
 
-  if not cut.is_above[target] { return @scales[target] * (from_above + @information[run]) }
+  if cut.is_above[target] { return @scales[target] * smooth_min(known + 0.3, needed) }
 
-  // Once the group's value is known, a few changes from below can't tell many cases apart. So this
-  // is a smooth minimum of what's known and what's needed.
-  (known, needed) = (from_above + 0.7, 1.9 * from_below)
-  @scales[target] * known * needed / (known * known + needed * needed).sqrt()
+  known += share * @information[run]
+  @scales[target] * smooth_min(known, needed + 2.2)
+    + @information[test_weight * cut.testers_above[target]]
 }
+
+fn smooth_min(a: F64, b: F64) -> F64 { a * b / (a * a + b * b).sqrt() }
