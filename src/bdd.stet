@@ -8,7 +8,9 @@
 // Each public operation holds its result, on a stack, so a diagram is valid until `release` drops
 // it.
 
-part bdd_blocks, bdd_logic, bdd_steps
+part bdd_blocks, bdd_logic, bdd_memos, bdd_steps
+
+import bitset { BitSet }
 
 pub type Bdd = u32
 pub type Level = u32
@@ -17,9 +19,9 @@ pub const empty: Bdd = 0
 pub const full: Bdd = 1
 
 const leaf_level: Level = 0xffff_ffff
-const marked: Bdd = 0xffff_ffff
-const first_free_tag: u32 = 5  // Operation has the ones below it.
+const no_node: Bdd = 0xffff_ffff
 const initial_capacity = 1 << 12
+const bucket_spread = 1 << 12
 
 // The bound counts the two leaves. Nodes are numbered in 32 bits.
 pub type MaxNodes = Int where 2 <= it <= 1 << 31
@@ -31,16 +33,13 @@ pub data PoolFull {}
 // `next` links the nodes of a hash bucket, or the free ones. A chain ends at `empty`.
 data Node { level: Level, low: Bdd, high: Bdd, next: Bdd }
 
-// A remembered result of the operation that `tag` names. No operation has the tag 0. From
-// `first_free_tag` on, `b` is a relation's number and not a diagram.
-data Memo { tag: u32 = 0, a: Bdd = empty, b: Bdd = empty, result: Bdd = empty }
-
 pub type Pool {
   pub readonly max_nodes: MaxNodes,
   nodes: List<Node>,
   buckets: List<Bdd>,  // There's one for each node that fits before the pool has to make room.
-  memos: List<Memo>,   // A new one replaces whatever has its slot.
+  memos: List<Row>,
   first_free: Bdd = empty,
+  newest: Bdd = no_node,  // No node has it as a child yet.
   held: List<Bdd> = [],
   next_tag: u32 = first_free_tag,
   pub readonly collections: Int = 0,
@@ -59,7 +58,7 @@ pub fn Pool.new(max_nodes: MaxNodes) -> Pool {
     max_nodes,
     nodes: [leaf, leaf],
     buckets: List.filled(min(initial_capacity, max_nodes), empty),
-    memos: List.filled(initial_capacity, Memo {}),
+    memos: List.filled(initial_capacity / row_size, empty_row),
   }
 }
 
@@ -121,19 +120,11 @@ inline fn slot_of(tag: u32, a: Bdd, b: Bdd, size: Size) -> Int {
   Int(((key ^ (key >> 29)) *% 0x9e37_79b9_7f4a_7c15).mul_high(u64(size)))
 }
 
-// Returns the first of some tags, for an operation that depends on more than two diagrams.
-fn Pool.new_tags(edit self, count: Size) -> u32 { replace(edit @next_tag, @next_tag + u32(count)) }
-
-inline fn Pool.recall(self, tag: u32, a: Bdd, b: Bdd) -> Bdd? {
-  memo = @memos[slot_of(tag, a, b, @memos.size)]
-  if memo.a == a and memo.b == b and memo.tag == tag { memo.result } else { none }
-}
-
-inline fn Pool.remember(edit self, tag: u32, a: Bdd, b: Bdd, answer: Bdd) -> Bdd {
-  @work += 1
-  if @work > @work_limit { fail PoolFull {} }
-  @memos[slot_of(tag, a, b, @memos.size)] = Memo { tag, a, b, result: answer }
-  answer
+// A node's bucket is near the number of its younger child. That child has usually just been made,
+// so the buckets in use stay in the processor's cache.
+inline fn bucket_of(level: Level, low: Bdd, high: Bdd, size: Size) -> Int {
+  slot = Int(max(low, high)) + slot_of(level, low, high, min(size, bucket_spread))
+  if slot >= size { slot - size } else { slot }
 }
 
 pub inline fn Pool.top_level(self, set: Bdd) -> Level { @nodes[set].level }
@@ -149,8 +140,8 @@ pub inline fn Pool.branches(self, set: Bdd, level: Level) -> (Bdd, Bdd) {
 inline fn Pool.make(edit self, level: Level, low: Bdd, high: Bdd, also_live: [Bdd] = []) -> Bdd {
   if low == high { return low }
 
-  var bucket = slot_of(level, low, high, @buckets.size), at = @buckets[bucket]
-  while at != empty {
+  var bucket = bucket_of(level, low, high, @buckets.size), at = @buckets[bucket]
+  while at != empty and low != @newest and high != @newest {
     node = @nodes[at]
     if node.low == low and node.high == high and node.level == level { return at }
     at = node.next
@@ -158,7 +149,7 @@ inline fn Pool.make(edit self, level: Level, low: Bdd, high: Bdd, also_live: [Bd
 
   if @first_free == empty and @nodes.size == @buckets.size {
     @make_room(also_live + [low, high])
-    bucket = slot_of(level, low, high, @buckets.size)
+    bucket = bucket_of(level, low, high, @buckets.size)
   }
 
   added = Node { level, low, high, next: @buckets[bucket] }
@@ -171,7 +162,7 @@ inline fn Pool.make(edit self, level: Level, low: Bdd, high: Bdd, also_live: [Bd
     @nodes[at] = added
   }
 
-  @buckets[bucket] = at
+  (@buckets[bucket], @newest) = (at, at)
   at
 }
 
@@ -182,9 +173,9 @@ fn Pool.make_room(edit self, also_live: [Bdd]) {
   if @buckets.size < @max_nodes { return @grow() }
 
   @collections += 1
-  @mark_live(also_live)
-  @forget_garbage()
-  freed = @sweep()
+  live = @live_nodes(also_live)
+  @forget_garbage(live)
+  freed = @sweep(live)
 
   // With less room than this, nearly all of the time would go to collecting.
   if freed <= @max_nodes / 16 { fail PoolFull {} }
@@ -193,51 +184,43 @@ fn Pool.make_room(edit self, also_live: [Bdd]) {
 // No node is free yet, because nothing has been collected.
 fn Pool.grow(edit self) {
   capacity = min(2 * @buckets.size, @max_nodes)
-  @buckets = List.filled(capacity, empty)
+  @buckets.fill(empty)
+  @buckets.grow_to(capacity, empty)
   for at in 2..@nodes.size { @link(Bdd(at)) }
-
-  smaller = replace(edit @memos, List.filled(capacity, Memo {}))
-  for memo in smaller {
-    if memo.tag != 0 { @memos[slot_of(memo.tag, memo.a, memo.b, capacity)] = memo }
-  }
 }
 
 inline fn Pool.link(edit self, at: Bdd) {
   edit node = @nodes[at]
-  node.next = replace(edit @buckets[slot_of(node.level, node.low, node.high, @buckets.size)], at)
+  node.next = replace(edit @buckets[bucket_of(node.level, node.low, node.high, @buckets.size)], at)
 }
 
-// Marks the nodes in use by overwriting `next`, which `sweep` rebuilds.
-fn Pool.mark_live(edit self, also_live: [Bdd]) {
-  var pending = @held + also_live
-  while pending.pop() is some(at) {
-    edit node = @nodes[at]
-    if at <= full or node.next == marked { continue }
-    node.next = marked
-    pending.push(node.low)
-    pending.push(node.high)
+// The nodes wait their turn in a queue, which gives each the time to be fetched.
+fn Pool.live_nodes(self, also_live: [Bdd]) -> BitSet {
+  var live = BitSet.of_words(List.filled(@nodes.size / 64 + 1, 0)), pending = Deque<Bdd>()
+  for at in @held + also_live + [empty, full] {
+    if live.add(at) { pending.push_back(at) }
   }
-}
 
-// Drops the memos that name an unmarked node, since its number is about to be reused.
-fn Pool.forget_garbage(edit self) {
-  for edit memo in @memos {
-    second = if memo.tag < first_free_tag { memo.b } else { empty }
-    if [memo.a, second, memo.result].any(at => at > full and @nodes[at].next != marked) {
-      memo = Memo {}
+  while pending.pop_front() is some(at) {
+    for child in [@nodes[at].low, @nodes[at].high] {
+      if not live.add(child) { continue }
+      @nodes.prefetch(child)
+      pending.push_back(child)
     }
   }
+
+  live
 }
 
 // Nodes never move, so the numbers that callers have stay valid. Returns how many are free.
-fn Pool.sweep(edit self) -> Int {
+fn Pool.sweep(edit self, live: BitSet) -> Int {
   claim if result > 0 { @first_free != empty }
 
   @buckets.fill(empty)
   @first_free = empty
   var freed = 0
   for at in reverse 2..@nodes.size {
-    if @nodes[at].next == marked {
+    if live.has(at) {
       @link(Bdd(at))
     } else {
       @nodes[at].next = replace(edit @first_free, Bdd(at))

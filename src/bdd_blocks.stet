@@ -14,6 +14,13 @@ const levels_per_block: Level = 4
 // What's left of a set for each value of a block.
 type Branches = [Bdd; max_values]
 
+// Unlike `==`, this needs no call.
+inline fn is_same(a: Branches, b: Branches) -> Bool {
+  var differences: u32 = 0
+  for at in 0..max_values { differences |= a[at] ^ b[at] }
+  differences == 0
+}
+
 // Returns the first block that a set tests. For a leaf, it's past the last block.
 inline fn Pool.top_block(self, set: Bdd) -> Block { @nodes[set].level / levels_per_block }
 
@@ -70,13 +77,29 @@ fn Pool.combine_anew(edit self, operation: Operation, a: Bdd, b: Bdd, counts: [V
   block = min(@top_block(a), @top_block(b))
   (count, mark) = (counts[block], @mark())
   (of_a, of_b) = (@split(a, block, count), @split(b, block, count))
+  for at in 0..count {
+    (first, second) = in_order(operation, of_a[at], of_b[at])
+    if first != second and second != empty {
+      @foresee(operation.tag, first, second)
+      @nodes.prefetch(first)
+      @nodes.prefetch(second)
+    }
+  }
+
   var both = [empty; max_values]
   for at in 0..count {
     both[at] = @hold(@combine(operation, of_a[at], of_b[at], counts))
   }
 
   @release(mark)
-  answer = if both == of_a { a } else if both == of_b { b } else { @join(edit both, block, count) }
+  answer = if is_same(both, of_a) {
+    a
+  } else if is_same(both, of_b) {
+    b
+  } else {
+    @join(edit both, block, count)
+  }
+
   @remember(operation.tag, a, b, answer)
 }
 

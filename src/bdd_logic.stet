@@ -41,7 +41,7 @@ inline fn shortcut(operation: Operation, a: Bdd, b: Bdd) -> Bdd? {
 
 // Ordering the operands lets both orders share a memo.
 inline fn in_order(operation: Operation, a: Bdd, b: Bdd) -> (Bdd, Bdd) {
-  if operation is :difference { (a, b) } else { (min(a, b), max(a, b)) }
+  if operation is :difference { (a, b) } else { (max(a, b), min(a, b)) }
 }
 
 // As with every private operation, the caller holds the operands, and the result isn't held.

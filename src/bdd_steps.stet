@@ -129,7 +129,13 @@ inline fn Pool.exhaust_moves(
   edit branches: Branches,
   block: Block,
 ) {
+  if stage.moves[block].is_empty() { return }
+
   mark = @mark()
+  for move in stage.moves[block] {
+    @foresee_fire(stage, branches[move.from], move.rest, block + 1)
+  }
+
   var pending = u32.max_value()  // a bit for each value whose branch has grown
   loop {
     var again: u32 = 0
@@ -159,6 +165,12 @@ inline fn Pool.fire(
   @recall(stage.fire_tags + from, set, relation) else @fire_anew(all, stage, set, relation, from)
 }
 
+inline fn Pool.foresee_fire(self, stage: Stage, set: Bdd, relation: Relation, from: Block) {
+  if set == empty or relation == identity { return }
+  @foresee(stage.fire_tags + from, set, relation)
+  @nodes.prefetch(set)
+}
+
 fn Pool.fire_anew(
   edit self,
   all: Relations,
@@ -174,18 +186,27 @@ fn Pool.fire_anew(
   var after = [empty; max_values]
   if block == table.block {
     for move in table.moves {
+      @foresee_fire(stage, before[move.from], move.rest, block + 1)
+    }
+
+    for move in table.moves {
       image = @fire(all, stage, before[move.from], move.rest, block + 1)
       _ = @add_to(edit after[move.to], image, all.value_counts)
     }
   } else {
+    for at in 0..count { @foresee_fire(stage, before[at], relation, block + 1) }
     for at in 0..count {
       after[at] = @hold(@fire(all, stage, before[at], relation, block + 1))
     }
   }
 
-  @exhaust_moves(all, stage, edit after, block)
+  var answer = set
+  if not is_same(after, before) {
+    @exhaust_moves(all, stage, edit after, block)
+    answer = @join(edit after, block, count)
+  }
+
   @release(mark)
-  answer = if after == before { set } else { @join(edit after, block, count) }
   @remember(stage.fire_tags + from, set, relation, answer)
 }
 
@@ -233,7 +254,7 @@ fn Pool.expand_from(
   }
 
   @release(mark)
-  answer = if after == before { set } else { @join(edit after, block, count) }
+  answer = if is_same(after, before) { set } else { @join(edit after, block, count) }
   @remember(stage.expand_tags + from, set, empty, answer)
 }
 

@@ -121,7 +121,7 @@ test "a collection at any point of an operation leaves its result intact" {
       first = pool.operate(operation, set, sample)
       if pool.collections == 0 { break }
       if collects_again { pool.make_room([]) }
-      pool.memos.fill(Memo {})
+      pool.memos.fill(empty_row)
       expect first == pool.operate(operation, set, sample)
     }
   }

@@ -37,7 +37,10 @@ pub fn confirm_complete(edit pool: Pool, all: Relations, steps: Steps, states: B
   if not is_complete(edit pool, all, steps, states, start) { panic("saturation missed a state") }
 }
 
-pub fn Space.state_count(self) -> Nat { @pool.count_states(@reachable, @all.value_counts) }
+pub fn Space.state_count(take self) -> Nat {
+  @pool.forget_all()  // Counting then needs no more memory than exploring did.
+  @pool.count_states(@reachable, @all.value_counts)
+}
 
 // Returns whether any playthrough comes to a state that passes one of the tests.
 pub fn Space.can_reach(edit self, tests: [Relation]) -> Bool {
