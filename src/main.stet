@@ -8,6 +8,7 @@ import ./bdd { MaxNodes }
 import ./order { Ordering }
 import ./parse
 import ./report
+import ./story { Story }
 import ./verdicts
 
 // Checks a story's continuity claims in every state that it can reach, and prints a shortest
@@ -36,10 +37,17 @@ fn main() -> u8 {
     return io.report(bad_input, "{message}")
   }
 
-  findings = verdicts.check(story, options.order.of(story), options.max_nodes)
-  io.write_stdout(report.render(story, findings)) catch e {
-    return io.report(output_lost, "every-state: the report is incomplete: {e}")
+  check(story, options) catch e {
+    io.report(output_lost, "every-state: the report is incomplete: {e}")
   }
+}
 
+// The verdicts are written as soon as they're known, since the count can take far longer.
+fn check(story: Story, options: Options) -> u8 {
+  groups = options.order.of(story)
+  judgment = verdicts.judge(story, groups, options.max_nodes)
+  io.write_stdout(report.verdict_lines(story, judgment.verdicts))
+  findings = judgment.with_count(story, groups, options.max_nodes)
+  io.write_stdout(report.summary(findings))
   report.exit_code(findings)
 }

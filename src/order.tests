@@ -1,3 +1,4 @@
+import big { Nat }
 import ./model { Model }
 import ./parse
 import ./verdicts
@@ -18,6 +19,10 @@ test "every variable gets one place, however the flags are declared" (
   expect names_in_order(model.text(shuffle)) == names_in_order(model.text())
 }
 
+fn count(story: Story, order: Order) -> Nat? {
+  verdicts.judge(story, order, 2000).with_count(story, order, 2000).state_count
+}
+
 test "flags that go together are placed together, even if a finale has them all" {
   ids = List.filled_by(24, n => n)
   text = ids.map(n => "flag a{n}\n").join("")
@@ -25,8 +30,8 @@ test "flags that go together are placed together, even if a finale has them all"
     + "scene finale\n"
     + ids.map(n => "when b{n}\n").join("")
   story = parse.parse(text)
-  expect verdicts.check(story, by_scenes(story), 2000).state_count?.to_u64() == u64(1 << 24)
-  expect verdicts.check(story, declared(story), 2000).state_count is none
+  expect count(story, by_scenes(story))?.to_u64() == u64(1 << 24)
+  expect count(story, declared(story)) is none
 }
 
 test "a counter that every quest uses goes near the bottom" {

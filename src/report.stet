@@ -24,9 +24,9 @@ pub fn exit_code(findings: Findings) -> u8 {
   if findings.verdicts.has(:undecided) or findings.state_count is none { 3 } else { 0 }
 }
 
-pub fn render(story: Story, findings: Findings) -> Text {
+pub fn verdict_lines(story: Story, verdicts: [Verdict]) -> Text {
   var out = ""
-  for at, verdict in findings.verdicts {
+  for at, verdict in verdicts {
     title = printf.replace_control_chars(story.claims[at].title)
     out.add("{label(verdict).pad_end(9)}  {title} (line {story.claims[at].line})\n")
     if verdict is :broken(sequence) { add_sequence(edit out, story, sequence) }
@@ -34,7 +34,6 @@ pub fn render(story: Story, findings: Findings) -> Text {
   }
 
   if not out.is_empty() { out.add("\n") }
-  add_summary(edit out, findings)
   out
 }
 
@@ -81,9 +80,9 @@ fn describe_changes(story: Story, before: State, after: State) -> Text {
   changes.sorted().map(((_, change)) => change).join(", ")
 }
 
-fn add_summary(edit out: Text, findings: Findings) {
+pub fn summary(findings: Findings) -> Text {
   count = findings.state_count.map(states => states.decimal().with_commas()) else "unknown"
-  out.add("Reachable states: {count}\n")
+  var out = "Reachable states: {count}\n"
 
   passed = findings.verdicts.count(verdict => verdict is :holds)
   broken = findings.verdicts.count(is_broken)
@@ -93,4 +92,6 @@ fn add_summary(edit out: Text, findings: Findings) {
   if findings.state_count is none or undecided > 0 or findings.verdicts.has(:broken_untraced) {
     out.add("The node pool filled up. Try a larger --max-nodes.\n")
   }
+
+  out
 }

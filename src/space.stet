@@ -16,8 +16,7 @@ pub type Space {
   explored: Mark,
 }
 
-pub fn explore(story: Story, compiled: Compiled, max_nodes: MaxNodes) -> Space {
-  var pool = Pool(max_nodes)
+pub fn explore(take pool: Pool, story: Story, compiled: Compiled) -> Space {
   all = compiled.relations
   steps = pool.steps(all, compiled.scenes)
   first = compiled.layout.pack(play.new_game(story)) else panic("a new game can come up")

@@ -17,7 +17,7 @@ test "in any order of the variables, it agrees with the plain version" (
   tests = story.claims.map(
     each => goals.of(story, each.forbids).filter_map(goal => compiled.test_for(edit pool, goal))
   )
-  var space = explore(story, compiled, 100_000)
+  var space = explore(pool, story, compiled)
   expect space.state_count().to_u64() == u64(answer.states)
   for at, sequence in answer.sequences {
     expect space.can_reach(tests[at]) == (sequence is not none)
@@ -29,7 +29,7 @@ fn with_space(text: Str, visit: fn(edit Space) fails bdd.PoolFull) {
   groups = Ordering.declared.of(story)
   var pool = Pool(2000)
   compiled = Compiled(edit pool, story.variables, story.scenes, groups)
-  var space = explore(story, compiled, 2000)
+  var space = explore(pool, story, compiled)
   visit(edit space)
 }
 

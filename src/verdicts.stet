@@ -21,37 +21,56 @@ pub type Verdict =
 // There's a verdict for each claim, in order, and a count unless the pool filled up first.
 pub data Findings { state_count: Nat?, verdicts: List<Verdict> }
 
-// How much work a claim gets before all of the states are explored. A claim that needs more is
-// judged on those if they fit, since that serves every such claim at once.
-const first_budget = 20_000
+// The verdicts, which are usually known long before the count. If they took an exploration of all
+// of the states, the count has been tried too.
+pub data Judgment { verdicts: List<Verdict>, is_explored: Bool, state_count: Nat? = none }
+
+// How much work one claim's search gets before all of the states are explored. If they fit, they
+// decide every claim that's left at once, where each one's slice might cost as much as they do.
+const first_budget = 8_000_000
 
 // The goals of a claim that some combination of the groups' patterns can pass, and their tests.
 data Question { goals: List<Goal> = [], tests: List<Relation> = [], last_stage: Int = 0 }
 
-// Only one pool is in use at a time, so the bound covers the whole check.
-pub fn check(
+// Only one pool is in use at a time, so the bound covers the whole run.
+pub fn judge(
   story: Story,
   order: [Group],
   max_nodes: MaxNodes,
   budget: Int = first_budget,
-) -> Findings {
-  (whole, questions) = prepare(story, order, max_nodes) catch PoolFull {} {
-    return Findings { state_count: none, verdicts: List.filled(story.claims.size, :undecided) }
-  }
-
-  judge = Judge {
-    story,
-    order,
-    max_nodes,
-    questions,
-    slicer: Slicer(story, whole.spans, may_overflow(story, questions)),
-  }
-
+) -> Judgment {
   var verdicts: List<Verdict> = List.filled(story.claims.size, :undecided)
-  judge.search_each(edit verdicts, budget)
-  state_count = judge.explore(whole, edit verdicts)
-  judge.search_each(edit verdicts, Int.max_value())
-  Findings { state_count, verdicts }
+  (whole, questions) = prepare(story, order, max_nodes) catch PoolFull {} {
+    return Judgment { verdicts, is_explored: true }
+  }
+
+  slicer = Slicer(story, whole.spans, may_overflow(story, questions))
+  inquiry = Inquiry { order, max_nodes, questions, slicer }
+  inquiry.search_each(story, edit verdicts, budget)
+  if not verdicts.has(:undecided) { return Judgment { verdicts, is_explored: false } }
+
+  state_count = inquiry.explore(story, whole, edit verdicts)
+  inquiry.search_each(story, edit verdicts, Int.max_value())
+  Judgment { verdicts, is_explored: true, state_count }
+}
+
+pub fn Judgment.with_count(
+  take self,
+  story: Story,
+  order: [Group],
+  max_nodes: MaxNodes,
+) -> Findings {
+  if not @is_explored {
+    @state_count = some(count(story, order, max_nodes)) catch PoolFull {} { none }
+  }
+
+  Findings { state_count: @state_count, verdicts: @verdicts }
+}
+
+fn count(story: Story, order: [Group], max_nodes: MaxNodes) -> Nat {
+  var pool = Pool(max_nodes)
+  whole = Compiled(edit pool, story.variables, story.scenes, order)
+  space.explore(pool, story, whole).state_count()
 }
 
 fn prepare(story: Story, order: [Group], max_nodes: MaxNodes) -> (Compiled, List<Question?>) {
@@ -90,17 +109,11 @@ fn may_overflow(story: Story, questions: [Question?]) -> List<Bool> {
 }
 
 // A claim has no question if that didn't fit in the pool.
-type Judge {
-  story: read Story,
-  order: [Group],
-  max_nodes: MaxNodes,
-  questions: [Question?],
-  slicer: Slicer,
-}
+type Inquiry { order: [Group], max_nodes: MaxNodes, questions: [Question?], slicer: Slicer }
 
 // Counts all of the states, and judges the undecided claims on them.
-fn Judge.explore(self, whole: Compiled, edit verdicts: [Verdict]) -> Nat? {
-  var explored = space.explore(@story, whole, @max_nodes) catch PoolFull {} { return none }
+fn Inquiry.explore(self, story: Story, whole: Compiled, edit verdicts: [Verdict]) -> Nat? {
+  var explored = space.explore(Pool(@max_nodes), story, whole) catch PoolFull {} { return none }
   for at in 0..verdicts.size {
     if verdicts[at] is :undecided and @questions[at] is some(question) {
       is_broken = explored.can_reach(question.tests) catch PoolFull {} { continue }
@@ -111,29 +124,36 @@ fn Judge.explore(self, whole: Compiled, edit verdicts: [Verdict]) -> Nat? {
   explored.state_count()
 }
 
-fn Judge.search_each(self, edit verdicts: [Verdict], budget: Int) {
+// A broken claim needs its search anyway. The others' may be wasted, so they share a small part of
+// the budget.
+fn Inquiry.search_each(self, story: Story, edit verdicts: [Verdict], budget: Int) {
+  var spare = budget / 16
   for at in 0..verdicts.size {
-    if verdicts[at] is :undecided | :broken_untraced and @questions[at] is some(question) {
-      verdicts[at] = @search(question, @story.claims[at].forbids, budget) catch PoolFull {} {
-        continue
+    if verdicts[at] is :holds | :broken(_) { continue }
+    question = @questions[at] else continue
+    if question.goals.is_empty() {
+      verdicts[at] = :holds
+    } else if spare > 0 {
+      var pool = Pool(@max_nodes)
+      slice = @slicer.slice(question.goals, question.last_stage)
+      setup_work = 16 * slice.scenes.size
+      found = pool.within_budget(budget, (edit lent) => {
+        puzzle = Puzzle(edit lent, story, @order, slice, question.goals)
+        solve(edit lent, story, story.claims[at].forbids, puzzle)
+      }) catch PoolFull {} {
+        none
       }
+
+      if found is some(verdict) { verdicts[at] = verdict }
+      if verdicts[at] is not :broken(_) { spare -= setup_work + pool.work }
     }
   }
 }
 
-// Judges a claim on its own slice of the story.
-fn Judge.search(self, question: Question, forbids: Forbidden, budget: Int) -> Verdict {
-  if question.goals.is_empty() { return :holds }
-
-  var pool = Pool(@max_nodes)
-  found = pool.within_budget(budget, (edit lent) => {
-    slice = @slicer.slice(question.goals, question.last_stage)
-    search.shortest_way(edit lent, @story, Puzzle(edit lent, @story, @order, slice, question.goals))
-  }) else fail PoolFull {}
-
-  var sequence = found else return :holds
-  if forbids is not :state(_) { sequence.push(forbidden_scene(@story, forbids, sequence)) }
-  if not play.breaks(@story, forbids, sequence) { panic("a sequence doesn't break its claim") }
+fn solve(edit pool: Pool, story: Story, forbids: Forbidden, take puzzle: Puzzle) -> Verdict {
+  var sequence = search.shortest_way(edit pool, story, puzzle) else return :holds
+  if forbids is not :state(_) { sequence.push(forbidden_scene(story, forbids, sequence)) }
+  if not play.breaks(story, forbids, sequence) { panic("a sequence doesn't break its claim") }
 
   :broken(sequence)
 }

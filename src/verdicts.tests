@@ -5,12 +5,9 @@ import ./shuffled
 // Without a budget, claims are judged on all of the states, and otherwise on their slices.
 fn check_shuffled(model: Model, seed: u32, max_nodes: MaxNodes) -> Findings {
   story = parse.parse(model.text())
-  check(
-    story,
-    shuffled.order(story, seed),
-    max_nodes,
-    budget: if seed % 4 == 0 { 0 } else { first_budget },
-  )
+  order = shuffled.order(story, seed)
+  budget = if seed % 4 == 0 { 0 } else { first_budget }
+  judge(story, order, max_nodes, budget).with_count(story, order, max_nodes)
 }
 
 fn findings_of(answer: Answer) -> Findings {
