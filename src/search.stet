@@ -38,16 +38,18 @@ pub fn shortest_way(edit pool: Pool, story: Story, take puzzle: Puzzle) -> List<
 
       // Each try should cost well more than the last, or repeating their first steps would add up.
       cost = pool.work - work_before
-      if 2 * cost <= 3 * replace(edit last_cost, cost) { stride *= 2 }
-      length += stride
-      if pool.work - began + length < 4 * budget { continue }
+      is_stalled = cost < stride
+      if not is_stalled and 2 * cost <= 3 * last_cost { stride *= 2 }
+      (length, last_cost) = (length + stride, cost)
+      if not is_stalled and pool.work - began < 4 * budget { continue }
 
       wider = pool.within_budget(budget, (edit lent) => sketches.draw(edit lent, edit puzzle, view))
-      budget *= 3
       if wider is some(drawn) {
         sketch = try drawn
         break
       }
+
+      budget *= 3
     }
   }
 }

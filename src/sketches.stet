@@ -13,25 +13,30 @@ pub type View = List<Bool>
 pub fn first_view(puzzle: Puzzle) -> View {
   var view = puzzle.start.map(_ => false)
   view[0] = true
-  with_needs(puzzle, view, puzzle.goal_variables + causes(puzzle, view))
+  with_needs(puzzle, view, puzzle.goal_variables + unseen_causes(puzzle, view)[0])
 }
 
-// Also sees all of each scene that changes what's seen. If that's nothing new, the view is exact.
+// Also sees all of the scenes that change some of the seen blocks. A block that many change, such
+// as a purse, has to wait for the others. If there's nothing to add, the view is exact.
 pub fn wider_view(puzzle: Puzzle, take view: View) -> View {
-  added = causes(puzzle, view)
-  with_needs(puzzle, view, added)
+  causes = unseen_causes(puzzle, view).filter(each => not each.is_empty())
+  fewest = causes.map(each => each.size).min() else return view
+  with_needs(puzzle, view, causes.filter(each => each.size <= 3 * fewest).flatten())
 }
 
-fn causes(puzzle: Puzzle, view: View) -> List<VariableId> {
-  var found = List<VariableId>()
+// Returns, for each block that's seen, the unseen variables of the scenes that change it.
+fn unseen_causes(puzzle: Puzzle, view: View) -> List<List<VariableId>> {
+  var causes = view.map(_ => List<VariableId>())
   for scene in puzzle.slice.scenes {
-    is_seen = scene.effects.any(
-      effect => puzzle.layout.blocks_of(effect.variable).any(block => view[block])
-    )
-    if is_seen { found.append(scene.variables()) }
+    for effect in scene.effects {
+      block = puzzle.layout.blocks_of(effect.variable).first_where(each => view[each]) else continue
+      causes[block].append(
+        scene.variables().filter(id => puzzle.layout.blocks_of(id).any(each => not view[each]))
+      )
+    }
   }
 
-  found
+  causes
 }
 
 // Adds variables to a view. If just one scene changes a variable that's seen, all of it is added.

@@ -127,7 +127,7 @@ fn Inquiry.explore(self, story: Story, whole: Compiled, edit verdicts: [Verdict]
 // A broken claim needs its search anyway. The others' may be wasted, so they share a small part of
 // the budget.
 fn Inquiry.search_each(self, story: Story, edit verdicts: [Verdict], budget: Int) {
-  var spare = budget / 16
+  var spare = budget / 8
   for at in 0..verdicts.size {
     if verdicts[at] is :holds | :broken(_) { continue }
     question = @questions[at] else continue
@@ -136,7 +136,7 @@ fn Inquiry.search_each(self, story: Story, edit verdicts: [Verdict], budget: Int
     } else if spare > 0 {
       var pool = Pool(@max_nodes)
       slice = @slicer.slice(question.goals, question.last_stage)
-      setup_work = 16 * slice.scenes.size
+      setup_work = 32 * slice.scenes.size
       found = pool.within_budget(budget, (edit lent) => {
         puzzle = Puzzle(edit lent, story, @order, slice, question.goals)
         solve(edit lent, story, story.claims[at].forbids, puzzle)
