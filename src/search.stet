@@ -13,6 +13,7 @@ import ./story { SceneId, Story }
 // Among the shortest it prefers earlier scenes, so the answer doesn't depend on the order of the
 // bits, or on the sketches.
 pub fn shortest_way(edit pool: Pool, story: Story, take puzzle: Puzzle) -> List<SceneId>? {
+  // It says that there's no way only if a sketch has none.
   claim if succeeds and result is none { sketches.draw returned none }
 
   reversed = puzzle.relations.reversed([puzzle.entry] + puzzle.scenes)

@@ -8,7 +8,7 @@ import ./play
 import ./puzzle { Puzzle }
 import ./relations { Relation }
 import ./search
-import ./slices { Slicer }
+import ./slices { Slice, Slicer }
 import ./space
 import ./story { Forbidden, SceneId, Story }
 
@@ -39,6 +39,16 @@ pub fn judge(
   max_nodes: MaxNodes,
   budget: Int = first_budget,
 ) -> Judgment {
+  claim result.verdicts.size == story.claims.size
+
+  // Every sequence can be played from a new game, and breaks the claim that it's given for.
+  claim every at, verdict in result.verdicts {
+    if verdict is :broken(sequence) { play.breaks(story, story.claims[at].forbids, sequence) }
+  }
+
+  // No count is given unless the search for states came to its end.
+  claim if result.state_count is not none { space.explore returned _ }
+
   var verdicts: List<Verdict> = List.filled(story.claims.size, :undecided)
   (whole, questions) = prepare(story, order, max_nodes) catch PoolFull {} {
     return Judgment { verdicts, is_explored: true }
@@ -60,6 +70,11 @@ pub fn Judgment.with_count(
   order: [Group],
   max_nodes: MaxNodes,
 ) -> Findings {
+  claim result.verdicts == old @verdicts
+  claim if result.state_count is not none and (old @state_count) is none {
+    space.explore returned _
+  }
+
   if not @is_explored {
     @state_count = some(count(story, order, max_nodes)) catch PoolFull {} { none }
   }
@@ -68,6 +83,8 @@ pub fn Judgment.with_count(
 }
 
 fn count(story: Story, order: [Group], max_nodes: MaxNodes) -> Nat {
+  claim if succeeds { space.explore returned _ }
+
   var pool = Pool(max_nodes)
   whole = Compiled(edit pool, story.variables, story.scenes, order)
   space.explore(pool, story, whole).state_count()
@@ -113,6 +130,11 @@ type Inquiry { order: [Group], max_nodes: MaxNodes, questions: [Question?], slic
 
 // Counts all of the states, and judges the undecided claims on them.
 fn Inquiry.explore(self, story: Story, whole: Compiled, edit verdicts: [Verdict]) -> Nat? {
+  claim if result is not none { space.explore returned _ }
+  claim every at, verdict in verdicts {
+    if verdict is :broken(_) { verdict == (old verdicts)[at] }
+  }
+
   var explored = space.explore(Pool(@max_nodes), story, whole) catch PoolFull {} { return none }
   for at in 0..verdicts.size {
     if verdicts[at] is :undecided and @questions[at] is some(question) {
@@ -127,6 +149,13 @@ fn Inquiry.explore(self, story: Story, whole: Compiled, edit verdicts: [Verdict]
 // A broken claim needs its search anyway. The others' may be wasted, so they share a small part of
 // the budget.
 fn Inquiry.search_each(self, story: Story, edit verdicts: [Verdict], budget: Int) {
+  require verdicts.size == story.claims.size
+  claim every at, verdict in verdicts {
+    if verdict is :broken(sequence) and verdict != (old verdicts)[at] {
+      play.breaks(story, story.claims[at].forbids, sequence)
+    }
+  }
+
   var spare = budget / 8
   for at in 0..verdicts.size {
     if verdicts[at] is :holds | :broken(_) { continue }
@@ -137,10 +166,8 @@ fn Inquiry.search_each(self, story: Story, edit verdicts: [Verdict], budget: Int
       var pool = Pool(@max_nodes)
       slice = @slicer.slice(question.goals, question.last_stage)
       setup_work = 32 * slice.scenes.size
-      found = pool.within_budget(budget, (edit lent) => {
-        puzzle = Puzzle(edit lent, story, @order, slice, question.goals)
-        solve(edit lent, story, story.claims[at].forbids, puzzle)
-      }) catch PoolFull {} {
+      forbids = story.claims[at].forbids
+      found = @search(edit pool, story, forbids, slice, question.goals, budget) catch PoolFull {} {
         none
       }
 
@@ -150,8 +177,25 @@ fn Inquiry.search_each(self, story: Story, edit verdicts: [Verdict], budget: Int
   }
 }
 
-fn solve(edit pool: Pool, story: Story, forbids: Forbidden, take puzzle: Puzzle) -> Verdict {
-  var sequence = search.shortest_way(edit pool, story, puzzle) else return :holds
+// Judges a claim on its own slice of the story. Returns none if the budget runs out.
+fn Inquiry.search(
+  self,
+  edit pool: Pool,
+  story: Story,
+  forbids: Forbidden,
+  slice: Slice,
+  goals: [Goal],
+  budget: Int,
+) -> Verdict? {
+  claim if succeeds and result is some(:broken(sequence)) { play.breaks(story, forbids, sequence) }
+  claim if succeeds and result is some(:holds) { search.shortest_way returned none }
+
+  way = try pool.within_budget(budget, (edit lent) => {
+    puzzle = Puzzle(edit lent, story, @order, slice, goals)
+    search.shortest_way(edit lent, story, puzzle)
+  })
+
+  var sequence = way else return :holds
   if forbids is not :state(_) { sequence.push(forbidden_scene(story, forbids, sequence)) }
   if not play.breaks(story, forbids, sequence) { panic("a sequence doesn't break its claim") }
 
