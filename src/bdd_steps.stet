@@ -9,17 +9,19 @@ import ./relations { Move, Relation, Relations, identity }
 // The relations that stay within one stage.
 type Stage {
   moves: List<List<Move>>,  // for each block, those of the relations that begin there
+  is_tangled: List<Bool>,   // for each block, whether any of those is
   next_block: List<Block>,  // for each block, the first from there on that has moves
   fire_tags: u32,           // Each operation has a tag for every block, from these on.
   settle_tags: u32,
   expand_tags: u32,
+  image_tag: u32,  // This one is shared by all blocks and stages.
 }
 
 // A move to another stage, which has no new relation that begins at `settled_from` or later.
 data Crossing { from: Value, to: Value, relations: [Relation; 2], settled_from: Block }
 
-// A choice of relations. `still` is a stage that has none.
-pub type Steps { stages: List<Stage>, crossings: List<Crossing>, still: Stage }
+// A choice of relations.
+pub type Steps { stages: List<Stage>, crossings: List<Crossing>, image_tag: u32 }
 
 // After each step to a later stage, `entry` is followed too, by its move between the same stages.
 // Going back, it comes before the step.
@@ -53,14 +55,18 @@ pub fn Pool.steps(
     Crossing { from: move.from, to: move.to, relations, settled_from }
   })
 
-  Steps { stages: within.map(each => @stage(all, each)), crossings, still: @stage(all, Set()) }
+  image_tag = @new_tags(1)
+  Steps { stages: within.map(each => @stage(all, each, image_tag)), crossings, image_tag }
 }
 
-fn Pool.stage(edit self, all: Relations, chosen: Set<Relation>) -> Stage {
+fn Pool.stage(edit self, all: Relations, chosen: Set<Relation>, image_tag: u32) -> Stage {
   blocks = all.value_counts.size
   var moves = List.filled(blocks, List<Move>()), next_block = List.filled(blocks + 1, Block(blocks))
+  var is_tangled = List.filled(blocks, false)
   for relation in chosen {
-    moves[all.tables[relation].block].extend(all.tables[relation].moves)
+    table = all.tables[relation]
+    moves[table.block].extend(table.moves)
+    if table.is_tangled { is_tangled[table.block] = true }
   }
 
   for block in reverse 0..blocks {
@@ -69,7 +75,7 @@ fn Pool.stage(edit self, all: Relations, chosen: Set<Relation>) -> Stage {
   }
 
   (fire_tags, settle_tags, expand_tags) = (@new_tags(blocks), @new_tags(blocks), @new_tags(blocks))
-  Stage { moves, next_block, fire_tags, settle_tags, expand_tags }
+  Stage { moves, is_tangled, next_block, fire_tags, settle_tags, expand_tags, image_tag }
 }
 
 // Returns every state that any number of steps lead to from the set. None may go back a stage.
@@ -83,7 +89,7 @@ pub fn Pool.saturate(edit self, all: Relations, steps: Steps, set: Bdd) -> Bdd {
   }
 
   for crossing in steps.crossings {
-    arrived = @cross(all, steps.still, branches[crossing.from], crossing)
+    arrived = @cross(all, steps.image_tag, branches[crossing.from], crossing)
     settled = @settle(all, steps.stages[crossing.to], arrived, 1, crossing.settled_from)
     _ = @add_to(edit branches[crossing.to], settled, all.value_counts)
   }
@@ -93,9 +99,9 @@ pub fn Pool.saturate(edit self, all: Relations, steps: Steps, set: Bdd) -> Bdd {
 }
 
 // It holds its result.
-fn Pool.cross(edit self, all: Relations, still: Stage, set: Bdd, crossing: Crossing) -> Bdd {
+fn Pool.cross(edit self, all: Relations, tag: u32, set: Bdd, crossing: Crossing) -> Bdd {
   var image = set
-  for relation in crossing.relations { image = @hold(@fire(all, still, image, relation, 1)) }
+  for relation in crossing.relations { image = @hold(@image(all, tag, image, relation)) }
   image
 }
 
@@ -130,10 +136,11 @@ inline fn Pool.exhaust_moves(
   block: Block,
 ) {
   if stage.moves[block].is_empty() { return }
+  if stage.is_tangled[block] { return @exhaust_tangled(all, stage, edit branches, block) }
 
   mark = @mark()
   for move in stage.moves[block] {
-    @foresee_fire(stage, branches[move.from], move.rest, block + 1)
+    @foresee_step(stage.fire_tags + block + 1, branches[move.from], move.rest)
   }
 
   var pending = u32.max_value()  // a bit for each value whose branch has grown
@@ -152,6 +159,34 @@ inline fn Pool.exhaust_moves(
   }
 }
 
+// A tangled relation leads to many small pieces, so they're put together before they're settled.
+fn Pool.exhaust_tangled(
+  edit self,
+  all: Relations,
+  stage: Stage,
+  edit branches: Branches,
+  block: Block,
+) {
+  mark = @mark()
+  var done = [empty; max_values]
+  while not is_same(branches, done) {
+    earlier = replace(edit done, branches)
+    for move in stage.moves[block] {
+      if branches[move.from] == earlier[move.from] { continue }
+      image = @image(all, stage.image_tag, branches[move.from], move.rest)
+      _ = @add_to(edit branches[move.to], image, all.value_counts)
+    }
+
+    for at, edit branch in branches {
+      if branch != done[at] {
+        branch = @hold(@settle(all, stage, branch, block + 1, Block(all.value_counts.size)))
+      }
+    }
+
+    @release(mark, keeping: branches[..] + done)
+  }
+}
+
 // Follows a relation from a settled set, and settles what it leads to.
 inline fn Pool.fire(
   edit self,
@@ -163,12 +198,6 @@ inline fn Pool.fire(
 ) -> Bdd {
   if set == empty or relation == identity { return set }
   @recall(stage.fire_tags + from, set, relation) else @fire_anew(all, stage, set, relation, from)
-}
-
-inline fn Pool.foresee_fire(self, stage: Stage, set: Bdd, relation: Relation, from: Block) {
-  if set == empty or relation == identity { return }
-  @foresee(stage.fire_tags + from, set, relation)
-  @nodes.prefetch(set)
 }
 
 fn Pool.fire_anew(
@@ -184,22 +213,15 @@ fn Pool.fire_anew(
   (count, mark) = (all.value_counts[block], @mark())
   before = @split(set, block, count)
   var after = [empty; max_values]
-  if block == table.block {
-    for move in table.moves {
-      @foresee_fire(stage, before[move.from], move.rest, block + 1)
-    }
-
-    for move in table.moves {
-      image = @fire(all, stage, before[move.from], move.rest, block + 1)
-      _ = @add_to(edit after[move.to], image, all.value_counts)
-    }
-  } else {
-    for at in 0..count { @foresee_fire(stage, before[at], relation, block + 1) }
-    for at in 0..count {
-      after[at] = @hold(@fire(all, stage, before[at], relation, block + 1))
-    }
-  }
-
+  @advance(
+    all,
+    relation,
+    block,
+    before,
+    edit after,
+    stage.fire_tags + block + 1,
+    (edit pool, branch, rest) => pool.fire(all, stage, branch, rest, block + 1),
+  )
   var answer = set
   if not is_same(after, before) {
     @exhaust_moves(all, stage, edit after, block)
@@ -210,17 +232,77 @@ fn Pool.fire_anew(
   @remember(stage.fire_tags + from, set, relation, answer)
 }
 
+// Follows a relation from a set, and no further.
+inline fn Pool.image(edit self, all: Relations, tag: u32, set: Bdd, relation: Relation) -> Bdd {
+  if set == empty or relation == identity { return set }
+  @recall(tag, set, relation) else @image_anew(all, tag, set, relation)
+}
+
+fn Pool.image_anew(edit self, all: Relations, tag: u32, set: Bdd, relation: Relation) -> Bdd {
+  table = all.tables[relation]
+  block = min(@top_block(set), table.block)
+  (count, mark) = (all.value_counts[block], @mark())
+  before = @split(set, block, count)
+  var after = [empty; max_values]
+  @advance(
+    all,
+    relation,
+    block,
+    before,
+    edit after,
+    tag,
+    (edit pool, branch, rest) => pool.image(all, tag, branch, rest),
+  )
+  @release(mark)
+  @remember(
+    tag,
+    set,
+    relation,
+    if is_same(after, before) { set } else { @join(edit after, block, count) },
+  )
+}
+
+// Takes a block's branches through a relation, and holds them. `follow` does the later blocks, and
+// its memos have this tag.
+inline fn Pool.advance(
+  edit self,
+  all: Relations,
+  relation: Relation,
+  block: Block,
+  before: Branches,
+  edit after: Branches,
+  tag: u32,
+  follow: fn(edit Pool, Bdd, Relation) -> Bdd fails PoolFull,
+) {
+  table = all.tables[relation]
+  if block == table.block {
+    for move in table.moves { @foresee_step(tag, before[move.from], move.rest) }
+    for move in table.moves {
+      image = follow(edit self, before[move.from], move.rest)
+      _ = @add_to(edit after[move.to], image, all.value_counts)
+    }
+  } else {
+    count = all.value_counts[block]
+    for at in 0..count { @foresee_step(tag, before[at], relation) }
+    for at in 0..count { after[at] = @hold(follow(edit self, before[at], relation)) }
+  }
+}
+
+inline fn Pool.foresee_step(self, tag: u32, set: Bdd, relation: Relation) {
+  if set == empty or relation == identity { return }
+  @foresee(tag, set, relation)
+  @nodes.prefetch(set)
+}
+
 // Returns the set along with every state that's one step from it.
 pub fn Pool.expand(edit self, all: Relations, steps: Steps, set: Bdd) -> Bdd {
   mark = @mark()
   before = @split(set, 0, steps.stages.size)
   var after = copy before
-  for at, stage in steps.stages {
-    after[at] = @hold(@expand_from(all, stage, steps.still, before[at], 1))
-  }
+  for at, stage in steps.stages { after[at] = @hold(@expand_from(all, stage, before[at], 1)) }
 
   for crossing in steps.crossings {
-    image = @cross(all, steps.still, before[crossing.from], crossing)
+    image = @cross(all, steps.image_tag, before[crossing.from], crossing)
     _ = @add_to(edit after[crossing.to], image, all.value_counts)
   }
 
@@ -229,14 +311,7 @@ pub fn Pool.expand(edit self, all: Relations, steps: Steps, set: Bdd) -> Bdd {
 }
 
 // Makes each block's moves from just the nodes there, so the blocks above are walked once for all.
-fn Pool.expand_from(
-  edit self,
-  all: Relations,
-  stage: Stage,
-  still: Stage,
-  set: Bdd,
-  from: Block,
-) -> Bdd {
+fn Pool.expand_from(edit self, all: Relations, stage: Stage, set: Bdd, from: Block) -> Bdd {
   if set <= full or stage.next_block[from] == all.value_counts.size { return set }
   if @recall(stage.expand_tags + from, set, empty) is some(answer) { return answer }
 
@@ -244,12 +319,10 @@ fn Pool.expand_from(
   (count, mark) = (all.value_counts[block], @mark())
   before = @split(set, block, count)
   var after = copy before
-  for edit branch in after[..count] {
-    branch = @hold(@expand_from(all, stage, still, branch, block + 1))
-  }
+  for edit branch in after[..count] { branch = @hold(@expand_from(all, stage, branch, block + 1)) }
 
   for move in stage.moves[block] {
-    image = @fire(all, still, before[move.from], move.rest, block + 1)
+    image = @image(all, stage.image_tag, before[move.from], move.rest)
     _ = @add_to(edit after[move.to], image, all.value_counts)
   }
 
@@ -263,7 +336,7 @@ pub fn Pool.passing(edit self, all: Relations, steps: Steps, set: Bdd, tests: [R
   mark = @mark()
   var found = empty
   for relation in tests {
-    _ = @add_to(edit found, @fire(all, steps.still, set, relation, 0), all.value_counts)
+    _ = @add_to(edit found, @image(all, steps.image_tag, set, relation), all.value_counts)
     @release(mark, keeping: [found])
   }
 

@@ -43,6 +43,19 @@ fn relation_of(edit all: Relations, rule: Rule) -> Relation? {
   rest
 }
 
+// Returns one relation that does what either of two does, by merging them at the second block.
+fn tangled(edit all: Relations, a: Relation, b: Relation) -> Relation {
+  var merged = List<Move>()
+  for (from, to), moves in (all.moves_at(a, 0) + all.moves_at(b, 0)).group_by(
+    move => (move.from, move.to)
+  ) {
+    below = moves.flat_map(move => all.moves_at(move.rest, 1))
+    merged.push(Move { from, to, rest: all.add(1, below) else panic("it has moves") })
+  }
+
+  all.add(0, merged) else panic("it has moves")
+}
+
 fn Pool.of_states(edit self, states: Set<Int>) -> Bdd {
   mark = @mark()
   var set = empty
@@ -59,7 +72,12 @@ data Sample { rules: List<Rule>, states: Set<Int>, all: Relations, forward: Step
 fn Pool.sample(edit self, seed: Int, state_draws: Int) -> Sample {
   var rng = random.new(seed), all = Relations(counts)
   rules = List.filled_by(rng.below(9), _ => any_rule(edit rng))
-  chosen = rules.filter_map(rule => relation_of(edit all, rule))
+  var chosen = rules.filter_map(rule => relation_of(edit all, rule))
+  if chosen.size >= 2 and rng.chance(0.5) {
+    last = chosen.remove(chosen.size - 1)
+    chosen[0] = tangled(edit all, chosen[0], last)
+  }
+
   reversed = all.reversed(chosen)
   states = Set.of(List.filled_by(state_draws, _ => rng.below(state_count)))
   Sample { rules, states, forward: @steps(all, chosen), backward: @steps(all, reversed), all }

@@ -44,7 +44,7 @@ pub fn Model.new(seed: u32, has_acts: Bool = false) -> Model {
   flags = if has_acts { flags_per_act * acts } else { 1 + rng.below(7) }
   counters = List.filled_by(1 + rng.below(3), _ => {
     low = rng.below(5) - 2
-    Counter { low, high: low + rng.below(6) }
+    Counter { low, high: low + rng.below(6) + if rng.below(12) == 0 { 16 } else { 0 } }
   })
 
   start = List.filled_by(flags, _ => Int(rng.below(4) == 0))

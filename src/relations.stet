@@ -16,8 +16,9 @@ pub const identity: Relation = 0
 
 pub data Move { from: Value, to: Value, rest: Relation }
 
-// `end` is the block after the last that it touches. One that changes nothing is a test.
-pub data Table { block: Block, end: Block, is_test: Bool, moves: List<Move> }
+// `end` is the block after the last that it touches. One that changes nothing is a test. In a
+// tangled one, what a block does depends on the value of another.
+pub data Table { block: Block, end: Block, is_test: Bool, is_tangled: Bool, moves: List<Move> }
 
 pub type Relations {
   pub readonly value_counts: List<ValueCount>,
@@ -26,7 +27,14 @@ pub type Relations {
 }
 
 pub fn Relations.new(take value_counts: List<ValueCount>) -> Relations {
-  nothing = Table { block: Block(value_counts.size), end: 0, is_test: true, moves: [] }
+  nothing = Table {
+    block: Block(value_counts.size),
+    end: 0,
+    is_test: true,
+    is_tangled: false,
+    moves: [],
+  }
+
   Relations { value_counts, tables: [nothing] }
 }
 
@@ -45,7 +53,8 @@ pub fn Relations.add(edit self, block: Block, take moves: List<Move>) -> Relatio
     var end = block + 1
     for move in moves { end = max(end, @tables[move.rest].end) }
     is_test = stays and moves.all(move => @tables[move.rest].is_test)
-    @tables.push(Table { block, end, is_test, moves })
+    is_tangled = @tables[rest].is_tangled or moves.any(move => move.rest != rest)
+    @tables.push(Table { block, end, is_test, is_tangled, moves })
   }
 
   relation
