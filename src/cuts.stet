@@ -122,7 +122,7 @@ type Estimator {
   keys: List<u64>,             // A set of groups is known by the exclusive or of these.
 }
 
-fn Estimator.new(ties: Ties, reach_cost: F64 = 1.4) -> Estimator {
+fn Estimator.new(ties: Ties, reach_cost: F64 = 1.8) -> Estimator {
   groups = ties.groups[..]
   stage_count = 1 + (groups.flat_map(tie => tie.changes.map(change => change.stage)).max() else 0)
   weights: List<u32> =
@@ -287,12 +287,14 @@ fn Estimator.crossing(self, cut: Cut, target: Size) -> F64 {
       run += above
     } else {
       known += share * @information[run] + @information[above]
-      needed += 1.85 * @information[below]
+      needed += 2.4 * @information[below]
       (run, share) = (0, 1.0)
     }
   }
 
-  if cut.is_above[target] { return @scales[target] * smooth_min(known + 0.3, needed) }
+  if cut.is_above[target] {
+    return @scales[target] * smooth_min(known + 0.45 + 0.2 * @information[run], needed)
+  }
 
   known += share * @information[run]
   @scales[target] * smooth_min(known, needed + 2.2)

@@ -7,8 +7,10 @@ pub type Group = List<VariableId>
 // Only a group that's a single counter can be wider.
 pub const max_width = 4
 
-// Two groups are joined only if at least this share of their scenes have both.
-const min_overlap = 0.2
+// Two groups are joined only if at least this share of their scenes have both. The flags
+// have found their groups before any counter is joined, so a counter needs less.
+const min_flag_overlap = 0.2
+const min_counter_overlap = 0.1
 
 // A scene with more variables than this, such as a finale or a reset, would make them all
 // neighbors, which says nothing about where each belongs.
@@ -38,7 +40,7 @@ fn Partition.can_join(self, first: VariableId, second: VariableId) -> Bool {
 }
 
 // Joins the groups that share the most of their scenes first.
-fn Partition.join_by_overlap(edit self, scenes: [List<VariableId>]) {
+fn Partition.join_by_overlap(edit self, scenes: [List<VariableId>], min_overlap: F64) {
   var uses = List.filled(@leaders.size, 0), together = Map<(VariableId, VariableId), Int>()
   for mentioned in scenes {
     if mentioned.size > max_linked { continue }
@@ -77,8 +79,8 @@ pub fn find(story: Story, left_out: [VariableId]) -> List<Group> {
     if mentioned is [a, b] { partition.join(a, b) }
   }
 
-  partition.join_by_overlap(flags)
-  partition.join_by_overlap(scenes)
+  partition.join_by_overlap(flags, min_flag_overlap)
+  partition.join_by_overlap(scenes, min_counter_overlap)
 
   var by_mention = Set.of(scenes.flatten()), found = Map<VariableId, Group>()
   by_mention.extend(

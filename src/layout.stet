@@ -5,8 +5,8 @@ import ./parts { Patterns }
 import ./relations { Block, Value, ValueCount }
 import ./story { Number, Variable, VariableId }
 
-// A group is one block, but a counter that's too wide for that has one for every two bits.
-const digit_width = 2
+// A group is one block, but a counter that's too wide for that has one for every three bits.
+const digit_width = 3
 
 // A variable is stored as its distance above `low`, with the most significant bit first.
 pub data Field { first_bit: Size, width: Size, low: Number }
