@@ -74,6 +74,26 @@ test "a full pool passes nothing" with scenarios {
   })
 }
 
+test "a claim can pass when the count doesn't fit" with scenarios {
+  pairs = List
+    .filled_by(30, n => "flag a{n}, b{n}\nscene s{n}\nset a{n}\nscene t{n}\nwhen a{n}\nset b{n}\n")
+    .join("")
+  stdout = """
+    holds      In order (line 181)
+
+    Reachable states: unknown
+    Claims: 1 passed, 0 broken, 0 undecided
+    The node pool filled up. Try a larger --max-nodes.
+
+    """
+  command = "- --order declared --max-nodes 20"
+  with_tool(() => {
+    expect run_command(command, input: "{pairs}claim \"In order\": always b7 implies a7")
+      == CommandResult { stdout }
+    expect run_command(command, input: pairs).exit_code == 3
+  })
+}
+
 test "bad input ends with 2" with scenarios {
   with_tool(() => {
     expect run_command("-", input: "scene s\n  set lost")

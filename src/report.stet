@@ -15,13 +15,15 @@ table label(verdict: Verdict) -> Str {
   :undecided                     => "UNDECIDED"
 }
 
+// Claims can pass without the count. But if there are none, the count is all that was asked for.
 pub fn exit_code(findings: Findings) -> u8 {
   claim (result == 0)
-    == (findings.state_count is not none
+    == ((findings.state_count is not none or findings.verdicts.size > 0)
       and every verdict in findings.verdicts { verdict is :holds })
 
   if findings.verdicts.any(is_broken) { return 1 }
-  if findings.verdicts.has(:undecided) or findings.state_count is none { 3 } else { 0 }
+  has_no_answer = findings.state_count is none and findings.verdicts.is_empty()
+  if findings.verdicts.has(:undecided) or has_no_answer { 3 } else { 0 }
 }
 
 pub fn verdict_lines(story: Story, verdicts: [Verdict]) -> Text {

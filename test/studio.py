@@ -14,6 +14,16 @@ REPORTS = {
     (3, 4, 2): "70cf6c1e8e005c68",
     (3, 4, 4): "1b242057d4b251ac",
     (3, 4, 7): "096d5d3da73039e6",
+    (3, 5, 1): "587f849c8e6d170d",
+    (3, 5, 2): "c7a7874411645f17",
+    (3, 5, 3): "cb81967d9e3a5d6b",
+    (3, 5, 4): "46a82d2ed46de960",
+    (3, 5, 5): "f244914687a18efe",
+    (3, 5, 6): "a4bc5cd8d5be9a26",
+    (3, 5, 7): "ad0d4798eed39eae",
+    (3, 5, 8): "89e198e243f9a4dd",
+    (3, 6, 3): "71b0325b94284aab",
+    (3, 6, 5): "5ef1d7da1ec2d26c",
 }
 
 
@@ -28,3 +38,10 @@ def run(text, *options):
 for shape, digest in REPORTS.items():
     report = run(story(*shape))
     assert hashlib.sha256(report.encode()).hexdigest().startswith(digest), f"{shape}\n{report}"
+
+# The largest stories have too many states to count, but every claim is still decided.
+for seed in (1, 4):
+    report = run(story(5, 12, seed), "--max-nodes", "300000")
+    assert "Reachable states: unknown\n" in report and " 0 undecided\n" in report, report
+    assert "BROKEN     no two allies" in report and "no room" not in report, report
+    assert run(story(5, 12, seed), "--max-nodes", "400000") == report
