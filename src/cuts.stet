@@ -76,7 +76,7 @@ fn Tie.renumbered(self, positions: [Size]) -> Tie {
 
 // No pool could hold this much, so either no order fits or the formula doesn't suit the story. Each
 // group then goes below all that use it, which is where saturation wastes the least work.
-const max_log_work = 25.0
+const max_log_work = 22.0
 
 // Returns the groups from the top. The more work the story looks like, the harder this searches.
 // With `keeps_first`, group 0 stays at the top.
