@@ -11,6 +11,11 @@ SPEC.md leaves these open. Each has the answer that the program gives today.
   claim about who speaks looks at the state in which the scene begins.
 - **What's the verdict when the node pool is too small?** There's none. The claim is reported as
   undecided, which is never a pass.
+- **May a claim pass when all of the states don't fit in the pool?** Yes, once no new states can be
+  reached in the part of the story that can matter to it. The count is then "unknown", and the exit
+  code is still 0 if every claim holds. A story with no claims and no count ends with 3.
+- **Should a count be tried when it looks hopeless?** It always is, until the pool is full, since the
+  estimate can be wrong. For 5 acts of 12 quests that's about a minute after the verdicts are out.
 
 ## Rules that must always hold
 1. Every sequence that I'm shown can be played from a new game, and really breaks its claim.
@@ -28,8 +33,8 @@ SPEC.md leaves these open. Each has the answer that the program gives today.
 - A claim that's known to be broken stays broken if the pool then has no room to find its sequence.
   It's reported without one, and the exit code is 1.
 - The pool counts as full when a collection frees no more than a sixteenth of it.
-- The bound covers the nodes and their tables. The story itself, and the working memory for marking
-  and counting nodes, are extra.
+- The bound covers the nodes and their tables. The story itself, its scenes' tables of moves, and the
+  working memory for marking and counting nodes, are extra.
 - A story is UTF-8, with or without a byte-order mark or CR LF. Indentation means nothing: a scene
   ends at the next scene, claim or declaration.
 - Names have letters of any alphabet, digits and underscores, and case matters. Flags, counters,
