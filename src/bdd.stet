@@ -115,7 +115,7 @@ inline fn Pool.hold(edit self, set: Bdd) -> Bdd {
 }
 
 // Returns a slot from 0 up to `size`, which needn't be a power of two.
-inline fn slot_of(tag: u32, a: Bdd, b: Bdd, size: Size) -> Int {
+pub inline fn slot_of(tag: u32, a: Bdd, b: Bdd, size: Size) -> Int {
   key = ((u64(a) << 32) | u64(b)) +% u64(tag) *% 0xd6e8_feb8_6659_fd93
   Int(((key ^ (key >> 29)) *% 0x9e37_79b9_7f4a_7c15).mul_high(u64(size)))
 }
@@ -126,6 +126,11 @@ inline fn bucket_of(level: Level, low: Bdd, high: Bdd, size: Size) -> Int {
   slot = Int(max(low, high)) + slot_of(level, low, high, min(size, bucket_spread))
   if slot >= size { slot - size } else { slot }
 }
+
+// Returns how many nodes there are, counting the free ones.
+pub fn Pool.size(self) -> Size { @nodes.size }
+
+pub inline fn Pool.prefetch(self, set: Bdd) { @nodes.prefetch(set) }
 
 pub inline fn Pool.top_level(self, set: Bdd) -> Level { @nodes[set].level }
 

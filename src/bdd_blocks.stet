@@ -12,7 +12,7 @@ import ./relations { Block, Value, ValueCount, max_values }
 const levels_per_block: Level = 4
 
 // What's left of a set for each value of a block.
-type Branches = [Bdd; max_values]
+pub type Branches = [Bdd; max_values]
 
 // Unlike `==`, this needs no call.
 inline fn is_same(a: Branches, b: Branches) -> Bool {
@@ -22,11 +22,11 @@ inline fn is_same(a: Branches, b: Branches) -> Bool {
 }
 
 // Returns the first block that a set tests. For a leaf, it's past the last block.
-inline fn Pool.top_block(self, set: Bdd) -> Block { @nodes[set].level / levels_per_block }
+pub inline fn Pool.top_block(self, set: Bdd) -> Block { @nodes[set].level / levels_per_block }
 
 // Values are coded from the last, so it's the first that has no sibling if their count is odd. For
 // a quest, that pairs the two that differ least, and they often need no node.
-inline fn Pool.split(self, set: Bdd, block: Block, count: ValueCount) -> Branches {
+pub inline fn Pool.split(self, set: Bdd, block: Block, count: ValueCount) -> Branches {
   var branches = [empty; max_values]
   branches[count - 1] = set
   for bit in reverse 0..(count - 1).bit_width() {

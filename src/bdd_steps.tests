@@ -1,4 +1,5 @@
 import random
+import ./audit { Audit }
 
 // The plain version of a state is a number whose digits are the blocks' values. The first block is
 // the stage.
@@ -67,7 +68,14 @@ fn Pool.of_states(edit self, states: Set<Int>) -> Bdd {
   set
 }
 
-data Sample { rules: List<Rule>, states: Set<Int>, all: Relations, forward: Steps, backward: Steps }
+data Sample {
+  rules: List<Rule>,
+  chosen: List<Relation>,
+  states: Set<Int>,
+  all: Relations,
+  forward: Steps,
+  backward: Steps,
+}
 
 fn Pool.sample(edit self, seed: Int, state_draws: Int) -> Sample {
   var rng = random.new(seed), all = Relations(counts)
@@ -80,7 +88,14 @@ fn Pool.sample(edit self, seed: Int, state_draws: Int) -> Sample {
 
   reversed = all.reversed(chosen)
   states = Set.of(List.filled_by(state_draws, _ => rng.below(state_count)))
-  Sample { rules, states, forward: @steps(all, chosen), backward: @steps(all, reversed), all }
+  Sample {
+    rules,
+    states,
+    forward: @steps(all, chosen),
+    backward: @steps(all, reversed),
+    chosen,
+    all,
+  }
 }
 
 fn plain_expand(is_forward: Bool, states: Set<Int>, rules: [Rule]) -> Set<Int> {
@@ -120,6 +135,27 @@ test "saturation finds what repeated steps do" (seed: u32) {
   }
 
   expect saturated == pool.of_states(states)
+}
+
+test "an audit accepts all that a step leads to, and notices any state that's missing" {
+  for seed in 0..100 {
+    var pool = Pool(10_000)
+    sample = pool.sample(seed, 1 + seed % 40)
+    grown = plain_expand(true, sample.states, sample.rules)
+    (before, after) = (pool.of_states(sample.states), pool.of_states(grown))
+    for state in 0..state_count {
+      only = pool.of_states(Set.of([state]))
+      lacking = [pool.difference(after, only), pool.complement(only)]
+      audit = Audit { pool, all: sample.all }
+      for set in lacking {
+        expect audit.is_chain(sample.chosen, [empty, before, set]) == not grown.has(state)
+      }
+
+      expect audit.has_state(after, values_of(state)) == grown.has(state)
+      expect audit.avoids(sample.chosen, [empty, only])
+        == sample.rules.all(rule => follow(rule, state) is none)
+    }
+  }
 }
 
 fn Pool.leave_room_for(edit self, spare: Int) {

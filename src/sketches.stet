@@ -1,9 +1,9 @@
 // A sketch of a puzzle sees only some of its blocks, and takes every test of the others to pass. So
 // it allows all that the puzzle does: what it can't reach can't be reached, and no state is nearer
 // to a goal than the sketch says.
+import ./relations { Relations }
 import ./bdd { Bdd, Pool, Steps, empty }
 import ./puzzle { Puzzle }
-import ./space
 import ./story { VariableId }
 
 // Whether each block is seen.
@@ -72,7 +72,7 @@ pub type Sketch {
 // Returns none if no goal can be reached, even in the sketch. It leaves its sets held.
 pub fn draw(edit pool: Pool, edit puzzle: Puzzle, view: View) -> Sketch? {
   // That's only said once a further round of every scene has found no new state.
-  claim if succeeds and result is none { space.confirm_complete returned _ }
+  claim if succeeds and result is none { is_complete returned true }
 
   scenes = puzzle.relations.seen_through(view, puzzle.scenes)
   entry = puzzle.relations.seen_through(view, [puzzle.entry])[0]
@@ -84,7 +84,10 @@ pub fn draw(edit pool: Pool, edit puzzle: Puzzle, view: View) -> Sketch? {
   reachable = pool.saturate(all, forward, start)
   goal = pool.passing(all, forward, reachable, puzzle.tests)
   if goal == empty {
-    space.confirm_complete(edit pool, all, forward, reachable, start)
+    if not is_complete(edit pool, all, forward, reachable, start) {
+      panic("saturation missed a state")
+    }
+
     return none
   }
 
@@ -100,6 +103,10 @@ pub fn draw(edit pool: Pool, edit puzzle: Puzzle, view: View) -> Sketch? {
   }
 
   sketch
+}
+
+fn is_complete(edit pool: Pool, all: Relations, steps: Steps, states: Bdd, start: Bdd) -> Bool {
+  pool.difference(start, states) == empty and pool.expand(all, steps, states) == states
 }
 
 // Returns a ring, after adding and holding any that are missing up to it.

@@ -49,7 +49,7 @@ test "a set is incomplete if it lacks the new game, or a scene leads out of it" 
   with_space("flag a\nscene s\nset a", (edit space) => {
     before = space.pool.states_with([0, 0], [1, 2])
     after = space.pool.states_with([0, 1], [1, 2])
-    expect is_complete(edit space.pool, space.all, space.steps, space.reachable, before)
-    expect not is_complete(edit space.pool, space.all, space.steps, each(before, after), before)
+    expect is_complete(space.pool, space.compiled, space.new_game, space.reachable)
+    expect not is_complete(space.pool, space.compiled, space.new_game, each(before, after))
   })
 }

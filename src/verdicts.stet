@@ -135,10 +135,10 @@ fn Inquiry.explore(self, story: Story, whole: Compiled, edit verdicts: [Verdict]
     if verdict is :broken(_) { verdict == (old verdicts)[at] }
   }
 
-  var explored = space.explore(Pool(@max_nodes), story, whole) catch PoolFull {} { return none }
+  explored = space.explore(Pool(@max_nodes), story, whole) catch PoolFull {} { return none }
   for at in 0..verdicts.size {
     if verdicts[at] is :undecided and @questions[at] is some(question) {
-      is_broken = explored.can_reach(question.tests) catch PoolFull {} { continue }
+      is_broken = explored.can_reach(question.tests)
       verdicts[at] = if is_broken { :broken_untraced } else { :holds }
     }
   }

@@ -1,0 +1,173 @@
+// Checks that scenes lead from one set of states only into another.
+//
+// It only reads the diagrams, so it can't fill the pool. It shares no memos or steps with the
+// operations that made the sets, and takes nothing about those on trust.
+import ./bdd { Bdd, Branches, Pool, empty, full, slot_of }
+import ./relations { Block, Move, Relation, Relations, Value, identity, max_values }
+
+pub data Audit { pool: read Pool, all: read Relations }
+
+// From this block on, the relation leads from `source` only into `target`.
+data Fact { source: Bdd, target: Bdd, relation: Relation = identity, from: Block = 0 }
+
+inline fn Fact.is_obvious(self) -> Bool {
+  @source == empty or @target == full or (@relation == identity and @source == @target)
+}
+
+// A fact that has been confirmed is kept in one slot of a table, until another takes its place.
+inline fn Fact.slot(self, size: Size) -> Int {
+  slot_of(@relation +% (@from <<% 20), @source, @target, size)
+}
+
+// The tables have a slot for each node between them, so they fit where the pool's memos were.
+fn Audit.new_table(self, eighths: u8) -> List<Fact> {
+  List.filled((64 + @pool.size() / 8) * eighths, Fact { source: empty, target: empty })
+}
+
+// A fact's two sets, taken apart at a block.
+data Fork { sources: Branches, targets: Branches, block: Block }
+
+inline fn Fork.after(self, from: Int, to: Int, relation: Relation) -> Fact {
+  Fact { source: @sources[from], target: @targets[to], relation, from: @block + 1 }
+}
+
+inline fn Audit.fork(self, fact: Fact, block: Block) -> Fork {
+  Fork { sources: @branches(fact.source, block), targets: @branches(fact.target, block), block }
+}
+
+inline fn Audit.branches(self, set: Bdd, block: Block) -> Branches {
+  if set <= full or @pool.top_block(set) != block { return [set; max_values] }
+  @pool.split(set, block, @all.value_counts[block])
+}
+
+pub fn Audit.has_state(self, set: Bdd, state: [Value]) -> Bool {
+  var rest = set
+  for block, value in state { rest = @branches(rest, Block(block))[value] }
+  rest == full
+}
+
+// Returns whether none of the sets has a state that passes any of the tests.
+pub fn Audit.avoids(self, tests: [Relation], sets: [Bdd]) -> Bool {
+  var known = @new_table(eighths: 8)
+  for source in sets {
+    for relation in tests {
+      if not @leads(Fact { source, target: empty, relation }, edit known) { return false }
+    }
+  }
+
+  true
+}
+
+// Returns whether each set has all of the one before it, and all that a scene leads to from there.
+pub fn Audit.is_chain(self, scenes: [Relation], sets: [Bdd]) -> Bool {
+  var known = @new_table(eighths: 7)
+  for stage in 0..@all.value_counts[0] {
+    if not @is_chain_from(Value(stage), scenes, sets, edit known) { return false }
+  }
+
+  true
+}
+
+fn Audit.is_chain_from(
+  self,
+  stage: Value,
+  scenes: [Relation],
+  sets: [Bdd],
+  edit known: [Fact],
+) -> Bool {
+  moves = @first_moves(stage, scenes)
+  var walked = @new_table(eighths: 1)
+  for at in 1..sets.size {
+    fork = @fork(Fact { source: sets[at - 1], target: sets[at] }, 0)
+    if not @moves_lead(moves[0], fork, edit known) { return false }
+    if not @all_lead(moves, fork.after(stage, stage, identity), edit walked, edit known) {
+      return false
+    }
+  }
+
+  true
+}
+
+// Returns the moves that scenes begin with in one stage, by block. Block 0's lead to other stages.
+fn Audit.first_moves(self, stage: Value, scenes: [Relation]) -> List<List<Move>> {
+  var moves = List.filled(@all.value_counts.size + 1, List<Move>())
+  for scene in scenes {
+    for move in @all.moves_at(scene, 0) {
+      if move.from != stage { continue }
+      rest = @all.tables[move.rest]
+      if move.to == stage { moves[rest.block].extend(rest.moves) } else { moves[0].push(move) }
+    }
+  }
+
+  moves
+}
+
+// Confirms a fact for doing nothing, and for beginning with any of the moves. So the blocks above
+// a scene are walked once for all scenes. Only such facts go in `walked`.
+fn Audit.all_lead(
+  self,
+  moves: [List<Move>],
+  fact: Fact,
+  edit walked: [Fact],
+  edit known: [Fact],
+) -> Bool {
+  if fact.source == empty or fact.target == full { return true }
+  if walked[fact.slot(walked.size)] == fact { return true }
+
+  (top, end) = (@top_block(fact), @all.value_counts.size)
+  var block = fact.from
+  while block < top and block < end and moves[block].is_empty() { block += 1 }
+  if block >= end { return false }
+
+  fork = @fork(fact, block)
+  for at in 0..@all.value_counts[block] {
+    if not @all_lead(moves, fork.after(at, at, identity), edit walked, edit known) { return false }
+  }
+
+  if not @moves_lead(moves[block], fork, edit known) { return false }
+  walked[fact.slot(walked.size)] = fact
+  true
+}
+
+inline fn Audit.top_block(self, fact: Fact) -> Block {
+  min(@pool.top_block(fact.source), @pool.top_block(fact.target))
+}
+
+inline fn Audit.moves_lead(self, moves: [Move], fork: Fork, edit known: [Fact]) -> Bool {
+  for move in moves { @foresee(fork.after(move.from, move.to, move.rest), known) }
+  for move in moves {
+    if not @leads(fork.after(move.from, move.to, move.rest), edit known) { return false }
+  }
+
+  true
+}
+
+inline fn Audit.foresee(self, fact: Fact, known: [Fact]) {
+  if fact.is_obvious() { return }
+  known.prefetch(fact.slot(known.size))
+  @pool.prefetch(fact.source)
+  @pool.prefetch(fact.target)
+}
+
+inline fn Audit.leads(self, fact: Fact, edit known: [Fact]) -> Bool {
+  fact.is_obvious() or known[fact.slot(known.size)] == fact or @leads_anew(fact, edit known)
+}
+
+fn Audit.leads_anew(self, fact: Fact, edit known: [Fact]) -> Bool {
+  table = @all.tables[fact.relation]
+  block = min(table.block, @top_block(fact))
+  if not fact.from <= block < @all.value_counts.size { return false }
+
+  (count, fork) = (@all.value_counts[block], @fork(fact, block))
+  if block == table.block {
+    if not @moves_lead(table.moves, fork, edit known) { return false }
+  } else {
+    for at in 0..count { @foresee(fork.after(at, at, fact.relation), known) }
+    for at in 0..count {
+      if not @leads(fork.after(at, at, fact.relation), edit known) { return false }
+    }
+  }
+
+  known[fact.slot(known.size)] = fact
+  true
+}
