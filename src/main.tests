@@ -1,6 +1,6 @@
 // These tests run the real main on a simulated machine.
 import server/scenarios { CommandResult, run_command, start_command }
-import ./model { Model }
+import ./model { Model, Shape }
 
 const ferry: [u8] = embed "../examples/ferry.story"
 
@@ -112,9 +112,9 @@ test "a report that can't be written ends with 4" with scenarios {
   })
 }
 
-test "reordering the flags changes nothing in the report" (seed: u32, has_acts: Bool, shuffle: u32)
+test "reordering the flags changes nothing in the report" (seed: u32, shape: Shape, shuffle: u32)
     with scenarios {
-  model = Model(seed, has_acts)
+  model = Model(seed, shape)
   with_tool(() => {
     expected = run_command("-", input: model.text())
     expect expected.exit_code <= 1 and expected.stderr == ""

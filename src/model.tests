@@ -7,6 +7,17 @@ const flags_per_act = 3
 
 data Counter { low: Int, high: Int }
 
+// An odd story also has sums of several terms, every comparison and `implies`. Its scenes may
+// change the act under `if` or by another counter, and some lower it.
+pub table Shape | has_acts: Bool | is_odd: Bool {
+  plain         | false          | false
+  acts          | true           | false
+  odd           | false          | true
+  odd_acts      | true           | true
+}
+
+type Term = number(Int) | plus(Int) | minus(Int)
+
 // A state has the flags f0, f1 and so on, and then the counters c0, c1 and so on.
 type Test =
   | flag(Int)
@@ -15,8 +26,16 @@ type Test =
   | no(Test)
   | both(Test, Test)
   | either(Test, Test)
+  | implies(Test, Test)
+  | compare(List<Term>, Text, List<Term>)
 
-type Change = set(Int) | clear(Int) | add(Int, Int) | assign(Int, Int)
+type Change =
+  | set(Int)
+  | clear(Int)
+  | add(Int, Int)
+  | assign(Int, Int)
+  | by_sum(Int, Text, List<Term>)
+
 data Scene { test: Test, has_ola: Bool, changes: List<(Change, Test?)> }
 
 type Rule =
@@ -29,6 +48,7 @@ type Rule =
 type Ending = next(List<Int>) | overflow(Int)
 
 pub type Model {
+  is_odd: Bool,
   flags: Int,
   counters: List<Counter>,
   start: List<Int>,
@@ -39,9 +59,9 @@ pub type Model {
 // The shortest sequence that breaks each claim, and the first of those in the order of the scenes.
 pub data Answer { states: Int, sequences: List<List<Int>?> }
 
-pub fn Model.new(seed: u32, has_acts: Bool = false) -> Model {
+pub fn Model.new(seed: u32, shape: Shape) -> Model {
   var rng = random.new(seed)
-  flags = if has_acts { flags_per_act * acts } else { 1 + rng.below(7) }
+  flags = if shape.has_acts { flags_per_act * acts } else { 1 + rng.below(7) }
   counters = List.filled_by(1 + rng.below(3), _ => {
     low = rng.below(5) - 2
     Counter { low, high: low + rng.below(6) + if rng.below(12) == 0 { 16 } else { 0 } }
@@ -49,9 +69,10 @@ pub fn Model.new(seed: u32, has_acts: Bool = false) -> Model {
 
   start = List.filled_by(flags, _ => Int(rng.below(4) == 0))
     + counters.map(counter => counter.low + rng.below(counter.high - counter.low + 1))
-  var model = Model { flags, counters, start, scenes: [], rules: [] }
-  if has_acts {
+  var model = Model { is_odd: shape.is_odd, flags, counters, start, scenes: [], rules: [] }
+  if shape.has_acts {
     model.add_acts(edit rng)
+    if shape.is_odd { model.disturb_acts(edit rng) }
   } else {
     for _ in 0..1 + rng.below(16) { model.scenes.push(model.any_scene(edit rng)) }
   }
@@ -92,6 +113,26 @@ fn Model.add_acts(edit self, edit rng: Rng) {
   @start.push(Int(rng.below(8) == 0))
 }
 
+// Has a few scenes change or read the act in other ways, anywhere among their effects.
+fn Model.disturb_acts(edit self, edit rng: Rng) {
+  act = @start.size - 1
+  for _ in 0..1 + rng.below(4) {
+    counter = @any_counter(edit rng)
+    effect: (Change, Test?) = match rng.below(12) {
+      0 | 1 => (:add(act, -1), none)
+      2 => (:by_sum(act, "=", [:number(rng.below(acts + 1))]), @any_test(edit rng))
+      3 => (:by_sum(act, "=", [:plus(counter)]), :compare([:plus(counter)], ">", [:plus(act)]))
+      4 => (:by_sum(act, "+=", [:plus(act)]), none)
+      5 => (:by_sum(counter, "=", [:plus(act)]), @any_test(edit rng))
+      6 | 7 => (:clear(rng.below(@flags)), :below(act, 1 + rng.below(acts)))
+      else => (:add(act, 1), @any_test(edit rng))
+    }
+
+    edit changes = @scenes[rng.below(@scenes.size)].changes
+    changes.insert(rng.below(changes.size + 1), effect)
+  }
+}
+
 fn Model.side_scene(self, edit rng: Rng, act: Int) -> Scene {
   if rng.below(12) == 0 { return @any_scene(edit rng) }
 
@@ -116,7 +157,21 @@ fn Model.side_scene(self, edit rng: Rng, act: Int) -> Scene {
 
 fn Model.any_counter(self, edit rng: Rng) -> Int { @flags + rng.below(@counters.size) }
 
+fn Model.any_sum(self, edit rng: Rng) -> List<Term> {
+  List.filled_by(1 + rng.below(3), _ => match rng.below(3) {
+    0 => Term.number(rng.below(7) - 3)
+    1 => Term.plus(@any_counter(edit rng))
+    else => Term.minus(@any_counter(edit rng))
+  })
+}
+
 fn Model.any_test(self, edit rng: Rng) -> Test {
+  if @is_odd and rng.chance(0.3) {
+    if rng.chance(0.2) { return :implies(@any_test(edit rng), @any_test(edit rng)) }
+    symbol = ["==", "!=", "<", "<=", ">", ">="][rng.below(6)]
+    return :compare(@any_sum(edit rng), symbol, @any_sum(edit rng))
+  }
+
   match rng.below(12) {
     0..=3 => :flag(rng.below(@flags))
     4 | 5 => :below(@any_counter(edit rng), rng.below(7) - 1)
@@ -130,11 +185,12 @@ fn Model.any_test(self, edit rng: Rng) -> Test {
 fn Model.any_scene(self, edit rng: Rng) -> Scene {
   var changes = List<(Change, Test?)>()
   for _ in 0..rng.below(4) {
-    change: Change = match rng.below(9) {
+    change: Change = match rng.below(if @is_odd { 12 } else { 9 }) {
       0..=3 => :set(rng.below(@flags))
       4 => :clear(rng.below(@flags))
       5..=7 => :add(@any_counter(edit rng), rng.below(4) - 1)
-      else => :assign(@any_counter(edit rng), @any_counter(edit rng))
+      8 => :assign(@any_counter(edit rng), @any_counter(edit rng))
+      else => :by_sum(@any_counter(edit rng), ["=", "+=", "-="][rng.below(3)], @any_sum(edit rng))
     }
 
     changes.push((change, if rng.below(4) == 0 { @any_test(edit rng) } else { none }))
@@ -147,6 +203,16 @@ fn Model.name(self, at: Int) -> Text {
   if at < @flags { "f{at}" } else { "c{at - @flags}" }
 }
 
+fn Model.show_sum(self, terms: [Term]) -> Text {
+  words = terms.map(term => match term {
+    :number(number) => if number < 0 { "- {-number}" } else { "+ {number}" }
+    :plus(at) => "+ {@name(at)}"
+    :minus(at) => "- {@name(at)}"
+  })
+
+  words.join(" ").trim_prefix("+ ")
+}
+
 fn Model.show(self, test: Test) -> Text {
   match test {
     :flag(at) => @name(at)
@@ -155,6 +221,8 @@ fn Model.show(self, test: Test) -> Text {
     :no(inner) => "not {@show(inner)}"
     :both(a, b) => "({@show(a)} and {@show(b)})"
     :either(a, b) => "({@show(a)} or {@show(b)})"
+    :implies(a, b) => "({@show(a)} implies {@show(b)})"
+    :compare(left, symbol, right) => "{@show_sum(left)} {symbol} {@show_sum(right)}"
   }
 }
 
@@ -177,6 +245,7 @@ pub fn Model.text(self, shuffle_seed: u32 = 0) -> Text {
         :clear(flag) => "clear {@name(flag)}"
         :add(counter, amount) => "{@name(counter)} += {amount}"
         :assign(to, from) => "{@name(to)} = {@name(from)}"
+        :by_sum(counter, symbol, terms) => "{@name(counter)} {symbol} {@show_sum(terms)}"
       }
 
       lines.push(if test is some(needed) { "  {effect} if {@show(needed)}" } else { "  {effect}" })
@@ -198,6 +267,14 @@ pub fn Model.text(self, shuffle_seed: u32 = 0) -> Text {
   lines.join("\n")
 }
 
+fn add_up(terms: [Term], state: [Int]) -> Int {
+  terms.sum(term => match term {
+    :number(number) => number
+    :plus(at) => state[at]
+    :minus(at) => -state[at]
+  })
+}
+
 fn passes(test: Test, state: [Int]) -> Bool {
   match test {
     :flag(at) => state[at] == 1
@@ -206,6 +283,18 @@ fn passes(test: Test, state: [Int]) -> Bool {
     :no(inner) => not passes(inner, state)
     :both(a, b) => passes(a, state) and passes(b, state)
     :either(a, b) => passes(a, state) or passes(b, state)
+    :implies(a, b) => not passes(a, state) or passes(b, state)
+    :compare(left, symbol, right) => {
+      (a, b) = (add_up(left, state), add_up(right, state))
+      match symbol {
+        "==" => a == b
+        "!=" => a != b
+        "<" => a < b
+        "<=" => a <= b
+        ">" => a > b
+        else => a >= b
+      }
+    }
   }
 }
 
@@ -218,6 +307,9 @@ fn Model.ending(self, scene: Scene, before: [Int]) -> Ending {
       :clear(flag) => state[flag] = 0
       :add(counter, amount) => state[counter] += amount
       :assign(to, from) => state[to] = state[from]
+      :by_sum(counter, "+=", terms) => state[counter] += add_up(terms, state)
+      :by_sum(counter, "-=", terms) => state[counter] -= add_up(terms, state)
+      :by_sum(counter, _, terms) => state[counter] = add_up(terms, state)
     }
 
     for at, counter in @counters {

@@ -1,5 +1,5 @@
 import big { Nat }
-import ./model { Model }
+import ./model { Model, Shape }
 import ./parse
 import ./verdicts
 
@@ -10,10 +10,10 @@ fn names_in_order(text: Str) -> List<Text> {
 
 test "every variable gets one place, however the flags are declared" (
   seed: u32,
-  has_acts: Bool,
+  shape: Shape,
   shuffle: u32,
 ) {
-  model = Model(seed, has_acts)
+  model = Model(seed, shape)
   story = parse.parse(model.text())
   expect by_scenes(story).flatten().sorted() == declared(story).flatten()
   expect names_in_order(model.text(shuffle)) == names_in_order(model.text())

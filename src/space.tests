@@ -1,14 +1,15 @@
 import ./goals
-import ./model { Model }
+import ./model { Model, Shape }
 import ./parse
 import ./shuffled
 import ./order { Ordering }
 
 test "in any order of the variables, it agrees with the plain version" (
   seed: u32,
+  shape: Shape,
   order_seed: u32,
 ) {
-  model = Model(seed)
+  model = Model(seed, shape)
   answer = model.answer()
   story = parse.parse(model.text())
   groups = shuffled.order(story, order_seed)

@@ -1,3 +1,4 @@
+import ./model { Model }
 import ./parse
 
 fn stages_of(ending: Str) -> Group {
@@ -13,4 +14,12 @@ test "a span runs from the first stage that a condition allows to the last" {
   var splitter = Splitter(story.variables, members)
   expect span_of(splitter.split(story.scenes[0].condition, [])) == Span { first: 1, last: 2 }
   expect span_of(splitter.split(:is_set(1), [])) == Span { first: 0, last: 15 }
+}
+
+// Otherwise the tests against the plain version would leave one of the two kinds untried.
+test "the plain version's odd acts are often taken as stages, and often not" {
+  staged = List
+    .filled_by(100, seed => parse.parse(Model(u32(seed), :odd_acts).text()))
+    .count(story => find(story) == [story.variables.size - 1])
+  expect 25 <= staged <= 75
 }

@@ -1,4 +1,4 @@
-import ./model { Answer, Model }
+import ./model { Answer, Model, Shape }
 import ./parse
 import ./shuffled
 
@@ -21,18 +21,19 @@ fn findings_of(answer: Answer) -> Findings {
 }
 
 test "in any order of the variables, it finds the plain version's sequences" {
-  has_acts = each(false, true)
+  shape = each(Shape.all)
   for seed in 0..300 {
-    model = Model(u32(seed), has_acts)
+    model = Model(u32(seed), shape)
     expect check_shuffled(model, u32(seed), 100_000) == findings_of(model.answer())
   }
 }
 
 // Pools just large enough for a story collect garbage all the time, in every operation.
 test "a small pool may give no answer, but never a wrong one" {
+  shape = each(Shape.all)
   var seen = Set<Text>()
   for seed in 0..60 {
-    model = Model(u32(seed))
+    model = Model(u32(seed), shape)
     expected = findings_of(model.answer())
     var max_nodes = 2
     loop {
