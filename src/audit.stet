@@ -2,10 +2,34 @@
 //
 // It only reads the diagrams, so it can't fill the pool. It shares no memos or steps with the
 // operations that made the sets, and takes nothing about those on trust.
+part proofs/audit
+
 import ./bdd { Bdd, Branches, Pool, empty, full, slot_of }
 import ./relations { Block, Move, Relation, Relations, Value, identity, max_values }
 
 pub data Audit { pool: read Pool, all: read Relations }
+
+// What a diagram means, for the blocks from this one on.
+pub spec fn Audit.has(self, set: Bdd, state: [Value], block: Int) -> Bool {
+  decreases state.size - block
+
+  if set <= full or not (0 <= block < state.size and block < @all.value_counts.size) {
+    return set == full
+  }
+
+  if not (@split(set, block) returns _) { return false }  // It names a node that isn't there.
+  branches = @split(set, block) else return @has(set, state, block + 1)
+  @has(branches[state[block]], state, block + 1)
+}
+
+// The target has all of the source, and all that a scene leads to from there.
+pub spec fn Audit.is_link(self, scenes: [Relation], source: Bdd, target: Bdd) -> Bool {
+  every step: Step {
+    if @fits(step) and @has(source, step.before, 0) and @is_by(scenes, step) {
+      @has(target, step.after, 0)
+    }
+  }
+}
 
 // From this block on, the relation leads from `source` only into `target`.
 data Fact { source: Bdd, target: Bdd, relation: Relation = identity, from: Block = 0 }
@@ -21,6 +45,8 @@ inline fn Fact.slot(self, size: Size) -> Int {
 
 // The tables have a slot for each node between them, so they fit where the pool's memos were.
 fn Audit.new_table(self, eighths: u8) -> List<Fact> {
+  claim every fact in result { fact.source == empty }
+
   List.filled((64 + @pool.size() / 8) * eighths, Fact { source: empty, target: empty })
 }
 
@@ -32,22 +58,45 @@ inline fn Fork.after(self, from: Int, to: Int, relation: Relation) -> Fact {
 }
 
 inline fn Audit.fork(self, fact: Fact, block: Block) -> Fork {
+  claim result.block == block
+    and if block < @all.value_counts.size { @is_fork(fact.source, fact.target, result) }
+
   Fork { sources: @branches(fact.source, block), targets: @branches(fact.target, block), block }
 }
 
+// Returns none if the set doesn't test this block first.
+inline fn Audit.split(self, set: Bdd, block: Int) -> Branches? {
+  if set <= full or @pool.top_block(set) != block { return none }
+  @pool.split(set, Block(block), @all.value_counts[block])
+}
+
 inline fn Audit.branches(self, set: Bdd, block: Block) -> Branches {
-  if set <= full or @pool.top_block(set) != block { return [set; max_values] }
-  @pool.split(set, block, @all.value_counts[block])
+  @split(set, block) else [set; max_values]
 }
 
 pub fn Audit.has_state(self, set: Bdd, state: [Value]) -> Bool {
+  claim if @all.fits(state) { result == @has(set, state, 0) }
+
   var rest = set
-  for block, value in state { rest = @branches(rest, Block(block))[value] }
+  for block, value in state {
+    invariant if @all.fits(state) { @has(rest, state, block) == @has(set, state, 0) }
+
+    rest = @branches(rest, Block(block))[value]
+  }
+
   rest == full
 }
 
 // Returns whether none of the sets has a state that passes any of the tests.
 pub fn Audit.avoids(self, tests: [Relation], sets: [Bdd]) -> Bool {
+  claim if result {
+    every set in sets {
+      every state: List<Value> {
+        if @all.fits(state) and @has(set, state, 0) { not @all.passes_any(tests, state) }
+      }
+    }
+  }
+
   var known = @new_table(eighths: 8)
   for source in sets {
     for relation in tests {
@@ -60,6 +109,10 @@ pub fn Audit.avoids(self, tests: [Relation], sets: [Bdd]) -> Bool {
 
 // Returns whether each set has all of the one before it, and all that a scene leads to from there.
 pub fn Audit.is_chain(self, scenes: [Relation], sets: [Bdd]) -> Bool {
+  claim if result {
+    every at in 1..sets.size { @is_link(scenes, sets[at - 1], sets[at]) }
+  }
+
   var known = @new_table(eighths: 7)
   for stage in 0..@all.value_counts[0] {
     if not @is_chain_from(Value(stage), scenes, sets, edit known) { return false }
@@ -75,6 +128,13 @@ fn Audit.is_chain_from(
   sets: [Bdd],
   edit known: [Fact],
 ) -> Bool {
+  proved require @all.value_counts.size > 0 and stage < @all.value_counts[0]
+  proved require @are_true(known)
+  claim @are_true(known)
+  claim if result {
+    every at in 1..sets.size { @is_link_from(stage, scenes, sets[at - 1], sets[at]) }
+  }
+
   moves = @first_moves(stage, scenes)
   var walked = @new_table(eighths: 1)
   for at in 1..sets.size {
@@ -83,6 +143,8 @@ fn Audit.is_chain_from(
     if not @all_lead(moves, fork.after(stage, stage, identity), edit walked, edit known) {
       return false
     }
+
+    proof link_by_branches(self, moves, stage, scenes, sets[at - 1], sets[at], fork)
   }
 
   true
@@ -90,16 +152,34 @@ fn Audit.is_chain_from(
 
 // Returns the moves that scenes begin with in one stage, by block. Block 0's lead to other stages.
 fn Audit.first_moves(self, stage: Value, scenes: [Relation]) -> List<List<Move>> {
+  proved require @all.value_counts.size > 0 and stage < @all.value_counts[0]
+  claim result.size > 0 and every scene in scenes { @begins_among(result, stage, scene) }
+
   var moves = List.filled(@all.value_counts.size + 1, List<Move>())
-  for scene in scenes {
-    for move in @all.moves_at(scene, 0) {
-      if move.from != stage { continue }
-      rest = @all.tables[move.rest]
-      if move.to == stage { moves[rest.block].extend(rest.moves) } else { moves[0].push(move) }
+  for at, scene in scenes {
+    invariant moves.size > 0 and every done in scenes[..at] { @begins_among(moves, stage, done) }
+
+    firsts = @all.moves_at(scene, 0)
+    spec earlier = moves
+    for count, first in firsts {
+      invariant has_all(moves, earlier)
+      invariant every done in firsts[..count] { done.from != stage or @is_among(moves, done) }
+
+      if first.from == stage { @add_moves(edit moves, first) }
     }
+
+    prove @all.tables[scene].block == 0
+      or firsts[stage] == Move { from: stage, to: stage, rest: scene }
   }
 
   moves
+}
+
+fn Audit.add_moves(self, edit moves: [List<Move>], first: Move) {
+  claim @is_among(moves, first) and has_all(moves, old moves)
+
+  rest = @all.tables[first.rest]
+  if first.to == first.from { moves[rest.block].extend(rest.moves) } else { moves[0].push(first) }
 }
 
 // Confirms a fact for doing nothing, and for beginning with any of the moves. So the blocks above
@@ -111,6 +191,10 @@ fn Audit.all_lead(
   edit walked: [Fact],
   edit known: [Fact],
 ) -> Bool {
+  proved require @are_true(known), @are_walked(moves, walked)
+  claim @are_true(known) and @are_walked(moves, walked)
+  claim if result { @is_walked(moves, fact) }
+
   if fact.source == empty or fact.target == full { return true }
   if walked[fact.slot(walked.size)] == fact { return true }
 
@@ -125,6 +209,7 @@ fn Audit.all_lead(
   }
 
   if not @moves_lead(moves[block], fork, edit known) { return false }
+  proof walked_by_branches(self, moves, fact, fork)
   walked[fact.slot(walked.size)] = fact
   true
 }
@@ -134,6 +219,12 @@ inline fn Audit.top_block(self, fact: Fact) -> Block {
 }
 
 inline fn Audit.moves_lead(self, moves: [Move], fork: Fork, edit known: [Fact]) -> Bool {
+  proved require @are_true(known)
+  claim @are_true(known)
+  claim if result {
+    every move in moves { @is_true(fork.after(move.from, move.to, move.rest)) }
+  }
+
   for move in moves { @foresee(fork.after(move.from, move.to, move.rest), known) }
   for move in moves {
     if not @leads(fork.after(move.from, move.to, move.rest), edit known) { return false }
@@ -150,10 +241,19 @@ inline fn Audit.foresee(self, fact: Fact, known: [Fact]) {
 }
 
 inline fn Audit.leads(self, fact: Fact, edit known: [Fact]) -> Bool {
+  proved require @are_true(known)
+  claim @are_true(known)
+  claim if result { @is_true(fact) }
+
+  proof obvious_is_true(self, fact)
   fact.is_obvious() or known[fact.slot(known.size)] == fact or @leads_anew(fact, edit known)
 }
 
 fn Audit.leads_anew(self, fact: Fact, edit known: [Fact]) -> Bool {
+  proved require @are_true(known)
+  claim @are_true(known)
+  claim if result { @is_true(fact) }
+
   table = @all.tables[fact.relation]
   block = min(table.block, @top_block(fact))
   if not fact.from <= block < @all.value_counts.size { return false }
@@ -168,6 +268,7 @@ fn Audit.leads_anew(self, fact: Fact, edit known: [Fact]) -> Bool {
     }
   }
 
+  proof true_by_branches(self, fact, fork)
   known[fact.slot(known.size)] = fact
   true
 }

@@ -25,6 +25,8 @@ pub type Relations {
   pub readonly tables: List<Table>,
   known: Map<(Block, List<Move>), Relation> = Map(),
 }
+  // The identity touches no block.
+  claim @tables.size > 0 and @tables[identity].block == @value_counts.size
 
 pub fn Relations.new(take value_counts: List<ValueCount>) -> Relations {
   nothing = Table {
@@ -36,6 +38,44 @@ pub fn Relations.new(take value_counts: List<ValueCount>) -> Relations {
   }
 
   Relations { value_counts, tables: [nothing] }
+}
+
+// A packed state has a value for each block.
+pub spec fn Relations.fits(self, state: [Value]) -> Bool {
+  state.size == @value_counts.size and every block, value in state { value < @value_counts[block] }
+}
+
+// What a relation means, for the blocks from this one on.
+pub spec fn Relations.allows(
+  self,
+  relation: Relation,
+  before: [Value],
+  after: [Value],
+  block: Int,
+) -> Bool {
+  decreases before.size - block
+
+  if not (0 <= block < before.size and block < after.size) { return true }
+  if @tables.get(relation) is some(table) and table.block == block {
+    any move in table.moves {
+      move.from == before[block]
+        and move.to == after[block]
+        and @allows(move.rest, before, after, block + 1)
+    }
+  } else {
+    before[block] == after[block] and @allows(relation, before, after, block + 1)
+  }
+}
+
+// Each state of a path leads to the next by one of the scenes.
+pub spec fn Relations.is_path(self, scenes: [Relation], path: [List<Value>]) -> Bool {
+  path.size > 0 and (every state in path { @fits(state) }) and every at in 1..path.size {
+    any scene in scenes { @allows(scene, path[at - 1], path[at], 0) }
+  }
+}
+
+pub spec fn Relations.passes_any(self, tests: [Relation], state: [Value]) -> Bool {
+  any relation in tests { @allows(relation, state, state, 0) }
 }
 
 // Returns none for the relation that has no moves, which no state can follow.
