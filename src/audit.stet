@@ -22,6 +22,17 @@ pub spec fn Audit.has(self, set: Bdd, state: [Value], block: Int) -> Bool {
   @has(branches[state[block]], state, block + 1)
 }
 
+pub spec data Step { before: List<Value>, after: List<Value> }
+
+pub spec fn Audit.fits(self, step: Step) -> Bool {
+  @all.fits(step.before) and @all.fits(step.after)
+}
+
+pub spec fn Audit.is_by(self, scenes: [Relation], step: Step) -> Bool {
+  step.before == step.after
+    or any scene in scenes { @all.allows(scene, step.before, step.after, 0) }
+}
+
 // The target has all of the source, and all that a scene leads to from there.
 pub spec fn Audit.is_link(self, scenes: [Relation], source: Bdd, target: Bdd) -> Bool {
   every step: Step {

@@ -115,6 +115,16 @@ pub fn Pool.common_states(edit self, a: Bdd, b: Bdd, counts: [ValueCount]) -> Bd
   @hold(@combine(:intersection, a, b, counts))
 }
 
+// Likewise for `union`.
+pub fn Pool.either_states(edit self, a: Bdd, b: Bdd, counts: [ValueCount]) -> Bdd {
+  @hold(@combine(:union, a, b, counts))
+}
+
+// Likewise for `difference`.
+pub fn Pool.other_states(edit self, a: Bdd, b: Bdd, counts: [ValueCount]) -> Bdd {
+  @hold(@combine(:difference, a, b, counts))
+}
+
 // Returns the states that have these values. A block that's given none can have any.
 pub fn Pool.states_with(edit self, values: [Value?], counts: [ValueCount]) -> Bdd {
   var set = full

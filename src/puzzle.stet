@@ -2,8 +2,9 @@
 //
 // Its sets leave a block free until the first stage that uses it, and a variable free after the
 // last stage that reads it. So they don't grow with the history of the earlier acts.
-import ./bdd { Pool }
+import ./bdd { Bdd, Pool, empty }
 import ./compile { Compiled }
+import ./evidence { Game }
 import ./goals { Goal }
 import ./groups { Group }
 import ./layout { Bits, Layout }
@@ -21,6 +22,8 @@ pub data Puzzle {
   scenes: List<Relation>,
   tests: List<Relation>,
   entry: Relation,  // what follows each change of stage
+  new_game: List<Value>,
+  unused: List<List<Bool>>,  // for each stage, whether each block is still to be used
   start: List<Value?>,
   goal_variables: List<VariableId>,
 }
@@ -57,6 +60,8 @@ pub fn Puzzle.new(
     if at == 0 or blocks[at].has_begun(first_stage) { some(new_game[at]) } else { none }
   })
 
+  unused =
+    layout.blocks[0].all_patterns().map(stage => blocks.map(block => not block.has_begun(stage)))
   goal_variables = goals.flat_map(goal => {
     goal.condition.variables()
       + goal.effects.flat_map(effect => effect.inputs() + [effect.variable])
@@ -69,9 +74,35 @@ pub fn Puzzle.new(
     relations: compiled.relations,
     tests,
     entry,
+    new_game,
+    unused,
     start,
     goal_variables,
   }
+}
+
+pub fn Puzzle.game(self) -> Game {
+  Game { all: @relations, scenes: @scenes, tests: @tests, new_game: @new_game }
+}
+
+// Returns the states in which each block that's seen, and still to be used, is as a new game has
+// it. A search's sets stand for just their states that are among these.
+pub fn Puzzle.real_states(self, edit pool: Pool, is_seen: [Bool]) -> Bdd {
+  (counts, mark) = (@relations.value_counts, pool.mark())
+  var states = empty
+  for stage, is_unused in @unused {
+    var values: List<Value?> = List.filled_by(counts.size, at => if is_seen[at] and is_unused[at] {
+      @new_game[at]
+    } else {
+      none
+    })
+
+    values[0] = Value(stage)
+    states = pool.either_states(states, pool.states_with(values, counts), counts)
+    pool.release(mark, keeping: [states])
+  }
+
+  states
 }
 
 fn add_uses(edit lives: [Span], condition: Condition, effects: [Effect], span: Span) {

@@ -4,27 +4,35 @@
 // says is too far from a goal for that. When there's no such way, it tries a greater length. A
 // sketch that sees more would drop more, but may cost more than it saves, so one is drawn only when
 // that takes a fraction of the work that's been done without it.
-import ./bdd { Bdd, Pool, Steps, empty }
+import ./bdd { Bdd, Mark, Pool, Steps, empty }
+import ./evidence { Distance }
 import ./play { State }
 import ./puzzle { Puzzle }
-import ./sketches
+import ./sketches { Sketch }
 import ./story { SceneId, Story }
+
+pub spec fn distance_of(way: List<SceneId>?) -> Distance {
+  if way is some(scenes) { :at_least(scenes.size) } else { :unreachable }
+}
 
 // Among the shortest it prefers earlier scenes, so the answer doesn't depend on the order of the
 // bits, or on the sketches.
-pub fn shortest_way(edit pool: Pool, story: Story, take puzzle: Puzzle) -> List<SceneId>? {
-  // It says that there's no way only if a sketch has none.
-  claim if succeeds and result is none { sketches.draw returned none }
+pub fn shortest_way(edit pool: Pool, story: Story, edit puzzle: Puzzle) -> List<SceneId>? {
+  // No way is shorter than the one that it gives, and if it gives none, there's none.
+  claim if succeeds { puzzle.game().has_distance(distance_of(result)) }
 
   reversed = puzzle.relations.reversed([puzzle.entry] + puzzle.scenes)
   forward = pool.steps(puzzle.relations, puzzle.scenes, puzzle.entry)
   backward = pool.steps(puzzle.relations, reversed[1..], reversed[0])
-  began = pool.work
+  (began, mark) = (pool.work, pool.mark())
   var view = sketches.first_view(puzzle), sketch = try sketches.draw(edit pool, edit puzzle, view)
   var length = 0, budget = 1000
   loop {
     // A sketch often sees all that matters, and then its own rings show the way.
-    if walk(pool, story, puzzle, sketch.rings[..sketch.distance]) is some(way) { return way }
+    if walk(pool, story, puzzle, sketch.rings[..sketch.distance]) is some(way) {
+      confirm_shortest(edit pool, mark, puzzle, sketch, [], way.size)
+      return way
+    }
 
     view = sketches.wider_view(puzzle, view)
     length = max(length, sketch.distance)
@@ -32,9 +40,11 @@ pub fn shortest_way(edit pool: Pool, story: Story, take puzzle: Puzzle) -> List<
     loop {
       work_before = pool.work
       _ = sketch.ring(edit pool, puzzle, length)
-      if waypoints(edit pool, puzzle, forward, backward, sketch.rings[..=length]) is some(sets) {
-        return walk(pool, story, puzzle, sets)
+      if waypoints(edit pool, puzzle, forward, backward, sketch.rings[..=length]) is some(found) {
+        way = walk(pool, story, puzzle, found.sets)
           else panic("each waypoint is one scene from the next")
+        confirm_shortest(edit pool, mark, puzzle, sketch, found.layers, way.size)
+        return way
       }
 
       // Each try should cost well more than the last, or repeating their first steps would add up.
@@ -55,16 +65,47 @@ pub fn shortest_way(edit pool: Pool, story: Story, take puzzle: Puzzle) -> List<
   }
 }
 
-// Looks for a way that's always within the rings, one ring closer after each scene. It returns a
-// set for each scene of the shortest, from the last. Item n has only states that are at most n
-// scenes from a goal, and all of those that are on a shortest way.
+// After n scenes, a state is either in layer n, or too far from a goal for a shorter way. Those
+// sets take the place of all that has been held since the mark.
+fn confirm_shortest(
+  edit pool: Pool,
+  mark: Mark,
+  puzzle: Puzzle,
+  sketch: Sketch,
+  layers: [Bdd],
+  length: Size,
+) {
+  claim if succeeds { puzzle.game().has_distance(:at_least(length)) }
+
+  counts = puzzle.relations.value_counts
+  real = puzzle.real_states(edit pool, counts.map(_ => true))
+  states = pool.common_states(sketch.reachable, puzzle.real_states(edit pool, sketch.view), counts)
+  var sets = sketch.rings[..length].reversed()
+  for at in 0..length {
+    pool.release(mark, keeping: layers[min(at, layers.size)..] + [real, states] + sets[..])
+    sets[at] = pool.other_states(states, sets[at], counts)
+    if layers.get(at) is some(layer) {
+      sets[at] = pool.either_states(sets[at], pool.common_states(layer, real, counts), counts)
+    }
+  }
+
+  pool.forget_all()  // This makes room for the audit's tables.
+  if not puzzle.game().has_no_shorter_way(pool, sets) { panic("the search missed a shorter way") }
+}
+
+// There's a layer and a set for each scene of a shortest way. Layer n has the states that the
+// search kept after n scenes. Set n has only states that are at most n scenes from a goal, and all
+// of those that are on a shortest way.
+data Waypoints { layers: List<Bdd>, sets: List<Bdd> }
+
+// Looks for a way that's always within the rings, one ring closer after each scene.
 fn waypoints(
   edit pool: Pool,
   puzzle: Puzzle,
   forward: Steps,
   backward: Steps,
   rings: [Bdd],
-) -> List<Bdd>? {
+) -> Waypoints? {
   (all, counts, mark) = (puzzle.relations, puzzle.relations.value_counts, pool.mark())
   var layers = List<Bdd>(), found = pool.states_with(puzzle.start, counts), goal = empty
   for ring in reverse rings {
@@ -86,7 +127,7 @@ fn waypoints(
     goal = pool.common_states(pool.expand(all, backward, goal), layer, counts)
   }
 
-  sets
+  Waypoints { layers, sets }
 }
 
 // Plays a new game into each set in turn, from the last, by the first scene that leads there.

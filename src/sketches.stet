@@ -1,7 +1,6 @@
 // A sketch of a puzzle sees only some of its blocks, and takes every test of the others to pass. So
 // it allows all that the puzzle does: what it can't reach can't be reached, and no state is nearer
 // to a goal than the sketch says.
-import ./relations { Relations }
 import ./bdd { Bdd, Pool, Steps, empty }
 import ./puzzle { Puzzle }
 import ./story { VariableId }
@@ -63,16 +62,17 @@ fn with_needs(puzzle: Puzzle, take view: View, take pending: List<VariableId>) -
 }
 
 pub type Sketch {
+  pub readonly view: View,
   backward: Steps,
-  reachable: Bdd,
+  pub readonly reachable: Bdd,
   pub readonly rings: List<Bdd>,   // Ring n has the states that are at most n scenes from a goal.
   pub readonly distance: Int = 0,  // from a new game to a goal
 }
 
 // Returns none if no goal can be reached, even in the sketch. It leaves its sets held.
 pub fn draw(edit pool: Pool, edit puzzle: Puzzle, view: View) -> Sketch? {
-  // That's only said once a further round of every scene has found no new state.
-  claim if succeeds and result is none { is_complete returned true }
+  // That's only said if the puzzle's own scenes, seen in full, never come to one.
+  claim if succeeds and result is none { puzzle.game().has_distance(:unreachable) }
 
   scenes = puzzle.relations.seen_through(view, puzzle.scenes)
   entry = puzzle.relations.seen_through(view, [puzzle.entry])[0]
@@ -84,14 +84,17 @@ pub fn draw(edit pool: Pool, edit puzzle: Puzzle, view: View) -> Sketch? {
   reachable = pool.saturate(all, forward, start)
   goal = pool.passing(all, forward, reachable, puzzle.tests)
   if goal == empty {
-    if not is_complete(edit pool, all, forward, reachable, start) {
-      panic("saturation missed a state")
+    states = pool.common_states(reachable, puzzle.real_states(edit pool, view), all.value_counts)
+    game = puzzle.game()
+    if not (game.is_complete(pool, states) and game.has_no_way(pool, states)) {
+      panic("a sketch missed a state")
     }
 
     return none
   }
 
   var sketch = Sketch {
+    view,
     backward: pool.steps(all, reversed[1..], reversed[0]),
     reachable,
     rings: [goal],
@@ -103,10 +106,6 @@ pub fn draw(edit pool: Pool, edit puzzle: Puzzle, view: View) -> Sketch? {
   }
 
   sketch
-}
-
-fn is_complete(edit pool: Pool, all: Relations, steps: Steps, states: Bdd, start: Bdd) -> Bool {
-  pool.difference(start, states) == empty and pool.expand(all, steps, states) == states
 }
 
 // Returns a ring, after adding and holding any that are missing up to it.

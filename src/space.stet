@@ -1,20 +1,24 @@
 // All of the states that a story can reach.
 import big { Nat }
-import ./audit { Audit }
 import ./bdd { Bdd, Pool }
 import ./compile { Compiled }
+import ./evidence { Game }
 import ./play
 import ./relations { Relation, Value }
 import ./story { Story }
 
 // Only `explore` makes one, so whoever has a Space has every reachable state.
 pub type Space { pool: Pool, compiled: read Compiled, new_game: List<Value>, reachable: Bdd }
+  // The set has the new game, and no scene leads out of it.
+  claim game_of(@compiled, @new_game, []).is_covered(@pool, [@reachable, @reachable])
+
+fn game_of(compiled: Compiled, new_game: [Value], tests: [Relation]) -> Game {
+  Game { all: compiled.relations, scenes: compiled.scenes, tests, new_game }
+}
 
 pub fn explore(take pool: Pool, story: Story, compiled: Compiled) -> Space {
-  // The set that's kept has the new game, and no scene leads out of it.
-  claim if succeeds {
-    is_complete(_, _, result.new_game, result.reachable) returned true
-  }
+  // The set that's kept was checked to be complete.
+  claim if succeeds { Game.is_complete(_, _, result.reachable) returned true }
 
   all = compiled.relations
   steps = pool.steps(all, compiled.scenes)
@@ -23,14 +27,11 @@ pub fn explore(take pool: Pool, story: Story, compiled: Compiled) -> Space {
   reachable = pool.saturate(all, steps, start)
 
   pool.forget_all()  // Checking and counting then need no more memory than exploring did.
-  if not is_complete(pool, compiled, new_game, reachable) { panic("saturation missed a state") }
-  Space { pool, compiled, new_game, reachable }
-}
+  if not game_of(compiled, new_game, []).is_complete(pool, reachable) {
+    panic("saturation missed a state")
+  }
 
-// A set that has the new game, and that no scene leads out of, has every reachable state.
-fn is_complete(pool: Pool, compiled: Compiled, new_game: [Value], states: Bdd) -> Bool {
-  audit = Audit { pool, all: compiled.relations }
-  audit.has_state(states, new_game) and audit.is_chain(compiled.scenes, [states, states])
+  Space { pool, compiled, new_game, reachable }
 }
 
 pub fn Space.state_count(self) -> Nat {
@@ -39,5 +40,7 @@ pub fn Space.state_count(self) -> Nat {
 
 // Returns whether any playthrough comes to a state that passes one of the tests.
 pub fn Space.can_reach(self, tests: [Relation]) -> Bool {
-  not Audit { pool: @pool, all: @compiled.relations }.avoids(tests, [@reachable])
+  claim result or game_of(@compiled, @new_game, tests).has_distance(:unreachable)
+
+  not game_of(@compiled, @new_game, tests).has_no_way(@pool, @reachable)
 }

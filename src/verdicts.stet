@@ -191,8 +191,8 @@ fn Inquiry.search(
   claim if succeeds and result is some(:holds) { search.shortest_way returned none }
 
   way = try pool.within_budget(budget, (edit lent) => {
-    puzzle = Puzzle(edit lent, story, @order, slice, goals)
-    search.shortest_way(edit lent, story, puzzle)
+    var puzzle = Puzzle(edit lent, story, @order, slice, goals)
+    search.shortest_way(edit lent, story, edit puzzle)
   })
 
   var sequence = way else return :holds

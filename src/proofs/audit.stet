@@ -1,15 +1,6 @@
 // Why a fact that the audit confirms is true.
 part of audit
 
-spec data Step { before: List<Value>, after: List<Value> }
-
-spec fn Audit.fits(self, step: Step) -> Bool { @all.fits(step.before) and @all.fits(step.after) }
-
-spec fn Audit.is_by(self, scenes: [Relation], step: Step) -> Bool {
-  step.before == step.after
-    or any scene in scenes { @all.allows(scene, step.before, step.after, 0) }
-}
-
 spec fn Audit.is_true(self, fact: Fact) -> Bool {
   opaque
   every step: Step {
