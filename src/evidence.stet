@@ -3,13 +3,7 @@
 import ./audit { Audit, Step }
 import ./bdd { Bdd, Pool }
 import ./relations { Relation, Relations, Value }
-
-// How many scenes it takes to come to a goal.
-pub spec type Distance = at_least(Int) | unreachable
-
-pub spec fn Distance.allows(self, scenes: Int) -> Bool {
-  self is :at_least(fewest) and fewest <= scenes
-}
+import ./rules { Distance }
 
 // Scenes and goals as they were compiled, with no stages, nothing forgotten and nothing unseen.
 pub data Game { all: read Relations, scenes: [Relation], tests: [Relation], new_game: [Value] }

@@ -1,12 +1,47 @@
 // Restates what a claim forbids as tests of a state, so that every claim is searched for alike.
-import ./story { Condition, Effect, Forbidden, Story }
+import ./rules { Distance }
+import ./story { Condition, Effect, Forbidden, Number, Scene, SceneId, Story, Variable }
 
 // A state passes if the condition is true. If there are effects, it must also be that they play
 // from there until the last one overflows.
 pub data Goal { condition: Condition, effects: List<Effect> = [] }
 
+pub spec fn Goal.is_passed(self, variables: [Variable], state: [Number]) -> Bool {
+  rules.is_true(@condition, state)
+    and (@effects.size == 0 or rules.overflows_at_last(variables, @effects, state))
+}
+
+pub spec fn is_any_passed(variables: [Variable], goals: [Goal], state: [Number]) -> Bool {
+  any goal in goals { goal.is_passed(variables, state) }
+}
+
+// No way through these scenes comes to one of the goals in less than the distance.
+pub spec fn have_distance(
+  variables: [Variable],
+  scenes: [Scene],
+  goals: [Goal],
+  distance: Distance,
+) -> Bool {
+  every way: List<SceneId> {
+    if rules.after_way(variables, scenes, way) is some(state)
+        and is_any_passed(variables, goals, state) {
+      distance.allows(way.size)
+    }
+  }
+}
+
+// The claim forbids this state, or a scene that begins in it.
+pub spec fn is_breaking(story: Story, forbids: Forbidden, state: [Number]) -> Bool {
+  if forbids is :state(condition) { return rules.is_true(condition, state) }
+  any id in 0..story.scenes.size { rules.is_forbidden_scene(story, forbids, id, state) }
+}
+
 // A claim is broken exactly when a reachable state passes one of its goals.
 pub fn of(story: Story, forbids: Forbidden) -> List<Goal> {
+  claim every state: List<Number> {
+    if is_breaking(story, forbids, state) { is_any_passed(story.variables, result, state) }
+  }
+
   match forbids {
     :state(condition) => [Goal { condition }]
     :scenes(ids, condition) =>

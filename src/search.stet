@@ -5,9 +5,9 @@
 // sketch that sees more would drop more, but may cost more than it saves, so one is drawn only when
 // that takes a fraction of the work that's been done without it.
 import ./bdd { Bdd, Mark, Pool, Steps, empty }
-import ./evidence { Distance }
 import ./play { State }
 import ./puzzle { Puzzle }
+import ./rules { Distance }
 import ./sketches { Sketch }
 import ./story { SceneId, Story }
 

@@ -7,6 +7,7 @@ import ./groups { Group }
 import ./play
 import ./puzzle { Puzzle }
 import ./relations { Relation }
+import ./rules
 import ./search
 import ./slices { Slice, Slicer }
 import ./space
@@ -43,7 +44,7 @@ pub fn judge(
 
   // Every sequence can be played from a new game, and breaks the claim that it's given for.
   claim every at, verdict in result.verdicts {
-    if verdict is :broken(sequence) { play.breaks(story, story.claims[at].forbids, sequence) }
+    if verdict is :broken(sequence) { rules.breaks(story, story.claims[at].forbids, sequence) }
   }
 
   // No count is given unless the search for states came to its end.
@@ -152,7 +153,7 @@ fn Inquiry.search_each(self, story: Story, edit verdicts: [Verdict], budget: Int
   require verdicts.size == story.claims.size
   claim every at, verdict in verdicts {
     if verdict is :broken(sequence) and verdict != (old verdicts)[at] {
-      play.breaks(story, story.claims[at].forbids, sequence)
+      rules.breaks(story, story.claims[at].forbids, sequence)
     }
   }
 
@@ -187,7 +188,7 @@ fn Inquiry.search(
   goals: [Goal],
   budget: Int,
 ) -> Verdict? {
-  claim if succeeds and result is some(:broken(sequence)) { play.breaks(story, forbids, sequence) }
+  claim if succeeds and result is some(:broken(sequence)) { rules.breaks(story, forbids, sequence) }
   claim if succeeds and result is some(:holds) { search.shortest_way returned none }
 
   way = try pool.within_budget(budget, (edit lent) => {
