@@ -4,13 +4,15 @@ import ./encode
 import ./goals { Goal }
 import ./groups { Group }
 import ./layout { Bits, Layout }
-import ./parts { Ending, Split, Splitter, each_pattern }
-import ./relations { Move, Relation, Relations, identity }
+import ./outlines { GroupMoves, Outlines }
+import ./parts { Splitter, each_pattern }
+import ./relations { Move, Relation, Relations, Value, identity }
 import ./stages { Span }
 import ./story { Scene, Variable }
 
 pub type Compiled {
   pub readonly layout: Layout,
+  pub readonly outlines: Outlines,
   pub relations: Relations,
   pub readonly scenes: List<Relation> = [],  // without those that plainly can't be played
   pub readonly spans: List<Span>,            // for every scene
@@ -23,12 +25,21 @@ pub fn Compiled.new(
   scenes: [Scene],
   order: [Group],
 ) -> Compiled {
+  claim if succeeds { result.outlines.cover(variables, scenes) }
+
   var splitter = Splitter(variables, order)
   splits = scenes.map(scene => splitter.split(scene.condition, scene.effects))
-  layout = Layout(variables, order, splitter.reachable_patterns(splits))
+  patterns = splitter.reachable_patterns(splits)
+  layout = Layout(variables, order, patterns)
+  outlines = Outlines(
+    variables.size,
+    List.filled_by(order.size, group => splitter.outline(group, patterns[group])),
+  )
+  moves = outlines.moves_of_all(variables, scenes) else panic("a group's patterns are incomplete")
   var compiled = Compiled {
     relations: Relations(layout.value_counts()),
     layout,
+    outlines,
     spans: splits.map(stages.span_of),
     splitter,
   }
@@ -36,7 +47,7 @@ pub fn Compiled.new(
   for at, split in splits {
     mark = pool.mark()
     found = if split.is_exact {
-      compiled.chain(split, :played)
+      compiled.chain(moves[at])
     } else {
       diagram = encode.scene_relation(edit pool, variables, compiled.layout, scenes[at])
       compiled.tabulate(pool, diagram)
@@ -50,12 +61,39 @@ pub fn Compiled.new(
 }
 
 // Returns none if no combination of the blocks' values passes the goal.
-pub fn Compiled.test_for(edit self, edit pool: Pool, goal: Goal) -> Relation? {
-  split = @splitter.split(goal.condition, goal.effects, :overflowed)
-  if split.is_exact { return @chain(split, :overflowed) }
+pub fn Compiled.test_for(
+  edit self,
+  edit pool: Pool,
+  variables: [Variable],
+  goal: Goal,
+) -> Relation? {
+  claim if succeeds and result is none and are_empty_diagrams_right() {
+    @outlines.rule_out(variables, goal)
+  }
 
+  if @splitter.split(goal.condition, goal.effects, :overflowed).is_exact {
+    @chain(@outlines.passing(variables, goal))
+  } else {
+    @encode_test(edit pool, variables, goal)
+  }
+}
+
+// This is only tested. A goal that ties groups together, or has a wide counter, is made into a
+// diagram, and if that has none of the groups' rows then no mix of them passes the goal.
+pub spec fn are_empty_diagrams_right() -> Bool {
+  every Compiled.encode_test(compiled, _, variables, goal) returned found {
+    found is not none or compiled.outlines.rule_out(variables, goal)
+  }
+}
+
+fn Compiled.encode_test(
+  edit self,
+  edit pool: Pool,
+  variables: [Variable],
+  goal: Goal,
+) -> Relation? {
   mark = pool.mark()
-  diagram = encode.goal_states(edit pool, @splitter.variables, @layout, goal)
+  diagram = encode.goal_states(edit pool, variables, @layout, goal)
   found = @tabulate(pool, diagram)
   pool.release(mark)
   found
@@ -65,19 +103,14 @@ pub fn Compiled.span_of(edit self, goal: Goal) -> Span {
   stages.span_of(@splitter.split(goal.condition, []))
 }
 
-// Most scenes treat each block on its own, so their tables are just linked in order. A goal's
-// effects only decide which states pass, and change nothing.
-fn Compiled.chain(edit self, split: Split, ending: Ending) -> Relation? {
-  var rest = identity
-  for part in split.parts.sorted_by(each => -each.group) {
-    block = @layout.group_blocks[part.group]
-    bits = @layout.blocks[block]
-    var moves = List<Move>()
-    each_pattern(bits.patterns, from => each_pattern(part.next[from], to => {
-      moves.push(move_of(bits, from, if ending is :played { to } else { from }, rest))
-    }))
+// Most scenes and goals treat each block on its own, so their tables are just linked in order.
+fn Compiled.chain(edit self, parts: [GroupMoves]) -> Relation? {
+  claim (result is none) == parts.any(part => part.pairs.is_empty())
 
-    rest = try @relations.add(block, moves)
+  var rest = identity
+  for part in parts.sorted_by(each => -each.group) {
+    moves = part.pairs.map(((from, to)) => Move { from: Value(from), to: Value(to), rest })
+    rest = try @relations.add(@layout.group_blocks[part.group], moves)
   }
 
   rest

@@ -56,7 +56,8 @@ test "relations agree with plain play in every state" {
   var pool = Pool(400)
   var compiled = Compiled(edit pool, story.variables, story.scenes, order)
   tests = story.claims.map(
-    each => goals.of(story, each.forbids).filter_map(goal => compiled.test_for(edit pool, goal))
+    each => goals.of(story, each.forbids)
+      .filter_map(goal => compiled.test_for(edit pool, story.variables, goal))
   )
   steps = compiled.scenes.map(scene => pool.steps(compiled.relations, [scene]))
   mark = pool.mark()

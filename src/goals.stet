@@ -1,10 +1,14 @@
 // Restates what a claim forbids as tests of a state, so that every claim is searched for alike.
 import ./rules { Distance }
-import ./story { Condition, Effect, Forbidden, Number, Scene, SceneId, Story, Variable }
+import ./story { Condition, Effect, Forbidden, Number, Scene, SceneId, Story, Variable, VariableId }
 
 // A state passes if the condition is true. If there are effects, it must also be that they play
 // from there until the last one overflows.
 pub data Goal { condition: Condition, effects: List<Effect> = [] }
+
+pub fn Goal.variables(self) -> List<VariableId> {
+  @condition.variables() + @effects.flat_map(effect => effect.inputs() + [effect.variable])
+}
 
 pub spec fn Goal.is_passed(self, variables: [Variable], state: [Number]) -> Bool {
   rules.is_true(@condition, state)

@@ -1,6 +1,7 @@
 // Splits a scene into what it does to each group of variables. Most tests and effects stay within
 // one group, and a small table for each group then says all that the scene does.
 import ./groups { Group }
+import ./outlines { Outline }
 import ./play { State }
 import ./story { Condition, Effect, Number, Variable, VariableId }
 
@@ -21,7 +22,7 @@ pub data Split { parts: List<Part> = [], is_exact: Bool = true }
 pub type Ending = played | overflowed
 
 pub type Splitter {
-  pub readonly variables: [Variable],
+  variables: [Variable],
   members: [Group],
   group_of: List<Size?>,  // A wide counter has none, and nor has a variable that isn't in a group.
   values: List<[Number; pattern_count]>,  // each variable's value in each pattern of its group
@@ -99,6 +100,19 @@ pub fn Splitter.reachable_patterns(self, scenes: [Split]) -> List<Patterns> {
 
     found
   })
+}
+
+pub fn Splitter.outline(self, group: Size, patterns: Patterns) -> Outline {
+  if groups.width_of(@variables, @members[group]) > groups.max_width {
+    return Outline { ids: [], rows: [[]] }
+  }
+
+  var outline = Outline { ids: @members[group], rows: [] }
+  each_pattern(
+    patterns,
+    pattern => outline.rows.push(@members[group].map(id => @values[id][pattern])),
+  )
+  outline
 }
 
 fn Splitter.add_test(edit self, edit split: Split, condition: Condition, wanted: Bool) {

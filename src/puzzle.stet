@@ -36,7 +36,7 @@ pub fn Puzzle.new(
   goals: [Goal],
 ) -> Puzzle {
   var compiled = Compiled(edit pool, story.variables, slice.scenes, order)
-  tests = goals.filter_map(goal => compiled.test_for(edit pool, goal))
+  tests = goals.filter_map(goal => compiled.test_for(edit pool, story.variables, goal))
 
   // From the first stage in which each variable is used, to the last in which it's read.
   var lives = story.variables.map(_ => Span { first: pattern_count, last: -1 })
@@ -62,10 +62,7 @@ pub fn Puzzle.new(
 
   unused =
     layout.blocks[0].all_patterns().map(stage => blocks.map(block => not block.has_begun(stage)))
-  goal_variables = goals.flat_map(goal => {
-    goal.condition.variables()
-      + goal.effects.flat_map(effect => effect.inputs() + [effect.variable])
-  })
+  goal_variables = goals.flat_map(goal => goal.variables())
 
   Puzzle {
     slice,

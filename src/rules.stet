@@ -39,9 +39,15 @@ pub spec fn is_true(condition: Condition, state: [Number]) -> Bool {
   }
 }
 
+pub spec fn is_in_range(variables: [Variable], state: [Number]) -> Bool {
+  state.size == variables.size
+    and every id, variable in variables { variable.low <= state[id] <= variable.high }
+}
+
 // It's none if the effect takes its variable out of its range.
 pub spec fn after_effect(variables: [Variable], effect: Effect, state: [Number]) -> [Number]? {
   claim if result is some(next) { next.size == state.size }
+  claim if result is some(next) and is_in_range(variables, state) { is_in_range(variables, next) }
 
   if not is_true(effect.condition, state) { return state }
   (variable, value) = (try variables.get(effect.variable), total(effect.value, state))
@@ -51,6 +57,7 @@ pub spec fn after_effect(variables: [Variable], effect: Effect, state: [Number])
 
 pub spec fn after_effects(variables: [Variable], effects: [Effect], state: [Number]) -> [Number]? {
   claim if result is some(next) { next.size == state.size }
+  claim if result is some(next) and is_in_range(variables, state) { is_in_range(variables, next) }
 
   last = effects.last() else return state
   after_effect(variables, last, try after_effects(variables, effects[..effects.size - 1], state))
@@ -70,11 +77,15 @@ pub spec fn after_scene(variables: [Variable], scene: Scene, state: [Number]) ->
   }
 }
 
+pub spec fn new_game(variables: [Variable]) -> [Number] {
+  variables.map(variable => variable.start)
+}
+
 // Where a new game is after some scenes, if each can be played in its turn.
 pub spec fn after_way(variables: [Variable], scenes: [Scene], way: [SceneId]) -> [Number]? {
-  claim if result is some(state) { state.size == variables.size }
+  claim if result is some(state) { is_in_range(variables, state) }
 
-  last = way.last() else return variables.map(variable => variable.start)
+  last = way.last() else return new_game(variables)
   after_scene(
     variables,
     try scenes.get(last),

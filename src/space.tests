@@ -16,7 +16,8 @@ test "in any order of the variables, it agrees with the plain version" (
   var pool = Pool(100_000)
   var compiled = Compiled(edit pool, story.variables, story.scenes, groups)
   tests = story.claims.map(
-    each => goals.of(story, each.forbids).filter_map(goal => compiled.test_for(edit pool, goal))
+    each => goals.of(story, each.forbids)
+      .filter_map(goal => compiled.test_for(edit pool, story.variables, goal))
   )
   var space = explore(pool, story, compiled)
   expect space.state_count().to_u64() == u64(answer.states)

@@ -73,6 +73,8 @@ pub fn Effect.inputs(self) -> List<VariableId> { variables_in(@value) + @conditi
 
 // Returns each variable that a scene reads or changes, once.
 pub fn Scene.variables(self) -> List<VariableId> {
+  claim every effect in @effects { result.has(effect.variable) }
+
   var found = Set.of(@condition.variables())
   for effect in @effects {
     found.add(effect.variable)

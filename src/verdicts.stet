@@ -97,16 +97,23 @@ fn prepare(story: Story, order: [Group], max_nodes: MaxNodes) -> (Compiled, List
   mark = pool.mark()
   questions = story.claims.map(each => {
     pool.release(mark)
-    some(ask(edit pool, edit whole, goals.of(story, each.forbids))) catch PoolFull {} { none }
+    some(ask(edit pool, edit whole, story, goals.of(story, each.forbids))) catch PoolFull {} {
+      none
+    }
   })
 
   (whole, questions)
 }
 
-fn ask(edit pool: Pool, edit whole: Compiled, take all_goals: List<Goal>) -> Question {
+fn ask(
+  edit pool: Pool,
+  edit whole: Compiled,
+  story: Story,
+  take all_goals: List<Goal>,
+) -> Question {
   var question = Question {}
   for goal in take all_goals {
-    found = whole.test_for(edit pool, goal) else continue
+    found = whole.test_for(edit pool, story.variables, goal) else continue
     question.tests.push(found)
     question.last_stage = max(question.last_stage, whole.span_of(goal).last)
     question.goals.push(goal)
