@@ -11,7 +11,7 @@ import ./layout { Bits, Layout }
 import ./parts { each_pattern, pattern_count }
 import ./play
 import ./relations { Block, Move, Relation, Relations, Value, identity }
-import ./slices { Slice }
+import ./shadows { Slice }
 import ./stages { Span }
 import ./story { Condition, Effect, Story, VariableId }
 

@@ -5,6 +5,7 @@
 // values that nothing waits for. Dropping it from a sequence leaves one that still works, so no
 // shortest sequence has it.
 import ./goals { Goal }
+import ./shadows { Slice }
 import ./stages { Span }
 import ./story { Condition, Effect, Scene, SceneId, Story, VariableId }
 
@@ -14,9 +15,6 @@ pub type Slicer {
   may_overflow: List<Bool>,              // for each variable
   writers: List<List<(SceneId, Size)>>,  // the effects on each variable
 }
-
-// The scenes that are kept, in order, with just the effects that matter.
-pub data Slice { ids: List<SceneId>, scenes: List<Scene> }
 
 pub fn Slicer.new(story: Story, spans: [Span], take may_overflow: List<Bool>) -> Slicer {
   var writers = story.variables.map(_ => List<(SceneId, Size)>())
@@ -58,10 +56,10 @@ pub fn Slicer.slice(self, goals: [Goal], last_stage: Int) -> Slice {
     }
   }
 
-  var slice = Slice { ids: [], scenes: [] }
+  var slice = Slice { ids: [], scenes: [], is_wanted }
   for id, scene in @story.scenes {
     if not is_kept[id] { continue }
-    effects = scene.effects.filter(effect => is_wanted[effect.variable].has(true))
+    effects = scene.effects.filter(effect => slice.is_wanted[effect.variable].has(true))
     slice.ids.push(id)
     slice.scenes.push(Scene { name: scene.name, condition: scene.condition, effects })
   }

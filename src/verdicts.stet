@@ -9,7 +9,8 @@ import ./puzzle { Puzzle }
 import ./relations { Relation }
 import ./rules
 import ./search
-import ./slices { Slice, Slicer }
+import ./shadows { Slice, Timeline }
+import ./slices { Slicer }
 import ./space
 import ./story { Forbidden, SceneId, Story }
 
@@ -56,7 +57,8 @@ pub fn judge(
   }
 
   slicer = Slicer(story, whole.spans, may_overflow(story, questions))
-  inquiry = Inquiry { order, max_nodes, questions, slicer }
+  timeline = Timeline(story, whole.outlines.groups[0])
+  inquiry = Inquiry { order, max_nodes, questions, slicer, timeline }
   inquiry.search_each(story, edit verdicts, budget)
   if not verdicts.has(:undecided) { return Judgment { verdicts, is_explored: false } }
 
@@ -134,7 +136,13 @@ fn may_overflow(story: Story, questions: [Question?]) -> List<Bool> {
 }
 
 // A claim has no question if that didn't fit in the pool.
-type Inquiry { order: [Group], max_nodes: MaxNodes, questions: [Question?], slicer: Slicer }
+type Inquiry {
+  order: [Group],
+  max_nodes: MaxNodes,
+  questions: [Question?],
+  slicer: Slicer,
+  timeline: Timeline,
+}
 
 // Counts all of the states, and judges the undecided claims on them.
 fn Inquiry.explore(self, story: Story, whole: Compiled, edit verdicts: [Verdict]) -> Nat? {
@@ -197,6 +205,8 @@ fn Inquiry.search(
 ) -> Verdict? {
   claim if succeeds and result is some(:broken(sequence)) { rules.breaks(story, forbids, sequence) }
   claim if succeeds and result is some(:holds) { search.shortest_way returned none }
+
+  if not @timeline.accepts(slice, goals) { panic("a slice lacks something that matters") }
 
   way = try pool.within_budget(budget, (edit lent) => {
     var puzzle = Puzzle(edit lent, story, @order, slice, goals)
