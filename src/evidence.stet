@@ -2,8 +2,10 @@
 // proved for any sets, so it doesn't matter how they were made.
 import ./audit { Audit, Step }
 import ./bdd { Bdd, Pool }
+import ./goals { Goal, have_distance }
 import ./relations { Relation, Relations, Value }
 import ./rules { Distance }
+import ./story { Scene, Variable }
 
 // Scenes and goals as they were compiled, with no stages, nothing forgotten and nothing unseen.
 pub data Game { all: read Relations, scenes: [Relation], tests: [Relation], new_game: [Value] }
@@ -15,6 +17,13 @@ pub spec fn Game.has_distance(self, distance: Distance) -> Bool {
         and @all.passes_any(@tests, path[path.size - 1]) {
       distance.allows(path.size - 1)
     }
+  }
+}
+
+// The goals are no nearer by the rules of play than they are by the tables.
+pub spec fn Game.translates(self, variables: [Variable], scenes: [Scene], goals: [Goal]) -> Bool {
+  every distance: Distance {
+    if @has_distance(distance) { have_distance(variables, scenes, goals, distance) }
   }
 }
 

@@ -16,7 +16,8 @@ import ./stages { Span }
 import ./story { Condition, Effect, Story, VariableId }
 
 pub data Puzzle {
-  slice: Slice,
+  slice: read Slice,
+  goals: [Goal],
   layout: Layout,
   relations: Relations,
   scenes: List<Relation>,
@@ -25,16 +26,19 @@ pub data Puzzle {
   new_game: List<Value>,
   unused: List<List<Bool>>,  // for each stage, whether each block is still to be used
   start: List<Value?>,
-  goal_variables: List<VariableId>,
 }
 
 pub fn Puzzle.new(
   edit pool: Pool,
   story: Story,
   order: [Group],
-  take slice: Slice,
+  slice: Slice,
   goals: [Goal],
 ) -> Puzzle {
+  claim if succeeds {
+    identical(result.slice, slice) and identical(result.goals, goals)
+  }
+
   var compiled = Compiled(edit pool, story.variables, slice.scenes, order)
   tests = goals.filter_map(goal => compiled.test_for(edit pool, story.variables, goal))
 
@@ -62,10 +66,10 @@ pub fn Puzzle.new(
 
   unused =
     layout.blocks[0].all_patterns().map(stage => blocks.map(block => not block.has_begun(stage)))
-  goal_variables = goals.flat_map(goal => goal.variables())
 
   Puzzle {
     slice,
+    goals,
     layout,
     scenes: compiled.scenes,
     relations: compiled.relations,
@@ -74,7 +78,6 @@ pub fn Puzzle.new(
     new_game,
     unused,
     start,
-    goal_variables,
   }
 }
 

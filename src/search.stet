@@ -5,6 +5,7 @@
 // sketch that sees more would drop more, but may cost more than it saves, so one is drawn only when
 // that takes a fraction of the work that's been done without it.
 import ./bdd { Bdd, Mark, Pool, Steps, empty }
+import ./evidence { Game }
 import ./play { State }
 import ./puzzle { Puzzle }
 import ./rules { Distance }
@@ -20,6 +21,8 @@ pub spec fn distance_of(way: List<SceneId>?) -> Distance {
 pub fn shortest_way(edit pool: Pool, story: Story, edit puzzle: Puzzle) -> List<SceneId>? {
   // No way is shorter than the one that it gives, and if it gives none, there's none.
   claim if succeeds { puzzle.game().has_distance(distance_of(result)) }
+  claim if succeeds and result is none { Game.is_complete returned true }
+  claim identical(puzzle.slice, old puzzle.slice) and identical(puzzle.goals, old puzzle.goals)
 
   reversed = puzzle.relations.reversed([puzzle.entry] + puzzle.scenes)
   forward = pool.steps(puzzle.relations, puzzle.scenes, puzzle.entry)

@@ -2,6 +2,7 @@
 // it allows all that the puzzle does: what it can't reach can't be reached, and no state is nearer
 // to a goal than the sketch says.
 import ./bdd { Bdd, Pool, Steps, empty }
+import ./evidence { Game }
 import ./puzzle { Puzzle }
 import ./story { VariableId }
 
@@ -12,7 +13,11 @@ pub type View = List<Bool>
 pub fn first_view(puzzle: Puzzle) -> View {
   var view = puzzle.start.map(_ => false)
   view[0] = true
-  with_needs(puzzle, view, puzzle.goal_variables + unseen_causes(puzzle, view)[0])
+  with_needs(
+    puzzle,
+    view,
+    puzzle.goals.flat_map(goal => goal.variables()) + unseen_causes(puzzle, view)[0],
+  )
 }
 
 // Also sees all of the scenes that change some of the seen blocks. A block that many change, such
@@ -73,6 +78,7 @@ pub type Sketch {
 pub fn draw(edit pool: Pool, edit puzzle: Puzzle, view: View) -> Sketch? {
   // That's only said if the puzzle's own scenes, seen in full, never come to one.
   claim if succeeds and result is none { puzzle.game().has_distance(:unreachable) }
+  claim if succeeds and result is none { Game.is_complete returned true }
 
   scenes = puzzle.relations.seen_through(view, puzzle.scenes)
   entry = puzzle.relations.seen_through(view, [puzzle.entry])[0]

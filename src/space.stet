@@ -34,13 +34,15 @@ pub fn explore(take pool: Pool, story: Story, compiled: Compiled) -> Space {
   Space { pool, compiled, new_game, reachable }
 }
 
+pub fn Space.game(self, tests: [Relation]) -> Game { game_of(@compiled, @new_game, tests) }
+
 pub fn Space.state_count(self) -> Nat {
   @pool.count_states(@reachable, @compiled.relations.value_counts)
 }
 
 // Returns whether any playthrough comes to a state that passes one of the tests.
 pub fn Space.can_reach(self, tests: [Relation]) -> Bool {
-  claim result or game_of(@compiled, @new_game, tests).has_distance(:unreachable)
+  claim result or @game(tests).has_distance(:unreachable)
 
-  not game_of(@compiled, @new_game, tests).has_no_way(@pool, @reachable)
+  not @game(tests).has_no_way(@pool, @reachable)
 }

@@ -1,17 +1,21 @@
 // Decides each of a story's claims.
+part proofs/verdicts
+
 import big { Nat }
 import ./bdd { MaxNodes, Pool, PoolFull }
 import ./compile { Compiled }
-import ./goals { Goal }
+import ./evidence { Game }
+import ./goals { Goal, have_distance, is_any_passed, is_breaking }
 import ./groups { Group }
+import ./outlines { Outlines }
 import ./play
 import ./puzzle { Puzzle }
 import ./relations { Relation }
-import ./rules
+import ./rules { Distance }
 import ./search
 import ./shadows { Slice, Timeline }
 import ./slices { Slicer }
-import ./space
+import ./space { Space }
 import ./story { Forbidden, SceneId, Story }
 
 pub type Verdict =
@@ -34,6 +38,42 @@ const first_budget = 8_000_000
 // The goals of a claim that some combination of the groups' patterns can pass, and their tests.
 data Question { goals: List<Goal> = [], tests: List<Relation> = [], last_stage: Int = 0 }
 
+// No playthrough breaks a claim that holds, and none is shorter than a sequence that's given.
+pub spec fn is_right(story: Story, forbids: Forbidden, verdict: Verdict) -> Bool {
+  every other: List<SceneId> {
+    if rules.breaks(story, forbids, other) {
+      verdict is not :holds and if verdict is :broken(sequence) { sequence.size <= other.size }
+    }
+  }
+}
+
+// This is all that the proof of the verdicts takes for granted, and it's only tested: the tables
+// that the scenes and goals were compiled to allow all that those do.
+pub spec fn are_tables_right() -> Bool {
+  compile.are_empty_diagrams_right()
+    and (every search.shortest_way(_, story, puzzle) returned _ {
+      puzzle.game().translates(story.variables, puzzle.slice.scenes, puzzle.goals)
+    })
+    and (every is_reached(explored, story, question) returned _ {
+      explored.game(question.tests).translates(story.variables, story.scenes, question.goals)
+    })
+}
+
+// These are the three ways of passing: no goal is left by the groups' confirmed patterns, or the
+// search of a slice has ended, or that of all of the states has.
+spec fn is_searched_out(question: Question?) -> Bool {
+  question is some(asked)
+    and (asked.goals.size == 0
+      or Inquiry.search(goals: asked.goals) returned some(:holds)
+      or is_reached(question: asked) returned false)
+}
+
+spec fn are_searched_out(questions: [Question?], verdicts: [Verdict]) -> Bool {
+  every at, verdict in verdicts {
+    verdict is not :holds or (at < questions.size and is_searched_out(questions[at]))
+  }
+}
+
 // Only one pool is in use at a time, so the bound covers the whole run.
 pub fn judge(
   story: Story,
@@ -46,6 +86,17 @@ pub fn judge(
   // Every sequence can be played from a new game, and breaks the claim that it's given for.
   claim every at, verdict in result.verdicts {
     if verdict is :broken(sequence) { rules.breaks(story, story.claims[at].forbids, sequence) }
+  }
+
+  // A claim passes only after no new states can be reached.
+  claim if result.verdicts.has(:holds) {
+    Outlines.moves_of_all(_, story.variables, story.scenes) returned some(_)
+      and any prepare returned prepared { are_searched_out(prepared.1, result.verdicts) }
+  }
+
+  // Every claim that passes is true, and every sequence is a shortest one.
+  claim if are_tables_right() {
+    every at, verdict in result.verdicts { is_right(story, story.claims[at].forbids, verdict) }
   }
 
   // No count is given unless the search for states came to its end.
@@ -94,27 +145,43 @@ fn count(story: Story, order: [Group], max_nodes: MaxNodes) -> Nat {
 }
 
 fn prepare(story: Story, order: [Group], max_nodes: MaxNodes) -> (Compiled, List<Question?>) {
+  claim if succeeds {
+    Outlines.moves_of_all(_, story.variables, story.scenes) returned some(_)
+  }
+
+  claim if succeeds and compile.are_empty_diagrams_right() { ask_enough(story, result.1) }
+
   var pool = Pool(max_nodes)
   var whole = Compiled(edit pool, story.variables, story.scenes, order)
   mark = pool.mark()
-  questions = story.claims.map(each => {
+  var questions = List<Question?>()
+  for at, each in story.claims {
+    invariant questions.size == at and whole.outlines.cover(story.variables, story.scenes)
+    invariant if compile.are_empty_diagrams_right() { ask_enough(story, questions) }
+
     pool.release(mark)
-    some(ask(edit pool, edit whole, story, goals.of(story, each.forbids))) catch PoolFull {} {
-      none
-    }
-  })
+    questions.push(some(ask(edit pool, edit whole, story, each.forbids)) catch PoolFull {} { none })
+  }
 
   (whole, questions)
 }
 
-fn ask(
-  edit pool: Pool,
-  edit whole: Compiled,
-  story: Story,
-  take all_goals: List<Goal>,
-) -> Question {
+fn ask(edit pool: Pool, edit whole: Compiled, story: Story, forbids: Forbidden) -> Question {
+  proved require whole.outlines.cover(story.variables, story.scenes)
+  claim identical(whole.outlines, old whole.outlines)
+  claim if succeeds and compile.are_empty_diagrams_right() {
+    asks_enough(story, forbids, result.goals)
+  }
+
+  all_goals = goals.of(story, forbids)
   var question = Question {}
-  for goal in take all_goals {
+  for at, goal in all_goals {
+    invariant if compile.are_empty_diagrams_right() {
+      every done in all_goals[..at] {
+        question.goals.has(done) or whole.outlines.rule_out(story.variables, done)
+      }
+    }
+
     found = whole.test_for(edit pool, story.variables, goal) else continue
     question.tests.push(found)
     question.last_stage = max(question.last_stage, whole.span_of(goal).last)
@@ -146,15 +213,25 @@ type Inquiry {
 
 // Counts all of the states, and judges the undecided claims on them.
 fn Inquiry.explore(self, story: Story, whole: Compiled, edit verdicts: [Verdict]) -> Nat? {
+  require verdicts.size == story.claims.size
   claim if result is not none { space.explore returned _ }
+  claim every id, verdict in verdicts {
+    verdict == (old verdicts)[id] or @has_grounds(story, id, verdict)
+  }
+
   claim every at, verdict in verdicts {
     if verdict is :broken(_) { verdict == (old verdicts)[at] }
   }
 
   explored = space.explore(Pool(@max_nodes), story, whole) catch PoolFull {} { return none }
   for at in 0..verdicts.size {
+    invariant every id, verdict in verdicts {
+      verdict == (old verdicts)[id] or @has_grounds(story, id, verdict)
+    }
+
     if verdicts[at] is :undecided and @questions[at] is some(question) {
-      is_broken = explored.can_reach(question.tests)
+      is_broken = is_reached(explored, story, question)
+      proof distance_is_right(story, story.claims[at].forbids, question.goals, :unreachable)
       verdicts[at] = if is_broken { :broken_untraced } else { :holds }
     }
   }
@@ -162,10 +239,21 @@ fn Inquiry.explore(self, story: Story, whole: Compiled, edit verdicts: [Verdict]
   explored.state_count()
 }
 
+fn is_reached(explored: Space, _story: Story, question: Question) -> Bool {
+  claim result or explored.game(question.tests).has_distance(:unreachable)
+
+  explored.can_reach(question.tests)
+}
+
 // A broken claim needs its search anyway. The others' may be wasted, so they share a small part of
 // the budget.
 fn Inquiry.search_each(self, story: Story, edit verdicts: [Verdict], budget: Int) {
   require verdicts.size == story.claims.size
+  proved require identical(@timeline.story, story)
+  claim every id, verdict in verdicts {
+    verdict == (old verdicts)[id] or @has_grounds(story, id, verdict)
+  }
+
   claim every at, verdict in verdicts {
     if verdict is :broken(sequence) and verdict != (old verdicts)[at] {
       rules.breaks(story, story.claims[at].forbids, sequence)
@@ -174,9 +262,14 @@ fn Inquiry.search_each(self, story: Story, edit verdicts: [Verdict], budget: Int
 
   var spare = budget / 8
   for at in 0..verdicts.size {
+    invariant every id, verdict in verdicts {
+      verdict == (old verdicts)[id] or @has_grounds(story, id, verdict)
+    }
+
     if verdicts[at] is :holds | :broken(_) { continue }
     question = @questions[at] else continue
     if question.goals.is_empty() {
+      proof distance_is_right(story, story.claims[at].forbids, question.goals, :unreachable)
       verdicts[at] = :holds
     } else if spare > 0 {
       var pool = Pool(@max_nodes)
@@ -185,6 +278,10 @@ fn Inquiry.search_each(self, story: Story, edit verdicts: [Verdict], budget: Int
       forbids = story.claims[at].forbids
       found = @search(edit pool, story, forbids, slice, question.goals, budget) catch PoolFull {} {
         none
+      }
+
+      if found is some(:holds) and verdicts[at] is :broken_untraced {
+        panic("a slice has no way to a state that was reached")
       }
 
       if found is some(verdict) { verdicts[at] = verdict }
@@ -203,8 +300,16 @@ fn Inquiry.search(
   goals: [Goal],
   budget: Int,
 ) -> Verdict? {
+  proved require identical(@timeline.story, story)
   claim if succeeds and result is some(:broken(sequence)) { rules.breaks(story, forbids, sequence) }
   claim if succeeds and result is some(:holds) { search.shortest_way returned none }
+  claim if succeeds and result is some(:holds) { Game.is_complete returned true }
+  claim if succeeds
+      and are_tables_right()
+      and asks_enough(story, forbids, goals)
+      and result is some(verdict) {
+    is_right(story, forbids, verdict)
+  }
 
   if not @timeline.accepts(slice, goals) { panic("a slice lacks something that matters") }
 
@@ -213,6 +318,7 @@ fn Inquiry.search(
     search.shortest_way(edit lent, story, edit puzzle)
   })
 
+  proof distance_is_right(story, forbids, goals, search.distance_of(way))
   var sequence = way else return :holds
   if forbids is not :state(_) { sequence.push(forbidden_scene(story, forbids, sequence)) }
   if not play.breaks(story, forbids, sequence) { panic("a sequence doesn't break its claim") }
