@@ -20,6 +20,11 @@ pub fn width_of(variables: [Variable], group: [VariableId]) -> Int {
   group.sum(id => variables[id].width())
 }
 
+// How many places a variable has among some groups.
+pub spec fn places_of(groups: [Group], id: VariableId) -> Int {
+  groups.sum(group => group.count_of(id))
+}
+
 // A group is kept under the id of its first variable, which is its leader.
 type Partition { variables: [Variable], leaders: List<VariableId>, groups: List<Group> }
 
@@ -64,6 +69,10 @@ fn Partition.join_by_overlap(edit self, scenes: [List<VariableId>], min_overlap:
 // Puts each variable in one group, apart from those that are left out. Groups and their variables
 // come in the order that the scenes mention them, so the order of the declarations has no effect.
 pub fn find(story: Story, left_out: [VariableId]) -> List<Group> {
+  claim every id: VariableId {
+    places_of(result, id) == Int(id < story.variables.size and not left_out.has(id))
+  }
+
   ids: List<VariableId> = List.filled_by(story.variables.size, id => id)
   var partition = Partition {
     variables: story.variables,
@@ -86,6 +95,17 @@ pub fn find(story: Story, left_out: [VariableId]) -> List<Group> {
   by_mention.extend(
     ids.filter(id => not left_out.has(id)).sorted_by(id => story.variables[id].name[..])
   )
-  for id in by_mention { found.get_or_insert(partition.leaders[id], []).push(id) }
+  in_turn = by_mention.keys()
+  for at, id in in_turn {
+    invariant every other: VariableId {
+      places_of(found.values(), other) == in_turn[..at].count_of(other)
+    }
+
+    found.get_or_insert(partition.leaders[id], []).push(id)
+  }
+
+  prove every id in 0..story.variables.size { left_out.has(id) or by_mention.has(ids[id]) }
+  prove every id in in_turn { id < story.variables.size and not left_out.has(id) }
+  prove every id: VariableId { in_turn.count_of(id) == Int(in_turn.has(id)) }
   found.values()
 }

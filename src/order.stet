@@ -1,9 +1,9 @@
 // Chooses the order of the variables in the diagrams, which decides how large they get.
 import ./cuts { Ties }
-import ./groups { Group }
+import ./groups { Group, places_of }
 import ./parts { Splitter }
 import ./stages
-import ./story { Story }
+import ./story { Story, VariableId }
 
 // Groups that have each variable once, from the top of the diagrams. The first is the counter of
 // the story's stages, or is empty.
@@ -11,7 +11,14 @@ pub type Order = List<Group>
 
 pub type Ordering = auto | declared
 
+// Each of the story's variables has exactly one place, and nothing else has any.
+spec fn places_each_once(story: Story, order: [Group]) -> Bool {
+  every id: VariableId { places_of(order, id) == Int(id < story.variables.size) }
+}
+
 pub fn Ordering.of(self, story: Story) -> Order {
+  claim places_each_once(story, result)
+
   match self {
     :auto => by_scenes(story)
     :declared => declared(story)
@@ -19,20 +26,46 @@ pub fn Ordering.of(self, story: Story) -> Order {
 }
 
 fn declared(story: Story) -> Order {
-  List.filled_by(story.variables.size + 1, at => if at == 0 { [] } else { [at - 1] })
+  claim places_each_once(story, result)
+
+  var order: Order = [[]]
+  for next in 0..story.variables.size {
+    invariant every id: VariableId { places_of(order, id) == Int(id < next) }
+
+    order.push([next])
+  }
+
+  order
 }
 
 // Parts of the story that have nothing to do with each other are ordered apart. The one that ends
 // the stages comes first and the largest comes last, so that the others' scenes never reach it.
 fn by_scenes(story: Story) -> Order {
+  claim places_each_once(story, result)
+
   counter = stages.find(story)
   members: List<Group> = [counter] + groups.find(story, left_out: counter)
   var components = ties_between(story, members).components()
   components[1..].sort_by(component => component.groups.size)
-  components.flat_map(component => {
+  in_order(members, components.flat_map(component => {
     order = cuts.best_order(component.ties, keeps_first: component.groups[0] == 0)
-    order.map(at => members[component.groups[at]])
-  })
+    order.map(at => component.groups[at])
+  }))
+}
+
+// The groups are sorted by their places in the proposal, so no proposal can lose or repeat one.
+fn in_order(members: [Group], proposal: [Size]) -> Order {
+  claim every id: VariableId { places_of(result, id) == places_of(members, id) }
+
+  var places = List.filled(members.size, 0)
+  for place, group in proposal { places[group] = place }
+
+  var placed = List.filled_by(members.size, group => (places[group], members[group]))
+  prove placed.map(each => each.1) == members
+  placed.sort_by(each => each.0)
+  order = placed.map(each => each.1)
+  prove is_permutation(order, members)
+  order
 }
 
 // A scene belongs to the least used of the groups that it changes, as a quest's ending belongs to

@@ -9,6 +9,8 @@ pub data Span { first: Int, last: Int }
 
 // Returns the counter as a group, which is empty if the story has just one stage.
 pub fn find(story: Story) -> Group {
+  claim result.size <= 1 and every id in result { id < story.variables.size }
+
   var tests = List.filled(story.variables.size, 0), candidates = List<VariableId>()
   for scene in story.scenes {
     for id in scene.condition.variables() { tests[id] += 1 }
