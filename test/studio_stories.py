@@ -1,7 +1,25 @@
 """Draws stories that are shaped like a studio's game: acts, companions, factions and a purse."""
 import random
+from collections import namedtuple
 
 COMPANIONS, FACTIONS, MAIN_SCENES = 8, 3, 6
+
+# A sequel `needs` an earlier quest's number and ending. A quest that `is_paid` costs 2 gold.
+Quest = namedtuple("Quest", "number act companion faction needs is_paid has_slip")
+Plan = namedtuple("Plan", "acts has_work quests")
+
+
+def plan(acts, quests, seed):
+    """Draws this many side quests for each act. Every fourth seed has no work."""
+    rng = random.Random(seed * 1000 + acts * 50 + quests)
+    drawn = []
+    for number in range(acts * quests):
+        c, f, needs = rng.randrange(COMPANIONS), rng.randrange(FACTIONS), None
+        if number > 0 and rng.random() < 1 / 3:
+            needs = (rng.randrange(number), ["helped", "betrayed"][rng.randrange(2)])
+        is_paid, has_slip = rng.random() < 0.3, rng.random() < 0.1
+        drawn.append(Quest(number, 1 + number // quests, c, f, needs, is_paid, has_slip))
+    return Plan(acts, seed % 4 != 0, drawn)
 
 
 def companion(c):
@@ -15,13 +33,11 @@ def companion(c):
     ]
 
 
-def quest(rng, act, number):
-    q, c, f = f"q{number}", rng.randrange(COMPANIONS), rng.randrange(FACTIONS)
-    sequel = ""
-    if number > 0 and rng.random() < 1 / 3:
-        sequel = f" and q{rng.randrange(number)}_{['helped', 'betrayed'][rng.randrange(2)]}"
-    price = " and gold >= 2\n gold -= 2" if rng.random() < 0.3 else ""
-    is_here = "" if rng.random() < 0.1 else f" and not left{c}"
+def quest(drawn):
+    q, act, c, f = f"q{drawn.number}", drawn.act, drawn.companion, drawn.faction
+    sequel = " and q{}_{}".format(*drawn.needs) if drawn.needs else ""
+    price = " and gold >= 2\n gold -= 2" if drawn.is_paid else ""
+    is_here = "" if drawn.has_slip else f" and not left{c}"
     is_open = f"act == {act} and {q}_found and not {q}_helped and not {q}_betrayed"
     return [
         f"flag {q}_on, {q}_found, {q}_helped, {q}_betrayed",
@@ -36,21 +52,21 @@ def quest(rng, act, number):
 
 
 def story(acts, quests, seed):
-    """Returns a story with this many side quests in each act. Every fourth seed has no work."""
-    rng = random.Random(seed * 1000 + acts * 50 + quests)
+    """Returns the text of a plan's story."""
+    drawn = plan(acts, quests, seed)
     lines = [f"counter act 1..{acts + 1}", "counter gold 0..10 = 3"]
     lines += [f"counter standing{f} -2..2 = 0" for f in range(FACTIONS)]
     for c in range(COMPANIONS):
         lines += companion(c)
-    if seed % 4 != 0:
+    if drawn.has_work:
         lines.append("scene work\n when gold < 10\n gold += 1")
     for act in range(1, acts + 1):
         for m in range(MAIN_SCENES):
             after = f" and m{act}_{m - 1}" if m > 0 else ""
             lines.append(f"flag m{act}_{m}\nscene main{act}_{m}")
             lines.append(f" when act == {act} and not m{act}_{m}{after}\n set m{act}_{m}")
-        for k in range(quests):
-            lines += quest(rng, act, (act - 1) * quests + k)
+        for each in drawn.quests[(act - 1) * quests:act * quests]:
+            lines += quest(each)
         lines.append(f"scene end{act}\n when act == {act} and m{act}_{MAIN_SCENES - 1}\n act += 1")
     for c in range(COMPANIONS):
         lines.append(f'claim "p{c} is silent": never p{c} speaks when left{c}')

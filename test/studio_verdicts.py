@@ -1,0 +1,72 @@
+#!/usr/bin/env python3
+"""Confirms every verdict that the built program, $PROGRAM, gives on the largest studio stories."""
+import os
+import re
+import subprocess
+from math import inf
+
+from studio_bounds import Allies, Silence, lower_bounds
+from studio_stories import COMPANIONS, FACTIONS, plan, story
+
+
+def replay(text, sequence):
+    """Plays scenes from the story's text, whose conditions and sums happen to be Python too.
+
+    Returns the last scene's lines, the state in which it began, and the state after it.
+    """
+    state = {flag: False for line in re.findall(r"flag (.*)", text) for flag in line.split(", ")}
+    counters = re.findall(r"counter (\w+) (\S+)\.\.(\S+)(?: = (\S+))?", text)
+    state.update({name: int(start or low) for name, low, _, start in counters})
+    scenes = dict(re.findall(r"scene (\w+)\n((?: .*\n)+)", text))
+    for scene in sequence:
+        lines, before = [line.strip() for line in scenes[scene].splitlines()], dict(state)
+        for line in lines:
+            word, _, rest = line.partition(" ")
+            effect, _, condition = line.partition(" if ")
+            if word == "when":
+                assert eval(rest, {}, state), f"{scene} can't be played"
+            elif word == "set":
+                state[rest] = True
+            elif word != "speaks" and eval(condition or "True", {}, state):
+                exec(effect, {}, state)
+        assert all(int(low) <= state[name] <= int(high) for name, low, high, _ in counters)
+    return lines, before, state
+
+
+def confirm(*shape):
+    drawn, text = plan(*shape), story(*shape)
+    command = [os.environ["PROGRAM"], "-"]
+    with subprocess.Popen(command, stdin=subprocess.PIPE, stdout=subprocess.PIPE, text=True) as run:
+        run.stdin.write(text)
+        run.stdin.close()
+        report = "".join(iter(lambda: run.stdout.readline() or "\n", "\n"))
+        run.kill()  # A blank line ends the verdicts, and the count isn't wanted.
+
+    verdicts = re.findall(r"(holds|BROKEN) +(.*) \(line \d+\)\n((?: .*\n)*)", report)
+    assert len(verdicts) == text.count("claim ") + 2 + FACTIONS + COMPANIONS, report
+    broken = {
+        title: re.findall(r"\d+\. (\w+)", steps)
+        for verdict, title, steps in verdicts if verdict == "BROKEN"
+    }
+
+    def confirm_length(title, claim):
+        sequence = broken.pop(title, None)
+        length = inf if sequence is None else len(sequence)
+        assert length in lower_bounds(drawn, claim), f"{shape} {title}\n{report}"
+        return sequence
+
+    for c in range(COMPANIONS):
+        if sequence := confirm_length(f"p{c} is silent", Silence(drawn, c)):
+            lines, before, _ = replay(text, sequence)
+            assert f"speaks p{c}" in lines and before[f"left{c}"], report
+    if sequence := confirm_length("no two allies", Allies(drawn)):
+        end = replay(text, sequence)[2]
+        assert (end["act"], end["standing0"], end["standing1"]) == (drawn.acts + 1, 2, 2), report
+
+    # The rest hold in every plan, as each ending tests for the other, and each change for its limit.
+    assert not broken, report
+
+
+for acts, quests in [(3, 8), (4, 10), (5, 12)]:
+    for seed in range(1, 9):
+        confirm(acts, quests, seed)
