@@ -1,6 +1,8 @@
+import ./model { Model, Shape }
 import ./parse
 import ./shuffled
 import ./play { State }
+import ./story { Forbidden, Story }
 
 const sample = """
   flag key, door
@@ -46,8 +48,16 @@ fn every_state() -> List<State> {
 }
 
 fn Compiled.only(self, edit pool: Pool, state: State) -> Bdd {
-  values = @layout.pack(state) else panic("every state of the sample can come up")
+  values = @layout.pack(state) else panic("the state can come up")
   pool.states_with(values.map(value => some(value)), @relations.value_counts)
+}
+
+fn is_forbidden(story: Story, forbids: Forbidden, state: State) -> Bool {
+  for id in 0..story.scenes.size {
+    if play.is_forbidden_scene(story, forbids, id, state) { return true }
+  }
+
+  forbids is :state(condition) and play.is_true(condition, state)
 }
 
 test "relations agree with plain play in every state" {
@@ -73,18 +83,45 @@ test "relations agree with plain play in every state" {
     }
 
     for at, each_claim in story.claims {
-      forbids = each_claim.forbids
-      var is_forbidden = forbids is :state(condition) and play.is_true(condition, state)
-      for id in 0..story.scenes.size {
-        if play.is_forbidden_scene(story, forbids, id, state) { is_forbidden = true }
-      }
-
       expect pool.passing(compiled.relations, steps[0], only, tests[at])
-        == if is_forbidden { only } else { empty }
+        == if is_forbidden(story, each_claim.forbids, state) { only } else { empty }
     }
 
     pool.release(mark)
   }
 
   expect pool.collections > 0
+}
+
+// This is what the proof of the verdicts takes for granted.
+test "in random stories, the tables agree with plain play in the states that come up" {
+  shape = each(Shape.all)
+  for seed in 0..100 {
+    story = parse.parse(Model(u32(seed), shape).text())
+    order = shuffled.order(story, u32(seed))
+    var pool = Pool(100_000)
+    var compiled = Compiled(edit pool, story.variables, story.scenes, order)
+    tests = story.claims.map(
+      each => goals.of(story, each.forbids)
+        .filter_map(goal => compiled.test_for(edit pool, story.variables, goal))
+    )
+    steps = pool.steps(compiled.relations, compiled.scenes)
+    var pending: List<State> = [play.new_game(story)], seen = Set<State>()
+    while seen.size < 100 and pending.pop() is some(state) {
+      if not seen.add(state) { continue }
+      only = compiled.only(edit pool, state)
+      var expected = only
+      for scene in story.scenes {
+        :played(next) = play.play(story, scene, state) else continue
+        expected = pool.union(expected, compiled.only(edit pool, next))
+        pending.push(next)
+      }
+
+      expect pool.expand(compiled.relations, steps, only) == expected
+      for at, each_claim in story.claims {
+        expect (pool.passing(compiled.relations, steps, only, tests[at]) == only)
+          == is_forbidden(story, each_claim.forbids, state)
+      }
+    }
+  }
 }

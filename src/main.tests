@@ -57,6 +57,29 @@ test "a counter can leave its range, and a new game can break a claim" with scen
   })
 }
 
+test "a counter that takes all 32 bits is followed to its ends" with scenarios {
+  input = """
+    counter up -2147483648..2147483647 = 2147483646, down -2147483648..2147483647 = -2147483647
+    scene rise
+      up += 1
+    scene fall
+      down -= 1 if down > -2147483648
+    """
+  stdout = """
+    BROKEN     up stays within -2147483648..2147483647 (line 1)
+               1. rise  up = 2147483647
+               2. rise  up leaves its range
+    holds      down stays within -2147483648..2147483647 (line 1)
+
+    Reachable states: 4
+    Claims: 1 passed, 1 broken, 0 undecided
+
+    """
+  with_tool(() => {
+    expect run_command("-", input: input) == CommandResult { exit_code: 1, stdout }
+  })
+}
+
 test "a full pool passes nothing" with scenarios {
   stdout = """
     UNDECIDED  Quiet (line 4)

@@ -28,6 +28,12 @@ test "in any order of the variables, it finds the plain version's sequences" {
   }
 }
 
+// With `stet test --for`, this goes on to stories that no run has tried before.
+test "it agrees with the plain version on any story" (seed: u32, shape: Shape, order_seed: u32) {
+  model = Model(seed, shape)
+  expect check_shuffled(model, order_seed, 1_000_000) == findings_of(model.answer())
+}
+
 // Pools just large enough for a story collect garbage all the time, in every operation.
 test "a small pool may give no answer, but never a wrong one" {
   shape = each(Shape.all)
