@@ -54,11 +54,14 @@ inline fn Fact.slot(self, size: Size) -> Int {
   slot_of(@relation +% (@from <<% 20), @source, @target, size)
 }
 
-// The tables have a slot for each node between them, so they fit where the pool's memos were.
+// A fact is the size of a memo, so eight eighths take about the room that the pool's memos did.
 fn Audit.new_table(self, eighths: u8) -> List<Fact> {
   claim every fact in result { fact.source == empty }
 
-  List.filled((64 + @pool.size() / 8) * eighths, Fact { source: empty, target: empty })
+  List.filled((64 + (@pool.memos_needed() + @all.tables.size) / 8) * eighths, Fact {
+    source: empty,
+    target: empty,
+  })
 }
 
 // A fact's two sets, taken apart at a block.

@@ -127,9 +127,6 @@ inline fn bucket_of(level: Level, low: Bdd, high: Bdd, size: Size) -> Int {
   if slot >= size { slot - size } else { slot }
 }
 
-// Returns how many nodes there are, counting the free ones.
-pub fn Pool.size(self) -> Size { @nodes.size }
-
 pub inline fn Pool.prefetch(self, set: Bdd) { @nodes.prefetch(set) }
 
 pub inline fn Pool.top_level(self, set: Bdd) -> Level { @nodes[set].level }

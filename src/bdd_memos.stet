@@ -75,3 +75,6 @@ fn Pool.forget_garbage(edit self, live: BitSet) {
 
 // Gives back the memory that the memos take.
 pub fn Pool.forget_all(edit self) { @memos = List.filled(initial_capacity / row_size, empty_row) }
+
+// Returns how many memos are worth keeping for another pass over the diagrams, within the bound.
+pub fn Pool.memos_needed(self) -> Size { max(@nodes.size, min(@work / 2, @max_nodes)) }

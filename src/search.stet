@@ -85,7 +85,11 @@ fn confirm_shortest(
   states = pool.common_states(sketch.reachable, puzzle.real_states(edit pool, sketch.view), counts)
   var sets = sketch.rings[..length].reversed()
   for at in 0..length {
-    pool.release(mark, keeping: layers[min(at, layers.size)..] + [real, states] + sets[..])
+    // Each release holds every set again, so a very long way doesn't get one for each scene.
+    if at % (1 + length / 100) == 0 {
+      pool.release(mark, keeping: layers[min(at, layers.size)..] + [real, states] + sets[..])
+    }
+
     sets[at] = pool.other_states(states, sets[at], counts)
     if layers.get(at) is some(layer) {
       sets[at] = pool.either_states(sets[at], pool.common_states(layer, real, counts), counts)
