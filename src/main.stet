@@ -9,7 +9,7 @@ import ./order { Ordering }
 import ./parse
 import ./report
 import ./story { Story }
-import ./verdicts
+import ./verdicts { Verdict }
 
 // Checks a story's continuity claims in every state that it can reach, and prints a shortest
 // sequence of scenes for each one that's broken. The story is a file, or - for standard input.
@@ -44,10 +44,20 @@ fn main() -> u8 {
 
 // The verdicts are written as soon as they're known, since the count can take far longer.
 fn check(story: Story, options: Options) -> u8 {
+  // The verdicts that are reported, and that decide the exit code, are those of this story.
+  claim before report.verdict_lines(_, shown) { are_judged(story, shown) }
+  claim before report.exit_code(findings) { are_judged(story, findings.verdicts) }
+
   groups = options.order.of(story)
   judgment = verdicts.judge(story, groups, options.max_nodes)
   io.write_stdout(report.verdict_lines(story, judgment.verdicts))
   findings = judgment.with_count(story, groups, options.max_nodes)
   io.write_stdout(report.summary(findings))
   report.exit_code(findings)
+}
+
+spec fn are_judged(story: Story, shown: [Verdict]) -> Bool {
+  any verdicts.judge(judged) returned judgment {
+    identical(judged, story) and judgment.verdicts == shown
+  }
 }

@@ -239,6 +239,7 @@ fn Inquiry.explore(self, story: Story, whole: Compiled, edit verdicts: [Verdict]
   explored.state_count()
 }
 
+// The story is only there for `are_tables_right` to name.
 fn is_reached(explored: Space, _story: Story, question: Question) -> Bool {
   claim result or explored.game(question.tests).has_distance(:unreachable)
 
@@ -260,6 +261,11 @@ fn Inquiry.search_each(self, story: Story, edit verdicts: [Verdict], budget: Int
     }
   }
 
+  // A claim that's known to be broken stays broken.
+  claim every at, verdict in old verdicts {
+    if verdict is :broken_untraced { verdicts[at] is :broken(_) | :broken_untraced }
+  }
+
   var spare = budget / 8
   for at in 0..verdicts.size {
     invariant every id, verdict in verdicts {
@@ -268,7 +274,7 @@ fn Inquiry.search_each(self, story: Story, edit verdicts: [Verdict], budget: Int
 
     if verdicts[at] is :holds | :broken(_) { continue }
     question = @questions[at] else continue
-    if question.goals.is_empty() {
+    if question.goals.is_empty() and verdicts[at] is :undecided {
       proof distance_is_right(story, story.claims[at].forbids, question.goals, :unreachable)
       verdicts[at] = :holds
     } else if spare > 0 {
@@ -302,6 +308,7 @@ fn Inquiry.search(
 ) -> Verdict? {
   proved require identical(@timeline.story, story)
   claim if succeeds and result is some(:broken(sequence)) { rules.breaks(story, forbids, sequence) }
+  claim if succeeds and result is some(verdict) { verdict is :holds | :broken(_) }
   claim if succeeds and result is some(:holds) { search.shortest_way returned none }
   claim if succeeds and result is some(:holds) { Game.is_complete returned true }
   claim if succeeds
