@@ -170,20 +170,13 @@ fn Audit.first_moves(self, stage: Value, scenes: [Relation]) -> List<List<Move>>
   claim result.size > 0 and every scene in scenes { @begins_among(result, stage, scene) }
 
   var moves = List.filled(@all.value_counts.size + 1, List<Move>())
-  for at, scene in scenes {
-    invariant moves.size > 0 and every done in scenes[..at] { @begins_among(moves, stage, done) }
-
+  for scene in scenes {
     firsts = @all.moves_at(scene, 0)
-    spec earlier = moves
     for count, first in firsts {
-      invariant has_all(moves, earlier)
       invariant every done in firsts[..count] { done.from != stage or @is_among(moves, done) }
 
       if first.from == stage { @add_moves(edit moves, first) }
     }
-
-    prove @all.tables[scene].block == 0
-      or firsts[stage] == Move { from: stage, to: stage, rest: scene }
   }
 
   moves

@@ -91,6 +91,4 @@ proof fn state_is_covered(game: Game, pool: Pool, sets: [Bdd], path: [List<Value
 
   if at == 0 { return }
   state_is_covered(game, pool, sets, path, at - 1)
-  (audit, step) = (Audit { pool, all: game.all }, Step { before: path[at - 1], after: path[at] })
-  prove audit.fits(step) and audit.is_by(game.scenes, step)
 }

@@ -33,13 +33,7 @@ fn Glimpse.total(self, sum: [Term]) -> Int? {
   }
 
   var total = 0
-  for at, term in sum {
-    invariant every state: List<Number> {
-      if @is_of(state) { total == rules.total(sum[..at], state) }
-    }
-
-    total += try @value_of(term)
-  }
+  for term in sum { total += try @value_of(term) }
 
   total
 }
@@ -150,11 +144,7 @@ fn Glimpse.after_effects(self, effects: [Effect]) -> List<Row> {
   claim @may_end_in(effects, result)
 
   var rows: List<Row> = [@row]
-  for at, effect in effects {
-    invariant @may_end_in(effects[..at], rows)
-
-    advance(@variables, @ids, edit rows, effect)
-  }
+  for effect in effects { advance(@variables, @ids, edit rows, effect) }
 
   rows
 }

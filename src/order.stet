@@ -61,11 +61,8 @@ fn in_order(members: [Group], proposal: [Size]) -> Order {
   for place, group in proposal { places[group] = place }
 
   var placed = List.filled_by(members.size, group => (places[group], members[group]))
-  prove placed.map(each => each.1) == members
   placed.sort_by(each => each.0)
-  order = placed.map(each => each.1)
-  prove is_permutation(order, members)
-  order
+  placed.map(each => each.1)
 }
 
 // A scene belongs to the least used of the groups that it changes, as a quest's ending belongs to

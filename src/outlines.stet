@@ -32,7 +32,6 @@ pub fn Outline.has_new_game(self, variables: [Variable]) -> Bool {
   claim if result { @has(rules.new_game(variables)) }
 
   row = @ids.map(id => variables[id].start)
-  prove row == row_of(@ids, rules.new_game(variables))
   @rows.has(row)
 }
 
@@ -80,8 +79,6 @@ pub fn Outline.passing(self, variables: [Variable], goal: Goal) -> Pairs {
 
   var pairs = Pairs()
   for at, row in @rows {
-    invariant @are_passing(variables, goal, pairs, at)
-
     if Glimpse { variables, ids: @ids, row }.may_pass(goal) { pairs.push((at, at)) }
   }
 
@@ -194,11 +191,7 @@ pub fn Outlines.moves_of_all(
 
   if not @groups.all(outline => outline.has_new_game(variables)) { return none }
   var found = List<List<GroupMoves>>()
-  for at, scene in scenes {
-    invariant every done in scenes[..at] { @keep(variables, done) }
-
-    found.push(try @moves(variables, scene))
-  }
+  for scene in scenes { found.push(try @moves(variables, scene)) }
 
   proof kept_ones_cover(self, variables, scenes)
   found

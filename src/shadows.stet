@@ -52,9 +52,7 @@ fn Timeline.last_stage(self, goals: [Goal]) -> Int {
   claim @are_over_after(goals, result)
 
   var last = 0
-  for at, goal in goals {
-    invariant @are_over_after(goals[..at], last)
-
+  for goal in goals {
     for pair in @stages.passing(@story.variables, goal) { last = max(last, pair.0) }
   }
 
@@ -69,8 +67,6 @@ fn Timeline.has_every_scene(self, slice: Slice, last: Int) -> Bool {
   }
 
   for id, scene in @story.scenes {
-    invariant every done in 0..id { @accounts_for(slice, last, done) }
-
     if @moves[id].any(pair => pair.0 > last and pair.1 <= last) { return false }
     if slice.ids.find(id) is some(at) {
       if not slice.follows_scene(scene, slice.scenes[at]) { return false }

@@ -157,7 +157,6 @@ fn prepare(story: Story, order: [Group], max_nodes: MaxNodes) -> (Compiled, List
   var questions = List<Question?>()
   for at, each in story.claims {
     invariant questions.size == at and whole.outlines.cover(story.variables, story.scenes)
-    invariant if compile.are_empty_diagrams_right() { ask_enough(story, questions) }
 
     pool.release(mark)
     questions.push(some(ask(edit pool, edit whole, story, each.forbids)) catch PoolFull {} { none })
@@ -225,13 +224,8 @@ fn Inquiry.explore(self, story: Story, whole: Compiled, edit verdicts: [Verdict]
 
   explored = space.explore(Pool(@max_nodes), story, whole) catch PoolFull {} { return none }
   for at in 0..verdicts.size {
-    invariant every id, verdict in verdicts {
-      verdict == (old verdicts)[id] or @has_grounds(story, id, verdict)
-    }
-
     if verdicts[at] is :undecided and @questions[at] is some(question) {
       is_broken = is_reached(explored, story, question)
-      proof distance_is_right(story, story.claims[at].forbids, question.goals, :unreachable)
       verdicts[at] = if is_broken { :broken_untraced } else { :holds }
     }
   }

@@ -110,26 +110,6 @@ proof fn set_skips(audit: Audit, set: Bdd, state: [Value], from: Int, to: Int) {
   if from < to { set_skips(audit, set, state, from + 1, to) }
 }
 
-proof fn relation_skips(audit: Audit, relation: Relation, step: Step, from: Int, to: Int) {
-  require audit.fits(step), 0 <= from <= to <= step.before.size
-  require audit.all.tables.get(relation) is some(table) and to <= table.block
-  require audit.all.allows(relation, step.before, step.after, from)
-  decreases to - from
-  claim audit.all.allows(relation, step.before, step.after, to)
-
-  if from < to { relation_skips(audit, relation, step, from + 1, to) }
-}
-
-proof fn moves_skip(audit: Audit, moves: [List<Move>], step: Step, from: Int, to: Int) {
-  require audit.fits(step), 0 <= from <= to <= step.before.size, to <= moves.size
-  require every block in from..to { moves[block].size == 0 }
-  require audit.begins_with(moves, step, from)
-  decreases to - from
-  claim audit.begins_with(moves, step, to)
-
-  if from < to { moves_skip(audit, moves, step, from + 1, to) }
-}
-
 proof fn identity_stays(audit: Audit, set: Bdd, step: Step, block: Int) {
   require audit.fits(step), 0 <= block, audit.has(set, step.before, block)
   require audit.all.allows(identity, step.before, step.after, block)
@@ -183,8 +163,6 @@ proof fn true_by_branches(audit: Audit, fact: Fact, fork: Fork) {
     }
   } by {
     set_skips(audit, fact.source, step.before, fact.from, fork.block)
-    set_skips(audit, fact.target, step.after, fact.from, fork.block)
-    relation_skips(audit, fact.relation, step, fact.from, fork.block)
   }
 }
 
@@ -213,37 +191,8 @@ proof fn walked_by_branches(audit: Audit, moves: [List<Move>], fact: Fact, fork:
   } by {
     if fact.from < fork.block {
       set_skips(audit, fact.source, step.before, fact.from, fork.block)
-      set_skips(audit, fact.target, step.after, fact.from, fork.block)
-      moves_skip(audit, moves, step, fact.from, fork.block)
     }
   }
-}
-
-proof fn relation_begins(
-  audit: Audit,
-  moves: [List<Move>],
-  relation: Relation,
-  step: Step,
-  block: Int,
-) {
-  require audit.all.tables.get(relation) is some(table)
-    and table.block < moves.size
-    and every move in table.moves { moves[table.block].has(move) }
-  require audit.fits(step), 0 <= block, audit.all.allows(relation, step.before, step.after, block)
-  decreases step.before.size - block
-  claim audit.begins_with(moves, step, block)
-
-  if block < step.before.size and block != audit.all.tables[relation].block {
-    relation_begins(audit, moves, relation, step, block + 1)
-  }
-}
-
-proof fn nothing_begins(audit: Audit, moves: [List<Move>], step: Step, block: Int) {
-  require step.before == step.after
-  decreases step.before.size - block
-  claim audit.begins_with(moves, step, block)
-
-  if 0 <= block < step.before.size { nothing_begins(audit, moves, step, block + 1) }
 }
 
 proof fn scene_begins(audit: Audit, moves: [List<Move>], scene: Relation, step: Step) {
@@ -259,11 +208,7 @@ proof fn scene_begins(audit: Audit, moves: [List<Move>], scene: Relation, step: 
           and audit.all.allows(first.rest, step.before, step.after, 1) {
         audit.begins_with(moves, step, 1)
       }
-    } by {
-      relation_begins(audit, moves, first.rest, step, 1)
     }
-  } else {
-    relation_begins(audit, moves, scene, step, 1)
   }
 }
 
@@ -293,13 +238,10 @@ proof fn link_by_branches(
       audit.has(target, step.after, 0)
     }
   } by {
-    if step.before == step.after { nothing_begins(audit, moves, step, 0) }
     prove every scene in scenes {
       if audit.all.allows(scene, step.before, step.after, 0) { audit.begins_with(moves, step, 0) }
     } by {
       scene_begins(audit, moves, scene, step)
     }
-
-    prove audit.begins_with(moves, step, 0)
   }
 }

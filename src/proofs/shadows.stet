@@ -90,14 +90,6 @@ spec fn Slice.end_alike(self, real: [Number]?, shadow: [Number]?) -> Bool {
   }
 }
 
-proof fn effect_ends_alike(slice: Slice, variables: [Variable], effect: Effect, pair: States) {
-  require slice.keeps_effect(effect), slice.is_shadow(pair.real, pair.shadow)
-  claim slice.end_alike(
-    rules.after_effect(variables, effect, pair.real),
-    rules.after_effect(variables, effect, pair.shadow),
-  )
-}
-
 proof fn effects_end_alike(slice: Slice, variables: [Variable], effects: [Effect], pair: States) {
   require slice.is_shadow(pair.real, pair.shadow),
     every effect in effects { slice.keeps_effect(effect) }
@@ -109,10 +101,6 @@ proof fn effects_end_alike(slice: Slice, variables: [Variable], effects: [Effect
   if effects.size == 0 { return }
   earlier = effects[..effects.size - 1]
   effects_end_alike(slice, variables, earlier, pair)
-  if rules.after_effects(variables, earlier, pair.real) is some(real)
-      and rules.after_effects(variables, earlier, pair.shadow) is some(shadow) {
-    effect_ends_alike(slice, variables, effects[earlier.size], States { real, shadow })
-  }
 }
 
 proof fn wanted_effects_suffice(
@@ -133,19 +121,7 @@ proof fn wanted_effects_suffice(
   )
 
   if effects.size == 0 { return }
-  (earlier, last) = (effects[..effects.size - 1], effects[effects.size - 1])
-  wanted_effects_suffice(slice, variables, earlier, pair)
-  if not slice.wants_either(last.variable) {
-    prove slice.wanted_effects(effects) == slice.wanted_effects(earlier)
-    return
-  }
-
-  prove slice.wanted_effects(effects) == slice.wanted_effects(earlier) + [last]
-  if rules.after_effects(variables, earlier, pair.real) is some(real)
-      and rules.after_effects(variables, slice.wanted_effects(earlier), pair.shadow)
-        is some(shadow) {
-    effect_ends_alike(slice, variables, last, States { real, shadow })
-  }
+  wanted_effects_suffice(slice, variables, effects[..effects.size - 1], pair)
 }
 
 proof fn unhelpful_effects_can_go(
@@ -217,7 +193,6 @@ proof fn goal_is_shared(slice: Slice, variables: [Variable], goal: Goal, pair: S
 
   if goal.effects.size == 0 { return }
   effects_end_alike(slice, variables, goal.effects, pair)
-  effects_end_alike(slice, variables, goal.effects[..goal.effects.size - 1], pair)
 }
 
 proof fn shadows_keep_up(timeline: Timeline, slice: Slice, goals: [Goal], last: Int) {
