@@ -26,6 +26,9 @@ REPORTS = {
     (3, 6, 5): "5ef1d7da1ec2d26c",
 }
 
+# The states of the quickest 3 x 8 stories, by seed, as slow/counts.py counts them.
+COUNTS = {3: 9_921_049_421_459_080, 6: 815_888_565_944_697_824, 7: 1_615_113_211_763_824}
+
 
 def run(text, *options):
     command = [os.environ["PROGRAM"], "-", *options]
@@ -38,6 +41,10 @@ def run(text, *options):
 for shape, digest in REPORTS.items():
     report = run(story(*shape))
     assert hashlib.sha256(report.encode()).hexdigest().startswith(digest), f"{shape}\n{report}"
+
+for seed, states in COUNTS.items():
+    report = run(story(3, 8, seed))
+    assert f"Reachable states: {states:,}\n" in report, report
 
 # The largest stories have too many states to count, but every claim is still decided.
 for seed in (1, 4):

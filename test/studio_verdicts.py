@@ -63,7 +63,7 @@ def confirm(*shape):
         end = replay(text, sequence)[2]
         assert (end["act"], end["standing0"], end["standing1"]) == (drawn.acts + 1, 2, 2), report
 
-    # The rest hold in every plan, as each ending tests for the other, and each change for its limit.
+    # The rest always hold, as each ending tests for the other, and each change for its limit.
     assert not broken, report
 
 
