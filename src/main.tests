@@ -97,10 +97,12 @@ test "a full pool passes nothing" with scenarios {
   })
 }
 
+// Thirty quests of two steps, which have too many states to count in a tiny pool.
+const pairs = List
+  .filled_by(30, n => "flag a{n}, b{n}\nscene s{n}\nset a{n}\nscene t{n}\nwhen a{n}\nset b{n}\n")
+  .join("")
+
 test "a claim can pass when the count doesn't fit" with scenarios {
-  pairs = List
-    .filled_by(30, n => "flag a{n}, b{n}\nscene s{n}\nset a{n}\nscene t{n}\nwhen a{n}\nset b{n}\n")
-    .join("")
   stdout = """
     holds      In order (line 181)
 
@@ -114,6 +116,26 @@ test "a claim can pass when the count doesn't fit" with scenarios {
     expect run_command(command, input: "{pairs}claim \"In order\": always b7 implies a7")
       == CommandResult { stdout }
     expect run_command(command, input: pairs).exit_code == 3
+  })
+}
+
+test "a claim stays broken if there's no room to check that its sequence is a shortest one"
+    with scenarios {
+  input = "{pairs}counter gold 0..5\nscene work\nwhen gold < 5\ngold += 1\n"
+    + "claim \"Poor\": never gold == 5 and b7"
+  stdout = """
+    BROKEN     Poor (line 185)
+               no room to find a shortest sequence
+    holds      gold stays within 0..5 (line 181)
+
+    Reachable states: unknown
+    Claims: 1 passed, 1 broken, 0 undecided
+    The node pool filled up. Try a larger --max-nodes.
+
+    """
+  with_tool(() => {
+    expect run_command("- --order declared --max-nodes 38", input: input)
+      == CommandResult { exit_code: 1, stdout }
   })
 }
 

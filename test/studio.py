@@ -52,3 +52,7 @@ for seed in (1, 4):
     assert "Reachable states: unknown\n" in report and " 0 undecided\n" in report, report
     assert "BROKEN     no two allies" in report and "no room" not in report, report
     assert run(story(5, 12, seed), "--max-nodes", "400000") == report
+
+# This pool has room to find the last claim's sequence, but not to check that it's a shortest one.
+report = run(story(5, 12, 6), "--max-nodes", "300000")
+assert "BROKEN     no two allies" in report and " 0 undecided\n" in report, report
