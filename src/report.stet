@@ -7,8 +7,6 @@ import ./verdicts { Findings, Verdict }
 
 const indent = "           "
 
-fn is_broken(verdict: Verdict) -> Bool { verdict is :broken(_) | :broken_untraced }
-
 table label(verdict: Verdict) -> Str {
   :holds                         => "holds"
   :broken(_) or :broken_untraced => "BROKEN"
@@ -21,7 +19,7 @@ pub fn exit_code(findings: Findings) -> u8 {
     == ((findings.state_count is not none or findings.verdicts.size > 0)
       and every verdict in findings.verdicts { verdict is :holds })
 
-  if findings.verdicts.any(is_broken) { return 1 }
+  if findings.verdicts.any(verdict => verdict.is_broken()) { return 1 }
   has_no_answer = findings.state_count is none and findings.verdicts.is_empty()
   if findings.verdicts.has(:undecided) or has_no_answer { 3 } else { 0 }
 }
@@ -87,7 +85,7 @@ pub fn summary(findings: Findings) -> Text {
   var out = "Reachable states: {count}\n"
 
   passed = findings.verdicts.count(verdict => verdict is :holds)
-  broken = findings.verdicts.count(is_broken)
+  broken = findings.verdicts.count(verdict => verdict.is_broken())
   undecided = findings.verdicts.count(verdict => verdict is :undecided)
   out.add("Claims: {passed} passed, {broken} broken, {undecided} undecided\n")
 

@@ -24,6 +24,9 @@ pub fn shortest_way(edit pool: Pool, story: Story, edit puzzle: Puzzle) -> List<
   claim if succeeds and result is none { Game.is_complete returned true }
   claim identical(puzzle.slice, old puzzle.slice) and identical(puzzle.goals, old puzzle.goals)
 
+  // A way that has been found is never lost, however full the pool is.
+  claim if walk returned some(_) { succeeds and result is not none }
+
   reversed = puzzle.relations.reversed([puzzle.entry] + puzzle.scenes)
   forward = pool.steps(puzzle.relations, puzzle.scenes, puzzle.entry)
   backward = pool.steps(puzzle.relations, reversed[1..], reversed[0])

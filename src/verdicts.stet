@@ -24,6 +24,8 @@ pub type Verdict =
   | broken_untraced  // The pool filled up in the search for a shortest sequence.
   | undecided        // The pool filled up before the claim could be judged.
 
+pub fn Verdict.is_broken(self) -> Bool { self is :broken(_) | :broken_untraced }
+
 // There's a verdict for each claim, in order, and a count unless the pool filled up first.
 pub data Findings { state_count: Nat?, verdicts: List<Verdict> }
 
@@ -98,6 +100,9 @@ pub fn judge(
   claim if are_tables_right() {
     every at, verdict in result.verdicts { is_right(story, story.claims[at].forbids, verdict) }
   }
+
+  // Once a way to break a claim has been found, no lack of room can hide that one is broken.
+  claim if search.walk returned some(_) { result.verdicts.any(verdict => verdict.is_broken()) }
 
   // No count is given unless the search for states came to its end.
   claim if result.state_count is not none { space.explore returned _ }
@@ -222,6 +227,8 @@ fn Inquiry.explore(self, story: Story, whole: Compiled, edit verdicts: [Verdict]
     if verdict is :broken(_) { verdict == (old verdicts)[at] }
   }
 
+  claim every at, verdict in old verdicts { verdict is :undecided or verdicts[at] == verdict }
+
   explored = space.explore(Pool(@max_nodes), story, whole) catch PoolFull {} { return none }
   for at in 0..verdicts.size {
     if verdicts[at] is :undecided and @questions[at] is some(question) {
@@ -257,8 +264,10 @@ fn Inquiry.search_each(self, story: Story, edit verdicts: [Verdict], budget: Int
 
   // A claim that's known to be broken stays broken.
   claim every at, verdict in old verdicts {
-    if verdict is :broken_untraced { verdicts[at] is :broken(_) | :broken_untraced }
+    if verdict.is_broken() { verdicts[at].is_broken() }
   }
+
+  claim if search.walk returned some(_) { verdicts.any(verdict => verdict.is_broken()) }
 
   var spare = budget / 8
   for at in 0..verdicts.size {
@@ -303,6 +312,7 @@ fn Inquiry.search(
   proved require identical(@timeline.story, story)
   claim if succeeds and result is some(:broken(sequence)) { rules.breaks(story, forbids, sequence) }
   claim if succeeds and result is some(verdict) { verdict is :holds | :broken(_) }
+  claim if search.walk returned some(_) { succeeds and result is some(found) and found.is_broken() }
   claim if succeeds and result is some(:holds) { search.shortest_way returned none }
   claim if succeeds and result is some(:holds) { Game.is_complete returned true }
   claim if succeeds
