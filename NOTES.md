@@ -30,8 +30,9 @@ SPEC.md leaves these open. Each has the answer that the program gives today.
   the first place where they differ.
 - A scene that overflows a counter has still begun, so it can be the last of a sequence that breaks a
   claim about who speaks or what plays. The state that it would lead to isn't counted.
-- A claim that's known to be broken stays broken if the pool then has no room to find its sequence,
-  or to check that it's a shortest one. It's reported without one, and the exit code is 1.
+- A claim is known to be broken once a sequence for it is found, or all of the states are. It stays
+  broken if the pool then has no room to find its sequence, or to check that it's a shortest one.
+  It's reported without one, and the exit code is 1.
 - The pool counts as full when a collection frees no more than a sixteenth of it.
 - The bound covers the nodes and their tables. The story itself, its scenes' tables of moves, and the
   working memory for marking, checking and counting nodes, are extra.

@@ -4,7 +4,7 @@
 // says is too far from a goal for that. When there's no such way, it tries a greater length. A
 // sketch that sees more would drop more, but may cost more than it saves, so one is drawn only when
 // that takes a fraction of the work that's been done without it.
-import ./bdd { Bdd, Mark, Pool, Steps, empty }
+import ./bdd { Bdd, Mark, Pool, PoolFull, Steps, empty }
 import ./evidence { Game }
 import ./play { State }
 import ./puzzle { Puzzle }
@@ -12,14 +12,18 @@ import ./rules { Distance }
 import ./sketches { Sketch }
 import ./story { SceneId, Story }
 
-pub spec fn distance_of(way: List<SceneId>?) -> Distance {
-  if way is some(scenes) { :at_least(scenes.size) } else { :unreachable }
+// It isn't confirmed if the pool or the budget ran out in the check that no way is shorter.
+pub data Way { scenes: List<SceneId>, is_confirmed: Bool }
+
+pub spec fn distance_of(way: Way?) -> Distance {
+  found = way else return :unreachable
+  :at_least(if found.is_confirmed { found.scenes.size } else { 0 })
 }
 
 // Among the shortest it prefers earlier scenes, so the answer doesn't depend on the order of the
 // bits, or on the sketches.
-pub fn shortest_way(edit pool: Pool, story: Story, edit puzzle: Puzzle) -> List<SceneId>? {
-  // No way is shorter than the one that it gives, and if it gives none, there's none.
+pub fn shortest_way(edit pool: Pool, story: Story, edit puzzle: Puzzle) -> Way? {
+  // No way is shorter than one that it confirms, and if it gives none, there's none.
   claim if succeeds { puzzle.game().has_distance(distance_of(result)) }
   claim if succeeds and result is none { Game.is_complete returned true }
   claim identical(puzzle.slice, old puzzle.slice) and identical(puzzle.goals, old puzzle.goals)
@@ -36,8 +40,7 @@ pub fn shortest_way(edit pool: Pool, story: Story, edit puzzle: Puzzle) -> List<
   loop {
     // A sketch often sees all that matters, and then its own rings show the way.
     if walk(pool, story, puzzle, sketch.rings[..sketch.distance]) is some(way) {
-      confirm_shortest(edit pool, mark, puzzle, sketch, [], way.size)
-      return way
+      return checked(edit pool, mark, puzzle, sketch, [], way)
     }
 
     view = sketches.wider_view(puzzle, view)
@@ -49,8 +52,7 @@ pub fn shortest_way(edit pool: Pool, story: Story, edit puzzle: Puzzle) -> List<
       if waypoints(edit pool, puzzle, forward, backward, sketch.rings[..=length]) is some(found) {
         way = walk(pool, story, puzzle, found.sets)
           else panic("each waypoint is one scene from the next")
-        confirm_shortest(edit pool, mark, puzzle, sketch, found.layers, way.size)
-        return way
+        return checked(edit pool, mark, puzzle, sketch, found.layers, way)
       }
 
       // Each try should cost well more than the last, or repeating their first steps would add up.
@@ -69,6 +71,23 @@ pub fn shortest_way(edit pool: Pool, story: Story, edit puzzle: Puzzle) -> List<
       budget *= 3
     }
   }
+}
+
+fn checked(
+  edit pool: Pool,
+  mark: Mark,
+  puzzle: Puzzle,
+  sketch: Sketch,
+  layers: [Bdd],
+  take scenes: List<SceneId>,
+) -> Way {
+  claim puzzle.game().has_distance(distance_of(result))
+
+  confirm_shortest(edit pool, mark, puzzle, sketch, layers, scenes.size) catch PoolFull {} {
+    return Way { scenes, is_confirmed: false }
+  }
+
+  Way { scenes, is_confirmed: true }
 }
 
 // After n scenes, a state is either in layer n, or too far from a goal for a shorter way. Those

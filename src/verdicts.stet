@@ -21,7 +21,7 @@ import ./story { Forbidden, SceneId, Story }
 pub type Verdict =
   | holds
   | broken(List<SceneId>)
-  | broken_untraced  // The pool filled up in the search for a shortest sequence.
+  | broken_untraced  // The pool filled up before a sequence was found, and known to be shortest.
   | undecided        // The pool filled up before the claim could be judged.
 
 pub fn Verdict.is_broken(self) -> Bool { self is :broken(_) | :broken_untraced }
@@ -116,11 +116,10 @@ pub fn judge(
   timeline = Timeline(story, whole.outlines.groups[0])
   inquiry = Inquiry { order, max_nodes, questions, slicer, timeline }
   inquiry.search_each(story, edit verdicts, budget)
-  if not verdicts.has(:undecided) { return Judgment { verdicts, is_explored: false } }
-
-  state_count = inquiry.explore(story, whole, edit verdicts)
+  is_explored = verdicts.has(:undecided)
+  state_count = if is_explored { inquiry.explore(story, whole, edit verdicts) } else { none }
   inquiry.search_each(story, edit verdicts, Int.max_value())
-  Judgment { verdicts, is_explored: true, state_count }
+  Judgment { verdicts, is_explored, state_count }
 }
 
 pub fn Judgment.with_count(
@@ -311,7 +310,7 @@ fn Inquiry.search(
 ) -> Verdict? {
   proved require identical(@timeline.story, story)
   claim if succeeds and result is some(:broken(sequence)) { rules.breaks(story, forbids, sequence) }
-  claim if succeeds and result is some(verdict) { verdict is :holds | :broken(_) }
+  claim if succeeds and result is some(verdict) { verdict is not :undecided }
   claim if search.walk returned some(_) { succeeds and result is some(found) and found.is_broken() }
   claim if succeeds and result is some(:holds) { search.shortest_way returned none }
   claim if succeeds and result is some(:holds) { Game.is_complete returned true }
@@ -330,11 +329,12 @@ fn Inquiry.search(
   })
 
   proof distance_is_right(story, forbids, goals, search.distance_of(way))
-  var sequence = way else return :holds
+  found = way else return :holds
+  var sequence = found.scenes
   if forbids is not :state(_) { sequence.push(forbidden_scene(story, forbids, sequence)) }
   if not play.breaks(story, forbids, sequence) { panic("a sequence doesn't break its claim") }
 
-  :broken(sequence)
+  if found.is_confirmed { :broken(sequence) } else { :broken_untraced }
 }
 
 // Returns the first scene that a claim forbids, of those that can follow the way.

@@ -34,6 +34,19 @@ test "it agrees with the plain version on any story" (seed: u32, shape: Shape, o
   expect check_shuffled(model, order_seed, 1_000_000) == findings_of(model.answer())
 }
 
+// The budget may run out at any point, even in the check that a sequence is a shortest one.
+test "a search that runs out of its first budget is finished later" {
+  shape = each(Shape.all)
+  for seed in 0..10 {
+    model = Model(u32(seed), shape)
+    story = parse.parse(model.text())
+    (order, expected) = (shuffled.order(story, u32(seed)), findings_of(model.answer()))
+    for budget in 8..400 by 8 {
+      expect judge(story, order, 100_000, budget).with_count(story, order, 100_000) == expected
+    }
+  }
+}
+
 // Pools just large enough for a story collect garbage all the time, in every operation.
 test "a small pool may give no answer, but never a wrong one" {
   shape = each(Shape.all)
