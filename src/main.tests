@@ -80,6 +80,35 @@ test "a counter that takes all 32 bits is followed to its ends" with scenarios {
   })
 }
 
+test "a counter's range costs nothing if few of its values come up" with scenarios {
+  input = """
+    counter gold 0..2000000000
+    flag found, heir
+    scene dig
+      when not found
+      set found
+      gold += 1
+    scene inherit
+      when not heir
+      set heir
+      gold += 1
+    claim "Poor": always gold < 2
+    """
+  stdout = """
+    BROKEN     Poor (line 11)
+               1. dig      set found, gold = 1
+               2. inherit  gold = 2, set heir
+    holds      gold stays within 0..2000000000 (line 1)
+
+    Reachable states: 4
+    Claims: 1 passed, 1 broken, 0 undecided
+
+    """
+  with_tool(() => {
+    expect run_command("-", input: input) == CommandResult { exit_code: 1, stdout }
+  })
+}
+
 test "a full pool passes nothing" with scenarios {
   stdout = """
     UNDECIDED  Quiet (line 4)
