@@ -77,17 +77,43 @@ pub fn Model.new(seed: u32, shape: Shape) -> Model {
     for _ in 0..1 + rng.below(16) { model.scenes.push(model.any_scene(edit rng)) }
   }
 
-  for _ in 0..2 {
-    narrow: Test =
-      :both(model.any_test(edit rng), :both(model.any_test(edit rng), model.any_test(edit rng)))
-    model.rules.push(:never_true(narrow))
-    model.rules.push(:always_true(model.any_test(edit rng)))
-    model.rules.push(:silent(narrow))
-    model.rules.push(:unplayed(rng.below(model.scenes.size), model.any_test(edit rng)))
+  model.add_rules(edit rng)
+  model
+}
+
+// Its last counter has a huge range, but each scene plays only once, so few of its values come up.
+pub fn Model.with_purse(seed: u32) -> Model {
+  var rng = random.new(seed)
+  flags = 2 + rng.below(6)
+  counters: List<Counter> = [
+    Counter { low: 0, high: 3 },
+    Counter { low: -2_000_000_000 * rng.below(2), high: 2_000_000_000 },
+  ]
+
+  start = List.filled(flags + counters.size, 0)
+  var model = Model { is_odd: false, flags, counters, start, scenes: [], rules: [] }
+  for flag in 0..flags {
+    var test: Test = :no(:flag(flag))
+    if rng.chance(0.5) { test = :both(test, model.any_test(edit rng)) }
+    change: Change = :add(model.any_counter(edit rng), rng.below(4) - 1)
+    changes: List<(Change, Test?)> = [(:set(flag), none), (change, none)]
+    model.scenes.push(Scene { test, has_ola: rng.below(3) == 0, changes })
   }
 
-  for counter in flags..model.start.size { model.rules.push(:in_range(counter)) }
+  model.add_rules(edit rng)
   model
+}
+
+fn Model.add_rules(edit self, edit rng: Rng) {
+  for _ in 0..2 {
+    narrow: Test = :both(@any_test(edit rng), :both(@any_test(edit rng), @any_test(edit rng)))
+    @rules.push(:never_true(narrow))
+    @rules.push(:always_true(@any_test(edit rng)))
+    @rules.push(:silent(narrow))
+    @rules.push(:unplayed(rng.below(@scenes.size), @any_test(edit rng)))
+  }
+
+  for counter in @flags..@start.size { @rules.push(:in_range(counter)) }
 }
 
 // Adds a counter that only goes up, and scenes that mostly keep to their own act's flags. Its range

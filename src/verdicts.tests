@@ -34,6 +34,17 @@ test "it agrees with the plain version on any story" (seed: u32, shape: Shape, o
   expect check_shuffled(model, order_seed, 1_000_000) == findings_of(model.answer())
 }
 
+test "a story with few states is judged quickly, however wide a counter is" {
+  for seed in 0..200 {
+    model = Model.with_purse(u32(seed))
+    story = parse.parse(model.text())
+    order = shuffled.order(story, u32(seed))
+    judgment = judge(story, order, 1_000_000)
+    expect not judgment.is_explored  // No search ran out of its budget.
+    expect judgment.with_count(story, order, 1_000_000) == findings_of(model.answer())
+  }
+}
+
 // The budget may run out at any point, even in the check that a sequence is a shortest one.
 test "a search that runs out of its first budget is finished later" {
   shape = each(Shape.all)
