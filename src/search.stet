@@ -12,6 +12,9 @@ import ./rules { Distance }
 import ./sketches { Sketch }
 import ./story { SceneId, Story }
 
+// The work that a sketch gets at its first try.
+const least_budget = 1000
+
 // It isn't confirmed if the pool or the budget ran out in the check that no way is shorter.
 pub data Way { scenes: List<SceneId>, is_confirmed: Bool }
 
@@ -35,15 +38,14 @@ pub fn shortest_way(edit pool: Pool, story: Story, edit puzzle: Puzzle) -> Way? 
   forward = pool.steps(puzzle.relations, puzzle.scenes, puzzle.entry)
   backward = pool.steps(puzzle.relations, reversed[1..], reversed[0])
   (began, mark) = (pool.work, pool.mark())
-  var view = sketches.first_view(puzzle), sketch = try sketches.draw(edit pool, edit puzzle, view)
-  var length = 0, budget = 1000
+  var sketch = try first_sketch(edit pool, edit puzzle), length = 0, budget = least_budget
   loop {
     // A sketch often sees all that matters, and then its own rings show the way.
     if walk(pool, story, puzzle, sketch.rings[..sketch.distance]) is some(way) {
       return checked(edit pool, mark, puzzle, sketch, [], way)
     }
 
-    view = sketches.wider_view(puzzle, view)
+    view = sketches.wider_view(puzzle, sketch.view)
     length = max(length, sketch.distance)
     var stride = 1, last_cost = 0
     loop {
@@ -62,14 +64,26 @@ pub fn shortest_way(edit pool: Pool, story: Story, edit puzzle: Puzzle) -> Way? 
       (length, last_cost) = (length + stride, cost)
       if not is_stalled and pool.work - began < 4 * budget { continue }
 
-      wider = pool.within_budget(budget, (edit lent) => sketches.draw(edit lent, edit puzzle, view))
-      if wider is some(drawn) {
+      if sketches.draw_within(edit pool, edit puzzle, view, budget) is some(drawn) {
         sketch = try drawn
         break
       }
 
       budget *= 3
     }
+  }
+}
+
+// Returns none if no goal can be reached.
+fn first_sketch(edit pool: Pool, edit puzzle: Puzzle) -> Sketch? {
+  claim if succeeds and result is none { puzzle.game().has_distance(:unreachable) }
+  claim if succeeds and result is none { Game.is_complete returned true }
+
+  view = sketches.first_view(puzzle)
+  var budget = if sketches.may_run_away(puzzle, view) { least_budget } else { Int.max_value() }
+  loop {
+    if sketches.draw_within(edit pool, edit puzzle, view, budget) is some(drawn) { return drawn }
+    budget *= 3
   }
 }
 

@@ -1,8 +1,9 @@
 // A sketch of a puzzle sees only some of its blocks, and takes every test of the others to pass. So
 // it allows all that the puzzle does: what it can't reach can't be reached, and no state is nearer
 // to a goal than the sketch says.
-import ./bdd { Bdd, Pool, Steps, empty }
+import ./bdd { Bdd, Pool, PoolFull, Steps, empty }
 import ./evidence { Game }
+import ./groups
 import ./puzzle { Puzzle }
 import ./story { VariableId }
 
@@ -22,10 +23,19 @@ pub fn first_view(puzzle: Puzzle) -> View {
 
 // Also sees all of the scenes that change some of the seen blocks. A block that many change, such
 // as a purse, has to wait for the others. If there's nothing to add, the view is exact.
-pub fn wider_view(puzzle: Puzzle, take view: View) -> View {
+pub fn wider_view(puzzle: Puzzle, view: View) -> View {
   causes = unseen_causes(puzzle, view).filter(each => not each.is_empty())
   fewest = causes.map(each => each.size).min() else return view
   with_needs(puzzle, view, causes.filter(each => each.size <= 3 * fewest).flatten())
+}
+
+// A view that sees a wide counter, but not all that holds it back, may count through its whole
+// range where the puzzle only comes to a few of its values.
+pub fn may_run_away(puzzle: Puzzle, view: View) -> Bool {
+  sees_wide_counter = puzzle.layout.fields.any(
+    field => field.width > groups.max_width and view[puzzle.layout.bit_blocks[field.first_bit]]
+  )
+  sees_wide_counter and wider_view(puzzle, view) != view
 }
 
 // Returns, for each block that's seen, the unseen variables of the scenes that change it.
@@ -74,8 +84,24 @@ pub type Sketch {
   pub readonly distance: Int = 0,  // from a new game to a goal
 }
 
+// Returns what `draw` does, or none if the budget runs out. If the view may have run away, the one
+// that sees everything gets as much, and may be drawn in its place.
+pub fn draw_within(edit pool: Pool, edit puzzle: Puzzle, view: View, budget: Int) -> Sketch?? {
+  claim if succeeds and result is some(none) { puzzle.game().has_distance(:unreachable) }
+  claim if succeeds and result is some(none) { Game.is_complete returned true }
+
+  drawn = pool.within_budget(budget, (edit lent) => draw(edit lent, edit puzzle, view))
+  if drawn is not none or not may_run_away(puzzle, view) { return drawn }
+
+  (mark, whole) = (pool.mark(), view.map(_ => true))
+  pool.within_budget(budget, (edit lent) => draw(edit lent, edit puzzle, whole)) catch PoolFull {} {
+    pool.release(mark)  // The smaller view may still fit.
+    none
+  }
+}
+
 // Returns none if no goal can be reached, even in the sketch. It leaves its sets held.
-pub fn draw(edit pool: Pool, edit puzzle: Puzzle, view: View) -> Sketch? {
+fn draw(edit pool: Pool, edit puzzle: Puzzle, view: View) -> Sketch? {
   // That's only said if the puzzle's own scenes, seen in full, never come to one.
   claim if succeeds and result is none { puzzle.game().has_distance(:unreachable) }
   claim if succeeds and result is none { Game.is_complete returned true }
