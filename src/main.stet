@@ -47,6 +47,10 @@ fn check(story: Story, options: Options) -> u8 {
   // The verdicts that are reported, and that decide the exit code, are those of this story.
   claim before report.verdict_lines(_, shown) { are_judged(story, shown) }
   claim before report.exit_code(findings) { are_judged(story, findings.verdicts) }
+  claim if succeeds { report.exit_code returned result }
+
+  // Every pool has the bound that was asked for.
+  claim before bdd.Pool.new(bound) { bound == options.max_nodes }
 
   groups = options.order.of(story)
   judgment = verdicts.judge(story, groups, options.max_nodes)

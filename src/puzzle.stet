@@ -39,6 +39,13 @@ pub fn Puzzle.new(
     identical(result.slice, slice) and identical(result.goals, goals)
   }
 
+  // Working out what to forget leaves the scenes' tables as they were compiled.
+  claim if succeeds {
+    any Compiled.new returned made {
+      result.scenes == made.scenes and result.relations.extends(made.relations)
+    }
+  }
+
   var compiled = Compiled(edit pool, story.variables, slice.scenes, order)
   tests = goals.filter_map(goal => compiled.test_for(edit pool, story.variables, goal))
 
@@ -83,6 +90,14 @@ pub fn Puzzle.new(
 
 pub fn Puzzle.game(self) -> Game {
   Game { all: @relations, scenes: @scenes, tests: @tests, new_game: @new_game }
+}
+
+// It has the same game, though it may have gained tables that the game doesn't use.
+pub spec fn Puzzle.is_still(self, earlier: Puzzle) -> Bool {
+  @relations.extends(earlier.relations)
+    and @scenes == earlier.scenes
+    and @tests == earlier.tests
+    and @new_game == earlier.new_game
 }
 
 // Returns the states in which each block that's seen, and still to be used, is as a new game has

@@ -27,6 +27,12 @@ pub type Relations {
 }
   // The identity touches no block.
   claim @tables.size > 0 and @tables[identity].block == @value_counts.size
+  claim every method { @extends(old self) }
+
+// Tables are only ever added, so a relation keeps its meaning.
+pub spec fn Relations.extends(self, earlier: Relations) -> Bool {
+  @value_counts == earlier.value_counts and earlier.tables.is_prefix_of(@tables)
+}
 
 pub fn Relations.new(take value_counts: List<ValueCount>) -> Relations {
   nothing = Table {

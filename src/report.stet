@@ -18,6 +18,8 @@ pub fn exit_code(findings: Findings) -> u8 {
   claim (result == 0)
     == ((findings.state_count is not none or findings.verdicts.size > 0)
       and every verdict in findings.verdicts { verdict is :holds })
+  claim (result == 1)
+    == any verdict in findings.verdicts { verdict is :broken(_) | :broken_untraced }
 
   if findings.verdicts.any(verdict => verdict.is_broken()) { return 1 }
   has_no_answer = findings.state_count is none and findings.verdicts.is_empty()

@@ -31,6 +31,9 @@ pub fn shortest_way(edit pool: Pool, story: Story, edit puzzle: Puzzle) -> Way? 
   claim if succeeds and result is none { Game.is_complete returned true }
   claim identical(puzzle.slice, old puzzle.slice) and identical(puzzle.goals, old puzzle.goals)
 
+  // What it's checked against is the game that was compiled.
+  claim puzzle.is_still(old puzzle)
+
   // A way that has been found is never lost, however full the pool is.
   claim if walk returned some(_) { succeeds and result is not none }
 
