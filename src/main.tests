@@ -178,6 +178,14 @@ test "bad input ends with 2" with scenarios {
   })
 }
 
+test "a story whose lines end in CR alone isn't taken for one long comment" with scenarios {
+  stderr = "-:1: U+000D breaks the line here, but only LF or CR LF may\n"
+  with_tool(() => {
+    expect run_command("-", input: ferry.utf8_lossy().replace("\n", "\r"))
+      == CommandResult { exit_code: 2, stderr }
+  })
+}
+
 test "a report that can't be written ends with 4" with scenarios {
   with_tool(() => {
     process = start_command("ferry.story")
