@@ -44,6 +44,18 @@ test "a file saved on Windows reads the same" {
   expect parse("\u{feff}{sample.replace("\n", "\r\n")}") == parse(sample)
 }
 
+// These are all of Unicode's line breaks. An editor shows what follows one as a line of its own.
+test "a comment never hides the line below it, however its own line ends" {
+  ending = each("\n", "\r\n", "\r", "\u{b}", "\u{c}", "\u{85}", "\u{2028}", "\u{2029}")
+  (lines, at) = (sample.lines(), each(0..13))
+  text = "{lines[..=at].join("\n")} # a note{ending}{lines[at + 1..].join("\n")}"
+  if ending.has('\n') {
+    expect parse(text) == parse(sample)
+  } else {
+    expect parse(text) fails Mistake { line: at + 1, .. }
+  }
+}
+
 test "a mistake is reported with its line" {
   (text, message) = each(
     ("flag a", "`a` is declared twice"),
