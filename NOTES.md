@@ -36,8 +36,9 @@ SPEC.md leaves these open. Each has the answer that the program gives today.
 - The pool counts as full when a collection frees no more than a sixteenth of it.
 - The bound covers the nodes and their tables. The story itself, its scenes' tables of moves, and the
   working memory for marking, checking and counting nodes, are extra.
-- A story is UTF-8, with or without a byte-order mark or CR LF. Indentation means nothing: a scene
-  ends at the next scene, claim or declaration.
+- A story is UTF-8, with or without a byte-order mark or CR LF. Any other kind of line break, such as
+  CR alone or U+2028, is a mistake if there's text on both sides of it, even in a comment.
+- Indentation means nothing: a scene ends at the next scene, claim or declaration.
 - Names have letters of any alphabet, digits and underscores, and case matters. Flags, counters,
   characters and scenes can't share a name, and can be used above where they're declared.
 - `when` has to come above a scene's effects, and `set` or `clear` with `if` takes just one flag.

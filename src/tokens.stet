@@ -23,7 +23,16 @@ const keywords: List<Text> = [
 
 fn is_name_char(c: Char) -> Bool { c == '_' or c.is_digit() or unicode.is_letter(c) }
 
+fn is_line_break(c: Char) -> Bool { c is '\n'..='\r' | '\u{85}' | '\u{2028}' | '\u{2029}' }
+
 pub fn Line.new(number: Int, text: Str) -> Line {
+  // A comment would hide what the writer sees as the next line.
+  for c in unicode.trim(text).chars {
+    if not is_line_break(c) { continue }
+    message = "{code_of(c)} breaks the line here, but only LF or CR LF may"
+    fail Mistake { line: number, message }
+  }
+
   var input = scan.new(text, scan.Comments { line: "#" }), tokens = List<Token>()
   while input.skip_to_token() is not none { tokens.push(read_token(edit input, number)) }
   Line { number, tokens }
@@ -47,8 +56,10 @@ fn read_token(edit input: scan.Scanner, line: Int) -> Token {
   }
 
   c = input.peek() else panic("the caller found a token here")
-  fail Mistake { line, message: "unexpected character {c} (U+{Int(c).hex(4).upper_ascii()})" }
+  fail Mistake { line, message: "unexpected character {c} ({code_of(c)})" }
 }
+
+fn code_of(c: Char) -> Text { "U+{Int(c).hex(4).upper_ascii()}" }
 
 pub fn Line.is_at_end(self) -> Bool { @at == @tokens.size }
 
