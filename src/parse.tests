@@ -40,6 +40,11 @@ test "each counter adds a claim, after the writer's" {
   expect claims[3].forbids == :overflow(3)
 }
 
+test "a name can have accents and vowel signs that are characters of their own" {
+  expect parse("flag z\u{307}al, नमस्ते\nscene s\nset żal").variables.map(each => each.name)
+    == ["żal", "नमस्ते"]
+}
+
 test "a file saved on Windows reads the same" {
   expect parse("\u{feff}{sample.replace("\n", "\r\n")}") == parse(sample)
 }
