@@ -31,3 +31,13 @@ test "a larger number is refused" {
 test "a keyword isn't a name" {
   expect Line(1, "not").peek_name() is none and Line(1, "note").peek_name() == "note"
 }
+
+test "every letter makes the same name, whether or not its accents are written apart" {
+  for code in 0..0x11_0000 {
+    c = Char.of(u32(code)) else continue
+    if not unicode.is_letter(c) { continue }
+    expect Line(1, unicode.nfd("_{c}")).peek_name() is some(name)
+      and Line(1, "_{c}").peek_name() == name
+      and unicode.nfd(name) == unicode.nfd("_{c}")
+  }
+}
