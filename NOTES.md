@@ -39,8 +39,9 @@ SPEC.md leaves these open. Each has the answer that the program gives today.
 - A story is UTF-8, with or without a byte-order mark or CR LF. Any other kind of line break, such as
   CR alone or U+2028, is a mistake if there's text on both sides of it, even in a comment.
 - Indentation means nothing: a scene ends at the next scene, claim or declaration.
-- Names have letters of any alphabet, digits and underscores, and case matters. Flags, counters,
-  characters and scenes can't share a name, and can be used above where they're declared.
+- Names have letters of any alphabet with their accents and vowel signs, digits and underscores. Case
+  matters, but how an accent is encoded doesn't. Flags, counters, characters and scenes can't share a
+  name, and can be used above where they're declared.
 - `when` has to come above a scene's effects, and `set` or `clear` with `if` takes just one flag.
 - Numbers fit in 32 bits, and a condition nests at most 200 deep.
 - Only the first mistake that's found in a story is reported, as `FILE:LINE: message`.

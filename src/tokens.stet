@@ -21,7 +21,14 @@ const keywords: List<Text> = [
   "never", "always", "not", "and", "or", "implies", "true", "false",
 ]
 
-fn is_name_char(c: Char) -> Bool { c == '_' or c.is_digit() or unicode.is_letter(c) }
+fn is_name_char(c: Char) -> Bool {
+  c == '_' or c.is_digit() or unicode.is_letter(c) or is_mark(c)
+}
+
+// An accent or a vowel sign. The invisible marks are left out.
+fn is_mark(c: Char) -> Bool {
+  unicode.category(c) is :nonspacing_mark | :spacing_mark and not unicode.is_default_ignorable(c)
+}
 
 fn is_line_break(c: Char) -> Bool { c is '\n'..='\r' | '\u{85}' | '\u{2028}' | '\u{2029}' }
 
@@ -90,9 +97,10 @@ pub fn Line.finish(self) {
   if not @is_at_end() { fail @expected("the end of the line") }
 }
 
+// A name is the same whether or not its accents are written as characters of their own.
 pub fn Line.peek_name(self) -> Text? {
   some(:word(word)) = @tokens.get(@at) else return none
-  if keywords.has(word) { none } else { word }
+  if keywords.has(word) { none } else { unicode.nfc(word) }
 }
 
 pub fn Line.read_name(edit self, what: Str) -> Text {
