@@ -16,6 +16,14 @@ SPEC.md leaves these open. Each has the answer that the program gives today.
   code is still 0 if every claim holds. A story with no claims and no count ends with 3.
 - **Should a count be tried when it looks hopeless?** It always is, until the pool is full, since the
   estimate can be wrong. For 5 acts of 12 quests that's about a minute after the verdicts are out.
+- **Should a sequence be shown if there's no room to check that it's a shortest one?** It isn't, so
+  every sequence that's shown is a shortest one. It could be shown with a warning.
+- **How small is a small counter?** Any range of 32 bits is accepted, and there's no limit on time,
+  so one that really rises to a billion holds up every verdict while it's counted through. The
+  alternatives are to refuse wide ranges, or to give up after some time and say "undecided".
+- **Is "undecided" a verdict that reordering may not change?** With the default order, reordering the
+  flags changes nothing at all. With `--order declared` it changes how many nodes are needed, so a
+  claim or the count may fit in one order and not in another.
 
 ## Rules that must always hold
 1. Every sequence that I'm shown can be played from a new game, and really breaks its claim.
@@ -43,5 +51,6 @@ SPEC.md leaves these open. Each has the answer that the program gives today.
   matters, but how an accent is encoded doesn't. Flags, counters, characters and scenes can't share a
   name, and can be used above where they're declared.
 - `when` has to come above a scene's effects, and `set` or `clear` with `if` takes just one flag.
-- Numbers fit in 32 bits, and a condition nests at most 200 deep.
+- Numbers fit in 32 bits, with the sign that a `-` or `-=` gives them. A condition nests at most 200
+  deep, counting itself and each parenthesis or `implies` that's open.
 - Only the first mistake that's found in a story is reported, as `FILE:LINE: message`.
