@@ -1,29 +1,7 @@
 # Notes
 
 ## Open questions
-SPEC.md leaves these open. Each has the answer that the program gives today.
-
-- **What happens when a scene pushes a counter out of its range?** It's reported like a broken
-  claim, with a shortest sequence, and that playthrough isn't followed any further. Stopping the
-  counter at its limit would hide a purchase that the player can't afford. A writer who wants that
-  says so, as in `trust += 1 if trust < 3`.
-- **Has a character left before the scene in which they say goodbye, or after it?** After it. A
-  claim about who speaks looks at the state in which the scene begins.
-- **What's the verdict when the node pool is too small?** There's none. The claim is reported as
-  undecided, which is never a pass.
-- **May a claim pass when all of the states don't fit in the pool?** Yes, once no new states can be
-  reached in the part of the story that can matter to it. The count is then "unknown", and the exit
-  code is still 0 if every claim holds. A story with no claims and no count ends with 3.
-- **Should a count be tried when it looks hopeless?** It always is, until the pool is full, since the
-  estimate can be wrong. For 5 acts of 12 quests that's about a minute after the verdicts are out.
-- **Should a sequence be shown if there's no room to check that it's a shortest one?** It isn't, so
-  every sequence that's shown is a shortest one. It could be shown with a warning.
-- **How small is a small counter?** Any range of 32 bits is accepted, and there's no limit on time,
-  so one that really rises to a billion holds up every verdict while it's counted through. The
-  alternatives are to refuse wide ranges, or to give up after some time and say "undecided".
-- **Is "undecided" a verdict that reordering may not change?** With the default order, reordering the
-  flags changes nothing at all. With `--order declared` it changes how many nodes are needed, so a
-  claim or the count may fit in one order and not in another.
+There are none.
 
 ## Rules that must always hold
 1. Every sequence that I'm shown can be played from a new game, and really breaks its claim.
@@ -32,8 +10,29 @@ SPEC.md leaves these open. Each has the answer that the program gives today.
 4. The count of reachable states is exact, however large it is.
 5. Reordering the flags never changes a verdict or the count.
 6. The node pool never grows past its bound, and a small pool never gives a wrong answer.
+7. `--no-count` never changes a verdict or a sequence.
 
 ## Other rules
+- A counter's highest value is at most 10,000 above its lowest. A wider one is a mistake on the line
+  that declares it, even if it never changes.
+- A scene that pushes a counter out of its range is reported like a broken claim, with a shortest
+  sequence, and that playthrough isn't followed any further. The counter isn't stopped at its limit,
+  which would hide a purchase that the player can't afford.
+- A claim about who speaks looks at the state in which the scene begins, so a character leaves after
+  the scene in which they say goodbye.
+- A claim that the pool is too small for is undecided, which is never a pass.
+- A claim may pass when all of the states don't fit in the pool, once no new states can be reached in
+  the part of the story that can matter to it. The count is then "unknown", and the exit code is
+  still 0 if every claim holds. A story with no claims and an unknown count ends with 3.
+- The count is never skipped on an estimate. It's tried until the pool is full.
+- With `--no-count`, no work is done for the count's sake once the verdicts are known. The count is
+  "not counted" even if it happens to be known, and a story with no claims ends with 0. The line about
+  the pool filling up appears only if a claim is undecided, or is broken with no sequence.
+- There's no time limit.
+- With the default order, reordering the flags changes nothing at all. With `--order declared` it may
+  change what fits in the pool, but never an answer that's given.
+- A sequence that can't be checked to be a shortest one isn't shown.
+- The count's exactness may stay tested, and not proved.
 - Of several shortest sequences, the one that's shown has the scene that comes first in the file at
   the first place where they differ.
 - A scene that overflows a counter has still begun, so it can be the last of a sequence that breaks a
