@@ -109,6 +109,17 @@ test "a counter's range costs nothing if few of its values come up" with scenari
   })
 }
 
+test "a purse with no real limit is refused" with scenarios {
+  input = ferry.utf8_lossy().replace("złoty 0..3", "złoty 0..2000000000")
+  stderr = "-:6: `złoty` is too wide: a counter's highest value may be at most 10,000 above its "
+    + "lowest\n"
+  with_tool(() => {
+    expect run_command("-", input: input) == CommandResult { exit_code: 2, stderr }
+    expect run_command("-", input: input.replace(" if złoty < 3", ""))
+      == CommandResult { exit_code: 2, stderr }
+  })
+}
+
 test "a full pool passes nothing" with scenarios {
   stdout = """
     UNDECIDED  Quiet (line 4)
