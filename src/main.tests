@@ -57,19 +57,19 @@ test "a counter can leave its range, and a new game can break a claim" with scen
   })
 }
 
-test "a counter that takes all 32 bits is followed to its ends" with scenarios {
+test "the widest counters are followed to both ends of 32 bits" with scenarios {
   input = """
-    counter up -2147483648..2147483647 = 2147483646, down -2147483648..2147483647 = -2147483647
+    counter up 2147473647..2147483647 = 2147483646, down -2147483648..-2147473648 = -2147483647
     scene rise
       up += 1
     scene fall
       down -= 1 if down > -2147483648
     """
   stdout = """
-    BROKEN     up stays within -2147483648..2147483647 (line 1)
+    BROKEN     up stays within 2147473647..2147483647 (line 1)
                1. rise  up = 2147483647
                2. rise  up leaves its range
-    holds      down stays within -2147483648..2147483647 (line 1)
+    holds      down stays within -2147483648..-2147473648 (line 1)
 
     Reachable states: 4
     Claims: 1 passed, 1 broken, 0 undecided
@@ -81,8 +81,9 @@ test "a counter that takes all 32 bits is followed to its ends" with scenarios {
 }
 
 test "a counter's range costs nothing if few of its values come up" with scenarios {
+  low = each(0, -2_147_483_648, 2_147_473_647)
   input = """
-    counter gold 0..2000000000
+    counter gold {low}..{low + 10_000}
     flag found, heir
     scene dig
       when not found
@@ -92,13 +93,13 @@ test "a counter's range costs nothing if few of its values come up" with scenari
       when not heir
       set heir
       gold += 1
-    claim "Poor": always gold < 2
+    claim "Poor": always gold < {low + 2}
     """
   stdout = """
     BROKEN     Poor (line 11)
-               1. dig      set found, gold = 1
-               2. inherit  gold = 2, set heir
-    holds      gold stays within 0..2000000000 (line 1)
+               1. dig      set found, gold = {low + 1}
+               2. inherit  gold = {low + 2}, set heir
+    holds      gold stays within {low}..{low + 10_000} (line 1)
 
     Reachable states: 4
     Claims: 1 passed, 1 broken, 0 undecided

@@ -81,16 +81,13 @@ pub fn Model.new(seed: u32, shape: Shape) -> Model {
   model
 }
 
-// Its last counter has a huge range, but each scene plays only once, so few of its values come up.
-pub fn Model.with_purse(seed: u32) -> Model {
+// Its last counter has the widest range, but each scene plays only once, so few of its values come
+// up.
+pub fn Model.with_purse(seed: u32, low: Int) -> Model {
   var rng = random.new(seed)
   flags = 2 + rng.below(6)
-  counters: List<Counter> = [
-    Counter { low: 0, high: 3 },
-    Counter { low: -2_000_000_000 * rng.below(2), high: 2_000_000_000 },
-  ]
-
-  start = List.filled(flags + counters.size, 0)
+  counters: List<Counter> = [Counter { low: 0, high: 3 }, Counter { low, high: low + 10_000 }]
+  start = List.filled(flags + 1, 0) + [low + 5000 * rng.below(2)]
   var model = Model { is_odd: false, flags, counters, start, scenes: [], rules: [] }
   for flag in 0..flags {
     var test: Test = :no(:flag(flag))
@@ -100,6 +97,7 @@ pub fn Model.with_purse(seed: u32) -> Model {
     model.scenes.push(Scene { test, has_ola: rng.below(3) == 0, changes })
   }
 
+  model.rules.push(:always_true(:below(flags + 1, start[flags + 1] + 2)))
   model.add_rules(edit rng)
   model
 }

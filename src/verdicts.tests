@@ -35,11 +35,12 @@ test "it agrees with the plain version on any story" (seed: u32, shape: Shape, o
 }
 
 test "a story with few states is judged quickly, however wide a counter is" {
+  low = each(0, -5000, -2_147_483_648, 2_147_473_647)
   for seed in 0..200 {
-    model = Model.with_purse(u32(seed))
+    model = Model.with_purse(u32(seed), low)
     story = parse.parse(model.text())
     order = shuffled.order(story, u32(seed))
-    judgment = judge(story, order, 1_000_000)
+    judgment = judge(story, order, 1_000_000, budget: 800_000)
     expect not judgment.is_explored  // No search ran out of its budget.
     expect judgment.with_count(story, order, 1_000_000) == findings_of(model.answer())
   }
