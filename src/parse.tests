@@ -86,6 +86,20 @@ test "a mistake is reported with its line" {
   }
 }
 
+test "a counter is accepted exactly if its range is at most 10,000" (number: i32, small: u16) {
+  size = each(0, 10_000, 10_001, Int(small), Int(number).abs(), 4_294_967_295)
+  low = each(Int(number), -2_147_483_648, 2_147_483_647 - size)
+  if low + size > 2_147_483_647 { return }
+
+  text = "flag calm\ncounter trust 0..3, mood {low}..{low + size}"
+  if size <= 10_000 {
+    expect parse(text).claims[1].title == "mood stays within {low}..{low + size}"
+  } else {
+    message = "`mood` is too wide: a counter's highest value may be at most 10,000 above its lowest"
+    expect parse(text) fails Mistake { line: 2, message }
+  }
+}
+
 test "a declaration or a claim ends the scene above it" {
   message = "expected flag, counter, character, scene or claim, but found `set`"
   expect parse("flag a\nscene s\n{each("flag b", "claim \"x\": never a")}\nset a") fails Mistake {

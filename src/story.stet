@@ -11,9 +11,12 @@ pub data Story { variables: List<Variable>, scenes: List<Scene>, claims: List<Cl
 
 pub type Kind = flag | counter
 
+// How far a counter's highest value may be above its lowest. A search can take a step for each.
+pub const max_range = 10_000
+
 // A flag is a variable from 0 to 1.
 pub data Variable { name: Text, kind: Kind, low: Number, high: Number, start: Number }
-  where low <= start <= high
+  where low <= start <= high and Int(high) - low <= max_range
 
 // A scene can be played, any number of times, whenever its condition is true.
 pub data Scene { name: Text, condition: Condition, effects: List<Effect> }
