@@ -80,6 +80,35 @@ test "the widest counters are followed to both ends of 32 bits" with scenarios {
   })
 }
 
+test "a counter may span 10,000, and a scene may cross all of it" with scenarios {
+  input = """
+    counter debt -5000..5000 = 0
+    flag borrowed, repaid
+    scene borrow
+      when not borrowed
+      set borrowed
+      debt -= 5000
+    scene repay
+      when borrowed and not repaid
+      set repaid
+      debt += 10000
+    claim "The debt is never repaid": never debt == 5000
+    """
+  stdout = """
+    BROKEN     The debt is never repaid (line 11)
+               1. borrow  set borrowed, debt = -5000
+               2. repay   debt = 5000, set repaid
+    holds      debt stays within -5000..5000 (line 1)
+
+    Reachable states: 3
+    Claims: 1 passed, 1 broken, 0 undecided
+
+    """
+  with_tool(() => {
+    expect run_command("-", input: input) == CommandResult { exit_code: 1, stdout }
+  })
+}
+
 test "a counter's range costs nothing if few of its values come up" with scenarios {
   low = each(0, -2_147_483_648, 2_147_473_647)
   input = """

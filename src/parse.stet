@@ -6,7 +6,7 @@ import ./formulas {
   Meaning, Names, peek_meaning, read_condition, read_counter, read_flag, read_sum,
 }
 import ./story { Claim, Condition, Effect, Forbidden, Scene, SceneId, Story, Sum, Variable }
-import ./story { VariableId, no_condition }
+import ./story { VariableId, max_range, no_condition }
 import ./tokens { Line, Mistake }
 
 type Reader {
@@ -97,6 +97,10 @@ fn Reader.declare_counter(edit self, edit line: Line) {
   start = if line.eat("=") { line.read_number() } else { low }
   if low > high { fail line.mistake("the range {low}..{high} is empty") }
   if not low <= start <= high { fail line.mistake("{start} isn't within {low}..{high}") }
+  if Int(high) - low > max_range {
+    limit = "at most {max_range.with_commas()} above its lowest"
+    fail line.mistake("`{name}` is too wide: a counter's highest value may be {limit}")
+  }
 
   title = "{name} stays within {low}..{high}"
   @range_claims.push(Claim { title, line: line.number, forbids: :overflow(counter) })
