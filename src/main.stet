@@ -8,8 +8,9 @@ import ./bdd { MaxNodes }
 import ./order { Ordering }
 import ./parse
 import ./report
+import ./space
 import ./story { Story }
-import ./verdicts { Verdict }
+import ./verdicts { Findings, Verdict }
 
 // Checks a story's continuity claims in every state that it can reach, and prints a shortest
 // sequence of scenes for each one that's broken. The story is a file, or - for standard input.
@@ -17,10 +18,11 @@ data Options {
   story: cli.FileOrDash,
   max_nodes: MaxNodes = 16_000_000,  // the bound on the node pool, at 36 bytes a node
   order: Ordering = :auto,           // how to order the flags and counters in the diagrams
+  no_count: Bool,                    // give the verdicts, and don't count the states
 }
 
 Options is cli.Cli {
-  story as "STORY", max_nodes as "--max-nodes N", order as "--order"
+  story as "STORY", max_nodes as "--max-nodes N", order as "--order", no_count as "--no-count"
 }
 
 const bad_input: u8 = 2
@@ -52,16 +54,26 @@ fn check(story: Story, options: Options) -> u8 {
   // Every pool has the bound that was asked for.
   claim before bdd.Pool.new(bound) { bound == options.max_nodes }
 
-  groups = options.order.of(story)
-  judgment = verdicts.judge(story, groups, options.max_nodes)
-  io.write_stdout(report.verdict_lines(story, judgment.verdicts))
-  findings = judgment.with_count(story, groups, options.max_nodes)
+  // With --no-count, the states are never counted, and only explored to judge claims.
+  claim if options.no_count { space.Space.state_count never called }
+  claim if options.no_count { Findings.with_count never called }
+
+  var findings = Findings { verdicts: [] }
+  if not (options.no_count and story.claims.is_empty()) {
+    groups = options.order.of(story)
+    findings = verdicts.judge(story, groups, options.max_nodes, wants_count: not options.no_count)
+    io.write_stdout(report.verdict_lines(story, findings.verdicts))
+    if not options.no_count {
+      findings = findings.with_count(story, groups, options.max_nodes)
+    }
+  }
+
   io.write_stdout(report.summary(findings))
   report.exit_code(findings)
 }
 
 spec fn are_judged(story: Story, shown: [Verdict]) -> Bool {
-  any verdicts.judge(judged) returned judgment {
+  (story.claims.size == 0 and shown.size == 0) or any verdicts.judge(judged) returned judgment {
     identical(judged, story) and judgment.verdicts == shown
   }
 }

@@ -209,6 +209,43 @@ test "a claim stays broken if there's no room to check that its sequence is a sh
   })
 }
 
+test "--no-count changes just the count's line" with scenarios {
+  with_tool(() => {
+    counted = run_command("ferry.story")
+    stdout = counted.stdout.replace("states: 27\n", "states: not counted\n")
+    expect run_command("ferry.story --no-count") == CommandResult { exit_code: 1, stdout }
+  })
+}
+
+test "with --no-count, a story with no claims ends with 0 in any pool" with scenarios {
+  command = "- --no-count --max-nodes {each(2, 20, 1_000_000)}"
+  stdout = "Reachable states: not counted\nClaims: 0 passed, 0 broken, 0 undecided\n"
+  with_tool(() => {
+    expect run_command(command, input: "{pairs}scene tie\nset a1 if b2") == CommandResult { stdout }
+  })
+}
+
+test "with --no-count, a full pool is only mentioned if it cost a verdict or a sequence"
+    with scenarios {
+  input = "{pairs}counter gold 0..5\nscene work\nwhen gold < 5\ngold += 1\n"
+    + "claim \"Poor\": never gold == 5 and b7"
+  (max_nodes, exit_code, tally, is_mentioned) = each(
+    (2, 3, "1 passed, 0 broken, 1 undecided", true),
+    (38, 1, "1 passed, 1 broken, 0 undecided", true),
+    (60, 1, "1 passed, 1 broken, 0 undecided", false),
+  )
+
+  command = "- --order declared --max-nodes {max_nodes}"
+  mention = if is_mentioned { "The node pool filled up. Try a larger --max-nodes.\n" } else { "" }
+  with_tool(() => {
+    (verdicts, summary) = run_command(command, input: input).stdout.cut_text("Reachable states: ")
+    expect summary is some(rest) and rest.starts_with("unknown")
+    stdout = "{verdicts}Reachable states: not counted\nClaims: {tally}\n{mention}"
+    expect run_command("{command} --no-count", input: input)
+      == CommandResult { exit_code: u8(exit_code), stdout }
+  })
+}
+
 test "bad input ends with 2" with scenarios {
   with_tool(() => {
     expect run_command("-", input: "scene s\n  set lost")

@@ -19,7 +19,7 @@ test "every variable gets one place, however the flags are declared" (
   expect names_in_order(model.text(shuffle)) == names_in_order(model.text())
 }
 
-fn count(story: Story, order: Order) -> Nat? {
+fn count(story: Story, order: Order) -> verdicts.Count {
   verdicts.judge(story, order, 2000).with_count(story, order, 2000).state_count
 }
 
@@ -30,8 +30,8 @@ test "flags that go together are placed together, even if a finale has them all"
     + "scene finale\n"
     + ids.map(n => "when b{n}\n").join("")
   story = parse.parse(text)
-  expect count(story, by_scenes(story))?.to_u64() == u64(1 << 24)
-  expect count(story, declared(story)) is none
+  expect count(story, by_scenes(story)) == :exactly(Nat.from_u64(1 << 24))
+  expect count(story, declared(story)) is :unknown
 }
 
 test "a counter that every quest uses goes near the bottom" {

@@ -13,16 +13,16 @@ table label(verdict: Verdict) -> Str {
   :undecided                     => "UNDECIDED"
 }
 
-// Claims can pass without the count. But if there are none, the count is all that was asked for.
+// Claims can pass without the count. But if there are none, a count is all that can be asked for.
 pub fn exit_code(findings: Findings) -> u8 {
   claim (result == 0)
-    == ((findings.state_count is not none or findings.verdicts.size > 0)
+    == ((findings.state_count is not :unknown or findings.verdicts.size > 0)
       and every verdict in findings.verdicts { verdict is :holds })
   claim (result == 1)
     == any verdict in findings.verdicts { verdict is :broken(_) | :broken_untraced }
 
   if findings.verdicts.any(verdict => verdict.is_broken()) { return 1 }
-  has_no_answer = findings.state_count is none and findings.verdicts.is_empty()
+  has_no_answer = findings.state_count is :unknown and findings.verdicts.is_empty()
   if findings.verdicts.has(:undecided) or has_no_answer { 3 } else { 0 }
 }
 
@@ -83,7 +83,12 @@ fn describe_changes(story: Story, before: State, after: State) -> Text {
 }
 
 pub fn summary(findings: Findings) -> Text {
-  count = findings.state_count.map(states => states.decimal().with_commas()) else "unknown"
+  count = match findings.state_count {
+    :exactly(states) => states.decimal().with_commas()
+    :unknown => "unknown"
+    :not_counted => "not counted"
+  }
+
   var out = "Reachable states: {count}\n"
 
   passed = findings.verdicts.count(verdict => verdict is :holds)
@@ -91,7 +96,7 @@ pub fn summary(findings: Findings) -> Text {
   undecided = findings.verdicts.count(verdict => verdict is :undecided)
   out.add("Claims: {passed} passed, {broken} broken, {undecided} undecided\n")
 
-  if findings.state_count is none or undecided > 0 or findings.verdicts.has(:broken_untraced) {
+  if findings.state_count is :unknown or undecided > 0 or findings.verdicts.has(:broken_untraced) {
     out.add("The node pool filled up. Try a larger --max-nodes.\n")
   }
 

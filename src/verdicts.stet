@@ -26,12 +26,13 @@ pub type Verdict =
 
 pub fn Verdict.is_broken(self) -> Bool { self is :broken(_) | :broken_untraced }
 
-// There's a verdict for each claim, in order, and a count unless the pool filled up first.
-pub data Findings { state_count: Nat?, verdicts: List<Verdict> }
+pub type Count =
+  | exactly(Nat)
+  | unknown      // The pool filled up.
+  | not_counted  // It hasn't been tried.
 
-// The verdicts, which are usually known long before the count. If they took an exploration of all
-// of the states, the count has been tried too.
-pub data Judgment { verdicts: List<Verdict>, is_explored: Bool, state_count: Nat? = none }
+// There's a verdict for each claim, in order.
+pub data Findings { verdicts: List<Verdict>, state_count: Count = :not_counted }
 
 // How much work one claim's search gets before all of the states are explored. If they fit, they
 // decide every claim that's left at once, where each one's slice might cost as much as they do.
@@ -76,13 +77,17 @@ spec fn are_searched_out(questions: [Question?], verdicts: [Verdict]) -> Bool {
   }
 }
 
+// The verdicts are usually known long before the count, which is left for `with_count`. But if they
+// take an exploration of all of the states, and a count is wanted, it's tried then.
+//
 // Only one pool is in use at a time, so the bound covers the whole run.
 pub fn judge(
   story: Story,
   order: [Group],
   max_nodes: MaxNodes,
   budget: Int = first_budget,
-) -> Judgment {
+  wants_count: Bool = true,
+) -> Findings {
   claim result.verdicts.size == story.claims.size
 
   // Every sequence can be played from a new game, and breaks the claim that it's given for.
@@ -105,39 +110,43 @@ pub fn judge(
   claim if search.walk returned some(_) { result.verdicts.any(verdict => verdict.is_broken()) }
 
   // No count is given unless the search for states came to its end.
-  claim if result.state_count is not none { space.explore returned _ }
+  claim if result.state_count is :exactly(_) { space.explore returned _ }
+
+  claim if not wants_count {
+    result.state_count is :not_counted and Space.state_count never called
+  }
 
   var verdicts: List<Verdict> = List.filled(story.claims.size, :undecided)
   (whole, questions) = prepare(story, order, max_nodes) catch PoolFull {} {
-    return Judgment { verdicts, is_explored: true }
+    return Findings { verdicts, state_count: if wants_count { :unknown } else { :not_counted } }
   }
 
   slicer = Slicer(story, whole.spans, may_overflow(story, questions))
   timeline = Timeline(story, whole.outlines.groups[0])
-  inquiry = Inquiry { order, max_nodes, questions, slicer, timeline }
+  inquiry = Inquiry { order, max_nodes, wants_count, questions, slicer, timeline }
   inquiry.search_each(story, edit verdicts, budget)
-  is_explored = verdicts.has(:undecided)
-  state_count = if is_explored { inquiry.explore(story, whole, edit verdicts) } else { none }
+  state_count = inquiry.explore(story, whole, edit verdicts)
   inquiry.search_each(story, edit verdicts, Int.max_value())
-  Judgment { verdicts, is_explored, state_count }
+  Findings { verdicts, state_count }
 }
 
-pub fn Judgment.with_count(
+pub fn Findings.with_count(
   take self,
   story: Story,
   order: [Group],
   max_nodes: MaxNodes,
 ) -> Findings {
   claim result.verdicts == old @verdicts
-  claim if result.state_count is not none and (old @state_count) is none {
+  claim result.state_count is not :not_counted
+  claim if result.state_count is :exactly(_) and (old @state_count) is not :exactly(_) {
     space.explore returned _
   }
 
-  if not @is_explored {
-    @state_count = some(count(story, order, max_nodes)) catch PoolFull {} { none }
+  if @state_count is :not_counted {
+    @state_count = Count.exactly(count(story, order, max_nodes)) catch PoolFull {} { :unknown }
   }
 
-  Findings { state_count: @state_count, verdicts: @verdicts }
+  self
 }
 
 fn count(story: Story, order: [Group], max_nodes: MaxNodes) -> Nat {
@@ -209,15 +218,16 @@ fn may_overflow(story: Story, questions: [Question?]) -> List<Bool> {
 type Inquiry {
   order: [Group],
   max_nodes: MaxNodes,
+  wants_count: Bool,
   questions: [Question?],
   slicer: Slicer,
   timeline: Timeline,
 }
 
-// Counts all of the states, and judges the undecided claims on them.
-fn Inquiry.explore(self, story: Story, whole: Compiled, edit verdicts: [Verdict]) -> Nat? {
+// Judges any undecided claims on all of the states, and counts those if that's wanted.
+fn Inquiry.explore(self, story: Story, whole: Compiled, edit verdicts: [Verdict]) -> Count {
   require verdicts.size == story.claims.size
-  claim if result is not none { space.explore returned _ }
+  claim if result is :exactly(_) { space.explore returned _ }
   claim every id, verdict in verdicts {
     verdict == (old verdicts)[id] or @has_grounds(story, id, verdict)
   }
@@ -228,7 +238,17 @@ fn Inquiry.explore(self, story: Story, whole: Compiled, edit verdicts: [Verdict]
 
   claim every at, verdict in old verdicts { verdict is :undecided or verdicts[at] == verdict }
 
-  explored = space.explore(Pool(@max_nodes), story, whole) catch PoolFull {} { return none }
+  // The states can't decide a claim that has no question, so for that they'd only be counted.
+  var is_needed = false
+  for at, verdict in verdicts {
+    if verdict is :undecided and (@wants_count or @questions[at] is not none) { is_needed = true }
+  }
+
+  if not is_needed { return :not_counted }
+  explored = space.explore(Pool(@max_nodes), story, whole) catch PoolFull {} {
+    return if @wants_count { :unknown } else { :not_counted }
+  }
+
   for at in 0..verdicts.size {
     if verdicts[at] is :undecided and @questions[at] is some(question) {
       is_broken = is_reached(explored, story, question)
@@ -236,7 +256,7 @@ fn Inquiry.explore(self, story: Story, whole: Compiled, edit verdicts: [Verdict]
     }
   }
 
-  explored.state_count()
+  if @wants_count { :exactly(explored.state_count()) } else { :not_counted }
 }
 
 // The story is only there for `are_tables_right` to name.

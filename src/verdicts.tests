@@ -2,17 +2,21 @@ import ./model { Answer, Model, Shape }
 import ./parse
 import ./shuffled
 
-// Without a budget, claims are judged on all of the states, and otherwise on their slices.
+// Without a budget, claims are judged on all of the states, and otherwise on their slices. Leaving
+// out the count never changes a verdict.
 fn check_shuffled(model: Model, seed: u32, max_nodes: MaxNodes) -> Findings {
   story = parse.parse(model.text())
   order = shuffled.order(story, seed)
   budget = if seed % 4 == 0 { 0 } else { first_budget }
-  judge(story, order, max_nodes, budget).with_count(story, order, max_nodes)
+  findings = judge(story, order, max_nodes, budget).with_count(story, order, max_nodes)
+  expect judge(story, order, max_nodes, budget, wants_count: false)
+    == Findings { verdicts: findings.verdicts, state_count: :not_counted }
+  findings
 }
 
 fn findings_of(answer: Answer) -> Findings {
   Findings {
-    state_count: Nat.from_u64(u64(answer.states)),
+    state_count: :exactly(Nat.from_u64(u64(answer.states))),
     verdicts: answer.sequences.map(found => match found {
       some(sequence) => Verdict.broken(sequence.map(id => SceneId(id)))
       none => Verdict.holds
@@ -41,7 +45,7 @@ test "a story with few states is judged quickly, however wide a counter is" {
     story = parse.parse(model.text())
     order = shuffled.order(story, u32(seed))
     judgment = judge(story, order, 1_000_000, budget: 800_000)
-    expect not judgment.is_explored  // No search ran out of its budget.
+    expect judgment.state_count is :not_counted  // No search ran out of its budget.
     expect judgment.with_count(story, order, 1_000_000) == findings_of(model.answer())
   }
 }
@@ -70,10 +74,11 @@ test "a small pool may give no answer, but never a wrong one" {
     loop {
       actual = check_shuffled(model, u32(seed), max_nodes)
       if actual == expected { break }
-      expect actual.state_count is none or actual.state_count == expected.state_count
+      expect actual.state_count is :unknown or actual.state_count == expected.state_count
       for at, verdict in actual.verdicts {
         match verdict {
-          :undecided => seen.add(if actual.state_count is none { "unexplored" } else { "unjudged" })
+          :undecided =>
+            seen.add(if actual.state_count is :unknown { "unexplored" } else { "unjudged" })
           :broken_untraced => {
             expect expected.verdicts[at] is :broken(_)
             seen.add("untraced")

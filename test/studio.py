@@ -30,9 +30,9 @@ REPORTS = {
 COUNTS = {3: 9_921_049_421_459_080, 6: 815_888_565_944_697_824, 7: 1_615_113_211_763_824}
 
 
-def run(text, *options):
+def run(text, *options, timeout=None):
     command = [os.environ["PROGRAM"], "-", *options]
-    done = subprocess.run(command, input=text, capture_output=True, text=True)
+    done = subprocess.run(command, input=text, capture_output=True, text=True, timeout=timeout)
     assert done.stderr == "", done.stderr
     assert done.returncode == int("BROKEN" in done.stdout), done.stdout
     return done.stdout
@@ -56,3 +56,10 @@ for seed in (1, 4):
 # This pool has room to find the last claim's sequence, but not to check that it's a shortest one.
 report = run(story(5, 12, 6), "--max-nodes", "300000")
 assert "BROKEN     no two allies" in report and " 0 undecided\n" in report, report
+
+# Without the count, the default pool gives those verdicts too, where counting would take a minute.
+for seed in (1, 4):
+    verdicts = run(story(5, 12, seed), "--max-nodes", "300000").split("Reachable states")[0]
+    report = run(story(5, 12, seed), "--no-count", timeout=15)
+    assert report.startswith(f"{verdicts}Reachable states: not counted\n"), report
+    assert report.endswith(" 0 undecided\n"), report

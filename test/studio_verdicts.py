@@ -35,12 +35,8 @@ def replay(text, sequence):
 
 def confirm(*shape):
     drawn, text = plan(*shape), story(*shape)
-    command = [os.environ["PROGRAM"], "-"]
-    with subprocess.Popen(command, stdin=subprocess.PIPE, stdout=subprocess.PIPE, text=True) as run:
-        run.stdin.write(text)
-        run.stdin.close()
-        report = "".join(iter(lambda: run.stdout.readline() or "\n", "\n"))
-        run.kill()  # A blank line ends the verdicts, and the count isn't wanted.
+    command = [os.environ["PROGRAM"], "-", "--no-count"]
+    report = subprocess.run(command, input=text, stdout=subprocess.PIPE, text=True).stdout
 
     verdicts = re.findall(r"(holds|BROKEN) +(.*) \(line \d+\)\n((?: .*\n)*)", report)
     assert len(verdicts) == text.count("claim ") + 2 + FACTIONS + COMPANIONS, report
