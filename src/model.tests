@@ -8,12 +8,14 @@ const flags_per_act = 3
 data Counter { low: Int, high: Int }
 
 // An odd story also has sums of several terms, every comparison and `implies`. Its scenes may
-// change the act under `if` or by another counter, and some lower it.
-pub table Shape | has_acts: Bool | is_odd: Bool {
-  plain         | false          | false
-  acts          | true           | false
-  odd           | false          | true
-  odd_acts      | true           | true
+// change the act under `if` or by another counter, and some lower it. A story with work has a purse
+// that one scene fills or empties, and that others may then take out of its range.
+pub table Shape | has_acts: Bool | is_odd: Bool | has_work: Bool {
+  plain         | false          | false        | false
+  acts          | true           | false        | false
+  odd           | false          | true         | false
+  odd_acts      | true           | true         | false
+  work          | true           | false        | true
 }
 
 type Term = number(Int) | plus(Int) | minus(Int)
@@ -77,6 +79,7 @@ pub fn Model.new(seed: u32, shape: Shape) -> Model {
     for _ in 0..1 + rng.below(16) { model.scenes.push(model.any_scene(edit rng)) }
   }
 
+  if shape.has_work { model.add_work(edit rng) }
   model.add_rules(edit rng)
   model
 }
@@ -155,6 +158,22 @@ fn Model.disturb_acts(edit self, edit rng: Rng) {
     edit changes = @scenes[rng.below(@scenes.size)].changes
     changes.insert(rng.below(changes.size + 1), effect)
   }
+}
+
+fn Model.add_work(edit self, edit rng: Rng) {
+  (purse, high, step) = (@start.size, 8 + rng.below(16), if rng.chance(0.5) { 1 } else { -1 })
+  for edit scene in @scenes {
+    if rng.chance(0.3) {
+      scene.changes.push((:add(purse, step * (1 + rng.below(2))), none))
+    }
+  }
+
+  var test: Test = if step > 0 { :below(purse, high) } else { :no(:below(purse, 1)) }
+  if rng.chance(0.3) { test = :both(test, @any_test(edit rng)) }
+  work = Scene { test, has_ola: false, changes: [(:add(purse, step), none)] }
+  @scenes.insert(rng.below(@scenes.size + 1), work)
+  @counters.push(Counter { low: 0, high })
+  @start.push(if step > 0 { 0 } else { high })
 }
 
 fn Model.side_scene(self, edit rng: Rng, act: Int) -> Scene {

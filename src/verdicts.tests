@@ -65,6 +65,7 @@ test "a search that runs out of its first budget is finished later" {
 
 // Pools just large enough for a story collect garbage all the time, in every operation.
 test "a small pool may give no answer, but never a wrong one" {
+  set_time_limit(120s)
   shape = each(Shape.all)
   var seen = Set<Text>()
   for seed in 0..60 {
