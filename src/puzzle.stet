@@ -3,6 +3,7 @@
 // Its sets leave a block free until the first stage that uses it, and a variable free after the
 // last stage that reads it. So they don't grow with the history of the earlier acts.
 import ./bdd { Bdd, Pool, empty }
+import ./climbs
 import ./compile { Compiled }
 import ./evidence { Game }
 import ./goals { Goal }
@@ -18,6 +19,7 @@ import ./story { Condition, Effect, Story, VariableId }
 pub data Puzzle {
   slice: read Slice,
   goals: [Goal],
+  climb: VariableId?,  // the counter that's expected to be most of the way
   layout: Layout,
   relations: Relations,
   scenes: List<Relation>,
@@ -34,6 +36,7 @@ pub fn Puzzle.new(
   order: [Group],
   slice: Slice,
   goals: [Goal],
+  climb: VariableId?,
 ) -> Puzzle {
   claim if succeeds {
     identical(result.slice, slice) and identical(result.goals, goals)
@@ -46,7 +49,8 @@ pub fn Puzzle.new(
     }
   }
 
-  var compiled = Compiled(edit pool, story.variables, slice.scenes, order)
+  groups = if climb is some(counter) { climbs.on_top(order, counter) } else { copy order }
+  var compiled = Compiled(edit pool, story.variables, slice.scenes, groups)
   tests = goals.filter_map(goal => compiled.test_for(edit pool, story.variables, goal))
 
   // From the first stage in which each variable is used, to the last in which it's read.
@@ -77,6 +81,7 @@ pub fn Puzzle.new(
   Puzzle {
     slice,
     goals,
+    climb,
     layout,
     scenes: compiled.scenes,
     relations: compiled.relations,

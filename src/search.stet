@@ -44,7 +44,8 @@ pub fn shortest_way(edit pool: Pool, story: Story, edit puzzle: Puzzle) -> Way? 
   var sketch = try first_sketch(edit pool, edit puzzle), length = 0, budget = least_budget
   loop {
     // A sketch often sees all that matters, and then its own rings show the way.
-    if walk(pool, story, puzzle, sketch.rings[..sketch.distance]) is some(way) {
+    if sketches.sees_goals(puzzle, sketch.view)
+        and walk(pool, story, puzzle, sketch.rings[..sketch.distance]) is some(way) {
       return checked(edit pool, mark, puzzle, sketch, [], way)
     }
 

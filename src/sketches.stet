@@ -10,20 +10,38 @@ import ./story { VariableId }
 // Whether each block is seen.
 pub type View = List<Bool>
 
-// Sees the goals, the stage, and what they can't do without.
+// Sees the stage, the goals or just the counter that climbs to them, and what those can't do
+// without.
 pub fn first_view(puzzle: Puzzle) -> View {
   var view = puzzle.start.map(_ => false)
   view[0] = true
-  with_needs(
-    puzzle,
-    view,
-    puzzle.goals.flat_map(goal => goal.variables()) + unseen_causes(puzzle, view)[0],
-  )
+  seen: List<VariableId> = if puzzle.climb is some(counter) {
+    [counter]
+  } else {
+    unseen_in_goals(puzzle, view)
+  }
+
+  with_needs(puzzle, view, seen + unseen_causes(puzzle, view)[0])
 }
 
-// Also sees all of the scenes that change some of the seen blocks. A block that many change, such
-// as a purse, has to wait for the others. If there's nothing to add, the view is exact.
+pub fn sees_goals(puzzle: Puzzle, view: View) -> Bool { unseen_in_goals(puzzle, view).is_empty() }
+
+fn unseen_in_goals(puzzle: Puzzle, view: View) -> List<VariableId> {
+  unseen(puzzle, view, puzzle.goals.flat_map(goal => goal.variables()))
+}
+
+fn unseen(puzzle: Puzzle, view: View, variables: [VariableId]) -> List<VariableId> {
+  variables.filter(id => puzzle.layout.blocks_of(id).any(block => not view[block]))
+}
+
+// Also sees the goals, or if it has those, all of the scenes that change some of the seen blocks. A
+// block that many change, such as a purse, has to wait for the others. If there's nothing to add,
+// the view is exact.
 pub fn wider_view(puzzle: Puzzle, view: View) -> View {
+  if not sees_goals(puzzle, view) {
+    return with_needs(puzzle, view, unseen_in_goals(puzzle, view))
+  }
+
   causes = unseen_causes(puzzle, view).filter(each => not each.is_empty())
   fewest = causes.map(each => each.size).min() else return view
   with_needs(puzzle, view, causes.filter(each => each.size <= 3 * fewest).flatten())
@@ -44,9 +62,7 @@ fn unseen_causes(puzzle: Puzzle, view: View) -> List<List<VariableId>> {
   for scene in puzzle.slice.scenes {
     for effect in scene.effects {
       block = puzzle.layout.blocks_of(effect.variable).first_where(each => view[each]) else continue
-      causes[block].append(
-        scene.variables().filter(id => puzzle.layout.blocks_of(id).any(each => not view[each]))
-      )
+      causes[block].append(unseen(puzzle, view, scene.variables()))
     }
   }
 
@@ -107,6 +123,7 @@ fn draw(edit pool: Pool, edit puzzle: Puzzle, view: View) -> Sketch? {
   claim if succeeds and result is none { Game.is_complete returned true }
 
   scenes = puzzle.relations.seen_through(view, puzzle.scenes)
+  tests = puzzle.relations.seen_through(view, puzzle.tests)
   entry = puzzle.relations.seen_through(view, [puzzle.entry])[0]
   reversed = puzzle.relations.reversed([entry] + scenes)
   all = puzzle.relations
@@ -114,7 +131,7 @@ fn draw(edit pool: Pool, edit puzzle: Puzzle, view: View) -> Sketch? {
   values = List.filled_by(view.size, at => if view[at] { puzzle.start[at] } else { none })
   start = pool.states_with(values, all.value_counts)
   reachable = pool.saturate(all, forward, start)
-  goal = pool.passing(all, forward, reachable, puzzle.tests)
+  goal = pool.passing(all, forward, reachable, tests)
   if goal == empty {
     states = pool.common_states(reachable, puzzle.real_states(edit pool, view), all.value_counts)
     game = puzzle.game()

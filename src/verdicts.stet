@@ -3,6 +3,7 @@ part proofs/verdicts
 
 import big { Nat }
 import ./bdd { MaxNodes, Pool, PoolFull }
+import ./climbs
 import ./compile { Compiled }
 import ./evidence { Game }
 import ./goals { Goal, have_distance, is_any_passed, is_breaking }
@@ -16,7 +17,7 @@ import ./search
 import ./shadows { Slice, Timeline }
 import ./slices { Slicer }
 import ./space { Space }
-import ./story { Forbidden, SceneId, Story }
+import ./story { Forbidden, SceneId, Story, VariableId }
 
 pub type Verdict =
   | holds
@@ -37,6 +38,13 @@ pub data Findings { verdicts: List<Verdict>, state_count: Count = :not_counted }
 // How much work one claim's search gets before all of the states are explored. If they fit, they
 // decide every claim that's left at once, where each one's slice might cost as much as they do.
 const first_budget = 8_000_000
+
+// A claim whose counter climbs gets two more searches, before the ordinary ones that any claim
+// gets. Each has a new pool, so they can only add to what's answered.
+type Round =
+  | trial  // a short ordinary one, which is quicker if the climb turns out not to matter
+  | climb  // one that follows the counter
+  | ordinary
 
 // The goals of a claim that some combination of the groups' patterns can pass, and their tests.
 data Question { goals: List<Goal> = [], tests: List<Relation> = [], last_stage: Int = 0 }
@@ -124,9 +132,11 @@ pub fn judge(
   slicer = Slicer(story, whole.spans, may_overflow(story, questions))
   timeline = Timeline(story, whole.outlines.groups[0])
   inquiry = Inquiry { order, max_nodes, wants_count, questions, slicer, timeline }
-  inquiry.search_each(story, edit verdicts, budget)
+  inquiry.search_each(story, edit verdicts, :trial, budget / 8)
+  inquiry.search_each(story, edit verdicts, :climb, budget)
+  inquiry.search_each(story, edit verdicts, :ordinary, budget)
   state_count = inquiry.explore(story, whole, edit verdicts)
-  inquiry.search_each(story, edit verdicts, Int.max_value())
+  inquiry.search_each(story, edit verdicts, :ordinary, Int.max_value())
   Findings { verdicts, state_count }
 }
 
@@ -268,7 +278,7 @@ fn is_reached(explored: Space, _story: Story, question: Question) -> Bool {
 
 // A broken claim needs its search anyway. The others' may be wasted, so they share a small part of
 // the budget.
-fn Inquiry.search_each(self, story: Story, edit verdicts: [Verdict], budget: Int) {
+fn Inquiry.search_each(self, story: Story, edit verdicts: [Verdict], round: Round, budget: Int) {
   require verdicts.size == story.claims.size
   proved require identical(@timeline.story, story)
   claim every id, verdict in verdicts {
@@ -300,11 +310,25 @@ fn Inquiry.search_each(self, story: Story, edit verdicts: [Verdict], budget: Int
       proof distance_is_right(story, story.claims[at].forbids, question.goals, :unreachable)
       verdicts[at] = :holds
     } else if spare > 0 {
+      forbids = story.claims[at].forbids
+      var climb: VariableId? = none
+      if round is :trial | :climb {
+        counter = climbs.find(story, forbids, question.goals) else continue
+        if round is :climb { climb = counter }
+      }
+
       var pool = Pool(@max_nodes)
       slice = @slicer.slice(question.goals, question.last_stage)
       setup_work = 32 * slice.scenes.size
-      forbids = story.claims[at].forbids
-      found = @search(edit pool, story, forbids, slice, question.goals, budget) catch PoolFull {} {
+      found = @search(
+        edit pool,
+        story,
+        forbids,
+        slice,
+        question.goals,
+        climb,
+        budget,
+      ) catch PoolFull {} {
         none
       }
 
@@ -326,6 +350,7 @@ fn Inquiry.search(
   forbids: Forbidden,
   slice: Slice,
   goals: [Goal],
+  climb: VariableId?,
   budget: Int,
 ) -> Verdict? {
   proved require identical(@timeline.story, story)
@@ -344,7 +369,7 @@ fn Inquiry.search(
   if not @timeline.accepts(slice, goals) { panic("a slice lacks something that matters") }
 
   way = try pool.within_budget(budget, (edit lent) => {
-    var puzzle = Puzzle(edit lent, story, @order, slice, goals)
+    var puzzle = Puzzle(edit lent, story, @order, slice, goals, climb)
     search.shortest_way(edit lent, story, edit puzzle)
   })
 

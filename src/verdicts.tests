@@ -50,6 +50,32 @@ test "a story with few states is judged quickly, however wide a counter is" {
   }
 }
 
+// Stories this small are decided by the trial, so this goes straight to the climb.
+test "a search that follows a climb finds the plain version's sequences, in any pool" {
+  shape = each(Shape.all)
+  var traced = 0
+  for seed in 0..100 {
+    model = Model(u32(seed), shape)
+    story = parse.parse(model.text())
+    (order, expected) = (shuffled.order(story, u32(seed)), findings_of(model.answer()).verdicts)
+    (whole, questions) = prepare(story, order, 100_000)
+    slicer = Slicer(story, whole.spans, may_overflow(story, questions))
+    timeline = Timeline(story, whole.outlines.groups[0])
+    for max_nodes in [30, 100, 300, 1000, 100_000] {
+      inquiry = Inquiry { order, max_nodes, wants_count: false, questions, slicer, timeline }
+      var verdicts: List<Verdict> = List.filled(story.claims.size, :undecided)
+      inquiry.search_each(story, edit verdicts, :climb, first_budget)
+      for at, verdict in verdicts {
+        if verdict is :holds | :broken(_) { expect verdict == expected[at] }
+        if verdict is :broken_untraced { expect expected[at] is :broken(_) }
+        if verdict is :broken(_) { traced += 1 }
+      }
+    }
+  }
+
+  if shape.has_work { expect traced > 100 }
+}
+
 // The budget may run out at any point, even in the check that a sequence is a shortest one.
 test "a search that runs out of its first budget is finished later" {
   shape = each(Shape.all)

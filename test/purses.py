@@ -3,6 +3,7 @@
 import os
 import re
 import subprocess
+from concurrent.futures import ThreadPoolExecutor
 
 from studio_bounds import ACT_SCENES, QUEST_SCENES
 from studio_replay import replay
@@ -62,7 +63,11 @@ for top in (100, 1000, 10_000):
     assert overflow_in(with_slips(story(3, 5, 1), top)) == expected
 
 # Every seed that has work, with the slips in all of the acts or just the last.
-for acts, quests in [(3, 5), (3, 8), (5, 12)]:
-    for seed in (1, 2, 3, 5, 6, 7):
-        for top, first_act in [(10, 1), (100, acts), (1000, 1)]:
-            confirm((acts, quests, seed), top, first_act)
+cases = [
+    ((acts, quests, seed), top, first_act)
+    for acts, quests in [(3, 5), (3, 8), (5, 12)]
+    for seed in (1, 2, 3, 5, 6, 7)
+    for top, first_act in [(10, 1), (100, acts), (1000, 1)]
+]
+with ThreadPoolExecutor(3) as workers:
+    list(workers.map(lambda case: confirm(*case), cases))
