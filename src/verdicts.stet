@@ -135,8 +135,10 @@ pub fn judge(
   inquiry.search_each(story, edit verdicts, :trial, budget / 8)
   inquiry.search_each(story, edit verdicts, :climb, budget)
   inquiry.search_each(story, edit verdicts, :ordinary, budget)
+  prove inquiry.are_grounded(story, verdicts)
   state_count = inquiry.explore(story, whole, edit verdicts)
   inquiry.search_each(story, edit verdicts, :ordinary, Int.max_value())
+  prove inquiry.are_grounded(story, verdicts)
   Findings { verdicts, state_count }
 }
 

@@ -27,6 +27,10 @@ spec fn Inquiry.has_grounds(self, story: Story, at: Int, verdict: Verdict) -> Bo
     }
 }
 
+spec fn Inquiry.are_grounded(self, story: Story, verdicts: [Verdict]) -> Bool {
+  every at, verdict in verdicts { verdict is :undecided or @has_grounds(story, at, verdict) }
+}
+
 proof fn distance_is_right(story: Story, forbids: Forbidden, goals: [Goal], distance: Distance) {
   claim every sequence: List<SceneId> {
     if asks_enough(story, forbids, goals)
