@@ -57,6 +57,7 @@ fn check(story: Story, options: Options) -> u8 {
   // With --no-count, the states are never counted, and only explored to judge claims.
   claim if options.no_count { space.Space.state_count never called }
   claim if options.no_count { Findings.with_count never called }
+  claim before space.explore(_, _, _) { not options.no_count or io.write_stdout never called }
 
   var findings = Findings { verdicts: [] }
   if not (options.no_count and story.claims.is_empty()) {
