@@ -251,6 +251,12 @@ fn Inquiry.explore(self, story: Story, whole: Compiled, edit verdicts: [Verdict]
   claim every at, verdict in old verdicts { verdict is :undecided or verdicts[at] == verdict }
 
   // The states can't decide a claim that has no question, so for that they'd only be counted.
+  claim before space.explore(_, _, _) {
+    @wants_count or any at, verdict in old verdicts {
+      verdict is :undecided and @questions.get(at) is some(some(_))
+    }
+  }
+
   var is_needed = false
   for at, verdict in verdicts {
     if verdict is :undecided and (@wants_count or @questions[at] is not none) { is_needed = true }

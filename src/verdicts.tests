@@ -1,4 +1,5 @@
 import ./model { Answer, Model, Shape }
+import ./order { Ordering }
 import ./parse
 import ./shuffled
 
@@ -119,4 +120,16 @@ test "a small pool may give no answer, but never a wrong one" {
   }
 
   expect seen == Set.of(["unexplored", "unjudged", "untraced"])
+}
+
+test "a claim that the states can't decide is undecided, with or without their count" {
+  ids = List.filled_by(12, n => n)
+  flags = (ids.map(n => "a{n}") + ids.map(n => "b{n}")).join(", ")
+  any_pair = ids.map(n => "a{n} and b{n}").join(" or ")
+  story = parse.parse("flag {flags}\nscene s\nset {flags}\nclaim \"Apart\": never {any_pair}")
+  order = Ordering.declared.of(story)  // The claim's own diagram doesn't fit in this order.
+
+  expect judge(story, order, 200, wants_count: false) == Findings { verdicts: [:undecided] }
+  expect judge(story, order, 200)
+    == Findings { verdicts: [:undecided], state_count: :exactly(Nat.from_u64(2)) }
 }
