@@ -11,6 +11,11 @@ There are none.
 5. Reordering the flags never changes a verdict or the count.
 6. The node pool never grows past its bound, and a small pool never gives a wrong answer.
 7. `--no-count` never changes a verdict or a sequence.
+8. A `stays possible` claim passes only after no new states can be reached, and none is a dead end.
+   A sequence that's shown for it can be played, ends in a real dead end, and is a shortest one.
+9. In any pool and order, a scene is called dead only if no playthrough can begin it, and is counted
+   as able to play only if one can.
+10. `--dead-scenes` never changes a verdict, a sequence or the count.
 
 ## Other rules
 - A counter's highest value is at most 10,000 above its lowest. A wider one is a mistake on the line
@@ -20,14 +25,24 @@ There are none.
   which would hide a purchase that the player can't afford.
 - A claim about who speaks looks at the state in which the scene begins, so a character leaves after
   the scene in which they say goodbye.
+- A dead end is a reachable state that `unless` doesn't excuse, and from which no sequence of zero or
+  more scenes meets the target. That sequence may pass through excused states. Having met the target
+  earlier excuses nothing.
+- A scene that overflows a counter is no way out of a dead end. But it has begun, so it can meet a
+  `speaks` or `plays` target, and it isn't a dead scene.
+- `stays`, `possible` and `unless` aren't reserved. `unless` is a name wherever a name can come.
 - A claim that the pool is too small for is undecided, which is never a pass.
+- With `--dead-scenes`, the verdicts don't wait for the list of scenes, and the list doesn't wait for
+  the count. A dead scene makes the exit code 1. Otherwise an undecided one turns 0 into 3, and it
+  always brings the line about the pool.
 - A claim may pass when all of the states don't fit in the pool, once no new states can be reached in
   the part of the story that can matter to it. The count is then "unknown", and the exit code is
   still 0 if every claim holds. A story with no claims and an unknown count ends with 3.
 - The count is never skipped on an estimate. It's tried until the pool is full.
 - With `--no-count`, no work is done for the count's sake once the verdicts are known. The count is
-  "not counted" even if it happens to be known, and a story with no claims ends with 0. The line about
-  the pool filling up appears only if a claim is undecided, or is broken with no sequence.
+  "not counted" even if it happens to be known, and a story with no claims ends with 0 unless a scene
+  is listed. The line about the pool filling up appears only if a claim or a scene is undecided, or a
+  claim is broken with no sequence.
 - There's no time limit.
 - With the default order, reordering the flags changes nothing at all. With `--order declared` it may
   change what fits in the pool, but never an answer that's given.
