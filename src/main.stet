@@ -5,6 +5,7 @@ import cli
 import io
 import system
 import ./bdd { MaxNodes }
+import ./dead_scenes { Fate }
 import ./order { Ordering }
 import ./parse
 import ./report
@@ -19,10 +20,15 @@ data Options {
   max_nodes: MaxNodes = 16_000_000,  // the bound on the node pool, at 36 bytes a node
   order: Ordering = :auto,           // how to order the flags and counters in the diagrams
   no_count: Bool,                    // give the verdicts, and don't count the states
+  dead_scenes: Bool,                 // also list the scenes that no playthrough can begin
 }
 
 Options is cli.Cli {
-  story as "STORY", max_nodes as "--max-nodes N", order as "--order", no_count as "--no-count"
+  story as "STORY",
+  max_nodes as "--max-nodes N",
+  order as "--order",
+  no_count as "--no-count",
+  dead_scenes as "--dead-scenes"
 }
 
 const bad_input: u8 = 2
@@ -44,33 +50,43 @@ fn main() -> u8 {
   }
 }
 
-// The verdicts are written as soon as they're known, since the count can take far longer.
+// Each part of the report is written as soon as it's known, since the count can take far longer.
 fn check(story: Story, options: Options) -> u8 {
   // The verdicts that are reported, and that decide the exit code, are those of this story.
   claim before report.verdict_lines(_, shown) { are_judged(story, shown) }
-  claim before report.exit_code(findings) { are_judged(story, findings.verdicts) }
+  claim before report.exit_code(findings, _) { are_judged(story, findings.verdicts) }
   claim if succeeds { report.exit_code returned result }
 
   // Every pool has the bound that was asked for.
   claim before bdd.Pool.new(bound) { bound == options.max_nodes }
 
-  // With --no-count, the states are never counted, and only explored to judge claims.
+  // With --no-count, the states are never counted, and only explored to judge claims and scenes.
   claim if options.no_count { space.Space.state_count never called }
   claim if options.no_count { Findings.with_count never called }
-  claim before space.explore(_, _, _) { not options.no_count or io.write_stdout never called }
+  claim before space.explore(_, _, _) {
+    not options.no_count
+      or io.write_stdout never called
+      or (options.dead_scenes and report.scene_lines never called)
+  }
 
-  var findings = Findings { verdicts: [] }
-  if not (options.no_count and story.claims.is_empty()) {
+  var findings = Findings { verdicts: [] }, fates: List<Fate>? = none
+  if not options.no_count or options.dead_scenes or not story.claims.is_empty() {
     groups = options.order.of(story)
     findings = verdicts.judge(story, groups, options.max_nodes, wants_count: not options.no_count)
     io.write_stdout(report.verdict_lines(story, findings.verdicts))
+    if options.dead_scenes {
+      found = dead_scenes.judge(story, groups, options.max_nodes)
+      io.write_stdout(report.scene_lines(story, found))
+      fates = found
+    }
+
     if not options.no_count {
       findings = findings.with_count(story, groups, options.max_nodes)
     }
   }
 
-  io.write_stdout(report.summary(findings))
-  report.exit_code(findings)
+  io.write_stdout(report.summary(findings, fates))
+  report.exit_code(findings, fates else [])
 }
 
 spec fn are_judged(story: Story, shown: [Verdict]) -> Bool {

@@ -246,6 +246,91 @@ test "with --no-count, a full pool is only mentioned if it cost a verdict or a s
   })
 }
 
+const tower = """
+  character witch, smith
+  flag has_key, door_open, witch_left
+
+  scene forge_key
+    when door_open
+    speaks smith
+    set has_key
+  scene knock
+    speaks witch
+  scene unlock
+    when has_key
+    set door_open
+  scene witch_leaves
+    when door_open
+    set witch_left
+
+  claim "The witch is silent once gone": never witch speaks when witch_left
+  claim "A key is needed": always door_open implies has_key
+  """
+
+test "dead scenes are listed after the verdicts, and end with 1" with scenarios {
+  stdout = """
+    holds      The witch is silent once gone (line 17)
+    holds      A key is needed (line 18)
+
+    DEAD       forge_key (line 4)
+    DEAD       unlock (line 10)
+    DEAD       witch_leaves (line 13)
+
+    Reachable states: 1
+    Claims: 2 passed, 0 broken, 0 undecided
+    Scenes: 1 can play, 3 dead, 0 undecided
+
+    """
+  with_tool(() => {
+    expect run_command("- --dead-scenes", input: tower) == CommandResult { exit_code: 1, stdout }
+    expect run_command("-", input: tower).exit_code == 0
+  })
+}
+
+test "if every scene can play, --dead-scenes only adds its tally" with scenarios {
+  command = each("ferry.story", "ferry.story --no-count")
+  with_tool(() => {
+    stdout = "{run_command(command).stdout}Scenes: 6 can play, 0 dead, 0 undecided\n"
+    expect run_command("{command} --dead-scenes") == CommandResult { exit_code: 1, stdout }
+  })
+}
+
+test "--dead-scenes needs no claims, no count and no scenes" with scenarios {
+  (input, exit_code, list, tally) = each(
+    ("", 0, "", "0 can play, 0 dead"),
+    ("scene idle", 0, "", "1 can play, 0 dead"),
+    ("flag a\nscene s\nwhen a", 1, "DEAD       s (line 2)\n\n", "0 can play, 1 dead"),
+  )
+
+  stdout = "{list}Reachable states: not counted\nClaims: 0 passed, 0 broken, 0 undecided\n"
+    + "Scenes: {tally}, 0 undecided\n"
+  with_tool(() => {
+    expect run_command("- --dead-scenes --no-count", input: input)
+      == CommandResult { exit_code: u8(exit_code), stdout }
+  })
+}
+
+test "an undecided scene turns 0 into 3, and brings the line about the pool" with scenarios {
+  input = "flag a, b, c\nscene s\nwhen not a\nset a, b\nscene t\nwhen a and b\n"
+  command = "- --dead-scenes --no-count --order declared --max-nodes 2"
+  stdout = """
+    UNDECIDED  t (line 5)
+
+    Reachable states: not counted
+    Claims: 0 passed, 0 broken, 0 undecided
+    Scenes: 1 can play, 0 dead, 1 undecided
+    The node pool filled up. Try a larger --max-nodes.
+
+    """
+  with_tool(() => {
+    expect run_command(command, input: input) == CommandResult { exit_code: 3, stdout }
+
+    mixed = run_command(command, input: "{input}scene u\nwhen c\nscene v\nwhen b")
+    expect mixed.exit_code == 1 and mixed.stdout.ends_with("--max-nodes.\n")
+    expect mixed.stdout.starts_with("UNDECIDED  t (line 5)\nDEAD       u (line 7)\nUNDECIDED  v")
+  })
+}
+
 test "bad input ends with 2" with scenarios {
   with_tool(() => {
     expect run_command("-", input: "scene s\n  set lost")

@@ -59,7 +59,7 @@ pub type Model {
 }
 
 // The shortest sequence that breaks each claim, and the first of those in the order of the scenes.
-pub data Answer { states: Int, sequences: List<List<Int>?> }
+pub data Answer { states: Int, sequences: List<List<Int>?>, can_play: List<Bool> }
 
 pub fn Model.new(seed: u32, shape: Shape) -> Model {
   var rng = random.new(seed)
@@ -365,7 +365,7 @@ fn Model.ending(self, scene: Scene, before: [Int]) -> Ending {
 
 // Breadth-first search visits sequences from the shortest, and in the order of their scenes.
 pub fn Model.answer(self) -> Answer {
-  var sequences: List<List<Int>?> = @rules.map(_ => none)
+  var sequences: List<List<Int>?> = @rules.map(_ => none), can_play = @scenes.map(_ => false)
   var seen = Set.of([@start]), queue = Deque<(List<Int>, List<Int>)>()
   queue.push_back((@start, []))
   while queue.pop_front() is some((state, path)) {
@@ -377,6 +377,7 @@ pub fn Model.answer(self) -> Answer {
 
     for id, scene in @scenes {
       if not passes(scene.test, state) { continue }
+      can_play[id] = true
       ending = @ending(scene, state)
       for at, rule in @rules {
         is_broken = match rule {
@@ -396,5 +397,5 @@ pub fn Model.answer(self) -> Answer {
     }
   }
 
-  Answer { states: seen.size, sequences }
+  Answer { states: seen.size, sequences, can_play }
 }

@@ -56,7 +56,7 @@ fn Reader.declare_scene(edit self, edit line: Line) -> SceneId {
   scene = @story.scenes.size
   name = @declare(edit line, :scene(scene))
   line.finish()
-  @story.scenes.push(Scene { name, condition: no_condition(), effects: [] })
+  @story.scenes.push(Scene { name, line: line.number, condition: no_condition(), effects: [] })
   scene
 }
 

@@ -16,11 +16,13 @@ fn shop() -> Story {
     scenes: [
       Scene {
         name: "find_key",
+        line: 1,
         condition: :opposite(:is_set(key)),
         effects: [Effect { variable: key, value: [:number(1)], condition: no_condition() }],
       },
       Scene {
         name: "buy",
+        line: 2,
         condition: :is_set(key),
         effects: [
           Effect { variable: coins, value: [:plus(coins), :number(-1)], condition: no_condition() },

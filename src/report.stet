@@ -1,6 +1,7 @@
 // Words the findings for a writer.
 import printf
 import unicode
+import ./dead_scenes { Fate }
 import ./play { State }
 import ./story { SceneId, Story }
 import ./verdicts { Findings, Verdict }
@@ -14,16 +15,18 @@ table label(verdict: Verdict) -> Str {
 }
 
 // Claims can pass without the count. But if there are none, a count is all that can be asked for.
-pub fn exit_code(findings: Findings) -> u8 {
+pub fn exit_code(findings: Findings, fates: [Fate]) -> u8 {
   claim (result == 0)
     == ((findings.state_count is not :unknown or findings.verdicts.size > 0)
-      and every verdict in findings.verdicts { verdict is :holds })
+      and every verdict in findings.verdicts { verdict is :holds }
+      and every fate in fates { fate is :can_play })
   claim (result == 1)
-    == any verdict in findings.verdicts { verdict is :broken(_) | :broken_untraced }
+    == (fates.has(:dead)
+      or any verdict in findings.verdicts { verdict is :broken(_) | :broken_untraced })
 
-  if findings.verdicts.any(verdict => verdict.is_broken()) { return 1 }
+  if findings.verdicts.any(verdict => verdict.is_broken()) or fates.has(:dead) { return 1 }
   has_no_answer = findings.state_count is :unknown and findings.verdicts.is_empty()
-  if findings.verdicts.has(:undecided) or has_no_answer { 3 } else { 0 }
+  if findings.verdicts.has(:undecided) or fates.has(:undecided) or has_no_answer { 3 } else { 0 }
 }
 
 pub fn verdict_lines(story: Story, verdicts: [Verdict]) -> Text {
@@ -33,6 +36,22 @@ pub fn verdict_lines(story: Story, verdicts: [Verdict]) -> Text {
     out.add("{label(verdict).pad_end(9)}  {title} (line {story.claims[at].line})\n")
     if verdict is :broken(sequence) { add_sequence(edit out, story, sequence) }
     if verdict is :broken_untraced { out.add("{indent}no room to find a shortest sequence\n") }
+  }
+
+  if not out.is_empty() { out.add("\n") }
+  out
+}
+
+pub fn scene_lines(story: Story, fates: [Fate]) -> Text {
+  var out = ""
+  for id, fate in fates {
+    word = match fate {
+      :can_play => continue
+      :dead => "DEAD"
+      :undecided => "UNDECIDED"
+    }
+
+    out.add("{word.pad_end(9)}  {story.scenes[id].name} (line {story.scenes[id].line})\n")
   }
 
   if not out.is_empty() { out.add("\n") }
@@ -82,7 +101,8 @@ fn describe_changes(story: Story, before: State, after: State) -> Text {
   changes.sorted().map(((_, change)) => change).join(", ")
 }
 
-pub fn summary(findings: Findings) -> Text {
+// There are no fates unless they were asked for.
+pub fn summary(findings: Findings, fates: List<Fate>?) -> Text {
   count = match findings.state_count {
     :exactly(states) => states.decimal().with_commas()
     :unknown => "unknown"
@@ -96,7 +116,15 @@ pub fn summary(findings: Findings) -> Text {
   undecided = findings.verdicts.count(verdict => verdict is :undecided)
   out.add("Claims: {passed} passed, {broken} broken, {undecided} undecided\n")
 
-  if findings.state_count is :unknown or undecided > 0 or findings.verdicts.has(:broken_untraced) {
+  var is_full =
+    findings.state_count is :unknown or undecided > 0 or findings.verdicts.has(:broken_untraced)
+  if fates is some(all) {
+    (dead, open) = (all.count(fate => fate is :dead), all.count(fate => fate is :undecided))
+    out.add("Scenes: {all.size - dead - open} can play, {dead} dead, {open} undecided\n")
+    if open > 0 { is_full = true }
+  }
+
+  if is_full {
     out.add("The node pool filled up. Try a larger --max-nodes.\n")
   }
 

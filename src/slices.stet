@@ -61,7 +61,12 @@ pub fn Slicer.slice(self, goals: [Goal], last_stage: Int) -> Slice {
     if not is_kept[id] { continue }
     effects = scene.effects.filter(effect => slice.is_wanted[effect.variable].has(true))
     slice.ids.push(id)
-    slice.scenes.push(Scene { name: scene.name, condition: scene.condition, effects })
+    slice.scenes.push(Scene {
+      name: scene.name,
+      line: scene.line,
+      condition: scene.condition,
+      effects,
+    })
   }
 
   slice

@@ -19,7 +19,7 @@ pub data Variable { name: Text, kind: Kind, low: Number, high: Number, start: Nu
   where low <= start <= high and Int(high) - low <= max_range
 
 // A scene can be played, any number of times, whenever its condition is true.
-pub data Scene { name: Text, condition: Condition, effects: List<Effect> }
+pub data Scene { name: Text, line: Int, condition: Condition, effects: List<Effect> }
 
 // Gives the variable a new value if the condition is true. It sees the scene's earlier effects.
 pub data Effect { variable: VariableId, value: Sum, condition: Condition }

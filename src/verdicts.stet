@@ -45,6 +45,7 @@ type Round =
   | trial  // a short ordinary one, which is quicker if the climb turns out not to matter
   | climb  // one that follows the counter
   | ordinary
+  | untraced  // an ordinary one, for claims whose sequences aren't wanted
 
 // The goals of a claim that some combination of the groups' patterns can pass, and their tests.
 data Question { goals: List<Goal> = [], tests: List<Relation> = [], last_stage: Int = 0 }
@@ -140,6 +141,28 @@ pub fn judge(
   inquiry.search_each(story, edit verdicts, :ordinary, Int.max_value())
   prove inquiry.are_grounded(story, verdicts)
   Findings { verdicts, state_count }
+}
+
+// Judges the first of a story's claims, and spends nothing on a sequence for one that's known to be
+// broken. The budget is for all of them together.
+pub fn judge_untraced(
+  story: Story,
+  count: Size,
+  order: [Group],
+  max_nodes: MaxNodes,
+  budget: Int,
+) -> List<Verdict> {
+  require count <= story.claims.size
+
+  var verdicts: List<Verdict> = List.filled(count, :undecided)
+  (whole, questions) = prepare(story, order, max_nodes) catch PoolFull {} { return verdicts }
+  slicer = Slicer(story, whole.spans, may_overflow(story, questions))
+  timeline = Timeline(story, whole.outlines.groups[0])
+  inquiry = Inquiry { order, max_nodes, wants_count: false, questions, slicer, timeline }
+  inquiry.search_each(story, edit verdicts, :untraced, budget)
+  _ = inquiry.explore(story, whole, edit verdicts)
+  inquiry.search_each(story, edit verdicts, :untraced, Int.max_value())
+  verdicts
 }
 
 pub fn Findings.with_count(
@@ -238,7 +261,7 @@ type Inquiry {
 
 // Judges any undecided claims on all of the states, and counts those if that's wanted.
 fn Inquiry.explore(self, story: Story, whole: Compiled, edit verdicts: [Verdict]) -> Count {
-  require verdicts.size == story.claims.size
+  require verdicts.size <= story.claims.size
   claim if result is :exactly(_) { space.explore returned _ }
   claim every id, verdict in verdicts {
     verdict == (old verdicts)[id] or @has_grounds(story, id, verdict)
@@ -285,9 +308,9 @@ fn is_reached(explored: Space, _story: Story, question: Question) -> Bool {
 }
 
 // A broken claim needs its search anyway. The others' may be wasted, so they share a small part of
-// the budget.
+// the budget. If no sequence is wanted, any search may be wasted, and they share all of it.
 fn Inquiry.search_each(self, story: Story, edit verdicts: [Verdict], round: Round, budget: Int) {
-  require verdicts.size == story.claims.size
+  require verdicts.size <= story.claims.size
   proved require identical(@timeline.story, story)
   claim every id, verdict in verdicts {
     verdict == (old verdicts)[id] or @has_grounds(story, id, verdict)
@@ -306,13 +329,14 @@ fn Inquiry.search_each(self, story: Story, edit verdicts: [Verdict], round: Roun
 
   claim if search.walk returned some(_) { verdicts.any(verdict => verdict.is_broken()) }
 
-  var spare = budget / 8
+  var spare = if round is :untraced { budget } else { budget / 8 }
   for at in 0..verdicts.size {
     invariant every id, verdict in verdicts {
       verdict == (old verdicts)[id] or @has_grounds(story, id, verdict)
     }
 
     if verdicts[at] is :holds | :broken(_) { continue }
+    if round is :untraced and verdicts[at] is :broken_untraced { continue }
     question = @questions[at] else continue
     if question.goals.is_empty() and verdicts[at] is :undecided {
       proof distance_is_right(story, story.claims[at].forbids, question.goals, :unreachable)
@@ -345,7 +369,7 @@ fn Inquiry.search_each(self, story: Story, edit verdicts: [Verdict], round: Roun
       }
 
       if found is some(verdict) { verdicts[at] = verdict }
-      if verdicts[at] is not :broken(_) { spare -= setup_work + pool.work }
+      if round is :untraced or verdicts[at] is not :broken(_) { spare -= setup_work + pool.work }
     }
   }
 }
