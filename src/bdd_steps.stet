@@ -78,9 +78,11 @@ fn Pool.stage(edit self, all: Relations, chosen: Set<Relation>, image_tag: u32) 
   Stage { moves, is_tangled, next_block, fire_tags, settle_tags, expand_tags, image_tag }
 }
 
-// Returns every state that any number of steps lead to from the set. None may go back a stage.
+// Returns every state that any number of steps lead to from the set. They all have to go through
+// the stages in the same direction.
 pub fn Pool.saturate(edit self, all: Relations, steps: Steps, set: Bdd) -> Bdd {
   require steps.crossings.all(crossing => crossing.from < crossing.to)
+    or steps.crossings.all(crossing => crossing.from > crossing.to)
 
   mark = @mark()
   var branches = @split(set, 0, steps.stages.size)
@@ -88,7 +90,9 @@ pub fn Pool.saturate(edit self, all: Relations, steps: Steps, set: Bdd) -> Bdd {
     branches[at] = @hold(@settle(all, stage, branches[at], 1, Block(all.value_counts.size)))
   }
 
-  for crossing in steps.crossings {
+  is_forward = steps.crossings.all(crossing => crossing.from < crossing.to)
+  for at in 0..steps.crossings.size {
+    crossing = steps.crossings[if is_forward { at } else { steps.crossings.size - 1 - at }]
     arrived = @cross(all, steps.image_tag, branches[crossing.from], crossing)
     settled = @settle(all, steps.stages[crossing.to], arrived, 1, crossing.settled_from)
     _ = @add_to(edit branches[crossing.to], settled, all.value_counts)

@@ -124,14 +124,15 @@ test "a set advances as its states do" (is_forward: Bool, seed: u32, size: u8) {
   }
 }
 
-test "saturation finds what repeated steps do" (seed: u32) {
+test "saturation finds what repeated steps do" (is_forward: Bool, seed: u32) {
   var pool = Pool(100)
   sample = pool.sample(seed, 1)
   var states = sample.states, size = 0
-  saturated = pool.saturate(sample.all, sample.forward, pool.of_states(states))
+  steps = if is_forward { sample.forward } else { sample.backward }
+  saturated = pool.saturate(sample.all, steps, pool.of_states(states))
   while states.size > size {
     size = states.size
-    states = plain_expand(true, states, sample.rules)
+    states = plain_expand(is_forward, states, sample.rules)
   }
 
   expect saturated == pool.of_states(states)
@@ -164,7 +165,7 @@ fn Pool.leave_room_for(edit self, spare: Int) {
 
 // A diagram that's freed too soon no longer equals the same set when that's built again.
 test "a collection at any point of an operation leaves its result intact" {
-  (operation, collects_again) = (each(0..5), each(false, true))
+  (operation, collects_again) = (each(0..6), each(false, true))
   for seed in 0..30 {
     var original = Pool(1000)
     sample = original.sample(seed, 6)
@@ -186,7 +187,8 @@ fn Pool.operate(edit self, operation: Int, set: Bdd, sample: Sample) -> Bdd {
     0 => @expand(sample.all, sample.forward, set)
     1 => @expand(sample.all, sample.backward, set)
     2 => @saturate(sample.all, sample.forward, set)
-    3 => @union(set, @bit(level_of(4, 0)))
+    3 => @saturate(sample.all, sample.backward, set)
+    4 => @union(set, @bit(level_of(4, 0)))
     else => @common_states(set, @bit(level_of(4, 0)), counts)
   }
 }
