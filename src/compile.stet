@@ -71,15 +71,15 @@ pub fn Compiled.test_for(
     @outlines.rule_out(variables, goal)
   }
 
-  if @splitter.split(goal.condition, goal.effects, :overflowed).is_exact {
+  if goal.chart is none and @splitter.split(goal.condition, goal.effects, :overflowed).is_exact {
     @chain(@outlines.passing(variables, goal))
   } else {
     @encode_test(edit pool, variables, goal)
   }
 }
 
-// This is only tested. A goal that ties groups together, or has a wide counter, is made into a
-// diagram, and if that has none of the groups' rows then no mix of them passes the goal.
+// This is only tested. A goal that ties groups together, or has a wide counter or a chart, is made
+// into a diagram, and if that has none of the groups' rows then no mix of them passes the goal.
 pub spec fn are_empty_diagrams_right() -> Bool {
   every Compiled.encode_test(compiled, _, variables, goal) returned found {
     found is not none or compiled.outlines.rule_out(variables, goal)

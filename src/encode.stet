@@ -5,6 +5,7 @@
 // doesn't test a bit's next value, the bit keeps its value. A scene gives a state at most one
 // successor, so the test of a bit that it changes is never reduced away.
 import ./bdd { Bdd, Level, Pool, empty, full }
+import ./charts { Chart }
 import ./goals { Goal }
 import ./layout { Bits, Layout }
 import ./story { Condition, Effect, Number, Scene, Sum, Variable, VariableId }
@@ -107,13 +108,28 @@ pub fn scene_relation(edit pool: Pool, variables: [Variable], layout: Layout, sc
 
 pub fn goal_states(edit pool: Pool, variables: [Variable], layout: Layout, goal: Goal) -> Bdd {
   var values = Values { layout }
-  open = values.where_true(edit pool, goal.condition)
+  var open = values.where_true(edit pool, goal.condition)
+  if goal.chart is some(chart) {
+    open = pool.intersection(open, charted_states(edit pool, layout, chart))
+  }
+
   if goal.effects.is_empty() { return open }
 
   last = goal.effects.size - 1
   before_last = values.play(edit pool, variables, goal.effects[..last], open)
   after_last = values.play(edit pool, variables, goal.effects[last..], before_last)
   pool.difference(before_last, after_last)
+}
+
+fn charted_states(edit pool: Pool, layout: Layout, chart: Chart) -> Bdd {
+  bits = chart.ids.map(id => layout.fields[id].bits())
+  var sets: List<Bdd> = [empty, full]
+  for fork in chart.forks {
+    is_set = pool.bit(current_level(bits[fork.place][fork.bit]))
+    sets.push(pool.choose(is_set, sets[fork.if_set], sets[fork.if_clear]))
+  }
+
+  sets[chart.top]
 }
 
 fn where_outside(edit pool: Pool, value: Word, low: Number, high: Number) -> Bdd {

@@ -1,18 +1,26 @@
 // Restates what a claim forbids as tests of a state, so that every claim is searched for alike.
+import ./charts { Chart }
 import ./rules { Distance }
 import ./story { Condition, Effect, Forbidden, Number, Scene, SceneId, Story, Variable, VariableId }
 
 // A state passes if the condition is true. If there are effects, it must also be that they play
-// from there until the last one overflows.
-pub data Goal { condition: Condition, effects: List<Effect> = [] }
+// from there until the last one overflows. If there's a chart, it must have the state.
+pub data Goal { condition: Condition, effects: List<Effect> = [], chart: Chart? = none }
+
+pub fn Goal.charted(self) -> [VariableId] {
+  if @chart is some(chart) { chart.ids } else { [] }
+}
 
 pub fn Goal.variables(self) -> List<VariableId> {
-  @condition.variables() + @effects.flat_map(effect => effect.inputs() + [effect.variable])
+  @condition.variables()
+    + @effects.flat_map(effect => effect.inputs() + [effect.variable])
+    + @charted()
 }
 
 pub spec fn Goal.is_passed(self, variables: [Variable], state: [Number]) -> Bool {
   rules.is_true(@condition, state)
     and (@effects.size == 0 or rules.overflows_at_last(variables, @effects, state))
+    and if @chart is some(chart) { chart.has(variables, state) }
 }
 
 pub spec fn is_any_passed(variables: [Variable], goals: [Goal], state: [Number]) -> Bool {

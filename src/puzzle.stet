@@ -14,7 +14,7 @@ import ./play
 import ./relations { Block, Move, Relation, Relations, Value, identity }
 import ./shadows { Slice }
 import ./stages { Span }
-import ./story { Condition, Effect, Story, VariableId }
+import ./story { Effect, Story, VariableId }
 
 pub data Puzzle {
   slice: read Slice,
@@ -56,11 +56,16 @@ pub fn Puzzle.new(
   // From the first stage in which each variable is used, to the last in which it's read.
   var lives = story.variables.map(_ => Span { first: pattern_count, last: -1 })
   for at, scene in slice.scenes {
-    add_uses(edit lives, scene.condition, scene.effects, compiled.spans[at])
+    add_uses(edit lives, scene.condition.variables(), scene.effects, compiled.spans[at])
   }
 
   for goal in goals {
-    add_uses(edit lives, goal.condition, goal.effects, compiled.span_of(goal))
+    add_uses(
+      edit lives,
+      goal.condition.variables() + goal.charted(),
+      goal.effects,
+      compiled.span_of(goal),
+    )
   }
 
   layout = compiled.layout
@@ -125,8 +130,8 @@ pub fn Puzzle.real_states(self, edit pool: Pool, is_seen: [Bool]) -> Bdd {
   states
 }
 
-fn add_uses(edit lives: [Span], condition: Condition, effects: [Effect], span: Span) {
-  for id in condition.variables() + effects.flat_map(effect => effect.inputs()) {
+fn add_uses(edit lives: [Span], tested: [VariableId], effects: [Effect], span: Span) {
+  for id in tested + effects.flat_map(effect => effect.inputs()) {
     lives[id] = Span {
       first: min(lives[id].first, span.first),
       last: max(lives[id].last, span.last),

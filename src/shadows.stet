@@ -135,9 +135,11 @@ fn Slice.follows_effects(self, effects: [Effect]) -> Bool {
 }
 
 fn Slice.follows_goal(self, goal: Goal) -> Bool {
-  claim if result { @keeps(goal.condition, goal.effects) }
+  claim if result { @keeps_goal(goal) }
 
-  @follows(goal.condition, true) and @follows_effects(goal.effects)
+  @follows(goal.condition, true)
+    and @follows_effects(goal.effects)
+    and goal.charted().all(id => @wants(id, false) and @wants(id, true))
 }
 
 fn Slice.follows_scene(self, scene: Scene, kept: Scene) -> Bool {

@@ -34,6 +34,7 @@ pub fn Slicer.slice(self, goals: [Goal], last_stage: Int) -> Slice {
   var pending = List<Want>()
   for goal in goals {
     want_truth(edit pending, goal.condition, true)
+    want_values(edit pending, goal.charted())
     for effect in goal.effects {
       want_values(edit pending, effect.inputs() + [effect.variable])
     }

@@ -39,6 +39,13 @@ spec fn Slice.keeps(self, condition: Condition, effects: [Effect]) -> Bool {
   @keeps_truth(condition, true) and every effect in effects { @keeps_effect(effect) }
 }
 
+spec fn Slice.keeps_goal(self, goal: Goal) -> Bool {
+  @keeps(goal.condition, goal.effects)
+    and if goal.chart is some(chart) {
+      every id in chart.ids { @wants(id, false) and @wants(id, true) }
+    }
+}
+
 spec fn Slice.wanted_effects(self, effects: [Effect]) -> [Effect] {
   effects.filter(effect => @wants_either(effect.variable))
 }
@@ -188,7 +195,7 @@ proof fn way_keeps_up(timeline: Timeline, slice: Slice, last: Int, way: [SceneId
 }
 
 proof fn goal_is_shared(slice: Slice, variables: [Variable], goal: Goal, pair: States) {
-  require slice.keeps(goal.condition, goal.effects), slice.is_shadow(pair.real, pair.shadow)
+  require slice.keeps_goal(goal), slice.is_shadow(pair.real, pair.shadow)
   claim if goal.is_passed(variables, pair.real) { goal.is_passed(variables, pair.shadow) }
 
   if goal.effects.size == 0 { return }
@@ -199,8 +206,7 @@ proof fn shadows_keep_up(timeline: Timeline, slice: Slice, goals: [Goal], last: 
   spec (variables, scenes) = (timeline.story.variables, timeline.story.scenes)
 
   require every id in 0..scenes.size { timeline.accounts_for(slice, last, id) }
-  require timeline.are_over_after(goals, last),
-    every goal in goals { slice.keeps(goal.condition, goal.effects) }
+  require timeline.are_over_after(goals, last), every goal in goals { slice.keeps_goal(goal) }
 
   claim stands_in(timeline.story, slice, goals)
 

@@ -1,0 +1,60 @@
+import random
+import ./compile { Compiled }
+import ./goals { Goal }
+import ./model { Model, Shape }
+import ./parse
+import ./play { State }
+import ./shuffled
+import ./story { Story, no_condition }
+
+fn Compiled.only(self, edit pool: Pool, state: State) -> Bdd {
+  values = @layout.pack(state) else panic("the state can come up")
+  pool.states_with(values.map(value => some(value)), @relations.value_counts)
+}
+
+fn some_states(story: Story) -> List<State> {
+  var pending: List<State> = [play.new_game(story)], seen = Set<State>()
+  while seen.size < 60 and pending.pop() is some(state) {
+    if not seen.add(state) { continue }
+    for scene in story.scenes {
+      if play.play(story, scene, state) is :played(next) { pending.push(next) }
+    }
+  }
+
+  seen.keys()
+}
+
+test "a goal with a chart is passed in the same states, however they're packed" (
+  seed: u32,
+  shape: Shape,
+  first_order: u32,
+  second_order: u32,
+) {
+  story = parse.parse(Model(seed, shape).text())
+  states = some_states(story)
+  var rng = random.new(seed), pool = Pool(100_000), set = empty, chosen = Set<State>()
+  first = Compiled(edit pool, story.variables, story.scenes, shuffled.order(story, first_order))
+  for state in states {
+    if rng.chance(0.5) { continue }
+    chosen.add(state)
+    set = pool.union(set, first.only(edit pool, state))
+  }
+
+  goal = Goal { condition: no_condition(), chart: of(pool, first.layout, set) }
+  var second =
+    Compiled(edit pool, story.variables, story.scenes, shuffled.order(story, second_order))
+  tests = [goal].filter_map(each => second.test_for(edit pool, story.variables, each))
+  steps = pool.steps(second.relations, [])
+  for state in states {
+    only = second.only(edit pool, state)
+    expect (pool.passing(second.relations, steps, only, tests) == only) == chosen.has(state)
+  }
+}
+
+test "a chart leaves out a variable that never changes, or that makes no difference" {
+  story = parse.parse("flag a, b, c\nscene s\nset a\nscene t\nset c")
+  var pool = Pool(100)
+  compiled = Compiled(edit pool, story.variables, story.scenes, [[], [0, 1, 2]])
+  set = pool.union(compiled.only(edit pool, [1, 0, 0]), compiled.only(edit pool, [1, 0, 1]))
+  expect of(pool, compiled.layout, set).ids == [0]
+}
