@@ -1,6 +1,6 @@
 // Restates what a claim forbids as tests of a state, so that every claim is searched for alike.
 import ./charts { Chart }
-import ./rules { Distance }
+import ./rules { Distance, is_breaking }
 import ./story { Condition, Effect, Forbidden, Number, Scene, SceneId, Story, Variable, VariableId }
 
 // A state passes if the condition is true. If there are effects, it must also be that they play
@@ -42,13 +42,8 @@ pub spec fn have_distance(
   }
 }
 
-// The claim forbids this state, or a scene that begins in it.
-pub spec fn is_breaking(story: Story, forbids: Forbidden, state: [Number]) -> Bool {
-  if forbids is :state(condition) { return rules.is_true(condition, state) }
-  any id in 0..story.scenes.size { rules.is_forbidden_scene(story, forbids, id, state) }
-}
-
-// A claim is broken exactly when a reachable state passes one of its goals.
+// A claim is broken exactly when a reachable state passes one of its goals. Those of a dead end
+// take a search, so they're left to dead_ends.stet.
 pub fn of(story: Story, forbids: Forbidden) -> List<Goal> {
   claim every state: List<Number> {
     if is_breaking(story, forbids, state) { is_any_passed(story.variables, result, state) }
@@ -69,5 +64,6 @@ pub fn of(story: Story, forbids: Forbidden) -> List<Goal> {
 
       goals
     }
+    :dead_end(_, _) => panic("dead ends are charted")
   }
 }

@@ -46,6 +46,7 @@ type Rule =
   | silent(Test)
   | unplayed(Int, Test)
   | in_range(Int)
+  | possible(Rule, Test?)  // What the rule forbids is the target, and the test is the excuse.
 
 type Ending = next(List<Int>) | overflow(Int)
 
@@ -115,6 +116,26 @@ fn Model.add_rules(edit self, edit rng: Rng) {
   }
 
   for counter in @flags..@start.size { @rules.push(:in_range(counter)) }
+}
+
+// Puts `stays possible` claims in place of all but the first of the writer's.
+pub fn Model.with_targets(take self, seed: u32) -> Model {
+  var rng = random.new(seed), rules: List<Rule> = [@rules[0]]
+  for _ in 0..2 {
+    targets: List<Rule> = [
+      :never_true(@any_test(edit rng)),
+      :never_true(:both(@any_test(edit rng), @any_test(edit rng))),
+      :silent(@any_test(edit rng)),
+      :unplayed(rng.below(@scenes.size), @any_test(edit rng)),
+    ]
+
+    for target in targets {
+      rules.push(:possible(target, if rng.chance(0.6) { @any_test(edit rng) } else { none }))
+    }
+  }
+
+  @rules = rules + @rules.filter(rule => rule is :in_range(_))
+  self
 }
 
 // Adds a counter that only goes up, and scenes that mostly keep to their own act's flags. Its range
@@ -269,6 +290,15 @@ fn Model.show(self, test: Test) -> Text {
   }
 }
 
+fn Model.show_target(self, rule: Rule) -> Text {
+  match rule {
+    :never_true(test) => @show(test)
+    :silent(test) => "ola speaks when {@show(test)}"
+    :unplayed(scene, test) => "s{scene} plays when {@show(test)}"
+    else => panic("it can't follow `never`")
+  }
+}
+
 // The seed decides the order in which the flags are declared, and nothing else.
 pub fn Model.text(self, shuffle_seed: u32 = 0) -> Text {
   var lines = List.filled_by(@flags, at => "flag f{at} = {@start[at] == 1}")
@@ -297,10 +327,10 @@ pub fn Model.text(self, shuffle_seed: u32 = 0) -> Text {
 
   for at, rule in @rules {
     words = match rule {
-      :never_true(test) => "never {@show(test)}"
+      :never_true(_) | :silent(_) | :unplayed(_, _) => "never {@show_target(rule)}"
       :always_true(test) => "always {@show(test)}"
-      :silent(test) => "never ola speaks when {@show(test)}"
-      :unplayed(scene, test) => "never s{scene} plays when {@show(test)}"
+      :possible(target, none) => "stays possible {@show_target(target)}"
+      :possible(target, some(test)) => "stays possible {@show_target(target)} unless {@show(test)}"
       :in_range(_) => continue
     }
 
@@ -363,10 +393,43 @@ fn Model.ending(self, scene: Scene, before: [Int]) -> Ending {
   :next(state)
 }
 
+fn Model.meets(self, target: Rule, state: [Int]) -> Bool {
+  match target {
+    :never_true(test) => passes(test, state)
+    :silent(test) =>
+      passes(test, state) and @scenes.any(scene => scene.has_ola and passes(scene.test, state))
+    :unplayed(scene, test) => passes(test, state) and passes(@scenes[scene].test, state)
+    else => panic("it can't follow `never`")
+  }
+}
+
+// A reachable state's first sequence, and the states that one scene leads to it from.
+data Visit { path: List<Int>, sources: List<List<Int>> = [] }
+
+// The visits are in the order of their sequences.
+fn Model.first_dead_end(
+  self,
+  visits: Map<List<Int>, Visit>,
+  target: Rule,
+  excuse: Test?,
+) -> List<Int>? {
+  var pending = visits.keys().filter(state => @meets(target, state)), hopeful = Set<List<Int>>()
+  while pending.pop() is some(state) {
+    if hopeful.add(state) { pending.extend(visits[state].sources) }
+  }
+
+  for state, visit in visits {
+    is_excused = excuse is some(test) and passes(test, state)
+    if not hopeful.has(state) and not is_excused { return visit.path }
+  }
+
+  none
+}
+
 // Breadth-first search visits sequences from the shortest, and in the order of their scenes.
 pub fn Model.answer(self) -> Answer {
   var sequences: List<List<Int>?> = @rules.map(_ => none), can_play = @scenes.map(_ => false)
-  var seen = Set.of([@start]), queue = Deque<(List<Int>, List<Int>)>()
+  var seen = Map.of_pairs([(@start, Visit { path: [] })]), queue = Deque<(List<Int>, List<Int>)>()
   queue.push_back((@start, []))
   while queue.pop_front() is some((state, path)) {
     for at, rule in @rules {
@@ -384,17 +447,24 @@ pub fn Model.answer(self) -> Answer {
           :silent(test) => scene.has_ola and passes(test, state)
           :unplayed(banned, test) => banned == id and passes(test, state)
           :in_range(counter) => ending == :overflow(counter)
-          :never_true(_) | :always_true(_) => false
+          :never_true(_) | :always_true(_) | :possible(_, _) => false
         }
 
         if is_broken and sequences[at] is none { sequences[at] = path + [id] }
       }
 
-      if ending is :next(after) and not seen.has(after) {
-        seen.add(after)
+      :next(after) = ending else continue
+      if not seen.has(after) {
+        seen[after] = Visit { path: path + [id] }
         queue.push_back((after, path + [id]))
       }
+
+      seen[after].sources.push(state)
     }
+  }
+
+  for at, rule in @rules {
+    if rule is :possible(target, excuse) { sequences[at] = @first_dead_end(seen, target, excuse) }
   }
 
   Answer { states: seen.size, sequences, can_play }

@@ -177,8 +177,18 @@ fn Reader.read_claim(edit self, edit line: Line) {
 
 fn Reader.read_forbidden(self, edit line: Line) -> Forbidden {
   if line.eat("always") { return :state(:opposite(read_condition(edit line, @names))) }
-  if not line.eat("never") { fail line.expected("never or always") }
+  if line.eat("never") { return @read_target(edit line) }
+  if not line.eat("stays") { fail line.expected("never, always or stays possible") }
 
+  line.skip("possible")
+  target = @read_target(edit line)
+  :dead_end(
+    target,
+    if line.eat("unless") { read_condition(edit line, @names) } else { :any_of([]) },
+  )
+}
+
+fn Reader.read_target(self, edit line: Line) -> Forbidden {
   (scenes, verb): (List<SceneId>, Str) = match peek_meaning(line, @names) {
     some(:scene(scene)) => ([scene], "plays")
     some(:character(who)) => (@scenes_by_character[who], "speaks")

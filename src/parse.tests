@@ -40,6 +40,13 @@ test "each counter adds a claim, after the writer's" {
   expect claims[3].forbids == :overflow(3)
 }
 
+test "`stays`, `possible` and `unless` are names wherever a name can come" {
+  text = "flag stays, possible\nscene unless\nset stays\nclaim \"x\": stays possible"
+  expect parse("{text} possible").claims[0].forbids == :dead_end(:state(:is_set(1)), :any_of([]))
+  expect parse("{text} unless plays when stays unless possible").claims[0].forbids
+    == :dead_end(:scenes([0], :is_set(0)), :is_set(1))
+}
+
 test "a name can have accents and vowel signs that are characters of their own" {
   expect parse("flag z\u{307}al, नमस्ते\nscene s\nset żal").variables.map(each => each.name)
     == ["żal", "नमस्ते"]
@@ -77,7 +84,13 @@ test "a mistake is reported with its line" {
     ("a = 1", "expected when, speaks, set, clear or a counter, but found `a`"),
     ("gold == 1", "expected =, += or -=, but found `==`"),
     ("claim never a", "expected the claim's title, in quotes, but found `never`"),
-    ("claim \"x\": a", "expected never or always, but found `a`"),
+    ("claim \"x\": a", "expected never, always or stays possible, but found `a`"),
+    ("claim \"x\": stays a", "expected `possible`, but found `a`"),
+    ("claim \"x\": stays possible", "expected a condition, but found the end of the line"),
+    ("claim \"x\": stays possible a unless", "expected a condition, but found the end of the line"),
+    ("claim \"x\": stays possible unless a", "`unless` isn't declared"),
+    ("claim \"x\": never a unless b", "expected the end of the line, but found `unless`"),
+    ("claim \"x\": always a unless b", "expected the end of the line, but found `unless`"),
     ("claim \"x\": never s speaks", "expected `plays`, but found `speaks`"),
   )
   expect parse("flag a, b\ncounter gold 0..1\nscene s\nset a\n{text}") fails Mistake {

@@ -91,14 +91,15 @@ pub fn is_forbidden_scene(story: Story, forbids: Forbidden, scene: SceneId, stat
 
   outcome = play(story, story.scenes[scene], state)
   match forbids {
-    :state(_) => false
+    :state(_) | :dead_end(_, _) => false
     :scenes(scenes, condition) =>
       outcome is not :closed and scenes.has(scene) and is_true(condition, state)
     :overflow(counter) => outcome is :overflowed(variable) and variable == counter
   }
 }
 
-// Returns whether the scenes can be played from a new game, and end in what a claim forbids.
+// Returns whether the scenes can be played from a new game, and end in what a claim forbids. Play
+// alone can't show that of a dead end.
 pub fn breaks(story: Story, forbids: Forbidden, scenes: [SceneId]) -> Bool {
   claim if result { rules.breaks(story, forbids, scenes) }
 

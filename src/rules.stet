@@ -93,6 +93,21 @@ pub spec fn after_way(variables: [Variable], scenes: [Scene], way: [SceneId]) ->
   )
 }
 
+// Likewise for a game that goes on from some state.
+pub spec fn after_more(
+  variables: [Variable],
+  scenes: [Scene],
+  state: [Number],
+  way: [SceneId],
+) -> [Number]? {
+  last = way.last() else return state
+  after_scene(
+    variables,
+    try scenes.get(last),
+    try after_more(variables, scenes, state, way[..way.size - 1]),
+  )
+}
+
 pub spec fn is_forbidden_scene(
   story: Story,
   forbids: Forbidden,
@@ -101,7 +116,7 @@ pub spec fn is_forbidden_scene(
 ) -> Bool {
   scene = story.scenes.get(id) else return false
   is_true(scene.condition, state) and match forbids {
-    :state(_) => false
+    :state(_) | :dead_end(_, _) => false
     :scenes(ids, condition) => ids.has(id) and is_true(condition, state)
     :overflow(counter) => overflows(story.variables, scene.effects, state, counter)
   }
@@ -118,11 +133,37 @@ pub spec fn overflows(
   }
 }
 
+// A `never` claim forbids this state, or a scene that begins in it. That's also when a target is
+// met.
+pub spec fn is_breaking(story: Story, forbids: Forbidden, state: [Number]) -> Bool {
+  if forbids is :state(condition) { return is_true(condition, state) }
+  any id in 0..story.scenes.size { is_forbidden_scene(story, forbids, id, state) }
+}
+
+// The state isn't excused, and no sequence of zero or more scenes leads from it to the target.
+pub spec fn is_dead_end(
+  story: Story,
+  target: Forbidden,
+  excuse: Condition,
+  state: [Number],
+) -> Bool {
+  not is_true(excuse, state) and every way: List<SceneId> {
+    if after_more(story.variables, story.scenes, state, way) is some(later) {
+      not is_breaking(story, target, later)
+    }
+  }
+}
+
 // The sequence can be played from a new game, and ends in what a claim forbids.
 pub spec fn breaks(story: Story, forbids: Forbidden, sequence: [SceneId]) -> Bool {
   if forbids is :state(condition) {
     return after_way(story.variables, story.scenes, sequence) is some(state)
       and is_true(condition, state)
+  }
+
+  if forbids is :dead_end(target, excuse) {
+    return after_way(story.variables, story.scenes, sequence) is some(state)
+      and is_dead_end(story, target, excuse, state)
   }
 
   last = sequence.last() else return false

@@ -5,6 +5,7 @@
 // values that nothing waits for. Dropping it from a sequence leaves one that still works, so no
 // shortest sequence has it.
 import ./goals { Goal }
+import ./parts { pattern_count }
 import ./shadows { Slice }
 import ./stages { Span }
 import ./story { Condition, Effect, Scene, SceneId, Story, VariableId }
@@ -31,6 +32,16 @@ data Want { variable: VariableId, is_set: Bool }
 
 // No goal can be passed after `last_stage`.
 pub fn Slicer.slice(self, goals: [Goal], last_stage: Int) -> Slice {
+  @cut(goals, last_stage, is_exact: false)
+}
+
+// Also keeps the scenes that can only get in the way, or that come too late. So whatever the story
+// can do to the variables that matter, the slice can.
+pub fn Slicer.exact_slice(self, goals: [Goal]) -> Slice {
+  @cut(goals, pattern_count, is_exact: true)
+}
+
+fn Slicer.cut(self, goals: [Goal], last_stage: Int, is_exact: Bool) -> Slice {
   var pending = List<Want>()
   for goal in goals {
     want_truth(edit pending, goal.condition, true)
@@ -43,6 +54,7 @@ pub fn Slicer.slice(self, goals: [Goal], last_stage: Int) -> Slice {
   var is_kept = @story.scenes.map(_ => false), is_wanted = @writers.map(_ => [false, false])
   while pending.pop() is some(want) {
     if replace(edit is_wanted[want.variable][Int(want.is_set)], true) { continue }
+    if is_exact { want_values(edit pending, [want.variable]) }
     for (id, at) in @writers[want.variable] {
       if @spans[id].first > last_stage { continue }
       scene = @story.scenes[id]

@@ -50,6 +50,7 @@ pub type Forbidden =
   | state(Condition)                  // The game is in a state where the condition is true.
   | scenes(List<SceneId>, Condition)  // One of the scenes begins in such a state.
   | overflow(VariableId)              // A scene takes the counter out of its range.
+  | dead_end(Forbidden, Condition)    // The target can no longer happen, and the excuse is false.
 
 pub fn no_condition() -> Condition { :all_of([]) }
 

@@ -5,14 +5,15 @@ import big { Nat }
 import ./bdd { MaxNodes, Pool, PoolFull }
 import ./climbs
 import ./compile { Compiled }
+import ./dead_ends
 import ./evidence { Game }
-import ./goals { Goal, have_distance, is_any_passed, is_breaking }
+import ./goals { Goal, have_distance, is_any_passed }
 import ./groups { Group }
 import ./outlines { Outlines }
 import ./play
 import ./puzzle { Puzzle }
 import ./relations { Relation }
-import ./rules { Distance }
+import ./rules { Distance, is_breaking }
 import ./search
 import ./shadows { Slice, Timeline }
 import ./slices { Slicer }
@@ -207,20 +208,46 @@ fn prepare(story: Story, order: [Group], max_nodes: MaxNodes) -> (Compiled, List
     invariant questions.size == at and whole.outlines.cover(story.variables, story.scenes)
 
     pool.release(mark)
-    questions.push(some(ask(edit pool, edit whole, story, each.forbids)) catch PoolFull {} { none })
+    if each.forbids is :dead_end(_, _) {
+      questions.push(none)
+    } else {
+      all_goals = goals.of(story, each.forbids)
+      questions.push(some(ask(edit pool, edit whole, story, all_goals)) catch PoolFull {} { none })
+    }
+  }
+
+  // These come last, since their slices depend on which counters may overflow.
+  for at, each in story.claims {
+    :dead_end(target, excuse) = each.forbids else continue
+    pool.release(mark)
+    slicer = Slicer(story, whole.spans, may_overflow(story, questions))
+    charted = dead_ends.goals_for(
+      edit pool,
+      story,
+      order,
+      slicer,
+      target,
+      excuse,
+    ) catch PoolFull {} {
+      continue
+    }
+
+    pool.release(mark)
+    questions[at] = some(ask(edit pool, edit whole, story, charted)) catch PoolFull {} { none }
   }
 
   (whole, questions)
 }
 
-fn ask(edit pool: Pool, edit whole: Compiled, story: Story, forbids: Forbidden) -> Question {
+fn ask(edit pool: Pool, edit whole: Compiled, story: Story, all_goals: [Goal]) -> Question {
   proved require whole.outlines.cover(story.variables, story.scenes)
   claim identical(whole.outlines, old whole.outlines)
   claim if succeeds and compile.are_empty_diagrams_right() {
-    asks_enough(story, forbids, result.goals)
+    every goal in all_goals {
+      result.goals.has(goal) or whole.outlines.rule_out(story.variables, goal)
+    }
   }
 
-  all_goals = goals.of(story, forbids)
   var question = Question {}
   for at, goal in all_goals {
     invariant if compile.are_empty_diagrams_right() {
@@ -407,6 +434,10 @@ fn Inquiry.search(
 
   proof distance_is_right(story, forbids, goals, search.distance_of(way))
   found = way else return :holds
+  if forbids is :dead_end(_, _) {
+    return if found.is_confirmed { :broken(found.scenes) } else { :broken_untraced }
+  }
+
   var sequence = found.scenes
   if forbids is not :state(_) { sequence.push(forbidden_scene(story, forbids, sequence)) }
   if not play.breaks(story, forbids, sequence) { panic("a sequence doesn't break its claim") }

@@ -39,6 +39,29 @@ test "it agrees with the plain version on any story" (seed: u32, shape: Shape, o
   expect check_shuffled(model, order_seed, 1_000_000) == findings_of(model.answer())
 }
 
+test "in any order of the variables, it finds the plain version's dead ends" {
+  shape = each(Shape.all)
+  var passes = 0, long_ways = 0
+  for seed in 0..200 {
+    model = Model(u32(seed), shape).with_targets(u32(seed))
+    findings = check_shuffled(model, u32(seed), 100_000)
+    expect findings == findings_of(model.answer())
+    passes += findings.verdicts[1..9].count(verdict => verdict is :holds)
+    long_ways += findings.verdicts[1..9].count(verdict => verdict is :broken([_, _, ..]))
+  }
+
+  expect passes > 100 and long_ways > 20
+}
+
+test "it agrees with the plain version on any story's dead ends" (
+  seed: u32,
+  shape: Shape,
+  order_seed: u32,
+) {
+  model = Model(seed, shape).with_targets(order_seed)
+  expect check_shuffled(model, order_seed, 1_000_000) == findings_of(model.answer())
+}
+
 test "a story with few states is judged quickly, however wide a counter is" {
   low = each(0, -5000, -2_147_483_648, 2_147_473_647)
   for seed in 0..200 {
