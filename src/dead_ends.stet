@@ -6,9 +6,13 @@ import ./bdd { Bdd, Pool, PoolFull, Steps, empty, full }
 import ./charts
 import ./goals { Goal }
 import ./groups { Group }
+import ./outlines { Outline }
+import ./play
 import ./puzzle { Puzzle }
+import ./search
+import ./shadows { Timeline }
 import ./slices { Slicer }
-import ./story { Condition, Forbidden, Number, Story }
+import ./story { Condition, Forbidden, Number, SceneId, Story }
 
 // A reachable state is a dead end exactly if it passes one of these. Each stage has its own, so
 // that a search can still forget an act once it's over.
@@ -25,13 +29,13 @@ pub fn goals_for(
   var puzzle = Puzzle(edit pool, story, order, slice, targets, none)
   stuck = stuck_states(edit pool, edit puzzle)
 
-  stages = puzzle.layout.blocks[0].all_patterns()
-  branches = pool.split(stuck, 0, stages.size)
+  patterns = puzzle.layout.blocks[0].all_patterns()
+  branches = pool.split(stuck, 0, patterns.size)
   var found = List<Goal>()
-  for at, stage in stages {
+  for at, stage in patterns {
     if branches[at] == empty { continue }
     var parts: List<Condition> = [:opposite(excuse)]
-    if stages.size > 1 {
+    if patterns.size > 1 {
       counter = order[0][0]
       value = Number(story.variables[counter].low + stage)
       parts.push(:compare([:plus(counter)], :equal, [:number(value)]))
@@ -53,4 +57,35 @@ fn stuck_states(edit pool: Pool, edit puzzle: Puzzle) -> Bdd {
   backward = pool.steps(all, reversed[1..], reversed[0])
   met = pool.passing(all, backward, full, puzzle.tests)
   pool.other_states(full, pool.saturate(all, backward, met), all.value_counts)
+}
+
+// Returns whether the scenes can be played from a new game, and end in a dead end. It takes no
+// chart on trust, and searches forward from there as a `never` claim would.
+pub fn is_reached_by(
+  edit pool: Pool,
+  story: Story,
+  order: [Group],
+  slicer: Slicer,
+  stages: Outline,
+  target: Forbidden,
+  excuse: Condition,
+  way: [SceneId],
+) -> Bool {
+  states = play.replay(story, way) else return false
+  if play.is_true(excuse, states[way.size]) { return false }
+
+  resumed = story.resumed_at(states[way.size])
+  targets = goals.of(resumed, target)
+  timeline = Timeline(resumed, stages)
+  last_stage = if stages.rows[timeline.last_stage(targets)] is [value] {
+    Int(value) - story.variables[stages.ids[0]].low
+  } else {
+    0
+  }
+
+  slice = slicer.slice(targets, last_stage)
+  if not timeline.accepts(slice, targets) { return false }
+
+  var puzzle = Puzzle(edit pool, resumed, order, slice, targets, none)
+  search.shortest_way(edit pool, resumed, edit puzzle) is none
 }

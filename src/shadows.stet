@@ -15,7 +15,11 @@ import ./story { Condition, Effect, Number, Scene, SceneId, Story, Term, Variabl
 pub data Slice { ids: List<SceneId>, scenes: List<Scene>, is_wanted: List<[Bool; 2]> }
 
 // The story's stages, as the rows of its first group, and how each scene moves among them.
-pub type Timeline { pub readonly story: read Story, stages: read Outline, moves: List<Pairs> }
+pub type Timeline {
+  pub readonly story: read Story,
+  pub readonly stages: read Outline,
+  moves: List<Pairs>,
+}
   claim @stages.has(rules.new_game(@story.variables))
   claim @moves.size == @story.scenes.size
     and every id, scene in @story.scenes { @stages.are_moves(@story.variables, scene, @moves[id]) }
@@ -48,7 +52,8 @@ pub spec fn stands_in(story: Story, slice: Slice, goals: [Goal]) -> Bool {
   }
 }
 
-fn Timeline.last_stage(self, goals: [Goal]) -> Int {
+// Returns the last row in which a goal may be passed.
+pub fn Timeline.last_stage(self, goals: [Goal]) -> Int {
   claim @are_over_after(goals, result)
 
   var last = 0

@@ -59,6 +59,12 @@ pub fn Variable.allows(self, value: Int) -> Bool { @low <= value <= @high }
 // Returns how many bits the variable takes.
 pub fn Variable.width(self) -> Size { u64(Int(@high) - @low).bit_width() }
 
+// Returns the story as it would be if a new game began in this state.
+pub fn Story.resumed_at(self, state: [Number]) -> Story {
+  variables = List.filled_by(@variables.size, id => Variable { ..@variables[id], start: state[id] })
+  Story { variables, scenes: @scenes, claims: [] }
+}
+
 pub fn variables_in(sum: Sum) -> List<VariableId> {
   sum.filter_map(term => if term is :plus(variable) | :minus(variable) { variable } else { none })
 }

@@ -427,6 +427,7 @@ fn Inquiry.search(
 
   if not @timeline.accepts(slice, goals) { panic("a slice lacks something that matters") }
 
+  mark = pool.mark()
   way = try pool.within_budget(budget, (edit lent) => {
     var puzzle = Puzzle(edit lent, story, @order, slice, goals, climb)
     search.shortest_way(edit lent, story, edit puzzle)
@@ -434,8 +435,26 @@ fn Inquiry.search(
 
   proof distance_is_right(story, forbids, goals, search.distance_of(way))
   found = way else return :holds
-  if forbids is :dead_end(_, _) {
-    return if found.is_confirmed { :broken(found.scenes) } else { :broken_untraced }
+  if forbids is :dead_end(target, excuse) {
+    if not found.is_confirmed { return :broken_untraced }
+    pool.release(mark)
+    is_real = pool.within_budget(budget, (edit lent) => {
+      dead_ends.is_reached_by(
+        edit lent,
+        story,
+        @order,
+        @slicer,
+        @timeline.stages,
+        target,
+        excuse,
+        found.scenes,
+      )
+    }) catch PoolFull {} {
+      none
+    }
+
+    if is_real == false { panic("a sequence doesn't end in a dead end") }
+    return if is_real == true { :broken(found.scenes) } else { :broken_untraced }
   }
 
   var sequence = found.scenes

@@ -15,6 +15,10 @@ fn check_shuffled(model: Model, seed: u32, max_nodes: MaxNodes) -> Findings {
   findings
 }
 
+fn model_of(seed: u32, shape: Shape, has_targets: Bool) -> Model {
+  if has_targets { Model(seed, shape).with_targets(seed) } else { Model(seed, shape) }
+}
+
 fn findings_of(answer: Answer) -> Findings {
   Findings {
     state_count: :exactly(Nat.from_u64(u64(answer.states))),
@@ -102,9 +106,9 @@ test "a search that follows a climb finds the plain version's sequences, in any 
 
 // The budget may run out at any point, even in the check that a sequence is a shortest one.
 test "a search that runs out of its first budget is finished later" {
-  shape = each(Shape.all)
-  for seed in 0..10 {
-    model = Model(u32(seed), shape)
+  (shape, has_targets) = (each(Shape.all), each(false, true))
+  for seed in 0..if has_targets { 4 } else { 10 } {
+    model = model_of(u32(seed), shape, has_targets)
     story = parse.parse(model.text())
     (order, expected) = (shuffled.order(story, u32(seed)), findings_of(model.answer()))
     for budget in 8..400 by 8 {
@@ -116,10 +120,10 @@ test "a search that runs out of its first budget is finished later" {
 // Pools just large enough for a story collect garbage all the time, in every operation.
 test "a small pool may give no answer, but never a wrong one" {
   set_time_limit(120s)
-  shape = each(Shape.all)
+  (shape, has_targets) = (each(Shape.all), each(false, true))
   var seen = Set<Text>()
-  for seed in 0..60 {
-    model = Model(u32(seed), shape)
+  for seed in 0..if has_targets { 25 } else { 60 } {
+    model = model_of(u32(seed), shape, has_targets)
     expected = findings_of(model.answer())
     var max_nodes = 2
     loop {
