@@ -23,11 +23,12 @@ pub fn goals_for(
   slicer: Slicer,
   target: Forbidden,
   excuse: Condition,
+  scopes: List<Scope> = [:anywhere, :reachable],
 ) -> List<Goal> {
   targets = goals.of(story, target)
   slice = slicer.exact_slice(targets)
   var puzzle = Puzzle(edit pool, story, order, slice, targets, none)
-  stuck = stuck_states(edit pool, edit puzzle)
+  stuck = stuck_states(edit pool, edit puzzle, scopes)
 
   patterns = puzzle.layout.blocks[0].all_patterns()
   branches = pool.split(stuck, 0, patterns.size)
@@ -50,13 +51,60 @@ pub fn goals_for(
   found
 }
 
-// Of the reachable states, the set has just those from which no way leads to a goal.
-fn stuck_states(edit pool: Pool, edit puzzle: Puzzle) -> Bdd {
+// Which states to work back through.
+pub type Scope =
+  | anywhere   // This needs no search forward, and often shows at once that nothing is stuck.
+  | reachable  // This is spared the states that never come up, such as being in two rooms at once.
+
+// The work that the first scope gets at its first try.
+const least_budget = 100_000
+
+// Of the reachable states, the set has just those from which no way leads to a goal. Either scope
+// can cost far more than the other, so they take turns with a growing budget.
+fn stuck_states(edit pool: Pool, edit puzzle: Puzzle, take scopes: List<Scope>) -> Bdd {
   reversed = puzzle.relations.reversed([puzzle.entry] + puzzle.scenes)
-  all = puzzle.relations
-  backward = pool.steps(all, reversed[1..], reversed[0])
-  met = pool.passing(all, backward, full, puzzle.tests)
-  pool.other_states(full, pool.saturate(all, backward, met), all.value_counts)
+  forward = pool.steps(puzzle.relations, puzzle.scenes, puzzle.entry)
+  backward = pool.steps(puzzle.relations, reversed[1..], reversed[0])
+  mark = pool.mark()
+  var budget = least_budget
+  while not scopes.is_empty() {
+    scope = scopes.remove(0)
+    found = pool.within_budget(
+      if scopes.is_empty() { Int.max_value() } else { budget },
+      (edit lent) => match scope {
+        :anywhere => stuck_anywhere(edit lent, puzzle, backward)
+        :reachable => stuck_and_reachable(edit lent, puzzle, forward, backward)
+      },
+    ) catch PoolFull {} {
+      pool.release(mark)  // The other scope may still fit.
+      continue
+    }
+
+    if found is some(stuck) { return stuck }
+    scopes.push(scope)
+    if scope is :reachable { budget *= 3 }
+  }
+
+  fail PoolFull {}
+}
+
+fn stuck_anywhere(edit pool: Pool, puzzle: Puzzle, backward: Steps) -> Bdd {
+  met = pool.passing(puzzle.relations, backward, full, puzzle.tests)
+  hopeful = pool.saturate(puzzle.relations, backward, met)
+  pool.other_states(full, hopeful, puzzle.relations.value_counts)
+}
+
+fn stuck_and_reachable(edit pool: Pool, puzzle: Puzzle, forward: Steps, backward: Steps) -> Bdd {
+  (all, counts) = (puzzle.relations, puzzle.relations.value_counts)
+  reachable = pool.saturate(all, forward, pool.states_with(puzzle.start, counts))
+  mark = pool.mark()
+  var hopeful = pool.passing(all, backward, reachable, puzzle.tests)
+  loop {
+    grown = pool.common_states(pool.expand(all, backward, hopeful), reachable, counts)
+    if grown == hopeful { return pool.other_states(reachable, hopeful, counts) }
+    hopeful = grown
+    pool.release(mark, keeping: [hopeful])
+  }
 }
 
 // Returns whether the scenes can be played from a new game, and end in a dead end. It takes no

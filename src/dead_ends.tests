@@ -1,6 +1,10 @@
+import ./charts { Chart }
 import ./compile { Compiled }
+import ./model { Model, Shape }
 import ./order { Ordering }
 import ./parse
+import ./shuffled
+import ./play { State }
 
 const toll = """
   flag home, lost
@@ -42,4 +46,46 @@ test "a target may lie in an act before the one that a new game begins in" {
     claim "There's a prologue": stays possible act == 0
     """
   expect is_dead_end(each([], [0]), text)
+}
+
+fn Chart.has_state(self, story: Story, state: State) -> Bool {
+  var link = @top
+  while @forks.get(link - 2) is some(fork) {
+    id = @ids[fork.place]
+    is_set = ((Int(state[id]) - story.variables[id].low) >> fork.bit) & 1 == 1
+    link = if is_set { fork.if_set } else { fork.if_clear }
+  }
+
+  link == 1
+}
+
+// This is what the proof of the verdicts takes for granted. The smaller pool is often collected.
+test "in either scope, the goals are passed in just the plain version's dead ends" {
+  (shape, scope) = (each(Shape.all), each(Scope.all))
+  for seed in 0..60 {
+    model = Model(u32(seed), shape).with_targets(u32(seed))
+    (answer, story) = (model.answer(), parse.parse(model.text()))
+    order = shuffled.order(story, u32(seed))
+    var pool = Pool(if seed % 2 == 0 { 100_000 } else { 3000 })
+    whole = Compiled(edit pool, story.variables, story.scenes, order)
+    slicer = Slicer(story, whole.spans, story.variables.map(each => each.kind is :counter))
+
+    // The story declares the model's flags in another order.
+    places = story.variables.map(each => model.place_of(each.name))
+    mark = pool.mark()
+    for at, each_claim in story.claims {
+      :dead_end(target, excuse) = each_claim.forbids else continue
+      found = goals_for(edit pool, story, order, slicer, target, excuse, [scope])
+      pool.release(mark)
+      for values in answer.reached {
+        state = places.map(place => Number(values[place]))
+        is_passed = found.any(
+          goal => play.is_true(goal.condition, state)
+            and goal.chart is some(chart)
+            and chart.has_state(story, state)
+        )
+        expect is_passed == answer.dead_ends[at].has(values)
+      }
+    }
+  }
 }

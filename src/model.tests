@@ -60,7 +60,13 @@ pub type Model {
 }
 
 // The shortest sequence that breaks each claim, and the first of those in the order of the scenes.
-pub data Answer { states: Int, sequences: List<List<Int>?>, can_play: List<Bool> }
+pub data Answer {
+  states: Int,
+  sequences: List<List<Int>?>,
+  can_play: List<Bool>,
+  reached: List<List<Int>>,
+  dead_ends: List<Set<List<Int>>>,
+}
 
 pub fn Model.new(seed: u32, shape: Shape) -> Model {
   var rng = random.new(seed)
@@ -267,6 +273,10 @@ fn Model.name(self, at: Int) -> Text {
   if at < @flags { "f{at}" } else { "c{at - @flags}" }
 }
 
+pub fn Model.place_of(self, name: Str) -> Int {
+  List.filled_by(@start.size, at => @name(at)).find(name) else panic("it's one of the model's")
+}
+
 fn Model.show_sum(self, terms: [Term]) -> Text {
   words = terms.map(term => match term {
     :number(number) => if number < 0 { "- {-number}" } else { "+ {number}" }
@@ -406,24 +416,20 @@ fn Model.meets(self, target: Rule, state: [Int]) -> Bool {
 // A reachable state's first sequence, and the states that one scene leads to it from.
 data Visit { path: List<Int>, sources: List<List<Int>> = [] }
 
-// The visits are in the order of their sequences.
-fn Model.first_dead_end(
+// The visits are in the order of their sequences, and so is the result.
+fn Model.dead_ends(
   self,
   visits: Map<List<Int>, Visit>,
   target: Rule,
   excuse: Test?,
-) -> List<Int>? {
+) -> List<List<Int>> {
   var pending = visits.keys().filter(state => @meets(target, state)), hopeful = Set<List<Int>>()
   while pending.pop() is some(state) {
     if hopeful.add(state) { pending.extend(visits[state].sources) }
   }
 
-  for state, visit in visits {
-    is_excused = excuse is some(test) and passes(test, state)
-    if not hopeful.has(state) and not is_excused { return visit.path }
-  }
-
-  none
+  visits.keys()
+    .filter(state => not hopeful.has(state) and not (excuse is some(test) and passes(test, state)))
 }
 
 // Breadth-first search visits sequences from the shortest, and in the order of their scenes.
@@ -463,9 +469,13 @@ pub fn Model.answer(self) -> Answer {
     }
   }
 
+  var dead_ends = @rules.map(_ => Set<List<Int>>())
   for at, rule in @rules {
-    if rule is :possible(target, excuse) { sequences[at] = @first_dead_end(seen, target, excuse) }
+    :possible(target, excuse) = rule else continue
+    found = @dead_ends(seen, target, excuse)
+    dead_ends[at].extend(found)
+    if found.first() is some(state) { sequences[at] = seen[state].path }
   }
 
-  Answer { states: seen.size, sequences, can_play }
+  Answer { states: seen.size, sequences, can_play, reached: seen.keys(), dead_ends }
 }

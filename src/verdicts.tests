@@ -78,6 +78,31 @@ test "a story with few states is judged quickly, however wide a counter is" {
   }
 }
 
+// Working back from the target would go through billions of states that never come up.
+test "a dead end among few states is found quickly, however wide its counters are" {
+  text = """
+    counter gold 0..10000 = 20, wood 0..10000, iron 0..10000, swords 0..10000
+    scene buy_wood
+      when gold >= 3 and wood < 9000
+      gold -= 3
+      wood += 1
+    scene buy_iron
+      when gold >= 7 and iron < 9000
+      gold -= 7
+      iron += 1
+    scene forge
+      when wood >= 2 and iron >= 1 and swords < 9000
+      wood -= 2
+      iron -= 1
+      swords += 1
+    claim "An army can be armed": stays possible swords >= 1000
+    claim "One sword can be made": stays possible swords >= 1
+    """
+  story = parse.parse(text)
+  expect judge(story, Ordering.auto.of(story), 16_000_000).verdicts[..2]
+    == [:broken([]), :broken([0, 0, 0, 0, 0])]
+}
+
 // Stories this small are decided by the trial, so this goes straight to the climb.
 test "a search that follows a climb finds the plain version's sequences, in any pool" {
   shape = each(Shape.all)
