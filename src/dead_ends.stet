@@ -135,5 +135,6 @@ pub fn is_reached_by(
   if not timeline.accepts(slice, targets) { return false }
 
   var puzzle = Puzzle(edit pool, resumed, order, slice, targets, none)
+  puzzle.is_hemmed_in = true
   search.shortest_way(edit pool, resumed, edit puzzle) is none
 }

@@ -28,6 +28,7 @@ pub data Puzzle {
   new_game: List<Value>,
   unused: List<List<Bool>>,  // for each stage, whether each block is still to be used
   start: List<Value?>,
+  is_hemmed_in: Bool = false,  // It's expected to reach far fewer states than a sketch of it does.
 }
 
 pub fn Puzzle.new(

@@ -53,7 +53,7 @@ pub fn may_run_away(puzzle: Puzzle, view: View) -> Bool {
   sees_wide_counter = puzzle.layout.fields.any(
     field => field.width > groups.max_width and view[puzzle.layout.bit_blocks[field.first_bit]]
   )
-  sees_wide_counter and wider_view(puzzle, view) != view
+  (sees_wide_counter or puzzle.is_hemmed_in) and wider_view(puzzle, view) != view
 }
 
 // Returns, for each block that's seen, the unseen variables of the scenes that change it.
