@@ -28,7 +28,7 @@ spec fn Chart.leads_in(self, link: Link, variables: [Variable], row: [Number]) -
   fork = @forks.get(link - first_fork) else return link == 1
   (some(value), some(id)) = (row.get(fork.place), @ids.get(fork.place)) else return false
   variable = variables.get(id) else return false
-  next = if ((value - variable.low) >> fork.bit) % 2 == 0 { fork.if_clear } else { fork.if_set }
+  next = if (value - variable.low) / (1 << fork.bit) % 2 == 0 { fork.if_clear } else { fork.if_set }
   next < link and @leads_in(next, variables, row)
 }
 

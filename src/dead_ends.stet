@@ -2,17 +2,32 @@
 // forbidden states are.
 //
 // It works back from the target to every state that can still come to it, and charts the rest.
+part proofs/dead_ends
+
 import ./bdd { Bdd, Pool, PoolFull, Steps, empty, full }
 import ./charts
-import ./goals { Goal }
+import ./goals { Goal, have_distance, is_any_passed }
 import ./groups { Group }
 import ./outlines { Outline }
 import ./play
 import ./puzzle { Puzzle }
+import ./rules
 import ./search
 import ./shadows { Timeline }
 import ./slices { Slicer }
-import ./story { Condition, Forbidden, Number, SceneId, Story }
+import ./story { Condition, Effect, Forbidden, Number, Scene, SceneId, Story, Variable }
+
+// This is only tested: the goals that were charted leave out no dead end that can be reached.
+pub spec fn are_charts_right() -> Bool {
+  every goals_for(_, story, _, _, target, excuse, _) returned found {
+    every way: List<SceneId> {
+      if rules.after_way(story.variables, story.scenes, way) is some(state)
+          and rules.is_dead_end(story, target, excuse, state) {
+        is_any_passed(story.variables, found, state)
+      }
+    }
+  }
+}
 
 // A reachable state is a dead end exactly if it passes one of these. Each stage has its own, so
 // that a search can still forget an act once it's over.
@@ -119,11 +134,18 @@ pub fn is_reached_by(
   excuse: Condition,
   way: [SceneId],
 ) -> Bool {
+  claim if succeeds and result {
+    rules.after_way(story.variables, story.scenes, way) is some(state)
+      and not rules.is_true(excuse, state)
+      and if search.are_tables_right() { rules.is_dead_end(story, target, excuse, state) }
+  }
+
   states = play.replay(story, way) else return false
   if play.is_true(excuse, states[way.size]) { return false }
 
   resumed = story.resumed_at(states[way.size])
   targets = goals.of(resumed, target)
+  proof target_is_lost(story, resumed, target, targets, states[way.size])
   timeline = Timeline(resumed, stages)
   last_stage = if stages.rows[timeline.last_stage(targets)] is [value] {
     Int(value) - story.variables[stages.ids[0]].low

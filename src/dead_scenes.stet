@@ -1,7 +1,9 @@
 // Finds the scenes that no playthrough can begin, by claiming of each that it never plays.
 import ./bdd { MaxNodes }
 import ./groups { Group }
-import ./story { Claim, Story, no_condition }
+import ./rules
+import ./space { Space }
+import ./story { Claim, Forbidden, SceneId, Story, no_condition }
 import ./verdicts { Verdict }
 
 pub type Fate = can_play | dead | undecided
@@ -10,6 +12,17 @@ table fate_of(never_plays: Verdict) -> Fate {
   :holds                         => :dead
   :broken(_) or :broken_untraced => :can_play
   :undecided                     => :undecided
+}
+
+// Some sequence can be played from a new game, up to this scene's beginning.
+spec fn can_begin(story: Story, id: SceneId) -> Bool {
+  any sequence: List<SceneId> {
+    sequence.last() == id
+      and rules.after_way(story.variables, story.scenes, sequence[..sequence.size - 1])
+        is some(state)
+      and story.scenes.get(id) is some(scene)
+      and rules.is_true(scene.condition, state)
+  }
 }
 
 // How much work the searches get for each scene, before all of the states are explored.
@@ -22,6 +35,22 @@ pub fn judge(
   max_nodes: MaxNodes,
   budget: Int = scene_budget,
 ) -> List<Fate> {
+  claim result.size == story.scenes.size
+
+  // No playthrough can begin a scene that's called dead.
+  claim if verdicts.are_tables_right() {
+    every id, fate in result {
+      if fate is :dead { not can_begin(story, id) }
+    }
+  }
+
+  // One can begin each scene that's said to play. That's only tested if it took all of the states.
+  claim if Space.can_reach never called {
+    every id, fate in result {
+      if fate is :can_play { can_begin(story, id) }
+    }
+  }
+
   count = story.scenes.size
   unplayed = List.filled_by(count, id => Claim {
     title: story.scenes[id].name,

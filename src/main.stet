@@ -57,6 +57,17 @@ fn check(story: Story, options: Options) -> u8 {
   claim before report.exit_code(findings, _) { are_judged(story, findings.verdicts) }
   claim if succeeds { report.exit_code returned result }
 
+  // So are the scenes' fates. The verdicts don't wait for those, and they don't wait for the count.
+  claim before report.scene_lines(_, shown) { are_fates_judged(story, shown) }
+  claim before report.exit_code(_, shown) {
+    if options.dead_scenes { are_fates_judged(story, shown) } else { shown.size == 0 }
+  }
+
+  claim before dead_scenes.judge(_, _, _, _) { io.write_stdout returned _ }
+  claim before Findings.with_count(_, _, _, _) {
+    not options.dead_scenes or report.scene_lines called
+  }
+
   // Every pool has the bound that was asked for.
   claim before bdd.Pool.new(bound) { bound == options.max_nodes }
 
@@ -93,4 +104,8 @@ spec fn are_judged(story: Story, shown: [Verdict]) -> Bool {
   (story.claims.size == 0 and shown.size == 0) or any verdicts.judge(judged) returned judgment {
     identical(judged, story) and judgment.verdicts == shown
   }
+}
+
+spec fn are_fates_judged(story: Story, shown: [Fate]) -> Bool {
+  any dead_scenes.judge(judged) returned fates { identical(judged, story) and fates == shown }
 }

@@ -23,6 +23,13 @@ pub spec fn distance_of(way: Way?) -> Distance {
   :at_least(if found.is_confirmed { found.scenes.size } else { 0 })
 }
 
+// This is only tested: the tables of each puzzle that's searched allow all that its slice does.
+pub spec fn are_tables_right() -> Bool {
+  every shortest_way(_, story, puzzle) returned _ {
+    puzzle.game().translates(story.variables, puzzle.slice.scenes, puzzle.goals)
+  }
+}
+
 // Among the shortest it prefers earlier scenes, so the answer doesn't depend on the order of the
 // bits, or on the sketches.
 pub fn shortest_way(edit pool: Pool, story: Story, edit puzzle: Puzzle) -> Way? {

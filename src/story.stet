@@ -61,6 +61,13 @@ pub fn Variable.width(self) -> Size { u64(Int(@high) - @low).bit_width() }
 
 // Returns the story as it would be if a new game began in this state.
 pub fn Story.resumed_at(self, state: [Number]) -> Story {
+  claim result.scenes == @scenes and result.variables.size == @variables.size
+  claim every id, variable in result.variables {
+    variable.low == @variables[id].low
+      and variable.high == @variables[id].high
+      and state.get(id) == variable.start
+  }
+
   variables = List.filled_by(@variables.size, id => Variable { ..@variables[id], start: state[id] })
   Story { variables, scenes: @scenes, claims: [] }
 }

@@ -18,7 +18,7 @@ import ./search
 import ./shadows { Slice, Timeline }
 import ./slices { Slicer }
 import ./space { Space }
-import ./story { Forbidden, SceneId, Story, VariableId }
+import ./story { Forbidden, Number, SceneId, Story, VariableId }
 
 pub type Verdict =
   | holds
@@ -60,13 +60,35 @@ pub spec fn is_right(story: Story, forbids: Forbidden, verdict: Verdict) -> Bool
   }
 }
 
-// This is all that the proof of the verdicts takes for granted, and it's only tested: the tables
-// that the scenes and goals were compiled to allow all that those do.
+// The sequence can be played, and breaks the claim. It takes a search to see that it ends in a dead
+// end, so that rests on the tables.
+spec fn is_real(story: Story, forbids: Forbidden, sequence: [SceneId]) -> Bool {
+  if forbids is :dead_end(_, excuse) {
+    rules.after_way(story.variables, story.scenes, sequence) is some(state)
+      and not rules.is_true(excuse, state)
+      and if search.are_tables_right() { rules.breaks(story, forbids, sequence) }
+  } else {
+    rules.breaks(story, forbids, sequence)
+  }
+}
+
+// If a `never` claim is called broken, some playthrough breaks it.
+pub spec fn is_replayed(story: Story, forbids: Forbidden, verdict: Verdict) -> Bool {
+  verdict is :holds | :undecided
+    or forbids is :dead_end(_, _)
+    or any sequence: List<SceneId> { rules.breaks(story, forbids, sequence) }
+}
+
+// Only a claim about dead ends rests on a chart.
+pub spec fn is_charted_right(forbids: Forbidden) -> Bool {
+  forbids is not :dead_end(_, _) or dead_ends.are_charts_right()
+}
+
+// Apart from charts, this is all that the proof of the verdicts takes for granted, and it's only
+// tested: the tables that the scenes and goals were compiled to allow all that those do.
 pub spec fn are_tables_right() -> Bool {
   compile.are_empty_diagrams_right()
-    and (every search.shortest_way(_, story, puzzle) returned _ {
-      puzzle.game().translates(story.variables, puzzle.slice.scenes, puzzle.goals)
-    })
+    and search.are_tables_right()
     and (every is_reached(explored, story, question) returned _ {
       explored.game(question.tests).translates(story.variables, story.scenes, question.goals)
     })
@@ -102,7 +124,7 @@ pub fn judge(
 
   // Every sequence can be played from a new game, and breaks the claim that it's given for.
   claim every at, verdict in result.verdicts {
-    if verdict is :broken(sequence) { rules.breaks(story, story.claims[at].forbids, sequence) }
+    if verdict is :broken(sequence) { is_real(story, story.claims[at].forbids, sequence) }
   }
 
   // A claim passes only after no new states can be reached.
@@ -113,7 +135,11 @@ pub fn judge(
 
   // Every claim that passes is true, and every sequence is a shortest one.
   claim if are_tables_right() {
-    every at, verdict in result.verdicts { is_right(story, story.claims[at].forbids, verdict) }
+    every at, verdict in result.verdicts {
+      if is_charted_right(story.claims[at].forbids) {
+        is_right(story, story.claims[at].forbids, verdict)
+      }
+    }
   }
 
   // Once a way to break a claim has been found, no lack of room can hide that one is broken.
@@ -154,6 +180,26 @@ pub fn judge_untraced(
   budget: Int,
 ) -> List<Verdict> {
   require count <= story.claims.size
+  claim result.size == count
+
+  // A claim passes only after no new states can be reached, and is true.
+  claim if result.has(:holds) {
+    Outlines.moves_of_all(_, story.variables, story.scenes) returned some(_)
+      and any prepare returned prepared { are_searched_out(prepared.1, result) }
+  }
+
+  claim if are_tables_right() {
+    every at, verdict in result {
+      if is_charted_right(story.claims[at].forbids) {
+        is_right(story, story.claims[at].forbids, verdict)
+      }
+    }
+  }
+
+  // Unless it took all of the states to see that one is broken, a sequence for it was replayed.
+  claim if Space.can_reach never called {
+    every at, verdict in result { is_replayed(story, story.claims[at].forbids, verdict) }
+  }
 
   var verdicts: List<Verdict> = List.filled(count, :undecided)
   (whole, questions) = prepare(story, order, max_nodes) catch PoolFull {} { return verdicts }
@@ -161,8 +207,10 @@ pub fn judge_untraced(
   timeline = Timeline(story, whole.outlines.groups[0])
   inquiry = Inquiry { order, max_nodes, wants_count: false, questions, slicer, timeline }
   inquiry.search_each(story, edit verdicts, :untraced, budget)
+  prove inquiry.are_grounded(story, verdicts)
   _ = inquiry.explore(story, whole, edit verdicts)
   inquiry.search_each(story, edit verdicts, :untraced, Int.max_value())
+  prove inquiry.are_grounded(story, verdicts)
   verdicts
 }
 
@@ -218,22 +266,18 @@ fn prepare(story: Story, order: [Group], max_nodes: MaxNodes) -> (Compiled, List
 
   // These come last, since their slices depend on which counters may overflow.
   for at, each in story.claims {
-    :dead_end(target, excuse) = each.forbids else continue
-    pool.release(mark)
-    slicer = Slicer(story, whole.spans, may_overflow(story, questions))
-    charted = dead_ends.goals_for(
-      edit pool,
-      story,
-      order,
-      slicer,
-      target,
-      excuse,
-    ) catch PoolFull {} {
-      continue
-    }
+    invariant questions.size == story.claims.size
+      and whole.outlines.cover(story.variables, story.scenes)
+    invariant if compile.are_empty_diagrams_right() { ask_enough(story, questions) }
 
+    if each.forbids is not :dead_end(_, _) { continue }
     pool.release(mark)
-    questions[at] = some(ask(edit pool, edit whole, story, charted)) catch PoolFull {} { none }
+    overflows = may_overflow(story, questions)
+    questions[at] = some(
+      ask_of_dead_ends(edit pool, edit whole, story, order, overflows, each.forbids)
+    ) catch PoolFull {} {
+      none
+    }
   }
 
   (whole, questions)
@@ -263,6 +307,27 @@ fn ask(edit pool: Pool, edit whole: Compiled, story: Story, all_goals: [Goal]) -
   }
 
   question
+}
+
+fn ask_of_dead_ends(
+  edit pool: Pool,
+  edit whole: Compiled,
+  story: Story,
+  order: [Group],
+  take overflows: List<Bool>,
+  forbids: Forbidden,
+) -> Question {
+  proved require whole.outlines.cover(story.variables, story.scenes)
+  claim identical(whole.outlines, old whole.outlines)
+  claim if succeeds and compile.are_empty_diagrams_right() and is_charted_right(forbids) {
+    asks_enough(story, forbids, result.goals)
+  }
+
+  :dead_end(target, excuse) = forbids else panic("it's a claim about dead ends")
+  (mark, slicer) = (pool.mark(), Slicer(story, whole.spans, overflows))
+  charted = dead_ends.goals_for(edit pool, story, order, slicer, target, excuse)
+  pool.release(mark)
+  ask(edit pool, edit whole, story, charted)
 }
 
 fn may_overflow(story: Story, questions: [Question?]) -> List<Bool> {
@@ -300,6 +365,8 @@ fn Inquiry.explore(self, story: Story, whole: Compiled, edit verdicts: [Verdict]
 
   claim every at, verdict in old verdicts { verdict is :undecided or verdicts[at] == verdict }
 
+  claim if Space.can_reach never called { verdicts == old verdicts }
+
   // The states can't decide a claim that has no question, so for that they'd only be counted.
   claim before space.explore(_, _, _) {
     @wants_count or any at, verdict in old verdicts {
@@ -330,6 +397,7 @@ fn Inquiry.explore(self, story: Story, whole: Compiled, edit verdicts: [Verdict]
 // The story is only there for `are_tables_right` to name.
 fn is_reached(explored: Space, _story: Story, question: Question) -> Bool {
   claim result or explored.game(question.tests).has_distance(:unreachable)
+  claim Space.can_reach called
 
   explored.can_reach(question.tests)
 }
@@ -345,8 +413,12 @@ fn Inquiry.search_each(self, story: Story, edit verdicts: [Verdict], round: Roun
 
   claim every at, verdict in verdicts {
     if verdict is :broken(sequence) and verdict != (old verdicts)[at] {
-      rules.breaks(story, story.claims[at].forbids, sequence)
+      is_real(story, story.claims[at].forbids, sequence)
     }
+  }
+
+  claim every at, verdict in verdicts {
+    verdict == (old verdicts)[at] or is_replayed(story, story.claims[at].forbids, verdict)
   }
 
   // A claim that's known to be broken stays broken.
@@ -413,8 +485,9 @@ fn Inquiry.search(
   budget: Int,
 ) -> Verdict? {
   proved require identical(@timeline.story, story)
-  claim if succeeds and result is some(:broken(sequence)) { rules.breaks(story, forbids, sequence) }
+  claim if succeeds and result is some(:broken(sequence)) { is_real(story, forbids, sequence) }
   claim if succeeds and result is some(verdict) { verdict is not :undecided }
+  claim if succeeds and result is some(verdict) { is_replayed(story, forbids, verdict) }
   claim if search.walk returned some(_) { succeeds and result is some(found) and found.is_broken() }
   claim if succeeds and result is some(:holds) { search.shortest_way returned none }
   claim if succeeds and result is some(:holds) { Game.is_complete returned true }
@@ -438,7 +511,7 @@ fn Inquiry.search(
   if forbids is :dead_end(target, excuse) {
     if not found.is_confirmed { return :broken_untraced }
     pool.release(mark)
-    is_real = pool.within_budget(budget, (edit lent) => {
+    is_stuck = pool.within_budget(budget, (edit lent) => {
       dead_ends.is_reached_by(
         edit lent,
         story,
@@ -453,8 +526,8 @@ fn Inquiry.search(
       none
     }
 
-    if is_real == false { panic("a sequence doesn't end in a dead end") }
-    return if is_real == true { :broken(found.scenes) } else { :broken_untraced }
+    if is_stuck == false { panic("a sequence doesn't end in a dead end") }
+    return if is_stuck == true { :broken(found.scenes) } else { :broken_untraced }
   }
 
   var sequence = found.scenes

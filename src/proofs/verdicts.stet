@@ -1,11 +1,19 @@
 // Why what's found about a claim's goals is true of the claim.
 part of verdicts
 
+spec fn is_at_fault(story: Story, forbids: Forbidden, state: [Number]) -> Bool {
+  if forbids is :dead_end(target, excuse) {
+    rules.is_dead_end(story, target, excuse, state)
+  } else {
+    is_breaking(story, forbids, state)
+  }
+}
+
 // Wherever a playthrough can break the claim, it passes one of the goals.
 spec fn asks_enough(story: Story, forbids: Forbidden, goals: [Goal]) -> Bool {
   every way: List<SceneId> {
     if rules.after_way(story.variables, story.scenes, way) is some(state)
-        and is_breaking(story, forbids, state) {
+        and is_at_fault(story, forbids, state) {
       is_any_passed(story.variables, goals, state)
     }
   }
@@ -13,7 +21,9 @@ spec fn asks_enough(story: Story, forbids: Forbidden, goals: [Goal]) -> Bool {
 
 spec fn ask_enough(story: Story, questions: [Question?]) -> Bool {
   questions.size <= story.claims.size and every at, question in questions {
-    if question is some(asked) { asks_enough(story, story.claims[at].forbids, asked.goals) }
+    if question is some(asked) and is_charted_right(story.claims[at].forbids) {
+      asks_enough(story, story.claims[at].forbids, asked.goals)
+    }
   }
 }
 
@@ -36,7 +46,9 @@ proof fn distance_is_right(story: Story, forbids: Forbidden, goals: [Goal], dist
     if asks_enough(story, forbids, goals)
         and have_distance(story.variables, story.scenes, goals, distance)
         and rules.breaks(story, forbids, sequence) {
-      distance.allows(if forbids is :state(_) { sequence.size } else { sequence.size - 1 })
+      distance.allows(
+        if forbids is :state(_) | :dead_end(_, _) { sequence.size } else { sequence.size - 1 }
+      )
     }
   }
 }
