@@ -583,3 +583,22 @@ test "reordering the flags changes nothing in the report" (seed: u32, shape: Sha
     expect run_command("- --order declared", input: model.text(shuffle)) == expected
   })
 }
+
+test "--dead-scenes only adds lines, and the order of the flags changes no dead end or dead scene" (
+  seed: u32,
+  shape: Shape,
+  shuffle: u32,
+) with scenarios {
+  model = Model(seed, shape).with_targets(seed)
+  with_tool(() => {
+    (plain, listed) =
+      (run_command("-", input: model.text()), run_command("- --dead-scenes", input: model.text()))
+    expect listed.exit_code <= 1 and listed.stderr == ""
+    expect listed.stdout.lines().filter(
+      line => not line.is_empty()
+        and not line.starts_with("DEAD ")
+        and not line.starts_with("Scenes: ")
+    ) == plain.stdout.lines().filter(line => not line.is_empty())
+    expect run_command("- --dead-scenes --order declared", input: model.text(shuffle)) == listed
+  })
+}

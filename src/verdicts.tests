@@ -78,6 +78,14 @@ test "a story with few states is judged quickly, however wide a counter is" {
   }
 }
 
+test "dead ends are found with the widest counters, at both ends of 32 bits" {
+  low = each(0, -5000, -2_147_483_648, 2_147_473_647)
+  for seed in 0..60 {
+    model = Model.with_purse(u32(seed), low).with_targets(u32(seed))
+    expect check_shuffled(model, u32(seed), 1_000_000) == findings_of(model.answer())
+  }
+}
+
 // Working back from the target would go through billions of states that never come up.
 test "a dead end among few states is found quickly, however wide its counters are" {
   text = """
