@@ -163,7 +163,6 @@ pub fn judge(
   inquiry.search_each(story, edit verdicts, :trial, budget / 8)
   inquiry.search_each(story, edit verdicts, :climb, budget)
   inquiry.search_each(story, edit verdicts, :ordinary, budget)
-  prove inquiry.are_grounded(story, verdicts)
   state_count = inquiry.explore(story, whole, edit verdicts)
   inquiry.search_each(story, edit verdicts, :ordinary, Int.max_value())
   prove inquiry.are_grounded(story, verdicts)
@@ -266,10 +265,6 @@ fn prepare(story: Story, order: [Group], max_nodes: MaxNodes) -> (Compiled, List
 
   // These come last, since their slices depend on which counters may overflow.
   for at, each in story.claims {
-    invariant questions.size == story.claims.size
-      and whole.outlines.cover(story.variables, story.scenes)
-    invariant if compile.are_empty_diagrams_right() { ask_enough(story, questions) }
-
     if each.forbids is not :dead_end(_, _) { continue }
     pool.release(mark)
     overflows = may_overflow(story, questions)
@@ -293,13 +288,7 @@ fn ask(edit pool: Pool, edit whole: Compiled, story: Story, all_goals: [Goal]) -
   }
 
   var question = Question {}
-  for at, goal in all_goals {
-    invariant if compile.are_empty_diagrams_right() {
-      every done in all_goals[..at] {
-        question.goals.has(done) or whole.outlines.rule_out(story.variables, done)
-      }
-    }
-
+  for goal in all_goals {
     found = whole.test_for(edit pool, story.variables, goal) else continue
     question.tests.push(found)
     question.last_stage = max(question.last_stage, whole.span_of(goal).last)

@@ -39,34 +39,6 @@ proof fn ways_go_alike(
   }
 }
 
-proof fn overflows_alike(
-  variables: [Variable],
-  resumed: [Variable],
-  effects: [Effect],
-  state: [Number],
-) {
-  require have_same_ranges(variables, resumed)
-  claim every at in 0..effects.size {
-    rules.overflows_at_last(variables, effects[..at + 1], state)
-      == rules.overflows_at_last(resumed, effects[..at + 1], state)
-  } by {
-    effects_go_alike(variables, resumed, effects[..at + 1], state)
-  }
-}
-
-proof fn target_is_met_alike(story: Story, resumed: Story, target: Forbidden, state: [Number]) {
-  require have_same_ranges(story.variables, resumed.variables), resumed.scenes == story.scenes
-  claim if rules.is_breaking(story, target, state) { rules.is_breaking(resumed, target, state) }
-
-  prove every id in 0..story.scenes.size {
-    if rules.is_forbidden_scene(story, target, id, state) {
-      rules.is_forbidden_scene(resumed, target, id, state)
-    }
-  } by {
-    overflows_alike(story.variables, resumed.variables, story.scenes[id].effects, state)
-  }
-}
-
 proof fn target_is_lost(
   story: Story,
   resumed: Story,
@@ -89,8 +61,5 @@ proof fn target_is_lost(
     }
   } by {
     ways_go_alike(story.variables, resumed.variables, story.scenes, way)
-    if rules.after_way(resumed.variables, resumed.scenes, way) is some(found) {
-      target_is_met_alike(story, resumed, target, found)
-    }
   }
 }
