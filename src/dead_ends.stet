@@ -6,6 +6,7 @@ part proofs/dead_ends
 
 import ./bdd { Bdd, Pool, PoolFull, Steps, empty, full }
 import ./charts
+import ./evidence { Game }
 import ./goals { Goal, have_distance, is_any_passed }
 import ./groups { Group }
 import ./outlines { Outline }
@@ -110,16 +111,24 @@ fn stuck_anywhere(edit pool: Pool, puzzle: Puzzle, backward: Steps) -> Bdd {
 }
 
 fn stuck_and_reachable(edit pool: Pool, puzzle: Puzzle, forward: Steps, backward: Steps) -> Bdd {
+  // No state is left out of the set as unreachable without a check that no new one can be reached.
+  claim if succeeds { Game.is_complete returned true }
+
   (all, counts) = (puzzle.relations, puzzle.relations.value_counts)
   reachable = pool.saturate(all, forward, pool.states_with(puzzle.start, counts))
   mark = pool.mark()
   var hopeful = pool.passing(all, backward, reachable, puzzle.tests)
   loop {
     grown = pool.common_states(pool.expand(all, backward, hopeful), reachable, counts)
-    if grown == hopeful { return pool.other_states(reachable, hopeful, counts) }
-    hopeful = grown
-    pool.release(mark, keeping: [hopeful])
+    pool.release(mark, keeping: [grown])
+    if replace(edit hopeful, grown) == grown { break }
   }
+
+  stuck = pool.other_states(reachable, hopeful, counts)
+  real = pool.common_states(reachable, puzzle.real_states(edit pool, counts.map(_ => true)), counts)
+  pool.forget_all()  // This makes room for the audit's tables.
+  if not puzzle.game().is_complete(pool, real) { panic("saturation missed a state") }
+  stuck
 }
 
 // Returns whether the scenes can be played from a new game, and end in a dead end. It takes no
