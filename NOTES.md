@@ -38,6 +38,8 @@ There are none.
 - A claim may pass when all of the states don't fit in the pool, once no new states can be reached in
   the part of the story that can matter to it. The count is then "unknown", and the exit code is
   still 0 if every claim holds. A story with no claims and an unknown count ends with 3.
+- A `stays possible` claim may also pass with no search forward, if the target can be met from every
+  mix of the values that the story's groups of variables can come to, or that mix is excused.
 - The count is never skipped on an estimate. It's tried until the pool is full.
 - With `--no-count`, no work is done for the count's sake once the verdicts are known. The count is
   "not counted" even if it happens to be known, and a story with no claims ends with 0 unless a scene
@@ -53,11 +55,11 @@ There are none.
 - A scene that overflows a counter has still begun, so it can be the last of a sequence that breaks a
   claim about who speaks or what plays. The state that it would lead to isn't counted.
 - A claim is known to be broken once a sequence for it is found, or all of the states are. It stays
-  broken if the pool then has no room to find its sequence, or to check that it's a shortest one.
-  It's reported without one, and the exit code is 1.
+  broken if the pool then has no room to find its sequence, or to check that it's a shortest one or
+  that it ends in a dead end. It's reported without one, and the exit code is 1.
 - The pool counts as full when a collection frees no more than a sixteenth of it.
-- The bound covers the nodes and their tables. The story itself, its scenes' tables of moves, and the
-  working memory for marking, checking and counting nodes, are extra.
+- The bound covers the nodes and their tables. The story itself, its scenes' tables of moves, the
+  charts of dead ends, and the working memory for marking, checking and counting nodes, are extra.
 - A story is UTF-8, with or without a byte-order mark or CR LF. Any other kind of line break, such as
   CR alone or U+2028, is a mistake if there's text on both sides of it, even in a comment.
 - Indentation means nothing: a scene ends at the next scene, claim or declaration.
