@@ -1,7 +1,9 @@
 # Notes
 
 ## Open questions
-There are none.
+- Gathering a scene's plays for `--fold` changes their order. What should be shown if they then can't
+  be played, or no longer break the claim, as when a small purse has to be filled twice? The ticket
+  doesn't say, and rule 1 outranks it. So such a scene keeps more than one line, as described below.
 
 ## Rules that must always hold
 1. Every sequence that I'm shown can be played from a new game, and really breaks its claim.
@@ -16,6 +18,8 @@ There are none.
 9. In any pool and order, a scene is called dead only if no playthrough can begin it, and is counted
    as able to play only if one can.
 10. `--dead-scenes` never changes a verdict, a sequence or the count.
+11. The plays on a folded sequence's lines add up to as many as it has without `--fold`.
+12. `--fold` never changes a verdict, the count, the list of scenes or the exit code.
 
 ## Other rules
 - A counter's highest value is at most 10,000 above its lowest. A wider one is a mistake on the line
@@ -51,7 +55,16 @@ There are none.
 - A sequence that can't be checked to be a shortest one isn't shown.
 - The count's exactness may stay tested, and not proved.
 - Of several shortest sequences, the one that's shown has the scene that comes first in the file at
-  the first place where they differ.
+  the first place where they differ. `--fold` starts from that one.
+- `--fold` gathers the plays of each scene onto the line where it first comes, but for the last play
+  of the sequence. Rules 1, 2 and 8 hold for the lines as they're read, from top to bottom. They may
+  end in another state than the unfolded sequence does.
+- If gathering every scene would break those rules, the scenes are tried one at a time, in the order
+  in which they first come, and each is gathered if the rules still hold. The plays of the others
+  stay where they are, and share a line only where they follow one another.
+- If gathering changes the state that a `stays possible` sequence ends in, and the pool has no room to
+  check that it's a dead end too, that gathering isn't done. Nothing is said about the pool. So a
+  small pool, and with it the order of the flags, can change how far a sequence is folded.
 - A scene that overflows a counter has still begun, so it can be the last of a sequence that breaks a
   claim about who speaks or what plays. The state that it would lead to isn't counted.
 - A claim is known to be broken once a sequence for it is found, or all of the states are. It stays
