@@ -21,6 +21,7 @@ data Options {
   order: Ordering = :auto,           // how to order the flags and counters in the diagrams
   no_count: Bool,                    // give the verdicts, and don't count the states
   dead_scenes: Bool,                 // also list the scenes that no playthrough can begin
+  fold: Bool,                        // gather the plays of a repeated scene onto one line
 }
 
 Options is cli.Cli {
@@ -28,7 +29,8 @@ Options is cli.Cli {
   max_nodes as "--max-nodes N",
   order as "--order",
   no_count as "--no-count",
-  dead_scenes as "--dead-scenes"
+  dead_scenes as "--dead-scenes",
+  fold as "--fold"
 }
 
 const bad_input: u8 = 2
@@ -53,7 +55,7 @@ fn main() -> u8 {
 // Each part of the report is written as soon as it's known, since the count can take far longer.
 fn check(story: Story, options: Options) -> u8 {
   // The verdicts that are reported, and that decide the exit code, are those of this story.
-  claim before report.verdict_lines(_, shown) { are_judged(story, shown) }
+  claim before report.verdict_lines(_, shown, _) { are_judged(story, shown) }
   claim before report.exit_code(findings, _) { are_judged(story, findings.verdicts) }
   claim if succeeds { report.exit_code returned result }
 
@@ -84,7 +86,7 @@ fn check(story: Story, options: Options) -> u8 {
   if not options.no_count or options.dead_scenes or not story.claims.is_empty() {
     groups = options.order.of(story)
     findings = verdicts.judge(story, groups, options.max_nodes, wants_count: not options.no_count)
-    io.write_stdout(report.verdict_lines(story, findings.verdicts))
+    io.write_stdout(report.verdict_lines(story, findings.verdicts, options.fold))
     if options.dead_scenes {
       found = dead_scenes.judge(story, groups, options.max_nodes)
       io.write_stdout(report.scene_lines(story, found))

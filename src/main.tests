@@ -548,6 +548,137 @@ test "a scene that overflows isn't dead, and the new words can be names" with sc
   })
 }
 
+test "--fold puts a run of plays on one line, and the overflow on its own" with scenarios {
+  input = """
+    counter gold 0..1000 = 3
+    scene work
+      gold += 1
+    """
+  stdout = """
+    BROKEN     gold stays within 0..1000 (line 1)
+               1. work x997  gold = 1000
+               2. work       gold leaves its range
+
+    Reachable states: 998
+    Claims: 0 passed, 1 broken, 0 undecided
+
+    """
+  with_tool(() => {
+    expect run_command("- --fold", input: input) == CommandResult { exit_code: 1, stdout }
+  })
+}
+
+test "--fold never counts the last play in the line above it" with scenarios {
+  input = """
+    flag awake, raining = true
+    counter knocks 0..3
+    scene wake
+      when not awake
+      set awake
+    scene knock
+      when awake and knocks < 3
+      knocks += 1
+    claim "It begins dry": never raining
+    claim "One knock is enough": never knocks == 2
+    claim "Two are plenty": never knock plays when knocks == 2
+    claim "Sleepers don't knock": always knocks > 0 implies awake
+    """
+  stdout = """
+    BROKEN     It begins dry (line 9)
+               a new game already breaks it
+    BROKEN     One knock is enough (line 10)
+               1. wake   set awake
+               2. knock  knocks = 1
+               3. knock  knocks = 2
+    BROKEN     Two are plenty (line 11)
+               1. wake      set awake
+               2. knock x2  knocks = 2
+               3. knock     knocks = 3
+    holds      Sleepers don't knock (line 12)
+    holds      knocks stays within 0..3 (line 2)
+
+    Reachable states: 5
+    Claims: 2 passed, 3 broken, 0 undecided
+
+    """
+  with_tool(() => {
+    expect run_command("- --fold", input: input) == CommandResult { exit_code: 1, stdout }
+  })
+}
+
+test "--fold works for a dead end, and with the other options" with scenarios {
+  input = """
+    flag home, has_key
+    counter gold 0..10000 = 10000
+    scene gamble
+      when gold > 0
+      gold -= 1
+    scene pay_toll
+      when gold >= 5 and not home
+      gold -= 5
+      set home
+    scene unlock
+      when has_key
+      set home
+    claim "Home can be reached": stays possible home
+    """
+  stdout = """
+    BROKEN     Home can be reached (line 13)
+               1. gamble x9995  gold = 5
+               2. gamble        gold = 4
+    holds      gold stays within 0..10000 (line 2)
+
+    DEAD       unlock (line 10)
+
+    Reachable states: not counted
+    Claims: 1 passed, 1 broken, 0 undecided
+    Scenes: 2 can play, 1 dead, 0 undecided
+
+    """
+  with_tool(() => {
+    expect run_command("- --fold --no-count --dead-scenes", input: input)
+      == CommandResult { exit_code: 1, stdout }
+  })
+}
+
+test "folded lines are numbered and aligned by how many lines there are" with scenarios {
+  input = "flag f1, f2, f3, f4, f5, f6, f7, f8, f9\ncounter gold 0..12\n"
+    + "scene work\nwhen gold < 12\ngold += 1\nscene s1\nwhen gold == 12\nset f1\n"
+    + List.filled_by(8, n => "scene s{n + 2}\nwhen f{n + 1}\nset f{n + 2}\n").join("")
+    + "claim \"Eight is too far\": never f8\nclaim \"So is nine\": never f9\n"
+  stdout = """
+    BROKEN     Eight is too far (line 33)
+               1. work x12  gold = 12
+               2. s1        set f1
+               3. s2        set f2
+               4. s3        set f3
+               5. s4        set f4
+               6. s5        set f5
+               7. s6        set f6
+               8. s7        set f7
+               9. s8        set f8
+    BROKEN     So is nine (line 34)
+                1. work x12  gold = 12
+                2. s1        set f1
+                3. s2        set f2
+                4. s3        set f3
+                5. s4        set f4
+                6. s5        set f5
+                7. s6        set f6
+                8. s7        set f7
+                9. s8        set f8
+               10. s9        set f9
+    holds      gold stays within 0..12 (line 2)
+
+    Reachable states: 22
+    Claims: 1 passed, 2 broken, 0 undecided
+
+    """
+  with_tool(() => {
+    expect run_command("- --fold", input: input) == CommandResult { exit_code: 1, stdout }
+  })
+}
+
 test "bad input ends with 2" with scenarios {
   with_tool(() => {
     expect run_command("-", input: "scene s\n  set lost")

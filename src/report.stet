@@ -2,8 +2,9 @@
 import printf
 import unicode
 import ./dead_scenes { Fate }
+import ./folds { Line }
 import ./play { State }
-import ./story { SceneId, Story }
+import ./story { Story }
 import ./verdicts { Findings, Verdict }
 
 const indent = "           "
@@ -29,12 +30,15 @@ pub fn exit_code(findings: Findings, fates: [Fate]) -> u8 {
   if findings.verdicts.has(:undecided) or fates.has(:undecided) or has_no_answer { 3 } else { 0 }
 }
 
-pub fn verdict_lines(story: Story, verdicts: [Verdict]) -> Text {
+pub fn verdict_lines(story: Story, verdicts: [Verdict], is_folded: Bool) -> Text {
   var out = ""
   for at, verdict in verdicts {
     title = printf.replace_control_chars(story.claims[at].title)
     out.add("{label(verdict).pad_end(9)}  {title} (line {story.claims[at].line})\n")
-    if verdict is :broken(sequence) { add_sequence(edit out, story, sequence) }
+    if verdict is :broken(sequence) {
+      add_sequence(edit out, story, folds.lines(sequence, is_folded))
+    }
+
     if verdict is :broken_untraced { out.add("{indent}no room to find a shortest sequence\n") }
   }
 
@@ -58,28 +62,38 @@ pub fn scene_lines(story: Story, fates: [Fate]) -> Text {
   out
 }
 
-fn add_sequence(edit out: Text, story: Story, sequence: [SceneId]) {
-  if sequence.is_empty() { out.add("{indent}a new game already breaks it\n") }
+fn add_sequence(edit out: Text, story: Story, lines: [Line]) {
+  if lines.is_empty() { out.add("{indent}a new game already breaks it\n") }
 
-  name_width = sequence.map(id => unicode.display_width(story.scenes[id].name)).max() else 0
+  names = lines.map(line => name_of(story, line))
+  name_width = names.map(name => unicode.display_width(name)).max() else 0
   var state = play.new_game(story)
-  for at, id in sequence {
-    scene = story.scenes[id]
-    var changes = ""
-    match play.play(story, scene, state) {
-      :played(next) => {
-        changes = describe_changes(story, state, next)
-        state = next
-      }
-      :overflowed(counter) => changes = "{story.variables[counter].name} leaves its range"
-      :closed => panic("a sequence is replayed before it's reported")
-    }
-
-    number = "{at + 1}".pad_start("{sequence.size}".size)
-    gap = " ".repeat(name_width - unicode.display_width(scene.name))
-    out.add("{indent}{number}. {scene.name}{gap}  {changes}".trim_end())
+  for at, line in lines {
+    changes = play_line(story, line, edit state)
+    number = "{at + 1}".pad_start("{lines.size}".size)
+    gap = " ".repeat(name_width - unicode.display_width(names[at]))
+    out.add("{indent}{number}. {names[at]}{gap}  {changes}".trim_end())
     out.add("\n")
   }
+}
+
+fn name_of(story: Story, line: Line) -> Text {
+  name = story.scenes[line.scene].name
+  if line.plays == 1 { name } else { "{name} x{line.plays}" }
+}
+
+// Returns what differs once all of the line's plays are done.
+fn play_line(story: Story, line: Line, edit state: State) -> Text {
+  before = state
+  for _ in 0..line.plays {
+    match play.play(story, story.scenes[line.scene], state) {
+      :played(next) => state = next
+      :overflowed(counter) => return "{story.variables[counter].name} leaves its range"
+      :closed => panic("a sequence is replayed before it's reported")
+    }
+  }
+
+  describe_changes(story, before, state)
 }
 
 // The changes are sorted by name, so that they don't depend on the order of the declarations.
