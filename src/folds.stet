@@ -17,3 +17,15 @@ pub fn lines(sequence: [SceneId], is_folded: Bool) -> List<Line> {
 
   found
 }
+
+// Moves the plays of each scene up to where it first comes, but leaves the last play where it is.
+// That's another playthrough, which may not be playable, and may end elsewhere.
+pub fn gather(sequence: [SceneId]) -> List<SceneId> {
+  var firsts = Map<SceneId, Int>(), places = List<(Int, SceneId)>()
+  for at, scene in sequence {
+    place = if at < sequence.size - 1 { firsts.get_or_insert(scene, at) } else { at }
+    places.push((place, scene))
+  }
+
+  places.sorted().map(((_, scene)) => scene)
+}

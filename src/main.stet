@@ -85,7 +85,13 @@ fn check(story: Story, options: Options) -> u8 {
   var findings = Findings { verdicts: [] }, fates: List<Fate>? = none
   if not options.no_count or options.dead_scenes or not story.claims.is_empty() {
     groups = options.order.of(story)
-    findings = verdicts.judge(story, groups, options.max_nodes, wants_count: not options.no_count)
+    findings = verdicts.judge(
+      story,
+      groups,
+      options.max_nodes,
+      wants_count: not options.no_count,
+      is_folded: options.fold,
+    )
     io.write_stdout(report.verdict_lines(story, findings.verdicts, options.fold))
     if options.dead_scenes {
       found = dead_scenes.judge(story, groups, options.max_nodes)

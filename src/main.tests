@@ -679,6 +679,158 @@ test "folded lines are numbered and aligned by how many lines there are" with sc
   })
 }
 
+test "--fold gathers a scene's plays onto the line where it first comes" with scenarios {
+  input = """
+    character smith
+    flag met_smith, has_sword, sworn
+    counter gold 0..9
+    scene meet_smith
+      when gold >= 1 and not met_smith
+      speaks smith
+      set met_smith
+    scene work
+      when gold < 9
+      gold += 1
+    scene buy_sword
+      when met_smith and gold >= 4 and not has_sword
+      speaks smith
+      gold -= 4
+      set has_sword
+    scene oath
+      set sworn
+    claim "Only the sworn are armed": always has_sword implies sworn
+    claim "The smith is met first": never has_sword and not met_smith
+    """
+  stdout = """
+    BROKEN     Only the sworn are armed (line 18)
+               1. work x4     gold = 4
+               2. meet_smith  set met_smith
+               3. buy_sword   gold = 0, set has_sword
+    holds      The smith is met first (line 19)
+    holds      gold stays within 0..9 (line 3)
+
+    Reachable states: 58
+    Claims: 2 passed, 1 broken, 0 undecided
+
+    """
+  unfolded = """
+    BROKEN     Only the sworn are armed (line 18)
+               1. work        gold = 1
+               2. meet_smith  set met_smith
+               3. work        gold = 2
+               4. work        gold = 3
+               5. work        gold = 4
+               6. buy_sword   gold = 0, set has_sword
+    holds      The smith is met first (line 19)
+    holds      gold stays within 0..9 (line 3)
+
+    Reachable states: 58
+    Claims: 2 passed, 1 broken, 0 undecided
+
+    """
+  with_tool(() => {
+    expect run_command("- --fold", input: input) == CommandResult { exit_code: 1, stdout }
+    expect run_command("-", input: input) == CommandResult { exit_code: 1, stdout: unfolded }
+  })
+}
+
+test "--fold gathers several scenes, and each line's changes follow from the line above"
+    with scenarios {
+  input = """
+    character łowczy
+    flag tired
+    counter złoty 0..20, strzały 0..6
+    scene kup_strzałę
+      when złoty >= 2 and strzały < 6
+      złoty -= 2
+      strzały += 1
+    scene praca
+      when złoty < 20
+      złoty += 1
+      set tired
+    scene łowy
+      when strzały >= 4
+      speaks łowczy
+      strzały -= 4
+    claim "Nobody hunts tired": never łowczy speaks when tired
+    """
+  stdout = """
+    BROKEN     Nobody hunts tired (line 16)
+               1. praca x8        set tired, złoty = 8
+               2. kup_strzałę x4  strzały = 4, złoty = 0
+               3. łowy            strzały = 0
+    holds      złoty stays within 0..20 (line 3)
+    holds      strzały stays within 0..6 (line 3)
+
+    Reachable states: 148
+    Claims: 2 passed, 1 broken, 0 undecided
+
+    """
+  with_tool(() => {
+    expect run_command("- --fold --order declared", input: input)
+      == CommandResult { exit_code: 1, stdout }
+  })
+}
+
+test "--fold doesn't gather plays that would be closed, or would overflow" with scenarios {
+  input = """
+    counter gold 0..3, swords 0..2
+    scene work
+      {each("when gold < 3", "# It has no condition.")}
+      gold += 1
+    scene buy
+      when gold == 3 and swords < 2
+      gold -= 3
+      swords += 1
+    claim "One sword is enough": never swords == 2
+    """
+  lines = """
+    BROKEN     One sword is enough (line 9)
+               1. work x3  gold = 3
+               2. buy      gold = 0, swords = 1
+               3. work x3  gold = 3
+               4. buy      gold = 0, swords = 2
+
+    """
+  with_tool(() => {
+    expect run_command("- --fold", input: input).stdout.starts_with(lines)
+  })
+}
+
+test "gathered plays may end in another state, but only one that breaks the claim" with scenarios {
+  input = """
+    flag met, tired
+    counter gold 0..9
+    scene meet
+      when gold >= 1
+      set met
+      clear tired
+    scene work
+      when gold < 9
+      set tired
+      gold += 1
+    scene wait
+      when gold == 3
+    claim "Still broken": never wait plays when met
+    claim "No longer broken": never wait plays when met and tired
+    """
+  lines = """
+    BROKEN     Still broken (line 13)
+               1. work x3  gold = 3, set tired
+               2. meet     set met, clear tired
+               3. wait
+    BROKEN     No longer broken (line 14)
+               1. work     gold = 1, set tired
+               2. meet     set met, clear tired
+               3. work x2  gold = 3, set tired
+               4. wait
+
+    """
+  with_tool(() => {
+    expect run_command("- --fold", input: input).stdout.starts_with(lines)
+  })
+}
+
 test "bad input ends with 2" with scenarios {
   with_tool(() => {
     expect run_command("-", input: "scene s\n  set lost")

@@ -7,6 +7,7 @@ import ./climbs
 import ./compile { Compiled }
 import ./dead_ends
 import ./evidence { Game }
+import ./folds
 import ./goals { Goal, have_distance, is_any_passed }
 import ./groups { Group }
 import ./outlines { Outlines }
@@ -119,6 +120,7 @@ pub fn judge(
   max_nodes: MaxNodes,
   budget: Int = first_budget,
   wants_count: Bool = true,
+  is_folded: Bool = false,
 ) -> Findings {
   claim result.verdicts.size == story.claims.size
 
@@ -166,6 +168,7 @@ pub fn judge(
   state_count = inquiry.explore(story, whole, edit verdicts)
   inquiry.search_each(story, edit verdicts, :ordinary, Int.max_value())
   prove inquiry.are_grounded(story, verdicts)
+  if is_folded { inquiry.gather_each(story, edit verdicts) }
   Findings { verdicts, state_count }
 }
 
@@ -534,4 +537,29 @@ fn forbidden_scene(story: Story, forbids: Forbidden, way: [SceneId]) -> SceneId 
   }
 
   panic("the way ends where a forbidden scene can begin")
+}
+
+// Brings the plays of each scene together, wherever the sequence still breaks its claim that way.
+fn Inquiry.gather_each(self, story: Story, edit verdicts: [Verdict]) {
+  for at in 0..verdicts.size {
+    :broken(sequence) = verdicts[at] else continue
+    gathered = folds.gather(sequence)
+    if @can_replace(story, story.claims[at].forbids, sequence, gathered) {
+      verdicts[at] = :broken(gathered)
+    }
+  }
+}
+
+// Returns whether another sequence is known to break the claim that this one does.
+fn Inquiry.can_replace(
+  self,
+  story: Story,
+  forbids: Forbidden,
+  sequence: [SceneId],
+  other: [SceneId],
+) -> Bool {
+  if forbids is not :dead_end(_, _) { return play.breaks(story, forbids, other) }
+
+  ending = play.replay(story, other)?.last() else return false
+  play.replay(story, sequence)?.last() == ending
 }

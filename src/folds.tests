@@ -1,0 +1,3 @@
+expect gather([]) == []
+expect gather([7, 7]) == [7, 7]
+expect gather([5, 2, 5, 9, 2, 5, 2]) == [5, 5, 5, 2, 2, 9, 2]
