@@ -831,6 +831,48 @@ test "gathered plays may end in another state, but only one that breaks the clai
   })
 }
 
+test "gathered plays may end in another dead end, but not where there's hope or an excuse"
+    with scenarios {
+  input = """
+    flag met, tipsy, out, rich
+    counter gold 0..3 = 3
+    scene meet
+      when gold <= 2 and not met
+      set met
+      clear tipsy
+    scene drink
+      when gold >= 1
+      set tipsy
+      gold -= 1
+    scene leave
+      when gold == 0 and met
+      set out
+    claim "Stuck either way": stays possible rich unless not out
+    claim "The sober have hope": stays possible not tipsy unless not out
+    claim "The sober are excused": stays possible rich unless not out or not tipsy
+    """
+  lines = """
+    BROKEN     Stuck either way (line 14)
+               1. drink x3  gold = 0, set tipsy
+               2. meet      set met, clear tipsy
+               3. leave     set out
+    BROKEN     The sober have hope (line 15)
+               1. drink     gold = 2, set tipsy
+               2. meet      set met, clear tipsy
+               3. drink x2  gold = 0, set tipsy
+               4. leave     set out
+    BROKEN     The sober are excused (line 16)
+               1. drink     gold = 2, set tipsy
+               2. meet      set met, clear tipsy
+               3. drink x2  gold = 0, set tipsy
+               4. leave     set out
+
+    """
+  with_tool(() => {
+    expect run_command("- --fold", input: input).stdout.starts_with(lines)
+  })
+}
+
 test "bad input ends with 2" with scenarios {
   with_tool(() => {
     expect run_command("-", input: "scene s\n  set lost")

@@ -558,8 +558,22 @@ fn Inquiry.can_replace(
   sequence: [SceneId],
   other: [SceneId],
 ) -> Bool {
-  if forbids is not :dead_end(_, _) { return play.breaks(story, forbids, other) }
-
+  :dead_end(target, excuse) = forbids else return play.breaks(story, forbids, other)
   ending = play.replay(story, other)?.last() else return false
-  play.replay(story, sequence)?.last() == ending
+  if play.replay(story, sequence)?.last() == ending { return true }
+
+  // Only a search can tell whether another state is a dead end too.
+  var pool = Pool(@max_nodes)
+  dead_ends.is_reached_by(
+    edit pool,
+    story,
+    @order,
+    @slicer,
+    @timeline.stages,
+    target,
+    excuse,
+    other,
+  ) catch PoolFull {} {
+    false
+  }
 }
