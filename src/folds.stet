@@ -18,13 +18,19 @@ pub fn lines(sequence: [SceneId], is_folded: Bool) -> List<Line> {
   found
 }
 
-// Moves the plays of each scene up to where it first comes, but leaves the last play where it is.
-// That's another playthrough, which may not be playable, and may end elsewhere.
-pub fn gather(sequence: [SceneId]) -> List<SceneId> {
+// Returns the sets of scenes to try to gather, in turn: all of them, and then each by itself.
+pub fn attempts(sequence: [SceneId]) -> List<Set<SceneId>> {
+  all = Set.of(sequence)
+  [all] + all.map(scene => Set.of([scene]))
+}
+
+// Moves the plays of these scenes up to where each first comes, but leaves the last play where it
+// is. That's another playthrough, which may not be playable, and may end elsewhere.
+pub fn gather(sequence: [SceneId], scenes: Set<SceneId>) -> List<SceneId> {
   var firsts = Map<SceneId, Int>(), places = List<(Int, SceneId)>()
   for at, scene in sequence {
-    place = if at < sequence.size - 1 { firsts.get_or_insert(scene, at) } else { at }
-    places.push((place, scene))
+    is_moved = scenes.has(scene) and at < sequence.size - 1
+    places.push((if is_moved { firsts.get_or_insert(scene, at) } else { at }, scene))
   }
 
   places.sorted().map(((_, scene)) => scene)

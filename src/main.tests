@@ -873,6 +873,37 @@ test "gathered plays may end in another dead end, but not where there's hope or 
   })
 }
 
+test "a scene that can't be gathered doesn't hold back one that can" with scenarios {
+  input = """
+    flag open
+    counter gold 0..9, trips 0..2
+    scene go_out
+      when not open and gold > trips
+      set open
+    scene go_in
+      when open and trips < 2
+      clear open
+      trips += 1
+    scene work
+      when gold < 9
+      gold += 1
+    claim "Poor or idle": never trips == 2 and gold == 4
+    """
+  lines = """
+    BROKEN     Poor or idle (line 13)
+               1. work x3  gold = 3
+               2. go_out   set open
+               3. go_in    clear open, trips = 1
+               4. go_out   set open
+               5. go_in    clear open, trips = 2
+               6. work     gold = 4
+
+    """
+  with_tool(() => {
+    expect run_command("- --fold", input: input).stdout.starts_with(lines)
+  })
+}
+
 test "bad input ends with 2" with scenarios {
   with_tool(() => {
     expect run_command("-", input: "scene s\n  set lost")

@@ -542,12 +542,20 @@ fn forbidden_scene(story: Story, forbids: Forbidden, way: [SceneId]) -> SceneId 
 // Brings the plays of each scene together, wherever the sequence still breaks its claim that way.
 fn Inquiry.gather_each(self, story: Story, edit verdicts: [Verdict]) {
   for at in 0..verdicts.size {
-    :broken(sequence) = verdicts[at] else continue
-    gathered = folds.gather(sequence)
-    if @can_replace(story, story.claims[at].forbids, sequence, gathered) {
-      verdicts[at] = :broken(gathered)
+    if verdicts[at] is :broken(sequence) {
+      verdicts[at] = :broken(@gather(story, story.claims[at].forbids, sequence))
     }
   }
+}
+
+fn Inquiry.gather(self, story: Story, forbids: Forbidden, sequence: [SceneId]) -> List<SceneId> {
+  var best = copy sequence
+  for scenes in folds.attempts(sequence) {
+    other = folds.gather(best, scenes)
+    if other != best and @can_replace(story, forbids, best, other) { best = other }
+  }
+
+  best
 }
 
 // Returns whether another sequence is known to break the claim that this one does.
