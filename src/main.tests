@@ -958,3 +958,39 @@ test "--dead-scenes only adds lines, and the order of the flags changes no dead 
     expect run_command("- --dead-scenes --order declared", input: model.text(shuffle)) == listed
   })
 }
+
+// Reads the scenes back from a report's numbered lines, with one for each play.
+fn plays_in(report: Str) -> List<Int> {
+  report.lines().flat_map(line => match line.words().list() {
+    [number, name, ..] if number.ends_with(".") => {
+      plays = line.cut_text("{name} x").1?.cut(' ').0.to_int() else 1
+      List.filled(plays, name.trim_prefix("s").to_int() else panic("it's one of the model's"))
+    }
+    else => []
+  })
+}
+
+test "--fold changes just the sequences, which read as the plain version's, with any options" (
+  seed: u32,
+  shape: Shape?,
+  is_declared: Bool,
+  has_no_count: Bool,
+  has_dead_scenes: Bool,
+) with scenarios {
+  model = if shape is some(given) { Model(seed, given) } else { Model.with_chores(seed) }
+  answer = model.answer()
+  var command = "-"
+  if is_declared { command += " --order declared" }
+  if has_no_count { command += " --no-count" }
+  if has_dead_scenes { command += " --dead-scenes" }
+  with_tool(() => {
+    plain = run_command(command, input: model.text())
+    folded = run_command("{command} --fold", input: model.text())
+    expect folded.exit_code == plain.exit_code and folded.stderr == ""
+    expect folded.stdout.lines().filter(line => not line.contains(". s"))
+      == plain.stdout.lines().filter(line => not line.contains(". s"))
+    expect plays_in(folded.stdout).sorted() == plays_in(plain.stdout).sorted()
+    expect plays_in(folded.stdout)
+      == List.filled_by(answer.sequences.size, at => model.folded(answer, at) else []).join([])
+  })
+}

@@ -112,6 +112,47 @@ pub fn Model.with_purse(seed: u32, low: Int) -> Model {
   model
 }
 
+// Its scenes are chores that have to be repeated, and whose order often matters.
+pub fn Model.with_chores(seed: u32) -> Model {
+  var rng = random.new(seed)
+  (flags, high) = (2, 4)
+  counters = List.filled(3, Counter { low: 0, high })
+  start = List.filled(flags + counters.size, 0)
+  var model = Model { is_odd: false, flags, counters, start, scenes: [], rules: [] }
+  for earned in flags..start.size {
+    (needed, flag) = (flags + rng.below(earned - flags + 1), rng.below(flags))
+    var test: Test = if needed == earned {
+      :below(earned, high + rng.below(2))
+    } else {
+      :no(:below(needed, 1))
+    }
+
+    if rng.chance(0.2) { test = :both(test, model.any_test(edit rng)) }
+    var changes: List<(Change, Test?)> = [(:add(earned, 1), none)]
+    changes.push((:set(flag), :below(needed, 2)))
+    if rng.chance(0.3) { changes.push((:clear(rng.below(flags)), none)) }
+    if needed != earned and rng.chance(0.3) { changes.push((:add(needed, -1), none)) }
+    model.scenes.push(Scene { test, has_ola: rng.chance(0.5), changes })
+  }
+
+  model.scenes.push(model.any_scene(edit rng))
+  rng.shuffle(edit model.scenes)
+  for _ in 0..2 {
+    var far = model.any_test(edit rng)
+    for counter in flags..start.size { far = :both(far, :no(:below(counter, rng.below(high)))) }
+    model.rules.extend([
+      :never_true(far),
+      :silent(far),
+      :unplayed(rng.below(model.scenes.size), far),
+    ])
+    target: Test = :both(model.any_test(edit rng), :below(model.any_counter(edit rng), 2))
+    model.rules.push(:possible(:never_true(target), :no(far)))
+  }
+
+  for counter in flags..start.size { model.rules.push(:in_range(counter)) }
+  model
+}
+
 fn Model.add_rules(edit self, edit rng: Rng) {
   for _ in 0..2 {
     narrow: Test = :both(@any_test(edit rng), :both(@any_test(edit rng), @any_test(edit rng)))
@@ -478,4 +519,48 @@ pub fn Model.answer(self) -> Answer {
   }
 
   Answer { states: seen.size, sequences, can_play, reached: seen.keys(), dead_ends }
+}
+
+// Where a new game is after these scenes, if each can be played in its turn.
+pub fn Model.state_after(self, path: [Int]) -> List<Int>? {
+  var state = @start
+  for id in path {
+    if not passes(@scenes[id].test, state) { return none }
+    :next(after) = @ending(@scenes[id], state) else return none
+    state = after
+  }
+
+  state
+}
+
+// Whether a sequence of one or more scenes can be played, and breaks the rule at this place.
+pub fn Model.is_broken_by(self, answer: Answer, at: Int, path: [Int]) -> Bool {
+  (id, after) = (path[path.size - 1], @state_after(path))
+  before = @state_after(path[..path.size - 1]) else return false
+  passes(@scenes[id].test, before) and match @rules[at] {
+    :never_true(test) => after is some(state) and passes(test, state)
+    :always_true(test) => after is some(state) and not passes(test, state)
+    :possible(_, _) => after is some(state) and answer.dead_ends[at].has(state)
+    :silent(test) => @scenes[id].has_ola and passes(test, before)
+    :unplayed(banned, test) => banned == id and passes(test, before)
+    :in_range(counter) => @ending(@scenes[id], before) == :overflow(counter)
+  }
+}
+
+// The plays of a rule's sequence, in the order in which --fold shows them.
+pub fn Model.folded(self, answer: Answer, at: Int) -> List<Int>? {
+  var path = try answer.sequences[at]
+  last = path.pop() else return path
+  firsts = Set.of(path).keys()
+  together = firsts.flat_map(id => path.filter(each => each == id)) + [last]
+  if @is_broken_by(answer, at, together) { return together }
+
+  for id in firsts {
+    first = path.find(id) else panic("it's one of the path's")
+    moved =
+      path[..first] + path.filter(each => each == id) + path[first..].filter(each => each != id)
+    if @is_broken_by(answer, at, moved + [last]) { path = moved }
+  }
+
+  path + [last]
 }
