@@ -154,6 +154,9 @@ pub fn judge(
     result.state_count is :not_counted and Space.state_count never called
   }
 
+  // No sequence is reordered unless it's to be folded.
+  claim if not is_folded { Inquiry.gather_each never called }
+
   var verdicts: List<Verdict> = List.filled(story.claims.size, :undecided)
   (whole, questions) = prepare(story, order, max_nodes) catch PoolFull {} {
     return Findings { verdicts, state_count: if wants_count { :unknown } else { :not_counted } }
@@ -541,16 +544,51 @@ fn forbidden_scene(story: Story, forbids: Forbidden, way: [SceneId]) -> SceneId 
 
 // Brings the plays of each scene together, wherever the sequence still breaks its claim that way.
 fn Inquiry.gather_each(self, story: Story, edit verdicts: [Verdict]) {
+  require verdicts.size <= story.claims.size
+  claim are_as_good(story, old verdicts, verdicts)
+  claim if search.walk returned some(_) { verdicts.any(verdict => verdict.is_broken()) }
+
   for at in 0..verdicts.size {
+    invariant are_as_good(story, old verdicts, verdicts) and verdicts[at..] == (old verdicts)[at..]
+
     if verdicts[at] is :broken(sequence) {
       verdicts[at] = :broken(@gather(story, story.claims[at].forbids, sequence))
     }
   }
 }
 
+// No verdict has changed, and each sequence has as many plays, and is as good as it was.
+spec fn are_as_good(story: Story, before: [Verdict], after: [Verdict]) -> Bool {
+  before.size == after.size and after.size <= story.claims.size and every at, verdict in after {
+    verdict == before[at]
+      or (before[at] is :broken(sequence)
+        and verdict is :broken(other)
+        and other.size == sequence.size
+        and is_as_good(story, story.claims[at].forbids, sequence, other))
+  }
+}
+
+// The other sequence breaks the claim if this one does.
+spec fn is_as_good(
+  story: Story,
+  forbids: Forbidden,
+  sequence: [SceneId],
+  other: [SceneId],
+) -> Bool {
+  other == sequence
+    or is_real(story, forbids, other)
+    or (forbids is :dead_end(_, _)
+      and rules.after_way(story.variables, story.scenes, other)
+        == rules.after_way(story.variables, story.scenes, sequence))
+}
+
 fn Inquiry.gather(self, story: Story, forbids: Forbidden, sequence: [SceneId]) -> List<SceneId> {
+  claim result.size == sequence.size and is_as_good(story, forbids, sequence, result)
+
   var best = copy sequence
   for scenes in folds.attempts(sequence) {
+    invariant is_as_good(story, forbids, sequence, best)
+
     other = folds.gather(best, scenes)
     if other != best and @can_replace(story, forbids, best, other) { best = other }
   }
@@ -566,6 +604,8 @@ fn Inquiry.can_replace(
   sequence: [SceneId],
   other: [SceneId],
 ) -> Bool {
+  claim if result { is_as_good(story, forbids, sequence, other) }
+
   :dead_end(target, excuse) = forbids else return play.breaks(story, forbids, other)
   ending = play.replay(story, other)?.last() else return false
   if play.replay(story, sequence)?.last() == ending { return true }
