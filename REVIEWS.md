@@ -111,3 +111,76 @@ README.md or NOTES.md allows each of these, but they could hurt a writer.
 - **One hard claim holds back all of the verdicts, with no sign of progress.** A 3 x 8 story with
   rewards of 2 and a purse of 0..100 printed nothing for 90 s, and then had no room for its sequence.
   A `stays possible` claim about a paid quest in a 5 x 12 story with no work took 81 s.
+
+## 2027-01-08, a second look, at f586d4b
+
+I found three more bugs, each a wait of minutes where seconds would do, and numbered them on from
+those above. I found no wrong answer or panic. I didn't rerun bugs 1 to 3, as the code hasn't changed.
+
+### What I tried
+- 5,470 random stories of up to 50 scenes, 22 flags and 21 acts, with skipped acts, resets, dead ends
+  and dead scenes. A third had 1,000 to 150,000 states. In both orders, the reports matched a plain
+  search of my own byte for byte. With `--fold`, and in small pools, no verdict, count or dead scene
+  was wrong.
+- Counts too large for a plain search: 150 stories joined from parts with known counts, and five
+  with a formula, up to 2^30,000. All were exact.
+- Other kinds of game: dialogue trees, maps with keys, items that can be dropped, parties, calendars,
+  collectibles, saved games, prices and New Game+. Also small edits to the studio stories.
+- The ends of the options, repeated options, a slow pipe, closed input and output, other encodings,
+  two stories in one file, and keywords as names.
+
+The times are from `stet build`, with the default pool, and up to four runs at once on four cores.
+
+### Bug 4: a story with two states takes five minutes
+
+    counter gold 0..10000 = 10, price 0..10000 = 5
+    flag bought
+    scene buy
+      when gold >= price and not bought
+      gold -= price
+      set bought
+
+- **Right:** both ranges hold, and there are 2 states, at once. The ranges are allowed, and README.md
+  says that time grows with the number of values that a counter "can really come to". Here gold comes
+  to two, and price to one. With `price 0..10` it takes under 0.01 s.
+- **Seen:** that report after 301 s, or 302 s with `--no-count`. With `--order declared` I stopped it
+  after 280 s. With 5000 for each 10000 it takes 65 s, and with 2000 it takes 4 s.
+
+A story of three states, which finds 50 loot and sells it by `gold += loot` and `loot = 0`, takes
+152 s with those ranges. Unlike bug 1, these need no claim of the writer's, and no large values.
+
+### Bug 5: declaring acts that are never used turns 0.3 s into 150 s
+Run this in test/, and give its output to `every-state - --no-count`:
+
+    from studio_stories import story
+    print(story(4, 10, 1).replace("act 1..5", "act 1..17"))
+
+- **Right:** 58 passed and 4 broken, in the 0.3 s that README.md gives for this size, and that it
+  takes with `act 1..5` or `act 1..16`. The act still never passes 5, so the states are the same. A
+  writer could well declare `act 1..20` to leave room, and nothing warns against it.
+- **Seen:** those totals after 154 s, and 143 s in a second run, with 590 MB in place of 29 MB.
+
+The same edit takes `story(5, 12, 1)` from 0.5 s to 160 s. It takes the count of `story(3, 8, 1)`
+from 7 s to more than 200 s, when I stopped it.
+
+### Bug 6: `--dead-scenes` takes minutes on a story with no choices
+
+    print("flag f0 = true")
+    for i in range(1, 1501): print(f"flag f{i}\nscene s{i}\n when f{i-1} and not f{i}\n set f{i}")
+
+- **Right:** 1,500 scenes can play, in about a second. One playthrough plays them all. Without the
+  option the program counts all 1,501 states in 0.02 s, and my plain search judges the scenes in 0.1 s.
+- **Seen:** `--dead-scenes --no-count` takes 141 s. With 900 scenes, which is within SPEC.md's
+  "hundreds", it takes 56 s.
+
+It isn't just chains. A dialogue tree of 900 scenes, on a counter `node 0..450`, takes 140 s, against
+13 s for its verdicts and count. A map of 200 rooms and 30 keys takes 51 s, against 2 s. README.md
+warns that each scene pays again for an act that's hard to end, but the chain has nothing hard in it.
+
+### For the owner to decide
+- **One scene that goes back to act 1 makes a studio story too slow to check.** Add `scene again`,
+  `when act == 5`, `act = 1` to `story(4, 10, 1)`. With `--no-count` it had printed nothing when I
+  stopped it after 560 s, against 0.4 s without that scene. It may really be a harder story, but
+  README.md doesn't say that its times need an act that only goes up. Should New Game+ be supported?
+- **A slip of `gold =- 1` for `gold -= 1` is read as `gold = -1`,** while `=+` is a mistake. If the
+  range allows -1, nothing is said, and `never gold == -2` passes. Should `=-` need a space?
