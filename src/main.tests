@@ -914,6 +914,59 @@ test "bad input ends with 2" with scenarios {
   })
 }
 
+test "`=-` in an effect is a mistake, whose message offers both readings" with scenarios {
+  insult = """
+    counter trust -3..3 = 0
+    scene insult
+      when trust > -3
+      trust =- 1
+    claim "Ola never hates you": never trust == -3
+    """
+  threat = """
+    counter trust -3..3 = 0, fear 0..2 = 1
+    flag met
+    scene threaten
+      set met
+      trust=-fear if trust > -2
+    """
+  (input, line) = each((insult, 4), (threat, 5))
+  stderr = "-:{line}: `=-` is unclear: write `-=` to subtract, or `= -` to give a negative value\n"
+  with_tool(() => {
+    expect run_command("-", input: input) == CommandResult { exit_code: 2, stderr }
+  })
+}
+
+test "anywhere else, a minus sign may directly follow `=`" with scenarios {
+  input = """
+    counter trust -3..3 =-1
+    flag sorry
+    # trust =- 1 would be a mistake
+    scene insult
+      when trust>=-2 and trust!=-3
+      trust +=-1
+    scene apologise
+      when trust==-3 and not sorry
+      set sorry
+      trust = -2
+      trust -=-1 if trust<=-2
+    claim "No trust =- 1 after sorry": never sorry and trust ==-1
+    """
+  stdout = """
+    BROKEN     No trust =- 1 after sorry (line 12)
+               1. insult     trust = -2
+               2. insult     trust = -3
+               3. apologise  set sorry, trust = -1
+    holds      trust stays within -3..3 (line 1)
+
+    Reachable states: 6
+    Claims: 1 passed, 1 broken, 0 undecided
+
+    """
+  with_tool(() => {
+    expect run_command("-", input: input) == CommandResult { exit_code: 1, stdout }
+  })
+}
+
 test "a story whose lines end in CR alone isn't taken for one long comment" with scenarios {
   stderr = "-:1: U+000D breaks the line here, but only LF or CR LF may\n"
   with_tool(() => {
