@@ -99,6 +99,21 @@ test "a mistake is reported with its line" {
   }
 }
 
+test "swapping the two characters of any operator is a mistake, however it's spaced" {
+  (before, after) = (each("", " ", "\t"), each("", " ", "\t"))
+  operand = each("1", "-1", "fear", "-fear", "1 - fear", "fear if trust > 0")
+  opening = each("trust", "when trust", "trust = 0 if trust")
+  operator = each("+=", "-=", "!=", "<=", ">=")
+  slip = "{opening}{before}{operator[1..]}{operator[..1]}{after}{operand}"
+  expect parse("counter trust -3..3, fear 0..2\nscene s\n{slip}") fails Mistake { line: 3, .. }
+}
+
+test "an effect with a negative value is read the same with any spaces that keep `=-` apart" {
+  (before, after, operator) = (each("", " "), each("", " "), each("+=", "-=", "= ", "=\t"))
+  head = "counter trust -3..3\nscene s\ntrust"
+  expect parse("{head}{before}{operator}-{after}1") == parse("{head} {operator} -1")
+}
+
 test "a counter is accepted exactly if its range is at most 10,000" (number: i32, small: u16) {
   size = each(0, 10_000, 10_001, Int(small), Int(number).abs(), 4_294_967_295)
   low = each(Int(number), -2_147_483_648, 2_147_483_647 - size)
