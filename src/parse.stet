@@ -158,6 +158,10 @@ fn read_effects(edit line: Line, names: Names) -> List<Effect> {
 }
 
 fn read_new_value(edit line: Line, names: Names, counter: VariableId) -> Sum {
+  if line.goes_on_with("=-") {
+    fail line.mistake("`=-` is unclear: write `-=` to subtract, or `= -` to give a negative value")
+  }
+
   if line.eat("=") { return read_sum(edit line, names) }
   is_negated = line.eat("-=")
   if not is_negated and not line.eat("+=") { fail line.expected("=, += or -=") }

@@ -7,7 +7,12 @@ pub data Mistake { line: Int, message: Text }
 
 type Token = word(Str) | digits(Str) | quoted(Str) | symbol(Str)
 
-pub type Line { pub readonly number: Int, tokens: List<Token>, at: Size = 0 }
+pub type Line {
+  pub readonly number: Int,
+  tokens: List<Token>,
+  rests: List<Str>,  // the line's text from each token on
+  at: Size = 0,
+}
 
 const decimal = ascii_set("0123456789")
 
@@ -40,9 +45,14 @@ pub fn Line.new(number: Int, text: Str) -> Line {
     fail Mistake { line: number, message }
   }
 
-  var input = scan.new(text, scan.Comments { line: "#" }), tokens = List<Token>()
-  while input.skip_to_token() is not none { tokens.push(read_token(edit input, number)) }
-  Line { number, tokens }
+  var input = scan.new(text, scan.Comments { line: "#" })
+  var tokens = List<Token>(), rests = List<Str>()
+  while input.skip_to_token() is not none {
+    rests.push(input.rest)
+    tokens.push(read_token(edit input, number))
+  }
+
+  Line { number, tokens, rests }
 }
 
 fn read_token(edit input: scan.Scanner, line: Int) -> Token {
@@ -87,6 +97,11 @@ pub fn Line.eat(edit self, wanted: Str) -> Bool {
   is_next = @tokens.get(@at) is some(:word(text) | :symbol(text)) and text == wanted
   if is_next { @at += 1 }
   is_next
+}
+
+// Returns whether the next tokens are spelled like this, with no space between them.
+pub fn Line.goes_on_with(self, spelling: Str) -> Bool {
+  @rests.get(@at) is some(rest) and rest.starts_with(spelling)
 }
 
 pub fn Line.skip(edit self, wanted: Str) {
