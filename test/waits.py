@@ -1,0 +1,44 @@
+#!/usr/bin/env python3
+"""Checks that the built program, $PROGRAM, doesn't keep a writer waiting for what's easy to tell.
+
+The time limits leave room for a busy machine.
+"""
+import os
+import subprocess
+import threading
+
+from studio_stories import story
+
+
+def report_on(text, *options, seconds):
+    command = [os.environ["PROGRAM"], "-", *options]
+    done = subprocess.run(command, input=text, capture_output=True, text=True, timeout=seconds)
+    assert done.stderr == "", done.stderr
+    assert done.returncode == ("BROKEN" in done.stdout or "DEAD" in done.stdout), done.stdout
+    return done.stdout
+
+
+def test_the_verdicts_and_scenes_come_before_the_count_though_a_claim_is_undecided():
+    text = story(4, 10, 1) + "scene unseen\n when left0 and not met0\n"
+    for flag, scene in [("seen", "see"), ("dead", "kill")]:
+        text += "".join(f"flag {flag}{n}\nscene {scene}{n}\n set {flag}{n}\n" for n in range(24))
+    text += 'claim "a": never ' + " or ".join(f"dead{n} and not seen{n}" for n in range(24))
+    expected = report_on(text, "--dead-scenes", "--no-count", seconds=60).split("Reachable")[0]
+    assert "UNDECIDED  a" in expected and "DEAD       unseen" in expected, expected
+
+    # It takes the count two minutes to fill the pool.
+    command = [os.environ["PROGRAM"], "-", "--dead-scenes"]
+    with subprocess.Popen(command, stdin=subprocess.PIPE, stdout=subprocess.PIPE, text=True) as run:
+        timer = threading.Timer(60, run.kill)
+        timer.start()
+        run.stdin.write(text)
+        run.stdin.close()
+        written = run.stdout.read(len(expected))
+        timer.cancel()
+        run.kill()
+    assert written == expected, f"only this was written in time: {written!r}"
+
+
+for name, test in list(globals().items()):
+    if name.startswith("test_"):
+        test()
