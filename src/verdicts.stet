@@ -362,9 +362,9 @@ fn Inquiry.explore(self, story: Story, whole: Compiled, edit verdicts: [Verdict]
 
   claim if Space.can_reach never called { verdicts == old verdicts }
 
-  // The states can't decide a claim that has no question, so for that they'd only be counted.
+  // The verdicts only wait for the states if those can decide a claim, which takes a question.
   claim before space.explore(_, _, _) {
-    @wants_count or any at, verdict in old verdicts {
+    any at, verdict in old verdicts {
       verdict is :undecided and @questions.get(at) is some(some(_))
     }
   }
