@@ -371,7 +371,7 @@ fn Inquiry.explore(self, story: Story, whole: Compiled, edit verdicts: [Verdict]
 
   var is_needed = false
   for at, verdict in verdicts {
-    if verdict is :undecided and (@wants_count or @questions[at] is not none) { is_needed = true }
+    if verdict is :undecided and @questions[at] is not none { is_needed = true }
   }
 
   if not is_needed { return :not_counted }

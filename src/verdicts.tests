@@ -189,8 +189,9 @@ test "a claim that the states can't decide is undecided, with or without their c
   story = parse.parse("flag {flags}\nscene s\nset {flags}\nclaim \"Apart\": never {any_pair}")
   order = Ordering.declared.of(story)  // The claim's own diagram doesn't fit in this order.
 
-  expect judge(story, order, 200, wants_count: false) == Findings { verdicts: [:undecided] }
-  expect judge(story, order, 200)
+  findings = judge(story, order, 200, wants_count: each(false, true))
+  expect findings == Findings { verdicts: [:undecided], state_count: :not_counted }
+  expect findings.with_count(story, order, 200)
     == Findings { verdicts: [:undecided], state_count: :exactly(Nat.from_u64(2)) }
 }
 
