@@ -139,6 +139,76 @@ test "a counter's range costs nothing if few of its values come up" with scenari
   })
 }
 
+test "a purchase at a price is quick, however wide both counters are" with scenarios {
+  input = """
+    counter gold 0..10000 = 10, price 0..10000 = 5
+    flag bought
+    scene buy
+      when gold >= price and not bought
+      gold -= price
+      set bought
+    """
+  stdout = """
+    holds      gold stays within 0..10000 (line 1)
+    holds      price stays within 0..10000 (line 1)
+
+    Reachable states: 2
+    Claims: 2 passed, 0 broken, 0 undecided
+
+    """
+  order = each("auto", "declared")
+  with_tool(() => {
+    expect run_command("- --order {order}", input: input) == CommandResult { stdout }
+  })
+}
+
+test "so are claims, dead ends and dead scenes among three wide counters" with scenarios {
+  input = """
+    counter gold 0..10000, loot 0..10000, price 0..10000 = 80
+    flag found, has_sword
+    scene find
+      when not found
+      loot += 50
+      set found
+    scene sell
+      when loot > 0
+      gold += loot
+      loot = 0
+    scene buy_sword
+      when gold >= price
+      gold -= price
+      set has_sword
+    scene pay_toll
+      when gold > 0
+      gold -= price
+    claim "Loot is never kept and sold": never gold + loot > 50
+    claim "The sword can be had": stays possible has_sword unless not found
+    """
+  stdout = """
+    holds      Loot is never kept and sold (line 18)
+    BROKEN     The sword can be had (line 19)
+               1. find  set found, loot = 50
+    BROKEN     gold stays within 0..10000 (line 1)
+               1. find      set found, loot = 50
+               2. sell      gold = 50, loot = 0
+               3. pay_toll  gold leaves its range
+    holds      loot stays within 0..10000 (line 1)
+    holds      price stays within 0..10000 (line 1)
+
+    DEAD       buy_sword (line 11)
+
+    Reachable states: 3
+    Claims: 3 passed, 2 broken, 0 undecided
+    Scenes: 3 can play, 1 dead, 0 undecided
+
+    """
+  order = each("auto", "declared")
+  with_tool(() => {
+    expect run_command("- --dead-scenes --order {order}", input: input)
+      == CommandResult { exit_code: 1, stdout }
+  })
+}
+
 test "a purse with no real limit is refused" with scenarios {
   input = ferry.utf8_lossy().replace("złoty 0..3", "złoty 0..2000000000")
   stderr = "-:6: `złoty` is too wide: a counter's highest value may be at most 10,000 above its "
