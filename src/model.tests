@@ -112,6 +112,33 @@ pub fn Model.with_purse(seed: u32, low: Int) -> Model {
   model
 }
 
+// Its counters are all wide, and are added to and compared with each other. But each scene plays only
+// once, so it has few states.
+pub fn Model.with_ledger(seed: u32) -> Model {
+  var rng = random.new(seed)
+  flags = 2 + rng.below(4)
+  counters = List.filled_by(2 + rng.below(4), _ => {
+    low = [0, 0, -5000, -1][rng.below(4)]
+    Counter { low, high: low + [10_000, 10_000, 3000, 700][rng.below(4)] }
+  })
+
+  start = List.filled(flags, 0)
+    + counters.map(each => min(rng.below([100, 10_000][rng.below(2)]), each.high))
+  var model = Model { is_odd: true, flags, counters, start, scenes: [], rules: [] }
+  for flag in 0..flags {
+    var scene = model.any_scene(edit rng)
+    scene.test = :both(:no(:flag(flag)), scene.test)
+    scene.changes.retain(((change, _)) => change is not :clear(_))
+    sum: Change =
+      :by_sum(model.any_counter(edit rng), ["=", "+=", "-="][rng.below(3)], model.any_sum(edit rng))
+    scene.changes.extend([(sum, none), (:set(flag), none)])
+    model.scenes.push(scene)
+  }
+
+  model.add_rules(edit rng)
+  model
+}
+
 // Its scenes are chores that have to be repeated, and whose order often matters.
 pub fn Model.with_chores(seed: u32) -> Model {
   var rng = random.new(seed)
