@@ -77,9 +77,8 @@ fn Tracer.choose(edit self, block: Block, at: Size, choices: [(Int, Link)]) -> L
   if_set = @choose(block, at + 1, choices[clear..])
   if if_clear == if_set { return if_clear }
 
-  id = @layout.owners_of(block)[at]
-  field = @layout.fields[id]
-  place = @places.get_or_insert(id, @places.size)
-  bit = field.first_bit + field.width - 1 - (bits.first + at)
-  @links.get_or_insert(Fork { place, bit, if_clear, if_set }, first_fork + @links.size)
+  source = @layout.sources_of(block)[at]
+  place = @places.get_or_insert(source.owner, @places.size)
+  fork = Fork { place, bit: source.significance, if_clear, if_set }
+  @links.get_or_insert(fork, first_fork + @links.size)
 }

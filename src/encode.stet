@@ -23,7 +23,7 @@ fn Values.of(self, edit pool: Pool, variable: VariableId) -> Word {
   if @changed.get(variable) is some(word) { return word }
 
   field = @layout.fields[variable]
-  stored = words.unsigned(field.bits().map(bit => pool.bit(current_level(bit))))
+  stored = words.unsigned(field.bits.map(bit => pool.bit(current_level(bit))))
   if field.low == 0 { stored } else { words.add(edit pool, stored, words.constant(field.low)) }
 }
 
@@ -122,7 +122,7 @@ pub fn goal_states(edit pool: Pool, variables: [Variable], layout: Layout, goal:
 }
 
 fn charted_states(edit pool: Pool, layout: Layout, chart: Chart) -> Bdd {
-  bits = chart.ids.map(id => layout.fields[id].bits())
+  bits = chart.ids.map(id => layout.fields[id].bits)
   var sets: List<Bdd> = [empty, full]
   for fork in chart.forks {
     is_set = pool.bit(current_level(bits[fork.place][fork.bit]))
@@ -145,8 +145,8 @@ fn relate(edit pool: Pool, playable: Bdd, values: Values) -> Bdd {
   for variable, value in values.changed {
     field = values.layout.fields[variable]
     stored =
-      words.low_bits(words.subtract(edit pool, value, words.constant(field.low)), field.width)
-    for at, bit in field.bits() {
+      words.low_bits(words.subtract(edit pool, value, words.constant(field.low)), field.bits.size)
+    for at, bit in field.bits {
       disagrees = pool.exclusive_or(pool.bit(next_level(bit)), stored[at])
       relation = pool.difference(relation, disagrees)
     }

@@ -4,7 +4,7 @@ import ./story { Story, Variable, VariableId }
 
 pub type Group = List<VariableId>
 
-// Only a group that's a single counter can be wider.
+// Only a single counter can be wider, or a braid of such counters.
 pub const max_width = 4
 
 // Two groups are joined only if at least this share of their scenes have both. The flags

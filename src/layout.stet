@@ -5,13 +5,18 @@ import ./parts { Patterns }
 import ./relations { Block, Value, ValueCount }
 import ./story { Number, Variable, VariableId }
 
-// A group is one block, but a counter that's too wide for that has one for every three bits.
+// A group is one block, but a counter that's too wide for that has one for every three bits. In a
+// braid, the counters take turns, with a block for each bit.
 const digit_width = 3
 
-// A variable is stored as its distance above `low`, with the most significant bit first.
-pub data Field { first_bit: Size, width: Size, low: Number }
+// A variable is stored as its distance above `low`. These are the positions of its bits, from the
+// least significant, which comes last.
+pub data Field { low: Number, bits: List<Size>, blocks: List<Block> = [] }
 
-// The bits of a block, likewise.
+// Which variable a bit belongs to, and its significance there.
+pub data Source { owner: VariableId, significance: Size }
+
+// The bits of a block, with the most significant first.
 pub data Bits { first: Size, width: Size, patterns: Patterns }
 
 pub type Layout {
@@ -19,55 +24,65 @@ pub type Layout {
   pub readonly blocks: List<Bits> = [],
   pub readonly group_blocks: List<Block> = [],  // each group's first block
   pub readonly bit_blocks: List<Block> = [],    // each bit's block
-  owners: List<VariableId> = [],                // each bit's variable
+  sources: List<Source> = [],                   // for each bit
 }
 
 // `order` has each variable once, and `patterns` has those that each of its groups can come to.
 pub fn Layout.new(variables: [Variable], order: [Group], patterns: [Patterns]) -> Layout {
   require order.flat_map(group => group).sorted() == List.filled_by(variables.size, id => id)
 
-  fields = variables.map(each => Field { first_bit: 0, width: each.width(), low: each.low })
+  fields = variables.map(each => Field { low: each.low, bits: List.filled(each.width(), 0) })
   var layout = Layout { fields }
   for at, group in order {
     layout.group_blocks.push(Block(layout.blocks.size))
-    for id in reverse group {
-      layout.fields[id].first_bit = layout.owners.size
-      layout.owners.grow_by(variables[id].width(), id)
-    }
-
-    width = groups.width_of(variables, group)
-    if width <= groups.max_width {
-      layout.add_block(width, patterns[at])
-      continue
-    }
-
-    for done in 0..width by digit_width {
-      digit = min(digit_width, width - done)
-      layout.add_block(digit, Patterns((1 << (1 << digit)) - 1))
+    if groups.width_of(variables, group) <= groups.max_width {
+      layout.add_block(
+        group.reversed().flat_map(id => sources_between(id, 0, variables[id].width())),
+        patterns[at],
+      )
+    } else {
+      layout.add_digits(variables, group)
     }
   }
 
   layout
 }
 
-fn Layout.add_block(edit self, width: Size, patterns: Patterns) {
-  first = @bit_blocks.size
-  @bit_blocks.grow_by(width, Block(@blocks.size))
-  @blocks.push(Bits { first, width, patterns })
+fn sources_between(owner: VariableId, low: Int, high: Int) -> List<Source> {
+  List.filled_by(high - low, at => Source { owner, significance: high - 1 - at })
+}
+
+fn Layout.add_digits(edit self, variables: [Variable], counters: Group) {
+  width = counters.map(id => variables[id].width()).max() else panic("a wide group has a counter")
+  digit = if counters.size == 1 { digit_width } else { 1 }
+  for done in 0..width by digit {
+    for id in counters {
+      (low, high) = (max(width - done - digit, 0), min(width - done, variables[id].width()))
+      if low >= high { continue }
+      @add_block(sources_between(id, low, high), Patterns((1 << (1 << (high - low))) - 1))
+    }
+  }
+}
+
+fn Layout.add_block(edit self, sources: [Source], patterns: Patterns) {
+  block = Block(@blocks.size)
+  @blocks.push(Bits { first: @sources.size, width: sources.size, patterns })
+  for source in sources {
+    @fields[source.owner].bits[source.significance] = @sources.size
+    @fields[source.owner].blocks.push_unique(block)
+    @bit_blocks.push(block)
+    @sources.push(source)
+  }
 }
 
 pub fn Layout.value_counts(self) -> List<ValueCount> {
   @blocks.map(bits => bits.patterns.count_ones())
 }
 
-// Returns the block of each of a variable's bits.
-pub fn Layout.blocks_of(self, id: VariableId) -> [Block] {
-  @bit_blocks[@fields[id].first_bit..][..@fields[id].width]
-}
+pub fn Layout.blocks_of(self, id: VariableId) -> [Block] { @fields[id].blocks }
 
-// Returns the variable of each of a block's bits.
-pub fn Layout.owners_of(self, block: Block) -> [VariableId] {
-  @owners[@blocks[block].first..][..@blocks[block].width]
+pub fn Layout.sources_of(self, block: Block) -> [Source] {
+  @sources[@blocks[block].first..][..@blocks[block].width]
 }
 
 // Returns the pattern of each value.
@@ -83,18 +98,14 @@ pub fn Bits.value_of(self, pattern: Int) -> Value? {
   Value((@patterns & ((1 << pattern) - 1)).count_ones())
 }
 
-// Returns the positions of a field's bits, from the least significant.
-pub fn Field.bits(self) -> List<Size> { List.filled_by(@width, at => @first_bit + @width - 1 - at) }
-
 // Returns each block's value, or none for a state that can't come up.
 pub fn Layout.pack(self, state: [Number]) -> List<Value>? {
   var values = List<Value>()
   for bits in @blocks {
     var pattern = 0
-    for bit in bits.first..bits.first + bits.width {
-      field = @fields[@owners[bit]]
-      stored = Int(state[@owners[bit]]) - field.low
-      pattern = 2 * pattern + ((stored >> (field.first_bit + field.width - 1 - bit)) & 1)
+    for source in @sources[bits.first..][..bits.width] {
+      stored = Int(state[source.owner]) - @fields[source.owner].low
+      pattern = 2 * pattern + ((stored >> source.significance) & 1)
     }
 
     values.push(try bits.value_of(pattern))

@@ -112,8 +112,8 @@ pub fn Model.with_purse(seed: u32, low: Int) -> Model {
   model
 }
 
-// Its counters are all wide, and are added to and compared with each other. But each scene plays only
-// once, so it has few states.
+// Its counters are all wide, and are added to and compared with each other. But each scene plays
+// only once, so it has few states.
 pub fn Model.with_ledger(seed: u32) -> Model {
   var rng = random.new(seed)
   flags = 2 + rng.below(4)

@@ -1,7 +1,8 @@
 // Chooses the order of the variables in the diagrams, which decides how large they get.
+import ./braids
 import ./cuts { Ties }
 import ./groups { Group, places_of }
-import ./parts { Splitter }
+import ./parts { Splitter, pattern_count }
 import ./stages
 import ./story { Story, VariableId }
 
@@ -28,14 +29,14 @@ pub fn Ordering.of(self, story: Story) -> Order {
 fn declared(story: Story) -> Order {
   claim places_each_once(story, result)
 
-  var order: Order = [[]]
+  var singles = List<Group>()
   for next in 0..story.variables.size {
-    invariant every id: VariableId { places_of(order, id) == Int(id < next) }
+    invariant every id: VariableId { places_of(singles, id) == Int(id < next) }
 
-    order.push([next])
+    singles.push([next])
   }
 
-  order
+  [Group()] + braids.join(story, singles)
 }
 
 // Parts of the story that have nothing to do with each other are ordered apart. The one that ends
@@ -44,7 +45,7 @@ fn by_scenes(story: Story) -> Order {
   claim places_each_once(story, result)
 
   counter = stages.find(story)
-  members: List<Group> = [counter] + groups.find(story, left_out: counter)
+  members: List<Group> = [counter] + braids.join(story, groups.find(story, left_out: counter))
   var components = ties_between(story, members).components()
   components[1..].sort_by(component => component.groups.size)
   in_order(members, components.flat_map(component => {
@@ -83,7 +84,7 @@ fn ties_between(story: Story, members: [Group]) -> Ties {
   patterns = splitter.reachable_patterns(splits)
   var ties = Ties(List.filled_by(members.size, group => {
     width = groups.width_of(story.variables, members[group])
-    if width > groups.max_width { 1 << width } else { patterns[group].count_ones() }
+    if width > groups.max_width { pattern_count } else { patterns[group].count_ones() }
   }))
 
   for at, scene in story.scenes {

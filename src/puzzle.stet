@@ -71,8 +71,9 @@ pub fn Puzzle.new(
 
   layout = compiled.layout
   new_game = layout.pack(play.new_game(story)) else panic("a new game can come up")
-  blocks = List.filled_by(layout.blocks.size, at => {
-    Lifetime { bits: layout.blocks[at], lives: layout.owners_of(Block(at)).map(id => lives[id]) }
+  blocks = List.filled_by(layout.blocks.size, at => Lifetime {
+    bits: layout.blocks[at],
+    lives: layout.sources_of(Block(at)).map(source => lives[source.owner]),
   })
 
   entry = entry_relation(edit compiled.relations, blocks, new_game)

@@ -14,7 +14,9 @@ pub fn order(story: Story, seed: u32) -> Order {
   for id in ids.filter(each => not counter.has(each)) {
     last = found.size - 1
     fits = last > 0 and groups.width_of(story.variables, found[last] + [id]) <= groups.max_width
-    if fits and rng.chance(0.6) { found[last].push(id) } else { found.push([id]) }
+    is_braid = last > 0
+      and (found[last] + [id]).all(each => story.variables[each].width() > groups.max_width)
+    if (fits or is_braid) and rng.chance(0.6) { found[last].push(id) } else { found.push([id]) }
   }
 
   found

@@ -50,9 +50,8 @@ pub fn wider_view(puzzle: Puzzle, view: View) -> View {
 // A view that sees a wide counter, but not all that holds it back, may count through its whole
 // range where the puzzle only comes to a few of its values.
 pub fn may_run_away(puzzle: Puzzle, view: View) -> Bool {
-  sees_wide_counter = puzzle.layout.fields.any(
-    field => field.width > groups.max_width and view[puzzle.layout.bit_blocks[field.first_bit]]
-  )
+  sees_wide_counter =
+    puzzle.layout.fields.any(field => field.bits.size > groups.max_width and view[field.blocks[0]])
   (sees_wide_counter or puzzle.is_hemmed_in) and wider_view(puzzle, view) != view
 }
 
@@ -83,8 +82,8 @@ fn with_needs(puzzle: Puzzle, take view: View, take pending: List<VariableId>) -
   while pending.pop() is some(variable) {
     for block in layout.blocks_of(variable) {
       if replace(edit view[block], true) { continue }
-      for id in layout.owners_of(block) {
-        if writes[id] == 1 { pending.append(scenes[writer[id]].variables()) }
+      for source in layout.sources_of(block) {
+        if writes[source.owner] == 1 { pending.append(scenes[writer[source.owner]].variables()) }
       }
     }
   }

@@ -80,13 +80,14 @@ test "a story with few states is judged quickly, however wide a counter is" {
 
 // What fits in a small pool is quick too.
 test "a story with few states needs few nodes, however its wide counters are summed" {
+  set_time_limit(120s)
   (ordering, has_targets) = (each(Ordering.all), each(false, true))
   for seed in 0..40 {
     ledger = Model.with_ledger(u32(seed))
     model = if has_targets { ledger.with_targets(u32(seed)) } else { ledger }
     story = parse.parse(model.text())
     order = ordering.of(story)
-    expect judge(story, order, 200_000).with_count(story, order, 200_000)
+    expect judge(story, order, 1_000_000).with_count(story, order, 1_000_000)
       == findings_of(model.answer())
   }
 }

@@ -1,0 +1,130 @@
+// Finds the wide counters that are added to or compared with each other, and makes them one group:
+// a braid, whose digits take turns in the diagrams.
+//
+// With one counter wholly above another, the diagram of their sum has to remember every value in
+// the range, whether or not it comes up. In a braid it only remembers a carry. But a set of states
+// then has to remember all of the braid's counters at once, so not every sum is worth it. This only
+// chooses the layout, so it can't change an answer.
+import ./groups { Group, places_of }
+import ./play { State }
+import ./story { Condition, Effect, Forbidden, Story, Variable, VariableId, variables_in }
+
+// A braid may have this many counters that scenes change, or any number if the states are few.
+const max_changing = 4
+const few_states = 2000
+
+// Costs are in bits, so one more doubles the nodes. A scene that costs this much would take most of
+// a minute to compile, so it's always braided.
+const intolerable_cost = 24
+
+// Each braid takes the place of its first counter. No group may be empty.
+pub fn join(story: Story, members: [Group]) -> List<Group> {
+  claim every id: VariableId { places_of(result, id) == places_of(members, id) }
+
+  leaders = leaders_of(story, worth_braiding(story))
+  var found = Map<VariableId, Group>()
+  for at, group in members {
+    invariant every id: VariableId {
+      places_of(found.values(), id) == places_of(members[..at], id)
+    }
+
+    found.get_or_insert(leaders[group[0]], []).extend(group)
+  }
+
+  found.values()
+}
+
+// Counters that are linked by any chain of meetings are judged together, since braiding just some
+// of them often costs more than braiding none.
+fn worth_braiding(story: Story) -> List<Meeting> {
+  meetings = meetings_in(story)
+  leaders = leaders_of(story, meetings)
+  changing = Set.of(story.scenes.flat_map(scene => scene.effects.map(effect => effect.variable)))
+  worthy = meetings.filter(meeting => {
+    linked = changing.count(id => leaders[id] == leaders[meeting.counters[0]])
+    linked <= max_changing or meeting.cost >= intolerable_cost
+  })
+
+  if worthy.size < meetings.size and has_few_states(story) { meetings } else { worthy }
+}
+
+// Returns a variable for each one, which is the same for all that the meetings link.
+fn leaders_of(story: Story, meetings: [Meeting]) -> List<VariableId> {
+  var leaders: List<VariableId> = List.filled_by(story.variables.size, id => id)
+  for meeting in meetings {
+    joined = meeting.counters.map(id => leaders[id])
+    for edit leader in leaders {
+      if joined.has(leader) { leader = joined[0] }
+    }
+  }
+
+  leaders
+}
+
+fn has_few_states(story: Story) -> Bool {
+  var pending: List<State> = [play.new_game(story)], seen = Set.of(pending)
+  while pending.pop() is some(state) {
+    for scene in story.scenes {
+      if play.play(story, scene, state) is :played(next) and seen.add(next) { pending.push(next) }
+    }
+
+    if seen.size > few_states { return false }
+  }
+
+  true
+}
+
+// Two or more wide counters that meet in a comparison or an effect, and what it costs to leave them
+// apart.
+data Meeting { counters: List<VariableId>, cost: Int }
+
+fn meetings_in(story: Story) -> List<Meeting> {
+  variables = story.variables[..]
+  in_scenes = story.scenes.flat_map(
+    scene => together(
+      variables,
+      in_condition(variables, scene.condition)
+        + scene.effects.flat_map(effect => in_effect(variables, effect)),
+    )
+  )
+
+  in_scenes + story.claims.flat_map(each => together(variables, in_claim(variables, each.forbids)))
+}
+
+// The meetings of one scene or claim share a diagram, so each costs what they all do. At worst, it
+// tells apart every mix of their counters' values.
+fn together(variables: [Variable], meetings: [Meeting]) -> List<Meeting> {
+  counters = Set.of(meetings.flat_map(meeting => meeting.counters)).keys()
+  cost = min(meetings.sum(meeting => meeting.cost), groups.width_of(variables, counters))
+  meetings.map(meeting => Meeting { ..meeting, cost })
+}
+
+fn in_claim(variables: [Variable], forbids: Forbidden) -> List<Meeting> {
+  match forbids {
+    :state(condition) | :scenes(_, condition) => in_condition(variables, condition)
+    :overflow(_) => []
+    :dead_end(target, excuse) => in_claim(variables, target) + in_condition(variables, excuse)
+  }
+}
+
+fn in_condition(variables: [Variable], condition: Condition) -> List<Meeting> {
+  match condition {
+    :is_set(_) => []
+    :compare(_, _, _) => meeting_of(variables, condition.variables())
+    :opposite(inner) => in_condition(variables, inner)
+    :all_of(parts) | :any_of(parts) => parts.flat_map(part => in_condition(variables, part))
+  }
+}
+
+// The sum counts twice, as the new value and in the test of its range.
+fn in_effect(variables: [Variable], effect: Effect) -> List<Meeting> {
+  sum = meeting_of(variables, variables_in(effect.value) + [effect.variable])
+  sum + sum + in_condition(variables, effect.condition)
+}
+
+// The diagram has to tell apart the values of the second widest.
+fn meeting_of(variables: [Variable], ids: [VariableId]) -> List<Meeting> {
+  counters = Set.of(ids).filter(id => variables[id].width() > groups.max_width).keys()
+  [_, second, ..] = counters.sorted_by(id => -variables[id].width()) else return []
+  [Meeting { counters, cost: variables[second].width() }]
+}
