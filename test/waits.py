@@ -18,6 +18,21 @@ def report_on(text, *options, seconds):
     return done.stdout
 
 
+def test_unused_acts_change_only_the_title_of_their_range():
+    for shape, options in [((4, 10, 1), ["--no-count"]), ((3, 6, 3), ["--dead-scenes"])]:
+        text, tight = story(*shape), f"1..{shape[0] + 1}"
+        expected = report_on(text, *options, seconds=15)
+        for roomy in ["1..17", "1..20", "1..10001", "-5000..5000"]:
+            report = report_on(text.replace(tight, f"{roomy} = 1"), *options, seconds=15)
+            assert report == expected.replace(tight, roomy), report
+
+
+def test_many_acts_get_all_of_their_verdicts():
+    for acts in (16, 30):
+        report = report_on(story(acts, 3, 1), "--no-count", seconds=30)
+        assert report.endswith(" 0 undecided\n"), report
+
+
 def test_the_verdicts_and_scenes_come_before_the_count_though_a_claim_is_undecided():
     text = story(4, 10, 1) + "scene unseen\n when left0 and not met0\n"
     for flag, scene in [("seen", "see"), ("dead", "kill")]:
