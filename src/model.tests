@@ -9,13 +9,15 @@ data Counter { low: Int, high: Int }
 
 // An odd story also has sums of several terms, every comparison and `implies`. Its scenes may
 // change the act under `if` or by another counter, and some lower it. A story with work has a purse
-// that one scene fills or empties, and that others may then take out of its range.
+// that one scene fills or empties, and that others may then take out of its range. A long one has
+// more acts than a block has values, and they all share a few flags.
 pub table Shape | has_acts: Bool | is_odd: Bool | has_work: Bool {
   plain         | false          | false        | false
   acts          | true           | false        | false
   odd           | false          | true         | false
   odd_acts      | true           | true         | false
   work          | true           | false        | true
+  long          | false          | false        | false
 }
 
 type Term = number(Int) | plus(Int) | minus(Int)
@@ -70,8 +72,9 @@ pub data Answer {
 
 pub fn Model.new(seed: u32, shape: Shape) -> Model {
   var rng = random.new(seed)
-  flags = if shape.has_acts { flags_per_act * acts } else { 1 + rng.below(7) }
-  counters = List.filled_by(1 + rng.below(3), _ => {
+  most = if shape is :long { 3 } else { 7 }
+  flags = if shape.has_acts { flags_per_act * acts } else { 1 + rng.below(most) }
+  counters = List.filled_by(1 + rng.below(most / 2), _ => {
     low = rng.below(5) - 2
     Counter { low, high: low + rng.below(6) + if rng.below(12) == 0 { 16 } else { 0 } }
   })
@@ -82,6 +85,8 @@ pub fn Model.new(seed: u32, shape: Shape) -> Model {
   if shape.has_acts {
     model.add_acts(edit rng)
     if shape.is_odd { model.disturb_acts(edit rng) }
+  } else if shape is :long {
+    model.add_many_acts(edit rng)
   } else {
     for _ in 0..1 + rng.below(16) { model.scenes.push(model.any_scene(edit rng)) }
   }
@@ -212,8 +217,7 @@ pub fn Model.with_targets(take self, seed: u32) -> Model {
   self
 }
 
-// Adds a counter that only goes up, and scenes that mostly keep to their own act's flags. Its range
-// is sometimes too wide for it to be taken as the story's stage.
+// Adds a counter that only goes up, and scenes that mostly keep to their own act's flags.
 fn Model.add_acts(edit self, edit rng: Rng) {
   act = @start.size
   for now in 0..acts {
@@ -233,6 +237,39 @@ fn Model.add_acts(edit self, edit rng: Rng) {
   rng.shuffle(edit @scenes)
   @counters.push(Counter { low: 0, high: if rng.below(8) == 0 { 20 } else { acts } })
   @start.push(Int(rng.below(8) == 0))
+}
+
+// The acts may be numbered with gaps, and the last one may or may not be at the end of the range.
+fn Model.add_many_acts(edit self, edit rng: Rng) {
+  (act, count, gap) = (@start.size, 17 + rng.below(20), [1, 1, 7][rng.below(3)])
+  for now in 0..count {
+    is_now: Test = :compare([:plus(act)], "==", [:number(now * gap)])
+    if rng.chance(0.4) {
+      scene = @any_scene(edit rng)
+      @scenes.push(Scene { ..scene, test: :both(is_now, scene.test) })
+    }
+
+    step: Change = :add(act, gap * (1 + Int(rng.below(8) == 0)))
+    needed: Test? = if rng.below(16) == 0 { @any_test(edit rng) } else { none }
+    @scenes.push(Scene { test: is_now, has_ola: false, changes: [(step, needed)] })
+  }
+
+  @counters.push(Counter { low: 0, high: [(count - 1) * gap, count * gap, 10_000][rng.below(3)] })
+  @start.push(0)
+  for _ in 0..rng.below(3) {
+    var scene = @any_scene(edit rng)
+    scene.changes.retain(((change, _)) => change is :set(_) | :clear(_))
+    @scenes.push(scene)
+  }
+
+  late: Test = :no(:below(act, gap * rng.below(count + 1)))
+  @rules.push(:never_true(:both(late, @any_test(edit rng))))
+}
+
+// Its last counter, which has to be the act, may go this high.
+pub fn Model.with_room(take self, high: Int) -> Model {
+  @counters[@counters.size - 1].high = high
+  self
 }
 
 // Has a few scenes change or read the act in other ways, anywhere among their effects.

@@ -16,6 +16,13 @@ test "a span runs from the first stage that a condition allows to the last" {
   expect span_of(splitter.split(:is_set(1), [])) == Span { first: 0, last: 15 }
 }
 
+test "an act is taken as the stage however many are played" {
+  for seed in 0..100 {
+    story = parse.parse(Model(u32(seed), :long).text())
+    expect find(story) == [story.variables.size - 1]
+  }
+}
+
 // Otherwise the tests against the plain version would leave one of the two kinds untried.
 test "the plain version's odd acts are often taken as stages, and often not" {
   staged = List

@@ -78,6 +78,24 @@ test "a story with few states is judged quickly, however wide a counter is" {
   }
 }
 
+// Any cost would show in some pool, as a claim or a count that no longer fits.
+test "room for acts that are never played costs no nodes" {
+  (high, has_targets) = (each(16, 300, 10_000), each(false, true))
+  for seed in 0..20 {
+    model = model_of(u32(seed), :acts, has_targets)
+    (tight, roomy) = (model.with_room(4).text(), model.with_room(high).text())
+    for max_nodes in [40, 80, 160, 320, 640] {
+      expect judge_text(roomy, max_nodes) == judge_text(tight, max_nodes)
+    }
+  }
+}
+
+fn judge_text(text: Str, max_nodes: MaxNodes, ordering: Ordering = :auto) -> Findings {
+  story = parse.parse(text)
+  order = ordering.of(story)
+  judge(story, order, max_nodes).with_count(story, order, max_nodes)
+}
+
 // What fits in a small pool is quick too.
 test "a story with few states needs few nodes, however its wide counters are summed" {
   set_time_limit(120s)
@@ -85,10 +103,7 @@ test "a story with few states needs few nodes, however its wide counters are sum
   for seed in 0..40 {
     ledger = Model.with_ledger(u32(seed))
     model = if has_targets { ledger.with_targets(u32(seed)) } else { ledger }
-    story = parse.parse(model.text())
-    order = ordering.of(story)
-    expect judge(story, order, 1_000_000).with_count(story, order, 1_000_000)
-      == findings_of(model.answer())
+    expect judge_text(model.text(), 1_000_000, ordering) == findings_of(model.answer())
   }
 }
 
