@@ -59,6 +59,31 @@ inline fn level_of(block: Block, bit: Int) -> Level {
   (block + 1) * levels_per_block - 1 - Level(bit)
 }
 
+// Returns what's left of a set in each stage.
+pub fn Pool.split_stages(self, set: Bdd, counts: [ValueCount]) -> List<Bdd> {
+  var branches = List<Bdd>()
+  for high in @split(set, 0, counts[0])[..counts[0]] {
+    branches.extend(@split(high, 1, counts[1])[..counts[1]])
+  }
+
+  branches
+}
+
+// The opposite of `split_stages`. The result takes the place of all that's been held since the
+// mark.
+fn Pool.join_stages(edit self, mark: Mark, branches: [Bdd], counts: [ValueCount]) -> Bdd {
+  @release(mark, keeping: branches)
+  var highs = [empty; max_values]
+  for high in 0..counts[0] {
+    var lows = [empty; max_values]
+    for low in 0..counts[1] { lows[low] = branches[high * counts[1] + low] }
+    highs[high] = @hold(@join(edit lows, 1, counts[1]))
+  }
+
+  @release(mark)
+  @hold(@join(edit highs, 0, counts[0]))
+}
+
 // Does an operation of logic on sets of states, a block at a time.
 inline fn Pool.combine(
   edit self,

@@ -1,10 +1,10 @@
 // Advances whole sets of states, by relations between a state and the next one.
 //
-// The first block is the stage. Each stage has its own choice of the relations, which then begin at
-// later blocks, and it's in those that nearly all of the work is done.
+// The first blocks are the stage. Each stage has its own choice of the relations, which then begin
+// at later blocks, and it's in those that nearly all of the work is done.
 part of bdd
 
-import ./relations { Move, Relation, Relations, identity }
+import ./relations { Move, Passage, Relation, Relations, identity, stage_blocks }
 
 // The relations that stay within one stage.
 type Stage {
@@ -18,7 +18,7 @@ type Stage {
 }
 
 // A move to another stage, which has no new relation that begins at `settled_from` or later.
-data Crossing { from: Value, to: Value, relations: [Relation; 2], settled_from: Block }
+data Crossing { from: Size, to: Size, relations: [Relation; 2], settled_from: Block }
 
 // A choice of relations.
 pub type Steps { stages: List<Stage>, crossings: List<Crossing>, image_tag: u32 }
@@ -31,9 +31,9 @@ pub fn Pool.steps(
   chosen: [Relation],
   entry: Relation = identity,
 ) -> Steps {
-  var within = List.filled(all.value_counts[0], Set<Relation>()), between = List<Move>()
+  var within = List.filled(all.stage_count(), Set<Relation>()), between = List<Passage>()
   for relation in chosen {
-    for move in all.moves_at(relation, 0) {
+    for move in all.passages_of(relation) {
       if move.from != move.to {
         between.push(move)
       } else if not all.tables[move.rest].is_test {
@@ -42,10 +42,9 @@ pub fn Pool.steps(
     }
   }
 
+  entries = Map.of(all.passages_of(entry), each => ((each.from, each.to), each.rest))
   crossings = between.sorted_by(move => move.from).map(move => {
-    then = all.tables[entry].moves.first_where(
-      each => each.from == move.from and each.to == move.to
-    )?.rest else identity
+    then = entries.get((move.from, move.to)) else identity
     var settled_from = max(all.tables[move.rest].end, all.tables[then].end)
     for relation in within[move.to].difference(within[move.from]) {
       settled_from = max(settled_from, all.tables[relation].block + 1)
@@ -85,21 +84,21 @@ pub fn Pool.saturate(edit self, all: Relations, steps: Steps, set: Bdd) -> Bdd {
     or steps.crossings.all(crossing => crossing.from > crossing.to)
 
   mark = @mark()
-  var branches = @split(set, 0, steps.stages.size)
+  var branches = @split_stages(set, all.value_counts)
   for at, stage in steps.stages {
-    branches[at] = @hold(@settle(all, stage, branches[at], 1, Block(all.value_counts.size)))
+    branches[at] =
+      @hold(@settle(all, stage, branches[at], stage_blocks, Block(all.value_counts.size)))
   }
 
   is_forward = steps.crossings.all(crossing => crossing.from < crossing.to)
   for at in 0..steps.crossings.size {
     crossing = steps.crossings[if is_forward { at } else { steps.crossings.size - 1 - at }]
     arrived = @cross(all, steps.image_tag, branches[crossing.from], crossing)
-    settled = @settle(all, steps.stages[crossing.to], arrived, 1, crossing.settled_from)
+    settled = @settle(all, steps.stages[crossing.to], arrived, stage_blocks, crossing.settled_from)
     _ = @add_to(edit branches[crossing.to], settled, all.value_counts)
   }
 
-  @release(mark)
-  @hold(@join(edit branches, 0, steps.stages.size))
+  @join_stages(mark, branches, all.value_counts)
 }
 
 // It holds its result.
@@ -301,17 +300,18 @@ inline fn Pool.foresee_step(self, tag: u32, set: Bdd, relation: Relation) {
 // Returns the set along with every state that's one step from it.
 pub fn Pool.expand(edit self, all: Relations, steps: Steps, set: Bdd) -> Bdd {
   mark = @mark()
-  before = @split(set, 0, steps.stages.size)
+  before = @split_stages(set, all.value_counts)
   var after = copy before
-  for at, stage in steps.stages { after[at] = @hold(@expand_from(all, stage, before[at], 1)) }
+  for at, stage in steps.stages {
+    after[at] = @hold(@expand_from(all, stage, before[at], stage_blocks))
+  }
 
   for crossing in steps.crossings {
     image = @cross(all, steps.image_tag, before[crossing.from], crossing)
     _ = @add_to(edit after[crossing.to], image, all.value_counts)
   }
 
-  @release(mark)
-  @hold(@join(edit after, 0, steps.stages.size))
+  @join_stages(mark, after, all.value_counts)
 }
 
 // Makes each block's moves from just the nodes there, so the blocks above are walked once for all.

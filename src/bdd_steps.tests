@@ -1,13 +1,15 @@
 import random
 import ./audit { Audit }
 
-// The plain version of a state is a number whose digits are the blocks' values. The first block is
-// the stage.
-const counts: List<ValueCount> = [2, 3, 1, 5, 2]
-const state_count = 60
+// The plain version of a state is a number whose digits are the blocks' values. The first two
+// blocks are the stage.
+const counts: List<ValueCount> = [2, 2, 3, 1, 5, 2]
+const state_count = 120
 
 fn values_of(state: Int) -> List<Value> {
-  [state / 30, state / 10 % 3, 0, state / 2 % 5, state % 2].map(value => Value(value))
+  [state / 60, state / 30 % 2, state / 10 % 3, 0, state / 2 % 5, state % 2].map(
+    value => Value(value)
+  )
 }
 
 // For each block, what each value becomes, if the rule allows that value.
@@ -18,7 +20,7 @@ fn any_rule(edit rng: random.Rng) -> Rule {
     is_touched = rng.chance(0.5)
     List.filled_by(counts[block], value => {
       if not is_touched { return some(Value(value)) }
-      lowest = if block == 0 { value } else { 0 }
+      lowest = if block < stage_blocks { value } else { 0 }
       if rng.chance(0.2) { none } else { Value(lowest + rng.below(counts[block] - lowest)) }
     })
   })
@@ -44,17 +46,18 @@ fn relation_of(edit all: Relations, rule: Rule) -> Relation? {
   rest
 }
 
-// Returns one relation that does what either of two does, by merging them at the second block.
+// Returns one relation that does what either of two does, by merging them at the first block after
+// the stage.
 fn tangled(edit all: Relations, a: Relation, b: Relation) -> Relation {
-  var merged = List<Move>()
-  for (from, to), moves in (all.moves_at(a, 0) + all.moves_at(b, 0)).group_by(
+  var merged = List<Passage>()
+  for (from, to), moves in (all.passages_of(a) + all.passages_of(b)).group_by(
     move => (move.from, move.to)
   ) {
-    below = moves.flat_map(move => all.moves_at(move.rest, 1))
-    merged.push(Move { from, to, rest: all.add(1, below) else panic("it has moves") })
+    below = moves.flat_map(move => all.moves_at(move.rest, 2))
+    merged.push(Passage { from, to, rest: all.add(2, below) else panic("it has moves") })
   }
 
-  all.add(0, merged) else panic("it has moves")
+  all.add_passages(merged) else panic("it has moves")
 }
 
 fn Pool.of_states(edit self, states: Set<Int>) -> Bdd {
@@ -111,7 +114,7 @@ fn plain_expand(is_forward: Bool, states: Set<Int>, rules: [Rule]) -> Set<Int> {
 }
 
 test "a set advances as its states do" (is_forward: Bool, seed: u32, size: u8) {
-  var pool = Pool(100)
+  var pool = Pool(160)
   sample = pool.sample(seed, size % 16)
   steps = if is_forward { sample.forward } else { sample.backward }
   mark = pool.mark()
@@ -125,7 +128,7 @@ test "a set advances as its states do" (is_forward: Bool, seed: u32, size: u8) {
 }
 
 test "saturation finds what repeated steps do" (is_forward: Bool, seed: u32) {
-  var pool = Pool(100)
+  var pool = Pool(160)
   sample = pool.sample(seed, 1)
   var states = sample.states, size = 0
   steps = if is_forward { sample.forward } else { sample.backward }
@@ -188,7 +191,7 @@ fn Pool.operate(edit self, operation: Int, set: Bdd, sample: Sample) -> Bdd {
     1 => @expand(sample.all, sample.backward, set)
     2 => @saturate(sample.all, sample.forward, set)
     3 => @saturate(sample.all, sample.backward, set)
-    4 => @union(set, @bit(level_of(4, 0)))
-    else => @common_states(set, @bit(level_of(4, 0)), counts)
+    4 => @union(set, @bit(level_of(5, 0)))
+    else => @common_states(set, @bit(level_of(5, 0)), counts)
   }
 }

@@ -7,7 +7,7 @@
 // chooses the layout, so it can't change an answer.
 import ./groups { Group, places_of }
 import ./play { State }
-import ./story { Condition, Effect, Forbidden, Story, Variable, VariableId, variables_in }
+import ./story { Condition, Effect, Forbidden, Story, VariableId, variables_in }
 
 // A braid may have this many counters that scenes change, or any number if the states are few.
 const max_changing = 4
@@ -17,11 +17,12 @@ const few_states = 2000
 // a minute to compile, so it's always braided.
 const intolerable_cost = 24
 
-// Each braid takes the place of its first counter. No group may be empty.
+// Each braid takes the place of its first counter. No group may be empty, and a counter that's in
+// none, as the stage's is, isn't braided.
 pub fn join(story: Story, members: [Group]) -> List<Group> {
   claim every id: VariableId { places_of(result, id) == places_of(members, id) }
 
-  leaders = leaders_of(story, worth_braiding(story))
+  leaders = leaders_of(story, worth_braiding(story, members))
   var found = Map<VariableId, Group>()
   for at, group in members {
     invariant every id: VariableId {
@@ -36,8 +37,11 @@ pub fn join(story: Story, members: [Group]) -> List<Group> {
 
 // Counters that are linked by any chain of meetings are judged together, since braiding just some
 // of them often costs more than braiding none.
-fn worth_braiding(story: Story) -> List<Meeting> {
-  meetings = meetings_in(story)
+fn worth_braiding(story: Story, members: [Group]) -> List<Meeting> {
+  var widths = story.variables.map(_ => 0)
+  for id in members.flatten() { widths[id] = story.variables[id].width() }
+
+  meetings = meetings_in(story, widths)
   leaders = leaders_of(story, meetings)
   changing = Set.of(story.scenes.flat_map(scene => scene.effects.map(effect => effect.variable)))
   worthy = meetings.filter(meeting => {
@@ -78,53 +82,52 @@ fn has_few_states(story: Story) -> Bool {
 // apart.
 data Meeting { counters: List<VariableId>, cost: Int }
 
-fn meetings_in(story: Story) -> List<Meeting> {
-  variables = story.variables[..]
+fn meetings_in(story: Story, widths: [Int]) -> List<Meeting> {
   in_scenes = story.scenes.flat_map(
     scene => together(
-      variables,
-      in_condition(variables, scene.condition)
-        + scene.effects.flat_map(effect => in_effect(variables, effect)),
+      widths,
+      in_condition(widths, scene.condition)
+        + scene.effects.flat_map(effect => in_effect(widths, effect)),
     )
   )
 
-  in_scenes + story.claims.flat_map(each => together(variables, in_claim(variables, each.forbids)))
+  in_scenes + story.claims.flat_map(each => together(widths, in_claim(widths, each.forbids)))
 }
 
 // The meetings of one scene or claim share a diagram, so each costs what they all do. At worst, it
 // tells apart every mix of their counters' values.
-fn together(variables: [Variable], meetings: [Meeting]) -> List<Meeting> {
+fn together(widths: [Int], meetings: [Meeting]) -> List<Meeting> {
   counters = Set.of(meetings.flat_map(meeting => meeting.counters)).keys()
-  cost = min(meetings.sum(meeting => meeting.cost), groups.width_of(variables, counters))
+  cost = min(meetings.sum(meeting => meeting.cost), counters.sum(id => widths[id]))
   meetings.map(meeting => Meeting { ..meeting, cost })
 }
 
-fn in_claim(variables: [Variable], forbids: Forbidden) -> List<Meeting> {
+fn in_claim(widths: [Int], forbids: Forbidden) -> List<Meeting> {
   match forbids {
-    :state(condition) | :scenes(_, condition) => in_condition(variables, condition)
+    :state(condition) | :scenes(_, condition) => in_condition(widths, condition)
     :overflow(_) => []
-    :dead_end(target, excuse) => in_claim(variables, target) + in_condition(variables, excuse)
+    :dead_end(target, excuse) => in_claim(widths, target) + in_condition(widths, excuse)
   }
 }
 
-fn in_condition(variables: [Variable], condition: Condition) -> List<Meeting> {
+fn in_condition(widths: [Int], condition: Condition) -> List<Meeting> {
   match condition {
     :is_set(_) => []
-    :compare(_, _, _) => meeting_of(variables, condition.variables())
-    :opposite(inner) => in_condition(variables, inner)
-    :all_of(parts) | :any_of(parts) => parts.flat_map(part => in_condition(variables, part))
+    :compare(_, _, _) => meeting_of(widths, condition.variables())
+    :opposite(inner) => in_condition(widths, inner)
+    :all_of(parts) | :any_of(parts) => parts.flat_map(part => in_condition(widths, part))
   }
 }
 
 // The sum counts twice, as the new value and in the test of its range.
-fn in_effect(variables: [Variable], effect: Effect) -> List<Meeting> {
-  sum = meeting_of(variables, variables_in(effect.value) + [effect.variable])
-  sum + sum + in_condition(variables, effect.condition)
+fn in_effect(widths: [Int], effect: Effect) -> List<Meeting> {
+  sum = meeting_of(widths, variables_in(effect.value) + [effect.variable])
+  sum + sum + in_condition(widths, effect.condition)
 }
 
 // The diagram has to tell apart the values of the second widest.
-fn meeting_of(variables: [Variable], ids: [VariableId]) -> List<Meeting> {
-  counters = Set.of(ids).filter(id => variables[id].width() > groups.max_width).keys()
-  [_, second, ..] = counters.sorted_by(id => -variables[id].width()) else return []
-  [Meeting { counters, cost: variables[second].width() }]
+fn meeting_of(widths: [Int], ids: [VariableId]) -> List<Meeting> {
+  counters = Set.of(ids).filter(id => widths[id] > groups.max_width).keys()
+  [_, second, ..] = counters.sorted_by(id => -widths[id]) else return []
+  [Meeting { counters, cost: widths[second] }]
 }

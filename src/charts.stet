@@ -33,7 +33,7 @@ spec fn Chart.leads_in(self, link: Link, variables: [Variable], row: [Number]) -
 }
 
 // Returns a chart that agrees with the set on every state that the layout can pack. It doesn't test
-// a bit that has the same value in all of those.
+// a bit that has the same value in all of those. The set mustn't test the stage.
 pub fn of(pool: Pool, layout: Layout, set: Bdd) -> Chart {
   var tracer = Tracer { pool, layout, counts: layout.value_counts() }
   (tracer.traced[empty], tracer.traced[full]) = (0, 1)

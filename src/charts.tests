@@ -5,7 +5,7 @@ import ./model { Model, Shape }
 import ./parse
 import ./play { State }
 import ./shuffled
-import ./story { Story, no_condition }
+import ./story { Story }
 
 fn Compiled.only(self, edit pool: Pool, state: State) -> Bdd {
   values = @layout.pack(state) else panic("the state can come up")
@@ -40,10 +40,19 @@ test "a goal with a chart is passed in the same states, however they're packed" 
     set = pool.union(set, first.only(edit pool, state))
   }
 
-  goal = Goal { condition: no_condition(), chart: of(pool, first.layout, set) }
-  var second =
-    Compiled(edit pool, story.variables, story.scenes, shuffled.order(story, second_order))
-  tests = [goal].filter_map(each => second.test_for(edit pool, story.variables, each))
+  (stages, branches) = (first.layout.stages, pool.split_stages(set, first.relations.value_counts))
+  goals = List.filled_by(stages.rows.size, at => Goal {
+    condition: :all_of(stages.ids.map(id => :compare([:plus(id)], :equal, [
+      :number(stages.rows[at][0]),
+    ]))),
+    chart: of(pool, first.layout, branches[at]),
+  })
+
+  // A chart never reads the stage, so a counter that these may have read can't become it.
+  var order = shuffled.order(story, second_order)
+  if order[0] != stages.ids and stages.ids.is_empty() { order.insert(0, []) }
+  var second = Compiled(edit pool, story.variables, story.scenes, order)
+  tests = goals.filter_map(each => second.test_for(edit pool, story.variables, each))
   steps = pool.steps(second.relations, [])
   for state in states {
     only = second.only(edit pool, state)

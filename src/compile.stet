@@ -1,14 +1,14 @@
 // Turns a story's scenes and goals into relations between packed states.
-import ./bdd { Bdd, Pool, empty, full }
+import ./bdd { Bdd, Pool, PoolFull, empty, full }
 import ./encode
 import ./goals { Goal }
 import ./groups { Group }
 import ./layout { Bits, Layout }
-import ./outlines { GroupMoves, Outlines }
+import ./outlines { GroupMoves, Outlines, Pairs }
 import ./parts { Splitter, each_pattern }
-import ./relations { Move, Relation, Relations, Value, identity }
+import ./relations { Move, Passage, Relation, Relations, Value, identity }
 import ./stages { Span }
-import ./story { Scene, Variable }
+import ./story { Scene, Variable, VariableId }
 
 pub type Compiled {
   pub readonly layout: Layout,
@@ -30,30 +30,42 @@ pub fn Compiled.new(
   var splitter = Splitter(variables, order)
   splits = scenes.map(scene => splitter.split(scene.condition, scene.effects))
   patterns = splitter.reachable_patterns(splits)
-  layout = Layout(variables, order, patterns)
-  outlines = Outlines(
-    variables.size,
-    List.filled_by(order.size, group => splitter.outline(group, patterns[group])),
-  )
+  rows = stages.outline(variables, scenes, order[0]) else panic("the first group is the stage")
+  layout = Layout(variables, order, patterns, rows)
+  outlines = Outlines(variables.size, List.filled_by(order.size, group => if group == 0 {
+    rows
+  } else {
+    splitter.outline(group, patterns[group])
+  }))
+
   moves = outlines.moves_of_all(variables, scenes) else panic("a group's patterns are incomplete")
   var compiled = Compiled {
     relations: Relations(layout.value_counts()),
     layout,
     outlines,
-    spans: splits.map(stages.span_of),
+    spans: moves.map(each => stages.span_of(each[0].pairs)),
     splitter,
   }
 
   for at, split in splits {
-    mark = pool.mark()
     found = if split.is_exact {
       compiled.chain(moves[at])
     } else {
-      diagram = encode.scene_relation(edit pool, variables, compiled.layout, scenes[at])
-      compiled.tabulate(pool, diagram)
+      compiled.tabulate_stages(
+        edit pool,
+        moves[at][0].pairs,
+        scenes[at].variables(),
+        (edit lent, packing, from, to) => encode.scene_relation(
+          edit lent,
+          variables,
+          packing,
+          scenes[at],
+          from,
+          to,
+        ),
+      )
     }
 
-    pool.release(mark)
     if found is some(relation) { compiled.scenes.push(relation) }
   }
 
@@ -92,15 +104,22 @@ fn Compiled.encode_test(
   variables: [Variable],
   goal: Goal,
 ) -> Relation? {
-  mark = pool.mark()
-  diagram = encode.goal_states(edit pool, variables, @layout, goal)
-  found = @tabulate(pool, diagram)
-  pool.release(mark)
-  found
+  @tabulate_stages(
+    edit pool,
+    @layout.stages.passing(variables, goal),
+    goal.variables(),
+    (edit lent, packing, stage, _) => encode.goal_states(
+      edit lent,
+      variables,
+      packing,
+      goal,
+      stage,
+    ),
+  )
 }
 
-pub fn Compiled.span_of(edit self, goal: Goal) -> Span {
-  stages.span_of(@splitter.split(goal.condition, []))
+pub fn Compiled.span_of(self, variables: [Variable], goal: Goal) -> Span {
+  stages.span_of(@layout.stages.passing(variables, goal))
 }
 
 // Most scenes and goals treat each block on its own, so their tables are just linked in order.
@@ -109,8 +128,12 @@ fn Compiled.chain(edit self, parts: [GroupMoves]) -> Relation? {
 
   var rest = identity
   for part in parts.sorted_by(each => -each.group) {
-    moves = part.pairs.map(((from, to)) => Move { from: Value(from), to: Value(to), rest })
-    rest = try @relations.add(@layout.group_blocks[part.group], moves)
+    if part.group == 0 {
+      rest = try @relations.add_passages(part.pairs.map(((from, to)) => Passage { from, to, rest }))
+    } else {
+      moves = part.pairs.map(((from, to)) => Move { from: Value(from), to: Value(to), rest })
+      rest = try @relations.add(@layout.group_blocks[part.group], moves)
+    }
   }
 
   rest
@@ -122,6 +145,29 @@ fn move_of(bits: Bits, from: Int, to: Int, rest: Relation) -> Move {
   }
 
   Move { from: before, to: after, rest }
+}
+
+// Makes a diagram for each pair of stages, or one for all if the stage isn't among `mentioned`.
+fn Compiled.tabulate_stages(
+  edit self,
+  edit pool: Pool,
+  pairs: Pairs,
+  mentioned: [VariableId],
+  diagram_for: fn(edit Pool, Layout, Size, Size) -> Bdd fails PoolFull,
+) -> Relation? {
+  (mark, differs) = (pool.mark(), @layout.stages.ids.any(id => mentioned.has(id)))
+  var passages = List<Passage>(), found: Relation? = none
+  for at, (from, to) in pairs {
+    if at == 0 or differs {
+      diagram = diagram_for(edit pool, @layout, from, to)
+      found = @tabulate(pool, diagram)
+      pool.release(mark)
+    }
+
+    if found is some(rest) { passages.push(Passage { from, to, rest }) }
+  }
+
+  @relations.add_passages(passages)
 }
 
 // Reads the tables off a diagram that encode.stet made.

@@ -46,16 +46,14 @@ pub fn goals_for(
   var puzzle = Puzzle(edit pool, story, order, slice, targets, none)
   stuck = stuck_states(edit pool, edit puzzle, scopes)
 
-  patterns = puzzle.layout.blocks[0].all_patterns()
-  branches = pool.split(stuck, 0, patterns.size)
+  stages = puzzle.layout.stages
+  branches = pool.split_stages(stuck, puzzle.relations.value_counts)
   var found = List<Goal>()
-  for at, stage in patterns {
+  for at, row in stages.rows {
     if branches[at] == empty { continue }
     var parts: List<Condition> = [:opposite(excuse)]
-    if patterns.size > 1 {
-      counter = order[0][0]
-      value = Number(story.variables[counter].low + stage)
-      parts.push(:compare([:plus(counter)], :equal, [:number(value)]))
+    if stages.rows.size > 1 {
+      parts.push(:compare([:plus(stages.ids[0])], :equal, [:number(row[0])]))
     }
 
     found.push(Goal {
@@ -156,13 +154,7 @@ pub fn is_reached_by(
   targets = goals.of(resumed, target)
   proof target_is_lost(story, resumed, target, targets, states[way.size])
   timeline = Timeline(resumed, stages)
-  last_stage = if stages.rows[timeline.last_stage(targets)] is [value] {
-    Int(value) - story.variables[stages.ids[0]].low
-  } else {
-    0
-  }
-
-  slice = slicer.slice(targets, last_stage)
+  slice = slicer.slice(targets, timeline.last_stage(targets))
   if not timeline.accepts(slice, targets) { return false }
 
   var puzzle = Puzzle(edit pool, resumed, order, slice, targets, none)

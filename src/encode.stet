@@ -4,6 +4,8 @@
 // Each bit has an even level, and its next value has the odd level after that. Where a diagram
 // doesn't test a bit's next value, the bit keeps its value. A scene gives a state at most one
 // successor, so the test of a bit that it changes is never reduced away.
+//
+// A diagram is for one stage, in which the counter of the stages is just a number.
 import ./bdd { Bdd, Level, Pool, empty, full }
 import ./charts { Chart }
 import ./goals { Goal }
@@ -15,12 +17,13 @@ fn current_level(bit: Size) -> Level { Level(2 * bit) }
 fn next_level(bit: Size) -> Level { Level(2 * bit + 1) }
 
 // What the variables hold partway through a scene, in terms of the state in which it began.
-type Values { layout: read Layout, changed: Map<VariableId, Word> = Map() }
+type Values { layout: read Layout, stage: Size, changed: Map<VariableId, Word> = Map() }
 
 fn Values.diagrams(self) -> List<Bdd> { @changed.values().flat_map(word => word) }
 
 fn Values.of(self, edit pool: Pool, variable: VariableId) -> Word {
   if @changed.get(variable) is some(word) { return word }
+  if @layout.stages.ids.has(variable) { return words.constant(@layout.stages.rows[@stage][0]) }
 
   field = @layout.fields[variable]
   stored = words.unsigned(field.bits.map(bit => pool.bit(current_level(bit))))
@@ -98,16 +101,30 @@ fn Values.play(
   playable
 }
 
-// Relates each state in which a scene can be played to the next.
-pub fn scene_relation(edit pool: Pool, variables: [Variable], layout: Layout, scene: Scene) -> Bdd {
-  var values = Values { layout }
+// Relates each state in which a scene can be played to the next, if it leads from one stage to the
+// other.
+pub fn scene_relation(
+  edit pool: Pool,
+  variables: [Variable],
+  layout: Layout,
+  scene: Scene,
+  from: Size,
+  to: Size,
+) -> Bdd {
+  var values = Values { layout, stage: from }
   open = values.where_true(edit pool, scene.condition)
   playable = values.play(edit pool, variables, scene.effects, open)
-  relate(edit pool, playable, values)
+  relate(edit pool, playable, values, to)
 }
 
-pub fn goal_states(edit pool: Pool, variables: [Variable], layout: Layout, goal: Goal) -> Bdd {
-  var values = Values { layout }
+pub fn goal_states(
+  edit pool: Pool,
+  variables: [Variable],
+  layout: Layout,
+  goal: Goal,
+  stage: Size,
+) -> Bdd {
+  var values = Values { layout, stage }
   var open = values.where_true(edit pool, goal.condition)
   if goal.chart is some(chart) {
     open = pool.intersection(open, charted_states(edit pool, layout, chart))
@@ -139,10 +156,17 @@ fn where_outside(edit pool: Pool, value: Word, low: Number, high: Number) -> Bdd
 }
 
 // Ties the next value of each variable that a scene changes to what the scene leaves in it.
-fn relate(edit pool: Pool, playable: Bdd, values: Values) -> Bdd {
+fn relate(edit pool: Pool, playable: Bdd, values: Values, next_stage: Size) -> Bdd {
   mark = pool.mark()
   var relation = playable
   for variable, value in values.changed {
+    if values.layout.stages.ids.has(variable) {
+      wanted = words.constant(values.layout.stages.rows[next_stage][0])
+      arrives = words.where_zero(edit pool, words.subtract(edit pool, value, wanted))
+      relation = pool.intersection(relation, arrives)
+      continue
+    }
+
     field = values.layout.fields[variable]
     stored =
       words.low_bits(words.subtract(edit pool, value, words.constant(field.low)), field.bits.size)

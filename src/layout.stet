@@ -1,8 +1,9 @@
 // Packs a state into bits, and the bits into blocks. A block's values number just the patterns of
 // its bits that can come up.
 import ./groups { Group }
+import ./outlines { Outline }
 import ./parts { Patterns }
-import ./relations { Block, Value, ValueCount }
+import ./relations { Block, Value, ValueCount, max_values, stage_blocks }
 import ./story { Number, Variable, VariableId }
 
 // A group is one block, but a counter that's too wide for that has one for every three bits. In a
@@ -10,7 +11,8 @@ import ./story { Number, Variable, VariableId }
 const digit_width = 3
 
 // A variable is stored as its distance above `low`. These are the positions of its bits, from the
-// least significant, which comes last.
+// least significant, which comes last. The counter of the stages has no bits: its blocks just
+// number the stages.
 pub data Field { low: Number, bits: List<Size>, blocks: List<Block> = [] }
 
 // Which variable a bit belongs to, and its significance there.
@@ -20,6 +22,7 @@ pub data Source { owner: VariableId, significance: Size }
 pub data Bits { first: Size, width: Size, patterns: Patterns }
 
 pub type Layout {
+  pub readonly stages: Outline,
   pub readonly fields: List<Field>,
   pub readonly blocks: List<Bits> = [],
   pub readonly group_blocks: List<Block> = [],  // each group's first block
@@ -28,14 +31,21 @@ pub type Layout {
 }
 
 // `order` has each variable once, and `patterns` has those that each of its groups can come to.
-pub fn Layout.new(variables: [Variable], order: [Group], patterns: [Patterns]) -> Layout {
+pub fn Layout.new(
+  variables: [Variable],
+  order: [Group],
+  patterns: [Patterns],
+  take stages: Outline,
+) -> Layout {
   require order.flat_map(group => group).sorted() == List.filled_by(variables.size, id => id)
 
   fields = variables.map(each => Field { low: each.low, bits: List.filled(each.width(), 0) })
-  var layout = Layout { fields }
+  var layout = Layout { stages, fields }
   for at, group in order {
     layout.group_blocks.push(Block(layout.blocks.size))
-    if groups.width_of(variables, group) <= groups.max_width {
+    if at == 0 {
+      layout.add_stage()
+    } else if groups.width_of(variables, group) <= groups.max_width {
       layout.add_block(
         group.reversed().flat_map(id => sources_between(id, 0, variables[id].width())),
         patterns[at],
@@ -46,6 +56,23 @@ pub fn Layout.new(variables: [Variable], order: [Group], patterns: [Patterns]) -
   }
 
   layout
+}
+
+fn Layout.add_stage(edit self) {
+  base = @stages.rows.size.ceil_div(max_values)
+  for count in [@stages.rows.size.ceil_div(base), base] {
+    @add_block([], Patterns((1 << count) - 1))
+  }
+
+  for id in @stages.ids {
+    @fields[id] = Field { ..@fields[id], bits: [], blocks: [0, 1] }
+  }
+}
+
+// Returns the values of the stage's blocks.
+pub fn Layout.digits_of(self, stage: Int) -> List<Value> {
+  base = @blocks[1].patterns.count_ones()
+  [Value(stage / base), Value(stage % base)]
 }
 
 fn sources_between(owner: VariableId, low: Int, high: Int) -> List<Source> {
@@ -100,8 +127,8 @@ pub fn Bits.value_of(self, pattern: Int) -> Value? {
 
 // Returns each block's value, or none for a state that can't come up.
 pub fn Layout.pack(self, state: [Number]) -> List<Value>? {
-  var values = List<Value>()
-  for bits in @blocks {
+  var values = @digits_of(try @stages.rows.find(@stages.ids.map(id => state[id])))
+  for bits in @blocks[stage_blocks..] {
     var pattern = 0
     for source in @sources[bits.first..][..bits.width] {
       stored = Int(state[source.owner]) - @fields[source.owner].low

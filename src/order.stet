@@ -82,7 +82,9 @@ fn ties_between(story: Story, members: [Group]) -> Ties {
   var splitter = Splitter(story.variables, members)
   splits = story.scenes.map(scene => splitter.split(scene.condition, scene.effects))
   patterns = splitter.reachable_patterns(splits)
+  acts = stages.outline(story.variables, story.scenes, members[0]) else panic("it's the stage")
   var ties = Ties(List.filled_by(members.size, group => {
+    if group == 0 { return acts.rows.size }
     width = groups.width_of(story.variables, members[group])
     if width > groups.max_width { pattern_count } else { patterns[group].count_ones() }
   }))
@@ -91,10 +93,11 @@ fn ties_between(story: Story, members: [Group]) -> Ties {
     if mentions[at].size > groups.max_linked { continue }
     changed = scene.effects.map(effect => group_of[effect.variable])
     owner = changed.min_by(group => uses[group]) else continue
+    stage = acts.moves(story.variables, scene)?.first()?.0 else continue
     for group in mentions[at] {
       if group == owner { continue }
       if changed.has(group) {
-        ties.add_change(owner, group, stages.span_of(splits[at]).first)
+        ties.add_change(owner, group, stage)
       } else if group != 0 {
         ties.add_test(owner, group)
       }

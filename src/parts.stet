@@ -31,14 +31,17 @@ pub type Splitter {
   state: State,  // scratch space
 }
 
-// The first group can't be a wide counter, since it takes the tests that read no variable.
+// The first group is the stage, which gets no parts, as stages.stet follows it. It also takes the
+// tests that read no variable.
 pub fn Splitter.new(variables: [Variable], members: [Group]) -> Splitter {
   var group_of: List<Size?> = variables.map(_ => none), shifts = List.filled(variables.size, 0)
   var values = List.filled(variables.size, [Number(0); pattern_count]), untouched = List<Part>()
   for group, ids in members {
     var part = Part { group, next: [0; pattern_count] }
     width = groups.width_of(variables, ids)
-    if width <= groups.max_width {
+    if group == 0 {
+      for id in ids { group_of[id] = group }
+    } else if width <= groups.max_width {
       for pattern in 0..1 << width { part.next[pattern] = 1 << pattern }
       for at, id in ids {
         (group_of[id], shifts[id]) = (group, groups.width_of(variables, ids[..at]))
@@ -76,7 +79,7 @@ pub fn Splitter.split(
 }
 
 // Returns the patterns that each group may come to from a new game, if the others never hold it
-// back. A wide counter has none.
+// back. A wide counter has none, and nor has the stage.
 pub fn Splitter.reachable_patterns(self, scenes: [Split]) -> List<Patterns> {
   var next = @untouched.map(part => part.next), first = List.filled(@members.size, 0)
   for split in scenes {
@@ -86,7 +89,7 @@ pub fn Splitter.reachable_patterns(self, scenes: [Split]) -> List<Patterns> {
   }
 
   for id, variable in @variables {
-    if @group_of[id] is some(group) {
+    if @group_of[id] is some(group) and group > 0 {
       first[group] += (Int(variable.start) - variable.low) << @shifts[id]
     }
   }
@@ -128,6 +131,7 @@ fn Splitter.add_test(edit self, edit split: Split, condition: Condition, wanted:
   inputs = condition.variables()
   home: Size? = if inputs.first() is some(id) { @group_of[id] } else { 0 }
   if home is some(group) and @is_within(inputs, group) {
+    if group == 0 { return }
     at = @part_for(edit split, group)
     for pattern, edit next in split.parts[at].next {
       if next == 0 { continue }
@@ -148,6 +152,7 @@ fn Splitter.add_effect(edit self, edit split: Split, effect: Effect, ending: End
   knows_value = @is_within(story.variables_in(effect.value), group)
   knows_condition = @is_within(effect.condition.variables(), group)
   if not knows_value or not knows_condition { split.is_exact = false }
+  if group == 0 { return }
 
   id = effect.variable
   (low, high) = (@variables[id].low, @variables[id].high)

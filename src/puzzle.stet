@@ -9,11 +9,10 @@ import ./evidence { Game }
 import ./goals { Goal }
 import ./groups { Group }
 import ./layout { Bits, Layout }
-import ./parts { each_pattern, pattern_count }
 import ./play
-import ./relations { Block, Move, Relation, Relations, Value, identity }
+import ./relations { Block, Move, Passage, Relation, Relations, Value, identity, stage_blocks }
 import ./shadows { Slice }
-import ./stages { Span }
+import ./stages { Span, no_span }
 import ./story { Effect, Story, VariableId }
 
 pub data Puzzle {
@@ -55,7 +54,7 @@ pub fn Puzzle.new(
   tests = goals.filter_map(goal => compiled.test_for(edit pool, story.variables, goal))
 
   // From the first stage in which each variable is used, to the last in which it's read.
-  var lives = story.variables.map(_ => Span { first: pattern_count, last: -1 })
+  var lives = story.variables.map(_ => no_span)
   for at, scene in slice.scenes {
     add_uses(edit lives, scene.condition.variables(), scene.effects, compiled.spans[at])
   }
@@ -65,7 +64,7 @@ pub fn Puzzle.new(
       edit lives,
       goal.condition.variables() + goal.charted(),
       goal.effects,
-      compiled.span_of(goal),
+      compiled.span_of(story.variables, goal),
     )
   }
 
@@ -76,14 +75,15 @@ pub fn Puzzle.new(
     lives: layout.sources_of(Block(at)).map(source => lives[source.owner]),
   })
 
-  entry = entry_relation(edit compiled.relations, blocks, new_game)
-  first_stage = layout.blocks[0].all_patterns()[new_game[0]]
+  entry = entry_relation(edit compiled.relations, compiled.scenes, blocks, new_game)
   start = List.filled_by(blocks.size, at => {
-    if at == 0 or blocks[at].has_begun(first_stage) { some(new_game[at]) } else { none }
+    if at < stage_blocks or blocks[at].has_begun(0) { some(new_game[at]) } else { none }
   })
 
-  unused =
-    layout.blocks[0].all_patterns().map(stage => blocks.map(block => not block.has_begun(stage)))
+  unused = List.filled_by(
+    layout.stages.rows.size,
+    stage => blocks.map(block => not block.has_begun(stage)),
+  )
 
   Puzzle {
     slice,
@@ -124,7 +124,7 @@ pub fn Puzzle.real_states(self, edit pool: Pool, is_seen: [Bool]) -> Bdd {
       none
     })
 
-    values[0] = Value(stage)
+    for block, digit in @layout.digits_of(stage) { values[block] = digit }
     states = pool.either_states(states, pool.states_with(values, counts), counts)
     pool.release(mark, keeping: [states])
   }
@@ -157,22 +157,24 @@ fn Lifetime.live_bits(self, stage: Int) -> Int {
   mask
 }
 
-fn entry_relation(edit all: Relations, blocks: [Lifetime], new_game: [Value]) -> Relation {
-  stages = blocks[0].bits.all_patterns()
-  var entries = List<Move>()
-  for to in 0..stages.size {
-    for from in 0..to {
-      var rest = identity
-      for at in reverse 1..blocks.size {
-        moves = blocks[at].entry_moves(stages[from], stages[to], new_game[at], rest)
-        rest = all.add(Block(at), moves) else rest
-      }
-
-      entries.push(Move { from: Value(from), to: Value(to), rest })
+fn entry_relation(
+  edit all: Relations,
+  scenes: [Relation],
+  blocks: [Lifetime],
+  new_game: [Value],
+) -> Relation {
+  crossings = scenes.flat_map(scene => all.passages_of(scene)).filter(each => each.from < each.to)
+  var entries = List<Passage>()
+  for (from, to) in Set.of(crossings.map(each => (each.from, each.to))) {
+    var rest = identity
+    for at in reverse stage_blocks..blocks.size {
+      rest = all.add(Block(at), blocks[at].entry_moves(from, to, new_game[at], rest)) else rest
     }
+
+    entries.push(Passage { from, to, rest })
   }
 
-  all.add(0, entries) else identity
+  all.add_passages(entries) else identity
 }
 
 // Gives a block its first value if it's about to be used, and frees the bits that won't be read

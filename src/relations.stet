@@ -3,8 +3,12 @@
 // A state is a row of blocks, and each block has one of a few values. A relation lists the moves of
 // the first block that it touches, and each move names the relation that later blocks then follow.
 // A block that's passed over keeps its value, so the rest of a set is never visited.
+//
+// The first two blocks are the digits of the stage. In most stories the second has just one value.
 
 pub const max_values = 16
+pub const stage_blocks = 2
+pub const max_stages = max_values * max_values
 
 pub type Block = u32
 pub type Value = u8 where it < max_values
@@ -15,6 +19,9 @@ pub type Relation = u32
 pub const identity: Relation = 0
 
 pub data Move { from: Value, to: Value, rest: Relation }
+
+// Likewise for the stage as a whole.
+pub data Passage { from: Size, to: Size, rest: Relation }
 
 // `end` is the block after the last that it touches. One that changes nothing is a test. In a
 // tangled one, what a block does depends on the value of another.
@@ -114,6 +121,46 @@ pub fn Relations.moves_at(self, relation: Relation, block: Block) -> List<Move> 
     to: Value(value),
     rest: relation,
   })
+}
+
+// There may be a few more than the story has. Nothing leads to those.
+pub fn Relations.stage_count(self) -> Int { @value_counts[0] * @value_counts[1] }
+
+pub fn Relations.add_passages(edit self, passages: [Passage]) -> Relation? {
+  claim (result is none) == passages.is_empty()
+
+  base = @value_counts[1]
+  var highs = List<Move>()
+  for run in passages
+      .sorted_by(each => (each.from / base, each.to / base))
+      .chunks_by(each => (each.from / base, each.to / base)) {
+    lows = run.map(each => Move {
+      from: Value(each.from % base),
+      to: Value(each.to % base),
+      rest: each.rest,
+    })
+
+    rest = @add(1, lows) else panic("a run has a passage")
+    highs.push(Move { from: Value(run[0].from / base), to: Value(run[0].to / base), rest })
+  }
+
+  @add(0, highs)
+}
+
+pub fn Relations.passages_of(self, relation: Relation) -> List<Passage> {
+  base = @value_counts[1]
+  var passages = List<Passage>()
+  for high in @moves_at(relation, 0) {
+    for low in @moves_at(high.rest, 1) {
+      passages.push(Passage {
+        from: base * high.from + low.from,
+        to: base * high.to + low.to,
+        rest: low.rest,
+      })
+    }
+  }
+
+  passages
 }
 
 // Returns the relations that lead back to where these came from.

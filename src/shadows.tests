@@ -34,9 +34,7 @@ type Slip =
   | misses_a_way_back
 
 fn is_accepted(slip: Slip) -> Bool {
-  story = parse.parse(
-    if slip is :misses_a_way_back { "{sample}\nscene back\nwhen act == 3\nact = 2" } else { sample }
-  )
+  story = parse.parse(sample)
   order: List<List<VariableId>> = [[0], [1, 2, 3, 4]]
   var pool = Pool(100)
   whole = Compiled(edit pool, story.variables, story.scenes, order)
@@ -47,6 +45,11 @@ fn is_accepted(slip: Slip) -> Bool {
     :drops_effect(at) => slice.scenes[at].effects.clear()
     :ignores(id) => slice.is_wanted[id] = [false, false]
     :nothing | :misses_a_way_back => expect slice.ids == [0, 1, 2, 3]
+  }
+
+  if slip is :misses_a_way_back {
+    circular = parse.parse("{sample}\nscene back\nwhen act == 3\nact = 2")
+    return Timeline(circular, whole.outlines.groups[0]).accepts(slice, asked)
   }
 
   Timeline(story, whole.outlines.groups[0]).accepts(slice, asked)

@@ -5,6 +5,7 @@ import ./bdd { Bdd, Pool, PoolFull, Steps, empty }
 import ./evidence { Game }
 import ./groups
 import ./puzzle { Puzzle }
+import ./relations { stage_blocks }
 import ./story { VariableId }
 
 // Whether each block is seen.
@@ -14,7 +15,7 @@ pub type View = List<Bool>
 // without.
 pub fn first_view(puzzle: Puzzle) -> View {
   var view = puzzle.start.map(_ => false)
-  view[0] = true
+  view[..stage_blocks].fill(true)
   seen: List<VariableId> = if puzzle.climb is some(counter) {
     [counter]
   } else {

@@ -5,7 +5,7 @@
 // values that nothing waits for. Dropping it from a sequence leaves one that still works, so no
 // shortest sequence has it.
 import ./goals { Goal }
-import ./parts { pattern_count }
+import ./relations { max_stages }
 import ./shadows { Slice }
 import ./stages { Span }
 import ./story { Condition, Effect, Scene, SceneId, Story, VariableId }
@@ -37,9 +37,7 @@ pub fn Slicer.slice(self, goals: [Goal], last_stage: Int) -> Slice {
 
 // Also keeps the scenes that can only get in the way, or that come too late. So whatever the story
 // can do to the variables that matter, the slice can.
-pub fn Slicer.exact_slice(self, goals: [Goal]) -> Slice {
-  @cut(goals, pattern_count, is_exact: true)
-}
+pub fn Slicer.exact_slice(self, goals: [Goal]) -> Slice { @cut(goals, max_stages, is_exact: true) }
 
 fn Slicer.cut(self, goals: [Goal], last_stage: Int, is_exact: Bool) -> Slice {
   var pending = List<Want>()

@@ -49,8 +49,8 @@ test "an empty story has one state" {
 
 test "a set is incomplete if it lacks the new game, or a scene leads out of it" {
   with_space("flag a\nscene s\nset a", (edit space) => {
-    before = space.pool.states_with([0, 0], [1, 2])
-    after = space.pool.states_with([0, 1], [1, 2])
+    before = space.pool.states_with([0, 0, 0], [1, 1, 2])
+    after = space.pool.states_with([0, 0, 1], [1, 1, 2])
     game = game_of(space.compiled, space.new_game, [])
     expect game.is_complete(space.pool, space.reachable)
     expect not game.is_complete(space.pool, each(before, after))

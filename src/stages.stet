@@ -1,11 +1,17 @@
 // Finds the counter that divides a story into stages, as `act` does. It only goes up and many
 // scenes test it, so each stage can be explored in turn, with only its own scenes.
+//
+// There's a stage for each value that the scenes can give it, whatever its range is.
+import ./glimpses { Glimpse, Row }
 import ./groups { Group }
-import ./parts { Split, Splitter, pattern_count }
-import ./story { Story, VariableId }
+import ./outlines { Outline, Pairs }
+import ./relations { max_stages, max_values }
+import ./story { Scene, Story, Variable, VariableId, variables_in }
 
-// The earliest and the latest stage in which something can happen, as patterns of the counter.
+// The earliest and the latest stage in which something can happen.
 pub data Span { first: Int, last: Int }
+
+pub const no_span = Span { first: max_stages, last: -1 }
 
 // Returns the counter as a group, which is empty if the story has just one stage.
 pub fn find(story: Story) -> Group {
@@ -17,37 +23,58 @@ pub fn find(story: Story) -> Group {
   }
 
   for id, variable in story.variables {
-    is_narrow = variable.kind is :counter and variable.width() <= groups.max_width
-    if is_narrow and 4 * tests[id] > story.scenes.size { candidates.push(id) }
+    if variable.kind is :counter and 4 * tests[id] > story.scenes.size { candidates.push(id) }
   }
 
   candidates.sort_by(id => (-tests[id], story.variables[id].name[..]))
-  if candidates.first_where(id => only_goes_up(story, id)) is some(id) { [id] } else { [] }
+  if candidates.first_where(id => divides(story, id)) is some(id) { [id] } else { [] }
 }
 
-fn only_goes_up(story: Story, counter: VariableId) -> Bool {
-  members: List<Group> = [[counter]]
-  var splitter = Splitter(story.variables, members)
-  var changes = false
-  for scene in story.scenes {
-    if not scene.effects.any(effect => effect.variable == counter) { continue }
-    changes = true
-    for pattern, next in splitter.split(scene.condition, scene.effects).parts[0].next {
-      if next.trailing_zeros() < pattern { return false }
+// A score only goes up too, but the scenes that test it aren't kept to a few of its values.
+fn divides(story: Story, counter: VariableId) -> Bool {
+  stages = outline(story.variables, story.scenes, [counter]) else return false
+  tests = story.scenes.sum(scene => {
+    pairs = stages.moves(story.variables, scene) else panic("a scene leads to a stage")
+    span = span_of(pairs)
+    if span.last - span.first < max_values {
+      scene.condition.variables().count(id => id == counter)
+    } else {
+      0
     }
-  }
+  })
 
-  changes
+  stages.rows.size > 1 and 4 * tests > story.scenes.size
 }
 
-// Returns the stages in which a scene may begin, from a split whose first group is the counter.
-pub fn span_of(split: Split) -> Span {
-  part = split.parts.first_where(each => each.group == 0)
-    else return Span { first: 0, last: pattern_count - 1 }
-
-  // If it's never true, any span will do.
-  Span {
-    first: part.next.find_where(next => next != 0) else 0,
-    last: part.next.find_last_where(next => next != 0) else 0,
+// Returns a row for each stage, in order, or none if the counter may go down or has too many.
+pub fn outline(variables: [Variable], scenes: [Scene], counter: Group) -> Outline? {
+  changers = scenes.filter(scene => scene.effects.any(effect => counter.has(effect.variable)))
+  if counter is [id] and variables[id].width() > groups.max_width {
+    // A glimpse would try every value in the range.
+    effects = changers.flat_map(scene => scene.effects.filter(effect => effect.variable == id))
+    if effects.any(effect => variables_in(effect.value).any(other => other != id)) { return none }
   }
+
+  var rows: List<Row> = [counter.map(id => variables[id].start)], at = 0
+  while at < rows.size {
+    row = copy rows[at]
+    for next in changers.flat_map(
+      scene => Glimpse { variables, ids: counter, row }.after_scene(scene)
+    ) {
+      if next < row { return none }
+      rows.push_unique(next)
+    }
+
+    if rows.size > max_stages { return none }
+    rows.sort()
+    at += 1
+  }
+
+  Outline { ids: counter, rows }
+}
+
+// Returns the stages that some moves among them begin in.
+pub fn span_of(pairs: Pairs) -> Span {
+  (some(first), some(last)) = (pairs.first(), pairs.last()) else return no_span
+  Span { first: first.0, last: last.0 }
 }

@@ -297,7 +297,7 @@ fn ask(edit pool: Pool, edit whole: Compiled, story: Story, all_goals: [Goal]) -
   for goal in all_goals {
     found = whole.test_for(edit pool, story.variables, goal) else continue
     question.tests.push(found)
-    question.last_stage = max(question.last_stage, whole.span_of(goal).last)
+    question.last_stage = max(question.last_stage, whole.span_of(story.variables, goal).last)
     question.goals.push(goal)
   }
 

@@ -40,6 +40,6 @@ def confirm(*shape):
     assert not broken, report
 
 
-for acts, quests in [(3, 8), (4, 10), (5, 12)]:
+for acts, quests in [(3, 8), (4, 10), (5, 12), (16, 3), (30, 3)]:
     for seed in range(1, 9):
         confirm(acts, quests, seed)
