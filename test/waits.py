@@ -4,6 +4,7 @@
 The time limits leave room for a busy machine.
 """
 import os
+import re
 import subprocess
 import threading
 
@@ -25,6 +26,15 @@ def test_unused_acts_change_only_the_title_of_their_range():
         for roomy in ["1..17", "1..20", "1..10001", "-5000..5000"]:
             report = report_on(text.replace(tight, f"{roomy} = 1"), *options, seconds=15)
             assert report == expected.replace(tight, roomy), report
+
+
+def test_so_do_unused_acts_that_only_flags_keep_a_player_from():
+    ending = r"flag over\1\nscene end\1\n when \2 and not over\1\n set over\1\n"
+    text = re.sub(r"scene end(\d+)\n when act == \d+ and (\w+)\n", ending, story(3, 6, 3))
+    expected = report_on(text, seconds=5)
+    for roomy in ["1..20", "1..256", "1..257", "1..10001"]:
+        report = report_on(text.replace("1..4", roomy), seconds=5)
+        assert report == expected.replace("1..4", roomy), report
 
 
 def test_many_acts_get_all_of_their_verdicts():
