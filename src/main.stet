@@ -11,6 +11,7 @@ import ./parse
 import ./report
 import ./space
 import ./story { Story }
+import ./trims
 import ./verdicts { Findings, Verdict }
 
 // Checks a story's continuity claims in every state that it can reach, and prints a shortest
@@ -47,7 +48,9 @@ fn main() -> u8 {
     return io.report(bad_input, "{message}")
   }
 
-  check(story, options) catch e {
+  // Only the order that's worked out has stages.
+  trimmed = if options.order is :auto { trims.trim(story, options.max_nodes) } else { story }
+  check(trimmed, options) catch e {
     io.report(output_lost, "every-state: the report is incomplete: {e}")
   }
 }

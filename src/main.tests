@@ -209,6 +209,17 @@ test "so are claims, dead ends and dead scenes among three wide counters" with s
   })
 }
 
+test "an act overflows just where its declared range ends, however far that is" with scenarios {
+  high = each(5, 16, 17, 20, 256, 257, 300)
+  input = "counter act 1..{high}\nscene talk\nwhen act == 2\nscene go_on\nact += 1"
+  with_tool(() => {
+    report = run_command("- --fold", input: input).stdout
+    expect report.starts_with("BROKEN     act stays within 1..{high} (line 1)\n")
+    expect report.contains("1. go_on x{high - 1}  act = {high}\n")
+      and report.contains("Reachable states: {high}\n")
+  })
+}
+
 test "a purse with no real limit is refused" with scenarios {
   input = ferry.utf8_lossy().replace("złoty 0..3", "złoty 0..2000000000")
   stderr = "-:6: `złoty` is too wide: a counter's highest value may be at most 10,000 above its "

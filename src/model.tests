@@ -272,6 +272,21 @@ pub fn Model.with_room(take self, high: Int) -> Model {
   self
 }
 
+// Has one scene end any act, once a flag says so. Each act's own ending only sets that flag.
+pub fn Model.with_flagged_endings(take self) -> Model {
+  (act, is_over) = (@start.size - 1, 0)
+  for edit scene in @scenes {
+    scene.changes.retain(((change, _)) => change != :set(is_over))
+    for edit effect in scene.changes {
+      if effect.0 is :add(counter, _) and counter == act { effect.0 = :set(is_over) }
+    }
+  }
+
+  changes: List<(Change, Test?)> = [(:clear(is_over), none), (:add(act, 1), none)]
+  @scenes.push(Scene { test: :flag(is_over), has_ola: false, changes })
+  @with_room(10_000)
+}
+
 // Has a few scenes change or read the act in other ways, anywhere among their effects.
 fn Model.disturb_acts(edit self, edit rng: Rng) {
   act = @start.size - 1

@@ -219,6 +219,23 @@ pub fn judge_untraced(
   verdicts
 }
 
+// Returns whether one short search shows that the story's first claim holds.
+pub fn first_plainly_holds(story: Story, order: [Group], max_nodes: MaxNodes) -> Bool {
+  require story.claims.size > 0
+  claim if result and are_tables_right() and is_charted_right(story.claims[0].forbids) {
+    is_right(story, story.claims[0].forbids, :holds)
+  }
+
+  var verdicts: List<Verdict> = [:undecided]
+  (whole, questions) = prepare(story, order, max_nodes) catch PoolFull {} { return false }
+  slicer = Slicer(story, whole.spans, may_overflow(story, questions))
+  timeline = Timeline(story, whole.outlines.groups[0])
+  inquiry = Inquiry { order, max_nodes, wants_count: false, questions, slicer, timeline }
+  inquiry.search_each(story, edit verdicts, :untraced, first_budget)
+  prove inquiry.are_grounded(story, verdicts)
+  verdicts[0] is :holds
+}
+
 pub fn Findings.with_count(
   take self,
   story: Story,
