@@ -43,6 +43,20 @@ def test_many_acts_get_all_of_their_verdicts():
         assert report.endswith(" 0 undecided\n"), report
 
 
+def test_a_long_chain_has_its_scenes_judged():
+    for length in (900, 1500):
+        text = "flag f0 = true\n" + "".join(
+            f"flag f{n}\nscene s{n}\n when f{n - 1} and not f{n}\n set f{n}\n"
+            for n in range(1, length + 1)
+        )
+        text += f"scene too_early\n when f{length} and not f450\n"
+        assert report_on(text, "--dead-scenes", "--no-count", seconds=8) == (
+            f"DEAD       too_early (line {4 * length + 2})\n\n"
+            "Reachable states: not counted\nClaims: 0 passed, 0 broken, 0 undecided\n"
+            f"Scenes: {length} can play, 1 dead, 0 undecided\n"
+        )
+
+
 def test_the_verdicts_and_scenes_come_before_the_count_though_a_claim_is_undecided():
     text = story(4, 10, 1) + "scene unseen\n when left0 and not met0\n"
     for flag, scene in [("seen", "see"), ("dead", "kill")]:
