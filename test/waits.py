@@ -4,6 +4,7 @@
 The time limits leave room for a busy machine.
 """
 import os
+import random
 import re
 import subprocess
 import threading
@@ -55,6 +56,37 @@ def test_a_long_chain_has_its_scenes_judged():
             "Reachable states: not counted\nClaims: 0 passed, 0 broken, 0 undecided\n"
             f"Scenes: {length} can play, 1 dead, 0 undecided\n"
         )
+
+
+def dialogue(rng, has_counter):
+    """Draws a story whose only state is the line that the player is at, with its dead scenes."""
+    size, reach = rng.randint(900, 1200), rng.choice([1, 2, 4])
+    links = [(rng.randrange(max(0, to - reach), to), to) for to in range(1, size)]
+    del links[rng.randrange(size * 3 // 4, size - 1)]
+    links += [sorted(rng.sample(range(size), 2), reverse=True) for _ in range(rng.choice([0, 20]))]
+    rng.shuffle(links)
+
+    if has_counter:
+        text, scene = f"counter at 0..{size}\n", "scene s{0}\n when at == {1}\n at = {2}\n"
+    else:
+        text = "flag at0 = true\n" + "".join(f"flag at{n}\n" for n in range(1, size))
+        scene = "scene s{0}\n when at{1}\n clear at{1}\n set at{2}\n"
+    text += "".join(scene.format(n, *link) for n, link in enumerate(links))
+
+    reached, pending = {0}, [0]
+    for line in pending:
+        found = {to for start, to in links if start == line} - reached
+        reached |= found
+        pending += found
+    return text, [f"s{n}" for n, (start, _) in enumerate(links) if start not in reached]
+
+
+def test_any_story_with_few_states_has_its_scenes_judged():
+    for seed in range(12):
+        text, dead = dialogue(random.Random(seed), has_counter=seed % 2 == 0)
+        report = report_on(text, "--dead-scenes", seconds=8)
+        assert re.findall(r"DEAD +(\w+)", report) == dead, (seed, report)
+        assert report.endswith(f" {len(dead)} dead, 0 undecided\n"), (seed, report)
 
 
 def test_the_verdicts_and_scenes_come_before_the_count_though_a_claim_is_undecided():
