@@ -79,7 +79,7 @@ fn check(story: Story, options: Options) -> u8 {
   // With --no-count, the states are never counted, and only explored to judge claims and scenes.
   claim if options.no_count { space.Space.state_count never called }
   claim if options.no_count { Findings.with_count never called }
-  claim before space.explore(_, _, _) {
+  claim before space.explore(_, _, _, _) {
     not options.no_count
       or io.write_stdout never called
       or (options.dead_scenes and report.scene_lines never called)

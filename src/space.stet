@@ -1,6 +1,6 @@
 // All of the states that a story can reach.
 import big { Nat }
-import ./bdd { Bdd, Pool }
+import ./bdd { Bdd, Pool, PoolFull }
 import ./compile { Compiled }
 import ./evidence { Game }
 import ./play
@@ -16,7 +16,13 @@ fn game_of(compiled: Compiled, new_game: [Value], tests: [Relation]) -> Game {
   Game { all: compiled.relations, scenes: compiled.scenes, tests, new_game }
 }
 
-pub fn explore(take pool: Pool, story: Story, compiled: Compiled) -> Space {
+// It fails as for a full pool if the budget runs out.
+pub fn explore(
+  take pool: Pool,
+  story: Story,
+  compiled: Compiled,
+  budget: Int = Int.max_value(),
+) -> Space {
   // The set that's kept was checked to be complete.
   claim if succeeds { Game.is_complete(_, _, result.reachable) returned true }
 
@@ -24,7 +30,8 @@ pub fn explore(take pool: Pool, story: Story, compiled: Compiled) -> Space {
   steps = pool.steps(all, compiled.scenes)
   new_game = compiled.layout.pack(play.new_game(story)) else panic("a new game can come up")
   start = pool.states_with(new_game.map(value => some(value)), all.value_counts)
-  reachable = pool.saturate(all, steps, start)
+  reachable = pool.within_budget(budget, (edit lent) => lent.saturate(all, steps, start))
+    else fail PoolFull {}
 
   pool.forget_all()  // Checking and counting then need no more memory than exploring did.
   if not game_of(compiled, new_game, []).is_complete(pool, reachable) {

@@ -41,6 +41,10 @@ pub data Findings { verdicts: List<Verdict>, state_count: Count = :not_counted }
 // decide every claim that's left at once, where each one's slice might cost as much as they do.
 const first_budget = 8_000_000
 
+// With hundreds of claims, the searches and then the states each get this much before either gets
+// more. It's about half a second, and enough for the searches of a studio's largest story.
+const brief_budget = 2_500_000
+
 // A claim whose counter climbs gets two more searches, before the ordinary ones that any claim
 // gets. Each has a new pool, so they can only add to what's answered.
 type Round =
@@ -211,6 +215,9 @@ pub fn judge_untraced(
   slicer = Slicer(story, whole.spans, may_overflow(story, questions))
   timeline = Timeline(story, whole.outlines.groups[0])
   inquiry = Inquiry { order, max_nodes, wants_count: false, questions, slicer, timeline }
+  inquiry.search_each(story, edit verdicts, :untraced, min(budget, brief_budget))
+  prove inquiry.are_grounded(story, verdicts)
+  _ = inquiry.explore(story, whole, edit verdicts, brief_budget)
   inquiry.search_each(story, edit verdicts, :untraced, budget)
   prove inquiry.are_grounded(story, verdicts)
   _ = inquiry.explore(story, whole, edit verdicts)
@@ -364,7 +371,13 @@ type Inquiry {
 }
 
 // Judges any undecided claims on all of the states, and counts those if that's wanted.
-fn Inquiry.explore(self, story: Story, whole: Compiled, edit verdicts: [Verdict]) -> Count {
+fn Inquiry.explore(
+  self,
+  story: Story,
+  whole: Compiled,
+  edit verdicts: [Verdict],
+  budget: Int = Int.max_value(),
+) -> Count {
   require verdicts.size <= story.claims.size
   claim if result is :exactly(_) { space.explore returned _ }
   claim every id, verdict in verdicts {
@@ -380,7 +393,7 @@ fn Inquiry.explore(self, story: Story, whole: Compiled, edit verdicts: [Verdict]
   claim if Space.can_reach never called { verdicts == old verdicts }
 
   // The verdicts only wait for the states if those can decide a claim, which takes a question.
-  claim before space.explore(_, _, _) {
+  claim before space.explore(_, _, _, _) {
     any at, verdict in old verdicts {
       verdict is :undecided and @questions.get(at) is some(some(_))
     }
@@ -392,7 +405,7 @@ fn Inquiry.explore(self, story: Story, whole: Compiled, edit verdicts: [Verdict]
   }
 
   if not is_needed { return :not_counted }
-  explored = space.explore(Pool(@max_nodes), story, whole) catch PoolFull {} {
+  explored = space.explore(Pool(@max_nodes), story, whole, budget) catch PoolFull {} {
     return if @wants_count { :unknown } else { :not_counted }
   }
 
