@@ -13,8 +13,10 @@ import ./story { Condition, Effect, Forbidden, Story, VariableId, variables_in }
 const max_changing = 4
 const few_states = 2000
 
-// Costs are in bits, so one more doubles the nodes. A scene that costs this much would take most of
-// a minute to compile, so it's always braided.
+// Costs are in bits, so one more doubles the nodes. A scene of the first cost takes milliseconds to
+// compile, so it needs no braid. One of the second would take most of a minute, so it always gets
+// one.
+const slight_cost = 12
 const intolerable_cost = 24
 
 // Each braid takes the place of its first counter. No group may be empty, and a counter that's in
@@ -41,8 +43,11 @@ fn worth_braiding(story: Story, members: [Group]) -> List<Meeting> {
   var widths = story.variables.map(_ => 0)
   for id in members.flatten() { widths[id] = story.variables[id].width() }
 
-  meetings = meetings_in(story, widths)
-  leaders = leaders_of(story, meetings)
+  all = meetings_in(story, widths)
+  leaders = leaders_of(story, all)
+  costly =
+    Set.of(all.filter(each => each.cost > slight_cost).map(each => leaders[each.counters[0]]))
+  meetings = all.filter(meeting => costly.has(leaders[meeting.counters[0]]))
   changing = Set.of(story.scenes.flat_map(scene => scene.effects.map(effect => effect.variable)))
   worthy = meetings.filter(meeting => {
     linked = changing.count(id => leaders[id] == leaders[meeting.counters[0]])
@@ -125,9 +130,9 @@ fn in_effect(widths: [Int], effect: Effect) -> List<Meeting> {
   sum + sum + in_condition(widths, effect.condition)
 }
 
-// The diagram has to tell apart the values of the second widest.
+// The diagram has to tell apart the values of all but the widest.
 fn meeting_of(widths: [Int], ids: [VariableId]) -> List<Meeting> {
   counters = Set.of(ids).filter(id => widths[id] > groups.max_width).keys()
-  [_, second, ..] = counters.sorted_by(id => -widths[id]) else return []
-  [Meeting { counters, cost: widths[second] }]
+  if counters.size < 2 { return [] }
+  [Meeting { counters, cost: counters.map(id => widths[id]).sorted()[..counters.size - 1].sum() }]
 }

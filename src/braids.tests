@@ -9,7 +9,7 @@ fn braids_in(text: Str) -> List<Text> {
 }
 
 test "wide counters are braided wherever they meet" {
-  head = "counter a 0..99, narrow 0..15, b 0..99, c 0..99\nscene s"
+  head = "counter a 0..9999, narrow 0..15, b 0..9999, c 0..9999\nscene s"
   meeting = each(
     "a += b - narrow",
     "b = a",
@@ -36,6 +36,11 @@ fn shop(items: Int, high: Int, haggling: Str) -> Text {
     """)
 
   "counter gold 0..{high} = 90\n{wares.join("\n")}"
+}
+
+test "counters are left apart if that costs little" {
+  expect braids_in("counter a 0..63, b 0..63\nscene s\nwhen a >= b\na -= b").is_empty()
+  expect braids_in("counter a 0..64, b 0..64\nscene s\nwhen a >= b\na -= b") == ["a b"]
 }
 
 test "many changing counters are only braided if the states are few, or the ranges are huge" {

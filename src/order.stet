@@ -93,7 +93,7 @@ fn ties_between(story: Story, members: [Group]) -> Ties {
     if mentions[at].size > groups.max_linked { continue }
     changed = scene.effects.map(effect => group_of[effect.variable])
     owner = changed.min_by(group => uses[group]) else continue
-    stage = acts.moves(story.variables, scene)?.first()?.0 else continue
+    stage = acts.moves(story.variables, scene)?.first()?.0 else 0
     for group in mentions[at] {
       if group == owner { continue }
       if changed.has(group) {
