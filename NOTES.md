@@ -1,9 +1,11 @@
 # Notes
 
 ## Open questions
-- Gathering a scene's plays for `--fold` changes their order. What should be shown if they then can't
-  be played, or no longer break the claim, as when a small purse has to be filled twice? The ticket
-  doesn't say, and rule 1 outranks it. So such a scene keeps more than one line, as described below.
+- Must a story that only just fitted a small `--max-nodes` still fit it? The ticket says that every
+  report stays, but its speedups change how acts and wide counters are laid out, and so the nodes
+  that they need. Of 2,000 random stories in pools of 50 to 3,000 nodes, 345 changed with no more left
+  open than before, and 7 had more left open. None lost an answer in the default pool. Keeping those 7
+  would take a second run in the old layout, with the old waits, so that isn't done.
 
 ## Rules that must always hold
 1. Every sequence that I'm shown can be played from a new game, and really breaks its claim.
@@ -20,6 +22,9 @@
 10. `--dead-scenes` never changes a verdict, a sequence or the count.
 11. The plays on a folded sequence's lines add up to as many as it has without `--fold`.
 12. `--fold` never changes a verdict, the count, the list of scenes or the exit code.
+13. A sequence that I can play outranks a short one. Plays that can't be gathered stay where they
+    are, and a small pool may fold less.
+14. A counter overflows just where its declared range ends.
 
 ## Other rules
 - A counter's highest value is at most 10,000 above its lowest. A wider one is a mistake on the line
@@ -36,6 +41,8 @@
   `speaks` or `plays` target, and it isn't a dead scene.
 - `stays`, `possible` and `unless` aren't reserved. `unless` is a name wherever a name can come.
 - A claim that the pool is too small for is undecided, which is never a pass.
+- The verdicts don't wait for the count, even if a claim is undecided. If it took all of the states to
+  decide one, they only wait for those to be added up.
 - With `--dead-scenes`, the verdicts don't wait for the list of scenes, and the list doesn't wait for
   the count. A dead scene makes the exit code 1. Otherwise an undecided one turns 0 into 3, and it
   always brings the line about the pool.

@@ -70,7 +70,7 @@ fn check(story: Story, options: Options) -> u8 {
 
   claim before dead_scenes.judge(_, _, _, _) { io.write_stdout returned _ }
   claim before Findings.with_count(_, _, _, _) {
-    not options.dead_scenes or report.scene_lines called
+    io.write_stdout returned _ and (not options.dead_scenes or report.scene_lines called)
   }
 
   // Every pool has the bound that was asked for.
