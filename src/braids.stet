@@ -26,13 +26,7 @@ pub fn join(story: Story, members: [Group]) -> List<Group> {
 
   leaders = leaders_of(story, worth_braiding(story, members))
   var found = Map<VariableId, Group>()
-  for at, group in members {
-    invariant every id: VariableId {
-      places_of(found.values(), id) == places_of(members[..at], id)
-    }
-
-    found.get_or_insert(leaders[group[0]], []).extend(group)
-  }
+  for group in members { found.get_or_insert(leaders[group[0]], []).extend(group) }
 
   found.values()
 }

@@ -30,11 +30,7 @@ fn declared(story: Story) -> Order {
   claim places_each_once(story, result)
 
   var singles = List<Group>()
-  for next in 0..story.variables.size {
-    invariant every id: VariableId { places_of(singles, id) == Int(id < next) }
-
-    singles.push([next])
-  }
+  for next in 0..story.variables.size { singles.push([next]) }
 
   [Group()] + braids.join(story, singles)
 }

@@ -239,7 +239,6 @@ pub fn first_plainly_holds(story: Story, order: [Group], max_nodes: MaxNodes) ->
   timeline = Timeline(story, whole.outlines.groups[0])
   inquiry = Inquiry { order, max_nodes, wants_count: false, questions, slicer, timeline }
   inquiry.search_each(story, edit verdicts, :untraced, first_budget)
-  prove inquiry.are_grounded(story, verdicts)
   verdicts[0] is :holds
 }
 

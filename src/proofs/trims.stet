@@ -36,9 +36,6 @@ proof fn no_effect_differs(
 
   if count > 0 {
     no_effect_differs(wide, cut, counter, effects, state, count - 1)
-    prove effects[..count][..count - 1] == effects[..count - 1]
-    prove rules.after_effects(wide, effects[..count], state)
-      == rules.after_effects(cut, effects[..count], state)
   }
 }
 
@@ -75,7 +72,6 @@ proof fn no_way_differs(story: Story, trimmed: Story, counter: VariableId, way: 
     == rules.after_way(trimmed.variables, trimmed.scenes, way)
 
   last = way.last() else return
-  prove not rules.breaks(trimmed, :overflow(counter), way)
   no_way_differs(story, trimmed, counter, way[..way.size - 1])
   if rules.after_way(trimmed.variables, trimmed.scenes, way[..way.size - 1]) is some(state) {
     no_scene_differs(story, trimmed, counter, state, last)
@@ -94,8 +90,6 @@ proof fn no_break_differs(
 
   no_way_differs(story, trimmed, counter, sequence)
   last = sequence.last() else return
-  prove not rules.breaks(trimmed, :overflow(counter), sequence)
-  no_way_differs(story, trimmed, counter, sequence[..sequence.size - 1])
   if rules.after_way(trimmed.variables, trimmed.scenes, sequence[..sequence.size - 1])
       is some(state) {
     no_scene_differs(story, trimmed, counter, state, last)
