@@ -220,6 +220,121 @@ test "an act overflows just where its declared range ends, however far that is" 
   })
 }
 
+test "a claim can be broken on the 280th of 300 days" with scenarios {
+  input = """
+    counter day 1..300
+    flag fair
+    scene visit_fair
+      when day == 280
+      set fair
+    scene sleep
+      day += 1
+    claim "The fair is never seen": never fair
+    """
+  stdout = """
+    BROKEN     The fair is never seen (line 8)
+               1. sleep x279  day = 280
+               2. visit_fair  set fair
+    BROKEN     day stays within 1..300 (line 1)
+               1. sleep x299  day = 300
+               2. sleep       day leaves its range
+
+    Reachable states: 321
+    Claims: 0 passed, 2 broken, 0 undecided
+
+    """
+  with_tool(() => {
+    expect run_command("- --fold", input: input) == CommandResult { exit_code: 1, stdout }
+  })
+}
+
+test "a roomy act that only a flag holds back has its dead ends and dead scenes found"
+    with scenarios {
+  input = """
+    counter act 1..10000
+    flag ready, sworn
+    scene prepare
+      when act <= 3 and not ready
+      set ready
+    scene swear
+      when act == 2 and not sworn
+      set sworn
+    scene epilogue
+      when act == 300
+    scene end_act
+      when ready
+      clear ready
+      act += 1
+    claim "There are four acts": always act <= 4
+    claim "The oath can be sworn": stays possible sworn
+    """
+  stdout = """
+    holds      There are four acts (line 15)
+    BROKEN     The oath can be sworn (line 16)
+               1. prepare  set ready
+               2. end_act  act = 2, clear ready
+               3. prepare  set ready
+               4. end_act  act = 3, clear ready
+    holds      act stays within 1..10000 (line 1)
+
+    DEAD       epilogue (line 9)
+
+    Reachable states: 12
+    Claims: 2 passed, 1 broken, 0 undecided
+    Scenes: 3 can play, 1 dead, 0 undecided
+
+    """
+  with_tool(() => {
+    expect run_command("- --dead-scenes", input: input) == CommandResult { exit_code: 1, stdout }
+  })
+}
+
+test "a scene may take the story back to its first act" with scenarios {
+  input = """
+    counter act 1..3
+    flag veteran, has_map
+    scene find_map
+      when act == 2 and not has_map
+      set has_map
+    scene end1
+      when act == 1
+      act += 1
+    scene end2
+      when act == 2
+      act += 1
+    scene new_game_plus
+      when act == 3 and not veteran
+      set veteran
+      act = 1
+    scene boast
+      when act == 1 and veteran
+    claim "No map in the first act": never has_map and act == 1
+    claim "The map can be found": stays possible has_map
+    """
+  stdout = """
+    BROKEN     No map in the first act (line 18)
+               1. end1           act = 2
+               2. find_map       set has_map
+               3. end2           act = 3
+               4. new_game_plus  act = 1, set veteran
+    BROKEN     The map can be found (line 19)
+               1. end1           act = 2
+               2. end2           act = 3
+               3. new_game_plus  act = 1, set veteran
+               4. end1           act = 2
+               5. end2           act = 3
+    holds      act stays within 1..3 (line 1)
+
+    Reachable states: 11
+    Claims: 1 passed, 2 broken, 0 undecided
+    Scenes: 5 can play, 0 dead, 0 undecided
+
+    """
+  with_tool(() => {
+    expect run_command("- --dead-scenes", input: input) == CommandResult { exit_code: 1, stdout }
+  })
+}
+
 test "a purse with no real limit is refused" with scenarios {
   input = ferry.utf8_lossy().replace("złoty 0..3", "złoty 0..2000000000")
   stderr = "-:6: `złoty` is too wide: a counter's highest value may be at most 10,000 above its "
@@ -233,7 +348,7 @@ test "a purse with no real limit is refused" with scenarios {
 
 test "a full pool passes nothing" with scenarios {
   stdout = """
-    UNDECIDED  Quiet (line 4)
+    UNDECIDED  Together (line 4)
 
     Reachable states: unknown
     Claims: 0 passed, 0 broken, 1 undecided
@@ -243,7 +358,7 @@ test "a full pool passes nothing" with scenarios {
   with_tool(() => {
     expect run_command(
       "- --max-nodes 2 --order declared",
-      input: "flag a, b\nscene s\nset a, b\nclaim \"Quiet\": never a and not b",
+      input: "flag a, b\nscene s\nset a, b\nclaim \"Together\": never a and not b",
     ) == CommandResult { exit_code: 3, stdout }
   })
 }
@@ -878,6 +993,36 @@ test "--fold doesn't gather plays that would be closed, or would overflow" with 
   })
 }
 
+test "with a small purse, each purchase has its own line of work" with scenarios {
+  input = """
+    counter gold 0..3, swords 0..2
+    scene work
+      when gold < 3
+      gold += 1
+    scene buy
+      when gold == 3 and swords < 2
+      gold -= 3
+      swords += 1
+    claim "One sword is enough": never swords == 2
+    """
+  stdout = """
+    BROKEN     One sword is enough (line 9)
+               1. work x3  gold = 3
+               2. buy      gold = 0, swords = 1
+               3. work x3  gold = 3
+               4. buy      gold = 0, swords = 2
+    holds      gold stays within 0..3 (line 1)
+    holds      swords stays within 0..2 (line 1)
+
+    Reachable states: 12
+    Claims: 2 passed, 1 broken, 0 undecided
+
+    """
+  with_tool(() => {
+    expect run_command("- --fold", input: input) == CommandResult { exit_code: 1, stdout }
+  })
+}
+
 test "gathered plays may end in another state, but only one that breaks the claim" with scenarios {
   input = """
     flag met, tired
@@ -1045,6 +1190,41 @@ test "anywhere else, a minus sign may directly follow `=`" with scenarios {
     """
   with_tool(() => {
     expect run_command("-", input: input) == CommandResult { exit_code: 1, stdout }
+  })
+}
+
+test "a story may have a byte-order mark, CR LF, and its declarations last" with scenarios {
+  text = """
+    claim "Żal comes with a reason": always żal implies quarrel
+    scene sulk
+      when not żal
+      speaks ola
+      set żal
+    scene argue
+      set quarrel, żal
+    flag żal, quarrel
+    character ola
+
+    """
+  input = "\u{feff}" + text.replace("\n", "\r\n")
+  stdout = """
+    BROKEN     Żal comes with a reason (line 1)
+               1. sulk  set żal
+
+    Reachable states: 3
+    Claims: 0 passed, 1 broken, 0 undecided
+
+    """
+  with_tool(() => {
+    expect run_command("-", input: input) == CommandResult { exit_code: 1, stdout }
+  })
+}
+
+test "`set` with `if` takes just one flag, and the mistake names its file" with scenarios {
+  stderr = "both.story:3: with `if`, each flag needs a line of its own\n"
+  with_tool(() => {
+    scenarios.write_file("both.story", "flag met, sworn\nscene oath\n  set met, sworn if not met\n")
+    expect run_command("both.story") == CommandResult { exit_code: 2, stderr }
   })
 }
 
