@@ -17,14 +17,14 @@ pub data Slice { ids: List<SceneId>, scenes: List<Scene>, is_wanted: List<[Bool;
 // The story's stages, as the rows of its first group, and how each scene moves among them.
 pub type Timeline {
   pub readonly story: read Story,
-  pub readonly stages: read Outline,
+  pub readonly stages: Outline,
   moves: List<Pairs>,
 }
   claim @stages.has(rules.new_game(@story.variables))
   claim @moves.size == @story.scenes.size
     and every id, scene in @story.scenes { @stages.are_moves(@story.variables, scene, @moves[id]) }
 
-pub fn Timeline.new(story: Story, stages: Outline) -> Timeline {
+pub fn Timeline.new(story: Story, take stages: Outline) -> Timeline {
   claim identical(result.story, story)
 
   if not stages.has_new_game(story.variables) { panic("a new game has a stage") }

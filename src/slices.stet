@@ -12,12 +12,12 @@ import ./story { Condition, Effect, Scene, SceneId, Story, VariableId }
 
 pub type Slicer {
   story: read Story,
-  spans: [Span],                         // for each scene
+  spans: List<Span>,                     // for each scene
   may_overflow: List<Bool>,              // for each variable
   writers: List<List<(SceneId, Size)>>,  // the effects on each variable
 }
 
-pub fn Slicer.new(story: Story, spans: [Span], take may_overflow: List<Bool>) -> Slicer {
+pub fn Slicer.new(story: Story, take spans: List<Span>, take may_overflow: List<Bool>) -> Slicer {
   var writers = story.variables.map(_ => List<(SceneId, Size)>())
   for id, scene in story.scenes {
     for at, effect in scene.effects { writers[effect.variable].push((id, at)) }

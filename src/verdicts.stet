@@ -19,7 +19,7 @@ import ./search
 import ./shadows { Slice, Timeline }
 import ./slices { Slicer }
 import ./space { Space }
-import ./story { Forbidden, Number, SceneId, Story, VariableId }
+import ./story { Condition, Forbidden, Number, SceneId, Story, VariableId }
 
 pub type Verdict =
   | holds
@@ -136,7 +136,7 @@ pub fn judge(
   // A claim passes only after no new states can be reached.
   claim if result.verdicts.has(:holds) {
     Outlines.moves_of_all(_, story.variables, story.scenes) returned some(_)
-      and any prepare returned prepared { are_searched_out(prepared.1, result.verdicts) }
+      and any Inquiry.new returned made { are_searched_out(made.questions, result.verdicts) }
   }
 
   // Every claim that passes is true, and every sequence is a shortest one.
@@ -162,20 +162,17 @@ pub fn judge(
   claim if not is_folded { Inquiry.gather_each never called }
 
   var verdicts: List<Verdict> = List.filled(story.claims.size, :undecided)
-  (whole, questions) = prepare(story, order, max_nodes) catch PoolFull {} {
+  inquiry = Inquiry(story, order, max_nodes) catch PoolFull {} {
     return Findings { verdicts, state_count: if wants_count { :unknown } else { :not_counted } }
   }
 
-  slicer = Slicer(story, whole.spans, may_overflow(story, questions))
-  timeline = Timeline(story, whole.outlines.groups[0])
-  inquiry = Inquiry { order, max_nodes, wants_count, questions, slicer, timeline }
-  inquiry.search_each(story, edit verdicts, :trial, budget / 8)
-  inquiry.search_each(story, edit verdicts, :climb, budget)
-  inquiry.search_each(story, edit verdicts, :ordinary, budget)
-  state_count = inquiry.explore(story, whole, edit verdicts)
-  inquiry.search_each(story, edit verdicts, :ordinary, Int.max_value())
-  prove inquiry.are_grounded(story, verdicts)
-  if is_folded { inquiry.gather_each(story, edit verdicts) }
+  inquiry.search_each(edit verdicts, :trial, budget / 8)
+  inquiry.search_each(edit verdicts, :climb, budget)
+  inquiry.search_each(edit verdicts, :ordinary, budget)
+  state_count = inquiry.explore(edit verdicts, wants_count)
+  inquiry.search_each(edit verdicts, :ordinary, Int.max_value())
+  prove inquiry.are_grounded(verdicts)
+  if is_folded { inquiry.gather_each(edit verdicts) }
   Findings { verdicts, state_count }
 }
 
@@ -194,7 +191,7 @@ pub fn judge_untraced(
   // A claim passes only after no new states can be reached, and is true.
   claim if result.has(:holds) {
     Outlines.moves_of_all(_, story.variables, story.scenes) returned some(_)
-      and any prepare returned prepared { are_searched_out(prepared.1, result) }
+      and any Inquiry.new returned made { are_searched_out(made.questions, result) }
   }
 
   claim if are_tables_right() {
@@ -211,18 +208,15 @@ pub fn judge_untraced(
   }
 
   var verdicts: List<Verdict> = List.filled(count, :undecided)
-  (whole, questions) = prepare(story, order, max_nodes) catch PoolFull {} { return verdicts }
-  slicer = Slicer(story, whole.spans, may_overflow(story, questions))
-  timeline = Timeline(story, whole.outlines.groups[0])
-  inquiry = Inquiry { order, max_nodes, wants_count: false, questions, slicer, timeline }
-  inquiry.search_each(story, edit verdicts, :untraced, min(budget, brief_budget))
-  prove inquiry.are_grounded(story, verdicts)
-  _ = inquiry.explore(story, whole, edit verdicts, brief_budget)
-  inquiry.search_each(story, edit verdicts, :untraced, budget)
-  prove inquiry.are_grounded(story, verdicts)
-  _ = inquiry.explore(story, whole, edit verdicts)
-  inquiry.search_each(story, edit verdicts, :untraced, Int.max_value())
-  prove inquiry.are_grounded(story, verdicts)
+  inquiry = Inquiry(story, order, max_nodes) catch PoolFull {} { return verdicts }
+  inquiry.search_each(edit verdicts, :untraced, min(budget, brief_budget))
+  prove inquiry.are_grounded(verdicts)
+  _ = inquiry.explore(edit verdicts, wants_count: false, budget: brief_budget)
+  inquiry.search_each(edit verdicts, :untraced, budget)
+  prove inquiry.are_grounded(verdicts)
+  _ = inquiry.explore(edit verdicts, wants_count: false)
+  inquiry.search_each(edit verdicts, :untraced, Int.max_value())
+  prove inquiry.are_grounded(verdicts)
   verdicts
 }
 
@@ -234,11 +228,8 @@ pub fn first_plainly_holds(story: Story, order: [Group], max_nodes: MaxNodes) ->
   }
 
   var verdicts: List<Verdict> = [:undecided]
-  (whole, questions) = prepare(story, order, max_nodes) catch PoolFull {} { return false }
-  slicer = Slicer(story, whole.spans, may_overflow(story, questions))
-  timeline = Timeline(story, whole.outlines.groups[0])
-  inquiry = Inquiry { order, max_nodes, wants_count: false, questions, slicer, timeline }
-  inquiry.search_each(story, edit verdicts, :untraced, first_budget)
+  inquiry = Inquiry(story, order, max_nodes) catch PoolFull {} { return false }
+  inquiry.search_each(edit verdicts, :untraced, first_budget)
   verdicts[0] is :holds
 }
 
@@ -361,27 +352,43 @@ fn may_overflow(story: Story, questions: [Question?]) -> List<Bool> {
 
 // A claim has no question if that didn't fit in the pool.
 type Inquiry {
+  story: read Story,
   order: [Group],
   max_nodes: MaxNodes,
-  wants_count: Bool,
-  questions: [Question?],
+  whole: Compiled,
+  questions: List<Question?>,
   slicer: Slicer,
   timeline: Timeline,
+}
+  claim identical(@timeline.story, @story)
+
+fn Inquiry.new(story: Story, order: [Group], max_nodes: MaxNodes) -> Inquiry {
+  claim if succeeds {
+    identical(result.story, story) and result.max_nodes == max_nodes
+  }
+
+  claim if succeeds {
+    Outlines.moves_of_all(_, story.variables, story.scenes) returned some(_)
+  }
+
+  claim if succeeds and compile.are_empty_diagrams_right() { ask_enough(story, result.questions) }
+
+  (whole, questions) = prepare(story, order, max_nodes)
+  slicer = Slicer(story, whole.spans, may_overflow(story, questions))
+  timeline = Timeline(story, whole.outlines.groups[0])
+  Inquiry { story, order, max_nodes, whole, questions, slicer, timeline }
 }
 
 // Judges any undecided claims on all of the states, and counts those if that's wanted.
 fn Inquiry.explore(
   self,
-  story: Story,
-  whole: Compiled,
   edit verdicts: [Verdict],
+  wants_count: Bool,
   budget: Int = Int.max_value(),
 ) -> Count {
-  require verdicts.size <= story.claims.size
+  require verdicts.size <= @story.claims.size
   claim if result is :exactly(_) { space.explore returned _ }
-  claim every id, verdict in verdicts {
-    verdict == (old verdicts)[id] or @has_grounds(story, id, verdict)
-  }
+  claim every id, verdict in verdicts { verdict == (old verdicts)[id] or @has_grounds(id, verdict) }
 
   claim every at, verdict in verdicts {
     if verdict is :broken(_) { verdict == (old verdicts)[at] }
@@ -404,18 +411,18 @@ fn Inquiry.explore(
   }
 
   if not is_needed { return :not_counted }
-  explored = space.explore(Pool(@max_nodes), story, whole, budget) catch PoolFull {} {
-    return if @wants_count { :unknown } else { :not_counted }
+  explored = space.explore(Pool(@max_nodes), @story, @whole, budget) catch PoolFull {} {
+    return if wants_count { :unknown } else { :not_counted }
   }
 
   for at in 0..verdicts.size {
     if verdicts[at] is :undecided and @questions[at] is some(question) {
-      is_broken = is_reached(explored, story, question)
+      is_broken = is_reached(explored, @story, question)
       verdicts[at] = if is_broken { :broken_untraced } else { :holds }
     }
   }
 
-  if @wants_count { :exactly(explored.state_count()) } else { :not_counted }
+  if wants_count { :exactly(explored.state_count()) } else { :not_counted }
 }
 
 // The story is only there for `are_tables_right` to name.
@@ -428,21 +435,18 @@ fn is_reached(explored: Space, _story: Story, question: Question) -> Bool {
 
 // A broken claim needs its search anyway. The others' may be wasted, so they share a small part of
 // the budget. If no sequence is wanted, any search may be wasted, and they share all of it.
-fn Inquiry.search_each(self, story: Story, edit verdicts: [Verdict], round: Round, budget: Int) {
-  require verdicts.size <= story.claims.size
-  proved require identical(@timeline.story, story)
-  claim every id, verdict in verdicts {
-    verdict == (old verdicts)[id] or @has_grounds(story, id, verdict)
-  }
+fn Inquiry.search_each(self, edit verdicts: [Verdict], round: Round, budget: Int) {
+  require verdicts.size <= @story.claims.size
+  claim every id, verdict in verdicts { verdict == (old verdicts)[id] or @has_grounds(id, verdict) }
 
   claim every at, verdict in verdicts {
     if verdict is :broken(sequence) and verdict != (old verdicts)[at] {
-      is_real(story, story.claims[at].forbids, sequence)
+      is_real(@story, @story.claims[at].forbids, sequence)
     }
   }
 
   claim every at, verdict in verdicts {
-    verdict == (old verdicts)[at] or is_replayed(story, story.claims[at].forbids, verdict)
+    verdict == (old verdicts)[at] or is_replayed(@story, @story.claims[at].forbids, verdict)
   }
 
   // A claim that's known to be broken stays broken.
@@ -455,35 +459,27 @@ fn Inquiry.search_each(self, story: Story, edit verdicts: [Verdict], round: Roun
   var spare = if round is :untraced { budget } else { budget / 8 }
   for at in 0..verdicts.size {
     invariant every id, verdict in verdicts {
-      verdict == (old verdicts)[id] or @has_grounds(story, id, verdict)
+      verdict == (old verdicts)[id] or @has_grounds(id, verdict)
     }
 
     if verdicts[at] is :holds | :broken(_) { continue }
     if round is :untraced and verdicts[at] is :broken_untraced { continue }
     question = @questions[at] else continue
     if question.goals.is_empty() and verdicts[at] is :undecided {
-      proof distance_is_right(story, story.claims[at].forbids, question.goals, :unreachable)
+      proof distance_is_right(@story, @story.claims[at].forbids, question.goals, :unreachable)
       verdicts[at] = :holds
     } else if spare > 0 {
-      forbids = story.claims[at].forbids
+      forbids = @story.claims[at].forbids
       var climb: VariableId? = none
       if round is :trial | :climb {
-        counter = climbs.find(story, forbids, question.goals) else continue
+        counter = climbs.find(@story, forbids, question.goals) else continue
         if round is :climb { climb = counter }
       }
 
       var pool = Pool(@max_nodes)
       slice = @slicer.slice(question.goals, question.last_stage)
       setup_work = 32 * slice.scenes.size
-      found = @search(
-        edit pool,
-        story,
-        forbids,
-        slice,
-        question.goals,
-        climb,
-        budget,
-      ) catch PoolFull {} {
+      found = @search(edit pool, forbids, slice, question.goals, climb, budget) catch PoolFull {} {
         none
       }
 
@@ -501,51 +497,40 @@ fn Inquiry.search_each(self, story: Story, edit verdicts: [Verdict], round: Roun
 fn Inquiry.search(
   self,
   edit pool: Pool,
-  story: Story,
   forbids: Forbidden,
   slice: Slice,
   goals: [Goal],
   climb: VariableId?,
   budget: Int,
 ) -> Verdict? {
-  proved require identical(@timeline.story, story)
-  claim if succeeds and result is some(:broken(sequence)) { is_real(story, forbids, sequence) }
+  claim if succeeds and result is some(:broken(sequence)) { is_real(@story, forbids, sequence) }
   claim if succeeds and result is some(verdict) { verdict is not :undecided }
-  claim if succeeds and result is some(verdict) { is_replayed(story, forbids, verdict) }
+  claim if succeeds and result is some(verdict) { is_replayed(@story, forbids, verdict) }
   claim if search.walk returned some(_) { succeeds and result is some(found) and found.is_broken() }
   claim if succeeds and result is some(:holds) { search.shortest_way returned none }
   claim if succeeds and result is some(:holds) { Game.is_complete returned true }
   claim if succeeds
       and are_tables_right()
-      and asks_enough(story, forbids, goals)
+      and asks_enough(@story, forbids, goals)
       and result is some(verdict) {
-    is_right(story, forbids, verdict)
+    is_right(@story, forbids, verdict)
   }
 
   if not @timeline.accepts(slice, goals) { panic("a slice lacks something that matters") }
 
   mark = pool.mark()
   way = try pool.within_budget(budget, (edit lent) => {
-    var puzzle = Puzzle(edit lent, story, @order, slice, goals, climb)
-    search.shortest_way(edit lent, story, edit puzzle)
+    var puzzle = Puzzle(edit lent, @story, @order, slice, goals, climb)
+    search.shortest_way(edit lent, @story, edit puzzle)
   })
 
-  proof distance_is_right(story, forbids, goals, search.distance_of(way))
+  proof distance_is_right(@story, forbids, goals, search.distance_of(way))
   found = way else return :holds
   if forbids is :dead_end(target, excuse) {
     if not found.is_confirmed { return :broken_untraced }
     pool.release(mark)
     is_stuck = pool.within_budget(budget, (edit lent) => {
-      dead_ends.is_reached_by(
-        edit lent,
-        story,
-        @order,
-        @slicer,
-        @timeline.stages,
-        target,
-        excuse,
-        found.scenes,
-      )
+      @ends_in_dead_end(edit lent, target, excuse, found.scenes)
     }) catch PoolFull {} {
       none
     }
@@ -555,10 +540,20 @@ fn Inquiry.search(
   }
 
   var sequence = found.scenes
-  if forbids is not :state(_) { sequence.push(forbidden_scene(story, forbids, sequence)) }
-  if not play.breaks(story, forbids, sequence) { panic("a sequence doesn't break its claim") }
+  if forbids is not :state(_) { sequence.push(forbidden_scene(@story, forbids, sequence)) }
+  if not play.breaks(@story, forbids, sequence) { panic("a sequence doesn't break its claim") }
 
   if found.is_confirmed { :broken(sequence) } else { :broken_untraced }
+}
+
+fn Inquiry.ends_in_dead_end(
+  self,
+  edit pool: Pool,
+  target: Forbidden,
+  excuse: Condition,
+  way: [SceneId],
+) -> Bool {
+  dead_ends.is_reached_by(edit pool, @story, @order, @slicer, @timeline.stages, target, excuse, way)
 }
 
 // Returns the first scene that a claim forbids, of those that can follow the way.
@@ -572,16 +567,16 @@ fn forbidden_scene(story: Story, forbids: Forbidden, way: [SceneId]) -> SceneId 
 }
 
 // Brings the plays of each scene together, wherever the sequence still breaks its claim that way.
-fn Inquiry.gather_each(self, story: Story, edit verdicts: [Verdict]) {
-  require verdicts.size <= story.claims.size
-  claim are_as_good(story, old verdicts, verdicts)
+fn Inquiry.gather_each(self, edit verdicts: [Verdict]) {
+  require verdicts.size <= @story.claims.size
+  claim are_as_good(@story, old verdicts, verdicts)
   claim if search.walk returned some(_) { verdicts.any(verdict => verdict.is_broken()) }
 
   for at in 0..verdicts.size {
-    invariant are_as_good(story, old verdicts, verdicts) and verdicts[at..] == (old verdicts)[at..]
+    invariant are_as_good(@story, old verdicts, verdicts) and verdicts[at..] == (old verdicts)[at..]
 
     if verdicts[at] is :broken(sequence) {
-      verdicts[at] = :broken(@gather(story, story.claims[at].forbids, sequence))
+      verdicts[at] = :broken(@gather(@story.claims[at].forbids, sequence))
     }
   }
 }
@@ -611,46 +606,29 @@ spec fn is_as_good(
         == rules.after_way(story.variables, story.scenes, sequence))
 }
 
-fn Inquiry.gather(self, story: Story, forbids: Forbidden, sequence: [SceneId]) -> List<SceneId> {
-  claim result.size == sequence.size and is_as_good(story, forbids, sequence, result)
+fn Inquiry.gather(self, forbids: Forbidden, sequence: [SceneId]) -> List<SceneId> {
+  claim result.size == sequence.size and is_as_good(@story, forbids, sequence, result)
 
   var best = copy sequence
   for scenes in folds.attempts(sequence) {
-    invariant is_as_good(story, forbids, sequence, best)
+    invariant is_as_good(@story, forbids, sequence, best)
 
     other = folds.gather(best, scenes)
-    if other != best and @can_replace(story, forbids, best, other) { best = other }
+    if other != best and @can_replace(forbids, best, other) { best = other }
   }
 
   best
 }
 
 // Returns whether another sequence is known to break the claim that this one does.
-fn Inquiry.can_replace(
-  self,
-  story: Story,
-  forbids: Forbidden,
-  sequence: [SceneId],
-  other: [SceneId],
-) -> Bool {
-  claim if result { is_as_good(story, forbids, sequence, other) }
+fn Inquiry.can_replace(self, forbids: Forbidden, sequence: [SceneId], other: [SceneId]) -> Bool {
+  claim if result { is_as_good(@story, forbids, sequence, other) }
 
-  :dead_end(target, excuse) = forbids else return play.breaks(story, forbids, other)
-  ending = play.replay(story, other)?.last() else return false
-  if play.replay(story, sequence)?.last() == ending { return true }
+  :dead_end(target, excuse) = forbids else return play.breaks(@story, forbids, other)
+  ending = play.replay(@story, other)?.last() else return false
+  if play.replay(@story, sequence)?.last() == ending { return true }
 
   // Only a search can tell whether another state is a dead end too.
   var pool = Pool(@max_nodes)
-  dead_ends.is_reached_by(
-    edit pool,
-    story,
-    @order,
-    @slicer,
-    @timeline.stages,
-    target,
-    excuse,
-    other,
-  ) catch PoolFull {} {
-    false
-  }
+  @ends_in_dead_end(edit pool, target, excuse, other) catch PoolFull {} { false }
 }

@@ -148,13 +148,11 @@ test "a search that follows a climb finds the plain version's sequences, in any 
     model = Model(u32(seed), shape)
     story = parse.parse(model.text())
     (order, expected) = (shuffled.order(story, u32(seed)), findings_of(model.answer()).verdicts)
-    (whole, questions) = prepare(story, order, 100_000)
-    slicer = Slicer(story, whole.spans, may_overflow(story, questions))
-    timeline = Timeline(story, whole.outlines.groups[0])
+    roomy = Inquiry(story, order, 100_000)
     for max_nodes in [30, 100, 300, 1000, 100_000] {
-      inquiry = Inquiry { order, max_nodes, wants_count: false, questions, slicer, timeline }
+      inquiry = Inquiry { ..roomy, max_nodes }
       var verdicts: List<Verdict> = List.filled(story.claims.size, :undecided)
-      inquiry.search_each(story, edit verdicts, :climb, first_budget)
+      inquiry.search_each(edit verdicts, :climb, first_budget)
       for at, verdict in verdicts {
         if verdict is :holds | :broken(_) { expect verdict == expected[at] }
         if verdict is :broken_untraced { expect expected[at] is :broken(_) }
@@ -286,12 +284,9 @@ test "with no room to check a dead end, plays are only gathered if they end in t
     """
   story = parse.parse(text)
   (order, forbids) = (Ordering.auto.of(story), story.claims[0].forbids)
-  (whole, questions) = prepare(story, order, 1000)
-  slicer = Slicer(story, whole.spans, may_overflow(story, questions))
-  timeline = Timeline(story, whole.outlines.groups[0])
-  cramped = Inquiry { order, max_nodes: 2, wants_count: false, questions, slicer, timeline }
-  expect cramped.gather(story, forbids, [1, 0, 1, 1]) == [1, 1, 0, 1]
-  expect cramped.gather(story, forbids, [1, 0, 1, 1, 2]) == [1, 0, 1, 1, 2]
-  expect Inquiry { ..cramped, max_nodes: 1000 }.gather(story, forbids, [1, 0, 1, 1, 2])
-    == [1, 1, 1, 0, 2]
+  roomy = Inquiry(story, order, 1000)
+  cramped = Inquiry { ..roomy, max_nodes: 2 }
+  expect cramped.gather(forbids, [1, 0, 1, 1]) == [1, 1, 0, 1]
+  expect cramped.gather(forbids, [1, 0, 1, 1, 2]) == [1, 0, 1, 1, 2]
+  expect roomy.gather(forbids, [1, 0, 1, 1, 2]) == [1, 1, 1, 0, 2]
 }

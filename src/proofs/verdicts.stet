@@ -28,17 +28,17 @@ spec fn ask_enough(story: Story, questions: [Question?]) -> Bool {
 }
 
 // This is what `judge` needs of each verdict that's handed out.
-spec fn Inquiry.has_grounds(self, story: Story, at: Int, verdict: Verdict) -> Bool {
+spec fn Inquiry.has_grounds(self, at: Int, verdict: Verdict) -> Bool {
   @questions.get(at) is some(some(question))
-    and story.claims.get(at) is some(asked)
+    and @story.claims.get(at) is some(asked)
     and (verdict is not :holds or is_searched_out(question))
-    and if are_tables_right() and asks_enough(story, asked.forbids, question.goals) {
-      is_right(story, asked.forbids, verdict)
+    and if are_tables_right() and asks_enough(@story, asked.forbids, question.goals) {
+      is_right(@story, asked.forbids, verdict)
     }
 }
 
-spec fn Inquiry.are_grounded(self, story: Story, verdicts: [Verdict]) -> Bool {
-  every at, verdict in verdicts { verdict is :undecided or @has_grounds(story, at, verdict) }
+spec fn Inquiry.are_grounded(self, verdicts: [Verdict]) -> Bool {
+  every at, verdict in verdicts { verdict is :undecided or @has_grounds(at, verdict) }
 }
 
 proof fn distance_is_right(story: Story, forbids: Forbidden, goals: [Goal], distance: Distance) {
