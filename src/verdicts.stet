@@ -45,13 +45,8 @@ const first_budget = 8_000_000
 // more. It's about half a second, and enough for the searches of a studio's largest story.
 const brief_budget = 2_500_000
 
-// A claim whose counter climbs gets two more searches, before the ordinary ones that any claim
-// gets. Each has a new pool, so they can only add to what's answered.
-type Round =
-  | trial  // a short ordinary one, which is quicker if the climb turns out not to matter
-  | climb  // one that follows the counter
-  | ordinary
-  | untraced  // an ordinary one, for claims whose sequences aren't wanted
+// A trial is kept short, since a climb is usually the quicker search.
+const trial_divisor = 8
 
 // The goals of a claim that some combination of the groups' patterns can pass, and their tests.
 data Question { goals: List<Goal> = [], tests: List<Relation> = [], last_stage: Int = 0 }
@@ -166,11 +161,12 @@ pub fn judge(
     return Findings { verdicts, state_count: if wants_count { :unknown } else { :not_counted } }
   }
 
-  inquiry.search_each(edit verdicts, :trial, budget / 8)
-  inquiry.search_each(edit verdicts, :climb, budget)
-  inquiry.search_each(edit verdicts, :ordinary, budget)
+  trial_budget = budget / trial_divisor
+  inquiry.search_each(edit verdicts, Round { aim: :sequences, budget: trial_budget, kind: :trial })
+  inquiry.search_each(edit verdicts, Round { aim: :sequences, budget, kind: :climb })
+  inquiry.search_each(edit verdicts, Round { aim: :sequences, budget })
   state_count = inquiry.explore(edit verdicts, wants_count)
-  inquiry.search_each(edit verdicts, :ordinary, Int.max_value())
+  inquiry.search_each(edit verdicts, Round { aim: :sequences })
   prove inquiry.are_grounded(verdicts)
   if is_folded { inquiry.gather_each(edit verdicts) }
   Findings { verdicts, state_count }
@@ -209,13 +205,13 @@ pub fn judge_untraced(
 
   var verdicts: List<Verdict> = List.filled(count, :undecided)
   inquiry = Inquiry(story, order, max_nodes) catch PoolFull {} { return verdicts }
-  inquiry.search_each(edit verdicts, :untraced, min(budget, brief_budget))
+  inquiry.search_each(edit verdicts, Round { aim: :verdicts, budget: min(budget, brief_budget) })
   prove inquiry.are_grounded(verdicts)
   _ = inquiry.explore(edit verdicts, wants_count: false, budget: brief_budget)
-  inquiry.search_each(edit verdicts, :untraced, budget)
+  inquiry.search_each(edit verdicts, Round { aim: :verdicts, budget })
   prove inquiry.are_grounded(verdicts)
   _ = inquiry.explore(edit verdicts, wants_count: false)
-  inquiry.search_each(edit verdicts, :untraced, Int.max_value())
+  inquiry.search_each(edit verdicts, Round { aim: :verdicts })
   prove inquiry.are_grounded(verdicts)
   verdicts
 }
@@ -229,7 +225,7 @@ pub fn first_plainly_holds(story: Story, order: [Group], max_nodes: MaxNodes) ->
 
   var verdicts: List<Verdict> = [:undecided]
   inquiry = Inquiry(story, order, max_nodes) catch PoolFull {} { return false }
-  inquiry.search_each(edit verdicts, :untraced, first_budget)
+  inquiry.search_each(edit verdicts, Round { aim: :verdicts, budget: first_budget })
   verdicts[0] is :holds
 }
 
@@ -433,9 +429,39 @@ fn is_reached(explored: Space, _story: Story, question: Question) -> Bool {
   explored.can_reach(question.tests)
 }
 
-// A broken claim needs its search anyway. The others' may be wasted, so they share a small part of
-// the budget. If no sequence is wanted, any search may be wasted, and they share all of it.
-fn Inquiry.search_each(self, edit verdicts: [Verdict], round: Round, budget: Int) {
+// One search for each claim that's still open. Each may do as much work as the budget.
+data Round { aim: Aim, budget: Int = Int.max_value(), kind: SearchKind = :ordinary }
+
+// A claim whose counter climbs gets two more searches, before the ordinary ones that any claim
+// gets. Each has a new pool, so they can only add to what's answered.
+type SearchKind =
+  | trial  // a short ordinary one, which is quicker if the climb turns out not to matter
+  | climb  // one that follows the counter
+  | ordinary
+
+// What's wanted of the claims. A search is a gamble if exploring all of the states would have told
+// as much, so a round's gambles share a part of one budget. That's a small part if sequences are
+// wanted, since the searches that find those aren't counted.
+table Aim   | gamble_divisor: Int {
+  sequences | 8
+  verdicts  | 1
+}
+
+table is_open(aim: Aim, verdict: Verdict) -> Bool {
+  _          | :undecided       => true
+  :sequences | :broken_untraced => true
+  _          | _                => false
+}
+
+table was_gamble(aim: Aim, verdict: Verdict) -> Bool {
+  :sequences | :broken(_) => false
+  _          | _          => true
+}
+
+// A pool doesn't count the work of compiling a slice, which is about this much for each scene.
+const setup_work_per_scene = 32
+
+fn Inquiry.search_each(self, edit verdicts: [Verdict], round: Round) {
   require verdicts.size <= @story.claims.size
   claim every id, verdict in verdicts { verdict == (old verdicts)[id] or @has_grounds(id, verdict) }
 
@@ -456,14 +482,13 @@ fn Inquiry.search_each(self, edit verdicts: [Verdict], round: Round, budget: Int
 
   claim if search.walk returned some(_) { verdicts.any(verdict => verdict.is_broken()) }
 
-  var spare = if round is :untraced { budget } else { budget / 8 }
+  var spare = round.budget / round.aim.gamble_divisor
   for at in 0..verdicts.size {
     invariant every id, verdict in verdicts {
       verdict == (old verdicts)[id] or @has_grounds(id, verdict)
     }
 
-    if verdicts[at] is :holds | :broken(_) { continue }
-    if round is :untraced and verdicts[at] is :broken_untraced { continue }
+    if not is_open(round.aim, verdicts[at]) { continue }
     question = @questions[at] else continue
     if question.goals.is_empty() and verdicts[at] is :undecided {
       proof distance_is_right(@story, @story.claims[at].forbids, question.goals, :unreachable)
@@ -471,15 +496,21 @@ fn Inquiry.search_each(self, edit verdicts: [Verdict], round: Round, budget: Int
     } else if spare > 0 {
       forbids = @story.claims[at].forbids
       var climb: VariableId? = none
-      if round is :trial | :climb {
+      if round.kind is :trial | :climb {
         counter = climbs.find(@story, forbids, question.goals) else continue
-        if round is :climb { climb = counter }
+        if round.kind is :climb { climb = counter }
       }
 
       var pool = Pool(@max_nodes)
       slice = @slicer.slice(question.goals, question.last_stage)
-      setup_work = 32 * slice.scenes.size
-      found = @search(edit pool, forbids, slice, question.goals, climb, budget) catch PoolFull {} {
+      found = @search(
+        edit pool,
+        forbids,
+        slice,
+        question.goals,
+        climb,
+        round.budget,
+      ) catch PoolFull {} {
         none
       }
 
@@ -488,7 +519,9 @@ fn Inquiry.search_each(self, edit verdicts: [Verdict], round: Round, budget: Int
       }
 
       if found is some(verdict) { verdicts[at] = verdict }
-      if round is :untraced or verdicts[at] is not :broken(_) { spare -= setup_work + pool.work }
+      if was_gamble(round.aim, verdicts[at]) {
+        spare -= setup_work_per_scene * slice.scenes.size + pool.work
+      }
     }
   }
 }

@@ -152,7 +152,8 @@ test "a search that follows a climb finds the plain version's sequences, in any 
     for max_nodes in [30, 100, 300, 1000, 100_000] {
       inquiry = Inquiry { ..roomy, max_nodes }
       var verdicts: List<Verdict> = List.filled(story.claims.size, :undecided)
-      inquiry.search_each(edit verdicts, :climb, first_budget)
+      round = Round { aim: :sequences, budget: first_budget, kind: :climb }
+      inquiry.search_each(edit verdicts, round)
       for at, verdict in verdicts {
         if verdict is :holds | :broken(_) { expect verdict == expected[at] }
         if verdict is :broken_untraced { expect expected[at] is :broken(_) }
