@@ -1,10 +1,11 @@
 // Finds the scenes that no playthrough can begin, by claiming of each that it never plays.
 import ./bdd { MaxNodes }
+import ./findings { Verdict }
 import ./groups { Group }
 import ./rules
 import ./space { Space }
 import ./story { Claim, Forbidden, SceneId, Story, no_condition }
-import ./verdicts { Verdict }
+import ./verdicts
 
 pub type Fate = can_play | dead | undecided
 

@@ -6,13 +6,14 @@ import io
 import system
 import ./bdd { MaxNodes }
 import ./dead_scenes { Fate }
+import ./findings { Findings, Verdict }
 import ./order { Ordering }
 import ./parse
 import ./report
 import ./space
 import ./story { Story }
 import ./trims
-import ./verdicts { Findings, Verdict }
+import ./verdicts
 
 // Checks a story's continuity claims in every state that it can reach, and prints a shortest
 // sequence of scenes for each one that's broken. The story is a file, or - for standard input.

@@ -1,4 +1,5 @@
 import big { Nat }
+import ./findings { Count }
 import ./model { Model, Shape }
 import ./parse
 import ./verdicts
@@ -19,7 +20,7 @@ test "every variable gets one place, however the flags are declared" (
   expect names_in_order(model.text(shuffle)) == names_in_order(model.text())
 }
 
-fn count(story: Story, order: Order) -> verdicts.Count {
+fn count(story: Story, order: Order) -> Count {
   verdicts.judge(story, order, 2000).with_count(story, order, 2000).state_count
 }
 

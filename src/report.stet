@@ -2,10 +2,10 @@
 import printf
 import unicode
 import ./dead_scenes { Fate }
+import ./findings { Findings, Verdict }
 import ./folds { Line }
 import ./play { State }
 import ./story { Story }
-import ./verdicts { Findings, Verdict }
 
 const indent = "           "
 

@@ -1,3 +1,4 @@
+import ./findings { Verdict }
 import ./model { Model }
 import ./parse
 
@@ -34,8 +35,8 @@ test "a trimmed story has the plain version's verdicts and sequences" {
     if story.variables[story.variables.size - 1].high < 10_000 { trims += 1 }
     expect verdicts.judge(story, Ordering.auto.of(story), 100_000).verdicts
       == model.answer().sequences.map(found => match found {
-        some(sequence) => verdicts.Verdict.broken(sequence.map(id => SceneId(id)))
-        none => verdicts.Verdict.holds
+        some(sequence) => Verdict.broken(sequence.map(id => SceneId(id)))
+        none => Verdict.holds
       })
   }
 

@@ -1,41 +1,23 @@
 // Decides each of a story's claims.
-part proofs/verdicts
-
-import big { Nat }
 import ./bdd { MaxNodes, Pool, PoolFull }
 import ./climbs
 import ./compile { Compiled }
 import ./dead_ends
 import ./evidence { Game }
+import ./findings { Count, Findings, Verdict, is_charted_right, is_real, is_replayed, is_right }
 import ./folds
-import ./goals { Goal, have_distance, is_any_passed }
+import ./goals { Goal }
 import ./groups { Group }
 import ./outlines { Outlines }
 import ./play
 import ./puzzle { Puzzle }
-import ./relations { Relation }
-import ./rules { Distance, is_breaking }
+import ./questions { Question, ask_enough, asks_enough, distance_is_right, may_overflow, prepare }
+import ./rules
 import ./search
 import ./shadows { Slice, Timeline }
 import ./slices { Slicer }
 import ./space { Space }
-import ./story { Condition, Forbidden, Number, SceneId, Story, VariableId }
-
-pub type Verdict =
-  | holds
-  | broken(List<SceneId>)
-  | broken_untraced  // The pool filled up before a sequence was found, and known to be shortest.
-  | undecided        // The pool filled up before the claim could be judged.
-
-pub fn Verdict.is_broken(self) -> Bool { self is :broken(_) | :broken_untraced }
-
-pub type Count =
-  | exactly(Nat)
-  | unknown      // The pool filled up.
-  | not_counted  // It hasn't been tried.
-
-// There's a verdict for each claim, in order.
-pub data Findings { verdicts: List<Verdict>, state_count: Count = :not_counted }
+import ./story { Condition, Forbidden, SceneId, Story, VariableId }
 
 // How much work one claim's search gets before all of the states are explored. If they fit, they
 // decide every claim that's left at once, where each one's slice might cost as much as they do.
@@ -47,42 +29,6 @@ const brief_budget = 2_500_000
 
 // A trial is kept short, since a climb is usually the quicker search.
 const trial_divisor = 8
-
-// The goals of a claim that some combination of the groups' patterns can pass, and their tests.
-data Question { goals: List<Goal> = [], tests: List<Relation> = [], last_stage: Int = 0 }
-
-// No playthrough breaks a claim that holds, and none is shorter than a sequence that's given.
-pub spec fn is_right(story: Story, forbids: Forbidden, verdict: Verdict) -> Bool {
-  every other: List<SceneId> {
-    if rules.breaks(story, forbids, other) {
-      verdict is not :holds and if verdict is :broken(sequence) { sequence.size <= other.size }
-    }
-  }
-}
-
-// The sequence can be played, and breaks the claim. It takes a search to see that it ends in a dead
-// end, so that rests on the tables.
-spec fn is_real(story: Story, forbids: Forbidden, sequence: [SceneId]) -> Bool {
-  if forbids is :dead_end(_, excuse) {
-    rules.after_way(story.variables, story.scenes, sequence) is some(state)
-      and not rules.is_true(excuse, state)
-      and if search.are_tables_right() { rules.breaks(story, forbids, sequence) }
-  } else {
-    rules.breaks(story, forbids, sequence)
-  }
-}
-
-// If a `never` claim is called broken, some playthrough breaks it.
-pub spec fn is_replayed(story: Story, forbids: Forbidden, verdict: Verdict) -> Bool {
-  verdict is :holds | :undecided
-    or forbids is :dead_end(_, _)
-    or any sequence: List<SceneId> { rules.breaks(story, forbids, sequence) }
-}
-
-// Only a claim about dead ends rests on a chart.
-pub spec fn is_charted_right(forbids: Forbidden) -> Bool {
-  forbids is not :dead_end(_, _) or dead_ends.are_charts_right()
-}
 
 // Apart from charts, this is all that the proof of the verdicts takes for granted, and it's only
 // tested: the tables that the scenes and goals were compiled to allow all that those do.
@@ -229,124 +175,6 @@ pub fn first_plainly_holds(story: Story, order: [Group], max_nodes: MaxNodes) ->
   verdicts[0] is :holds
 }
 
-pub fn Findings.with_count(
-  take self,
-  story: Story,
-  order: [Group],
-  max_nodes: MaxNodes,
-) -> Findings {
-  claim result.verdicts == old @verdicts
-  claim result.state_count is not :not_counted
-  claim if result.state_count is :exactly(_) and (old @state_count) is not :exactly(_) {
-    space.explore returned _
-  }
-
-  if @state_count is :not_counted {
-    @state_count = Count.exactly(count(story, order, max_nodes)) catch PoolFull {} { :unknown }
-  }
-
-  self
-}
-
-fn count(story: Story, order: [Group], max_nodes: MaxNodes) -> Nat {
-  claim if succeeds { space.explore returned _ }
-
-  var pool = Pool(max_nodes)
-  whole = Compiled(edit pool, story.variables, story.scenes, order)
-  space.explore(pool, story, whole).state_count()
-}
-
-fn prepare(story: Story, order: [Group], max_nodes: MaxNodes) -> (Compiled, List<Question?>) {
-  claim if succeeds {
-    Outlines.moves_of_all(_, story.variables, story.scenes) returned some(_)
-  }
-
-  claim if succeeds and compile.are_empty_diagrams_right() { ask_enough(story, result.1) }
-
-  var pool = Pool(max_nodes)
-  var whole = Compiled(edit pool, story.variables, story.scenes, order)
-  mark = pool.mark()
-  var questions = List<Question?>()
-  for at, each in story.claims {
-    invariant questions.size == at and whole.outlines.cover(story.variables, story.scenes)
-
-    pool.release(mark)
-    if each.forbids is :dead_end(_, _) {
-      questions.push(none)
-    } else {
-      all_goals = goals.of(story, each.forbids)
-      questions.push(some(ask(edit pool, edit whole, story, all_goals)) catch PoolFull {} { none })
-    }
-  }
-
-  // These come last, since their slices depend on which counters may overflow.
-  for at, each in story.claims {
-    if each.forbids is not :dead_end(_, _) { continue }
-    pool.release(mark)
-    overflows = may_overflow(story, questions)
-    questions[at] = some(
-      ask_of_dead_ends(edit pool, edit whole, story, order, overflows, each.forbids)
-    ) catch PoolFull {} {
-      none
-    }
-  }
-
-  (whole, questions)
-}
-
-fn ask(edit pool: Pool, edit whole: Compiled, story: Story, all_goals: [Goal]) -> Question {
-  proved require whole.outlines.cover(story.variables, story.scenes)
-  claim identical(whole.outlines, old whole.outlines)
-  claim if succeeds and compile.are_empty_diagrams_right() {
-    every goal in all_goals {
-      result.goals.has(goal) or whole.outlines.rule_out(story.variables, goal)
-    }
-  }
-
-  var question = Question {}
-  for goal in all_goals {
-    found = whole.test_for(edit pool, story.variables, goal) else continue
-    question.tests.push(found)
-    question.last_stage = max(question.last_stage, whole.span_of(story.variables, goal).last)
-    question.goals.push(goal)
-  }
-
-  question
-}
-
-fn ask_of_dead_ends(
-  edit pool: Pool,
-  edit whole: Compiled,
-  story: Story,
-  order: [Group],
-  take overflows: List<Bool>,
-  forbids: Forbidden,
-) -> Question {
-  proved require whole.outlines.cover(story.variables, story.scenes)
-  claim identical(whole.outlines, old whole.outlines)
-  claim if succeeds and compile.are_empty_diagrams_right() and is_charted_right(forbids) {
-    asks_enough(story, forbids, result.goals)
-  }
-
-  :dead_end(target, excuse) = forbids else panic("it's a claim about dead ends")
-  (mark, slicer) = (pool.mark(), Slicer(story, whole.spans, overflows))
-  charted = dead_ends.goals_for(edit pool, story, order, slicer, target, excuse)
-  pool.release(mark)
-  ask(edit pool, edit whole, story, charted)
-}
-
-fn may_overflow(story: Story, questions: [Question?]) -> List<Bool> {
-  var may = story.variables.map(variable => variable.kind is :counter)
-  for at, each_claim in story.claims {
-    if each_claim.forbids is :overflow(counter) and questions[at]?.goals.size == 0 {
-      may[counter] = false
-    }
-  }
-
-  may
-}
-
-// A claim has no question if that didn't fit in the pool.
 type Inquiry {
   story: read Story,
   order: [Group],
@@ -373,6 +201,20 @@ fn Inquiry.new(story: Story, order: [Group], max_nodes: MaxNodes) -> Inquiry {
   slicer = Slicer(story, whole.spans, may_overflow(story, questions))
   timeline = Timeline(story, whole.outlines.groups[0])
   Inquiry { story, order, max_nodes, whole, questions, slicer, timeline }
+}
+
+// This is what `judge` needs of each verdict that's handed out.
+spec fn Inquiry.has_grounds(self, at: Int, verdict: Verdict) -> Bool {
+  @questions.get(at) is some(some(question))
+    and @story.claims.get(at) is some(asked)
+    and (verdict is not :holds or is_searched_out(question))
+    and if are_tables_right() and asks_enough(@story, asked.forbids, question.goals) {
+      is_right(@story, asked.forbids, verdict)
+    }
+}
+
+spec fn Inquiry.are_grounded(self, verdicts: [Verdict]) -> Bool {
+  every at, verdict in verdicts { verdict is :undecided or @has_grounds(at, verdict) }
 }
 
 // Judges any undecided claims on all of the states, and counts those if that's wanted.

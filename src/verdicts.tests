@@ -1,3 +1,4 @@
+import big { Nat }
 import ./model { Answer, Model, Shape }
 import ./order { Ordering }
 import ./parse
