@@ -2,6 +2,7 @@
 import ./bdd { MaxNodes }
 import ./findings { Verdict }
 import ./groups { Group }
+import ./inquiry
 import ./rules
 import ./space { Space }
 import ./story { Claim, Forbidden, SceneId, Story, no_condition }
@@ -39,7 +40,7 @@ pub fn judge(
   claim result.size == story.scenes.size
 
   // No playthrough can begin a scene that's called dead.
-  claim if verdicts.are_tables_right() {
+  claim if inquiry.are_tables_right() {
     every id, fate in result {
       if fate is :dead { not can_begin(story, id) }
     }

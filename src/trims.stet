@@ -5,6 +5,7 @@
 part proofs/trims
 
 import ./bdd { MaxNodes }
+import ./inquiry
 import ./order { Ordering }
 import ./rules
 import ./stages
@@ -30,7 +31,7 @@ spec fn breaks_alike(story: Story, other: Story, forbids: Forbidden, sequence: [
 }
 
 pub fn trim(take story: Story, max_nodes: MaxNodes) -> Story {
-  claim if verdicts.are_tables_right() { plays_alike(old story, result) }
+  claim if inquiry.are_tables_right() { plays_alike(old story, result) }
   claim before bdd.Pool.new(bound) { bound == max_nodes }
 
   for counter in stages.candidates(story) {
@@ -49,7 +50,7 @@ pub fn trim(take story: Story, max_nodes: MaxNodes) -> Story {
 }
 
 fn never_overflows(story: Story, counter: VariableId, max_nodes: MaxNodes) -> Bool {
-  claim if result and verdicts.are_tables_right() { stays_in_range(story, counter) }
+  claim if result and inquiry.are_tables_right() { stays_in_range(story, counter) }
 
   range = Claim { title: story.variables[counter].name, line: 0, forbids: :overflow(counter) }
   asked = Story { ..story, claims: [range] }
