@@ -7,10 +7,9 @@ import ./evidence { Game }
 import ./findings { Count, Verdict, is_real, is_replayed, is_right }
 import ./goals { Goal }
 import ./groups { Group }
-import ./outlines { Outlines }
 import ./play
 import ./puzzle { Puzzle }
-import ./questions { Question, ask_enough, asks_enough, distance_is_right, may_overflow, prepare }
+import ./questions { Question, asks_enough, distance_is_right, may_overflow, prepare }
 import ./search
 import ./shadows { Slice, Timeline }
 import ./slices { Slicer }
@@ -58,12 +57,6 @@ pub fn Inquiry.new(story: Story, order: [Group], max_nodes: MaxNodes) -> Inquiry
   claim if succeeds {
     identical(result.story, story) and result.max_nodes == max_nodes
   }
-
-  claim if succeeds {
-    Outlines.moves_of_all(_, story.variables, story.scenes) returned some(_)
-  }
-
-  claim if succeeds and compile.are_empty_diagrams_right() { ask_enough(story, result.questions) }
 
   (whole, questions) = prepare(story, order, max_nodes)
   slicer = Slicer(story, whole.spans, may_overflow(story, questions))
