@@ -21,21 +21,21 @@ const intolerable_cost = 24
 
 // Each braid takes the place of its first counter. No group may be empty, and a counter that's in
 // none, as the stage's is, isn't braided.
-pub fn join(story: Story, members: [Group]) -> List<Group> {
-  claim every id: VariableId { places_of(result, id) == places_of(members, id) }
+pub fn join(story: Story, unbraided: [Group]) -> List<Group> {
+  claim every id: VariableId { places_of(result, id) == places_of(unbraided, id) }
 
-  leaders = leaders_of(story, worth_braiding(story, members))
+  leaders = leaders_of(story, worth_braiding(story, unbraided))
   var found = Map<VariableId, Group>()
-  for group in members { found.get_or_insert(leaders[group[0]], []).extend(group) }
+  for group in unbraided { found.get_or_insert(leaders[group[0]], []).extend(group) }
 
   found.values()
 }
 
 // Counters that are linked by any chain of meetings are judged together, since braiding just some
 // of them often costs more than braiding none.
-fn worth_braiding(story: Story, members: [Group]) -> List<Meeting> {
+fn worth_braiding(story: Story, unbraided: [Group]) -> List<Meeting> {
   var widths = story.variables.map(_ => 0)
-  for id in members.flatten() { widths[id] = story.variables[id].width() }
+  for id in unbraided.flatten() { widths[id] = story.variables[id].width() }
 
   all = meetings_in(story, widths)
   leaders = leaders_of(story, all)

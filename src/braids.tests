@@ -3,7 +3,7 @@ import ./parse
 
 fn braids_in(text: Str) -> List<Text> {
   story = parse.parse(text)
-  Ordering.declared.of(story)
+  Ordering.declared.of(story).groups
     .filter(group => group.size > 1)
     .map(group => group.map(id => story.variables[id].name).join(" "))
 }

@@ -1,6 +1,7 @@
 import random
 import ./compile { Compiled }
 import ./goals { Goal }
+import ./groups { Order }
 import ./model { Model, Shape }
 import ./parse
 import ./play { State }
@@ -50,7 +51,10 @@ test "a goal with a chart is passed in the same states, however they're packed" 
 
   // A chart never reads the stage, so a counter that these may have read can't become it.
   var order = shuffled.order(story, second_order)
-  if order[0] != stages.ids and stages.ids.is_empty() { order.insert(0, []) }
+  if order.stage != stages.ids and stages.ids.is_empty() {
+    order = Order { stage: [], groups: [order.stage] + order.groups }
+  }
+
   var second = Compiled(edit pool, story.variables, story.scenes, order)
   tests = goals.filter_map(each => second.test_for(edit pool, story.variables, each))
   steps = pool.steps(second.relations, [])
@@ -63,7 +67,8 @@ test "a goal with a chart is passed in the same states, however they're packed" 
 test "a chart leaves out a variable that never changes, or that makes no difference" {
   story = parse.parse("flag a, b, c\nscene s\nset a\nscene t\nset c")
   var pool = Pool(100)
-  compiled = Compiled(edit pool, story.variables, story.scenes, [[], [0, 1, 2]])
+  order = Order { stage: [], groups: [[0, 1, 2]] }
+  compiled = Compiled(edit pool, story.variables, story.scenes, order)
   set = pool.union(compiled.only(edit pool, [1, 0, 0]), compiled.only(edit pool, [1, 0, 1]))
   expect of(pool, compiled.layout, set).ids == [0]
 }

@@ -6,7 +6,7 @@
 // chooses how to search, so it can't change an answer.
 import ./glimpses { Glimpse }
 import ./goals { Goal }
-import ./groups { Group }
+import ./groups { Order }
 import ./story { Condition, Effect, Forbidden, Number, Scene, Story, Variable, VariableId }
 
 // A scene has to be playable within this many of its steps from the end.
@@ -59,8 +59,8 @@ fn may_pass(variables: [Variable], counter: VariableId, value: Int, goals: [Goal
 
 // Moves the counter's group up to just below the stage. Each step of the climb then makes a few
 // nodes at the top, and shares all of those below with the step before it.
-pub fn on_top(order: [Group], counter: VariableId) -> List<Group> {
+pub fn on_top(order: Order, counter: VariableId) -> Order {
   var moved = copy order
-  moved[1..].sort_by(group => not group.has(counter))
+  moved.groups.sort_by(group => not group.has(counter))
   moved
 }

@@ -20,6 +20,7 @@ test "a climb needs a scene that can be repeated, toward an end that can be over
 }
 
 test "the stage stays first, and the other groups stay in order" {
-  expect on_top([[4], [0], [1], [2, 3]], 3) == [[4], [2, 3], [0], [1]]
-  expect on_top([[4], [0], [1], [2, 3]], 4) == [[4], [0], [1], [2, 3]]
+  order = Order { stage: [4], groups: [[0], [1], [2, 3]] }
+  expect on_top(order, 3) == Order { stage: [4], groups: [[2, 3], [0], [1]] }
+  expect on_top(order, 4) == order
 }

@@ -2,9 +2,9 @@
 import ./bdd { Bdd, Pool, PoolFull, empty, full }
 import ./encode
 import ./goals { Goal }
-import ./groups { Group }
+import ./groups { Order }
 import ./layout { Bits, Layout }
-import ./outlines { GroupMoves, Outlines, Pairs }
+import ./outlines { Moves, Outlines, Pairs }
 import ./parts { Splitter, each_pattern }
 import ./relations { Move, Passage, Relation, Relations, Value, identity }
 import ./stages { Span }
@@ -23,27 +23,26 @@ pub fn Compiled.new(
   edit pool: Pool,
   variables: [Variable],
   scenes: [Scene],
-  order: [Group],
+  order: Order,
 ) -> Compiled {
   claim if succeeds { result.outlines.cover(variables, scenes) }
 
   var splitter = Splitter(variables, order)
   splits = scenes.map(scene => splitter.split(scene.condition, scene.effects))
   patterns = splitter.reachable_patterns(splits)
-  rows = stages.outline(variables, scenes, order[0]) else panic("the first group is the stage")
-  layout = Layout(variables, order, patterns, rows)
-  outlines = Outlines(variables.size, List.filled_by(order.size, group => if group == 0 {
-    rows
-  } else {
-    splitter.outline(group, patterns[group])
-  }))
+  outlines = Outlines(
+    variables.size,
+    stages.outline(variables, scenes, order.stage) else panic("the stage's counter only goes up"),
+    List.filled_by(order.groups.size, group => splitter.outline(group, patterns[group])),
+  )
 
+  layout = Layout(variables, order, patterns, outlines.stages)
   moves = outlines.moves_of_all(variables, scenes) else panic("a group's patterns are incomplete")
   var compiled = Compiled {
     relations: Relations(layout.value_counts()),
     layout,
     outlines,
-    spans: moves.map(each => stages.span_of(each[0].pairs)),
+    spans: moves.map(each => stages.span_of(each.stages)),
     splitter,
   }
 
@@ -53,7 +52,7 @@ pub fn Compiled.new(
     } else {
       compiled.tabulate_stages(
         edit pool,
-        moves[at][0].pairs,
+        moves[at].stages,
         scenes[at].variables(),
         (edit lent, packing, from, to) => encode.scene_relation(
           edit lent,
@@ -123,20 +122,16 @@ pub fn Compiled.span_of(self, variables: [Variable], goal: Goal) -> Span {
 }
 
 // Most scenes and goals treat each block on its own, so their tables are just linked in order.
-fn Compiled.chain(edit self, parts: [GroupMoves]) -> Relation? {
-  claim (result is none) == parts.any(part => part.pairs.is_empty())
+fn Compiled.chain(edit self, moves: Moves) -> Relation? {
+  claim (result is none) == moves.are_blocked()
 
   var rest = identity
-  for part in parts.sorted_by(each => -each.group) {
-    if part.group == 0 {
-      rest = try @relations.add_passages(part.pairs.map(((from, to)) => Passage { from, to, rest }))
-    } else {
-      moves = part.pairs.map(((from, to)) => Move { from: Value(from), to: Value(to), rest })
-      rest = try @relations.add(@layout.group_blocks[part.group], moves)
-    }
+  for part in moves.groups.sorted_by(each => -each.group) {
+    table = part.pairs.map(((from, to)) => Move { from: Value(from), to: Value(to), rest })
+    rest = try @relations.add(@layout.group_blocks[part.group], table)
   }
 
-  rest
+  @relations.add_passages(moves.stages.map(((from, to)) => Passage { from, to, rest }))
 }
 
 fn move_of(bits: Bits, from: Int, to: Int, rest: Relation) -> Move {

@@ -8,7 +8,7 @@ import ./bdd { Bdd, Pool, PoolFull, Steps, empty, full }
 import ./charts
 import ./evidence { Game }
 import ./goals { Goal, have_distance, is_any_passed }
-import ./groups { Group }
+import ./groups { Order }
 import ./outlines { Outline }
 import ./play
 import ./puzzle { Puzzle }
@@ -35,7 +35,7 @@ pub spec fn are_charts_right() -> Bool {
 pub fn goals_for(
   edit pool: Pool,
   story: Story,
-  order: [Group],
+  order: Order,
   slicer: Slicer,
   target: Forbidden,
   excuse: Condition,
@@ -134,7 +134,7 @@ fn stuck_and_reachable(edit pool: Pool, puzzle: Puzzle, forward: Steps, backward
 pub fn is_reached_by(
   edit pool: Pool,
   story: Story,
-  order: [Group],
+  order: Order,
   slicer: Slicer,
   stages: Outline,
   target: Forbidden,

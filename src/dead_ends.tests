@@ -27,7 +27,7 @@ fn is_dead_end(way: [SceneId], text: Str = toll) -> Bool {
   var pool = Pool(1000)
   whole = Compiled(edit pool, story.variables, story.scenes, order)
   slicer = Slicer(story, whole.spans, story.variables.map(each => each.kind is :counter))
-  is_reached_by(edit pool, story, order, slicer, whole.outlines.groups[0], target, excuse, way)
+  is_reached_by(edit pool, story, order, slicer, whole.outlines.stages, target, excuse, way)
 }
 
 test "a sequence is refused if it can't be played, is excused, or can still come to the target" {

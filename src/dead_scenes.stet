@@ -1,7 +1,7 @@
 // Finds the scenes that no playthrough can begin, by claiming of each that it never plays.
 import ./bdd { MaxNodes }
 import ./findings { Verdict }
-import ./groups { Group }
+import ./groups { Order }
 import ./inquiry
 import ./rules
 import ./space { Space }
@@ -33,7 +33,7 @@ const scene_budget = 250_000
 // Returns the fate of each scene, in order.
 pub fn judge(
   story: Story,
-  order: [Group],
+  order: Order,
   max_nodes: MaxNodes,
   budget: Int = scene_budget,
 ) -> List<Fate> {

@@ -3,7 +3,7 @@ import big { Nat }
 import ./bdd { MaxNodes, Pool, PoolFull }
 import ./compile { Compiled }
 import ./dead_ends
-import ./groups { Group }
+import ./groups { Order }
 import ./rules
 import ./search
 import ./space
@@ -58,12 +58,7 @@ pub spec fn is_charted_right(forbids: Forbidden) -> Bool {
   forbids is not :dead_end(_, _) or dead_ends.are_charts_right()
 }
 
-pub fn Findings.with_count(
-  take self,
-  story: Story,
-  order: [Group],
-  max_nodes: MaxNodes,
-) -> Findings {
+pub fn Findings.with_count(take self, story: Story, order: Order, max_nodes: MaxNodes) -> Findings {
   claim result.verdicts == old @verdicts
   claim result.state_count is not :not_counted
   claim if result.state_count is :exactly(_) and (old @state_count) is not :exactly(_) {
@@ -77,7 +72,7 @@ pub fn Findings.with_count(
   self
 }
 
-fn count(story: Story, order: [Group], max_nodes: MaxNodes) -> Nat {
+fn count(story: Story, order: Order, max_nodes: MaxNodes) -> Nat {
   claim if succeeds { space.explore returned _ }
 
   var pool = Pool(max_nodes)

@@ -4,6 +4,10 @@ import ./story { Story, Variable, VariableId }
 
 pub type Group = List<VariableId>
 
+// The variables from the top of the diagrams. The counter of the stages comes first, and that group
+// is empty if the story has just one stage.
+pub data Order { stage: Group, groups: List<Group> }
+
 // Only a single counter can be wider, or a braid of such counters.
 pub const max_width = 4
 
@@ -23,6 +27,10 @@ pub fn width_of(variables: [Variable], group: [VariableId]) -> Int {
 // How many places a variable has among some groups.
 pub spec fn places_of(groups: [Group], id: VariableId) -> Int {
   groups.sum(group => group.count_of(id))
+}
+
+pub spec fn Order.places_of(self, id: VariableId) -> Int {
+  @stage.count_of(id) + places_of(@groups, id)
 }
 
 // A group is kept under the id of its first variable, which is its leader.

@@ -6,7 +6,7 @@ import ./dead_ends
 import ./evidence { Game }
 import ./findings { Count, Verdict, is_real, is_replayed, is_right }
 import ./goals { Goal }
-import ./groups { Group }
+import ./groups { Order }
 import ./play
 import ./puzzle { Puzzle }
 import ./questions { Question, asks_enough, distance_is_right, may_overflow, prepare }
@@ -44,7 +44,7 @@ pub spec fn are_searched_out(questions: [Question?], verdicts: [Verdict]) -> Boo
 // A story that's ready to have its claims decided. It has a question for each, if that fitted.
 pub type Inquiry {
   pub readonly story: read Story,
-  order: [Group],
+  order: read Order,
   pub readonly max_nodes: MaxNodes,
   whole: Compiled,
   pub readonly questions: List<Question?>,
@@ -53,14 +53,14 @@ pub type Inquiry {
 }
   claim identical(@timeline.story, @story)
 
-pub fn Inquiry.new(story: Story, order: [Group], max_nodes: MaxNodes) -> Inquiry {
+pub fn Inquiry.new(story: Story, order: Order, max_nodes: MaxNodes) -> Inquiry {
   claim if succeeds {
     identical(result.story, story) and result.max_nodes == max_nodes
   }
 
   (whole, questions) = prepare(story, order, max_nodes)
   slicer = Slicer(story, whole.spans, may_overflow(story, questions))
-  timeline = Timeline(story, whole.outlines.groups[0])
+  timeline = Timeline(story, whole.outlines.stages)
   Inquiry { story, order, max_nodes, whole, questions, slicer, timeline }
 }
 

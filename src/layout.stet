@@ -1,6 +1,6 @@
 // Packs a state into bits, and the bits into blocks. A block's values number just the patterns of
 // its bits that can come up.
-import ./groups { Group }
+import ./groups { Group, Order }
 import ./outlines { Outline }
 import ./parts { Patterns }
 import ./relations { Block, Value, ValueCount, max_values, stage_blocks }
@@ -33,19 +33,19 @@ pub type Layout {
 // `order` has each variable once, and `patterns` has those that each of its groups can come to.
 pub fn Layout.new(
   variables: [Variable],
-  order: [Group],
+  order: Order,
   patterns: [Patterns],
   take stages: Outline,
 ) -> Layout {
-  require order.flat_map(group => group).sorted() == List.filled_by(variables.size, id => id)
+  require (order.stage + order.groups.flatten()).sorted()
+    == List.filled_by(variables.size, id => id)
 
   fields = variables.map(each => Field { low: each.low, bits: List.filled(each.width(), 0) })
   var layout = Layout { stages, fields }
-  for at, group in order {
+  layout.add_stage()
+  for at, group in order.groups {
     layout.group_blocks.push(Block(layout.blocks.size))
-    if at == 0 {
-      layout.add_stage()
-    } else if groups.width_of(variables, group) <= groups.max_width {
+    if groups.width_of(variables, group) <= groups.max_width {
       layout.add_block(
         group.reversed().flat_map(id => sources_between(id, 0, variables[id].width())),
         patterns[at],

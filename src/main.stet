@@ -88,23 +88,23 @@ fn check(story: Story, options: Options) -> u8 {
 
   var findings = Findings { verdicts: [] }, fates: List<Fate>? = none
   if not options.no_count or options.dead_scenes or not story.claims.is_empty() {
-    groups = options.order.of(story)
+    order = options.order.of(story)
     findings = verdicts.judge(
       story,
-      groups,
+      order,
       options.max_nodes,
       wants_count: not options.no_count,
       is_folded: options.fold,
     )
     io.write_stdout(report.verdict_lines(story, findings.verdicts, options.fold))
     if options.dead_scenes {
-      found = dead_scenes.judge(story, groups, options.max_nodes)
+      found = dead_scenes.judge(story, order, options.max_nodes)
       io.write_stdout(report.scene_lines(story, found))
       fates = found
     }
 
     if not options.no_count {
-      findings = findings.with_count(story, groups, options.max_nodes)
+      findings = findings.with_count(story, order, options.max_nodes)
     }
   }
 

@@ -4,9 +4,11 @@ import ./model { Model, Shape }
 import ./parse
 import ./verdicts
 
+fn Order.ids(self) -> List<VariableId> { @stage + @groups.flatten() }
+
 fn names_in_order(text: Str) -> List<Text> {
   story = parse.parse(text)
-  by_scenes(story).flatten().map(id => story.variables[id].name)
+  by_scenes(story).ids().map(id => story.variables[id].name)
 }
 
 test "every variable gets one place, however the flags are declared" (
@@ -16,7 +18,7 @@ test "every variable gets one place, however the flags are declared" (
 ) {
   model = Model(seed, shape)
   story = parse.parse(model.text())
-  expect by_scenes(story).flatten().sorted() == declared(story).flatten()
+  expect by_scenes(story).ids().sorted() == declared(story).ids()
   expect names_in_order(model.text(shuffle)) == names_in_order(model.text())
 }
 

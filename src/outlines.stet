@@ -8,8 +8,8 @@ import ./groups { Group }
 import ./rules
 import ./story { Effect, Number, Scene, SceneId, Variable, VariableId }
 
-// It has a row for each of its block's values. A wide counter's has no variables, and one empty
-// row.
+// A group's has a row for each value of its block, and the stage's has a row for each stage. A wide
+// counter's has no variables, and one empty row.
 pub data Outline { ids: Group, rows: List<Row> }
 
 // The rows that something may go from and to.
@@ -105,23 +105,39 @@ pub spec fn Outline.are_passing(
 // What a scene or a goal does to one group.
 pub data GroupMoves { group: Size, pairs: Pairs }
 
+// What it does to the stage, and to each group that it mentions. The stage is there even if it
+// isn't mentioned, since it takes the tests that read no variable.
+pub data Moves { stages: Pairs, groups: List<GroupMoves> }
+
+pub spec fn Moves.are_blocked(self) -> Bool {
+  @stages.size == 0 or any moves in @groups { moves.pairs.size == 0 }
+}
+
 // `homes` has the group of each variable that's in one.
-pub type Outlines { pub readonly groups: List<Outline>, homes: List<Size?> }
+pub type Outlines {
+  pub readonly stages: Outline,
+  pub readonly groups: List<Outline>,
+  homes: List<Size?>,
+}
   where every group, outline in groups {
     every id in outline.ids { id < homes.size and homes[id] == group }
   }
 
-pub fn Outlines.new(variable_count: Size, take groups: List<Outline>) -> Outlines {
+pub fn Outlines.new(
+  variable_count: Size,
+  take stages: Outline,
+  take groups: List<Outline>,
+) -> Outlines {
   var homes: List<Size?> = List.filled(variable_count, none)
   for group, outline in groups {
     for id in outline.ids { homes[id] = group }
   }
 
-  Outlines { groups, homes }
+  Outlines { stages, groups, homes }
 }
 
 pub spec fn Outlines.have(self, state: [Number]) -> Bool {
-  every outline in @groups { outline.has(state) }
+  @stages.has(state) and every outline in @groups { outline.has(state) }
 }
 
 // No playthrough gives a group values that aren't among its rows.
@@ -137,13 +153,12 @@ spec fn Outlines.keep(self, variables: [Variable], scene: Scene) -> Bool {
   }
 }
 
-// The first group is always among them, since it takes the tests that read no variable.
 fn Outlines.groups_of(self, ids: [VariableId]) -> List<Size> {
   claim every id in ids {
     if @homes.get(id) is some(some(group)) { result.has(group) }
   }
 
-  var found: List<Size> = [0]
+  var found = List<Size>()
   for id in ids {
     if @homes[id] is some(group) { found.push_unique(group) }
   }
@@ -152,9 +167,10 @@ fn Outlines.groups_of(self, ids: [VariableId]) -> List<Size> {
 }
 
 // Returns none if the scene may lead to a row that's missing.
-fn Outlines.moves(self, variables: [Variable], scene: Scene) -> List<GroupMoves>? {
+fn Outlines.moves(self, variables: [Variable], scene: Scene) -> Moves? {
   claim if result is not none { @keep(variables, scene) }
 
+  stages = try @stages.moves(variables, scene)
   touched = @groups_of(scene.variables())
   var found = List<GroupMoves>()
   for at, group in touched {
@@ -178,30 +194,28 @@ fn Outlines.moves(self, variables: [Variable], scene: Scene) -> List<GroupMoves>
     }
   }
 
-  found
+  Moves { stages, groups: found }
 }
 
 // Returns each scene's moves, or none if a playthrough may come to a row that's missing.
-pub fn Outlines.moves_of_all(
-  self,
-  variables: [Variable],
-  scenes: [Scene],
-) -> List<List<GroupMoves>>? {
+pub fn Outlines.moves_of_all(self, variables: [Variable], scenes: [Scene]) -> List<Moves>? {
   claim if result is not none { @cover(variables, scenes) }
 
+  if not @stages.has_new_game(variables) { return none }
   if not @groups.all(outline => outline.has_new_game(variables)) { return none }
-  var found = List<List<GroupMoves>>()
+  var found = List<Moves>()
   for scene in scenes { found.push(try @moves(variables, scene)) }
 
   proof kept_ones_cover(self, variables, scenes)
   found
 }
 
-pub fn Outlines.passing(self, variables: [Variable], goal: Goal) -> List<GroupMoves> {
-  claim if result.any(moves => moves.pairs.is_empty()) { @rule_out(variables, goal) }
+pub fn Outlines.passing(self, variables: [Variable], goal: Goal) -> Moves {
+  claim if result.are_blocked() { @rule_out(variables, goal) }
 
-  @groups_of(goal.variables())
+  groups = @groups_of(goal.variables())
     .map(group => GroupMoves { group, pairs: @groups[group].passing(variables, goal) })
+  Moves { stages: @stages.passing(variables, goal), groups }
 }
 
 // No mix of the groups' rows passes the goal.

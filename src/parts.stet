@@ -1,6 +1,6 @@
 // Splits a scene into what it does to each group of variables. Most tests and effects stay within
 // one group, and a small table for each group then says all that the scene does.
-import ./groups { Group }
+import ./groups { Group, Order }
 import ./outlines { Outline }
 import ./play { State }
 import ./story { Condition, Effect, Number, Variable, VariableId }
@@ -21,30 +21,31 @@ pub data Split { parts: List<Part> = [], is_exact: Bool = true }
 // Whether a list of effects is to be played through, or is to overflow at its last one.
 pub type Ending = played | overflowed
 
+// Where a variable is. A wide counter is in none of the groups that get parts.
+type Home = stage | group(Size) | wide
+
 pub type Splitter {
   variables: [Variable],
-  members: [Group],
-  group_of: List<Size?>,  // A wide counter has none, and nor has a variable that isn't in a group.
+  groups: [Group],
+  homes: List<Home>,                      // for each variable
   values: List<[Number; pattern_count]>,  // each variable's value in each pattern of its group
-  shifts: List<Int>,  // where each variable begins in a pattern
-  untouched: List<Part>,  // for each group, the part that leaves it as it is
-  state: State,  // scratch space
+  shifts: List<Int>,                      // where each variable begins in a pattern
+  untouched: List<Part>,                  // for each group, the part that leaves it as it is
+  state: State,                           // scratch space
 }
 
-// The first group is the stage, which gets no parts, as stages.stet follows it. It also takes the
-// tests that read no variable.
-pub fn Splitter.new(variables: [Variable], members: [Group]) -> Splitter {
-  var group_of: List<Size?> = variables.map(_ => none), shifts = List.filled(variables.size, 0)
+// The stage gets no parts, as stages.stet follows it.
+pub fn Splitter.new(variables: [Variable], order: Order) -> Splitter {
+  var homes = List.filled(variables.size, Home.wide), shifts = List.filled(variables.size, 0)
   var values = List.filled(variables.size, [Number(0); pattern_count]), untouched = List<Part>()
-  for group, ids in members {
+  for id in order.stage { homes[id] = :stage }
+  for group, ids in order.groups {
     var part = Part { group, next: [0; pattern_count] }
     width = groups.width_of(variables, ids)
-    if group == 0 {
-      for id in ids { group_of[id] = group }
-    } else if width <= groups.max_width {
+    if width <= groups.max_width {
       for pattern in 0..1 << width { part.next[pattern] = 1 << pattern }
       for at, id in ids {
-        (group_of[id], shifts[id]) = (group, groups.width_of(variables, ids[..at]))
+        (homes[id], shifts[id]) = (:group(group), groups.width_of(variables, ids[..at]))
         for pattern in 0..1 << width {
           value = variables[id].low + (pattern >> shifts[id]) % (1 << variables[id].width())
           if variables[id].allows(value) {
@@ -60,7 +61,7 @@ pub fn Splitter.new(variables: [Variable], members: [Group]) -> Splitter {
   }
 
   state = variables.map(variable => variable.start)
-  Splitter { variables, members, group_of, values, shifts, untouched, state }
+  Splitter { variables, groups: order.groups, homes, values, shifts, untouched, state }
 }
 
 pub fn Splitter.split(
@@ -79,9 +80,9 @@ pub fn Splitter.split(
 }
 
 // Returns the patterns that each group may come to from a new game, if the others never hold it
-// back. A wide counter has none, and nor has the stage.
+// back. A wide counter has none.
 pub fn Splitter.reachable_patterns(self, scenes: [Split]) -> List<Patterns> {
-  var next = @untouched.map(part => part.next), first = List.filled(@members.size, 0)
+  var next = @untouched.map(part => part.next), first = List.filled(@groups.size, 0)
   for split in scenes {
     for part in split.parts {
       for pattern in 0..pattern_count { next[part.group][pattern] |= part.next[pattern] }
@@ -89,12 +90,12 @@ pub fn Splitter.reachable_patterns(self, scenes: [Split]) -> List<Patterns> {
   }
 
   for id, variable in @variables {
-    if @group_of[id] is some(group) and group > 0 {
+    if @homes[id] is :group(group) {
       first[group] += (Int(variable.start) - variable.low) << @shifts[id]
     }
   }
 
-  List.filled_by(@members.size, group => {
+  List.filled_by(@groups.size, group => {
     var found = next[group][first[group]], seen: Patterns = 0
     while found != seen {
       fresh = found & ~replace(edit seen, found)
@@ -106,14 +107,14 @@ pub fn Splitter.reachable_patterns(self, scenes: [Split]) -> List<Patterns> {
 }
 
 pub fn Splitter.outline(self, group: Size, patterns: Patterns) -> Outline {
-  if groups.width_of(@variables, @members[group]) > groups.max_width {
+  if groups.width_of(@variables, @groups[group]) > groups.max_width {
     return Outline { ids: [], rows: [[]] }
   }
 
-  var outline = Outline { ids: @members[group], rows: [] }
+  var outline = Outline { ids: @groups[group], rows: [] }
   each_pattern(
     patterns,
-    pattern => outline.rows.push(@members[group].map(id => @values[id][pattern])),
+    pattern => outline.rows.push(@groups[group].map(id => @values[id][pattern])),
   )
   outline
 }
@@ -129,9 +130,8 @@ fn Splitter.add_test(edit self, edit split: Split, condition: Condition, wanted:
   }
 
   inputs = condition.variables()
-  home: Size? = if inputs.first() is some(id) { @group_of[id] } else { 0 }
-  if home is some(group) and @is_within(inputs, group) {
-    if group == 0 { return }
+  if @is_within(inputs, :stage) { return }  // This includes a test that reads no variable.
+  if @homes[inputs[0]] is :group(group) and @is_within(inputs, :group(group)) {
     at = @part_for(edit split, group)
     for pattern, edit next in split.parts[at].next {
       if next == 0 { continue }
@@ -144,15 +144,16 @@ fn Splitter.add_test(edit self, edit split: Split, condition: Condition, wanted:
 }
 
 fn Splitter.add_effect(edit self, edit split: Split, effect: Effect, ending: Ending) {
-  group = @group_of[effect.variable] else {
+  home = @homes[effect.variable]
+  if home is :wide {
     split.is_exact = false
     return
   }
 
-  knows_value = @is_within(story.variables_in(effect.value), group)
-  knows_condition = @is_within(effect.condition.variables(), group)
+  knows_value = @is_within(story.variables_in(effect.value), home)
+  knows_condition = @is_within(effect.condition.variables(), home)
   if not knows_value or not knows_condition { split.is_exact = false }
-  if group == 0 { return }
+  :group(group) = home else return
 
   id = effect.variable
   (low, high) = (@variables[id].low, @variables[id].high)
@@ -181,12 +182,12 @@ fn Splitter.with_value(self, pattern: Int, id: VariableId, value: Int) -> Patter
   1 << (pattern + (value - @values[id][pattern]) * (1 << @shifts[id]))
 }
 
-fn Splitter.is_within(self, ids: [VariableId], group: Size) -> Bool {
-  ids.all(id => @group_of[id] == group)
+fn Splitter.is_within(self, ids: [VariableId], home: Home) -> Bool {
+  ids.all(id => @homes[id] == home)
 }
 
 fn Splitter.load(edit self, group: Size, pattern: Int) {
-  for id in @members[group] { @state[id] = @values[id][pattern] }
+  for id in @groups[group] { @state[id] = @values[id][pattern] }
 }
 
 // Returns where a group's part is, and adds it if it's new.

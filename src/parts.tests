@@ -1,10 +1,10 @@
 import ./parse
 
-// After the stage, one group has `key` in bit 0 and `gold` above it, and the next has `door`.
+// One group has `key` in bit 0 and `gold` above it, and the next has `door`.
 fn split_of(scene: Str, ending: Ending = :played) -> Split {
   story = parse.parse("flag key, door\ncounter gold -1..1, wide 0..99\nscene s\n{scene}")
-  members: List<Group> = [[], [0, 2], [1], [3]]
-  var splitter = Splitter(story.variables, members)
+  order = Order { stage: [], groups: [[0, 2], [1], [3]] }
+  var splitter = Splitter(story.variables, order)
   splitter.split(story.scenes[0].condition, story.scenes[0].effects, ending)
 }
 
@@ -16,7 +16,7 @@ fn Part.pairs(self) -> List<(Int, Int)> {
 
 test "tests and effects that stay within a group are split exactly" {
   split = split_of("when not (door or key and gold == 0)\ngold += 1 if key\nset door")
-  expect split.is_exact and split.parts.map(part => part.group) == [2, 1]
+  expect split.is_exact and split.parts.map(part => part.group) == [1, 0]
   expect split.parts[0].pairs() == [(0, 1)]
   expect split.parts[1].pairs() == [(0, 0), (1, 3), (2, 2), (4, 4)]
 }

@@ -7,7 +7,7 @@ import ./climbs
 import ./compile { Compiled }
 import ./evidence { Game }
 import ./goals { Goal }
-import ./groups { Group }
+import ./groups { Order }
 import ./layout { Bits, Layout }
 import ./play
 import ./relations { Block, Move, Passage, Relation, Relations, Value, identity, stage_blocks }
@@ -33,7 +33,7 @@ pub data Puzzle {
 pub fn Puzzle.new(
   edit pool: Pool,
   story: Story,
-  order: [Group],
+  order: Order,
   slice: Slice,
   goals: [Goal],
   climb: VariableId?,
@@ -49,8 +49,8 @@ pub fn Puzzle.new(
     }
   }
 
-  groups = if climb is some(counter) { climbs.on_top(order, counter) } else { copy order }
-  var compiled = Compiled(edit pool, story.variables, slice.scenes, groups)
+  own_order = if climb is some(counter) { climbs.on_top(order, counter) } else { copy order }
+  var compiled = Compiled(edit pool, story.variables, slice.scenes, own_order)
   tests = goals.filter_map(goal => compiled.test_for(edit pool, story.variables, goal))
 
   // From the first stage in which each variable is used, to the last in which it's read.

@@ -4,7 +4,7 @@ import ./compile { Compiled }
 import ./dead_ends
 import ./findings { is_charted_right }
 import ./goals { Goal, have_distance, is_any_passed }
-import ./groups { Group }
+import ./groups { Order }
 import ./outlines { Outlines }
 import ./relations { Relation }
 import ./rules { Distance, is_breaking }
@@ -41,7 +41,7 @@ pub spec fn ask_enough(story: Story, questions: [Question?]) -> Bool {
 }
 
 // A claim has no question if that didn't fit in the pool.
-pub fn prepare(story: Story, order: [Group], max_nodes: MaxNodes) -> (Compiled, List<Question?>) {
+pub fn prepare(story: Story, order: Order, max_nodes: MaxNodes) -> (Compiled, List<Question?>) {
   claim if succeeds {
     Outlines.moves_of_all(_, story.variables, story.scenes) returned some(_)
   }
@@ -103,7 +103,7 @@ fn ask_of_dead_ends(
   edit pool: Pool,
   edit whole: Compiled,
   story: Story,
-  order: [Group],
+  order: Order,
   take overflows: List<Bool>,
   forbids: Forbidden,
 ) -> Question {

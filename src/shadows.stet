@@ -14,7 +14,7 @@ import ./story { Condition, Effect, Number, Scene, SceneId, Story, Term, Variabl
 // each variable whether something waits for it to be clear, and to be set.
 pub data Slice { ids: List<SceneId>, scenes: List<Scene>, is_wanted: List<[Bool; 2]> }
 
-// The story's stages, as the rows of its first group, and how each scene moves among them.
+// The story's stages, and how each scene moves among them.
 pub type Timeline {
   pub readonly story: read Story,
   pub readonly stages: Outline,

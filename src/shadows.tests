@@ -1,5 +1,6 @@
 import ./compile { Compiled }
 import ./bdd { Pool }
+import ./groups { Order }
 import ./parse
 import ./slices { Slicer }
 
@@ -35,7 +36,7 @@ type Slip =
 
 fn is_accepted(slip: Slip) -> Bool {
   story = parse.parse(sample)
-  order: List<List<VariableId>> = [[0], [1, 2, 3, 4]]
+  order = Order { stage: [0], groups: [[1, 2, 3, 4]] }
   var pool = Pool(100)
   whole = Compiled(edit pool, story.variables, story.scenes, order)
   asked = goals.of(story, story.claims[0].forbids)
@@ -49,10 +50,10 @@ fn is_accepted(slip: Slip) -> Bool {
 
   if slip is :misses_a_way_back {
     circular = parse.parse("{sample}\nscene back\nwhen act == 3\nact = 2")
-    return Timeline(circular, whole.outlines.groups[0]).accepts(slice, asked)
+    return Timeline(circular, whole.outlines.stages).accepts(slice, asked)
   }
 
-  Timeline(story, whole.outlines.groups[0]).accepts(slice, asked)
+  Timeline(story, whole.outlines.stages).accepts(slice, asked)
 }
 
 expect is_accepted(:nothing)

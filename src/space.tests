@@ -12,9 +12,9 @@ test "in any order of the variables, it agrees with the plain version" (
   model = Model(seed, shape)
   answer = model.answer()
   story = parse.parse(model.text())
-  groups = shuffled.order(story, order_seed)
+  order = shuffled.order(story, order_seed)
   var pool = Pool(100_000)
-  var compiled = Compiled(edit pool, story.variables, story.scenes, groups)
+  var compiled = Compiled(edit pool, story.variables, story.scenes, order)
   tests = story.claims.map(
     each => goals.of(story, each.forbids)
       .filter_map(goal => compiled.test_for(edit pool, story.variables, goal))
@@ -28,9 +28,9 @@ test "in any order of the variables, it agrees with the plain version" (
 
 fn with_space(text: Str, visit: fn(edit Space) fails bdd.PoolFull) {
   story = parse.parse(text)
-  groups = Ordering.declared.of(story)
+  order = Ordering.declared.of(story)
   var pool = Pool(2000)
-  compiled = Compiled(edit pool, story.variables, story.scenes, groups)
+  compiled = Compiled(edit pool, story.variables, story.scenes, order)
   var space = explore(pool, story, compiled)
   visit(edit space)
 }

@@ -3,7 +3,7 @@
 import ./bdd { MaxNodes, PoolFull }
 import ./findings { Findings, Verdict, is_charted_right, is_real, is_replayed, is_right }
 import ./folds
-import ./groups { Group }
+import ./groups { Order }
 import ./inquiry { Inquiry, are_searched_out, are_tables_right }
 import ./outlines { Outlines }
 import ./rounds { Round }
@@ -28,7 +28,7 @@ const trial_divisor = 8
 // Only one pool is in use at a time, so the bound covers the whole run.
 pub fn judge(
   story: Story,
-  order: [Group],
+  order: Order,
   max_nodes: MaxNodes,
   budget: Int = first_budget,
   wants_count: Bool = true,
@@ -90,7 +90,7 @@ pub fn judge(
 pub fn judge_untraced(
   story: Story,
   count: Size,
-  order: [Group],
+  order: Order,
   max_nodes: MaxNodes,
   budget: Int,
 ) -> List<Verdict> {
@@ -130,7 +130,7 @@ pub fn judge_untraced(
 }
 
 // Returns whether one short search shows that the story's first claim holds.
-pub fn first_plainly_holds(story: Story, order: [Group], max_nodes: MaxNodes) -> Bool {
+pub fn first_plainly_holds(story: Story, order: Order, max_nodes: MaxNodes) -> Bool {
   require story.claims.size > 0
   claim if result and are_tables_right() and is_charted_right(story.claims[0].forbids) {
     is_right(story, story.claims[0].forbids, :holds)
