@@ -7,7 +7,7 @@
 part of bdd
 
 import big { Nat }
-import ./relations { Block, Value, ValueCount, max_values }
+import ./relations { Block, Value, ValueCount, high_block, low_block, max_values, numbering_in }
 
 const levels_per_block: Level = 4
 
@@ -61,9 +61,12 @@ inline fn level_of(block: Block, bit: Int) -> Level {
 
 // Returns what's left of a set in each stage.
 pub fn Pool.split_stages(self, set: Bdd, counts: [ValueCount]) -> List<Bdd> {
-  var branches = List<Bdd>()
-  for high in @split(set, 0, counts[0])[..counts[0]] {
-    branches.extend(@split(high, 1, counts[1])[..counts[1]])
+  numbering = numbering_in(counts)
+  var branches = List.filled(numbering.stage_count(), empty)
+  highs = @split(set, high_block, numbering.highs)
+  for high in 0..numbering.highs {
+    lows = @split(highs[high], low_block, numbering.lows)
+    for low in 0..numbering.lows { branches[numbering.stage_of(high, low)] = lows[low] }
   }
 
   branches
@@ -73,15 +76,16 @@ pub fn Pool.split_stages(self, set: Bdd, counts: [ValueCount]) -> List<Bdd> {
 // mark.
 fn Pool.join_stages(edit self, mark: Mark, branches: [Bdd], counts: [ValueCount]) -> Bdd {
   @release(mark, keeping: branches)
+  numbering = numbering_in(counts)
   var highs = [empty; max_values]
-  for high in 0..counts[0] {
+  for high in 0..numbering.highs {
     var lows = [empty; max_values]
-    for low in 0..counts[1] { lows[low] = branches[high * counts[1] + low] }
-    highs[high] = @hold(@join(edit lows, 1, counts[1]))
+    for low in 0..numbering.lows { lows[low] = branches[numbering.stage_of(high, low)] }
+    highs[high] = @hold(@join(edit lows, low_block, numbering.lows))
   }
 
   @release(mark)
-  @hold(@join(edit highs, 0, counts[0]))
+  @hold(@join(edit highs, high_block, numbering.highs))
 }
 
 // Does an operation of logic on sets of states, a block at a time.

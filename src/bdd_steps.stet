@@ -31,7 +31,8 @@ pub fn Pool.steps(
   chosen: [Relation],
   entry: Relation = identity,
 ) -> Steps {
-  var within = List.filled(all.stage_count(), Set<Relation>()), between = List<Passage>()
+  stage_count = numbering_in(all.value_counts).stage_count()
+  var within = List.filled(stage_count, Set<Relation>()), between = List<Passage>()
   for relation in chosen {
     for move in all.passages_of(relation) {
       if move.from != move.to {

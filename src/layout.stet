@@ -3,7 +3,7 @@
 import ./groups { Group, Order }
 import ./outlines { Outline }
 import ./parts { Patterns }
-import ./relations { Block, Value, ValueCount, max_values, stage_blocks }
+import ./relations { Block, Numbering, Value, ValueCount, high_block, low_block, stage_blocks }
 import ./story { Number, Variable, VariableId }
 
 // A group is one block, but a counter that's too wide for that has one for every three bits. In a
@@ -23,6 +23,7 @@ pub data Bits { first: Size, width: Size, patterns: Patterns }
 
 pub type Layout {
   pub readonly stages: Outline,
+  pub readonly numbering: Numbering,
   pub readonly fields: List<Field>,
   pub readonly blocks: List<Bits> = [],
   pub readonly group_blocks: List<Block> = [],  // each group's first block
@@ -41,7 +42,7 @@ pub fn Layout.new(
     == List.filled_by(variables.size, id => id)
 
   fields = variables.map(each => Field { low: each.low, bits: List.filled(each.width(), 0) })
-  var layout = Layout { stages, fields }
+  var layout = Layout { numbering: relations.numbering_for(stages.rows.size), stages, fields }
   layout.add_stage()
   for at, group in order.groups {
     layout.group_blocks.push(Block(layout.blocks.size))
@@ -59,20 +60,10 @@ pub fn Layout.new(
 }
 
 fn Layout.add_stage(edit self) {
-  base = @stages.rows.size.ceil_div(max_values)
-  for count in [@stages.rows.size.ceil_div(base), base] {
-    @add_block([], Patterns((1 << count) - 1))
-  }
-
+  for count in [@numbering.highs, @numbering.lows] { @add_block([], Patterns((1 << count) - 1)) }
   for id in @stages.ids {
-    @fields[id] = Field { ..@fields[id], bits: [], blocks: [0, 1] }
+    @fields[id] = Field { ..@fields[id], bits: [], blocks: [high_block, low_block] }
   }
-}
-
-// Returns the values of the stage's blocks.
-pub fn Layout.digits_of(self, stage: Int) -> List<Value> {
-  base = @blocks[1].patterns.count_ones()
-  [Value(stage / base), Value(stage % base)]
 }
 
 fn sources_between(owner: VariableId, low: Int, high: Int) -> List<Source> {
@@ -127,7 +118,8 @@ pub fn Bits.value_of(self, pattern: Int) -> Value? {
 
 // Returns each block's value, or none for a state that can't come up.
 pub fn Layout.pack(self, state: [Number]) -> List<Value>? {
-  var values = @digits_of(try @stages.rows.find(@stages.ids.map(id => state[id])))
+  digits = @numbering.digits_of(try @stages.rows.find(@stages.ids.map(id => state[id])))
+  var values: List<Value> = [digits.high, digits.low]
   for bits in @blocks[stage_blocks..] {
     var pattern = 0
     for source in @sources[bits.first..][..bits.width] {

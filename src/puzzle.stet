@@ -10,7 +10,8 @@ import ./goals { Goal }
 import ./groups { Order }
 import ./layout { Bits, Layout }
 import ./play
-import ./relations { Block, Move, Passage, Relation, Relations, Value, identity, stage_blocks }
+import ./relations { Block, Move, Passage, Relation, Relations, Value, identity }
+import ./relations { high_block, low_block, stage_blocks }
 import ./shadows { Slice }
 import ./stages { Span, no_span }
 import ./story { Effect, Story, VariableId }
@@ -124,7 +125,8 @@ pub fn Puzzle.real_states(self, edit pool: Pool, is_seen: [Bool]) -> Bdd {
       none
     })
 
-    for block, digit in @layout.digits_of(stage) { values[block] = digit }
+    digits = @layout.numbering.digits_of(stage)
+    (values[high_block], values[low_block]) = (digits.high, digits.low)
     states = pool.either_states(states, pool.states_with(values, counts), counts)
     pool.release(mark, keeping: [states])
   }

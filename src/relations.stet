@@ -3,12 +3,9 @@
 // A state is a row of blocks, and each block has one of a few values. A relation lists the moves of
 // the first block that it touches, and each move names the relation that later blocks then follow.
 // A block that's passed over keeps its value, so the rest of a set is never visited.
-//
-// The first two blocks are the digits of the stage. In most stories the second has just one value.
+part stage_digits
 
 pub const max_values = 16
-pub const stage_blocks = 2
-pub const max_stages = max_values * max_values
 
 pub type Block = u32
 pub type Value = u8 where it < max_values
@@ -123,38 +120,37 @@ pub fn Relations.moves_at(self, relation: Relation, block: Block) -> List<Move> 
   })
 }
 
-// There may be a few more than the story has. Nothing leads to those.
-pub fn Relations.stage_count(self) -> Int { @value_counts[0] * @value_counts[1] }
-
 pub fn Relations.add_passages(edit self, passages: [Passage]) -> Relation? {
   claim (result is none) == passages.is_empty()
 
-  base = @value_counts[1]
-  var highs = List<Move>()
-  for run in passages
-      .sorted_by(each => (each.from / base, each.to / base))
-      .chunks_by(each => (each.from / base, each.to / base)) {
-    lows = run.map(each => Move {
-      from: Value(each.from % base),
-      to: Value(each.to % base),
-      rest: each.rest,
-    })
+  numbering = numbering_in(@value_counts)
+  var written = passages.map(each => WrittenPassage {
+    from: numbering.digits_of(each.from),
+    to: numbering.digits_of(each.to),
+    rest: each.rest,
+  })
 
-    rest = @add(1, lows) else panic("a run has a passage")
-    highs.push(Move { from: Value(run[0].from / base), to: Value(run[0].to / base), rest })
+  written.sort_by(each => (each.from.high, each.to.high))
+  var highs = List<Move>()
+  for run in written.chunks_by(each => (each.from.high, each.to.high)) {
+    lows = run.map(each => Move { from: each.from.low, to: each.to.low, rest: each.rest })
+    rest = @add(low_block, lows) else panic("a run has a passage")
+    highs.push(Move { from: run[0].from.high, to: run[0].to.high, rest })
   }
 
-  @add(0, highs)
+  @add(high_block, highs)
 }
 
+data WrittenPassage { from: Digits, to: Digits, rest: Relation }
+
 pub fn Relations.passages_of(self, relation: Relation) -> List<Passage> {
-  base = @value_counts[1]
+  numbering = numbering_in(@value_counts)
   var passages = List<Passage>()
-  for high in @moves_at(relation, 0) {
-    for low in @moves_at(high.rest, 1) {
+  for high in @moves_at(relation, high_block) {
+    for low in @moves_at(high.rest, low_block) {
       passages.push(Passage {
-        from: base * high.from + low.from,
-        to: base * high.to + low.to,
+        from: numbering.stage_of(high.from, low.from),
+        to: numbering.stage_of(high.to, low.to),
         rest: low.rest,
       })
     }

@@ -5,7 +5,7 @@ import ./bdd { Bdd, Pool, PoolFull, Steps, empty }
 import ./evidence { Game }
 import ./groups
 import ./puzzle { Puzzle }
-import ./relations { stage_blocks }
+import ./relations { high_block, stage_blocks }
 import ./story { VariableId }
 
 // Whether each block is seen.
@@ -22,7 +22,7 @@ pub fn first_view(puzzle: Puzzle) -> View {
     unseen_in_goals(puzzle, view)
   }
 
-  with_needs(puzzle, view, seen + unseen_causes(puzzle, view)[0])
+  with_needs(puzzle, view, seen + unseen_causes(puzzle, view)[high_block])
 }
 
 pub fn sees_goals(puzzle: Puzzle, view: View) -> Bool { unseen_in_goals(puzzle, view).is_empty() }
