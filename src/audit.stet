@@ -128,54 +128,56 @@ pub fn Audit.is_chain(self, scenes: [Relation], sets: [Bdd]) -> Bool {
   }
 
   var known = @new_table(eighths: 7)
-  for stage in 0..@all.value_counts[0] {
-    if not @is_chain_from(Value(stage), scenes, sets, edit known) { return false }
+  for digit in 0..@all.value_counts[0] {
+    if not @is_chain_from(Value(digit), scenes, sets, edit known) { return false }
   }
 
   true
 }
 
+// Checks the states that have this value in block 0, which is the high digit of their stage.
 fn Audit.is_chain_from(
   self,
-  stage: Value,
+  digit: Value,
   scenes: [Relation],
   sets: [Bdd],
   edit known: [Fact],
 ) -> Bool {
-  proved require @all.value_counts.size > 0 and stage < @all.value_counts[0]
+  proved require @all.value_counts.size > 0 and digit < @all.value_counts[0]
   proved require @are_true(known)
   claim @are_true(known)
   claim if result {
-    every at in 1..sets.size { @is_link_from(stage, scenes, sets[at - 1], sets[at]) }
+    every at in 1..sets.size { @is_link_from(digit, scenes, sets[at - 1], sets[at]) }
   }
 
-  moves = @first_moves(stage, scenes)
+  moves = @first_moves(digit, scenes)
   var walked = @new_table(eighths: 1)
   for at in 1..sets.size {
     fork = @fork(Fact { source: sets[at - 1], target: sets[at] }, 0)
     if not @moves_lead(moves[0], fork, edit known) { return false }
-    if not @all_lead(moves, fork.after(stage, stage, identity), edit walked, edit known) {
+    if not @all_lead(moves, fork.after(digit, digit, identity), edit walked, edit known) {
       return false
     }
 
-    proof link_by_branches(self, moves, stage, scenes, sets[at - 1], sets[at], fork)
+    proof link_by_branches(self, moves, digit, scenes, sets[at - 1], sets[at], fork)
   }
 
   true
 }
 
-// Returns the moves that scenes begin with in one stage, by block. Block 0's lead to other stages.
-fn Audit.first_moves(self, stage: Value, scenes: [Relation]) -> List<List<Move>> {
-  proved require @all.value_counts.size > 0 and stage < @all.value_counts[0]
-  claim result.size > 0 and every scene in scenes { @begins_among(result, stage, scene) }
+// Returns the moves that scenes begin with from this digit, by block. Block 0's lead to other
+// digits.
+fn Audit.first_moves(self, digit: Value, scenes: [Relation]) -> List<List<Move>> {
+  proved require @all.value_counts.size > 0 and digit < @all.value_counts[0]
+  claim result.size > 0 and every scene in scenes { @begins_among(result, digit, scene) }
 
   var moves = List.filled(@all.value_counts.size + 1, List<Move>())
   for scene in scenes {
     firsts = @all.moves_at(scene, 0)
     for count, first in firsts {
-      invariant every done in firsts[..count] { done.from != stage or @is_among(moves, done) }
+      invariant every done in firsts[..count] { done.from != digit or @is_among(moves, done) }
 
-      if first.from == stage { @add_moves(edit moves, first) }
+      if first.from == digit { @add_moves(edit moves, first) }
     }
   }
 

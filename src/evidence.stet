@@ -7,7 +7,7 @@ import ./relations { Relation, Relations, Value }
 import ./rules { Distance }
 import ./story { Scene, Variable }
 
-// Scenes and goals as they were compiled, with no stages, nothing forgotten and nothing unseen.
+// Scenes and goals as they were compiled, for all stages at once, with nothing forgotten or unseen.
 pub data Game { all: read Relations, scenes: [Relation], tests: [Relation], new_game: [Value] }
 
 pub spec fn Game.has_distance(self, distance: Distance) -> Bool {

@@ -79,7 +79,8 @@ fn Glimpse.with_value(self, id: VariableId, value: Number) -> Row {
   List.filled_by(@ids.size, at => if @ids[at] == id { value } else { @row[at] })
 }
 
-// It tries every value of the effect's variable, so that can't be a wide counter.
+// If the sum isn't known, it tries every value in the variable's range. That would be slow for a
+// wide counter, so stages.stet doesn't follow a wide act that's set from another counter.
 fn Glimpse.after_effect(self, effect: Effect) -> List<Row> {
   claim every state: List<Number> {
     if @is_of(state) and rules.after_effect(@variables, effect, state) is some(next) {

@@ -1,8 +1,8 @@
 // Relations between a packed state and the next one, as tables that the diagrams are advanced by.
 //
-// A state is a row of blocks, and each block has one of a few values. A relation lists the moves of
-// the first block that it touches, and each move names the relation that later blocks then follow.
-// A block that's passed over keeps its value, so the rest of a set is never visited.
+// A state is a list of blocks, and each block has one of a few values. A relation lists the moves
+// of the first block that it touches, and each move names the relation that later blocks then
+// follow. A block that's passed over keeps its value, so the rest of a set is never visited.
 part stage_digits
 
 pub const max_values = 16

@@ -73,24 +73,24 @@ spec fn Audit.is_among(self, moves: [List<Move>], first: Move) -> Bool {
     and every move in rest.moves { moves[rest.block].has(move) }
 }
 
-spec fn Audit.begins_among(self, moves: [List<Move>], stage: Value, scene: Relation) -> Bool {
+spec fn Audit.begins_among(self, moves: [List<Move>], digit: Value, scene: Relation) -> Bool {
   if @all.tables.get(scene) is some(table) and table.block == 0 {
-    every first in table.moves { first.from != stage or @is_among(moves, first) }
+    every first in table.moves { first.from != digit or @is_among(moves, first) }
   } else {
-    @is_among(moves, Move { from: stage, to: stage, rest: scene })
+    @is_among(moves, Move { from: digit, to: digit, rest: scene })
   }
 }
 
 spec fn Audit.is_link_from(
   self,
-  stage: Value,
+  digit: Value,
   scenes: [Relation],
   source: Bdd,
   target: Bdd,
 ) -> Bool {
   every step: Step {
     if @fits(step)
-        and step.before.first() == stage
+        and step.before.first() == digit
         and @has(source, step.before, 0)
         and @is_by(scenes, step) {
       @has(target, step.after, 0)
@@ -215,7 +215,7 @@ proof fn scene_begins(audit: Audit, moves: [List<Move>], scene: Relation, step: 
 proof fn link_by_branches(
   audit: Audit,
   moves: [List<Move>],
-  stage: Value,
+  digit: Value,
   scenes: [Relation],
   source: Bdd,
   target: Bdd,
@@ -225,14 +225,14 @@ proof fn link_by_branches(
     moves.size > 0,
     fork.block == 0,
     audit.is_fork(source, target, fork)
-  require every scene in scenes { audit.begins_among(moves, stage, scene) }
+  require every scene in scenes { audit.begins_among(moves, digit, scene) }
   require every move in moves[0] { audit.is_true(fork.after(move.from, move.to, move.rest)) }
-  require audit.is_walked(moves, fork.after(stage, stage, identity))
-  claim audit.is_link_from(stage, scenes, source, target)
+  require audit.is_walked(moves, fork.after(digit, digit, identity))
+  claim audit.is_link_from(digit, scenes, source, target)
 
   prove every step: Step {
     if audit.fits(step)
-        and step.before[0] == stage
+        and step.before[0] == digit
         and audit.has(source, step.before, 0)
         and audit.is_by(scenes, step) {
       audit.has(target, step.after, 0)
