@@ -37,7 +37,7 @@ pub type Pool {
   pub readonly max_nodes: MaxNodes,
   nodes: List<Node>,
   buckets: List<Bdd>,  // There's one for each node that fits before the pool has to make room.
-  memos: List<Row>,
+  memos: List<Slot>,
   first_free: Bdd = empty,
   newest: Bdd = no_node,  // No node has it as a child yet.
   held: List<Bdd> = [],
@@ -58,7 +58,7 @@ pub fn Pool.new(max_nodes: MaxNodes) -> Pool {
     max_nodes,
     nodes: [leaf, leaf],
     buckets: List.filled(min(initial_capacity, max_nodes), empty),
-    memos: List.filled(initial_capacity / row_size, empty_row),
+    memos: List.filled(initial_capacity / slot_size, empty_slot),
   }
 }
 

@@ -140,17 +140,17 @@ inline fn Pool.add_to(edit self, edit set: Bdd, states: Bdd, counts: [ValueCount
 }
 
 // It's `intersection`, but quicker for sets of states.
-pub fn Pool.common_states(edit self, a: Bdd, b: Bdd, counts: [ValueCount]) -> Bdd {
+pub fn Pool.state_intersection(edit self, a: Bdd, b: Bdd, counts: [ValueCount]) -> Bdd {
   @hold(@combine(:intersection, a, b, counts))
 }
 
 // Likewise for `union`.
-pub fn Pool.either_states(edit self, a: Bdd, b: Bdd, counts: [ValueCount]) -> Bdd {
+pub fn Pool.state_union(edit self, a: Bdd, b: Bdd, counts: [ValueCount]) -> Bdd {
   @hold(@combine(:union, a, b, counts))
 }
 
 // Likewise for `difference`.
-pub fn Pool.other_states(edit self, a: Bdd, b: Bdd, counts: [ValueCount]) -> Bdd {
+pub fn Pool.state_difference(edit self, a: Bdd, b: Bdd, counts: [ValueCount]) -> Bdd {
   @hold(@combine(:difference, a, b, counts))
 }
 

@@ -179,7 +179,7 @@ test "a collection at any point of an operation leaves its result intact" {
       first = pool.operate(operation, set, sample)
       if pool.collections == 0 { break }
       if collects_again { pool.make_room([]) }
-      pool.memos.fill(empty_row)
+      pool.memos.fill(empty_slot)
       expect first == pool.operate(operation, set, sample)
     }
   }
@@ -192,6 +192,6 @@ fn Pool.operate(edit self, operation: Int, set: Bdd, sample: Sample) -> Bdd {
     2 => @saturate(sample.all, sample.forward, set)
     3 => @saturate(sample.all, sample.backward, set)
     4 => @union(set, @bit(level_of(5, 0)))
-    else => @common_states(set, @bit(level_of(5, 0)), counts)
+    else => @state_intersection(set, @bit(level_of(5, 0)), counts)
   }
 }

@@ -8,15 +8,15 @@ import ./layout { Layout }
 import ./relations { Block, ValueCount }
 import ./story { Number, Variable, VariableId }
 
-// 0 is no state, 1 is every state, and the forks follow. A fork only links to earlier ones.
+// 0 is no state, 1 is every state, and the decisions follow. A decision only links to earlier ones.
 pub type Link = Size
-const first_fork = 2
+const first_decision = 2
 
 // Tests one bit of a variable's distance above its `low`. The variable is at this place in `ids`.
-pub data Fork { place: Size, bit: Bit, if_clear: Link, if_set: Link }
+pub data Decision { place: Size, bit: Bit, if_clear: Link, if_set: Link }
 type Bit = Int where 0 <= it < 32
 
-pub data Chart { ids: List<VariableId> = [], forks: List<Fork> = [], top: Link = 0 }
+pub data Chart { ids: List<VariableId> = [], decisions: List<Decision> = [], top: Link = 0 }
 
 pub spec fn Chart.has(self, variables: [Variable], state: [Number]) -> Bool {
   @leads_in(@top, variables, row_of(@ids, state))
@@ -25,10 +25,15 @@ pub spec fn Chart.has(self, variables: [Variable], state: [Number]) -> Bool {
 spec fn Chart.leads_in(self, link: Link, variables: [Variable], row: [Number]) -> Bool {
   decreases link
 
-  fork = @forks.get(link - first_fork) else return link == 1
-  (some(value), some(id)) = (row.get(fork.place), @ids.get(fork.place)) else return false
+  decision = @decisions.get(link - first_decision) else return link == 1
+  (some(value), some(id)) = (row.get(decision.place), @ids.get(decision.place)) else return false
   variable = variables.get(id) else return false
-  next = if (value - variable.low) / (1 << fork.bit) % 2 == 0 { fork.if_clear } else { fork.if_set }
+  next = if (value - variable.low) / (1 << decision.bit) % 2 == 0 {
+    decision.if_clear
+  } else {
+    decision.if_set
+  }
+
   next < link and @leads_in(next, variables, row)
 }
 
@@ -38,7 +43,7 @@ pub fn of(pool: Pool, layout: Layout, set: Bdd) -> Chart {
   var tracer = Tracer { pool, layout, counts: layout.value_counts() }
   (tracer.traced[empty], tracer.traced[full]) = (0, 1)
   top = tracer.trace(set)
-  Chart { ids: tracer.places.keys(), forks: tracer.links.keys(), top }
+  Chart { ids: tracer.places.keys(), decisions: tracer.links.keys(), top }
 }
 
 type Tracer {
@@ -47,7 +52,7 @@ type Tracer {
   counts: List<ValueCount>,
   traced: Map<Bdd, Link> = Map(),
   places: Map<VariableId, Size> = Map(),
-  links: Map<Fork, Link> = Map(),
+  links: Map<Decision, Link> = Map(),
 }
 
 fn Tracer.trace(edit self, set: Bdd) -> Link {
@@ -79,6 +84,6 @@ fn Tracer.choose(edit self, block: Block, at: Size, choices: [(Int, Link)]) -> L
 
   source = @layout.sources_of(block)[at]
   place = @places.get_or_insert(source.owner, @places.size)
-  fork = Fork { place, bit: source.significance, if_clear, if_set }
-  @links.get_or_insert(fork, first_fork + @links.size)
+  decision = Decision { place, bit: source.significance, if_clear, if_set }
+  @links.get_or_insert(decision, first_decision + @links.size)
 }

@@ -105,7 +105,7 @@ fn stuck_states(edit pool: Pool, edit puzzle: Puzzle, take scopes: List<Scope>) 
 fn stuck_anywhere(edit pool: Pool, puzzle: Puzzle, backward: Steps) -> Bdd {
   met = pool.passing(puzzle.relations, backward, full, puzzle.tests)
   hopeful = pool.saturate(puzzle.relations, backward, met)
-  pool.other_states(full, hopeful, puzzle.relations.value_counts)
+  pool.state_difference(full, hopeful, puzzle.relations.value_counts)
 }
 
 fn stuck_and_reachable(edit pool: Pool, puzzle: Puzzle, forward: Steps, backward: Steps) -> Bdd {
@@ -117,13 +117,14 @@ fn stuck_and_reachable(edit pool: Pool, puzzle: Puzzle, forward: Steps, backward
   mark = pool.mark()
   var hopeful = pool.passing(all, backward, reachable, puzzle.tests)
   loop {
-    grown = pool.common_states(pool.expand(all, backward, hopeful), reachable, counts)
+    grown = pool.state_intersection(pool.expand(all, backward, hopeful), reachable, counts)
     pool.release(mark, keeping: [grown])
     if replace(edit hopeful, grown) == grown { break }
   }
 
-  stuck = pool.other_states(reachable, hopeful, counts)
-  real = pool.common_states(reachable, puzzle.real_states(edit pool, counts.map(_ => true)), counts)
+  stuck = pool.state_difference(reachable, hopeful, counts)
+  real =
+    pool.state_intersection(reachable, puzzle.real_states(edit pool, counts.map(_ => true)), counts)
   pool.forget_all()  // This makes room for the audit's tables.
   if not puzzle.game().is_complete(pool, real) { panic("saturation missed a state") }
   stuck

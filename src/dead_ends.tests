@@ -50,10 +50,10 @@ test "a target may lie in an act before the one that a new game begins in" {
 
 fn Chart.has_state(self, story: Story, state: State) -> Bool {
   var link = @top
-  while @forks.get(link - 2) is some(fork) {
-    id = @ids[fork.place]
-    is_set = ((Int(state[id]) - story.variables[id].low) >> fork.bit) & 1 == 1
-    link = if is_set { fork.if_set } else { fork.if_clear }
+  while @decisions.get(link - 2) is some(decision) {
+    id = @ids[decision.place]
+    is_set = ((Int(state[id]) - story.variables[id].low) >> decision.bit) & 1 == 1
+    link = if is_set { decision.if_set } else { decision.if_clear }
   }
 
   link == 1

@@ -141,9 +141,9 @@ pub fn goal_states(
 fn charted_states(edit pool: Pool, layout: Layout, chart: Chart) -> Bdd {
   bits = chart.ids.map(id => layout.fields[id].bits)
   var sets: List<Bdd> = [empty, full]
-  for fork in chart.forks {
-    is_set = pool.bit(current_level(bits[fork.place][fork.bit]))
-    sets.push(pool.choose(is_set, sets[fork.if_set], sets[fork.if_clear]))
+  for decision in chart.decisions {
+    is_set = pool.bit(current_level(bits[decision.place][decision.bit]))
+    sets.push(pool.choose(is_set, sets[decision.if_set], sets[decision.if_clear]))
   }
 
   sets[chart.top]

@@ -7,38 +7,38 @@ import ./rules
 import ./search
 import ./story { Forbidden, SceneId, Story }
 
-// A scene that's played this many times in a row.
-pub data Line { scene: SceneId, plays: Size }
+// A scene that's played this many times in a row. The report gives each streak one line.
+pub data Streak { scene: SceneId, plays: Size }
 
-// The playthrough that a reader gets by following the lines from top to bottom.
-spec fn as_read(lines: [Line]) -> [SceneId] {
-  last = lines.last() else return []
-  as_read(lines[..lines.size - 1]) + repeated(last.scene, last.plays)
+// The playthrough that a reader gets by following the streaks from top to bottom.
+spec fn as_read(streaks: [Streak]) -> [SceneId] {
+  last = streaks.last() else return []
+  as_read(streaks[..streaks.size - 1]) + repeated(last.scene, last.plays)
 }
 
 spec fn repeated(scene: SceneId, times: Int) -> [SceneId] {
   if times <= 0 { [] } else { repeated(scene, times - 1) + [scene] }
 }
 
-// Folding puts plays that follow one another on one line, but the last play keeps its own.
-pub fn lines(sequence: [SceneId], is_folded: Bool) -> List<Line> {
+// Folding puts plays that follow one another in one streak, but the last play keeps its own.
+pub fn streaks(sequence: [SceneId], is_folded: Bool) -> List<Streak> {
   claim as_read(result) == sequence
-  claim result.sum(line => line.plays) == sequence.size
-  claim if result.last() is some(line) { line.plays == 1 }
+  claim result.sum(streak => streak.plays) == sequence.size
+  claim if result.last() is some(streak) { streak.plays == 1 }
 
-  var found = List<Line>()
+  var found = List<Streak>()
   for at, scene in sequence {
-    invariant as_read(found) == sequence[..at] and found.sum(line => line.plays) == at
+    invariant as_read(found) == sequence[..at] and found.sum(streak => streak.plays) == at
     invariant if at > 0 {
       found.size > 0 and found[found.size - 1].scene == sequence[at - 1]
     }
 
-    invariant if at == sequence.size and found.last() is some(line) { line.plays == 1 }
+    invariant if at == sequence.size and found.last() is some(streak) { streak.plays == 1 }
 
     if is_folded and 0 < at < sequence.size - 1 and scene == sequence[at - 1] {
       found[found.size - 1].plays += 1
     } else {
-      found.push(Line { scene, plays: 1 })
+      found.push(Streak { scene, plays: 1 })
     }
   }
 

@@ -127,7 +127,7 @@ pub fn Puzzle.real_states(self, edit pool: Pool, is_seen: [Bool]) -> Bdd {
 
     digits = @layout.numbering.digits_of(stage)
     (values[high_block], values[low_block]) = (digits.high, digits.low)
-    states = pool.either_states(states, pool.states_with(values, counts), counts)
+    states = pool.state_union(states, pool.states_with(values, counts), counts)
     pool.release(mark, keeping: [states])
   }
 

@@ -3,7 +3,7 @@ import printf
 import unicode
 import ./dead_scenes { Fate }
 import ./findings { Findings, Verdict }
-import ./folds { Line }
+import ./folds { Streak }
 import ./play { State }
 import ./story { Story }
 
@@ -36,7 +36,7 @@ pub fn verdict_lines(story: Story, verdicts: [Verdict], is_folded: Bool) -> Text
     title = printf.replace_control_chars(story.claims[at].title)
     out.add("{label(verdict).pad_end(9)}  {title} (line {story.claims[at].line})\n")
     if verdict is :broken(sequence) {
-      add_sequence(edit out, story, folds.lines(sequence, is_folded))
+      add_sequence(edit out, story, folds.streaks(sequence, is_folded))
     }
 
     if verdict is :broken_untraced { out.add("{indent}no room to find a shortest sequence\n") }
@@ -62,31 +62,31 @@ pub fn scene_lines(story: Story, fates: [Fate]) -> Text {
   out
 }
 
-fn add_sequence(edit out: Text, story: Story, lines: [Line]) {
-  if lines.is_empty() { out.add("{indent}a new game already breaks it\n") }
+fn add_sequence(edit out: Text, story: Story, streaks: [Streak]) {
+  if streaks.is_empty() { out.add("{indent}a new game already breaks it\n") }
 
-  names = lines.map(line => name_of(story, line))
+  names = streaks.map(streak => name_of(story, streak))
   name_width = names.map(name => unicode.display_width(name)).max() else 0
   var state = play.new_game(story)
-  for at, line in lines {
-    changes = play_line(story, line, edit state)
-    number = "{at + 1}".pad_start("{lines.size}".size)
+  for at, streak in streaks {
+    changes = play_streak(story, streak, edit state)
+    number = "{at + 1}".pad_start("{streaks.size}".size)
     gap = " ".repeat(name_width - unicode.display_width(names[at]))
     out.add("{indent}{number}. {names[at]}{gap}  {changes}".trim_end())
     out.add("\n")
   }
 }
 
-fn name_of(story: Story, line: Line) -> Text {
-  name = story.scenes[line.scene].name
-  if line.plays == 1 { name } else { "{name} x{line.plays}" }
+fn name_of(story: Story, streak: Streak) -> Text {
+  name = story.scenes[streak.scene].name
+  if streak.plays == 1 { name } else { "{name} x{streak.plays}" }
 }
 
-// Returns what differs once all of the line's plays are done.
-fn play_line(story: Story, line: Line, edit state: State) -> Text {
+// Returns what differs once all of the streak's plays are done.
+fn play_streak(story: Story, streak: Streak, edit state: State) -> Text {
   before = state
-  for _ in 0..line.plays {
-    match play.play(story, story.scenes[line.scene], state) {
+  for _ in 0..streak.plays {
+    match play.play(story, story.scenes[streak.scene], state) {
       :played(next) => state = next
       :overflowed(counter) => return "{story.variables[counter].name} leaves its range"
       :closed => panic("a sequence is replayed before it's reported")

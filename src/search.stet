@@ -129,7 +129,8 @@ fn confirm_shortest(
 
   counts = puzzle.relations.value_counts
   real = puzzle.real_states(edit pool, counts.map(_ => true))
-  states = pool.common_states(sketch.reachable, puzzle.real_states(edit pool, sketch.view), counts)
+  states =
+    pool.state_intersection(sketch.reachable, puzzle.real_states(edit pool, sketch.view), counts)
   var sets = sketch.rings[..length].reversed()
   for at in 0..length {
     // Each release holds every set again, so a very long way doesn't get one for each scene.
@@ -137,9 +138,9 @@ fn confirm_shortest(
       pool.release(mark, keeping: layers[min(at, layers.size)..] + [real, states] + sets[..])
     }
 
-    sets[at] = pool.other_states(states, sets[at], counts)
+    sets[at] = pool.state_difference(states, sets[at], counts)
     if layers.get(at) is some(layer) {
-      sets[at] = pool.either_states(sets[at], pool.common_states(layer, real, counts), counts)
+      sets[at] = pool.state_union(sets[at], pool.state_intersection(layer, real, counts), counts)
     }
   }
 
@@ -163,7 +164,7 @@ fn waypoints(
   (all, counts, mark) = (puzzle.relations, puzzle.relations.value_counts, pool.mark())
   var layers = List<Bdd>(), found = pool.states_with(puzzle.start, counts), goal = empty
   for ring in reverse rings {
-    found = pool.common_states(found, ring, counts)
+    found = pool.state_intersection(found, ring, counts)
     goal = pool.passing(all, forward, found, puzzle.tests)
     if found == empty or goal != empty { break }
     layers.push(found)
@@ -178,7 +179,7 @@ fn waypoints(
   var sets = List<Bdd>()
   for layer in reverse layers {
     sets.push(goal)
-    goal = pool.common_states(pool.expand(all, backward, goal), layer, counts)
+    goal = pool.state_intersection(pool.expand(all, backward, goal), layer, counts)
   }
 
   Waypoints { layers, sets }

@@ -126,14 +126,14 @@ fn draw(edit pool: Pool, edit puzzle: Puzzle, view: View) -> Sketch? {
   tests = puzzle.relations.seen_through(view, puzzle.tests)
   entry = puzzle.relations.seen_through(view, [puzzle.entry])[0]
   reversed = puzzle.relations.reversed([entry] + scenes)
-  all = puzzle.relations
+  (all, counts) = (puzzle.relations, puzzle.relations.value_counts)
   forward = pool.steps(all, scenes, entry)
   values = List.filled_by(view.size, at => if view[at] { puzzle.start[at] } else { none })
-  start = pool.states_with(values, all.value_counts)
+  start = pool.states_with(values, counts)
   reachable = pool.saturate(all, forward, start)
   goal = pool.passing(all, forward, reachable, tests)
   if goal == empty {
-    states = pool.common_states(reachable, puzzle.real_states(edit pool, view), all.value_counts)
+    states = pool.state_intersection(reachable, puzzle.real_states(edit pool, view), counts)
     game = puzzle.game()
     if not (game.is_complete(pool, states) and game.has_no_way(pool, states)) {
       panic("a sketch missed a state")
@@ -149,7 +149,7 @@ fn draw(edit pool: Pool, edit puzzle: Puzzle, view: View) -> Sketch? {
     rings: [goal],
   }
 
-  while pool.common_states(start, sketch.ring(edit pool, puzzle, sketch.distance), all.value_counts)
+  while pool.state_intersection(start, sketch.ring(edit pool, puzzle, sketch.distance), counts)
       == empty {
     sketch.distance += 1
   }
@@ -162,7 +162,7 @@ pub fn Sketch.ring(edit self, edit pool: Pool, puzzle: Puzzle, at: Int) -> Bdd {
   while @rings.size <= at {
     mark = pool.mark()
     before = pool.expand(puzzle.relations, @backward, @rings[@rings.size - 1])
-    ring = pool.common_states(before, @reachable, puzzle.relations.value_counts)
+    ring = pool.state_intersection(before, @reachable, puzzle.relations.value_counts)
     pool.release(mark, keeping: [ring])
     @rings.push(ring)
   }
