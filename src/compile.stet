@@ -126,7 +126,10 @@ fn Compiled.chain(edit self, moves: Moves) -> Relation? {
   claim (result is none) == moves.are_blocked()
 
   var rest = identity
-  for part in moves.groups.sorted_by(each => -each.group) {
+  parts = moves.groups.sorted_by(each => -each.group)
+  for at, part in parts {
+    invariant every done in parts[..at] { done.pairs.size > 0 }
+
     table = part.pairs.map(((from, to)) => Move { from: Value(from), to: Value(to), rest })
     rest = try @relations.add(@layout.group_blocks[part.group], table)
   }

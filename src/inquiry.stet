@@ -9,7 +9,7 @@ import ./goals { Goal }
 import ./groups { Order }
 import ./play
 import ./puzzle { Puzzle }
-import ./questions { Question, asks_enough, distance_is_right, may_overflow, prepare }
+import ./questions { Question, ask_enough, asks_enough, distance_is_right, may_overflow, prepare }
 import ./search
 import ./shadows { Slice, Timeline }
 import ./slices { Slicer }
@@ -57,6 +57,8 @@ pub fn Inquiry.new(story: Story, order: Order, max_nodes: MaxNodes) -> Inquiry {
   claim if succeeds {
     identical(result.story, story) and result.max_nodes == max_nodes
   }
+
+  claim if succeeds and compile.are_empty_diagrams_right() { ask_enough(story, result.questions) }
 
   (whole, questions) = prepare(story, order, max_nodes)
   slicer = Slicer(story, whole.spans, may_overflow(story, questions))

@@ -90,6 +90,8 @@ pub spec fn Relations.passes_any(self, tests: [Relation], state: [Value]) -> Boo
 
 // Returns none for the relation that has no moves, which no state can follow.
 pub fn Relations.add(edit self, block: Block, take moves: List<Move>) -> Relation? {
+  claim (result is none) == (old moves).is_empty()
+
   rest = (try moves.first()).rest
   moves.sort_by(move => (move.from, move.to, move.rest))
   moves.dedup()

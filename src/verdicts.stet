@@ -81,7 +81,13 @@ pub fn judge(
   state_count = inquiry.explore(edit verdicts, wants_count)
   Round { aim: :sequences }.search(inquiry, edit verdicts)
   prove inquiry.are_grounded(verdicts)
+  prove are_searched_out(inquiry.questions, verdicts)
+  prove every at, verdict in verdicts {
+    if verdict is :broken(sequence) { is_real(story, story.claims[at].forbids, sequence) }
+  }
+
   if is_folded { folds.gather_each(inquiry, edit verdicts) }
+  prove are_searched_out(inquiry.questions, verdicts)
   Findings { verdicts, state_count }
 }
 
