@@ -1,10 +1,10 @@
-// These tests run the real main on a simulated machine.
+// These tests run the real main on a simulated machine. So do those in command/, by subject.
 import server/scenarios { CommandResult, run_command, start_command }
 import ./model { Model, Shape }
 
-const ferry: [u8] = embed "../examples/ferry.story"
+pub const ferry: [u8] = embed "../examples/ferry.story"
 
-fn with_tool(scene: fn()) {
+pub fn with_tool(scene: fn()) {
   scenarios.run(main, autostart: false, files: [("ferry.story", ferry.utf8_lossy())], scene)
 }
 
@@ -36,409 +36,6 @@ test "a story whose claims hold ends with 0" with scenarios {
   stdout = "Reachable states: 1,024\nClaims: 0 passed, 0 broken, 0 undecided\n"
   with_tool(() => {
     expect run_command("-", input: input) == CommandResult { stdout }
-  })
-}
-
-test "a counter can leave its range, and a new game can break a claim" with scenarios {
-  input = "counter gold 0..5 = 3\nscene buy\ngold -= 2\nclaim \"Rich\": always gold > 3"
-  stdout = """
-    BROKEN     Rich (line 4)
-               a new game already breaks it
-    BROKEN     gold stays within 0..5 (line 1)
-               1. buy  gold = 1
-               2. buy  gold leaves its range
-
-    Reachable states: 2
-    Claims: 0 passed, 2 broken, 0 undecided
-
-    """
-  with_tool(() => {
-    expect run_command("-", input: input) == CommandResult { exit_code: 1, stdout }
-  })
-}
-
-test "the widest counters are followed to both ends of 32 bits" with scenarios {
-  input = """
-    counter up 2147473647..2147483647 = 2147483646, down -2147483648..-2147473648 = -2147483647
-    scene rise
-      up += 1
-    scene fall
-      down -= 1 if down > -2147483648
-    """
-  stdout = """
-    BROKEN     up stays within 2147473647..2147483647 (line 1)
-               1. rise  up = 2147483647
-               2. rise  up leaves its range
-    holds      down stays within -2147483648..-2147473648 (line 1)
-
-    Reachable states: 4
-    Claims: 1 passed, 1 broken, 0 undecided
-
-    """
-  with_tool(() => {
-    expect run_command("-", input: input) == CommandResult { exit_code: 1, stdout }
-  })
-}
-
-test "a counter may span 10,000, and a scene may cross all of it" with scenarios {
-  input = """
-    counter debt -5000..5000 = 0
-    flag borrowed, repaid
-    scene borrow
-      when not borrowed
-      set borrowed
-      debt -= 5000
-    scene repay
-      when borrowed and not repaid
-      set repaid
-      debt += 10000
-    claim "The debt is never repaid": never debt == 5000
-    """
-  stdout = """
-    BROKEN     The debt is never repaid (line 11)
-               1. borrow  set borrowed, debt = -5000
-               2. repay   debt = 5000, set repaid
-    holds      debt stays within -5000..5000 (line 1)
-
-    Reachable states: 3
-    Claims: 1 passed, 1 broken, 0 undecided
-
-    """
-  with_tool(() => {
-    expect run_command("-", input: input) == CommandResult { exit_code: 1, stdout }
-  })
-}
-
-test "a counter's range costs nothing if few of its values come up" with scenarios {
-  low = each(0, -2_147_483_648, 2_147_473_647)
-  input = """
-    counter gold {low}..{low + 10_000}
-    flag found, heir
-    scene dig
-      when not found
-      set found
-      gold += 1
-    scene inherit
-      when not heir
-      set heir
-      gold += 1
-    claim "Poor": always gold < {low + 2}
-    """
-  stdout = """
-    BROKEN     Poor (line 11)
-               1. dig      set found, gold = {low + 1}
-               2. inherit  gold = {low + 2}, set heir
-    holds      gold stays within {low}..{low + 10_000} (line 1)
-
-    Reachable states: 4
-    Claims: 1 passed, 1 broken, 0 undecided
-
-    """
-  with_tool(() => {
-    expect run_command("-", input: input) == CommandResult { exit_code: 1, stdout }
-  })
-}
-
-test "a purchase at a price is quick, however wide both counters are" with scenarios {
-  input = """
-    counter gold 0..10000 = 10, price 0..10000 = 5
-    flag bought
-    scene buy
-      when gold >= price and not bought
-      gold -= price
-      set bought
-    """
-  stdout = """
-    holds      gold stays within 0..10000 (line 1)
-    holds      price stays within 0..10000 (line 1)
-
-    Reachable states: 2
-    Claims: 2 passed, 0 broken, 0 undecided
-
-    """
-  order = each("auto", "declared")
-  with_tool(() => {
-    expect run_command("- --order {order}", input: input) == CommandResult { stdout }
-  })
-}
-
-test "so are claims, dead ends and dead scenes among three wide counters" with scenarios {
-  input = """
-    counter gold 0..10000, loot 0..10000, price 0..10000 = 80
-    flag found, has_sword
-    scene find
-      when not found
-      loot += 50
-      set found
-    scene sell
-      when loot > 0
-      gold += loot
-      loot = 0
-    scene buy_sword
-      when gold >= price
-      gold -= price
-      set has_sword
-    scene pay_toll
-      when gold > 0
-      gold -= price
-    claim "Loot is never kept and sold": never gold + loot > 50
-    claim "The sword can be had": stays possible has_sword unless not found
-    """
-  stdout = """
-    holds      Loot is never kept and sold (line 18)
-    BROKEN     The sword can be had (line 19)
-               1. find  set found, loot = 50
-    BROKEN     gold stays within 0..10000 (line 1)
-               1. find      set found, loot = 50
-               2. sell      gold = 50, loot = 0
-               3. pay_toll  gold leaves its range
-    holds      loot stays within 0..10000 (line 1)
-    holds      price stays within 0..10000 (line 1)
-
-    DEAD       buy_sword (line 11)
-
-    Reachable states: 3
-    Claims: 3 passed, 2 broken, 0 undecided
-    Scenes: 3 can play, 1 dead, 0 undecided
-
-    """
-  order = each("auto", "declared")
-  with_tool(() => {
-    expect run_command("- --dead-scenes --order {order}", input: input)
-      == CommandResult { exit_code: 1, stdout }
-  })
-}
-
-test "an act overflows just where its declared range ends, however far that is" with scenarios {
-  high = each(5, 16, 17, 20, 256, 257, 300)
-  input = "counter act 1..{high}\nscene talk\nwhen act == 2\nscene go_on\nact += 1"
-  with_tool(() => {
-    report = run_command("- --fold", input: input).stdout
-    expect report.starts_with("BROKEN     act stays within 1..{high} (line 1)\n")
-    expect report.contains("1. go_on x{high - 1}  act = {high}\n")
-      and report.contains("Reachable states: {high}\n")
-  })
-}
-
-test "a claim can be broken on the 280th of 300 days" with scenarios {
-  input = """
-    counter day 1..300
-    flag fair
-    scene visit_fair
-      when day == 280
-      set fair
-    scene sleep
-      day += 1
-    claim "The fair is never seen": never fair
-    """
-  stdout = """
-    BROKEN     The fair is never seen (line 8)
-               1. sleep x279  day = 280
-               2. visit_fair  set fair
-    BROKEN     day stays within 1..300 (line 1)
-               1. sleep x299  day = 300
-               2. sleep       day leaves its range
-
-    Reachable states: 321
-    Claims: 0 passed, 2 broken, 0 undecided
-
-    """
-  with_tool(() => {
-    expect run_command("- --fold", input: input) == CommandResult { exit_code: 1, stdout }
-  })
-}
-
-test "a roomy act that only a flag holds back has its dead ends and dead scenes found"
-    with scenarios {
-  input = """
-    counter act 1..10000
-    flag ready, sworn
-    scene prepare
-      when act <= 3 and not ready
-      set ready
-    scene swear
-      when act == 2 and not sworn
-      set sworn
-    scene epilogue
-      when act == 300
-    scene end_act
-      when ready
-      clear ready
-      act += 1
-    claim "There are four acts": always act <= 4
-    claim "The oath can be sworn": stays possible sworn
-    """
-  stdout = """
-    holds      There are four acts (line 15)
-    BROKEN     The oath can be sworn (line 16)
-               1. prepare  set ready
-               2. end_act  act = 2, clear ready
-               3. prepare  set ready
-               4. end_act  act = 3, clear ready
-    holds      act stays within 1..10000 (line 1)
-
-    DEAD       epilogue (line 9)
-
-    Reachable states: 12
-    Claims: 2 passed, 1 broken, 0 undecided
-    Scenes: 3 can play, 1 dead, 0 undecided
-
-    """
-  with_tool(() => {
-    expect run_command("- --dead-scenes", input: input) == CommandResult { exit_code: 1, stdout }
-  })
-}
-
-test "a scene may take the story back to its first act" with scenarios {
-  input = """
-    counter act 1..3
-    flag veteran, has_map
-    scene find_map
-      when act == 2 and not has_map
-      set has_map
-    scene end1
-      when act == 1
-      act += 1
-    scene end2
-      when act == 2
-      act += 1
-    scene new_game_plus
-      when act == 3 and not veteran
-      set veteran
-      act = 1
-    scene boast
-      when act == 1 and veteran
-    claim "No map in the first act": never has_map and act == 1
-    claim "The map can be found": stays possible has_map
-    """
-  stdout = """
-    BROKEN     No map in the first act (line 18)
-               1. end1           act = 2
-               2. find_map       set has_map
-               3. end2           act = 3
-               4. new_game_plus  act = 1, set veteran
-    BROKEN     The map can be found (line 19)
-               1. end1           act = 2
-               2. end2           act = 3
-               3. new_game_plus  act = 1, set veteran
-               4. end1           act = 2
-               5. end2           act = 3
-    holds      act stays within 1..3 (line 1)
-
-    Reachable states: 11
-    Claims: 1 passed, 2 broken, 0 undecided
-    Scenes: 5 can play, 0 dead, 0 undecided
-
-    """
-  with_tool(() => {
-    expect run_command("- --dead-scenes", input: input) == CommandResult { exit_code: 1, stdout }
-  })
-}
-
-test "a purse with no real limit is refused" with scenarios {
-  input = ferry.utf8_lossy().replace("złoty 0..3", "złoty 0..2000000000")
-  stderr = "-:6: `złoty` is too wide: a counter's highest value may be at most 10,000 above its "
-    + "lowest\n"
-  with_tool(() => {
-    expect run_command("-", input: input) == CommandResult { exit_code: 2, stderr }
-    expect run_command("-", input: input.replace(" if złoty < 3", ""))
-      == CommandResult { exit_code: 2, stderr }
-  })
-}
-
-test "a full pool passes nothing" with scenarios {
-  stdout = """
-    UNDECIDED  Together (line 4)
-
-    Reachable states: unknown
-    Claims: 0 passed, 0 broken, 1 undecided
-    The node pool filled up. Try a larger --max-nodes.
-
-    """
-  with_tool(() => {
-    expect run_command(
-      "- --max-nodes 2 --order declared",
-      input: "flag a, b\nscene s\nset a, b\nclaim \"Together\": never a and not b",
-    ) == CommandResult { exit_code: 3, stdout }
-  })
-}
-
-// Thirty quests of two steps, which have too many states to count in a tiny pool.
-const pairs = List
-  .filled_by(30, n => "flag a{n}, b{n}\nscene s{n}\nset a{n}\nscene t{n}\nwhen a{n}\nset b{n}\n")
-  .join("")
-
-test "a claim can pass when the count doesn't fit" with scenarios {
-  stdout = """
-    holds      In order (line 181)
-
-    Reachable states: unknown
-    Claims: 1 passed, 0 broken, 0 undecided
-    The node pool filled up. Try a larger --max-nodes.
-
-    """
-  command = "- --order declared --max-nodes 20"
-  with_tool(() => {
-    expect run_command(command, input: "{pairs}claim \"In order\": always b7 implies a7")
-      == CommandResult { stdout }
-    expect run_command(command, input: pairs).exit_code == 3
-  })
-}
-
-test "a claim stays broken if there's no room to check that its sequence is a shortest one"
-    with scenarios {
-  input = "{pairs}counter gold 0..5\nscene work\nwhen gold < 5\ngold += 1\n"
-    + "claim \"Poor\": never gold == 5 and b7"
-  stdout = """
-    BROKEN     Poor (line 185)
-               no room to find a shortest sequence
-    holds      gold stays within 0..5 (line 181)
-
-    Reachable states: unknown
-    Claims: 1 passed, 1 broken, 0 undecided
-    The node pool filled up. Try a larger --max-nodes.
-
-    """
-  with_tool(() => {
-    expect run_command("- --order declared --max-nodes 38", input: input)
-      == CommandResult { exit_code: 1, stdout }
-  })
-}
-
-test "--no-count changes just the count's line" with scenarios {
-  with_tool(() => {
-    counted = run_command("ferry.story")
-    stdout = counted.stdout.replace("states: 27\n", "states: not counted\n")
-    expect run_command("ferry.story --no-count") == CommandResult { exit_code: 1, stdout }
-  })
-}
-
-test "with --no-count, a story with no claims ends with 0 in any pool" with scenarios {
-  command = "- --no-count --max-nodes {each(2, 20, 1_000_000)}"
-  stdout = "Reachable states: not counted\nClaims: 0 passed, 0 broken, 0 undecided\n"
-  with_tool(() => {
-    expect run_command(command, input: "{pairs}scene tie\nset a1 if b2") == CommandResult { stdout }
-  })
-}
-
-test "with --no-count, a full pool is only mentioned if it cost a verdict or a sequence"
-    with scenarios {
-  input = "{pairs}counter gold 0..5\nscene work\nwhen gold < 5\ngold += 1\n"
-    + "claim \"Poor\": never gold == 5 and b7"
-  (max_nodes, exit_code, tally, is_mentioned) = each(
-    (2, 3, "1 passed, 0 broken, 1 undecided", true),
-    (38, 1, "1 passed, 1 broken, 0 undecided", true),
-    (60, 1, "1 passed, 1 broken, 0 undecided", false),
-  )
-
-  command = "- --order declared --max-nodes {max_nodes}"
-  mention = if is_mentioned { "The node pool filled up. Try a larger --max-nodes.\n" } else { "" }
-  with_tool(() => {
-    (verdicts, summary) = run_command(command, input: input).stdout.cut_text("Reachable states: ")
-    expect summary is some(rest) and rest.starts_with("unknown")
-    stdout = "{verdicts}Reachable states: not counted\nClaims: {tally}\n{mention}"
-    expect run_command("{command} --no-count", input: input)
-      == CommandResult { exit_code: u8(exit_code), stdout }
   })
 }
 
