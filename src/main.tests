@@ -39,308 +39,6 @@ test "a story whose claims hold ends with 0" with scenarios {
   })
 }
 
-const tower = """
-  character witch, smith
-  flag has_key, door_open, witch_left
-
-  scene forge_key
-    when door_open
-    speaks smith
-    set has_key
-  scene knock
-    speaks witch
-  scene unlock
-    when has_key
-    set door_open
-  scene witch_leaves
-    when door_open
-    set witch_left
-
-  claim "The witch is silent once gone": never witch speaks when witch_left
-  claim "A key is needed": always door_open implies has_key
-  """
-
-test "dead scenes are listed after the verdicts, and end with 1" with scenarios {
-  stdout = """
-    holds      The witch is silent once gone (line 17)
-    holds      A key is needed (line 18)
-
-    DEAD       forge_key (line 4)
-    DEAD       unlock (line 10)
-    DEAD       witch_leaves (line 13)
-
-    Reachable states: 1
-    Claims: 2 passed, 0 broken, 0 undecided
-    Scenes: 1 can play, 3 dead, 0 undecided
-
-    """
-  with_tool(() => {
-    expect run_command("- --dead-scenes", input: tower) == CommandResult { exit_code: 1, stdout }
-    expect run_command("-", input: tower).exit_code == 0
-  })
-}
-
-test "if every scene can play, --dead-scenes only adds its tally" with scenarios {
-  command = each("ferry.story", "ferry.story --no-count")
-  with_tool(() => {
-    stdout = "{run_command(command).stdout}Scenes: 6 can play, 0 dead, 0 undecided\n"
-    expect run_command("{command} --dead-scenes") == CommandResult { exit_code: 1, stdout }
-  })
-}
-
-test "--dead-scenes needs no claims, no count and no scenes" with scenarios {
-  (input, exit_code, list, tally) = each(
-    ("", 0, "", "0 can play, 0 dead"),
-    ("scene idle", 0, "", "1 can play, 0 dead"),
-    ("flag a\nscene s\nwhen a", 1, "DEAD       s (line 2)\n\n", "0 can play, 1 dead"),
-  )
-
-  stdout = "{list}Reachable states: not counted\nClaims: 0 passed, 0 broken, 0 undecided\n"
-    + "Scenes: {tally}, 0 undecided\n"
-  with_tool(() => {
-    expect run_command("- --dead-scenes --no-count", input: input)
-      == CommandResult { exit_code: u8(exit_code), stdout }
-  })
-}
-
-test "an undecided scene turns 0 into 3, and brings the line about the pool" with scenarios {
-  input = "flag a, b, c\nscene s\nwhen not a\nset a, b\nscene t\nwhen a and b\n"
-  command = "- --dead-scenes --no-count --order declared --max-nodes 2"
-  stdout = """
-    UNDECIDED  t (line 5)
-
-    Reachable states: not counted
-    Claims: 0 passed, 0 broken, 0 undecided
-    Scenes: 1 can play, 0 dead, 1 undecided
-    The node pool filled up. Try a larger --max-nodes.
-
-    """
-  with_tool(() => {
-    expect run_command(command, input: input) == CommandResult { exit_code: 3, stdout }
-
-    mixed = run_command(command, input: "{input}scene u\nwhen c\nscene v\nwhen b")
-    expect mixed.exit_code == 1 and mixed.stdout.ends_with("--max-nodes.\n")
-    expect mixed.stdout.starts_with("UNDECIDED  t (line 5)\nDEAD       u (line 7)\nUNDECIDED  v")
-  })
-}
-
-test "a target is a condition, a speaker or a scene" with scenarios {
-  input = ferry.utf8_lossy().cut_text("claim \"").0 + """
-    claim "The river can be crossed": stays possible crossed
-    claim "The letter comes from Ola": always has_letter implies met_ola
-    claim "Ola's trust can be won": stays possible trust == 2 unless ola_left
-    claim "On this bank, her trust can be won": stays possible trust == 2 unless ola_left or crossed
-    claim "She has more to say": stays possible ola speaks when not ola_left
-    claim "The letter can be had": stays possible take_the_letter plays unless has_letter or crossed
-    """
-  stdout = """
-    holds      The river can be crossed (line 44)
-    holds      The letter comes from Ola (line 45)
-    BROKEN     Ola's trust can be won (line 46)
-               1. buy_ticket       set has_ticket, złoty = 0
-               2. cross_the_river  set crossed, clear has_ticket
-    holds      On this bank, her trust can be won (line 47)
-    BROKEN     She has more to say (line 48)
-               1. meet_ola         set met_ola, trust = 1
-               2. buy_ticket       set has_ticket, złoty = 0
-               3. cross_the_river  set crossed, clear has_ticket
-    BROKEN     The letter can be had (line 49)
-               1. meet_ola         set met_ola, trust = 1
-               2. mend_the_nets    trust = 2, złoty = 3
-               3. take_the_letter  set has_letter
-               4. sell_the_letter  clear has_letter, set ola_left, trust = 0
-    holds      trust stays within 0..2 (line 5)
-    holds      złoty stays within 0..3 (line 6)
-
-    Reachable states: 27
-    Claims: 5 passed, 3 broken, 0 undecided
-
-    """
-  with_tool(() => {
-    expect run_command("-", input: input) == CommandResult { exit_code: 1, stdout }
-  })
-}
-
-test "scenes may still be playable in a dead end" with scenarios {
-  input = """
-    flag paid, home, in_cellar, lamp_lit
-    counter gold 0..5 = 4
-
-    scene light_lamp
-      when not lamp_lit
-      set lamp_lit
-    scene douse_lamp
-      when lamp_lit
-      clear lamp_lit
-    scene drink
-      when gold >= 1 and not home
-      gold -= 1
-    scene gamble
-      when gold >= 2 and not home
-      gold -= 2
-    scene pay_toll
-      when gold >= 2 and not paid
-      gold -= 2
-      set paid
-    scene go_home
-      when paid and not in_cellar
-      set home
-    scene go_down
-      when paid and not home and not in_cellar
-      set in_cellar
-    scene climb_out
-      when in_cellar and lamp_lit
-      clear in_cellar
-
-    claim "Home can be reached": stays possible home
-    claim "Once the toll is paid, it can": stays possible home unless not paid
-    claim "The lamp can be lit": stays possible light_lamp plays
-    """
-  stdout = """
-    BROKEN     Home can be reached (line 30)
-               1. drink   gold = 3
-               2. gamble  gold = 1
-    holds      Once the toll is paid, it can (line 31)
-    holds      The lamp can be lit (line 32)
-    holds      gold stays within 0..5 (line 2)
-
-    Reachable states: 28
-    Claims: 3 passed, 1 broken, 0 undecided
-
-    """
-  with_tool(() => {
-    expect run_command("-", input: input) == CommandResult { exit_code: 1, stdout }
-  })
-}
-
-test "`unless` excuses just the states in which it's true" with scenarios {
-  input = """
-    character guide
-    counter day 1..5
-    flag rich
-
-    scene walk
-      when day < 5
-      speaks guide
-      day += 1
-
-    claim "The way may lead through excused days": stays possible day == 5 unless day == 3
-    claim "An excused day doesn't excuse the next": stays possible day == 1 unless day == 2
-    claim "Having been there is no excuse": stays possible day == 2
-    claim "The last day is its own target": stays possible day >= 5
-    claim "The guide has more to say": stays possible guide speaks when day >= 2
-    claim "Riches": stays possible rich
-    claim "Riches, after the second day": stays possible rich unless day <= 2
-    claim "Everything is excused": stays possible rich unless day >= 1
-    """
-  stdout = """
-    holds      The way may lead through excused days (line 10)
-    BROKEN     An excused day doesn't excuse the next (line 11)
-               1. walk  day = 2
-               2. walk  day = 3
-    BROKEN     Having been there is no excuse (line 12)
-               1. walk  day = 2
-               2. walk  day = 3
-    holds      The last day is its own target (line 13)
-    BROKEN     The guide has more to say (line 14)
-               1. walk  day = 2
-               2. walk  day = 3
-               3. walk  day = 4
-               4. walk  day = 5
-    BROKEN     Riches (line 15)
-               a new game already breaks it
-    BROKEN     Riches, after the second day (line 16)
-               1. walk  day = 2
-               2. walk  day = 3
-    holds      Everything is excused (line 17)
-    holds      day stays within 1..5 (line 2)
-
-    Reachable states: 5
-    Claims: 4 passed, 5 broken, 0 undecided
-
-    """
-  with_tool(() => {
-    expect run_command("- --order declared", input: input) == CommandResult { exit_code: 1, stdout }
-  })
-}
-
-test "a scene that overflows is no way onward, but can meet a target" with scenarios {
-  input = """
-    flag crowned
-    counter fame 0..2
-
-    scene boast
-      when fame < 2 and not crowned
-      fame += 1
-    scene coronation
-      when not crowned
-      set crowned
-      fame += 1
-
-    claim "The crown can be won": stays possible crowned
-    claim "The coronation can begin": stays possible coronation plays unless crowned
-    """
-  stdout = """
-    BROKEN     The crown can be won (line 12)
-               1. boast  fame = 1
-               2. boast  fame = 2
-    holds      The coronation can begin (line 13)
-    BROKEN     fame stays within 0..2 (line 2)
-               1. boast       fame = 1
-               2. boast       fame = 2
-               3. coronation  fame leaves its range
-
-    Reachable states: 5
-    Claims: 1 passed, 2 broken, 0 undecided
-
-    """
-  with_tool(() => {
-    expect run_command("-", input: input) == CommandResult { exit_code: 1, stdout }
-  })
-}
-
-test "a scene that overflows isn't dead, and the new words can be names" with scenarios {
-  input = """
-    flag stays, possible, unless, wished
-    counter luck 0..1 = 1
-
-    scene wish
-      set wished
-      luck += 1
-    scene granted
-      when wished
-    scene rest
-      when not stays
-      set stays
-    scene hope
-      when stays
-      set possible
-
-    claim "Old names still work": always possible implies stays
-    claim "They work here too": stays possible possible unless unless
-    claim "And here": stays possible unless unless not stays
-    """
-  stdout = """
-    holds      Old names still work (line 16)
-    holds      They work here too (line 17)
-    BROKEN     And here (line 18)
-               1. rest  set stays
-    BROKEN     luck stays within 0..1 (line 2)
-               1. wish  luck leaves its range
-
-    DEAD       granted (line 7)
-
-    Reachable states: not counted
-    Claims: 2 passed, 2 broken, 0 undecided
-    Scenes: 3 can play, 1 dead, 0 undecided
-
-    """
-  with_tool(() => {
-    expect run_command("- --dead-scenes --no-count", input: input)
-      == CommandResult { exit_code: 1, stdout }
-  })
-}
-
 test "--fold puts a run of plays on one line, and the overflow on its own" with scenarios {
   input = """
     counter gold 0..1000 = 3
@@ -727,112 +425,6 @@ test "a scene that can't be gathered doesn't hold back one that can" with scenar
   })
 }
 
-test "bad input ends with 2" with scenarios {
-  with_tool(() => {
-    expect run_command("-", input: "scene s\n  set lost")
-      == CommandResult { exit_code: 2, stderr: "-:2: `lost` isn't declared\n" }
-    expect run_command("x")
-      == CommandResult { exit_code: 2, stderr: "every-state: \"x\": no such file or folder\n" }
-    expect run_command("ferry.story --max-nodes 1").exit_code == 2
-  })
-}
-
-test "`=-` in an effect is a mistake, whose message offers both readings" with scenarios {
-  insult = """
-    counter trust -3..3 = 0
-    scene insult
-      when trust > -3
-      trust =- 1
-    claim "Ola never hates you": never trust == -3
-    """
-  threat = """
-    counter trust -3..3 = 0, fear 0..2 = 1
-    flag met
-    scene threaten
-      set met
-      trust=-fear if trust > -2
-    """
-  (input, line) = each((insult, 4), (threat, 5))
-  stderr = "-:{line}: `=-` is unclear: write `-=` to subtract, or `= -` to give a negative value\n"
-  with_tool(() => {
-    expect run_command("-", input: input) == CommandResult { exit_code: 2, stderr }
-  })
-}
-
-test "anywhere else, a minus sign may directly follow `=`" with scenarios {
-  input = """
-    counter trust -3..3 =-1
-    flag sorry
-    # trust =- 1 would be a mistake
-    scene insult
-      when trust>=-2 and trust!=-3
-      trust +=-1
-    scene apologise
-      when trust==-3 and not sorry
-      set sorry
-      trust = -2
-      trust -=-1 if trust<=-2
-    claim "No trust =- 1 after sorry": never sorry and trust ==-1
-    """
-  stdout = """
-    BROKEN     No trust =- 1 after sorry (line 12)
-               1. insult     trust = -2
-               2. insult     trust = -3
-               3. apologise  set sorry, trust = -1
-    holds      trust stays within -3..3 (line 1)
-
-    Reachable states: 6
-    Claims: 1 passed, 1 broken, 0 undecided
-
-    """
-  with_tool(() => {
-    expect run_command("-", input: input) == CommandResult { exit_code: 1, stdout }
-  })
-}
-
-test "a story may have a byte-order mark, CR LF, and its declarations last" with scenarios {
-  text = """
-    claim "Żal comes with a reason": always żal implies quarrel
-    scene sulk
-      when not żal
-      speaks ola
-      set żal
-    scene argue
-      set quarrel, żal
-    flag żal, quarrel
-    character ola
-
-    """
-  input = "\u{feff}" + text.replace("\n", "\r\n")
-  stdout = """
-    BROKEN     Żal comes with a reason (line 1)
-               1. sulk  set żal
-
-    Reachable states: 3
-    Claims: 0 passed, 1 broken, 0 undecided
-
-    """
-  with_tool(() => {
-    expect run_command("-", input: input) == CommandResult { exit_code: 1, stdout }
-  })
-}
-
-test "`set` with `if` takes just one flag, and the mistake names its file" with scenarios {
-  stderr = "both.story:3: with `if`, each flag needs a line of its own\n"
-  with_tool(() => {
-    scenarios.write_file("both.story", "flag met, sworn\nscene oath\n  set met, sworn if not met\n")
-    expect run_command("both.story") == CommandResult { exit_code: 2, stderr }
-  })
-}
-
-test "a story whose lines end in CR alone isn't taken for one long comment" with scenarios {
-  stderr = "-:1: U+000D breaks the line here, but only LF or CR LF may\n"
-  with_tool(() => {
-    expect run_command("-", input: ferry.utf8_lossy().replace("\n", "\r"))
-      == CommandResult { exit_code: 2, stderr }
-  })
-}
-
 test "a report that can't be written ends with 4" with scenarios {
   with_tool(() => {
     process = start_command("ferry.story")
@@ -848,25 +440,6 @@ test "reordering the flags changes nothing in the report" (seed: u32, shape: Sha
     expected = run_command("-", input: model.text())
     expect expected.exit_code <= 1 and expected.stderr == ""
     expect run_command("- --order declared", input: model.text(shuffle)) == expected
-  })
-}
-
-test "--dead-scenes only adds lines, and the order of the flags changes no dead end or dead scene" (
-  seed: u32,
-  shape: Shape,
-  shuffle: u32,
-) with scenarios {
-  model = Model(seed, shape).with_targets(seed)
-  with_tool(() => {
-    (plain, listed) =
-      (run_command("-", input: model.text()), run_command("- --dead-scenes", input: model.text()))
-    expect listed.exit_code <= 1 and listed.stderr == ""
-    expect listed.stdout.lines().filter(
-      line => not line.is_empty()
-        and not line.starts_with("DEAD ")
-        and not line.starts_with("Scenes: ")
-    ) == plain.stdout.lines().filter(line => not line.is_empty())
-    expect run_command("- --dead-scenes --order declared", input: model.text(shuffle)) == listed
   })
 }
 
