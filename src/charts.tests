@@ -1,5 +1,5 @@
 import random
-import ./compile { Compiled }
+import ./compile { Compiled, set_of }
 import ./goals { Goal }
 import ./groups { Order }
 import ./model { Model, Shape }
@@ -7,11 +7,6 @@ import ./parse
 import ./play { State }
 import ./shuffled
 import ./story { Story }
-
-fn Compiled.only(self, edit pool: Pool, state: State) -> Bdd {
-  values = @layout.pack(state) else panic("the state can come up")
-  pool.states_with(values.map(value => some(value)), @relations.value_counts)
-}
 
 fn some_states(story: Story) -> List<State> {
   var pending: List<State> = [play.new_game(story)], seen = Set<State>()
@@ -38,7 +33,7 @@ test "a goal with a chart is passed in the same states, however they're packed" 
   for state in states {
     if rng.chance(0.5) { continue }
     chosen.add(state)
-    set = pool.union(set, first.only(edit pool, state))
+    set = pool.union(set, set_of(first, edit pool, state))
   }
 
   (stages, branches) = (first.layout.stages, pool.split_stages(set, first.relations.value_counts))
@@ -59,7 +54,7 @@ test "a goal with a chart is passed in the same states, however they're packed" 
   tests = goals.filter_map(each => second.test_for(edit pool, story.variables, each))
   steps = pool.steps(second.relations, [])
   for state in states {
-    only = second.only(edit pool, state)
+    only = set_of(second, edit pool, state)
     expect (pool.passing(second.relations, steps, only, tests) == only) == chosen.has(state)
   }
 }
@@ -69,6 +64,6 @@ test "a chart leaves out a variable that never changes, or that makes no differe
   var pool = Pool(100)
   order = Order { stage: [], groups: [[0, 1, 2]] }
   compiled = Compiled(edit pool, story.variables, story.scenes, order)
-  set = pool.union(compiled.only(edit pool, [1, 0, 0]), compiled.only(edit pool, [1, 0, 1]))
+  set = pool.union(set_of(compiled, edit pool, [1, 0, 0]), set_of(compiled, edit pool, [1, 0, 1]))
   expect of(pool, compiled.layout, set).ids == [0]
 }

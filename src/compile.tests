@@ -47,9 +47,22 @@ fn every_state() -> List<State> {
   List.filled_by(60, n => [n % 2, n / 2 % 2, n / 4 % 5 - 2, n / 20 + 1, 7].map(value => i32(value)))
 }
 
-fn Compiled.only(self, edit pool: Pool, state: State) -> Bdd {
-  values = @layout.pack(state) else panic("the state can come up")
-  pool.states_with(values.map(value => some(value)), @relations.value_counts)
+// Returns the set that has just this state.
+pub fn set_of(compiled: Compiled, edit pool: Pool, state: State) -> Bdd {
+  values = compiled.layout.pack(state) else panic("the state can come up")
+  pool.states_with(values.map(value => some(value)), compiled.relations.value_counts)
+}
+
+// Returns the tests of each of the story's claims.
+pub fn compile_claims(
+  edit compiled: Compiled,
+  edit pool: Pool,
+  story: Story,
+) -> List<List<Relation>> {
+  story.claims.map(
+    each => goals.of(story, each.forbids)
+      .filter_map(goal => compiled.test_for(edit pool, story.variables, goal))
+  )
 }
 
 fn is_forbidden(story: Story, forbids: Forbidden, state: State) -> Bool {
@@ -65,17 +78,14 @@ test "relations agree with plain play in every state" {
   order = shuffled.order(story, u32(each(0..12)))
   var pool = Pool(400)
   var compiled = Compiled(edit pool, story.variables, story.scenes, order)
-  tests = story.claims.map(
-    each => goals.of(story, each.forbids)
-      .filter_map(goal => compiled.test_for(edit pool, story.variables, goal))
-  )
+  tests = compile_claims(edit compiled, edit pool, story)
   steps = compiled.scenes.map(scene => pool.steps(compiled.relations, [scene]))
   mark = pool.mark()
   for state in every_state() {
-    only = compiled.only(edit pool, state)
+    only = set_of(compiled, edit pool, state)
     for id, scene in story.scenes {
       expected = match play.play(story, scene, state) {
-        :played(next) => pool.union(only, compiled.only(edit pool, next))
+        :played(next) => pool.union(only, set_of(compiled, edit pool, next))
         :closed | :overflowed(_) => only
       }
 
@@ -101,19 +111,16 @@ test "in random stories, the tables agree with plain play in the states that com
     order = shuffled.order(story, u32(seed))
     var pool = Pool(100_000)
     var compiled = Compiled(edit pool, story.variables, story.scenes, order)
-    tests = story.claims.map(
-      each => goals.of(story, each.forbids)
-        .filter_map(goal => compiled.test_for(edit pool, story.variables, goal))
-    )
+    tests = compile_claims(edit compiled, edit pool, story)
     steps = pool.steps(compiled.relations, compiled.scenes)
     var pending: List<State> = [play.new_game(story)], seen = Set<State>()
     while seen.size < 100 and pending.pop() is some(state) {
       if not seen.add(state) { continue }
-      only = compiled.only(edit pool, state)
+      only = set_of(compiled, edit pool, state)
       var expected = only
       for scene in story.scenes {
         :played(next) = play.play(story, scene, state) else continue
-        expected = pool.union(expected, compiled.only(edit pool, next))
+        expected = pool.union(expected, set_of(compiled, edit pool, next))
         pending.push(next)
       }
 

@@ -1,4 +1,4 @@
-import ./goals
+import ./compile { compile_claims }
 import ./model { Model, Shape }
 import ./parse
 import ./shuffled
@@ -15,10 +15,7 @@ test "in any order of the variables, it agrees with the plain version" (
   order = shuffled.order(story, order_seed)
   var pool = Pool(100_000)
   var compiled = Compiled(edit pool, story.variables, story.scenes, order)
-  tests = story.claims.map(
-    each => goals.of(story, each.forbids)
-      .filter_map(goal => compiled.test_for(edit pool, story.variables, goal))
-  )
+  tests = compile_claims(edit compiled, edit pool, story)
   var space = explore(pool, story, compiled)
   expect space.state_count().to_u64() == u64(answer.states)
   for at, sequence in answer.sequences {

@@ -1,4 +1,4 @@
-import ./findings { Verdict }
+import ./expected { findings_of }
 import ./model { Model }
 import ./parse
 
@@ -34,10 +34,7 @@ test "a trimmed story has the plain version's verdicts and sequences" {
     story = trim(parse.parse(model.text()), 100_000)
     if story.variables[story.variables.size - 1].high < 10_000 { trims += 1 }
     expect verdicts.judge(story, Ordering.auto.of(story), 100_000).verdicts
-      == model.answer().sequences.map(found => match found {
-        some(sequence) => Verdict.broken(sequence.map(id => SceneId(id)))
-        none => Verdict.holds
-      })
+      == findings_of(model.answer()).verdicts
   }
 
   expect trims > 30
