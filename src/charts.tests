@@ -1,8 +1,8 @@
 import random
 import ./compile { Compiled, set_of }
+import ./draw { Shape }
 import ./goals { Goal }
 import ./groups { Order }
-import ./model { Model, Shape }
 import ./parse
 import ./play { State }
 import ./shuffled
@@ -26,7 +26,7 @@ test "a goal with a chart is passed in the same states, however they're packed" 
   first_order: u32,
   second_order: u32,
 ) {
-  story = parse.parse(Model(seed, shape).text())
+  story = parse.parse(draw.model(seed, shape).text())
   states = some_states(story)
   var rng = random.new(seed), pool = Pool(100_000), set = empty, chosen = Set<State>()
   first = Compiled(edit pool, story.variables, story.scenes, shuffled.order(story, first_order))

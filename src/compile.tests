@@ -1,4 +1,4 @@
-import ./model { Model, Shape }
+import ./draw { Shape }
 import ./parse
 import ./shuffled
 import ./play { State }
@@ -107,7 +107,7 @@ test "relations agree with plain play in every state" {
 test "in random stories, the tables agree with plain play in the states that come up" {
   shape = each(Shape.all)
   for seed in 0..100 {
-    story = parse.parse(Model(u32(seed), shape).text())
+    story = parse.parse(draw.model(u32(seed), shape).text())
     order = shuffled.order(story, u32(seed))
     var pool = Pool(100_000)
     var compiled = Compiled(edit pool, story.variables, story.scenes, order)

@@ -1,6 +1,6 @@
 import ./charts { Chart }
 import ./compile { Compiled }
-import ./model { Model, Shape }
+import ./draw { Shape }
 import ./order { Ordering }
 import ./parse
 import ./shuffled
@@ -63,7 +63,7 @@ fn Chart.has_state(self, story: Story, state: State) -> Bool {
 test "in either scope, the goals are passed in just the plain version's dead ends" {
   (shape, scope) = (each(Shape.all), each(Scope.all))
   for seed in 0..60 {
-    model = Model(u32(seed), shape).with_targets(u32(seed))
+    model = draw.with_targets(draw.model(u32(seed), shape), u32(seed))
     (answer, story) = (model.answer(), parse.parse(model.text()))
     order = shuffled.order(story, u32(seed))
     var pool = Pool(if seed % 2 == 0 { 100_000 } else { 3000 })

@@ -1,4 +1,5 @@
-import ./model { Model, Shape }
+import ./draw { Shape }
+import ./model { Model }
 import ./parse
 import ./shuffled
 
@@ -15,7 +16,7 @@ fn plain_fates(model: Model) -> List<Fate> {
 test "in any order of the variables, it finds the plain version's dead scenes" {
   shape = each(Shape.all)
   for seed in 0..200 {
-    model = Model(u32(seed), shape)
+    model = draw.model(u32(seed), shape)
     expect judge_shuffled(model, u32(seed), 100_000) == plain_fates(model)
   }
 }
@@ -23,7 +24,7 @@ test "in any order of the variables, it finds the plain version's dead scenes" {
 test "a small pool may leave a scene undecided, but never gives it a wrong fate" {
   var seen = Set<Fate>()
   for seed in 0..200 {
-    model = Model(u32(seed), Shape.all[seed % Shape.all.size])
+    model = draw.model(u32(seed), Shape.all[seed % Shape.all.size])
     expected = plain_fates(model)
     var max_nodes = 2
     loop {

@@ -1,6 +1,7 @@
+import ./draw
 import ./expected { findings_of }
 import ./inquiry { with_max_nodes }
-import ./model { Answer, Model }
+import ./model { Answer }
 import ./order { Ordering }
 import ./parse
 import ./shuffled
@@ -16,7 +17,7 @@ fn ids_of(sequence: [SceneId]) -> List<Int> { sequence.map(id => Int(id)) }
 test "with --fold, it gathers the plays as the plain version does" {
   var reordered = 0, elsewhere = 0, other_dead_ends = 0, scattered = 0
   for seed in 0..400 {
-    model = Model.with_chores(u32(seed))
+    model = draw.chores(u32(seed))
     (answer, story) = (model.answer(), parse.parse(model.text()))
     folded = List.filled_by(story.claims.size, at => model.folded(answer, at))
     expect judge(story, shuffled.order(story, u32(seed)), 100_000, is_folded: true).verdicts
@@ -37,7 +38,7 @@ test "with --fold, it gathers the plays as the plain version does" {
 
 test "in any pool, --fold changes just the order of a sequence, which still breaks its claim" {
   for seed in 0..40 {
-    model = Model.with_chores(u32(seed))
+    model = draw.chores(u32(seed))
     (answer, story) = (model.answer(), parse.parse(model.text()))
     order = shuffled.order(story, u32(seed))
     for max_nodes in [30, 45, 70, 100, 150, 220, 330] {

@@ -1,6 +1,6 @@
 // These tests run the real main on a simulated machine. So do those in command/, by subject.
 import server/scenarios { CommandResult, run_command, start_command }
-import ./model { Model, Shape }
+import ./draw { Shape }
 
 pub const ferry: [u8] = embed "../examples/ferry.story"
 
@@ -49,7 +49,7 @@ test "a report that can't be written ends with 4" with scenarios {
 
 test "reordering the flags changes nothing in the report" (seed: u32, shape: Shape, shuffle: u32)
     with scenarios {
-  model = Model(seed, shape)
+  model = draw.model(seed, shape)
   with_tool(() => {
     expected = run_command("-", input: model.text())
     expect expected.exit_code <= 1 and expected.stderr == ""

@@ -1,6 +1,6 @@
 import big { Nat }
+import ./draw { Shape }
 import ./findings { Count }
-import ./model { Model, Shape }
 import ./parse
 import ./verdicts
 
@@ -16,7 +16,7 @@ test "every variable gets one place, however the flags are declared" (
   shape: Shape,
   shuffle: u32,
 ) {
-  model = Model(seed, shape)
+  model = draw.model(seed, shape)
   story = parse.parse(model.text())
   expect by_scenes(story).ids().sorted() == declared(story).ids()
   expect names_in_order(model.text(shuffle)) == names_in_order(model.text())

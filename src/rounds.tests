@@ -1,6 +1,6 @@
+import ./draw { Shape }
 import ./expected { findings_of }
 import ./inquiry { with_max_nodes }
-import ./model { Model, Shape }
 import ./parse
 import ./shuffled
 import ./verdicts { first_budget }
@@ -10,7 +10,7 @@ test "a search that follows a climb finds the plain version's sequences, in any 
   shape = each(Shape.all)
   var traced = 0
   for seed in 0..100 {
-    model = Model(u32(seed), shape)
+    model = draw.model(u32(seed), shape)
     story = parse.parse(model.text())
     (order, expected) = (shuffled.order(story, u32(seed)), findings_of(model.answer()).verdicts)
     roomy = Inquiry(story, order, 100_000)

@@ -1,5 +1,5 @@
 import ./compile { compile_claims }
-import ./model { Model, Shape }
+import ./draw { Shape }
 import ./parse
 import ./shuffled
 import ./order { Ordering }
@@ -9,7 +9,7 @@ test "in any order of the variables, it agrees with the plain version" (
   shape: Shape,
   order_seed: u32,
 ) {
-  model = Model(seed, shape)
+  model = draw.model(seed, shape)
   answer = model.answer()
   story = parse.parse(model.text())
   order = shuffled.order(story, order_seed)

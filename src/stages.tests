@@ -1,4 +1,4 @@
-import ./model { Model }
+import ./draw
 import ./parse
 
 fn stages_of(ending: Str) -> Group {
@@ -31,7 +31,7 @@ test "a span runs from the first stage that a condition allows to the last" {
 
 test "an act is taken as the stage however many are played" {
   for seed in 0..100 {
-    story = parse.parse(Model(u32(seed), :long).text())
+    story = parse.parse(draw.model(u32(seed), :long).text())
     expect find(story) == [story.variables.size - 1]
   }
 }
@@ -39,7 +39,7 @@ test "an act is taken as the stage however many are played" {
 // Otherwise the tests against the plain version would leave one of the two kinds untried.
 test "the plain version's odd acts are often taken as stages, and often not" {
   staged = List
-    .filled_by(100, seed => parse.parse(Model(u32(seed), :odd_acts).text()))
+    .filled_by(100, seed => parse.parse(draw.model(u32(seed), :odd_acts).text()))
     .count(story => find(story) == [story.variables.size - 1])
   expect 25 <= staged <= 75
 }

@@ -1,5 +1,5 @@
+import ./draw
 import ./expected { findings_of }
-import ./model { Model }
 import ./parse
 
 fn high_after_trim(ending: Str, max_nodes: MaxNodes = 10_000) -> Number {
@@ -30,7 +30,7 @@ test "the range is cut only if it has too many stages, and a search shows that t
 test "a trimmed story has the plain version's verdicts and sequences" {
   var trims = 0
   for seed in 0..40 {
-    model = Model(u32(seed), :acts).with_flagged_endings().with_targets(u32(seed))
+    model = draw.with_targets(draw.with_flagged_endings(draw.model(u32(seed), :acts)), u32(seed))
     story = trim(parse.parse(model.text()), 100_000)
     if story.variables[story.variables.size - 1].high < 10_000 { trims += 1 }
     expect verdicts.judge(story, Ordering.auto.of(story), 100_000).verdicts

@@ -1,6 +1,7 @@
 import big { Nat }
+import ./draw { Shape }
 import ./expected { findings_of }
-import ./model { Model, Shape }
+import ./model { Model }
 import ./order { Ordering }
 import ./parse
 import ./shuffled
@@ -18,20 +19,24 @@ fn check_shuffled(model: Model, seed: u32, max_nodes: MaxNodes) -> Findings {
 }
 
 fn model_of(seed: u32, shape: Shape, has_targets: Bool) -> Model {
-  if has_targets { Model(seed, shape).with_targets(seed) } else { Model(seed, shape) }
+  if has_targets {
+    draw.with_targets(draw.model(seed, shape), seed)
+  } else {
+    draw.model(seed, shape)
+  }
 }
 
 test "in any order of the variables, it finds the plain version's sequences" {
   shape = each(Shape.all)
   for seed in 0..300 {
-    model = Model(u32(seed), shape)
+    model = draw.model(u32(seed), shape)
     expect check_shuffled(model, u32(seed), 100_000) == findings_of(model.answer())
   }
 }
 
 // With `stet test --for`, this goes on to stories that no run has tried before.
 test "it agrees with the plain version on any story" (seed: u32, shape: Shape, order_seed: u32) {
-  model = Model(seed, shape)
+  model = draw.model(seed, shape)
   expect check_shuffled(model, order_seed, 1_000_000) == findings_of(model.answer())
 }
 
@@ -39,7 +44,7 @@ test "in any order of the variables, it finds the plain version's dead ends" {
   shape = each(Shape.all)
   var passes = 0, long_ways = 0
   for seed in 0..200 {
-    model = Model(u32(seed), shape).with_targets(u32(seed))
+    model = draw.with_targets(draw.model(u32(seed), shape), u32(seed))
     findings = check_shuffled(model, u32(seed), 100_000)
     expect findings == findings_of(model.answer())
     passes += findings.verdicts[1..9].count(verdict => verdict is :holds)
@@ -54,14 +59,14 @@ test "it agrees with the plain version on any story's dead ends" (
   shape: Shape,
   order_seed: u32,
 ) {
-  model = Model(seed, shape).with_targets(order_seed)
+  model = draw.with_targets(draw.model(seed, shape), order_seed)
   expect check_shuffled(model, order_seed, 1_000_000) == findings_of(model.answer())
 }
 
 test "a story with few states is judged quickly, however wide a counter is" {
   low = each(0, -5000, -2_147_483_648, 2_147_473_647)
   for seed in 0..200 {
-    model = Model.with_purse(u32(seed), low)
+    model = draw.purse(u32(seed), low)
     story = parse.parse(model.text())
     order = shuffled.order(story, u32(seed))
     judgment = judge(story, order, 1_000_000, budget: 800_000)
@@ -75,7 +80,7 @@ test "room for acts that are never played costs no nodes" {
   (high, has_targets) = (each(16, 300, 10_000), each(false, true))
   for seed in 0..20 {
     model = model_of(u32(seed), :acts, has_targets)
-    (tight, roomy) = (model.with_room(4).text(), model.with_room(high).text())
+    (tight, roomy) = (draw.with_room(model, 4).text(), draw.with_room(model, high).text())
     for max_nodes in [40, 80, 160, 320, 640] {
       expect judge_text(roomy, max_nodes) == judge_text(tight, max_nodes)
     }
@@ -93,8 +98,8 @@ test "a story with few states needs few nodes, however its wide counters are sum
   set_time_limit(120s)
   (ordering, has_targets) = (each(Ordering.all), each(false, true))
   for seed in 0..40 {
-    ledger = Model.with_ledger(u32(seed))
-    model = if has_targets { ledger.with_targets(u32(seed)) } else { ledger }
+    ledger = draw.ledger(u32(seed))
+    model = if has_targets { draw.with_targets(ledger, u32(seed)) } else { ledger }
     expect judge_text(model.text(), 1_000_000, ordering) == findings_of(model.answer())
   }
 }
@@ -102,7 +107,7 @@ test "a story with few states needs few nodes, however its wide counters are sum
 test "dead ends are found with the widest counters, at both ends of 32 bits" {
   low = each(0, -5000, -2_147_483_648, 2_147_473_647)
   for seed in 0..60 {
-    model = Model.with_purse(u32(seed), low).with_targets(u32(seed))
+    model = draw.with_targets(draw.purse(u32(seed), low), u32(seed))
     expect check_shuffled(model, u32(seed), 1_000_000) == findings_of(model.answer())
   }
 }

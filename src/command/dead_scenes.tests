@@ -1,7 +1,7 @@
 // The list that --dead-scenes adds.
 import server/scenarios { CommandResult, run_command }
+import ../draw { Shape }
 import ../main { with_tool }
-import ../model { Model, Shape }
 
 const tower = """
   character witch, smith
@@ -136,7 +136,7 @@ test "--dead-scenes only adds lines, and the order of the flags changes no dead 
   shape: Shape,
   shuffle: u32,
 ) with scenarios {
-  model = Model(seed, shape).with_targets(seed)
+  model = draw.with_targets(draw.model(seed, shape), seed)
   with_tool(() => {
     (plain, listed) =
       (run_command("-", input: model.text()), run_command("- --dead-scenes", input: model.text()))

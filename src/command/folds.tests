@@ -1,7 +1,7 @@
 // The lines that --fold shows.
 import server/scenarios { CommandResult, run_command }
+import ../draw { Shape }
 import ../main { with_tool }
-import ../model { Model, Shape }
 
 test "--fold puts a run of plays on one line, and the overflow on its own" with scenarios {
   input = """
@@ -407,7 +407,7 @@ test "--fold changes just the sequences, which read as the plain version's, with
   has_no_count: Bool,
   has_dead_scenes: Bool,
 ) with scenarios {
-  model = if shape is some(given) { Model(seed, given) } else { Model.with_chores(seed) }
+  model = if shape is some(given) { draw.model(seed, given) } else { draw.chores(seed) }
   answer = model.answer()
   var command = "-"
   if is_declared { command += " --order declared" }
