@@ -3,10 +3,10 @@
 
 Sixteen characters have four quests each, and all of the quests share one purse. That's 354 scenes.
 """
-import os
 import random
-import re
-import subprocess
+from functools import cache
+
+from program import report_on, run_tests, sequences_in
 
 CHARACTERS, QUESTS = 16, 4
 
@@ -74,35 +74,36 @@ def states_of_one_character(has_slip):
     return len(seen)
 
 
-def run(text, *options):
-    command = [os.environ["PROGRAM"], "-", *options]
-    done = subprocess.run(command, input=text, capture_output=True, text=True)
-    assert done.stderr == "", done.stderr
-    return done.returncode, done.stdout
+@cache
+def full_report():
+    return report_on(story(seed=1))
 
 
-code, report = run(story(seed=1))
-assert code == 1, report
+def test_the_count_and_the_verdicts_are_exact():
+    states = 16 * states_of_one_character(False) ** (CHARACTERS - 1) * states_of_one_character(True)
+    summary = f"Reachable states: {states:,}\nClaims: 96 passed, 2 broken, 0 undecided\n"
+    assert summary in full_report(), full_report()
 
-states = 16 * states_of_one_character(False) ** (CHARACTERS - 1) * states_of_one_character(True)
-assert f"Reachable states: {states:,}\nClaims: 96 passed, 2 broken, 0 undecided\n" in report, report
 
-sequences = {
-    title: re.findall(r"\d+\. (\w+)", steps)
-    for title, steps in re.findall(r"BROKEN +(.*) \(line \d+\)\n((?: .*\n)+)", report)
-}
-assert sequences["silent 15"] == [
-    "meet15", "q15_3_start", "leave15", "q15_3_search", "q15_3_buy", "q15_3_help",
-], report
-# Three meetings and nine quests of four scenes. The items cost 18 gold, of which the player starts
-# with 3, gets 8 from the first eight quests, and works for 7.
-assert len(sequences["no three friends"]) == 3 + 9 * 4 + 7, report
+def test_both_sequences_are_shortest_ones():
+    sequences = sequences_in(full_report())
+    assert sequences["silent 15"] == [
+        "meet15", "q15_3_start", "leave15", "q15_3_search", "q15_3_buy", "q15_3_help",
+    ], sequences
+    # Three meetings and nine quests of four scenes. The items cost 18 gold, of which the player
+    # starts with 3, gets 8 from the first eight quests, and works for 7.
+    assert len(sequences["no three friends"]) == 3 + 9 * 4 + 7, sequences
 
-# Another order of the flags, in a pool that has to be collected many times, changes nothing.
-assert run(story(seed=2), "--max-nodes", "1000000") == (code, report)
 
-# The flags are declared at random, so in that order the pool fills up. The claims that need only a
-# few of the flags still pass, but there's no count, and neither broken claim passes.
-code, report = run(story(seed=1), "--order", "declared", "--max-nodes", "100000")
-assert code == 1 and "UNDECIDED  no three friends" in report, report
-assert "Reachable states: unknown\nClaims: 96 passed, 1 broken, 1 undecided\n" in report, report
+def test_reordered_flags_and_a_pool_that_is_often_collected_change_nothing():
+    assert report_on(story(seed=2), "--max-nodes", "1000000") == full_report()
+
+
+def test_in_a_bad_order_the_pool_fills_up_and_no_broken_claim_passes():
+    # The flags are declared at random. The claims that need only a few of them still pass.
+    report = report_on(story(seed=1), "--order", "declared", "--max-nodes", "100000")
+    assert "BROKEN" in report and "UNDECIDED  no three friends" in report, report
+    assert "Reachable states: unknown\nClaims: 96 passed, 1 broken, 1 undecided\n" in report, report
+
+
+run_tests(globals())

@@ -1,9 +1,8 @@
 #!/usr/bin/env python3
 """Runs the built program, $PROGRAM, on stories that are shaped like a studio's game."""
 import hashlib
-import os
-import subprocess
 
+from program import report_on, run_tests
 from studio_stories import story
 
 # Digests of the reports that the program gave before it was tuned, by acts, quests and seed.
@@ -30,36 +29,39 @@ REPORTS = {
 COUNTS = {3: 9_921_049_421_459_080, 6: 815_888_565_944_697_824, 7: 1_615_113_211_763_824}
 
 
-def run(text, *options, timeout=None):
-    command = [os.environ["PROGRAM"], "-", *options]
-    done = subprocess.run(command, input=text, capture_output=True, text=True, timeout=timeout)
-    assert done.stderr == "", done.stderr
-    assert done.returncode == int("BROKEN" in done.stdout), done.stdout
-    return done.stdout
+def test_small_stories_get_the_reports_that_they_always_have():
+    for shape, digest in REPORTS.items():
+        report = report_on(story(*shape))
+        assert hashlib.sha256(report.encode()).hexdigest().startswith(digest), f"{shape}\n{report}"
 
 
-for shape, digest in REPORTS.items():
-    report = run(story(*shape))
-    assert hashlib.sha256(report.encode()).hexdigest().startswith(digest), f"{shape}\n{report}"
+def test_the_counts_match_those_that_were_made_without_the_program():
+    for seed, states in COUNTS.items():
+        report = report_on(story(3, 8, seed))
+        assert f"Reachable states: {states:,}\n" in report, report
 
-for seed, states in COUNTS.items():
-    report = run(story(3, 8, seed))
-    assert f"Reachable states: {states:,}\n" in report, report
 
-# The largest stories have too many states to count, but every claim is still decided.
-for seed in (1, 4):
-    report = run(story(5, 12, seed), "--max-nodes", "300000")
-    assert "Reachable states: unknown\n" in report and " 0 undecided\n" in report, report
-    assert "BROKEN     no two allies" in report and "no room" not in report, report
-    assert run(story(5, 12, seed), "--max-nodes", "400000") == report
+def test_every_claim_is_decided_though_the_states_are_too_many_to_count():
+    for seed in (1, 4):
+        report = report_on(story(5, 12, seed), "--max-nodes", "300000")
+        assert "Reachable states: unknown\n" in report and " 0 undecided\n" in report, report
+        assert "BROKEN     no two allies" in report and "no room" not in report, report
+        assert report_on(story(5, 12, seed), "--max-nodes", "400000") == report
 
-# This pool has room to find the last claim's sequence, but not to check that it's a shortest one.
-report = run(story(5, 12, 6), "--max-nodes", "300000")
-assert "BROKEN     no two allies" in report and " 0 undecided\n" in report, report
 
-# Without the count, the default pool gives those verdicts too, where counting would take a minute.
-for seed in (1, 4):
-    verdicts = run(story(5, 12, seed), "--max-nodes", "300000").split("Reachable states")[0]
-    report = run(story(5, 12, seed), "--no-count", timeout=15)
-    assert report.startswith(f"{verdicts}Reachable states: not counted\n"), report
-    assert report.endswith(" 0 undecided\n"), report
+def test_a_claim_stays_broken_with_no_room_to_check_its_sequence():
+    # This pool has room to find the last claim's sequence, but not to check that it's a shortest one.
+    report = report_on(story(5, 12, 6), "--max-nodes", "300000")
+    assert "BROKEN     no two allies" in report and " 0 undecided\n" in report, report
+
+
+def test_no_count_gives_the_same_verdicts_without_the_wait():
+    # Counting in the default pool would take a minute.
+    for seed in (1, 4):
+        verdicts = report_on(story(5, 12, seed), "--max-nodes", "300000").split("Reachable states")[0]
+        report = report_on(story(5, 12, seed), "--no-count", seconds=15)
+        assert report.startswith(f"{verdicts}Reachable states: not counted\n"), report
+        assert report.endswith(" 0 undecided\n"), report
+
+
+run_tests(globals())

@@ -1,10 +1,9 @@
 #!/usr/bin/env python3
 """Confirms every verdict that the built program, $PROGRAM, gives on the largest studio stories."""
-import os
 import re
-import subprocess
 from math import inf
 
+from program import report_on, run_tests, sequences_in
 from studio_bounds import Allies, Silence, lower_bounds
 from studio_replay import replay
 from studio_stories import COMPANIONS, FACTIONS, plan, story
@@ -12,15 +11,10 @@ from studio_stories import COMPANIONS, FACTIONS, plan, story
 
 def confirm(*shape):
     drawn, text = plan(*shape), story(*shape)
-    command = [os.environ["PROGRAM"], "-", "--no-count"]
-    report = subprocess.run(command, input=text, stdout=subprocess.PIPE, text=True).stdout
-
-    verdicts = re.findall(r"(holds|BROKEN) +(.*) \(line \d+\)\n((?: .*\n)*)", report)
+    report = report_on(text, "--no-count")
+    verdicts = re.findall(r"(holds|BROKEN) +.* \(line \d+\)\n", report)
     assert len(verdicts) == text.count("claim ") + 2 + FACTIONS + COMPANIONS, report
-    broken = {
-        title: re.findall(r"\d+\. (\w+)", steps)
-        for verdict, title, steps in verdicts if verdict == "BROKEN"
-    }
+    broken = sequences_in(report)
 
     def confirm_length(title, claim):
         sequence = broken.pop(title, None)
@@ -40,6 +34,10 @@ def confirm(*shape):
     assert not broken, report
 
 
-for acts, quests in [(3, 8), (4, 10), (5, 12), (16, 3), (30, 3)]:
-    for seed in range(1, 9):
-        confirm(acts, quests, seed)
+def test_every_pass_is_right_and_every_sequence_is_a_shortest_one():
+    for acts, quests in [(3, 8), (4, 10), (5, 12), (16, 3), (30, 3)]:
+        for seed in range(1, 9):
+            confirm(acts, quests, seed)
+
+
+run_tests(globals())

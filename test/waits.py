@@ -3,21 +3,12 @@
 
 The time limits leave room for a busy machine.
 """
-import os
 import random
 import re
-import subprocess
 import threading
 
+from program import report_on, run_tests, start_on
 from studio_stories import story
-
-
-def report_on(text, *options, seconds):
-    command = [os.environ["PROGRAM"], "-", *options]
-    done = subprocess.run(command, input=text, capture_output=True, text=True, timeout=seconds)
-    assert done.stderr == "", done.stderr
-    assert done.returncode == ("BROKEN" in done.stdout or "DEAD" in done.stdout), done.stdout
-    return done.stdout
 
 
 def test_unused_acts_change_only_the_title_of_their_range():
@@ -29,7 +20,7 @@ def test_unused_acts_change_only_the_title_of_their_range():
             assert report == expected.replace(tight, roomy), report
 
 
-def test_so_do_unused_acts_that_only_flags_keep_a_player_from():
+def test_acts_that_only_flags_keep_a_player_from_change_only_the_title_of_their_range():
     ending = r"flag over\1\nscene end\1\n when \2 and not over\1\n set over\1\n"
     text = re.sub(r"scene end(\d+)\n when act == \d+ and (\w+)\n", ending, story(3, 6, 3))
     expected = report_on(text, seconds=5)
@@ -98,18 +89,13 @@ def test_the_verdicts_and_scenes_come_before_the_count_though_a_claim_is_undecid
     assert "UNDECIDED  a" in expected and "DEAD       unseen" in expected, expected
 
     # It takes the count two minutes to fill the pool.
-    command = [os.environ["PROGRAM"], "-", "--dead-scenes"]
-    with subprocess.Popen(command, stdin=subprocess.PIPE, stdout=subprocess.PIPE, text=True) as run:
-        timer = threading.Timer(60, run.kill)
+    with start_on(text, "--dead-scenes") as child:
+        timer = threading.Timer(60, child.kill)
         timer.start()
-        run.stdin.write(text)
-        run.stdin.close()
-        written = run.stdout.read(len(expected))
+        written = child.stdout.read(len(expected))
         timer.cancel()
-        run.kill()
+        child.kill()
     assert written == expected, f"only this was written in time: {written!r}"
 
 
-for name, test in list(globals().items()):
-    if name.startswith("test_"):
-        test()
+run_tests(globals())
