@@ -11,6 +11,7 @@ import tempfile
 
 HERE = os.path.dirname(__file__)
 sys.path.insert(0, os.path.join(HERE, "..", "test"))
+from program import report_on
 from studio_stories import COMPANIONS, FACTIONS, MAIN_SCENES, plan, story
 
 # The values of each kind of level, from the one that a new game has.
@@ -106,7 +107,6 @@ with tempfile.TemporaryDirectory() as folder:
     subprocess.run(["g++", "-std=c++17", "-O2", "-o", counter, source], check=True)
     for seed in map(int, sys.argv[1:] or ORDERS):
         states = count_states(counter, plan(3, 8, seed), ORDERS[seed])
-        command = [os.environ["PROGRAM"], "-"]
-        report = subprocess.run(command, input=story(3, 8, seed), capture_output=True, text=True)
-        assert f"Reachable states: {states:,}\n" in report.stdout, f"{states:,}\n{report.stdout}"
+        report = report_on(story(3, 8, seed))
+        assert f"Reachable states: {states:,}\n" in report, f"{states:,}\n{report}"
         print(f"3x8 #{seed} {states:,}", flush=True)

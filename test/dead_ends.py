@@ -1,23 +1,19 @@
 #!/usr/bin/env python3
 """Runs the built program, $PROGRAM, on large stories that have `stays possible` claims."""
-import os
 import random
-import re
-import subprocess
 
+from program import report_on, run_tests, sequences_in
 from studio_bounds import ACT_SCENES
 from studio_replay import replay
-from studio_stories import plan, story
+from studio_stories import plan, quest_can_end, story, with_only_target
 
 
-def sequence_for(text, claim):
-    """Returns the sequence that's shown for the claim, or None if it holds."""
-    text = re.sub(r"claim .*\n", "", text) + f'claim "it": stays possible {claim}\n'
-    command = [os.environ["PROGRAM"], "-", "--no-count"]
-    done = subprocess.run(command, input=text, capture_output=True, text=True, timeout=20)
-    assert done.stderr == "" and "node pool" not in done.stdout, done
-    assert done.returncode == done.stdout.startswith("BROKEN"), done
-    return re.findall(r"\d+\. (\w+)", done.stdout) if done.returncode else None
+def dead_end_in(text, target):
+    """Returns the sequence that's shown if the target doesn't stay possible, or else None."""
+    report = report_on(with_only_target(text, target), "--no-count", seconds=20)
+    sequences = sequences_in(report)
+    assert "node pool" not in report and sequences.keys() <= {"it"}, report
+    return sequences.get("it")
 
 
 def maze(rooms, seed):
@@ -40,8 +36,9 @@ def maze(rooms, seed):
     return "\n".join(lines) + "\n"
 
 
-# A sketch that sees only some of the rooms has the player in many at once, and takes half a minute.
-assert sequence_for(maze(120, seed=2), "at60") == ["go0", "go4", "back137"]
+def test_a_dead_end_in_a_maze_is_found_quickly():
+    # A sketch of only some of the rooms has the player in many at once, and takes half a minute.
+    assert dead_end_in(maze(120, seed=2), "at60") == ["go0", "go4", "back137"]
 
 
 def most_gold(quests, state):
@@ -62,38 +59,44 @@ def most_gold(quests, state):
     return max(most_gold(quests[1:], outcome) for outcome in outcomes)
 
 
-def ended(quest):
-    q = f"q{quest.number}"
-    return f"{q}_helped or {q}_betrayed unless not {q}_on or act > {quest.act}"
+def test_a_paid_quest_gets_its_known_sequence():
+    assert dead_end_in(story(3, 5, 4), quest_can_end(plan(3, 5, 4).quests[1])) == [
+        "meet1", "meet3", "meet6", "q1_start", "q2_start", "q2_search", "q2_betray", "leave6",
+        "q3_start", "q3_search", "q3_help",
+    ]
 
 
-assert sequence_for(story(3, 5, 4), ended(plan(3, 5, 4).quests[1])) == [
-    "meet1", "meet3", "meet6", "q1_start", "q2_start", "q2_search", "q2_betray", "leave6",
-    "q3_start", "q3_search", "q3_help",
-]
-
-# A paid quest can only get stuck if there's no work.
-dead_ends = 0
-for seed in [*range(1, 9), 12, 16]:
-    drawn, text = plan(3, 6, seed), story(3, 6, seed)
-    for quest in (each for each in drawn.quests if each.is_paid):
-        sequence = sequence_for(text, ended(quest))
-        if sequence is not None:
+def test_a_paid_quest_only_gets_stuck_with_no_work_and_no_gold_left_to_earn():
+    dead_ends = 0
+    for seed in [*range(1, 9), 12, 16]:
+        drawn, text = plan(3, 6, seed), story(3, 6, seed)
+        for quest in (each for each in drawn.quests if each.is_paid):
+            sequence = dead_end_in(text, quest_can_end(quest))
+            if sequence is None:
+                continue
             end, q = replay(text, sequence)[2], f"q{quest.number}"
             assert end[f"{q}_on"] and not end[f"{q}_found"] and end["act"] == quest.act, sequence
             in_act = [each for each in drawn.quests if each.act == quest.act]
             assert not drawn.has_work and most_gold(in_act, end) < 2, sequence
             dead_ends += 1
-assert dead_ends >= 10, dead_ends
+    assert dead_ends >= 10, dead_ends
 
-for seed in range(1, 9):
-    text = story(5, 12, seed)
-    assert sequence_for(text, "act == 6") is None
-    assert sequence_for(text, "end5 plays unless act == 6") is None
-    sequence = sequence_for(text, "end5 plays")
-    assert len(sequence) == 5 * ACT_SCENES and replay(text, sequence)[2]["act"] == 6, sequence
 
-    # The excuse depends on most of the story, though the target doesn't.
-    assert sequence_for(text, "act == 6 unless gold == 0 or left3") is None
-    end = replay(text, sequence_for(text, "act == 2 unless not left3"))[2]
-    assert end["act"] == 3 and end["left3"], end
+def test_the_last_act_stays_possible_until_it_is_over():
+    for seed in range(1, 9):
+        text = story(5, 12, seed)
+        assert dead_end_in(text, "act == 6") is None
+        assert dead_end_in(text, "end5 plays unless act == 6") is None
+        sequence = dead_end_in(text, "end5 plays")
+        assert len(sequence) == 5 * ACT_SCENES and replay(text, sequence)[2]["act"] == 6, sequence
+
+
+def test_an_excuse_may_depend_on_most_of_the_story_though_the_target_does_not():
+    for seed in range(1, 9):
+        text = story(5, 12, seed)
+        assert dead_end_in(text, "act == 6 unless gold == 0 or left3") is None
+        end = replay(text, dead_end_in(text, "act == 2 unless not left3"))[2]
+        assert end["act"] == 3 and end["left3"], end
+
+
+run_tests(globals())

@@ -1,22 +1,15 @@
 #!/usr/bin/env python3
 """Runs the built program, $PROGRAM, with --dead-scenes on studio stories."""
-import os
 import re
-import subprocess
 
-from studio_stories import COMPANIONS, plan, story
+from program import report_on, run_tests, start_on
+from studio_stories import COMPANIONS, plan, story, without_claims
 
-
-def report_on(text, *options):
-    command = [os.environ["PROGRAM"], "-", *options]
-    done = subprocess.run(command, input=text, capture_output=True, text=True, timeout=20)
-    assert done.stderr == "", done
-    assert done.returncode == ("BROKEN" in done.stdout or "DEAD" in done.stdout), done
-    return done.stdout
+SECONDS = 20
 
 
 def dead_in(text):
-    report = report_on(re.sub(r"claim .*\n", "", text), "--dead-scenes", "--no-count")
+    report = report_on(without_claims(text), "--dead-scenes", "--no-count", seconds=SECONDS)
     assert report.endswith(" dead, 0 undecided\n"), report
     return set(re.findall(r"DEAD +(\w+)", report))
 
@@ -39,29 +32,44 @@ def dead_in_plan(drawn, text, stranger=None, last_act=None):
     return dead | {f"leave{c}" for c in range(COMPANIONS) if c not in live.values()}
 
 
-for acts, quests in [(3, 5), (5, 12)]:
-    for seed in range(1, 9):
-        drawn, text = plan(acts, quests, seed), story(acts, quests, seed)
-        assert dead_in(text) == dead_in_plan(drawn, text), (acts, seed)
+def studio_stories():
+    shapes = [(acts, quests, seed) for acts, quests in [(3, 5), (5, 12)] for seed in range(1, 9)]
+    return [(shape, plan(*shape), story(*shape)) for shape in shapes]
 
+
+def test_the_dead_scenes_are_those_that_the_plan_gives():
+    for shape, drawn, text in studio_stories():
+        assert dead_in(text) == dead_in_plan(drawn, text), shape
+
+
+def test_a_companion_who_is_never_met_has_dead_quests():
+    for shape, drawn, text in studio_stories():
         unmet = text.replace("when not met1\n", "when not met1 and trust1 == 3\n")
-        assert dead_in(unmet) == dead_in_plan(drawn, text, stranger=1), (acts, seed)
+        assert dead_in(unmet) == dead_in_plan(drawn, text, stranger=1), shape
 
+
+def test_all_that_follows_an_endless_act_is_dead():
+    for shape, drawn, text in studio_stories():
         endless = text.replace("act == 2 and m2_5\n", "act == 2 and m2_5 and left0 and not met0\n")
-        assert dead_in(endless) == dead_in_plan(drawn, text, last_act=2), (acts, seed)
+        assert dead_in(endless) == dead_in_plan(drawn, text, last_act=2), shape
 
-# The option only adds to the report.
-verdicts, summary = report_on(story(3, 5, 4)).split("\n\n")
-listed = "DEAD       leave2 (line 35)\nDEAD       leave5 (line 68)\nDEAD       leave7 (line 90)"
-tally = "Scenes: 94 can play, 3 dead, 0 undecided"
-assert summary.startswith("Reachable states: 13,336,774,896\n"), summary
-assert report_on(story(3, 5, 4), "--dead-scenes") == f"{verdicts}\n\n{listed}\n\n{summary}{tally}\n"
 
-# The list is written while the count, which takes far longer to fill the pool, is still going.
-command = [os.environ["PROGRAM"], "-", "--dead-scenes"]
-with subprocess.Popen(command, stdin=subprocess.PIPE, stdout=subprocess.PIPE, text=True) as child:
-    child.stdin.write(story(5, 12, 1) + "scene unseen\n when left0 and not met0\n")
-    child.stdin.close()
-    is_listed = any(line.startswith("DEAD       unseen") for line in child.stdout)
-    child.kill()
-    assert is_listed and "Reachable states" not in child.stdout.read()
+def test_the_option_only_adds_to_the_report():
+    verdicts, summary = report_on(story(3, 5, 4), seconds=SECONDS).split("\n\n")
+    listed = "DEAD       leave2 (line 35)\nDEAD       leave5 (line 68)\nDEAD       leave7 (line 90)"
+    tally = "Scenes: 94 can play, 3 dead, 0 undecided"
+    assert summary.startswith("Reachable states: 13,336,774,896\n"), summary
+    report = report_on(story(3, 5, 4), "--dead-scenes", seconds=SECONDS)
+    assert report == f"{verdicts}\n\n{listed}\n\n{summary}{tally}\n"
+
+
+def test_the_list_is_written_while_the_count_is_still_going():
+    # The count takes far longer, to fill the pool.
+    text = story(5, 12, 1) + "scene unseen\n when left0 and not met0\n"
+    with start_on(text, "--dead-scenes") as child:
+        is_listed = any(line.startswith("DEAD       unseen") for line in child.stdout)
+        child.kill()
+        assert is_listed and "Reachable states" not in child.stdout.read()
+
+
+run_tests(globals())

@@ -1,20 +1,12 @@
 #!/usr/bin/env python3
 """Runs the built program, $PROGRAM, on studio stories whose quests can overflow the purse."""
-import os
 import re
-import subprocess
 from concurrent.futures import ThreadPoolExecutor
 
+from program import report_on, run_tests, sequences_in
 from studio_bounds import ACT_SCENES, QUEST_SCENES
 from studio_replay import replay
-from studio_stories import plan, story
-
-
-def with_slips(text, top, first_act=1):
-    """Widens the purse, and takes the `if` off each betrayal's reward from this act on."""
-    text = text.replace("gold 0..10 ", f"gold 0..{top} ").replace("gold < 10\n", f"gold < {top}\n")
-    early, mark, late = text.partition(f"scene main{first_act}_0\n")
-    return early + mark + late.replace(f" if gold < {top}\n", "\n")
+from studio_stories import plan, story, with_overflowing_purse, without_claims
 
 
 def as_debt(text):
@@ -40,17 +32,16 @@ def fewest_scenes(drawn, top, first_act):
 
 def overflow_in(text, *options):
     """Returns the sequence that's shown for the purse's range."""
-    command = [os.environ["PROGRAM"], "-", *options]
-    done = subprocess.run(command, input=text, capture_output=True, text=True, timeout=15)
-    assert (done.returncode, done.stderr) == (1, ""), done
-    assert "node pool" not in done.stdout, done.stdout
-    steps = re.search(r"BROKEN +gold stays within .*\n((?: .*\n)+)", done.stdout)[1]
-    return re.findall(r"\d+\. (\w+)", steps)
+    report = report_on(text, *options, seconds=15)
+    assert "node pool" not in report, report
+    sequences = sequences_in(report)
+    [title] = [title for title in sequences if title.startswith("gold stays within ")]
+    return sequences[title]
 
 
 def confirm(shape, top, first_act):
-    text = with_slips(story(*shape), top, first_act)
-    just_ranges = re.sub(r"claim .*\n", "", text)
+    text = with_overflowing_purse(story(*shape), top, first_act)
+    just_ranges = without_claims(text)
     sequence = overflow_in(just_ranges, "--no-count")
     assert len(sequence) == fewest_scenes(plan(*shape), top, first_act), (shape, top, sequence)
     replay(text, sequence[:-1])
@@ -58,16 +49,22 @@ def confirm(shape, top, first_act):
     assert overflow_in(as_debt(just_ranges), "--no-count") == sequence
 
 
-for top in (100, 1000, 10_000):
-    expected = ["meet3"] + ["work"] * (top - 3) + ["q0_start", "q0_search", "q0_betray"]
-    assert overflow_in(with_slips(story(3, 5, 1), top)) == expected
+def test_a_purse_of_any_width_gets_its_known_sequence():
+    for top in (100, 1000, 10_000):
+        expected = ["meet3"] + ["work"] * (top - 3) + ["q0_start", "q0_search", "q0_betray"]
+        assert overflow_in(with_overflowing_purse(story(3, 5, 1), top)) == expected
 
-# Every seed that has work, with the slips in all of the acts or just the last.
-cases = [
-    ((acts, quests, seed), top, first_act)
-    for acts, quests in [(3, 5), (3, 8), (5, 12)]
-    for seed in (1, 2, 3, 5, 6, 7)
-    for top, first_act in [(10, 1), (100, acts), (1000, 1)]
-]
-with ThreadPoolExecutor(3) as workers:
-    list(workers.map(lambda case: confirm(*case), cases))
+
+def test_each_overflow_plays_and_is_a_shortest_one():
+    # Every seed that has work, with the slips in all of the acts or just the last.
+    cases = [
+        ((acts, quests, seed), top, first_act)
+        for acts, quests in [(3, 5), (3, 8), (5, 12)]
+        for seed in (1, 2, 3, 5, 6, 7)
+        for top, first_act in [(10, 1), (100, acts), (1000, 1)]
+    ]
+    with ThreadPoolExecutor(3) as workers:
+        list(workers.map(lambda case: confirm(*case), cases))
+
+
+run_tests(globals())

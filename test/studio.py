@@ -50,7 +50,7 @@ def test_every_claim_is_decided_though_the_states_are_too_many_to_count():
 
 
 def test_a_claim_stays_broken_with_no_room_to_check_its_sequence():
-    # This pool has room to find the last claim's sequence, but not to check that it's a shortest one.
+    # This pool has room to find the last claim's sequence, but not to check that it's shortest.
     report = report_on(story(5, 12, 6), "--max-nodes", "300000")
     assert "BROKEN     no two allies" in report and " 0 undecided\n" in report, report
 
@@ -58,7 +58,8 @@ def test_a_claim_stays_broken_with_no_room_to_check_its_sequence():
 def test_no_count_gives_the_same_verdicts_without_the_wait():
     # Counting in the default pool would take a minute.
     for seed in (1, 4):
-        verdicts = report_on(story(5, 12, seed), "--max-nodes", "300000").split("Reachable states")[0]
+        cramped = report_on(story(5, 12, seed), "--max-nodes", "300000")
+        verdicts = cramped.split("Reachable states")[0]
         report = report_on(story(5, 12, seed), "--no-count", seconds=15)
         assert report.startswith(f"{verdicts}Reachable states: not counted\n"), report
         assert report.endswith(" 0 undecided\n"), report

@@ -1,5 +1,6 @@
 """Draws stories that are shaped like a studio's game: acts, companions, factions and a purse."""
 import random
+import re
 from collections import namedtuple
 
 COMPANIONS, FACTIONS, MAIN_SCENES = 8, 3, 6
@@ -75,3 +76,26 @@ def story(acts, quests, seed):
     allies = "standing0 == 2 and standing1 == 2"
     lines.append(f'claim "no two allies": never act == {acts + 1} and {allies}')
     return "\n".join(lines) + "\n"
+
+
+def without_claims(text):
+    """Leaves a story just the claims about its counters' ranges."""
+    return re.sub(r"claim .*\n", "", text)
+
+
+def with_only_target(text, target):
+    """Gives a story one claim of its own, titled "it", that the target stays possible."""
+    return without_claims(text) + f'claim "it": stays possible {target}\n'
+
+
+def quest_can_end(drawn):
+    """Returns the target that a quest is ended, which has to stay possible once it's started."""
+    q = f"q{drawn.number}"
+    return f"{q}_helped or {q}_betrayed unless not {q}_on or act > {drawn.act}"
+
+
+def with_overflowing_purse(text, top, first_act=1):
+    """Widens the purse, and takes the `if` off each betrayal's reward from this act on."""
+    text = text.replace("gold 0..10 ", f"gold 0..{top} ").replace("gold < 10\n", f"gold < {top}\n")
+    early, mark, late = text.partition(f"scene main{first_act}_0\n")
+    return early + mark + late.replace(f" if gold < {top}\n", "\n")
