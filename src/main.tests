@@ -31,6 +31,22 @@ test "a broken claim is printed with its sequence" with scenarios {
   })
 }
 
+const readme: [u8] = embed "../README.md"
+const river: [u8] = embed "../examples/river.story"
+
+fn readme_shows(text: Str) -> Bool {
+  block = text.lines().map(line => "    {line}".trim_end() + "\n").join("")
+  readme.utf8_lossy().contains("\n{block}\n")
+}
+
+test "README.md shows its first story, and the report that it really gets" with scenarios {
+  expect readme_shows(river.utf8_lossy())
+  with_tool(() => {
+    report = run_command("-", input: river.utf8_lossy()).stdout
+    expect readme_shows("$ ./every-state examples/river.story\n{report}")
+  })
+}
+
 test "a story whose claims hold ends with 0" with scenarios {
   input = List.filled_by(10, n => "flag f{n}\nscene s{n}\nset f{n}\n").join("")
   stdout = "Reachable states: 1,024\nClaims: 0 passed, 0 broken, 0 undecided\n"
